@@ -1,0 +1,49 @@
+# Notes
+
+## Open questions
+- **Who is "the organizer"?** Here it's a role in the household, and not whoever listed the job. A household that wants everyone to confirm crews can make everyone an organizer.
+- **What counts as having helped?** Here it's minutes: those of the jobs that someone has done, and of those that they're confirmed for. Without the second, five jobs confirmed in a row would all go to the same people.
+- **Which comes first, the earliest time or the fairest crew?** Here it's the time. Fairness chooses among those who are free then, and the organizer is offered later days too.
+- **May someone withdraw a time once they're confirmed for it?** Here only by dropping out of the job, so that the rest of the crew is told.
+
+## Rules that always hold
+
+### Who may see and do what
+- **A visitor** sees nothing of the household, and can't join without an organizer's invitation.
+- **A housemate** sees every job, when each housemate is free, and how much each has helped. They list jobs, and edit or remove those that they listed.
+- **A member of a crew** can also mark its job done, or drop out.
+- **An organizer** is a housemate who also confirms crews and calls them off, edits or removes anyone's job, invites people, gives roles, moves people out, and sets the household's name and time zone. Only organizers see email addresses.
+- **Someone who has moved out** sees and does nothing, and is never suggested or confirmed.
+
+### Suggestions
+- A suggested crew has just as many people as the job needs, includes everyone that it requires, and is free for its whole length.
+- No earlier time would have worked.
+- Nobody is picked over a free housemate who has helped less, unless the job requires them.
+
+### Crews
+- Only an organizer confirms a crew.
+- A confirmed crew has just as many people as the job needs, and includes everyone that it requires.
+- Nobody is confirmed for a time that they didn't offer, or have withdrawn.
+- Nobody is confirmed for a time that has passed.
+- Nobody is confirmed for two jobs at once.
+- Only an organizer or one of its members calls off a crew.
+- Only a member of its crew marks a job done.
+- A job that's done stays done, and counts once.
+
+### Jobs, times and people
+- A job takes at least two people.
+- Nobody lists a job in someone else's name.
+- Only whoever listed a job, or an organizer, edits or removes it, and not while it has a crew.
+- Nobody changes someone else's free times.
+- Nobody withdraws a time while they're confirmed for it.
+- Only an organizer changes the household, or who lives in it.
+
+## Other rules that a user would notice
+- One server is one household. All times are shown in its time zone, wherever the reader is.
+- Suggestions begin from the next quarter hour. One job may start at the minute that another ends.
+- Each job gets its own earliest time, so two suggestions may want the same person at once. Confirming one moves the other.
+- Of two people who have helped equally, whoever joined first is picked.
+- Free times that touch or overlap become one.
+- Dropping out withdraws that time, and puts the job back on the list. Calling off a crew withdraws nobody's time.
+- A job can be marked done early, which frees its crew. One whose time has passed stays confirmed until it's marked done or called off.
+- Moving someone out calls off their crews for jobs that haven't ended. A job that requires them waits until it's edited.
