@@ -1,57 +1,56 @@
-// What the server saves, and the rules that it follows. Rows are held in memory, and each change is
-// synced to a log on disk before the reply is sent.
+// What the server saves, and the list of rules that every change has to keep. rules.stet spells out
+// each one.
 import server/members
 import server/saved_state
 import server/store
 import ../share/job { Details }
 import ./roles { Role }
+import ./rules
 
-// A form shows the message that follows each `where`.
-pub type UserName = Text
-  where not it.is_blank() and it.char_count() <= 100, "Enter a name of up to 100 characters."
+pub type Name = Text
+  where not it.is_blank() and it.char_count() <= 40, "Enter a name of up to 40 characters."
+
+// A person is never removed, since jobs and their history go on naming them.
+pub data Person { name: Name, has_moved_out: Bool = false }
 
 pub data Job { details: Details, listed_by: Text }
 
-// Every user may see all of these rows. In a table that would hurt to leak, make them private.
 pub type State {
-  // By user id. Show these to others, and not email addresses.
-  pub names: store.Table<Text, UserName> = store.Table(),
-  pub jobs: store.Table<Text, Job> = store.Table(),  // by id
+  pub people: store.Table<Text, Person> = store.Table(),  // by account id
+  pub jobs: store.Table<Text, Job> = store.Table(),
 }
 
 pub State is store.Tables
 
+pub fn State.lives_here(self, id: Str) -> Bool {
+  @people.get(id) is some(person) and not person.has_moved_out
+}
+
 pub const database = saved_state.Database<State>.new()
 
-// Users sign in with an email address that they've shown is theirs. Their session is in a cookie.
+// People sign in with an email address that they've shown is theirs. Their session is in a cookie.
 pub const store_options: saved_state.Options = saved_state.Options {
   members: members.Options {
     token_transport: :cookie,
     names: :confirmed_emails,
-    // So that an admin who leaves can be removed by another. Any admin can then demote or disable
-    // the rest, so say that in your README.
-    top_role: Role.admin.rank(),
+    top_role: Role.organizer.rank(),  // so that one organizer can move out another
   },
 }
 
 pub State is saved_state.Stored {
   keeps_members = true
-  keeps_jobs = true
-  staff_role = Role.staff.rank()  // The lowest rank for an export that takes `Staff`.
+  keeps_jobs = true  // These are the library's jobs, which send mail.
+  staff_role = Role.organizer.rank()
 
-  // This runs after every change, whichever mutation, job or sign-up made it. If a rule is broken,
-  // nothing is saved. To add a rule, copy one of these, and test it in state.tests.
+  // This runs after every change. If a rule is broken, nothing is saved.
   fn rules(before: State, after: State, edit tx: saved_state.Tx) {
-    // A new table won't compile until it's listed here. Give it a rule, or write `name: _`.
-    State { names, jobs } = after
-
-    only_own_name = names.all_changes(before.names, (member_id, _, _) => member_id == tx.user_id)
     tx.guard_rule(
-      "only staff can set someone else's name",
-      only_own_name or tx.role >= Role.staff.rank(),
+      "only an organizer changes the household, or who lives in it",
+      rules.organizer_runs_household(before, after, tx),
     )
-
-    is_own = jobs.all_new_values(before.jobs, job => job.listed_by, id => id == tx.user_id)
-    tx.guard_rule("nobody lists a job in someone else's name", is_own)
+    tx.guard_rule(
+      "nobody lists a job in someone else's name",
+      rules.jobs_are_signed(before, after, tx),
+    )
   }
 }

@@ -1,0 +1,26 @@
+// Who may see and do what. Queries and mutations get their rows from these functions, and don't
+// test the caller themselves.
+import calls
+import server/backend { Tx, User }
+import ./roles
+import ./state { Job, State }
+
+// A caller who lives here. Only this module can make one, so an export can't skip the test.
+pub check Viewer { pub readonly id: Text, pub readonly is_organizer: Bool }
+
+pub fn viewer(db: State, user: User) -> Viewer { admit(db, user.id, user.role) }
+
+// A mutation takes its caller from the transaction, which is where the rules look.
+pub fn writer(db: State, tx: Tx) -> Viewer { admit(db, tx.user_id, tx.role) }
+
+fn admit(db: State, id: Str, rank: Int) -> Viewer {
+  claim succeeds == db.lives_here(id)
+
+  if not db.lives_here(id) { fail calls.forbidden("You're no longer in this household.") }
+  Viewer { id, is_organizer: roles.is_organizer(rank) }
+}
+
+// ## What every housemate may see
+
+// The jobs that aren't done, by id, oldest first.
+pub fn jobs(db: State, _viewer: Viewer) -> List<(Text, Job)> { db.jobs.all().to_list() }

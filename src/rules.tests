@@ -1,0 +1,41 @@
+// These tests break each rule on purpose. The mutations never do, so nothing else would notice if a
+// rule were weakened or removed.
+import ../share/job { Details }
+import ./roles { Role }
+import ./state { Job, Person }
+
+// Olga is the organizer, and Ann has listed the rug.
+fn sample() -> State {
+  var db = State {}
+  for id in ["olga", "ann", "bo", "cy"] { db.people.put(id, Person { name: "Someone" }) }
+  db.jobs.put("rug", listed_by("ann"))
+  db
+}
+
+fn listed_by(id: Str) -> Job { Job { details: Details { title: "A job" }, listed_by: id } }
+
+// Returns the name of the rule that stops `user_id` from making this edit, if there is one.
+fn broken_by(user_id: Str, make_edit: fn(edit State)) -> Text? {
+  before = sample()
+  role: Role = if user_id == "olga" { :organizer } else { :housemate }
+  var after = copy before, tx = saved_state.fake_tx(user_id, Moment.epoch() + 100m, role.rank())
+  make_edit(edit after)
+  saved_state.run_rules(before, after, edit tx)
+  tx.broken_rule.map(rule => "{rule.text()}")
+}
+
+test "only an organizer changes the household, or who lives in it" {
+  rule = "only an organizer changes the household, or who lives in it"
+  (renamed, gone) = (Person { name: "New" }, Person { name: "New", has_moved_out: true })
+  expect broken_by("olga", db => db.people.put("bo", gone)) is none
+  expect broken_by("ann", db => db.people.put("ann", renamed)) is none
+  expect broken_by("ann", db => db.people.put("bo", renamed)) == rule
+  expect broken_by("ann", db => db.people.put("ann", gone)) == rule
+  expect broken_by("stranger", db => db.people.put("stranger", renamed)) == rule
+}
+
+test "nobody lists a job in someone else's name" {
+  expect broken_by("ann", db => db.jobs.put("new", listed_by("ann"))) is none
+  expect broken_by(each("bo", "olga"), db => db.jobs.put("new", listed_by("ann")))
+    == "nobody lists a job in someone else's name"
+}
