@@ -3,7 +3,7 @@
 import calls
 import server/backend { Tx, User }
 import ./roles
-import ./state { Job, State }
+import ./state { Job, Person, State }
 
 // A caller who lives here. Only this module can make one, so an export can't skip the test.
 pub check Viewer { pub readonly id: Text, pub readonly is_organizer: Bool }
@@ -21,6 +21,15 @@ fn admit(db: State, id: Str, rank: Int) -> Viewer {
 }
 
 // ## What every housemate may see
+
+// The ids of those who live here, in the order that they joined.
+pub fn housemates(db: State, _viewer: Viewer) -> List<Text> {
+  db.people.all().keys().filter(id => db.lives_here(id))
+}
+
+pub fn person(db: State, _viewer: Viewer, id: Str) -> Person {
+  db.people.get(id) else fail calls.not_found("That person isn't in this household.")
+}
 
 // The jobs that aren't done, by id, oldest first.
 pub fn jobs(db: State, _viewer: Viewer) -> List<(Text, Job)> { db.jobs.all().to_list() }

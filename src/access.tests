@@ -26,6 +26,7 @@ test "only organizers can tell what someone's email address is" with scenarios {
 
 const for_housemates = """
   /_calls/* except /_calls/account/sign_in /_calls/reset/* /_calls/session /_calls/sign_out
+  /_calls/household/is_empty
   """
 
 fn set_up_users(name: Str) -> Customer {
@@ -36,7 +37,7 @@ fn set_up_users(name: Str) -> Customer {
   Customer {
     people: [housemate],
     staff: [organizer],
-    staff_only: ["/_calls/people/*"],
+    staff_only: ["/_calls/people/*", "/_calls/household/configure", "/_calls/household/zones"],
     refused: [(signed_out, for_housemates), (moved_out, for_housemates)],
   }
 }

@@ -1,8 +1,11 @@
 // Signing in, and a person's own account.
-import calls
+import calls { Edit }
 import unicode
 import server/backend { Password, Session, Tx, User }
-import ./state { database, Name, State }
+import ./access
+import ./state { database, Person, State }
+
+pub type Name = state.Name
 
 export mutation sign_in(edit session: Session, email: Text, password: Password) by anyone {
   safe to repeat
@@ -17,6 +20,15 @@ export mutation change_password(
   new_password: Password,
 ) {
   backend.change_password(edit session, user, old_password, new_password, database, (_, _) => {})
+}
+
+export mutation rename(edit db: State, edit tx: Tx, name: Edit<Name>) -> Name {
+  writer = access.writer(db, tx)
+  person = access.person(db, writer, writer.id)
+  new_name = name.over(person.name)
+  check_name_is_free(db, writer.id, new_name)
+  db.people.put(writer.id, Person { ..person, name: new_name })
+  new_name
 }
 
 // A crew is shown by its members' names, so two housemates can't share one.

@@ -5,6 +5,7 @@ import server/scenarios {
 }
 import ./main { play }
 import ./people { invited }
+import ./household
 
 // `Server.FILE.NAME(…)` makes the call that the page would. A client's `send` sends it and returns
 // the result, or fails as it would on the page. `post_call` returns the whole reply.
@@ -42,5 +43,18 @@ test "signing in takes the right password, which its owner can change" with scen
     tab.type("New password", "another-password")
     tab.click("Change password")
     expect tab.is_visible("Your password has been changed.")
+  })
+}
+
+test "a housemate changes their name, but not to another's" with scenarios, test_tabs {
+  play(() => {
+    (ann, _) = (joined("Ann"), joined("Bo"))
+    tab = ann.open_tab("/account")
+    tab.type("Your name", "bo")
+    tab.click("Save your name")
+    expect tab.is_visible("Someone here is already called Bo.")
+    tab.type("Your name", "Annie")
+    tab.click("Save your name")
+    expect ann.send(Server.household.home()).me.name == "Annie"
   })
 }

@@ -9,7 +9,7 @@ pub fn organizer_runs_household(before: State, after: State, tx: Tx) -> Bool {
     id == tx.user_id and was?.has_moved_out == now?.has_moved_out
   })
 
-  is_organizer(tx.role) or is_only_renaming
+  is_organizer(tx.role) or (is_only_renaming and after.household == before.household)
 }
 
 pub fn jobs_are_signed(before: State, after: State, tx: Tx) -> Bool {

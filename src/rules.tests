@@ -2,7 +2,7 @@
 // rule were weakened or removed.
 import ../share/job { Details }
 import ./roles { Role }
-import ./state { Job, Person }
+import ./state { Household, Job, Person }
 
 // Olga is the organizer, and Ann has listed the rug.
 fn sample() -> State {
@@ -32,6 +32,7 @@ test "only an organizer changes the household, or who lives in it" {
   expect broken_by("ann", db => db.people.put("bo", renamed)) == rule
   expect broken_by("ann", db => db.people.put("ann", gone)) == rule
   expect broken_by("stranger", db => db.people.put("stranger", renamed)) == rule
+  expect broken_by("ann", db => { db.household = Household { name: "Mine", zone: "UTC" } }) == rule
 }
 
 test "nobody lists a job in someone else's name" {

@@ -10,12 +10,16 @@ import ./rules
 pub type Name = Text
   where not it.is_blank() and it.char_count() <= 40, "Enter a name of up to 40 characters."
 
+// `zone` is a name such as "Europe/Lisbon".
+pub data Household { name: Name, zone: Text }
+
 // A person is never removed, since jobs and their history go on naming them.
 pub data Person { name: Name, has_moved_out: Bool = false }
 
 pub data Job { details: Details, listed_by: Text }
 
 pub type State {
+  pub household: Household? = none,                       // none until an organizer has set it up
   pub people: store.Table<Text, Person> = store.Table(),  // by account id
   pub jobs: store.Table<Text, Job> = store.Table(),
 }

@@ -1,12 +1,23 @@
-// A user's own account.
+// A person's own account.
 import ../../src/account
-import ./layout { Field, Layout }
+import ../../src/household
+import ./layout { Field, Shell }
+import ./settings_forms { NameForm }
 
-view AccountScreen() at "/account" in Layout {
-  var is_changed = false
+view AccountScreen() at "/account" in Shell {
+  live home = await Server.household.home()
 
   <title>"Your account"</title>
   <h1>"Your account"</h1>
+  <div class="columns">
+    <NameForm home={@home}/>
+    <PasswordForm/>
+  </div>
+}
+
+view PasswordForm() {
+  var is_changed = false
+
   <form
     class="card"
     on.submit={
@@ -16,6 +27,7 @@ view AccountScreen() at "/account" in Layout {
       @is_changed = true
     }
   >
+    <h2>"Password"</h2>
     <Field
       label="Current password"
       name="old_password"
@@ -30,7 +42,7 @@ view AccountScreen() at "/account" in Layout {
       required
       autocomplete="new-password"
     />
-    <button class="primary">"Change password"</button>
+    <footer><button>"Change password"</button></footer>
     <p role="status">
       if @is_changed { "Your password has been changed." }
     </p>

@@ -1,6 +1,10 @@
-// What the screens share.
+// The frames that go around the screens.
+import avatar { Avatar }
+import icons { Drawing, Icon }
+import router
 import widgets/dialog
 import widgets/toasts
+import ../../src/household
 import ./sign_in { SignInAgain }
 
 // Goes around every screen.
@@ -8,15 +12,55 @@ pub view Layout(children: view()) {
   <title>"Jobs for Several Hands"</title>
   if Server.session_ended { <SignInAgain/> }
 
-  // Put any header in here too. An invisible screen keeps its typing and its scroll position.
-  <div class.signed-out={Server.session_ended}>
-    <main class="flow narrow">children()</main>
-  </div>
+  // An invisible screen keeps its typing and its scroll position.
+  <div class.signed-out={Server.session_ended}>children()</div>
   <dialog.ConfirmDialog/>
   <toasts.ToastList/>
 
   // The last title wins, and the screen's may be private.
   if Server.session_ended { <title>"Sign in again"</title> }
+}
+
+// Goes around the screens that need no account.
+pub view Porch(children: view()) in Layout { <main class="flow narrow">children()</main> }
+
+// Goes around the screens for housemates.
+pub view Shell(children: view()) in Layout {
+  live home = await Server.household.home()
+  live section = router.segments().first() else "jobs"
+
+  task live { await Server.follow_changes() }
+
+  <div class="shell">
+    <header>
+      <a class="brand" href="/"><Icon name={icons.handshake}/>{@home.settings.name}</a>
+      <nav>
+        <NavLink href="/" icon={icons.sofa} label="Jobs" is_current={@section == "jobs"}/>
+        if @home.is_organizer {
+          <NavLink
+            href="/people"
+            icon={icons.house}
+            label="Household"
+            is_current={@section == "people"}
+          />
+        }
+      </nav>
+      <div class="row">
+        <a class="person" href="/account" aria-label="Your account">
+          <Avatar name={@home.me.name}/>
+          <span class="wide-only">{@home.me.name}</span>
+        </a>
+        <button class="ghost small" on.click={Server.sign_out("/")}>"Sign out"</button>
+      </div>
+    </header>
+    <main class="flow">children()</main>
+  </div>
+}
+
+view NavLink(icon: Drawing, label: Str, is_current: Bool, ...a) {
+  <a aria-current={if is_current { "page" }} ...>
+    <Icon name={icon}/>{label}
+  </a>
 }
 
 // An input and its label. If what's typed is refused, Stet puts the reason after the label, inside

@@ -7,10 +7,14 @@ import widgets/dialog
 import widgets/menus { Menu, MenuItem }
 import widgets/toasts
 import ../../src/people { Account }
-import ./layout { Field, Layout }
+import ./layout { Field, Shell }
+import ./settings_forms { HouseholdForm }
+import ../../src/household
 
-view PeopleScreen() at "/people" in Layout {
+view PeopleScreen() at "/people" in Shell {
   live accounts = await Server.people.list()
+  live home = await Server.household.home()
+  live zones = await Server.household.zones()
 
   <title>"Household"</title>
   <hgroup>
@@ -20,6 +24,7 @@ view PeopleScreen() at "/people" in Layout {
   <AccountTable accounts={@accounts}/>
   <div class="columns">
     <InviteForm/>
+    <HouseholdForm home={@home} zones={@zones}/>
   </div>
 }
 

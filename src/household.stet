@@ -1,0 +1,55 @@
+// The household itself: its name, its time zone and who lives in it.
+import calls { Edit }
+import tzdata
+import server/backend { Staff, User }
+import ./access { Viewer }
+import ./state { State }
+
+pub type Name = state.Name
+
+pub data Housemate { key id: Text, name: Name }
+pub data Settings { name: Name, zone: Text }
+
+// What most screens need to know, besides their own rows.
+pub data Home {
+  settings: Settings,
+  is_set_up: Bool,
+  me: Housemate,
+  is_organizer: Bool,
+  housemates: List<Housemate>,
+}
+
+pub fn settings_of(db: State) -> Settings {
+  saved = db.household else return Settings { name: "Our home", zone: "UTC" }
+  Settings { name: saved.name, zone: saved.zone }
+}
+
+pub fn housemate(db: State, viewer: Viewer, id: Str) -> Housemate {
+  Housemate { id, name: access.person(db, viewer, id).name }
+}
+
+export query home(user: User, db: State) -> Home {
+  viewer = access.viewer(db, user)
+  Home {
+    settings: settings_of(db),
+    is_set_up: db.household is not none,
+    me: housemate(db, viewer, viewer.id),
+    is_organizer: viewer.is_organizer,
+    housemates: access.housemates(db, viewer).map(id => housemate(db, viewer, id)),
+  }
+}
+
+// The sign-in screen uses this to say how a new server gets its first account.
+export query is_empty(_user: User?, db: State) -> Bool by anyone { db.people.size() == 0 }
+
+export query zones(_staff: Staff, _db: State) -> List<Text> { tzdata.names() }
+
+export mutation configure(_staff: Staff, edit db: State, change: Edit<Settings>) -> Settings {
+  settings = change.over(settings_of(db))
+  if tzdata.load(settings.zone) is none {
+    fail calls.invalid("Choose a time zone from the list.", field: "zone")
+  }
+
+  db.household = state.Household { name: settings.name, zone: settings.zone }
+  settings
+}
