@@ -1,0 +1,78 @@
+// Stretches of time, and sums on lists of them. Time is counted in whole minutes, which belong to
+// no time zone, so a job keeps its length when the clocks change.
+
+// Minutes since 1970. The limit is in the year 9575, so every Minute has a date.
+pub type Minute = Int where 0 <= it <= last_minute
+
+pub const last_minute = 4_000_000_000
+pub const minutes_a_day = 24 * 60
+
+pub fn minute_of(moment: Moment) -> Minute { moment.seconds().floor_div(60).clamp(0, last_minute) }
+pub fn moment_of(minute: Minute) -> Moment { Moment.from_seconds(minute * 60) }
+
+// It includes `start` but not `end`, so one Span can begin as another ends.
+pub data Span { start: Minute, end: Minute } where start < end
+
+pub fn Span.of(start: Int, end: Int) -> Span? {
+  if 0 <= start < end <= last_minute { Span { start, end } } else { none }
+}
+
+pub fn Span.minutes(self) -> Size { @end - @start }
+pub fn Span.has(self, minute: Int) -> Bool { @start <= minute < @end }
+
+pub fn Span.overlaps(self, other: Span) -> Bool {
+  claim if result {
+    @has(max(@start, other.start)) and other.has(max(@start, other.start))
+  }
+
+  claim every minute: Int {
+    if @has(minute) and other.has(minute) { result }
+  }
+
+  @start < other.end and other.start < @end
+}
+
+pub spec fn has_minute(spans: [Span], minute: Int) -> Bool {
+  any span in spans { span.start <= minute < span.end }
+}
+
+// Whether one of `spans` has all of `wanted`. In a list that `plus` has made, no two spans touch,
+// so they can't share it between them.
+pub fn covers(spans: [Span], wanted: Span) -> Bool {
+  claim if result {
+    every minute in wanted.start..wanted.end { has_minute(spans, minute) }
+  }
+
+  spans.any(span => span.start <= wanted.start and wanted.end <= span.end)
+}
+
+// Adds a span to a list that's in order, joining it with any that it touches.
+pub fn plus(spans: [Span], added: Span) -> List<Span> {
+  var earlier = List<Span>(), later = List<Span>(), joined = copy added
+  for span in spans {
+    if span.end < added.start {
+      earlier.push(span)
+    } else if span.start > added.end {
+      later.push(span)
+    } else {
+      joined = Span { start: min(joined.start, span.start), end: max(joined.end, span.end) }
+    }
+  }
+
+  earlier + [joined] + later
+}
+
+pub fn minus(spans: [Span], removed: Span) -> List<Span> {
+  var left = List<Span>()
+  for span in spans {
+    if Span.of(span.start, min(span.end, removed.start)) is some(head) { left.push(head) }
+    if Span.of(max(span.start, removed.end), span.end) is some(tail) { left.push(tail) }
+  }
+
+  left
+}
+
+// The parts of `spans` that are inside `window`.
+pub fn within(spans: [Span], window: Span) -> List<Span> {
+  spans.filter_map(span => Span.of(max(span.start, window.start), min(span.end, window.end)))
+}
