@@ -2,6 +2,8 @@
 // test the caller themselves.
 import calls
 import server/backend { Tx, User }
+import server/private_rows
+import ../share/span { Span }
 import ./roles
 import ./state { Job, Person, State }
 
@@ -33,3 +35,12 @@ pub fn person(db: State, _viewer: Viewer, id: Str) -> Person {
 
 // The jobs that aren't done, by id, oldest first.
 pub fn jobs(db: State, _viewer: Viewer) -> List<(Text, Job)> { db.jobs.all().to_list() }
+
+// Someone who has moved out has none, whatever they left behind.
+pub fn free_times(db: State, _viewer: Viewer, person_id: Str) -> List<Span> {
+  claim if not db.lives_here(person_id) { result.is_empty() }
+
+  if not db.lives_here(person_id) { return [] }
+  stored = db.free_times.get(person_id) else return []
+  stored.read(private_rows.read_as(person_id))?.spans else []
+}

@@ -15,3 +15,7 @@ pub fn organizer_runs_household(before: State, after: State, tx: Tx) -> Bool {
 pub fn jobs_are_signed(before: State, after: State, tx: Tx) -> Bool {
   after.jobs.all_new_values(before.jobs, job => job.listed_by, id => id == tx.user_id)
 }
+
+pub fn times_are_own(before: State, after: State, tx: Tx) -> Bool {
+  after.free_times.all_changes(before.free_times, (id, _, _) => id == tx.user_id)
+}

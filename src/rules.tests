@@ -1,8 +1,10 @@
 // These tests break each rule on purpose. The mutations never do, so nothing else would notice if a
 // rule were weakened or removed.
+import server/private_rows { Private }
 import ../share/job { Details }
+import ../share/span { Span }
 import ./roles { Role }
-import ./state { Household, Job, Person }
+import ./state { FreeTimes, Household, Job, Person }
 
 // Olga is the organizer, and Ann has listed the rug.
 fn sample() -> State {
@@ -13,6 +15,10 @@ fn sample() -> State {
 }
 
 fn listed_by(id: Str) -> Job { Job { details: Details { title: "A job" }, listed_by: id } }
+
+fn set_free(edit db: State, id: Str, start: Int, end: Int) {
+  db.free_times.put(id, Private(id, FreeTimes { spans: [Span { start, end }] }))
+}
 
 // Returns the name of the rule that stops `user_id` from making this edit, if there is one.
 fn broken_by(user_id: Str, make_edit: fn(edit State)) -> Text? {
@@ -39,4 +45,10 @@ test "nobody lists a job in someone else's name" {
   expect broken_by("ann", db => db.jobs.put("new", listed_by("ann"))) is none
   expect broken_by(each("bo", "olga"), db => db.jobs.put("new", listed_by("ann")))
     == "nobody lists a job in someone else's name"
+}
+
+test "nobody changes someone else's free times" {
+  expect broken_by("cy", db => set_free(edit db, "cy", 0, 10)) is none
+  expect broken_by(each("bo", "olga"), db => set_free(edit db, "cy", 0, 10))
+    == "nobody changes someone else's free times"
 }

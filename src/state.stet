@@ -1,9 +1,11 @@
 // What the server saves, and the list of rules that every change has to keep. rules.stet spells out
 // each one.
 import server/members
+import server/private_rows { Private }
 import server/saved_state
 import server/store
 import ../share/job { Details }
+import ../share/span { Span }
 import ./roles { Role }
 import ./rules
 
@@ -16,12 +18,18 @@ pub data Household { name: Name, zone: Text }
 // A person is never removed, since jobs and their history go on naming them.
 pub data Person { name: Name, has_moved_out: Bool = false }
 
+// The spans are in order, and no two of them touch.
+pub data FreeTimes { spans: List<Span> }
+
 pub data Job { details: Details, listed_by: Text }
 
 pub type State {
   pub household: Household? = none,                       // none until an organizer has set it up
   pub people: store.Table<Text, Person> = store.Table(),  // by account id
   pub jobs: store.Table<Text, Job> = store.Table(),
+
+  // By account id. These tell when the house is empty, so they would hurt most to leak.
+  pub free_times: store.Table<Text, Private<FreeTimes>> = store.Table(),
 }
 
 pub State is store.Tables
@@ -55,6 +63,10 @@ pub State is saved_state.Stored {
     tx.guard_rule(
       "nobody lists a job in someone else's name",
       rules.jobs_are_signed(before, after, tx),
+    )
+    tx.guard_rule(
+      "nobody changes someone else's free times",
+      rules.times_are_own(before, after, tx),
     )
   }
 }

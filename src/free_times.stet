@@ -1,0 +1,63 @@
+// The times that each housemate is free to help.
+import calls
+import server/backend { Now, Tx, User }
+import server/private_rows { Private }
+import ../share/span { minute_of, minutes_a_day, Span }
+import ./access { Viewer }
+import ./household { Housemate }
+import ./state { FreeTimes, State }
+
+// This bounds the work of planning, which is done afresh for every screen.
+pub const max_spans = 200
+
+const max_minutes_ahead = 366 * minutes_a_day
+
+pub data Schedule { person: Housemate, free: List<Span> }
+
+export query everyone(user: User, db: State, now: Now) -> List<Schedule> {
+  viewer = access.viewer(db, user)
+  access.housemates(db, viewer).map(id => Schedule {
+    person: household.housemate(db, viewer, id),
+    free: access.free_times(db, viewer, id).filter(free => free.end > minute_of(now)),
+  })
+}
+
+// This and `withdraw` take a change and not the whole list, so a screen that's out of date can't
+// undo what was entered on another.
+export mutation offer(edit db: State, edit tx: Tx, spans: List<Span>) {
+  (writer, now) = (access.writer(db, tx), minute_of(tx.now))
+  check_count(spans)
+  var free = access.free_times(db, writer, writer.id)
+  for offered in spans {
+    if offered.end <= now { fail calls.invalid("That time has already passed.") }
+    if offered.end > now + max_minutes_ahead {
+      fail calls.invalid("Choose a time within the next year.")
+    }
+
+    free = span.plus(free, offered)
+  }
+
+  save(edit db, writer, free, now)
+}
+
+export mutation withdraw(edit db: State, edit tx: Tx, spans: List<Span>) {
+  writer = access.writer(db, tx)
+  check_count(spans)
+  var free = access.free_times(db, writer, writer.id)
+  for withdrawn in spans { free = span.minus(free, withdrawn) }
+
+  save(edit db, writer, free, minute_of(tx.now))
+}
+
+// Replaces the writer's free times, leaving out those that have passed.
+pub fn save(edit db: State, writer: Viewer, free: [Span], now: Int) {
+  spans = free.filter(it => it.end > now)
+  check_count(spans)
+  db.free_times.put(writer.id, Private(writer.id, FreeTimes { spans }))
+}
+
+fn check_count(spans: [Span]) {
+  if spans.size > max_spans {
+    fail calls.invalid("You can have up to {max_spans} separate free times. Remove some first.")
+  }
+}

@@ -1,0 +1,51 @@
+// The household that most scenes start from.
+import calls { Edit }
+import time
+import server/scenarios { TestClient }
+import ../share/span { Minute, minute_of, minutes_a_day, Span }
+import ./account { signed_in }
+import ./free_times
+import ./people { id_of, invited }
+
+pub data Resident { client: TestClient, id: Text }
+
+// Olga is the organizer. The others joined in this order.
+pub data House { olga: Resident, ann: Resident, bo: Resident, cy: Resident }
+
+pub fn move_in() -> House {
+  client = signed_in("admin")
+  _ = client.send(Server.account.rename(Edit.of("Organizer", "Olga")))
+  olga = Resident { client, id: id_of(client, "Olga") }
+  House { olga, ann: resident("Ann"), bo: resident("Bo"), cy: resident("Cy") }
+}
+
+pub fn resident(name: Str) -> Resident {
+  (client, id) = invited(name)
+  Resident { client, id }
+}
+
+// The first week of a scene, which starts on Monday, March 1, 2027, just after 09:00 UTC.
+pub type Day = mon | tue | wed | thu | fri | sat | sun
+
+// `clock` is a time in UTC, such as "18:30".
+pub fn at(day: Day, clock: Str) -> Minute {
+  monday = time.parse("2027-03-01T{clock}:00Z") else panic("not a time")
+  minute_of(monday) + Int(day) * minutes_a_day
+}
+
+pub fn between(day: Day, from: Str, until: Str) -> Span {
+  Span { start: at(day, from), end: at(day, until) }
+}
+
+pub fn Resident.offer(self, day: Day, from: Str, until: Str) {
+  @client.send(Server.free_times.offer([between(day, from, until)]))
+}
+
+pub fn Resident.withdraw(self, day: Day, from: Str, until: Str) {
+  @client.send(Server.free_times.withdraw([between(day, from, until)]))
+}
+
+pub fn Resident.free(self) -> List<Span> {
+  schedules = @client.send(Server.free_times.everyone())
+  schedules.first_where(it => it.person.id == @id)?.free else panic("not listed")
+}
