@@ -17,3 +17,10 @@ h2 { font-size: 1.2rem }
 .person { display: inline-flex; align-items: center; gap: 0.45rem; color: inherit; text-decoration: none }
 
 .signed-out { visibility: hidden }
+
+/* Two fields side by side. */
+.pair { display: grid; grid-template-columns: repeat(2, minmax(0, 1fr)); gap: 0.75rem }
+
+/* A main column, and a narrow one that goes under it on a small screen. */
+.with-aside { display: grid; grid-template-columns: minmax(0, 1fr); align-items: start; gap: 1.5rem }
+@media (width >= 62rem) { .with-aside { grid-template-columns: minmax(0, 1fr) 20rem } }

@@ -1,7 +1,8 @@
 // The household itself: its name, its time zone and who lives in it.
 import calls { Edit }
 import tzdata
-import server/backend { Staff, User }
+import server/backend { Now, Staff, User }
+import ../share/span { Minute, minute_of }
 import ./access { Viewer }
 import ./state { State }
 
@@ -14,6 +15,7 @@ pub data Settings { name: Name, zone: Text }
 pub data Home {
   settings: Settings,
   is_set_up: Bool,
+  now: Minute,  // by the server's clock, since a device's may be wrong
   me: Housemate,
   is_organizer: Bool,
   housemates: List<Housemate>,
@@ -28,11 +30,12 @@ pub fn housemate(db: State, viewer: Viewer, id: Str) -> Housemate {
   Housemate { id, name: access.person(db, viewer, id).name }
 }
 
-export query home(user: User, db: State) -> Home {
+export query home(user: User, db: State, now: Now) -> Home {
   viewer = access.viewer(db, user)
   Home {
     settings: settings_of(db),
     is_set_up: db.household is not none,
+    now: minute_of(now),
     me: housemate(db, viewer, viewer.id),
     is_organizer: viewer.is_organizer,
     housemates: access.housemates(db, viewer).map(id => housemate(db, viewer, id)),

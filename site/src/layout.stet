@@ -36,6 +36,12 @@ pub view Shell(children: view()) in Layout {
       <a class="brand" href="/"><Icon name={icons.handshake}/>{@home.settings.name}</a>
       <nav>
         <NavLink href="/" icon={icons.sofa} label="Jobs" is_current={@section == "jobs"}/>
+        <NavLink
+          href="/times"
+          icon={icons.calendar_clock}
+          label="My free times"
+          is_current={@section == "times"}
+        />
         if @home.is_organizer {
           <NavLink
             href="/people"

@@ -1,0 +1,71 @@
+// Turns the server's minutes into days and clock times at home, and those into words.
+import locale
+import time { Date, TimeOfDay }
+import ../../share/span { Minute, minute_of, minutes_a_day, moment_of, Span }
+import ../../src/household { Home }
+
+pub data Calendar { zone: Text, now: Minute }
+
+pub fn Calendar.new(home: Home) -> Calendar {
+  // An old browser may not know a new zone. Its own is then the best guess.
+  is_known = locale.utc_offset(moment_of(home.now), zone: home.settings.zone) is not none
+  Calendar { zone: if is_known { home.settings.zone } else { "" }, now: home.now }
+}
+
+// Returns the moment at which a clock in UTC would show what the one at home does.
+fn Calendar.on_the_wall(self, minute: Minute) -> Moment {
+  moment_of(minute) + (locale.utc_offset(moment_of(minute), zone: @zone) else 0s)
+}
+
+pub fn Calendar.date_of(self, minute: Minute) -> Date { time.date(@on_the_wall(minute)) }
+pub fn Calendar.today(self) -> Date { @date_of(@now) }
+
+// A `clock` is what the clock shows, in minutes from 0:00. From 24:00 on, it's in the next day.
+pub fn Calendar.minute_at(self, date: Date, clock: Int) -> Minute {
+  day = add_days(date, clock / minutes_a_day)
+  of_day = TimeOfDay.from_ms_since_midnight(clock * 60_000)
+  minute_of(locale.moment_at(day, of_day, zone: @zone) else day.at(of_day))
+}
+
+// This is none if the clocks skip all of that time.
+pub fn Calendar.span_at(self, date: Date, from: Int, until: Int) -> Span? {
+  Span.of(@minute_at(date, from), @minute_at(date, until))
+}
+
+// Where a span lies on one day's clock.
+pub data Part { key start: Minute, span: Span, from: Int, until: Int }
+
+pub fn Calendar.parts_on(self, date: Date, spans: [Span]) -> List<Part> {
+  day = @span_at(date, 0, minutes_a_day) else return []
+  span.within(spans, day).map(part => {
+    from = (@on_the_wall(part.start) - date.start_of_day()) / 1m
+    until = (@on_the_wall(part.end) - date.start_of_day()) / 1m
+
+    // When the clocks go back, a short span can seem to end before it starts.
+    Part { start: part.start, span: part, from, until: max(until, from + 1) }
+  })
+}
+
+pub fn add_days(date: Date, count: Int) -> Date {
+  date.plus_days(count) else panic("the year 10000 is a long way off")
+}
+
+// ## Words
+
+pub fn Calendar.day_name(self, date: Date) -> Text {
+  match time.days_between(@today(), date) {
+    0 => "Today"
+    1 => "Tomorrow"
+    else => "{locale.date(date, style: :short_weekday)}, {locale.date(date, style: :month_and_day)}"
+  }
+}
+
+pub fn Calendar.time(self, minute: Minute) -> Text {
+  locale.moment_time(moment_of(minute), zone: @zone)
+}
+
+pub fn Calendar.hours(self, span: Span) -> Text { "{@time(span.start)} – {@time(span.end)}" }
+
+pub fn Calendar.when(self, span: Span) -> Text {
+  "{@day_name(@date_of(span.start))}, {@hours(span)}"
+}

@@ -1,0 +1,75 @@
+// The form for typing in a free time, once or for several weeks.
+import calls
+import time { Date, TimeOfDay }
+import widgets/toasts
+import ../../share/span { minutes_a_day, Span }
+import ../../src/free_times
+import ./calendar { add_days, Calendar }
+import ./layout { Field }
+
+table Repeat   | label: Str                  | days: Int {
+  once         | "Just this once"            | 1
+  weekdays     | "Every weekday for 4 weeks" | 28
+  four_weeks   | "Weekly for 4 weeks"        | 28
+  twelve_weeks | "Weekly for 12 weeks"       | 84
+}
+
+fn Repeat.dates(self, first: Date) -> List<Date> {
+  first.through(add_days(first, @days - 1)).filter(date => {
+    if self is :weekdays { date.weekday() <= 5 } else { date.weekday() == first.weekday() }
+  })
+}
+
+data Entry { day: Date, from: TimeOfDay, until: TimeOfDay, repeat: Repeat }
+
+// Each date is converted by itself, so a repeat keeps its hours when the clocks change.
+fn Entry.spans(self, calendar: Calendar) -> List<Span> {
+  from = clock_of(@from)
+  until = if clock_of(@until) == 0 { minutes_a_day } else { clock_of(@until) }
+  if until <= from {
+    fail calls.invalid("End later than you start.", field: "until")
+  }
+
+  spans = @repeat.dates(@day).filter_map(date => calendar.span_at(date, from, until))
+  if spans.is_empty() { fail calls.invalid("The clocks skip that time.") }
+
+  ahead = spans.filter(span => span.end > calendar.now)
+  if ahead.is_empty() { fail calls.invalid("That time has already passed.") }
+  ahead
+}
+
+fn clock_of(of_day: TimeOfDay) -> Int { of_day.hour * 60 + of_day.minute }
+
+pub view TimeForm(calendar: Calendar, first_day: Date) {
+  action add(entry: Entry) {
+    skip if running
+
+    spans = entry.spans(calendar)
+    await Server.free_times.offer(spans)
+    more = if spans.size > 1 { ", and {spans.size - 1} more" } else { "" }
+    toasts.show("Added: {calendar.when(spans[0])}{more}.", kind: :success)
+  }
+
+  <form class="card" on.submit={add(form)}>
+    <h2>"Add a time"</h2>
+    <Field
+      label="Day"
+      name="day"
+      type="date"
+      value="{first_day}"
+      max="{add_days(calendar.today(), 365)}"
+      required
+    />
+    <div class="pair">
+      <Field label="From" name="from" type="time" value="18:00" required/>
+      <Field label="Until" name="until" type="time" value="20:00" required/>
+    </div>
+    <label>
+      "Repeat"
+      <select name="repeat" value="once">
+        for repeat in Repeat.all { <option value={repeat.name}>{repeat.label}</option> }
+      </select>
+    </label>
+    <button class="primary">"Add"</button>
+  </form>
+}
