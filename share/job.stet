@@ -1,4 +1,6 @@
-// What a job asks for. A form shows the message that follows each `where`.
+// What a job asks for, and what it takes to satisfy it. A form shows the message that follows each
+// `where`.
+import ./span { Span }
 
 pub const max_housemates = 20
 
@@ -16,4 +18,26 @@ pub data Details {
   minutes: Length = 30,
   crew_size: CrewSize = 2,
   required: List<Text> = [],
+}
+  where required.size <= crew_size and are_different(required),
+    "More people must be there than the job takes."
+
+// A time, and the ids of those who would work then.
+pub data Booking { span: Span, crew: List<Text> }
+
+pub fn Booking.suits(self, job: Details) -> Bool {
+  @span.minutes() == job.minutes
+    and @crew.size == job.crew_size
+    and are_different(@crew)
+    and job.required.all(id => @crew.has(id))
+}
+
+pub fn are_different(ids: [Text]) -> Bool {
+  claim result == every i in 0..ids.size { every j in 0..i { ids[i] != ids[j] } }
+
+  for i, id in ids {
+    if ids[..i].has(id) { return false }
+  }
+
+  true
 }

@@ -1,0 +1,150 @@
+// Finds a job's earliest time and fairest crew. It works on plain values, and knows nothing of the
+// store or the clock.
+import ../share/job { are_different, Booking, Details }
+import ../share/span { covers, has_minute, Minute, Span }
+
+// `booked` has the times of the jobs that they're confirmed for, and `minutes_helped` counts those
+// as well as the jobs that they've done.
+pub data Helper { id: Text, free: List<Span>, booked: List<Span> = [], minutes_helped: Int = 0 }
+
+pub fn Helper.can_work(self, span: Span) -> Bool {
+  covers(@free, span) and not @booked.any(other => other.overlaps(span))
+}
+
+// Returns the earliest time from `from` on that the job can be done, and who should do it.
+pub fn suggest(job: Details, helpers: [Helper], from: Minute) -> Booking? {
+  // The crew is the one that the job asks for.
+  claim if result is some(found) {
+    found.span.start >= from
+      and found.span.minutes() == job.minutes
+      and found.crew.size == job.crew_size
+      and every id in job.required { found.crew.has(id) }
+  }
+
+  // Nobody is asked for a minute that they didn't offer, or have given to another job.
+  claim if result is some(found) {
+    every id in found.crew {
+      any helper in helpers { helper.id == id and is_free_throughout(helper, found.span) }
+    }
+  }
+
+  // No earlier time would have worked, and there's no suggestion only if no time would.
+  claim every other: Minute {
+    if other >= from and can_start(job, helpers, other) {
+      result is some(found) and found.span.start <= other
+    }
+  }
+
+  start = try earliest_start(job, helpers, from)
+  span = Span { start, end: start + job.minutes }
+  Booking { span, crew: job.required + fairest(job, helpers, span).map(helper => helper.id) }
+}
+
+spec fn is_free_throughout(helper: Helper, wanted: Span) -> Bool {
+  every minute in wanted.start..wanted.end {
+    has_minute(helper.free, minute) and not has_minute(helper.booked, minute)
+  }
+}
+
+// Whether they could take one of the places that the job doesn't require anyone for.
+fn Helper.can_fill_in(self, job: Details, span: Span) -> Bool {
+  not job.required.has(@id) and @can_work(span)
+}
+
+fn has_enough(job: Details, helpers: [Helper], span: Span) -> Bool {
+  job.required.all(id => helpers.any(helper => helper.id == id and helper.can_work(span)))
+    and job.required.size + helpers.count(helper => helper.can_fill_in(job, span)) >= job.crew_size
+}
+
+fn can_start(job: Details, helpers: [Helper], start: Minute) -> Bool {
+  Span.of(start, start + job.minutes) is some(span) and has_enough(job, helpers, span)
+}
+
+fn earliest_start(job: Details, helpers: [Helper], from: Minute) -> Minute? {
+  claim if result is some(found) { found >= from and can_start(job, helpers, found) }
+  claim every other: Minute {
+    if other >= from and can_start(job, helpers, other) { result is some(found) and found <= other }
+  }
+
+  starts = openings(helpers, from)
+  prove every other: Minute {
+    if other >= from and can_start(job, helpers, other) {
+      any start in starts { start <= other and can_start(job, helpers, start) }
+    }
+  } by {
+    slides_to_an_opening(job, helpers, from, starts, other)
+  }
+
+  starts.first_where(start => can_start(job, helpers, start))
+}
+
+// A job can only become possible as someone's free time begins or another job ends.
+spec fn is_opening(helpers: [Helper], minute: Int) -> Bool {
+  any helper in helpers {
+    helper.free.any(span => span.start == minute) or helper.booked.any(span => span.end == minute)
+  }
+}
+
+// Returns the only starts that are worth trying, in order.
+fn openings(helpers: [Helper], from: Minute) -> List<Minute> {
+  claim result.has(from) and result.is_sorted() and every start in result { start >= from }
+  claim every start: Minute {
+    if start >= from and is_opening(helpers, start) { result.has(start) }
+  }
+
+  var starts: List<Minute> = [from]
+  for helper in helpers {
+    starts += helper.free.map(span => span.start)
+    starts += helper.booked.map(span => span.end)
+  }
+
+  starts.filter(start => start >= from).sorted()
+}
+
+// A job that can start at any other minute could also start a minute sooner.
+proof fn slides_to_an_opening(
+  job: Details,
+  helpers: [Helper],
+  from: Minute,
+  starts: [Minute],
+  late: Minute,
+) {
+  require starts.has(from)
+  require every start: Minute {
+    if start >= from and is_opening(helpers, start) { starts.has(start) }
+  }
+
+  claim if late >= from and can_start(job, helpers, late) {
+    any start in starts { start <= late and can_start(job, helpers, start) }
+  }
+
+  if late > from and can_start(job, helpers, late) and not is_opening(helpers, late) {
+    span = Span { start: late, end: late + job.minutes }
+    sooner = Span { start: late - 1, end: late - 1 + job.minutes }
+    prove every helper in helpers {
+      if helper.can_work(span) { helper.can_work(sooner) }
+    }
+
+    prove has_enough(job, helpers, sooner)
+    slides_to_an_opening(job, helpers, from, starts, late - 1)
+  }
+}
+
+// Fills the places that are left once the required people have theirs.
+fn fairest(job: Details, helpers: [Helper], span: Span) -> List<Helper> {
+  require has_enough(job, helpers, span)
+
+  // Nobody is picked over a free housemate who has helped less.
+  claim every picked in result {
+    every other in helpers {
+      if other.can_fill_in(job, span) and other.minutes_helped < picked.minutes_helped {
+        result.has(other)
+      }
+    }
+  }
+
+  var candidates = helpers.filter(helper => helper.can_fill_in(job, span))
+  candidates.sort_by(helper => helper.minutes_helped)
+  candidates.truncate(job.crew_size - job.required.size)
+  candidates
+}
