@@ -33,7 +33,9 @@ pub fn Booking.suits(self, job: Details) -> Bool {
 }
 
 pub fn are_different(ids: [Text]) -> Bool {
-  claim result == every i in 0..ids.size { every j in 0..i { ids[i] != ids[j] } }
+  claim result == every i in 0..ids.size {
+    every j in 0..i { ids[i] != ids[j] }
+  }
 
   for i, id in ids {
     if ids[..i].has(id) { return false }

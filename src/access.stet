@@ -44,3 +44,23 @@ pub fn free_times(db: State, _viewer: Viewer, person_id: Str) -> List<Span> {
   stored = db.free_times.get(person_id) else return []
   stored.read(private_rows.read_as(person_id))?.spans else []
 }
+
+// ## What may be done to a job
+
+pub type Action = see | change
+
+// Returns why the viewer may not do this, or none if they may. The page's buttons come from this
+// too, so it offers only what the server would allow.
+pub fn refusal(viewer: Viewer, saved: Job, action: Action) -> Str? {
+  match action {
+    :see => none
+    :change if viewer.is_organizer or saved.listed_by == viewer.id => none
+    :change => "Only whoever listed this job, or an organizer, can change it."
+  }
+}
+
+pub fn job(db: State, viewer: Viewer, id: Str, action: Action) -> Job {
+  saved = db.jobs.get(id) else fail calls.not_found("That job is no longer on the list.")
+  if refusal(viewer, saved, action) is some(reason) { fail calls.forbidden(reason) }
+  saved
+}

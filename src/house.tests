@@ -2,10 +2,12 @@
 import calls { Edit }
 import time
 import server/scenarios { TestClient }
+import ../share/job { Details }
 import ../share/span { Minute, minute_of, minutes_a_day, Span }
 import ./account { signed_in }
 import ./free_times
 import ./people { id_of, invited }
+import ./jobs
 
 pub data Resident { client: TestClient, id: Text }
 
@@ -49,3 +51,6 @@ pub fn Resident.free(self) -> List<Span> {
   schedules = @client.send(Server.free_times.everyone())
   schedules.first_where(it => it.person.id == @id)?.free else panic("not listed")
 }
+
+// Returns the job's id.
+pub fn Resident.list(self, details: Details) -> Text { @client.send(Server.jobs.add(details)) }

@@ -8,6 +8,7 @@ import fields
 import server/backend { After, Staff, Tx }
 import server/members
 import server/password_reset
+import ../share/job { max_housemates }
 import ./account
 import ./account_mail
 import ./roles { Role }
@@ -72,8 +73,7 @@ data Invitation { name: Name, email: Text }
 Invitation is backend.Change {
   fn save(self, staff: Staff, edit db: State, edit tx: Tx) {
     member = password_reset.invite(edit tx, @email, members.as_staff(staff), database)
-    account.check_name_is_free(db, member.id, @name)
-    db.people.put(member.id, Person { name: @name })
+    record_arrival(edit db, member.id, @name)
   }
 }
 
@@ -97,8 +97,16 @@ export mutation move_out(staff: Staff, edit db: State, edit tx: Tx, id: Text) {
 export mutation move_back_in(staff: Staff, edit db: State, edit tx: Tx, id: Text) {
   members.enable(edit tx, id, members.as_staff(staff), database)
   person = db.people.get(id) else fail calls.not_found()
-  account.check_name_is_free(db, id, person.name)
-  db.people.put(id, Person { ..person, has_moved_out: false })
+  record_arrival(edit db, id, person.name)
+}
+
+fn record_arrival(edit db: State, id: Str, name: Name) {
+  if db.people.all().keys().count(other => other != id and db.lives_here(other)) >= max_housemates {
+    fail calls.invalid("A household has up to {max_housemates} people. Move someone out first.")
+  }
+
+  account.check_name_is_free(db, id, name)
+  db.people.put(id, Person { name })
 }
 
 fn record_departure(edit db: State, id: Str) {

@@ -76,3 +76,15 @@ test "an organizer can move out another, even the first, but not themselves" wit
     expect ann.send(Server.people.move_out(ann_id)) fails e and e.kind is :forbidden
   })
 }
+
+test "a household has up to 20 people" with scenarios {
+  play(() => {
+    organizer = signed_in("admin")
+    for n in 2..=20 {
+      organizer.send(Server.people.invite("No. {n}", "{n}@example.com"))
+    }
+
+    expect organizer.send(Server.people.invite("Ann", "ann@example.com")) fails e
+      and e.message.contains("up to 20 people")
+  })
+}

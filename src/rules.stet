@@ -16,6 +16,13 @@ pub fn jobs_are_signed(before: State, after: State, tx: Tx) -> Bool {
   after.jobs.all_new_values(before.jobs, job => job.listed_by, id => id == tx.user_id)
 }
 
+pub fn lister_changes_job(before: State, after: State, tx: Tx) -> Bool {
+  after.jobs.all_changes(before.jobs, (_, was, now) => {
+    job = was else return true
+    now?.details == job.details or is_organizer(tx.role) or job.listed_by == tx.user_id
+  })
+}
+
 pub fn times_are_own(before: State, after: State, tx: Tx) -> Bool {
   after.free_times.all_changes(before.free_times, (id, _, _) => id == tx.user_id)
 }

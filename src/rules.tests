@@ -52,3 +52,11 @@ test "nobody changes someone else's free times" {
   expect broken_by(each("bo", "olga"), db => set_free(edit db, "cy", 0, 10))
     == "nobody changes someone else's free times"
 }
+
+test "only whoever listed a job, or an organizer, changes it" {
+  rule = "only whoever listed a job, or an organizer, changes it"
+  edited = Job { details: Details { title: "Another job" }, listed_by: "ann" }
+  expect broken_by(each("ann", "olga"), db => db.jobs.put("rug", edited)) is none
+  expect broken_by("bo", db => db.jobs.put("rug", edited)) == rule
+  expect broken_by("bo", db => db.jobs.remove("rug")) == rule
+}

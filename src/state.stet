@@ -65,6 +65,10 @@ pub State is saved_state.Stored {
       rules.jobs_are_signed(before, after, tx),
     )
     tx.guard_rule(
+      "only whoever listed a job, or an organizer, changes it",
+      rules.lister_changes_job(before, after, tx),
+    )
+    tx.guard_rule(
       "nobody changes someone else's free times",
       rules.times_are_own(before, after, tx),
     )
