@@ -32,6 +32,10 @@ pub fn Booking.suits(self, job: Details) -> Bool {
     and job.required.all(id => @crew.has(id))
 }
 
+pub fn Booking.clashes_with(self, other: Booking) -> Bool {
+  @span.overlaps(other.span) and @crew.any(id => other.crew.has(id))
+}
+
 pub fn are_different(ids: [Text]) -> Bool {
   claim result == every i in 0..ids.size {
     every j in 0..i { ids[i] != ids[j] }

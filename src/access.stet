@@ -47,15 +47,19 @@ pub fn free_times(db: State, _viewer: Viewer, person_id: Str) -> List<Span> {
 
 // ## What may be done to a job
 
-pub type Action = see | change
+pub type Action = see | change | confirm
 
 // Returns why the viewer may not do this, or none if they may. The page's buttons come from this
 // too, so it offers only what the server would allow.
 pub fn refusal(viewer: Viewer, saved: Job, action: Action) -> Str? {
+  has_crew = saved.booking is not none
   match action {
-    :see => none
-    :change if viewer.is_organizer or saved.listed_by == viewer.id => none
-    :change => "Only whoever listed this job, or an organizer, can change it."
+    :change if not viewer.is_organizer and saved.listed_by != viewer.id =>
+      "Only whoever listed this job, or an organizer, can change it."
+    :change if has_crew => "This job has a confirmed crew. Call it off before changing the job."
+    :confirm if not viewer.is_organizer => "Only an organizer can confirm a crew."
+    :confirm if has_crew => "This job already has a confirmed crew."
+    :see | :change | :confirm => none
   }
 }
 

@@ -1,7 +1,11 @@
+import calls { Seen }
 import server/access_test { Customer }
-import server/scenarios { anonymous }
+import server/scenarios { anonymous, TestClient }
 import server/two_worlds
+import ../share/job { Booking, Details }
 import ./account { joined, signed_in }
+import ./crews { Proposal }
+import ./house { between, resident, Resident }
 import ./main { play }
 import ./people { invited }
 
@@ -14,10 +18,11 @@ test "outsiders can use no route, and housemates none of the organizer's" with s
 test "only organizers can tell what someone's email address is" with scenarios {
   set_time_limit(5m)
   two_worlds.run(play, worlds => {
-    (organizer, bo) = (signed_in("admin"), joined("Bo"))
+    (organizer, bo) = (signed_in("admin"), resident("Bo"))
+    bo.offer(:tue, "10:00", "12:00")
     _ = worlds.secretly_either(
       owner: organizer,
-      outsiders: [bo, anonymous()],
+      outsiders: [bo.client, anonymous()],
       () => organizer.post_call(Server.people.invite("Ann", "ann@example.com")),
       () => organizer.post_call(Server.people.invite("Ann", "amy@example.com")),
     )
@@ -30,14 +35,30 @@ const for_housemates = """
   """
 
 fn set_up_users(name: Str) -> Customer {
-  (housemate, signed_out, organizer) = (joined(name), joined("old-{name}"), signed_in("admin"))
+  (housemate, signed_out, organizer) = (resident(name), joined("old-{name}"), signed_in("admin"))
   expect signed_out.post("/_calls/sign_out", "").status() == 204
   (moved_out, moved_out_id) = invited("left-{name}")
   organizer.send(Server.people.move_out(moved_out_id))
+  _ = confirm_a_job(organizer, [housemate, resident("mate-{name}")])
   Customer {
-    people: [housemate],
+    people: [housemate.client],
     staff: [organizer],
-    staff_only: ["/_calls/people/*", "/_calls/household/configure", "/_calls/household/zones"],
+    staff_only: [
+      "/_calls/people/*", "/_calls/crews/confirm", "/_calls/household/configure",
+      "/_calls/household/zones",
+    ],
     refused: [(signed_out, for_housemates), (moved_out, for_housemates)],
   }
+}
+
+// Returns the job's id.
+fn confirm_a_job(organizer: TestClient, people: [Resident]) -> Text {
+  crew = people.map(person => person.id)
+  details = Details { title: "Move the sofa", minutes: 60, required: crew }
+  for person in people { person.offer(:sun, "10:00", "12:00") }
+
+  job_id = people[0].list(details)
+  booking = Booking { span: between(:sun, "10:00", "11:00"), crew }
+  organizer.send(Server.crews.confirm(Seen.of(Proposal { job_id, details, booking })))
+  job_id
 }

@@ -53,6 +53,16 @@ export mutation withdraw(edit db: State, edit tx: Tx, spans: List<Span>) {
 pub fn save(edit db: State, writer: Viewer, free: [Span], now: Int) {
   spans = free.filter(it => it.end > now)
   check_count(spans)
+  for (_, job) in access.jobs(db, writer) {
+    if job.span_for(writer.id) is some(taken)
+        and taken.end > now
+        and not span.covers(spans, taken) {
+      fail calls.invalid(
+        "You're confirmed for “{job.details.title}” then. Drop out of that job first."
+      )
+    }
+  }
+
   db.free_times.put(writer.id, Private(writer.id, FreeTimes { spans }))
 }
 

@@ -1,5 +1,5 @@
 // The household that most scenes start from.
-import calls { Edit }
+import calls { Edit, ExportCall }
 import time
 import server/scenarios { TestClient }
 import ../share/job { Details }
@@ -54,3 +54,9 @@ pub fn Resident.free(self) -> List<Span> {
 
 // Returns the job's id.
 pub fn Resident.list(self, details: Details) -> Text { @client.send(Server.jobs.add(details)) }
+
+// Sends a call, and returns what they're told if it's refused.
+pub fn Resident.refusal<T: Owned>(self, call: ExportCall<T>) -> Text? {
+  _ = @client.send(call) catch error { return error.message }
+  none
+}

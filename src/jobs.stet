@@ -55,7 +55,7 @@ export mutation remove(edit db: State, edit tx: Tx, seen: Seen<Listing>) {
   db.jobs.remove(id)
 }
 
-pub fn check_all_live_here(db: State, viewer: Viewer, ids: [Text]) {
+fn check_all_live_here(db: State, viewer: Viewer, ids: [Text]) {
   for id in ids {
     person = access.person(db, viewer, id)
     if person.has_moved_out { fail calls.invalid("{person.name} has moved out.") }

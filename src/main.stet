@@ -17,8 +17,8 @@ import ./people
 import ./routes
 import ./state { database }
 
-// The only way to someone's saved free times takes a Viewer, which only a housemate can get.
-claim never uses private_rows.read_as except [access.free_times]
+// Outside the rules, reading saved free times takes a Viewer, which only a housemate can get.
+claim never uses private_rows.read_as except [access.free_times, state.State.rules]
 
 fn main() {
   system.private_file_modes()  // so that this machine's other users can't read what it saves

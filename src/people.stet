@@ -25,6 +25,10 @@ pub fn add_first_organizer() {
     database,
     Role.organizer.rank(),
     (draft, added) => {
+      if not roles.is_organizer(draft.tx.role) {
+        panic("this change has the rank that's given above")
+      }
+
       draft.state.people.put(added.id, Person { name: "Organizer" })
     },
   )

@@ -1,5 +1,7 @@
 // The rules that state.stet lists. Each compares the State before a change with the State after it.
+import server/private_rows
 import server/saved_state { Tx }
+import ../share/span { covers, minute_of, Span }
 import ./roles { is_organizer }
 import ./state { State }
 
@@ -16,13 +18,60 @@ pub fn jobs_are_signed(before: State, after: State, tx: Tx) -> Bool {
   after.jobs.all_new_values(before.jobs, job => job.listed_by, id => id == tx.user_id)
 }
 
+// Nobody may while it has a crew, who agreed to it as it was.
 pub fn lister_changes_job(before: State, after: State, tx: Tx) -> Bool {
   after.jobs.all_changes(before.jobs, (_, was, now) => {
     job = was else return true
-    now?.details == job.details or is_organizer(tx.role) or job.listed_by == tx.user_id
+    may_change = job.booking is none and (is_organizer(tx.role) or job.listed_by == tx.user_id)
+    may_change or now?.details == job.details
   })
 }
 
 pub fn times_are_own(before: State, after: State, tx: Tx) -> Bool {
   after.free_times.all_changes(before.free_times, (id, _, _) => id == tx.user_id)
+}
+
+pub fn confirmed_times_stay(before: State, after: State, tx: Tx) -> Bool {
+  after.free_times.all_changes(before.free_times, (id, _, _) => {
+    after.jobs.all().to_list().all(((_, job)) => {
+      span = job.span_for(id) else return true
+      span.end <= minute_of(tx.now) or has_offered(after, id, span)
+    })
+  })
+}
+
+pub fn organizer_confirms_ahead(before: State, after: State, tx: Tx) -> Bool {
+  after.jobs.all_new_values(
+    before.jobs,
+    job => job.booking,
+    confirmed => {
+      booking = confirmed else return true
+      is_organizer(tx.role) and booking.span.start >= minute_of(tx.now)
+    },
+  )
+}
+
+pub fn crews_are_free(before: State, after: State) -> Bool {
+  after.jobs.all_new_values(
+    before.jobs,
+    job => job.booking,
+    confirmed => {
+      booking = confirmed else return true
+      booking.crew.all(id => after.lives_here(id) and has_offered(after, id, booking.span))
+    },
+  )
+}
+
+pub fn crews_never_clash(before: State, after: State) -> Bool {
+  after.jobs.all_changes(before.jobs, (id, _, now) => {
+    booking = now?.booking else return true
+    after.jobs.all().keys().all(other_id => {
+      other_id == id or after.jobs.get(other_id)?.booking?.clashes_with(booking) != true
+    })
+  })
+}
+
+fn has_offered(db: State, person_id: Str, span: Span) -> Bool {
+  stored = db.free_times.get(person_id) else return false
+  stored.read(private_rows.read_as(person_id)) is some(times) and covers(times.spans, span)
 }

@@ -1,20 +1,27 @@
 // These tests break each rule on purpose. The mutations never do, so nothing else would notice if a
 // rule were weakened or removed.
 import server/private_rows { Private }
-import ../share/job { Details }
+import ../share/job { Booking, Details }
 import ../share/span { Span }
 import ./roles { Role }
 import ./state { FreeTimes, Household, Job, Person }
 
-// Olga is the organizer, and Ann has listed the rug.
+// It's minute 100. Olga is the organizer, and Ann has listed two jobs. She and Bo are confirmed for
+// the sofa at minute 200. Everyone but Olga is free until minute 500.
 fn sample() -> State {
   var db = State {}
   for id in ["olga", "ann", "bo", "cy"] { db.people.put(id, Person { name: "Someone" }) }
   db.jobs.put("rug", listed_by("ann"))
+  db.jobs.put("sofa", booked(200, ["ann", "bo"]))
+  for id in ["ann", "bo", "cy"] { set_free(edit db, id, 0, 500) }
   db
 }
 
 fn listed_by(id: Str) -> Job { Job { details: Details { title: "A job" }, listed_by: id } }
+
+fn booked(start: Int, crew: List<Text>) -> Job {
+  Job { ..listed_by("ann"), booking: Booking { span: Span { start, end: start + 30 }, crew } }
+}
 
 fn set_free(edit db: State, id: Str, start: Int, end: Int) {
   db.free_times.put(id, Private(id, FreeTimes { spans: [Span { start, end }] }))
@@ -59,4 +66,34 @@ test "only whoever listed a job, or an organizer, changes it" {
   expect broken_by(each("ann", "olga"), db => db.jobs.put("rug", edited)) is none
   expect broken_by("bo", db => db.jobs.put("rug", edited)) == rule
   expect broken_by("bo", db => db.jobs.remove("rug")) == rule
+  expect broken_by(each("ann", "olga"), db => db.jobs.remove("sofa")) == rule
+}
+
+test "nobody withdraws a time while they're confirmed for it" {
+  expect broken_by("bo", db => set_free(edit db, "bo", 200, 230)) is none
+  expect broken_by("bo", db => set_free(edit db, "bo", 200, 229))
+    == "nobody withdraws a time while they're confirmed for it"
+}
+
+test "only an organizer confirms a crew, and not for a time that has passed" {
+  rule = "only an organizer confirms a crew, and not for a time that has passed"
+  expect broken_by("olga", db => db.jobs.put("rug", booked(100, ["ann", "bo"]))) is none
+  expect broken_by("ann", db => db.jobs.put("rug", booked(100, ["ann", "bo"]))) == rule
+  expect broken_by("olga", db => db.jobs.put("rug", booked(99, ["ann", "bo"]))) == rule
+}
+
+test "nobody is confirmed unless they live here and are free" {
+  rule = "nobody is confirmed unless they live here and are free"
+  expect broken_by("olga", db => db.jobs.put("rug", booked(471, ["ann", "bo"]))) == rule
+  expect broken_by("olga", db => db.jobs.put("rug", booked(300, ["ann", "olga"]))) == rule
+  expect rule == broken_by("olga", db => {
+    db.people.put("cy", Person { name: "Cy", has_moved_out: true })
+    db.jobs.put("rug", booked(300, ["ann", "cy"]))
+  })
+}
+
+test "nobody is confirmed for two jobs at once" {
+  expect broken_by("olga", db => db.jobs.put("rug", booked(each(170, 230), ["cy", "bo"]))) is none
+  expect broken_by("olga", db => db.jobs.put("rug", booked(each(171, 229), ["cy", "bo"])))
+    == "nobody is confirmed for two jobs at once"
 }

@@ -4,7 +4,7 @@ import server/members
 import server/private_rows { Private }
 import server/saved_state
 import server/store
-import ../share/job { Details }
+import ../share/job { Booking, Details }
 import ../share/span { Span }
 import ./roles { Role }
 import ./rules
@@ -21,7 +21,14 @@ pub data Person { name: Name, has_moved_out: Bool = false }
 // The spans are in order, and no two of them touch.
 pub data FreeTimes { spans: List<Span> }
 
-pub data Job { details: Details, listed_by: Text }
+// `booking` is none until a crew has been confirmed.
+pub data Job { details: Details, listed_by: Text, booking: Booking? = none }
+  where booking?.suits(details) != false
+
+// When this person is confirmed to work on the job, if they are.
+pub fn Job.span_for(self, person_id: Str) -> Span? {
+  if @booking is some(booking) and booking.crew.has(person_id) { booking.span } else { none }
+}
 
 pub type State {
   pub household: Household? = none,                       // none until an organizer has set it up
@@ -56,21 +63,55 @@ pub State is saved_state.Stored {
 
   // This runs after every change. If a rule is broken, nothing is saved.
   fn rules(before: State, after: State, edit tx: saved_state.Tx) {
-    tx.guard_rule(
+    kept_household = tx.keeps_rule(
       "only an organizer changes the household, or who lives in it",
       rules.organizer_runs_household(before, after, tx),
     )
-    tx.guard_rule(
+    proved require kept_household
+
+    kept_signed = tx.keeps_rule(
       "nobody lists a job in someone else's name",
       rules.jobs_are_signed(before, after, tx),
     )
-    tx.guard_rule(
+    proved require kept_signed
+
+    kept_listings = tx.keeps_rule(
       "only whoever listed a job, or an organizer, changes it",
       rules.lister_changes_job(before, after, tx),
     )
-    tx.guard_rule(
+    proved require kept_listings
+
+    kept_own_times = tx.keeps_rule(
       "nobody changes someone else's free times",
       rules.times_are_own(before, after, tx),
     )
+    proved require kept_own_times
+
+    kept_promises = tx.keeps_rule(
+      "nobody withdraws a time while they're confirmed for it",
+      rules.confirmed_times_stay(before, after, tx),
+    )
+    proved require kept_promises
+
+    kept_confirming = tx.keeps_rule(
+      "only an organizer confirms a crew, and not for a time that has passed",
+      rules.organizer_confirms_ahead(before, after, tx),
+    )
+    proved require kept_confirming
+
+    kept_offers = tx.keeps_rule(
+      "nobody is confirmed unless they live here and are free",
+      rules.crews_are_free(before, after),
+    )
+    proved require kept_offers
+  }
+
+  // A release also tests this on the rows that it starts with.
+  fn invariants(before: State, after: State, edit checks: saved_state.Checks) {
+    kept_apart = checks.keeps_rule(
+      "nobody is confirmed for two jobs at once",
+      rules.crews_never_clash(before, after),
+    )
+    proved require kept_apart
   }
 }

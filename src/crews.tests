@@ -1,0 +1,137 @@
+import calls { Edit, ExportCall }
+import tasks
+import server/scenarios { wait }
+import ./house { between, Day, House, move_in, Resident }
+import ./jobs
+import ./main { play }
+import ./free_times
+import ./people
+
+with scenarios
+
+const sofa = Details { title: "Move the sofa", minutes: 60 }
+const rug = Details { title: "Beat the rug", minutes: 60 }
+
+// Everyone is free on Tuesday from 10:00 to 14:00.
+fn free_house() -> House {
+  people = move_in()
+  for person in [people.olga, people.ann, people.bo, people.cy] {
+    person.offer(:tue, "10:00", "14:00")
+  }
+
+  people
+}
+
+// Has the first of the crew list the job, and returns it with a time on Tuesday.
+fn proposal(
+  details: Details,
+  crew: [Resident],
+  from: Str = "10:00",
+  until: Str = "11:00",
+) -> Proposal {
+  booking = Booking { span: between(:tue, from, until), crew: crew.map(it => it.id) }
+  Proposal { job_id: crew[0].list(details), details, booking }
+}
+
+fn confirming(proposed: Proposal) -> ExportCall<()> { Server.crews.confirm(Seen.of(proposed)) }
+
+test "only an organizer confirms a crew, and only once" {
+  play(() => {
+    House { olga, ann, bo, .. } = free_house()
+    call = confirming(proposal(sofa, [ann, bo]))
+    expect ann.refusal(call) == "Only an organizer can confirm a crew."
+    expect olga.refusal(call) is none
+    expect olga.refusal(call) == "This job already has a confirmed crew."
+  })
+}
+
+test "confirmation is refused if a member has withdrawn even a minute of the time" {
+  play(() => {
+    House { olga, ann, bo, .. } = free_house()
+    (from, until) = each(("10:00", "10:01"), ("10:30", "10:31"), ("10:59", "11:00"))
+    bo.withdraw(:tue, from, until)
+    expect olga.refusal(confirming(proposal(sofa, [ann, bo]))) == "Bo is no longer free then."
+  })
+}
+
+test "confirmation is refused if a member has an overlapping job, but not one that only touches" {
+  play(() => {
+    House { olga, ann, bo, cy } = free_house()
+    olga.client.send(confirming(proposal(sofa, [ann, bo])))
+    expect olga.refusal(confirming(proposal(rug, [cy, bo], "10:59", "11:59")))
+      == "Bo is now confirmed for “Move the sofa” then."
+    olga.client.send(confirming(proposal(rug, [cy, bo], "11:00", "12:00")))
+    olga.client.send(confirming(proposal(rug, [cy, olga])))
+  })
+}
+
+test "of several overlapping confirmations that are sent at once, exactly one is saved" {
+  play(() => {
+    House { olga, ann, bo, cy } = free_house()
+    racing = [ann, cy, olga].map(other => confirming(proposal(sofa, [other, bo])))
+    simulate(only: [], () => {
+      replies = tasks.map_index(racing.size, i => olga.client.post_call(racing[i]))
+      expect replies.count(reply => reply.status() == 200) == 1
+    })
+  })
+}
+
+test "of a confirmation and a withdrawal that are sent at once, exactly one is saved" {
+  play(() => {
+    House { olga, ann, bo, .. } = free_house()
+    call = confirming(proposal(sofa, [ann, bo]))
+    withdrawal = Server.free_times.withdraw([between(:tue, "10:30", "12:00")])
+    simulate(only: [], () => {
+      refusals =
+        tasks.map_index(2, i => if i == 0 { olga.refusal(call) } else { bo.refusal(withdrawal) })
+      expect refusals.count(it => it is none) == 1
+    })
+  })
+}
+
+test "a forged crew is refused" {
+  play(() => {
+    House { olga, ann, bo, cy } = free_house()
+    forged = [
+      proposal(sofa, [ann]),
+      proposal(sofa, [ann, ann]),
+      proposal(sofa, [ann, bo, cy]),
+      proposal(sofa, [ann, bo], "10:00", "10:30"),
+      proposal(Details { ..sofa, required: [cy.id] }, [ann, bo]),
+    ]
+
+    for proposed in forged {
+      expect olga.refusal(confirming(proposed))
+        == "That isn't the crew or the length that this job needs."
+    }
+  })
+}
+
+test "a suggestion goes stale if its job is edited, a member moves out, or its time passes" {
+  play(() => {
+    House { olga, ann, bo, cy } = free_house()
+    (edited, deserted, late) =
+      (proposal(sofa, [ann, bo]), proposal(sofa, [ann, cy]), proposal(sofa, [ann, bo]))
+    _ = ann.client.send(Server.jobs.update(edited.job_id, Edit.of(sofa, rug)))
+    expect olga.client.send(confirming(edited)) fails e and e.code == "changed_elsewhere"
+    olga.client.send(Server.people.move_out(cy.id))
+    expect olga.refusal(confirming(deserted)) == "Cy has moved out."
+    wait(25h + 1m)
+    expect olga.refusal(confirming(late)) == "That time has already passed."
+  })
+}
+
+test "a confirmed job can't be edited or removed, and its time can't be withdrawn" {
+  play(() => {
+    House { olga, ann, bo, .. } = free_house()
+    proposed = proposal(sofa, [ann, bo])
+    olga.client.send(confirming(proposed))
+    locked = "This job has a confirmed crew. Call it off before changing the job."
+    expect ann.refusal(Server.jobs.update(proposed.job_id, Edit.of(sofa, rug))) == locked
+    listing = jobs.Listing { id: proposed.job_id, details: sofa }
+    expect olga.refusal(Server.jobs.remove(Seen.of(listing))) == locked
+    expect bo.withdraw(:tue, "10:59", "14:00") fails e
+      and e.message == "You're confirmed for “Move the sofa” then. Drop out of that job first."
+    bo.withdraw(:tue, "11:00", "14:00")
+  })
+}
