@@ -47,23 +47,34 @@ pub fn free_times(db: State, _viewer: Viewer, person_id: Str) -> List<Span> {
 
 // ## What may be done to a job
 
-pub type Action = see | change | confirm
+pub type Action = see | change | confirm | call_off | drop_out | mark_done
 
 // Returns why the viewer may not do this, or none if they may. The page's buttons come from this
 // too, so it offers only what the server would allow.
 pub fn refusal(viewer: Viewer, saved: Job, action: Action) -> Str? {
   has_crew = saved.booking is not none
+  is_in_crew = saved.span_for(viewer.id) is not none
   match action {
     :change if not viewer.is_organizer and saved.listed_by != viewer.id =>
       "Only whoever listed this job, or an organizer, can change it."
     :change if has_crew => "This job has a confirmed crew. Call it off before changing the job."
     :confirm if not viewer.is_organizer => "Only an organizer can confirm a crew."
     :confirm if has_crew => "This job already has a confirmed crew."
-    :see | :change | :confirm => none
+    :call_off if not viewer.is_organizer => "Only an organizer can call off a crew."
+    :call_off | :drop_out | :mark_done if not has_crew => "This job has no confirmed crew now."
+    :drop_out if not is_in_crew => "You aren't in this job's crew."
+    :mark_done if not is_in_crew => "Only a member of its crew can mark a job done."
+    :see | :change | :confirm | :call_off | :drop_out | :mark_done => none
   }
 }
 
 pub fn job(db: State, viewer: Viewer, id: Str, action: Action) -> Job {
+  if db.done.get(id) is some(done) {
+    fail calls.invalid(
+      "{person(db, viewer, done.marked_by).name} has already marked that job done."
+    )
+  }
+
   saved = db.jobs.get(id) else fail calls.not_found("That job is no longer on the list.")
   if refusal(viewer, saved, action) is some(reason) { fail calls.forbidden(reason) }
   saved

@@ -39,26 +39,31 @@ fn set_up_users(name: Str) -> Customer {
   expect signed_out.post("/_calls/sign_out", "").status() == 204
   (moved_out, moved_out_id) = invited("left-{name}")
   organizer.send(Server.people.move_out(moved_out_id))
-  _ = confirm_a_job(organizer, [housemate, resident("mate-{name}")])
+  crew = [housemate, resident("mate-{name}")]
+  organizer.send(Server.crews.call_off(confirm_a_job(organizer, crew)))
+  housemate.client.send(Server.crews.drop_out(confirm_a_job(organizer, crew)))
+  housemate.client.send(Server.crews.mark_done(confirm_a_job(organizer, crew)))
+  _ = confirm_a_job(organizer, crew)
   Customer {
     people: [housemate.client],
     staff: [organizer],
     staff_only: [
-      "/_calls/people/*", "/_calls/crews/confirm", "/_calls/household/configure",
+      "/_calls/people/*", "/_calls/crews/confirm",
+      "/_calls/crews/call_off", "/_calls/household/configure",
       "/_calls/household/zones",
     ],
     refused: [(signed_out, for_housemates), (moved_out, for_housemates)],
   }
 }
 
-// Returns the job's id.
-fn confirm_a_job(organizer: TestClient, people: [Resident]) -> Text {
+fn confirm_a_job(organizer: TestClient, people: [Resident]) -> Seen<Proposal> {
   crew = people.map(person => person.id)
   details = Details { title: "Move the sofa", minutes: 60, required: crew }
   for person in people { person.offer(:sun, "10:00", "12:00") }
 
   job_id = people[0].list(details)
   booking = Booking { span: between(:sun, "10:00", "11:00"), crew }
-  organizer.send(Server.crews.confirm(Seen.of(Proposal { job_id, details, booking })))
-  job_id
+  seen = Seen.of(Proposal { job_id, details, booking })
+  organizer.send(Server.crews.confirm(seen))
+  seen
 }

@@ -1,12 +1,13 @@
-// Confirming a crew.
+// Confirming a crew, and the ways that one ends.
 import calls { Seen }
 import server/backend { Tx }
 import ../share/job { Booking, Details }
 import ../share/span { covers, minute_of, Span }
 import ./access { Viewer }
-import ./state { Job, State }
+import ./free_times
+import ./state { DoneJob, Job, Reason, Setback, State }
 
-// What the organizer was looking at when they chose to confirm.
+// A job and a crew for it, as someone saw them when they pressed a button.
 pub data Proposal { job_id: Text, details: Details, booking: Booking }
 
 // A suggestion is never saved, and may be stale or forged by the time that it comes back. So all of
@@ -23,7 +24,7 @@ export mutation confirm(edit db: State, edit tx: Tx, seen: Seen<Proposal>) {
   if booking.span.start < minute_of(tx.now) { fail calls.invalid("That time has already passed.") }
   check_still_offered(db, writer, booking)
   check_no_clash(db, writer, booking)
-  db.jobs.put(job_id, Job { ..saved, booking })
+  db.jobs.put(job_id, Job { ..saved, booking, setback: none })
 }
 
 fn check_still_offered(db: State, viewer: Viewer, booking: Booking) {
@@ -49,4 +50,54 @@ fn check_no_clash(db: State, viewer: Viewer, booking: Booking) {
       fail calls.invalid("{name} is now confirmed for “{other.details.title}” then.")
     }
   }
+}
+
+// This may come before the confirmed time, since a crew may get to a job early.
+export mutation mark_done(edit db: State, edit tx: Tx, seen: Seen<Proposal>) {
+  writer = access.writer(db, tx)
+  Proposal { job_id, details, booking } = confirmed(db, writer, seen, :mark_done)
+  db.jobs.remove(job_id)
+  db.done.insert(job_id, DoneJob { details, booking, marked_by: writer.id, marked_at: tx.now })
+}
+
+export mutation call_off(edit db: State, edit tx: Tx, seen: Seen<Proposal>) {
+  writer = access.writer(db, tx)
+  release(edit db, tx, confirmed(db, writer, seen, :call_off).job_id, :called_off, writer.id)
+}
+
+// This also withdraws the time, or the same crew would be suggested for it straight away.
+export mutation drop_out(edit db: State, edit tx: Tx, seen: Seen<Proposal>) {
+  writer = access.writer(db, tx)
+  Proposal { job_id, booking, .. } = confirmed(db, writer, seen, :drop_out)
+  release(edit db, tx, job_id, :dropped_out, writer.id)
+  free = span.minus(access.free_times(db, writer, writer.id), booking.span)
+  free_times.save(edit db, writer, free, minute_of(tx.now))
+}
+
+// A job whose time has ended is left alone, so that the rest of its crew can still mark it done.
+pub fn release_leaver(edit db: State, tx: Tx, leaver_id: Str) {
+  for id in db.jobs.all().keys() {
+    if db.jobs.get(id)?.span_for(leaver_id) is some(taken) and taken.end > minute_of(tx.now) {
+      release(edit db, tx, id, :moved_out, leaver_id)
+    }
+  }
+}
+
+// Returns a job's saved crew, if the writer may do this to it and it's still the one that they saw.
+fn confirmed(db: State, writer: Viewer, seen: Seen<Proposal>, action: access.Action) -> Proposal {
+  job_id = seen.value.job_id
+  saved = access.job(db, writer, job_id, action)
+  booking = saved.booking else panic("these actions are refused for a job with no crew")
+  current = Proposal { job_id, details: saved.details, booking }
+  seen.check_unchanged(current)
+  current
+}
+
+// Puts a confirmed job back on the list.
+fn release(edit db: State, tx: Tx, id: Str, reason: Reason, person: Str) {
+  saved = db.jobs.get(id) else panic("the caller has found the job")
+  booking = saved.booking else panic("the caller has found its crew")
+  has_ended = booking.span.end <= minute_of(tx.now)
+  setback = Setback { reason: if has_ended { :missed } else { reason }, person, span: booking.span }
+  db.jobs.put(id, Job { ..saved, booking: none, setback })
 }

@@ -135,3 +135,75 @@ test "a confirmed job can't be edited or removed, and its time can't be withdraw
     bo.withdraw(:tue, "11:00", "14:00")
   })
 }
+
+test "any member of the crew marks a job done, and nobody else, not even the organizer" {
+  play(() => {
+    House { olga, ann, bo, cy } = free_house()
+    proposed = proposal(sofa, [ann, bo])
+    marking = Server.crews.mark_done(Seen.of(proposed))
+    expect bo.refusal(marking) == "This job has no confirmed crew now."
+    olga.client.send(confirming(proposed))
+    for outsider in [olga, cy] {
+      expect outsider.refusal(marking) == "Only a member of its crew can mark a job done."
+    }
+
+    expect bo.refusal(marking) is none
+    expect ann.refusal(marking) == "Bo has already marked that job done."
+
+    // It was done early, so its time is free again.
+    olga.client.send(confirming(proposal(rug, [ann, bo])))
+  })
+}
+
+test "dropping out withdraws that member's time, and calling off withdraws nobody's" {
+  play(() => {
+    House { olga, ann, bo, cy } = free_house()
+    proposed = proposal(sofa, [ann, bo])
+    (calling_off, dropping) =
+      (Server.crews.call_off(Seen.of(proposed)), Server.crews.drop_out(Seen.of(proposed)))
+    olga.client.send(confirming(proposed))
+    expect cy.refusal(calling_off) == "Only an organizer can call off a crew."
+    expect cy.refusal(dropping) == "You aren't in this job's crew."
+    olga.client.send(calling_off)
+
+    olga.client.send(confirming(proposed))
+    bo.client.send(dropping)
+    expect bo.free() == [between(:tue, "11:00", "14:00")]
+    expect ann.free() == [between(:tue, "10:00", "14:00")]
+  })
+}
+
+test "a screen that shows an earlier crew can't call off, drop out of or finish the new one" {
+  play(() => {
+    House { olga, ann, bo, .. } = free_house()
+    first = proposal(sofa, [olga, ann])
+    olga.client.send(confirming(first))
+    olga.client.send(Server.crews.call_off(Seen.of(first)))
+    olga.client.send(confirming(Proposal {
+      ..first,
+      booking: Booking { ..first.booking, crew: [olga.id, bo.id] },
+    }))
+
+    stale = Seen.of(first)
+    for call in [
+      Server.crews.call_off(stale),
+      Server.crews.drop_out(stale),
+      Server.crews.mark_done(stale),
+    ] {
+      expect olga.client.send(call) fails e and e.code == "changed_elsewhere"
+    }
+  })
+}
+
+test "moving out calls off someone's crews, unless their time has ended" {
+  play(() => {
+    House { olga, ann, bo, .. } = free_house()
+    (past, coming) = (proposal(sofa, [ann, bo]), proposal(rug, [ann, bo], "13:00", "14:00"))
+    for proposed in [past, coming] { olga.client.send(confirming(proposed)) }
+    wait(26h)
+    olga.client.send(Server.people.move_out(bo.id))
+    expect ann.refusal(Server.crews.mark_done(Seen.of(past))) is none
+    expect ann.refusal(Server.crews.mark_done(Seen.of(coming)))
+      == "This job has no confirmed crew now."
+  })
+}

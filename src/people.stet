@@ -11,6 +11,7 @@ import server/password_reset
 import ../share/job { max_housemates }
 import ./account
 import ./account_mail
+import ./crews
 import ./roles { Role }
 import ./state { database, Person, State }
 
@@ -85,7 +86,7 @@ Invitation is backend.Change {
 // address.
 export mutation withdraw(staff: Staff, edit db: State, edit tx: Tx, id: Text) {
   members.withdraw_invitation(edit tx, id, members.as_staff(staff), database)
-  record_departure(edit db, id)
+  record_departure(edit db, tx, id)
 }
 
 export mutation set_role(staff: Staff, edit _db: State, edit tx: Tx, id: Text, role: Role) {
@@ -95,7 +96,7 @@ export mutation set_role(staff: Staff, edit _db: State, edit tx: Tx, id: Text, r
 // They're signed out, and can't sign in again.
 export mutation move_out(staff: Staff, edit db: State, edit tx: Tx, id: Text) {
   members.disable(edit tx, id, members.as_staff(staff), database)
-  record_departure(edit db, id)
+  record_departure(edit db, tx, id)
 }
 
 export mutation move_back_in(staff: Staff, edit db: State, edit tx: Tx, id: Text) {
@@ -113,7 +114,8 @@ fn record_arrival(edit db: State, id: Str, name: Name) {
   db.people.put(id, Person { name })
 }
 
-fn record_departure(edit db: State, id: Str) {
+fn record_departure(edit db: State, tx: Tx, id: Str) {
   person = db.people.get(id) else fail calls.not_found()
   db.people.put(id, Person { ..person, has_moved_out: true })
+  crews.release_leaver(edit db, tx, id)
 }

@@ -20,10 +20,11 @@ pub fn jobs_are_signed(before: State, after: State, tx: Tx) -> Bool {
 
 // Nobody may while it has a crew, who agreed to it as it was.
 pub fn lister_changes_job(before: State, after: State, tx: Tx) -> Bool {
-  after.jobs.all_changes(before.jobs, (_, was, now) => {
+  after.jobs.all_changes(before.jobs, (id, was, now) => {
     job = was else return true
     may_change = job.booking is none and (is_organizer(tx.role) or job.listed_by == tx.user_id)
-    may_change or now?.details == job.details
+    is_being_done = now is none and after.done.has(id) and not before.done.has(id)
+    may_change or is_being_done or now?.details == job.details
   })
 }
 
@@ -69,6 +70,27 @@ pub fn crews_never_clash(before: State, after: State) -> Bool {
       other_id == id or after.jobs.get(other_id)?.booking?.clashes_with(booking) != true
     })
   })
+}
+
+pub fn crews_stand(before: State, after: State, tx: Tx) -> Bool {
+  after.jobs.all_changes(before.jobs, (_, was, now) => {
+    booking = was?.booking else return true
+    now?.booking == booking or is_organizer(tx.role) or booking.crew.has(tx.user_id)
+  })
+}
+
+// The job has to leave the list as it's marked, and the credit has to go to its confirmed crew.
+pub fn crew_marks_done(before: State, after: State, tx: Tx) -> Bool {
+  after.done.all_changes(before.done, (id, _, now) => {
+    booking = now?.booking else return true
+    booking.crew.has(tx.user_id)
+      and before.jobs.get(id)?.booking == booking
+      and not after.jobs.has(id)
+  })
+}
+
+pub fn done_is_final(before: State, after: State) -> Bool {
+  after.done.all_old_rows(before.done, _ => false)
 }
 
 fn has_offered(db: State, person_id: Str, span: Span) -> Bool {

@@ -4,7 +4,7 @@ import server/private_rows { Private }
 import ../share/job { Booking, Details }
 import ../share/span { Span }
 import ./roles { Role }
-import ./state { FreeTimes, Household, Job, Person }
+import ./state { DoneJob, FreeTimes, Household, Job, Person }
 
 // It's minute 100. Olga is the organizer, and Ann has listed two jobs. She and Bo are confirmed for
 // the sofa at minute 200. Everyone but Olga is free until minute 500.
@@ -13,6 +13,7 @@ fn sample() -> State {
   for id in ["olga", "ann", "bo", "cy"] { db.people.put(id, Person { name: "Someone" }) }
   db.jobs.put("rug", listed_by("ann"))
   db.jobs.put("sofa", booked(200, ["ann", "bo"]))
+  db.done.put("fridge", done_by(0, ["ann", "bo"]))
   for id in ["ann", "bo", "cy"] { set_free(edit db, id, 0, 500) }
   db
 }
@@ -21,6 +22,11 @@ fn listed_by(id: Str) -> Job { Job { details: Details { title: "A job" }, listed
 
 fn booked(start: Int, crew: List<Text>) -> Job {
   Job { ..listed_by("ann"), booking: Booking { span: Span { start, end: start + 30 }, crew } }
+}
+
+fn done_by(start: Int, crew: List<Text>) -> DoneJob {
+  Job { details, booking, .. } = booked(start, crew)
+  DoneJob { details, booking: booking else never, marked_by: crew[0], marked_at: Moment.epoch() }
 }
 
 fn set_free(edit db: State, id: Str, start: Int, end: Int) {
@@ -96,4 +102,29 @@ test "nobody is confirmed for two jobs at once" {
   expect broken_by("olga", db => db.jobs.put("rug", booked(each(170, 230), ["cy", "bo"]))) is none
   expect broken_by("olga", db => db.jobs.put("rug", booked(each(171, 229), ["cy", "bo"])))
     == "nobody is confirmed for two jobs at once"
+}
+
+test "only an organizer or one of its members calls off a crew" {
+  expect broken_by(each("olga", "bo"), db => db.jobs.put("sofa", listed_by("ann"))) is none
+  expect broken_by("cy", db => db.jobs.put("sofa", listed_by("ann")))
+    == "only an organizer or one of its members calls off a crew"
+}
+
+fn finish(edit db: State, id: Str, crew: List<Text>) {
+  db.jobs.remove(id)
+  db.done.put(id, done_by(200, crew))
+}
+
+test "only a member of its crew marks a job done, and only once" {
+  rule = "only a member of its crew marks a job done, and only once"
+  expect broken_by("bo", db => finish(edit db, "sofa", ["ann", "bo"])) is none
+  expect broken_by("olga", db => finish(edit db, "sofa", ["ann", "bo"])) == rule
+  expect broken_by("bo", db => finish(edit db, "sofa", ["cy", "bo"])) == rule
+  expect broken_by("bo", db => finish(edit db, "rug", ["ann", "bo"])) == rule
+  expect broken_by("bo", db => db.done.put("sofa", done_by(200, ["ann", "bo"]))) == rule
+}
+
+test "a job that's done stays done" {
+  expect broken_by(each("ann", "olga"), db => db.done.remove("fridge"))
+    == "a job that's done stays done"
 }

@@ -21,19 +21,43 @@ pub data Person { name: Name, has_moved_out: Bool = false }
 // The spans are in order, and no two of them touch.
 pub data FreeTimes { spans: List<Span> }
 
+pub type Reason = called_off | dropped_out | moved_out | missed
+
+// Why a job that had a crew is back on the list. `person` is who called it off, or who left.
+pub data Setback { reason: Reason, person: Text, span: Span }
+
 // `booking` is none until a crew has been confirmed.
-pub data Job { details: Details, listed_by: Text, booking: Booking? = none }
-  where booking?.suits(details) != false
+pub data Job {
+  details: Details,
+  listed_by: Text,
+  booking: Booking? = none,
+  setback: Setback? = none,
+} where booking?.suits(details) != false
 
 // When this person is confirmed to work on the job, if they are.
 pub fn Job.span_for(self, person_id: Str) -> Span? {
   if @booking is some(booking) and booking.crew.has(person_id) { booking.span } else { none }
 }
 
+pub data DoneJob { details: Details, booking: Booking, marked_by: Text, marked_at: Moment }
+
+// `helped` adds up each person's minutes, so that no query has to read the whole history.
+pub data DoneIndexes { marked_at: store.Index<Moment>, helped: store.Index<Text> }
+
+pub DoneIndexes is store.Indexes<Text, DoneJob> {
+  fn add_keys(edit self, _id: Text, job: DoneJob) {
+    @marked_at.add(job.marked_at)
+    for id in job.booking.crew { @helped.add_amount(id, job.details.minutes) }
+  }
+}
+
 pub type State {
   pub household: Household? = none,                       // none until an organizer has set it up
   pub people: store.Table<Text, Person> = store.Table(),  // by account id
+
+  // A job keeps its id when it moves from the first of these to the second.
   pub jobs: store.Table<Text, Job> = store.Table(),
+  pub done: store.Table<Text, DoneJob, store.InMemory, DoneIndexes> = store.Table(),
 
   // By account id. These tell when the house is empty, so they would hurt most to leak.
   pub free_times: store.Table<Text, Private<FreeTimes>> = store.Table(),
@@ -104,6 +128,21 @@ pub State is saved_state.Stored {
       rules.crews_are_free(before, after),
     )
     proved require kept_offers
+
+    kept_crews = tx.keeps_rule(
+      "only an organizer or one of its members calls off a crew",
+      rules.crews_stand(before, after, tx),
+    )
+    proved require kept_crews
+
+    kept_marking = tx.keeps_rule(
+      "only a member of its crew marks a job done, and only once",
+      rules.crew_marks_done(before, after, tx),
+    )
+    proved require kept_marking
+
+    kept_history = tx.keeps_rule("a job that's done stays done", rules.done_is_final(before, after))
+    proved require kept_history
   }
 
   // A release also tests this on the rows that it starts with.
