@@ -29,12 +29,28 @@ pub fn housemates(db: State, _viewer: Viewer) -> List<Text> {
   db.people.all().keys().filter(id => db.lives_here(id))
 }
 
+// Everyone who has ever lived here, by id.
+pub fn people(db: State, _viewer: Viewer) -> List<(Text, Person)> { db.people.all().to_list() }
+
 pub fn person(db: State, _viewer: Viewer, id: Str) -> Person {
   db.people.get(id) else fail calls.not_found("That person isn't in this household.")
 }
 
 // The jobs that aren't done, by id, oldest first.
 pub fn jobs(db: State, _viewer: Viewer) -> List<(Text, Job)> { db.jobs.all().to_list() }
+
+pub data Commitment { key job_id: Text, title: Text, span: Span }
+
+// The jobs that someone is confirmed for.
+pub fn commitments(db: State, viewer: Viewer, person_id: Str) -> List<Commitment> {
+  jobs(db, viewer).filter_map(((job_id, listed)) => {
+    Commitment { job_id, title: listed.details.title, span: try listed.span_for(person_id) }
+  })
+}
+
+pub fn minutes_done(db: State, _viewer: Viewer, person_id: Str) -> Int {
+  db.done.sum_by(it => it.helped, person_id)
+}
 
 // Someone who has moved out has none, whatever they left behind.
 pub fn free_times(db: State, _viewer: Viewer, person_id: Str) -> List<Span> {

@@ -1,6 +1,7 @@
 // The household itself: its name, its time zone and who lives in it.
 import calls { Edit }
 import tzdata
+import zone { Zone }
 import server/backend { Now, Staff, User }
 import ../share/span { Minute, minute_of }
 import ./access { Viewer }
@@ -11,7 +12,8 @@ pub type Name = state.Name
 pub data Housemate { key id: Text, name: Name }
 pub data Settings { name: Name, zone: Text }
 
-// What most screens need to know, besides their own rows.
+// What most screens need to know, besides their own rows. Those have only ids, and this has the
+// names.
 pub data Home {
   settings: Settings,
   is_set_up: Bool,
@@ -19,11 +21,16 @@ pub data Home {
   me: Housemate,
   is_organizer: Bool,
   housemates: List<Housemate>,
+  former_housemates: List<Housemate>,
 }
 
 pub fn settings_of(db: State) -> Settings {
   saved = db.household else return Settings { name: "Our home", zone: "UTC" }
   Settings { name: saved.name, zone: saved.zone }
+}
+
+pub fn zone_of(db: State) -> Zone {
+  tzdata.load(settings_of(db).zone) else panic("only a known zone is saved")
 }
 
 pub fn housemate(db: State, viewer: Viewer, id: Str) -> Housemate {
@@ -32,13 +39,15 @@ pub fn housemate(db: State, viewer: Viewer, id: Str) -> Housemate {
 
 export query home(user: User, db: State, now: Now) -> Home {
   viewer = access.viewer(db, user)
+  everyone = access.people(db, viewer).map(((id, person)) => Housemate { id, name: person.name })
   Home {
     settings: settings_of(db),
     is_set_up: db.household is not none,
     now: minute_of(now),
     me: housemate(db, viewer, viewer.id),
     is_organizer: viewer.is_organizer,
-    housemates: access.housemates(db, viewer).map(id => housemate(db, viewer, id)),
+    housemates: everyone.filter(person => db.lives_here(person.id)),
+    former_housemates: everyone.filter(person => not db.lives_here(person.id)),
   }
 }
 

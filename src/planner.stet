@@ -11,6 +11,12 @@ pub fn Helper.can_work(self, span: Span) -> Bool {
   covers(@free, span) and not @booked.any(other => other.overlaps(span))
 }
 
+// Whether they could ever work for this long, with anyone.
+pub fn Helper.has_room(self, minutes: Int, from: Minute) -> Bool {
+  openings([self], from)
+    .any(start => Span.of(start, start + minutes) is some(span) and @can_work(span))
+}
+
 // Returns the earliest time from `from` on that the job can be done, and who should do it.
 pub fn suggest(job: Details, helpers: [Helper], from: Minute) -> Booking? {
   // The crew is the one that the job asks for.

@@ -1,0 +1,67 @@
+// The jobs that aren't done, as the screens show them.
+import server/backend { Now, User }
+import ../share/job { Booking, Details }
+import ./access { Action, Viewer }
+import ./household
+import ./outlook { Obstacle, Outlook }
+import ./state { Job, Setback, State }
+
+// `my_chance` is a booking that would work if the viewer offered its time.
+pub data Waiting { obstacle: Obstacle, my_chance: Booking? }
+
+pub type Stage = confirmed(Booking) | suggested(Booking) | waiting(Waiting)
+
+// `allowed` has what the viewer may do to the job.
+pub data Card {
+  key id: Text,
+  details: Details,
+  listed_by: Text,
+  stage: Stage,
+  setback: Setback?,
+  allowed: List<Action>,
+}
+
+// The soonest jobs come first, and then those that are waiting, oldest first.
+export query cards(user: User, db: State, now: Now) -> List<Card> {
+  viewer = access.viewer(db, user)
+  outlook = Outlook(db, viewer, now)
+  unsorted = access.jobs(db, viewer).map(((id, job)) => card(viewer, outlook, id, job))
+  unsorted.sorted_by(it => match it.stage {
+    :confirmed(booking) | :suggested(booking) => Int(booking.span.start)
+    :waiting(_) => Int.max_value()
+  })
+}
+
+fn card(viewer: Viewer, outlook: Outlook, id: Str, job: Job) -> Card {
+  Card {
+    id,
+    details: job.details,
+    listed_by: job.listed_by,
+    stage: stage_of(viewer, outlook, job),
+    setback: job.setback,
+    allowed: Action.all.filter(action => access.refusal(viewer, job, action) is none),
+  }
+}
+
+fn stage_of(viewer: Viewer, outlook: Outlook, job: Job) -> Stage {
+  if job.booking is some(booking) { return :confirmed(booking) }
+  if outlook.earliest(job.details) is some(booking) { return :suggested(booking) }
+
+  my_chance = outlook.earliest_with(job.details, viewer.id)
+  :waiting(Waiting { obstacle: outlook.obstacle(job.details), my_chance })
+}
+
+// `choices` begins with the suggestion, and is empty if the job has none.
+pub data Closeup { card: Card, choices: List<Booking> }
+
+export query closeup(user: User, db: State, now: Now, id: Text) -> Closeup {
+  viewer = access.viewer(db, user)
+  (job, outlook) = (access.job(db, viewer, id, :see), Outlook(db, viewer, now))
+  choices = if job.booking is none {
+    outlook.choices(job.details, household.zone_of(db), 4)
+  } else {
+    []
+  }
+
+  Closeup { card: card(viewer, outlook, id, job), choices }
+}

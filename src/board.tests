@@ -1,0 +1,87 @@
+import calls { Seen }
+import server/scenarios { wait }
+import ./crews { Proposal }
+import ./house { between, Day, House, move_in, Resident }
+import ./main { play }
+import ./people
+
+with scenarios
+
+const sofa = Details { title: "Move the sofa", minutes: 60 }
+
+fn stage(viewer: Resident, id: Str) -> Stage {
+  viewer.client.send(Server.board.closeup(id)).card.stage
+}
+
+fn booking(day: Day, from: Str, until: Str, crew: [Resident]) -> Booking {
+  Booking { span: between(day, from, until), crew: crew.map(it => it.id) }
+}
+
+// Has the organizer list a job and confirm whatever is suggested for it.
+pub fn book(organizer: Resident, details: Details) -> Seen<Proposal> {
+  job_id = organizer.list(details)
+  :suggested(suggestion) = stage(organizer, job_id) else panic("nothing is suggested")
+  seen = Seen.of(Proposal { job_id, details, booking: suggestion })
+  organizer.client.send(Server.crews.confirm(seen))
+  seen
+}
+
+test "a suggestion starts at the next quarter hour, and goes once there's too little time left" {
+  play(() => {
+    House { ann, bo, .. } = move_in()
+    for person in [ann, bo] { person.offer(:mon, "08:00", "10:30") }
+    id = ann.list(sofa)
+    expect stage(ann, id) == :suggested(booking(:mon, "09:15", "10:15", [ann, bo]))
+    wait(29m)
+    expect stage(ann, id) == :suggested(booking(:mon, "09:30", "10:30", [ann, bo]))
+    wait(1m)
+    expect stage(ann, id) is :waiting(_)
+  })
+}
+
+test "jobs that are done and jobs that are confirmed both count as help, by their minutes" {
+  play(() => {
+    House { olga, ann, bo, cy } = move_in()
+    for person in [olga, ann, bo, cy] { person.offer(:tue, "10:00", "14:00") }
+
+    // Olga and Ann do one job of 60 minutes, and Bo and Cy do two of 20.
+    ann.client.send(Server.crews.mark_done(book(olga, sofa)))
+    for _ in 0..2 {
+      bo.client.send(Server.crews.mark_done(book(olga, Details { ..sofa, minutes: 20 })))
+    }
+
+    id = ann.list(Details { ..sofa, minutes: 240 })
+    expect stage(ann, id) == :suggested(booking(:tue, "10:00", "14:00", [bo, cy]))
+
+    for person in [olga, ann, bo, cy] { person.offer(:wed, "10:00", "14:00") }
+    olga.withdraw(:tue, "10:00", "14:00")
+    _ = book(olga, Details { ..sofa, minutes: 21 })
+    expect stage(ann, id) == :suggested(booking(:wed, "10:00", "14:00", [olga, ann]))
+  })
+}
+
+test "a suggestion makes way for a confirmed job, and leaves out someone who has moved out" {
+  play(() => {
+    House { olga, ann, bo, cy } = move_in()
+    for person in [ann, bo] { person.offer(:tue, "10:00", "14:00") }
+    cy.offer(:tue, "13:00", "14:00")
+    id = ann.list(sofa)
+    _ = book(olga, sofa)
+    expect stage(ann, id) == :suggested(booking(:tue, "11:00", "12:00", [ann, bo]))
+    olga.client.send(Server.people.move_out(bo.id))
+    expect stage(ann, id) == :suggested(booking(:tue, "13:00", "14:00", [ann, cy]))
+  })
+}
+
+test "a job offers its earliest time on each of four days" {
+  play(() => {
+    House { ann, bo, .. } = move_in()
+    days: [Day] = [:tue, :thu, :fri, :sat, :sun]
+    for day in days {
+      for person in [ann, bo] { person.offer(day, "10:00", "14:00") }
+    }
+
+    expect ann.client.send(Server.board.closeup(ann.list(sofa))).choices
+      == days[..4].map(day => booking(day, "10:00", "11:00", [ann, bo]))
+  })
+}
