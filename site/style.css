@@ -6,6 +6,8 @@
   --radius: 0.7rem;
   --font-heading: "Iowan Old Style", "Palatino Linotype", Palatino, Georgia, serif;
   --paper: light-dark(#fbf7f1, #171310);
+  --booked: #a9481b;
+  --free: #26796a;
 }
 
 body { background: var(--paper) }
@@ -15,6 +17,7 @@ h2 { font-size: 1.2rem }
 
 /* Someone's initials, and their name. */
 .person { display: inline-flex; align-items: center; gap: 0.45rem; color: inherit; text-decoration: none }
+.crew { display: flex; flex-wrap: wrap; gap: 0.4rem 1rem }
 
 .signed-out { visibility: hidden }
 

@@ -15,10 +15,6 @@ pub data Listing { key id: Text, details: Details }
 // `choices` has those who live here, and anyone that the job requires who has since moved out.
 pub data Editable { details: Details, choices: List<Housemate> }
 
-export query list(user: User, db: State) -> List<Details> {
-  access.jobs(db, access.viewer(db, user)).map(((_, job)) => job.details)
-}
-
 export query to_edit(user: User, db: State, id: Text) -> Editable {
   viewer = access.viewer(db, user)
   details = access.job(db, viewer, id, :change).details

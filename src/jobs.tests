@@ -3,6 +3,7 @@ import server/scenarios { wait }
 import ./house { House, move_in, resident }
 import ./main { play }
 import ./people
+import ./board
 
 with scenarios
 
@@ -48,7 +49,7 @@ test "a job is listed once, whatever the network does" with test_tabs {
     tab.set_network(each(:lost_request(1), :lost_reply(1), :repeat(5s)))
     tab.click("List the job")
     wait(45s)
-    expect ann.client.send(Server.jobs.list()).size == 1
+    expect ann.client.send(Server.board.cards()).size == 1
   })
 }
 

@@ -1,14 +1,101 @@
 // The first screen, which has every job that isn't done.
-import ../../src/jobs
+import icons { Icon }
+import ../../src/board { Card }
+import ../../src/free_times
+import ../../src/household { Home }
+import ./job_card { JobCard }
 import ./layout { Shell }
 
 view BoardScreen() at "/" in Shell {
-  live listed = await Server.jobs.list()
+  live home = await Server.household.home()
+  live cards = await Server.board.cards()
+  live schedules = await Server.free_times.everyone()
+  live has_times = @schedules.any(it => it.person.id == @home.me.id and not it.free.is_empty())
+  live my_count = @cards.count(card => card.stage is :confirmed(it) and it.crew.has(@home.me.id))
 
   <header>
-    <h1>"Jobs"</h1>
+    <hgroup>
+      <h1>"Jobs for several hands"</h1>
+      <p>
+        if @my_count == 0 {
+          "You aren't confirmed for any jobs."
+        } else {
+          "You're confirmed for {@my_count.with_noun("job", "jobs")}."
+        }
+      </p>
+    </hgroup>
+    <a class="button primary" href="/jobs/new"><Icon name={icons.plus}/>"List a job"</a>
   </header>
-  <ul class="list">
-    for i, details in @listed key i { <li>{details.title}</li> }
-  </ul>
+  <div class="with-aside">
+    <div class="stack board">
+      if @home.is_organizer and not @home.is_set_up {
+        <div class="alert primary">
+          <p>
+            "To get started, " <a href="/account">"say what you're called"</a> ". Then "
+            <a href="/people">"set the household's time zone and invite your housemates"</a> "."
+          </p>
+        </div>
+      } else if not @has_times {
+        <div class="alert primary">
+          <p>"You can't be in a crew until you " <a href="/times">"say when you're free"</a> "."</p>
+        </div>
+      }
+      if @cards.is_empty() { <NoJobs/> } else { <Stages home={@home} cards={@cards}/> }
+    </div>
+  </div>
+}
+
+view Stages(home: Home, cards: List<Card>) {
+  <Group
+    id="confirmed"
+    title="Confirmed"
+    hint="Anyone in the crew can mark it done."
+    home={home}
+    cards={cards.filter(it => it.stage is :confirmed(_))}
+  />
+  <Group
+    id="suggested"
+    title={if home.is_organizer { "Ready to confirm" } else { "Ready for an organizer" }}
+    hint="The earliest time that works, with whoever has helped least."
+    home={home}
+    cards={cards.filter(it => it.stage is :suggested(_))}
+  />
+  <Group
+    id="waiting"
+    title="Short of hands"
+    hint="These get a time as soon as enough people are free."
+    home={home}
+    cards={cards.filter(it => it.stage is :waiting(_))}
+  />
+}
+
+view Group(title: Str, hint: Str, home: Home, cards: List<Card>, ...section) {
+  if cards.is_empty() { return }
+
+  <section class="stack" ...>
+    <hgroup>
+      <h2>"{title} " <span class="badge">"{cards.size}"</span></h2>
+      <p>{hint}</p>
+    </hgroup>
+    for card in cards {
+      <JobCard home={home} card={card} rival={rival_of(card, cards)}/>
+    }
+  </section>
+}
+
+fn rival_of(card: Card, cards: [Card]) -> Text? {
+  :suggested(wanted) = card.stage else return none
+  rival = cards.first_where(other => {
+    other.id != card.id and other.stage is :suggested(theirs) and theirs.clashes_with(wanted)
+  })
+
+  rival?.details.title
+}
+
+view NoJobs() {
+  <div class="empty">
+    <img src="/sofa.svg" alt="" width="280" height="140"/>
+    <h2>"Nothing needs doing"</h2>
+    <p>"Got a sofa to move, a mattress to turn or a ladder that needs holding? List it here."</p>
+  </div>
 }

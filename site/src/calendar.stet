@@ -52,6 +52,14 @@ pub fn add_days(date: Date, count: Int) -> Date {
 
 // ## Words
 
+pub fn length(minutes: Int) -> Text {
+  match (minutes / 60, minutes % 60) {
+    (0, rest) => "{rest} min"
+    (hours, 0) => "{hours} h"
+    (hours, rest) => "{hours} h {rest} min"
+  }
+}
+
 pub fn Calendar.day_name(self, date: Date) -> Text {
   match time.days_between(@today(), date) {
     0 => "Today"

@@ -1,11 +1,11 @@
 // The screens for listing a job and for editing one.
-import avatar { Avatar }
 import editing { Draft }
 import router
 import ../../share/job { Details }
 import ../../src/household { Housemate }
 import ../../src/jobs
 import ./layout { Field, Shell }
+import ./names { Person }
 
 view NewJobScreen() at "/jobs/new" in Shell {
   live home = await Server.household.home()
@@ -77,7 +77,7 @@ view JobFields(edit details: Draft<Details>, choices: List<Housemate>) {
             value={person.id}
             checked={edit @details.required}
           />
-          <span class="person"><Avatar name={person.name}/>{person.name}</span>
+          <Person name={person.name}/>
         </label>
       }
     </div>

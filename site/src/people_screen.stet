@@ -1,6 +1,5 @@
 // The organizer's list of accounts. For anyone else the query is refused, and they get the error
 // page.
-import avatar { Avatar }
 import icons { Icon }
 import extra/data_table
 import widgets/dialog
@@ -8,6 +7,7 @@ import widgets/menus { Menu, MenuItem }
 import widgets/toasts
 import ../../src/people { Account }
 import ./layout { Field, Shell }
+import ./names { Person }
 import ./settings_forms { HouseholdForm }
 import ../../src/household
 
@@ -40,7 +40,7 @@ view AccountTable(accounts: List<Account>) {
   <data_table.Table table={@table} label="People">
     view cell(account, field) {
       match field {
-        "name" => <span class="person"><Avatar name={account.name}/>{account.name}</span>
+        "name" => <Person name={account.name}/>
         "email" => "{account.email}"
         "role" => <RoleBadge account={account}/>
         else => if not account.is_mine { <AccountMenu account={account}/> }

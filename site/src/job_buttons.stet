@@ -1,0 +1,92 @@
+// The buttons that move a job on. Each sends what the person was shown, so the server can refuse it
+// if that's out of date.
+import calls
+import icons { Icon }
+import router
+import widgets/dialog
+import widgets/toasts
+import ../../share/job { Booking }
+import ../../src/board { Card }
+import ../../src/crews { Proposal }
+import ../../src/free_times
+import ../../src/household { Home }
+import ./calendar { Calendar }
+import ./names { names_of }
+
+pub view ConfirmButton(card: Card, booking: Booking, ...button) {
+  live decision = calls.deciding_on(Proposal { job_id: card.id, details: card.details, booking })
+
+  <button
+    on.click={
+      await Server.crews.confirm(@decision.seen)
+      toasts.show("“{card.details.title}” is confirmed.", kind: :success)
+    }
+    ...
+  >
+    "Confirm"
+  </button>
+}
+
+// For a job that has a confirmed crew.
+pub view CrewButtons(home: Home, card: Card, booking: Booking) {
+  live decision = calls.deciding_on(Proposal { job_id: card.id, details: card.details, booking })
+  live title = card.details.title
+  live has_ended = booking.span.end <= home.now
+
+  fn mark_done() {
+    early = if home.now < booking.span.start { "Its time hasn't come yet. " } else { "" }
+    detail = "{early}It will count for {names_of(home, booking.crew)}, and can't be undone."
+    if await dialog.confirm("Is “{@title}” done?", detail: detail, accept: "Yes, it's done") {
+      await Server.crews.mark_done(@decision.seen)
+      toasts.show("That's one more done. Thanks for the hand!", kind: :success)
+      if router.segments().has(card.id) { router.replace("/") }
+    }
+  }
+
+  fn drop_out() {
+    detail = "The job goes back on the list, and you'll no longer be free at that time."
+    if @has_ended
+        or await dialog.confirm("Drop out of “{@title}”?", detail: detail, accept: "Drop out") {
+      await Server.crews.drop_out(@decision.seen)
+    }
+  }
+
+  fn call_off() {
+    detail = "The job goes back on the list, and everyone keeps their free times."
+    if await dialog.confirm("Call off this crew?", detail: detail, accept: "Call it off") {
+      await Server.crews.call_off(@decision.seen)
+    }
+  }
+
+  if card.allowed.has(:mark_done) {
+    <button aria-label="Mark done: {@title}" on.click={await mark_done()}>
+      <Icon name={icons.check}/>"Mark done"
+    </button>
+  }
+  if card.allowed.has(:drop_out) {
+    label = if @has_ended { "It didn't happen" } else { "Drop out" }
+    <button class="ghost" aria-label="{label}: {@title}" on.click={await drop_out()}>
+      {label}
+    </button>
+  }
+  if card.allowed.has(:call_off) {
+    <button class="ghost" aria-label="Call off: {@title}" on.click={await call_off()}>
+      "Call off"
+    </button>
+  }
+}
+
+// For a job that would have a crew if the viewer offered one more time.
+pub view ChanceToHelp(home: Home, card: Card, chance: Booking) {
+  live others = names_of(home, chance.crew.filter(id => id != home.me.id))
+
+  <div class="chance">
+    <p>"You could join {@others}: " <strong>{Calendar(home).when(chance.span)}</strong></p>
+    <button
+      aria-label="I'm free then: {card.details.title}"
+      on.click={await Server.free_times.offer([chance.span])}
+    >
+      <Icon name={icons.hand}/>"I'm free then"
+    </button>
+  </div>
+}

@@ -1,0 +1,90 @@
+// One job in the list.
+import icons { Icon }
+import locale
+import time { Date }
+import ../../share/job { Booking }
+import ../../src/board { Card }
+import ../../src/household { Home }
+import ./calendar { Calendar }
+import ./job_buttons { ChanceToHelp, ConfirmButton, CrewButtons }
+import ./job_words
+import ./names { Crew }
+
+pub fn booking_of(card: Card) -> Booking? {
+  match card.stage {
+    :confirmed(booking) | :suggested(booking) => booking
+    :waiting(_) => none
+  }
+}
+
+// `rival` is the title of a job whose suggestion wants some of the same people at the same time.
+pub view JobCard(home: Home, card: Card, rival: Text? = none) {
+  live calendar = Calendar(home)
+  live booking = booking_of(card)
+
+  <article class="card job" class.confirmed={card.stage is :confirmed(_)}>
+    <DateTile date={@booking.map(it => @calendar.date_of(it.span.start))}/>
+    <div class="about">
+      <h3><a href="/jobs/{card.id}">{card.details.title}</a></h3>
+      <p class="needs muted">{job_words.needs(home, card.details)}</p>
+      if @booking is some(booking) {
+        <p class="when">
+          {@calendar.when(booking.span)}
+          if card.stage is :confirmed(_) { <Urgency now={home.now} booking={booking}/> }
+        </p>
+      }
+      if card.stage is :waiting(waiting) {
+        <p class="obstacle">{job_words.obstacle(home, card.details, waiting.obstacle)}</p>
+      }
+      if card.setback is some(setback) { <small>{job_words.setback(home, setback)}</small> }
+      if rival is some(title) {
+        <small>"Overlaps with “{title}”. Confirming one moves the other."</small>
+      }
+    </div>
+    <NextStep home={home} card={card}/>
+  </article>
+}
+
+view NextStep(home: Home, card: Card) {
+  match card.stage {
+    :confirmed(booking) => {
+      <footer>
+        <Crew home={home} ids={booking.crew}/>
+        <div class="buttons"><CrewButtons home={home} card={card} booking={booking}/></div>
+      </footer>
+    }
+    :suggested(booking) => {
+      <footer>
+        <Crew home={home} ids={booking.crew}/>
+        if card.allowed.has(:confirm) {
+          <ConfirmButton card={card} booking={booking} aria-label="Confirm: {card.details.title}"/>
+        }
+      </footer>
+    }
+    :waiting(waiting) => {
+      if waiting.my_chance is some(chance) {
+        <div class="below"><ChanceToHelp home={home} card={card} chance={chance}/></div>
+      }
+    }
+  }
+}
+
+pub view Urgency(now: Int, booking: Booking) {
+  if booking.span.end <= now {
+    <span class="badge warning">"Did it happen?"</span>
+  } else if booking.span.start <= now {
+    <span class="badge success">"Happening now"</span>
+  }
+}
+
+// The card says the same in words.
+view DateTile(date: Date?) {
+  <div class="tile" class.undated={date is none} aria-hidden="true">
+    if date is some(day) {
+      <span>{locale.date(day, style: :short_weekday)}</span>
+      <b>"{day.day}"</b>
+    } else {
+      <Icon name={icons.hourglass}/>
+    }
+  </div>
+}

@@ -1,0 +1,36 @@
+// The sentences that describe a job.
+import ../../share/job { Details }
+import ../../src/household { Home }
+import ../../src/outlook { Obstacle }
+import ../../src/state { Setback }
+import ./calendar { Calendar, length }
+import ./names { name_of, names_of }
+
+pub fn needs(home: Home, job: Details) -> Text {
+  required = if job.required.is_empty() { "" } else { " · needs {names_of(home, job.required)}" }
+  "{length(job.minutes)} · {job.crew_size} people{required}"
+}
+
+pub fn obstacle(home: Home, job: Details, in_the_way: Obstacle) -> Text {
+  time = length(job.minutes)
+  match in_the_way {
+    :moved_out(id) => "It needs {name_of(home, id)}, who has moved out."
+    :too_few_housemates(count) => "It takes {job.crew_size} people, and the household has {count}."
+    :never_free(id) if id == home.me.id => "It needs you, and you don't have {time} free yet."
+    :never_free(id) => "It needs {name_of(home, id)}, who doesn't have {time} free yet."
+    :too_few_free(0) => "Nobody has {time} free yet."
+    :too_few_free(count) =>
+      "Only {count.with_noun("person has", "people have")} {time} free so far."
+    :never_together => "Enough people have {time} free, but not at the same time."
+  }
+}
+
+pub fn setback(home: Home, last: Setback) -> Text {
+  (name, when) = (name_of(home, last.person), Calendar(home).when(last.span))
+  match last.reason {
+    :called_off => "{name} called off the last crew ({when})."
+    :dropped_out => "{name} dropped out of the last crew ({when})."
+    :moved_out => "{name} was in the last crew ({when}), and has moved out."
+    :missed => "The last try didn't happen ({when})."
+  }
+}

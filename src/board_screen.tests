@@ -1,0 +1,178 @@
+import test_tabs { BrowserTab, css }
+import server/scenarios { becomes_true, kill, start, wait }
+import ../share/job { Details }
+import ./board { book }
+import ./house { between, House, move_in }
+import ./main { play }
+import ./people
+
+with scenarios, test_tabs
+
+const sofa = Details { title: "Sofa", minutes: 60 }
+
+// Ann and Bo are free on Tuesday from 10:00 to 12:00.
+fn two_are_free() -> House {
+  people = move_in()
+  for person in [people.ann, people.bo] { person.offer(:tue, "10:00", "12:00") }
+  people
+}
+
+test "a job goes from suggested to confirmed to done, on everyone's screens" {
+  play(() => {
+    House { olga, ann, bo, cy } = two_are_free()
+    _ = ann.list(sofa)
+    (organizer, member, bystander) =
+      (olga.client.open_tab("/"), bo.client.open_tab("/"), cy.client.open_tab("/"))
+    expect member.count(css("article button")) == 0
+    organizer.click("Confirm: Sofa")
+    wait(2s)
+    expect member.is_visible("You're confirmed for 1 job.")
+    expect member.texts(css("article button")) == ["Mark done", "Drop out"]
+    expect organizer.texts(css("article button")) == ["Call off"]
+    expect bystander.count(css("article button")) == 0
+    expect bystander.is_visible("You aren't confirmed for any jobs.")
+
+    member.click("Mark done: Sofa")
+    member.click("Yes, it's done")
+    expect becomes_true(2s, () => bystander.is_visible("Nothing needs doing"))
+  })
+}
+
+test "suggestions are listed soonest first, with their times, crews and overlaps" {
+  play(() => {
+    House { ann, cy, .. } = two_are_free()
+    cy.offer(:tue, "11:15", "12:00")
+    _ = ann.list(Details { title: "Piano", minutes: 45, crew_size: 3, required: [cy.id] })
+    _ = ann.list(sofa)
+    _ = ann.list(Details { title: "Rug", minutes: 75 })
+    tab = ann.client.open_tab("/")
+    expect tab.texts(css("#suggested h2")) == ["Ready for an organizer 3"]
+    expect tab.texts(css("h3")) == ["Sofa", "Rug", "Piano"]
+    expect tab.texts(css(".needs"))
+      == ["1 h · 2 people", "1 h 15 min · 2 people", "45 min · 3 people · needs Cy"]
+    expect tab.texts(css(".when")) == [
+      "Tomorrow, 10:00 AM – 11:00 AM",
+      "Tomorrow, 10:00 AM – 11:15 AM",
+      "Tomorrow, 11:15 AM – 12:00 PM",
+    ]
+    expect tab.texts(css(".crew .name")) == ["Ann", "Bo", "Ann", "Bo", "Cy", "Ann", "Bo"]
+    expect tab.texts(css("article small"))
+      == ["Rug", "Sofa"].map(it => "Overlaps with “{it}”. Confirming one moves the other.")
+  })
+}
+
+test "each job that has no time says why" {
+  play(() => {
+    House { olga, ann, cy, .. } = two_are_free()
+    olga.offer(:wed, "10:00", "11:00")
+    _ = ann.list(Details { ..sofa, required: [cy.id] })
+    _ = ann.list(Details { ..sofa, crew_size: 4 })
+    _ = ann.list(Details { ..sofa, minutes: 90, required: [olga.id] })
+    _ = ann.list(Details { ..sofa, minutes: 90, crew_size: 3 })
+    _ = ann.list(Details { ..sofa, minutes: 180 })
+    _ = ann.list(Details { ..sofa, crew_size: 3 })
+    olga.client.send(Server.people.move_out(cy.id))
+    expect ann.client.open_tab("/").texts(css(".obstacle")) == [
+      "It needs Cy, who has moved out.",
+      "It takes 4 people, and the household has 3.",
+      "It needs Olga, who doesn't have 1 h 30 min free yet.",
+      "Only 2 people have 1 h 30 min free so far.",
+      "Nobody has 3 h free yet.",
+      "Enough people have 1 h free, but not at the same time.",
+    ]
+  })
+}
+
+test "someone who would complete a crew can offer that time with one press" {
+  play(() => {
+    House { ann, cy, .. } = two_are_free()
+    _ = ann.list(Details { ..sofa, crew_size: 3 })
+    expect ann.client.open_tab("/").count(css(".chance")) == 0
+    tab = cy.client.open_tab("/")
+    expect tab.is_visible("You could join Ann and Bo: Tomorrow, 10:00 AM – 11:00 AM")
+    tab.click("I'm free then: Sofa")
+    expect cy.free() == [between(:tue, "10:00", "11:00")]
+    expect tab.texts(css("#suggested .name")) == ["Ann", "Bo", "Cy"]
+  })
+}
+
+test "an organizer is told why if a withdrawal or another job overtakes their confirmation" {
+  play(() => {
+    House { olga, ann, bo, .. } = two_are_free()
+    _ = ann.list(sofa)
+    tab = olga.client.open_tab("/")
+    tab.set_network(:late_request(1s))
+    tab.click("Confirm: Sofa")
+    message = if each(true, false) {
+      bo.withdraw(:tue, "10:00", "10:30")
+      "Bo is no longer free then."
+    } else {
+      _ = book(olga, Details { title: "Rug" })
+      "Ann is now confirmed for “Rug” then."
+    }
+
+    expect becomes_true(5s, () => tab.is_visible(message))
+    expect tab.texts(css("#suggested .when")) == ["Tomorrow, 10:30 AM – 11:30 AM"]
+  })
+}
+
+test "a suggestion that changes as the organizer looks at it isn't confirmed unread" {
+  play(() => {
+    House { olga, ann, bo, .. } = two_are_free()
+    _ = ann.list(sofa)
+    tab = olga.client.open_tab("/")
+    bo.withdraw(:tue, "10:00", "10:30")
+    wait(2s)
+    tab.click("Confirm: Sofa")
+    expect tab.has_text(css("body"), "has changed since") and tab.count(css("#confirmed")) == 0
+    tab.click("Confirm: Sofa")
+    expect tab.texts(css("#confirmed .when")) == ["Tomorrow, 10:30 AM – 11:30 AM"]
+  })
+}
+
+test "a confirmation lasts through a lost reply and a restart, and shows no error" {
+  play(() => {
+    House { olga, ann, .. } = two_are_free()
+    _ = ann.list(sofa)
+    tab = olga.client.open_tab("/")
+    tab.set_network(:lost_reply(1))
+    tab.click("Confirm: Sofa")
+    kill()
+    start([])
+    expect becomes_true(20s, () => tab.is_visible("“Sofa” is confirmed."))
+    expect tab.texts(css("#confirmed .name")) == ["Ann", "Bo"]
+  })
+}
+
+test "a job that's called off, or dropped out of, says so and gets a new suggestion" {
+  play(() => {
+    House { olga, bo, .. } = two_are_free()
+    _ = book(olga, sofa)
+    organizer = olga.client.open_tab("/")
+    organizer.click("Call off: Sofa")
+    organizer.click("Call it off")
+    expect organizer.is_visible("Olga called off the last crew (Tomorrow, 10:00 AM – 11:00 AM).")
+
+    organizer.click("Confirm: Sofa")
+    member = bo.client.open_tab("/")
+    expect member.count(css("article small")) == 0
+    member.click("Drop out: Sofa")
+    member.click(css("dialog button", text: "Drop out"))
+    expect member.is_visible("Bo dropped out of the last crew (Tomorrow, 10:00 AM – 11:00 AM).")
+    expect member.texts(css("#suggested .when")) == ["Tomorrow, 11:00 AM – 12:00 PM"]
+  })
+}
+
+test "once a job's time has passed, its crew is asked whether it happened" {
+  play(() => {
+    House { olga, bo, .. } = two_are_free()
+    _ = book(olga, sofa)
+    wait(25h)
+    tab = bo.client.open_tab("/")
+    expect tab.is_visible("Happening now")
+    wait(1h)
+    expect becomes_true(5s, () => tab.is_visible("Did it happen?"))
+    tab.click("It didn't happen: Sofa")
+    expect tab.is_visible("The last try didn't happen (Today, 10:00 AM – 11:00 AM).")
+  })
+}
