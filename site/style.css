@@ -27,3 +27,8 @@ h2 { font-size: 1.2rem }
 /* A main column, and a narrow one that goes under it on a small screen. */
 .with-aside { display: grid; grid-template-columns: minmax(0, 1fr); align-items: start; gap: 1.5rem }
 @media (width >= 62rem) { .with-aside { grid-template-columns: minmax(0, 1fr) 20rem } }
+
+/* The key to a chart's colors. */
+.legend { display: flex; flex-wrap: wrap; gap: 0.3rem 1.2rem; color: var(--muted-foreground); font-size: 0.85rem }
+.legend span { display: inline-flex; align-items: center; gap: 0.4rem }
+.legend i { width: 0.9rem; height: 0.9rem; border-radius: 0.25rem }

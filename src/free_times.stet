@@ -3,7 +3,7 @@ import calls
 import server/backend { Now, Tx, User }
 import server/private_rows { Private }
 import ../share/span { minute_of, minutes_a_day, Span }
-import ./access { Viewer }
+import ./access { Commitment, Viewer }
 import ./household { Housemate }
 import ./state { FreeTimes, State }
 
@@ -12,13 +12,14 @@ pub const max_spans = 200
 
 const max_minutes_ahead = 366 * minutes_a_day
 
-pub data Schedule { person: Housemate, free: List<Span> }
+pub data Schedule { person: Housemate, free: List<Span>, booked: List<Commitment> }
 
 export query everyone(user: User, db: State, now: Now) -> List<Schedule> {
   viewer = access.viewer(db, user)
   access.housemates(db, viewer).map(id => Schedule {
     person: household.housemate(db, viewer, id),
     free: access.free_times(db, viewer, id).filter(free => free.end > minute_of(now)),
+    booked: access.commitments(db, viewer, id),
   })
 }
 

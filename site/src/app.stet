@@ -6,6 +6,7 @@ import ./layout { Layout }
 import ./account_screen
 import ./board_screen
 import ./job_forms
+import ./job_screen
 import ./people_screen
 import ./reset_screens
 import ./sign_in { Welcome }

@@ -1,5 +1,5 @@
 // The sentences that describe a job.
-import ../../share/job { Details }
+import ../../share/job { Booking, Details }
 import ../../src/household { Home }
 import ../../src/outlook { Obstacle }
 import ../../src/state { Setback }
@@ -9,6 +9,20 @@ import ./names { name_of, names_of }
 pub fn needs(home: Home, job: Details) -> Text {
   required = if job.required.is_empty() { "" } else { " · needs {names_of(home, job.required)}" }
   "{length(job.minutes)} · {job.crew_size} people{required}"
+}
+
+pub fn choice_of_crew(home: Home, job: Details, booking: Booking) -> Text {
+  picked = booking.crew.filter(id => not job.required.has(id))
+  var reasons = List<Text>()
+  if not job.required.is_empty() {
+    reasons.push("{names_of(home, job.required)} must be there.")
+  }
+
+  if not picked.is_empty() {
+    reasons.push("Nobody else who's free then has helped less than {names_of(home, picked)}.")
+  }
+
+  reasons.join(" ")
 }
 
 pub fn obstacle(home: Home, job: Details, in_the_way: Obstacle) -> Text {
