@@ -1,8 +1,10 @@
 import calls { Edit }
 import test_tabs { BrowserTab, css }
-import server/scenarios
+import server/scenarios { wait }
+import ../share/job { Details }
 import ../share/span { minutes_a_day }
-import ./house { at, between, move_in, resident }
+import ./board { book }
+import ./house { at, between, Day, House, move_in, resident }
 import ./household { Settings }
 import ./main { play }
 
@@ -70,5 +72,65 @@ test "a time for every weekday leaves out weekends, and today's if that has pass
     add_by_form(tab, "2027-03-01", "07:00", "08:00")
     expect ann.free().size == 19 and ann.free()[0] == between(:tue, "07:00", "08:00")
     expect tab.count(css("#my-times li")) == 4
+  })
+}
+
+// The grid runs from 6:00 to midnight, and its first column is today, a Monday.
+fn point_at(tab: BrowserTab, day: Day, hour: F64) {
+  grid = tab.bounding_box(css(".surface"))
+  tab.point_at(
+    css(".surface"),
+    grid.width * (F64(Int(day)) + 0.5) / 7.0,
+    grid.height * (hour - 6.0) / 18.0,
+  )
+}
+
+fn paint(tab: BrowserTab, first_day: Day, first_hour: F64, last_day: Day, last_hour: F64) {
+  point_at(tab, first_day, first_hour)
+  tab.pointer_down()
+  point_at(tab, last_day, last_hour)
+  tab.pointer_up()
+}
+
+// Measures each block of one kind, as a day and hours.
+fn blocks(tab: BrowserTab, kind: Str) -> List<Text> {
+  grid = tab.bounding_box(css(".surface"))
+  tab.bounding_boxes(css(".surface .{kind}")).map(block => {
+    day = Day.all[(7.0 * (block.x + 5.0 - grid.x) / grid.width).floor().to_int_clamped(0, 6)]
+    from = 6.0 + 18.0 * (block.y - grid.y) / grid.height
+    "{day.name} {from.to_fixed(1)} to {(from + 18.0 * block.height / grid.height).to_fixed(1)}"
+  })
+}
+
+test "a drag marks several days, and one that starts on a mark clears all but a confirmed job" {
+  play(() => {
+    House { olga, ann, bo, .. } = move_in()
+    bo.offer(:tue, "11:00", "15:00")
+    tab = ann.client.open_tab("/times")
+    paint(tab, :wed, 12.7, :tue, 10.2)
+    expect ann.free() == [between(:tue, "10:00", "13:00"), between(:wed, "10:00", "13:00")]
+
+    _ = book(olga, Details { title: "Sofa", minutes: 60 })
+    wait(3s)
+    expect blocks(tab, "free") == ["tue 10.0 to 13.0", "wed 10.0 to 13.0"]
+    expect blocks(tab, "booked") == ["tue 11.0 to 12.0"]
+    expect blocks(tab, "others") == ["tue 12.0 to 15.0"]
+
+    paint(tab, :tue, 10.7, :tue, 14.2)
+    expect ann.free() == [
+      between(:tue, "10:00", "10:30"), between(:tue, "11:00", "12:00"),
+      between(:wed, "10:00", "13:00"),
+    ]
+  })
+}
+
+test "a mark shows at once, and goes if it can't be saved" {
+  play(() => {
+    tab = resident("Ann").client.open_tab("/times")
+    tab.set_network(:offline)
+    paint(tab, :sat, 9.2, :sat, 9.2)
+    expect blocks(tab, "free") == ["sat 9.0 to 9.5"]
+    wait(1m)
+    expect tab.count(css(".surface .free")) == 0
   })
 }

@@ -3,11 +3,12 @@ import icons { Icon }
 import locale
 import time { Date }
 import ../../share/span { Span }
-import ../../src/free_times
+import ../../src/free_times { Schedule }
 import ../../src/household
 import ./calendar { add_days, Calendar }
 import ./layout { Shell }
 import ./time_form { TimeForm }
+import ./week_grid { WeekGrid }
 
 const last_week = 51
 
@@ -20,6 +21,7 @@ view TimesScreen(edit week: Int = 0) at "/times" in Shell {
   live days = List.filled_by(7, i => add_days(@calendar.today(), 7 * @shown_week + i))
 
   mine = @schedules.first_where(it => it.person.id == @home.me.id) else return
+  others = @schedules.filter(it => it.person.id != @home.me.id).flat_map(unbooked)
 
   <title>"My free times"</title>
   <header>
@@ -50,11 +52,23 @@ view TimesScreen(edit week: Int = 0) at "/times" in Shell {
     </div>
   </header>
   <div class="with-aside">
+    <div class="card stack">
+      <small>
+        "Tap a half hour to mark it or clear it. With a mouse, drag across hours and days."
+      </small>
+      <WeekGrid calendar={@calendar} days={@days} mine={mine} others={others}/>
+    </div>
     <div class="stack">
       <TimeForm calendar={@calendar} first_day={@days[0]}/>
       <TimeList calendar={@calendar} days={@days} spans={mine.free}/>
     </div>
   </div>
+}
+
+fn unbooked(schedule: Schedule) -> List<Span> {
+  var left = copy schedule.free
+  for job in schedule.booked { left = span.minus(left, job.span) }
+  left
 }
 
 view TimeList(calendar: Calendar, days: List<Date>, spans: List<Span>) {
