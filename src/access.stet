@@ -5,7 +5,7 @@ import server/backend { Tx, User }
 import server/private_rows
 import ../share/span { Span }
 import ./roles
-import ./state { Job, Person, State }
+import ./state { DoneJob, Job, Person, State }
 
 // A caller who lives here. Only this module can make one, so an export can't skip the test.
 pub check Viewer { pub readonly id: Text, pub readonly is_organizer: Bool }
@@ -46,6 +46,10 @@ pub fn commitments(db: State, viewer: Viewer, person_id: Str) -> List<Commitment
   jobs(db, viewer).filter_map(((job_id, listed)) => {
     Commitment { job_id, title: listed.details.title, span: try listed.span_for(person_id) }
   })
+}
+
+pub fn latest_done(db: State, _viewer: Viewer, count: Size) -> List<(Text, DoneJob)> {
+  db.done.all_by(it => it.marked_at).reversed().limit(count).to_list()
 }
 
 pub fn minutes_done(db: State, _viewer: Viewer, person_id: Str) -> Int {

@@ -6,6 +6,7 @@ import ./account_mail
 import ./board
 import ./crews
 import ./free_times
+import ./history
 import ./household
 import ./jobs
 import ./people
@@ -24,6 +25,7 @@ pub fn add(edit router: backend.Router) {
   board.add_routes(edit router)
   crews.add_routes(edit router)
   free_times.add_routes(edit router)
+  history.add_routes(edit router)
   household.add_routes(edit router)
   jobs.add_routes(edit router)
   people.add_routes(edit router)

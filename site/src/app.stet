@@ -5,6 +5,7 @@ import site
 import ./layout { Layout }
 import ./account_screen
 import ./board_screen
+import ./history_screen
 import ./job_forms
 import ./job_screen
 import ./people_screen

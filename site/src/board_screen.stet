@@ -2,14 +2,17 @@
 import icons { Icon }
 import ../../src/board { Card }
 import ../../src/free_times
+import ../../src/history
 import ../../src/household { Home }
 import ./job_card { JobCard }
 import ./layout { Shell }
+import ./standings { Standings }
 
 view BoardScreen() at "/" in Shell {
   live home = await Server.household.home()
   live cards = await Server.board.cards()
   live schedules = await Server.free_times.everyone()
+  live everyone = await Server.history.standings()
   live has_times = @schedules.any(it => it.person.id == @home.me.id and not it.free.is_empty())
   live my_count = @cards.count(card => card.stage is :confirmed(it) and it.crew.has(@home.me.id))
 
@@ -42,6 +45,7 @@ view BoardScreen() at "/" in Shell {
       }
       if @cards.is_empty() { <NoJobs/> } else { <Stages home={@home} cards={@cards}/> }
     </div>
+    <Standings standings={@everyone}/>
   </div>
 }
 

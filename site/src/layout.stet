@@ -44,6 +44,12 @@ pub view Shell(children: view()) in Layout {
           label="My free times"
           is_current={@section == "times"}
         />
+        <NavLink
+          href="/done"
+          icon={icons.circle_check}
+          label="Done"
+          is_current={@section == "done"}
+        />
         if @home.is_organizer {
           <NavLink
             href="/people"
