@@ -13,7 +13,12 @@
 body { background: var(--paper) }
 h1 { font-size: 1.9rem; overflow-wrap: anywhere }
 h2 { font-size: 1.2rem }
+small:not(.field-error) { color: var(--muted-foreground) }
 .brand { font-family: var(--font-heading) }
+
+/* A button that moves one job on. A list has many, so they're quieter than a primary one. */
+.next-step { background: color-mix(in oklab, var(--primary) 14%, var(--card)); color: var(--primary-text); font-weight: 600 }
+.next-step:hover { background: var(--primary); color: var(--primary-foreground) }
 
 /* Someone's initials, and their name. */
 .person { display: inline-flex; align-items: center; gap: 0.45rem; color: inherit; text-decoration: none }

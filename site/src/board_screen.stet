@@ -89,11 +89,13 @@ view Group(title: Str, hint: Str, home: Home, cards: List<Card>, ...section) {
 
 fn rival_of(card: Card, cards: [Card]) -> Text? {
   :suggested(wanted) = card.stage else return none
-  rival = cards.first_where(other => {
-    other.id != card.id and other.stage is :suggested(theirs) and theirs.clashes_with(wanted)
-  })
+  for other in cards {
+    if other.id != card.id and other.stage is :suggested(theirs) and theirs.clashes_with(wanted) {
+      return other.details.title
+    }
+  }
 
-  rival?.details.title
+  none
 }
 
 view NoJobs() {

@@ -7,4 +7,4 @@
   border-radius: var(--radius);
   background: color-mix(in oklab, var(--primary) 9%, transparent);
 }
-.chance p { flex: 1 1 14rem }
+.chance p { flex: 1 1 14rem; max-width: none; margin: 0 }

@@ -59,7 +59,7 @@ pub view CrewButtons(home: Home, card: Card, booking: Booking) {
   }
 
   if card.allowed.has(:mark_done) {
-    <button aria-label="Mark done: {@title}" on.click={await mark_done()}>
+    <button class="next-step" aria-label="Mark done: {@title}" on.click={await mark_done()}>
       <Icon name={icons.check}/>"Mark done"
     </button>
   }
@@ -83,6 +83,7 @@ pub view ChanceToHelp(home: Home, card: Card, chance: Booking) {
   <div class="chance">
     <p>"You could join {@others}: " <strong>{Calendar(home).when(chance.span)}</strong></p>
     <button
+      class="next-step"
       aria-label="I'm free then: {card.details.title}"
       on.click={await Server.free_times.offer([chance.span])}
     >

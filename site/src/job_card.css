@@ -1,5 +1,6 @@
 .job { display: grid; grid-template-columns: auto minmax(0, 1fr); gap: 0.8rem 1rem; padding: 1rem }
 .about { display: grid; align-content: start; gap: 0.15rem; overflow-wrap: anywhere }
+.job > *, .about > * { margin: 0 }
 h3 { font-size: 1.15rem }
 h3 a { color: inherit; text-decoration: none }
 h3 a:hover { color: var(--primary-text); text-decoration: underline }

@@ -57,7 +57,12 @@ view NextStep(home: Home, card: Card) {
       <footer>
         <Crew home={home} ids={booking.crew}/>
         if card.allowed.has(:confirm) {
-          <ConfirmButton card={card} booking={booking} aria-label="Confirm: {card.details.title}"/>
+          <ConfirmButton
+            class="next-step"
+            card={card}
+            booking={booking}
+            aria-label="Confirm: {card.details.title}"
+          />
         }
       </footer>
     }

@@ -21,7 +21,7 @@ view PeopleScreen() at "/people" in Shell {
     <h1>"Household"</h1>
     <p>"Organizers confirm crews and look after this page. Any of them can demote another."</p>
   </hgroup>
-  <AccountTable accounts={@accounts}/>
+  <div class="card"><AccountTable accounts={@accounts}/></div>
   <div class="columns">
     <InviteForm/>
     <HouseholdForm home={@home} zones={@zones}/>

@@ -4,7 +4,7 @@
 .days, .surface { grid-column: 2; display: grid; grid-template-columns: repeat(7, minmax(0, 1fr)) }
 .days div { display: grid; justify-items: center; line-height: 1.25 }
 .days b { font-family: var(--font-heading); font-size: 1.2rem }
-.today, .today small { color: var(--primary-text) }
+.today, .days .today small { color: var(--primary-text) }
 
 .axis { display: grid; grid-auto-rows: 1fr; text-align: end }
 .axis small { font-size: 0.72rem; translate: 0 -0.7em }
@@ -22,6 +22,7 @@
 .column > div { position: absolute; inset-inline: 0; overflow: hidden }
 .column > :is(.free, .booked) { inset-inline: 2px 14%; border-radius: 0.3rem }
 .column span { display: block; padding: 0.1rem 0.3rem; color: white; font-size: 0.7rem; font-weight: 600; line-height: 1.2 }
+.booked span { overflow: hidden; text-overflow: ellipsis; white-space: nowrap }
 @media (width < 40rem) { .column span { display: none } }
 
 .free { background: var(--free) }
