@@ -1,8 +1,9 @@
 import calls { Edit }
-import test_tabs { BrowserTab, css }
+import test_tabs { BrowserTab, css, open_blank_tab }
 import server/scenarios { wait }
 import ../share/job { Details }
 import ../share/span { minutes_a_day }
+import ./account { sign_in_by_form }
 import ./board { book }
 import ./house { at, between, Day, House, move_in, resident }
 import ./household { Settings }
@@ -10,11 +11,11 @@ import ./main { play }
 
 with scenarios, test_tabs
 
-fn add_by_form(tab: BrowserTab, day: Str, from: Str, until: Str) {
+fn type_in(tab: BrowserTab, day: Str, from: Str, until: Str, button: Str = "I'm free") {
   tab.type("Day", day)
   tab.type("From", from)
   tab.type("Until", until)
-  tab.click("Add")
+  tab.click(button)
 }
 
 test "a housemate adds free times, sees only their own listed, and withdraws one" {
@@ -23,8 +24,8 @@ test "a housemate adds free times, sees only their own listed, and withdraws one
     ann = resident("Ann")
     tab = ann.client.open_tab("/times")
     expect tab.is_visible("You haven't marked any times.")
-    add_by_form(tab, "2027-03-06", "22:00", "00:00")
-    add_by_form(tab, "2027-03-02", "10:15", "13:00")
+    type_in(tab, "2027-03-06", "22:00", "00:00")
+    type_in(tab, "2027-03-02", "10:15", "13:00")
     expect tab.texts(css("#my-times li div"))
       == ["Tomorrow 10:15 AM – 1:00 PM", "Sat, Mar 6 10:00 PM – 12:00 AM"]
     tab.click(css("#my-times li:last-child button"))
@@ -36,9 +37,9 @@ test "a time that's backward, or has passed, is explained" {
   play(() => {
     ann = resident("Ann")
     tab = ann.client.open_tab("/times")
-    add_by_form(tab, "2027-03-02", "14:00", "13:00")
+    type_in(tab, "2027-03-02", "14:00", "13:00")
     expect tab.is_visible("End later than you start.")
-    add_by_form(tab, "2027-02-27", "12:00", "13:00")
+    type_in(tab, "2027-02-27", "12:00", "13:00")
     expect tab.is_visible("That time has already passed.")
     expect ann.free().is_empty()
   })
@@ -51,8 +52,9 @@ test "a weekly time is in the household's zone, and keeps its hour when the cloc
     in_new_york = Settings { ..saved, zone: "America/New_York" }
     _ = olga.client.send(Server.household.configure(Edit.of(saved, in_new_york)))
     tab = olga.client.open_tab("/times")
+    expect tab.is_visible("These are the times at home (America/New York).")
     tab.type("Repeat", "four_weeks")
-    add_by_form(tab, "2027-03-06", "10:00", "12:00")
+    type_in(tab, "2027-03-06", "10:00", "12:00")
 
     // New York's clocks go forward on March 14.
     (winter, summer, week) = (at(:sat, "15:00"), at(:sat, "14:00"), 7 * minutes_a_day)
@@ -69,9 +71,22 @@ test "a time for every weekday leaves out weekends, and today's if that has pass
     ann = resident("Ann")
     tab = ann.client.open_tab("/times")
     tab.type("Repeat", "weekdays")
-    add_by_form(tab, "2027-03-01", "07:00", "08:00")
+    type_in(tab, "2027-03-01", "07:00", "08:00")
     expect ann.free().size == 19 and ann.free()[0] == between(:tue, "07:00", "08:00")
     expect tab.count(css("#my-times li")) == 4
+    type_in(tab, "2027-03-03", "06:00", "09:00", button: "I'm not free")
+    expect ann.free() == [between(:tue, "07:00", "08:00")]
+  })
+}
+
+test "until the household has a time zone, times are the device's" {
+  play(() => {
+    (ann, tab) = (resident("Ann"), open_blank_tab())
+    tab.set_time_zone("Europe/Berlin")
+    tab.visit("/times")
+    sign_in_by_form(tab, "ann", "a-password")
+    type_in(tab, "2027-03-02", "10:00", "12:00")
+    expect ann.free() == [between(:tue, "09:00", "11:00")]
   })
 }
 
@@ -115,6 +130,8 @@ test "a drag marks several days, and one that starts on a mark clears all but a 
     expect blocks(tab, "free") == ["tue 10.0 to 13.0", "wed 10.0 to 13.0"]
     expect blocks(tab, "booked") == ["tue 11.0 to 12.0"]
     expect blocks(tab, "others") == ["tue 12.0 to 15.0"]
+    expect tab.texts(css("#my-times small"))
+      == ["10:00 AM – 11:00 AM", "12:00 PM – 1:00 PM", "10:00 AM – 1:00 PM"]
 
     paint(tab, :tue, 10.7, :tue, 14.2)
     expect ann.free() == [

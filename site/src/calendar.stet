@@ -7,9 +7,16 @@ import ../../src/household { Home }
 pub data Calendar { zone: Text, now: Minute }
 
 pub fn Calendar.new(home: Home) -> Calendar {
-  // An old browser may not know a new zone. Its own is then the best guess.
-  is_known = locale.utc_offset(moment_of(home.now), zone: home.settings.zone) is not none
-  Calendar { zone: if is_known { home.settings.zone } else { "" }, now: home.now }
+  // The device's zone, which is written "", is the best guess until the household has chosen one,
+  // or if the browser is too old to know that one.
+  zone = home.settings.zone
+  is_usable = home.is_set_up and locale.utc_offset(moment_of(home.now), zone: zone) is not none
+  Calendar { zone: if is_usable { zone } else { "" }, now: home.now }
+}
+
+// Whether the device's clock differs from the one at home.
+pub fn Calendar.is_away(self) -> Bool {
+  locale.utc_offset(moment_of(@now), zone: @zone) != locale.utc_offset(moment_of(@now))
 }
 
 // Returns the moment at which a clock in UTC would show what the one at home does.

@@ -6,6 +6,7 @@ import widgets/dialog
 import widgets/toasts
 import widgets/tooltips
 import ../../src/household
+import ./calendar { Calendar }
 import ./sign_in { SignInAgain }
 
 // Goes around every screen.
@@ -67,7 +68,14 @@ pub view Shell(children: view()) in Layout {
         <button class="ghost small" on.click={Server.sign_out("/")}>"Sign out"</button>
       </div>
     </header>
-    <main class="flow">children()</main>
+    <main class="flow">
+      if Calendar(@home).is_away() {
+        <p class="alert">
+          "These are the times at home ({@home.settings.zone.replace("_", " ")})."
+        </p>
+      }
+      children()
+    </main>
   </div>
 }
 

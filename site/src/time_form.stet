@@ -1,4 +1,4 @@
-// The form for typing in a free time, once or for several weeks.
+// The form for adding or withdrawing a free time, once or for several weeks.
 import calls
 import time { Date, TimeOfDay }
 import widgets/toasts
@@ -41,17 +41,23 @@ fn Entry.spans(self, calendar: Calendar) -> List<Span> {
 fn clock_of(of_day: TimeOfDay) -> Int { of_day.hour * 60 + of_day.minute }
 
 pub view TimeForm(calendar: Calendar, first_day: Date) {
-  action add(entry: Entry) {
+  action save(entry: Entry, is_free: Bool) {
     skip if running
 
     spans = entry.spans(calendar)
-    await Server.free_times.offer(spans)
+    if is_free {
+      await Server.free_times.offer(spans)
+    } else {
+      await Server.free_times.withdraw(spans)
+    }
+
+    verb = if is_free { "Added" } else { "Withdrawn" }
     more = if spans.size > 1 { ", and {spans.size - 1} more" } else { "" }
-    toasts.show("Added: {calendar.when(spans[0])}{more}.", kind: :success)
+    toasts.show("{verb}: {calendar.when(spans[0])}{more}.", kind: :success)
   }
 
-  <form class="card" on.submit={add(form)}>
-    <h2>"Add a time"</h2>
+  <form class="card" on.submit={save(form)}>
+    <h2>"Type in a time"</h2>
     <Field
       label="Day"
       name="day"
@@ -70,6 +76,9 @@ pub view TimeForm(calendar: Calendar, first_day: Date) {
         for repeat in Repeat.all { <option value={repeat.name}>{repeat.label}</option> }
       </select>
     </label>
-    <button class="primary">"Add"</button>
+    <div class="row">
+      <button class="primary" name="is_free" value="true">"I'm free"</button>
+      <button name="is_free" value="false">"I'm not free"</button>
+    </div>
   </form>
 }

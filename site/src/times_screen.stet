@@ -60,7 +60,7 @@ view TimesScreen(edit week: Int = 0) at "/times" in Shell {
     </div>
     <div class="stack">
       <TimeForm calendar={@calendar} first_day={@days[0]}/>
-      <TimeList calendar={@calendar} days={@days} spans={mine.free}/>
+      <TimeList calendar={@calendar} days={@days} spans={unbooked(mine)}/>
     </div>
   </div>
 }
