@@ -4,6 +4,7 @@ import server/backend { Tx }
 import ../share/job { Booking, Details }
 import ../share/span { covers, minute_of, Span }
 import ./access { Viewer }
+import ./crew_mail
 import ./free_times
 import ./state { DoneJob, Job, Reason, Setback, State }
 
@@ -25,6 +26,7 @@ export mutation confirm(edit db: State, edit tx: Tx, seen: Seen<Proposal>) {
   check_still_offered(db, writer, booking)
   check_no_clash(db, writer, booking)
   db.jobs.put(job_id, Job { ..saved, booking, setback: none })
+  crew_mail.tell_crew(db, edit tx, seen.value, is_on: true)
 }
 
 fn check_still_offered(db: State, viewer: Viewer, booking: Booking) {
@@ -62,23 +64,23 @@ export mutation mark_done(edit db: State, edit tx: Tx, seen: Seen<Proposal>) {
 
 export mutation call_off(edit db: State, edit tx: Tx, seen: Seen<Proposal>) {
   writer = access.writer(db, tx)
-  release(edit db, tx, confirmed(db, writer, seen, :call_off).job_id, :called_off, writer.id)
+  release(edit db, edit tx, confirmed(db, writer, seen, :call_off).job_id, :called_off, writer.id)
 }
 
 // This also withdraws the time, or the same crew would be suggested for it straight away.
 export mutation drop_out(edit db: State, edit tx: Tx, seen: Seen<Proposal>) {
   writer = access.writer(db, tx)
   Proposal { job_id, booking, .. } = confirmed(db, writer, seen, :drop_out)
-  release(edit db, tx, job_id, :dropped_out, writer.id)
+  release(edit db, edit tx, job_id, :dropped_out, writer.id)
   free = span.minus(access.free_times(db, writer, writer.id), booking.span)
   free_times.save(edit db, writer, free, minute_of(tx.now))
 }
 
 // A job whose time has ended is left alone, so that the rest of its crew can still mark it done.
-pub fn release_leaver(edit db: State, tx: Tx, leaver_id: Str) {
+pub fn release_leaver(edit db: State, edit tx: Tx, leaver_id: Str) {
   for id in db.jobs.all().keys() {
     if db.jobs.get(id)?.span_for(leaver_id) is some(taken) and taken.end > minute_of(tx.now) {
-      release(edit db, tx, id, :moved_out, leaver_id)
+      release(edit db, edit tx, id, :moved_out, leaver_id)
     }
   }
 }
@@ -94,10 +96,18 @@ fn confirmed(db: State, writer: Viewer, seen: Seen<Proposal>, action: access.Act
 }
 
 // Puts a confirmed job back on the list.
-fn release(edit db: State, tx: Tx, id: Str, reason: Reason, person: Str) {
+fn release(edit db: State, edit tx: Tx, id: Str, reason: Reason, person: Str) {
   saved = db.jobs.get(id) else panic("the caller has found the job")
   booking = saved.booking else panic("the caller has found its crew")
   has_ended = booking.span.end <= minute_of(tx.now)
   setback = Setback { reason: if has_ended { :missed } else { reason }, person, span: booking.span }
   db.jobs.put(id, Job { ..saved, booking: none, setback })
+  if not has_ended {
+    crew_mail.tell_crew(
+      db,
+      edit tx,
+      Proposal { job_id: id, details: saved.details, booking },
+      is_on: false,
+    )
+  }
 }

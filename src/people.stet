@@ -86,7 +86,7 @@ Invitation is backend.Change {
 // address.
 export mutation withdraw(staff: Staff, edit db: State, edit tx: Tx, id: Text) {
   members.withdraw_invitation(edit tx, id, members.as_staff(staff), database)
-  record_departure(edit db, tx, id)
+  record_departure(edit db, edit tx, id)
 }
 
 export mutation set_role(staff: Staff, edit _db: State, edit tx: Tx, id: Text, role: Role) {
@@ -96,7 +96,7 @@ export mutation set_role(staff: Staff, edit _db: State, edit tx: Tx, id: Text, r
 // They're signed out, and can't sign in again.
 export mutation move_out(staff: Staff, edit db: State, edit tx: Tx, id: Text) {
   members.disable(edit tx, id, members.as_staff(staff), database)
-  record_departure(edit db, tx, id)
+  record_departure(edit db, edit tx, id)
 }
 
 export mutation move_back_in(staff: Staff, edit db: State, edit tx: Tx, id: Text) {
@@ -114,8 +114,8 @@ fn record_arrival(edit db: State, id: Str, name: Name) {
   db.people.put(id, Person { name })
 }
 
-fn record_departure(edit db: State, tx: Tx, id: Str) {
+fn record_departure(edit db: State, edit tx: Tx, id: Str) {
   person = db.people.get(id) else fail calls.not_found()
   db.people.put(id, Person { ..person, has_moved_out: true })
-  crews.release_leaver(edit db, tx, id)
+  crews.release_leaver(edit db, edit tx, id)
 }
