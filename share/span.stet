@@ -32,6 +32,18 @@ pub fn Span.overlaps(self, other: Span) -> Bool {
   @start < other.end and other.start < @end
 }
 
+pub fn are_in_order(spans: [Span]) -> Bool {
+  claim if result {
+    every j in 0..spans.size {
+      every i in 0..j {
+        spans[i].start <= spans[j].start and spans[i].end <= spans[j].end
+      }
+    }
+  }
+
+  spans.map(span => span.start).is_sorted() and spans.map(span => span.end).is_sorted()
+}
+
 pub spec fn has_minute(spans: [Span], minute: Int) -> Bool {
   any span in spans { span.start <= minute < span.end }
 }

@@ -79,10 +79,19 @@ export mutation drop_out(edit db: State, edit tx: Tx, seen: Seen<Proposal>) {
 // A job whose time has ended is left alone, so that the rest of its crew can still mark it done.
 pub fn release_leaver(edit db: State, edit tx: Tx, leaver_id: Str) {
   for id in db.jobs.all().keys() {
+    invariant every other: Text {
+      has_at_most_lost_crew(old db.jobs.row(other), db.jobs.row(other))
+    }
+
     if db.jobs.get(id)?.span_for(leaver_id) is some(taken) and taken.end > minute_of(tx.now) {
       release(edit db, edit tx, id, :moved_out, leaver_id)
     }
   }
+}
+
+spec fn has_at_most_lost_crew(was: Job?, now: Job?) -> Bool {
+  now == was
+    or (now?.booking is none and now?.details == was?.details and now?.listed_by == was?.listed_by)
 }
 
 // Returns a job's saved crew, if the writer may do this to it and it's still the one that they saw.

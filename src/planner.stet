@@ -1,14 +1,23 @@
 // Finds a job's earliest time and fairest crew. It works on plain values, and knows nothing of the
 // store or the clock.
 import ../share/job { are_different, Booking, Details }
-import ../share/span { covers, has_minute, Minute, Span }
+import ../share/span { are_in_order, covers, has_minute, Minute, Span }
 
 // `booked` has the times of the jobs that they're confirmed for, and `minutes_helped` counts those
 // as well as the jobs that they've done.
 pub data Helper { id: Text, free: List<Span>, booked: List<Span> = [], minutes_helped: Int = 0 }
+  where are_in_order(free)
 
 pub fn Helper.can_work(self, span: Span) -> Bool {
-  covers(@free, span) and not @booked.any(other => other.overlaps(span))
+  @has_offered(span) and not @booked.any(other => other.overlaps(span))
+}
+
+// Planning spends nearly all of its time here, so this is a binary search.
+fn Helper.has_offered(self, wanted: Span) -> Bool {
+  claim result == covers(@free, wanted)
+
+  nearest = @free.partition_point(span => span.end < wanted.end)
+  @free.get(nearest) is some(span) and span.start <= wanted.start
 }
 
 // Whether they could ever work for this long, with anyone.

@@ -5,7 +5,7 @@ import server/private_rows { Private }
 import server/saved_state
 import server/store
 import ../share/job { Booking, Details }
-import ../share/span { Span }
+import ../share/span { are_in_order, Span }
 import ./roles { Role }
 import ./rules
 
@@ -18,8 +18,7 @@ pub data Household { name: Name, zone: Text }
 // A person is never removed, since jobs and their history go on naming them.
 pub data Person { name: Name, has_moved_out: Bool = false }
 
-// The spans are in order, and no two of them touch.
-pub data FreeTimes { spans: List<Span> }
+pub data FreeTimes { spans: List<Span> } where are_in_order(spans)
 
 pub type Reason = called_off | dropped_out | moved_out | missed
 

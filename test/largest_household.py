@@ -1,0 +1,94 @@
+#!/usr/bin/env python3
+"""Fills the built server to its limits, with times that make planning as slow as it gets."""
+import json
+import os
+import re
+import subprocess
+import time
+import urllib.request
+
+PEOPLE, SPANS, JOBS = 20, 200, 100
+SITE = os.environ["URL"].rstrip("/")
+LOG = "server.log"
+PASSWORD = "a-long-password-for-tests"
+
+
+class Client:
+    def __init__(self):
+        self.opener = urllib.request.build_opener(
+            urllib.request.ProxyHandler({}), urllib.request.HTTPCookieProcessor()
+        )
+
+    def get(self, path):
+        return self.opener.open(SITE + path, timeout=30).read().decode()
+
+    def call(self, export, **arguments):
+        headers = {"content-type": "application/json", "origin": SITE}
+        body = json.dumps(arguments).encode()
+        request = urllib.request.Request(f"{SITE}/_calls/{export}", body, headers)
+        return json.loads(self.opener.open(request, timeout=30).read() or "null")
+
+
+def wait_for(attempt):
+    for _ in range(600):
+        try:
+            return attempt()
+        except (OSError, IndexError):
+            time.sleep(0.05)
+    return attempt()
+
+
+def signed_in(number):
+    client = Client()
+    client.call("account/sign_in", email=f"{number}@example.com", password=PASSWORD)
+    return client
+
+
+def move_in():
+    people = [signed_in(0)]
+    for number in range(1, PEOPLE):
+        people[0].call("people/invite", name=f"No. {number}", email=f"{number}@example.com")
+        code = wait_for(lambda: re.findall(r"/reset#([\w-]+)", open(LOG).read())[number - 1])
+        Client().call("reset/set_password", code=code, password=PASSWORD)
+        people.append(signed_in(number))
+    return people
+
+
+def check_planning(people):
+    # Everyone's times start at different minutes, and only the very last suits them all.
+    first = int(time.time()) // 60 + 1440
+    last = first + SPANS * 1440
+    for number, person in enumerate(people):
+        starts = [first + day * 1440 + number * 5 for day in range(SPANS - 1)] + [last]
+        person.call("free_times/offer", spans=[{"start": at, "end": at + 120} for at in starts])
+
+    # All but the first job are a minute too long, so each is planned twice, to the very end.
+    for minutes in [120] + [121] * (JOBS - 1):
+        details = {"title": "Raise the barn", "minutes": minutes, "crew_size": PEOPLE}
+        people[0].call("jobs/add", details=details)
+
+    began = time.monotonic()
+    stages = [json.dumps(card["stage"]) for card in people[0].call("board/cards")]
+    seconds = time.monotonic() - began
+    print(f"planned {len(stages)} jobs in {seconds:.2f} s")
+    assert len(stages) == JOBS and seconds < 5
+    assert "suggested" in stages[0] and str(last) in stages[0]
+    assert all("waiting" in stage for stage in stages[1:])
+
+
+def main():
+    settings = {"SMTP": "log", "ADMIN_EMAIL": "0@example.com", "ADMIN_PASSWORD": PASSWORD}
+    program = os.environ["PROGRAM"]
+    server = subprocess.Popen([program], env=os.environ | settings, stderr=open(LOG, "w"))
+    try:
+        wait_for(lambda: Client().get("/healthz"))
+        check_planning(move_in())
+    except Exception:
+        print(open(LOG).read()[-2000:])
+        raise
+    finally:
+        server.terminate()
+        server.wait()
+
+
+main()
