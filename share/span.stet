@@ -60,8 +60,18 @@ pub fn covers(spans: [Span], wanted: Span) -> Bool {
 
 // Adds a span to a list that's in order, joining it with any that it touches.
 pub fn plus(spans: [Span], added: Span) -> List<Span> {
+  claim every minute: Int {
+    has_minute(result, minute) == (has_minute(spans, minute) or added.has(minute))
+  }
+
   var earlier = List<Span>(), later = List<Span>(), joined = copy added
-  for span in spans {
+  for at, span in spans {
+    invariant joined.start <= added.start and added.end <= joined.end
+    invariant every minute: Int {
+      (has_minute(earlier, minute) or joined.has(minute) or has_minute(later, minute))
+        == (has_minute(spans[..at], minute) or added.has(minute))
+    }
+
     if span.end < added.start {
       earlier.push(span)
     } else if span.start > added.end {
@@ -75,8 +85,16 @@ pub fn plus(spans: [Span], added: Span) -> List<Span> {
 }
 
 pub fn minus(spans: [Span], removed: Span) -> List<Span> {
+  claim every minute: Int {
+    has_minute(result, minute) == (has_minute(spans, minute) and not removed.has(minute))
+  }
+
   var left = List<Span>()
-  for span in spans {
+  for at, span in spans {
+    invariant every minute: Int {
+      has_minute(left, minute) == (has_minute(spans[..at], minute) and not removed.has(minute))
+    }
+
     if Span.of(span.start, min(span.end, removed.start)) is some(head) { left.push(head) }
     if Span.of(max(span.start, removed.end), span.end) is some(tail) { left.push(tail) }
   }

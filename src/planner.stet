@@ -9,6 +9,8 @@ pub data Helper { id: Text, free: List<Span>, booked: List<Span> = [], minutes_h
   where are_in_order(free)
 
 pub fn Helper.can_work(self, span: Span) -> Bool {
+  claim if result { is_free_throughout(self, span) }
+
   @has_offered(span) and not @booked.any(other => other.overlaps(span))
 }
 
@@ -28,19 +30,11 @@ pub fn Helper.has_room(self, minutes: Int, from: Minute) -> Bool {
 
 // Returns the earliest time from `from` on that the job can be done, and who should do it.
 pub fn suggest(job: Details, helpers: [Helper], from: Minute) -> Booking? {
-  // The crew is the one that the job asks for.
-  claim if result is some(found) {
+  claim if result is some(found) and have_own_ids(helpers) {
     found.span.start >= from
-      and found.span.minutes() == job.minutes
-      and found.crew.size == job.crew_size
-      and every id in job.required { found.crew.has(id) }
-  }
-
-  // Nobody is asked for a minute that they didn't offer, or have given to another job.
-  claim if result is some(found) {
-    every id in found.crew {
-      any helper in helpers { helper.id == id and is_free_throughout(helper, found.span) }
-    }
+      and found.suits(job)
+      and is_free(helpers, found.span, found.crew)
+      and is_fair(job, helpers, found.span, found.crew)
   }
 
   // No earlier time would have worked, and there's no suggestion only if no time would.
@@ -52,14 +46,40 @@ pub fn suggest(job: Details, helpers: [Helper], from: Minute) -> Booking? {
 
   start = try earliest_start(job, helpers, from)
   span = Span { start, end: start + job.minutes }
-  Booking { span, crew: job.required + fairest(job, helpers, span).map(helper => helper.id) }
+  Booking { span, crew: pick_crew(job, helpers, span) }
 }
 
-spec fn is_free_throughout(helper: Helper, wanted: Span) -> Bool {
-  every minute in wanted.start..wanted.end {
+spec fn have_own_ids(helpers: [Helper]) -> Bool {
+  every i in 0..helpers.size {
+    every j in 0..i { helpers[i].id != helpers[j].id }
+  }
+}
+
+// Nobody is asked for a minute that they didn't offer, or have given to another job.
+spec fn is_free(helpers: [Helper], span: Span, crew: [Text]) -> Bool {
+  every id in crew {
+    any helper in helpers { helper.id == id and is_free_throughout(helper, span) }
+  }
+}
+
+spec fn is_free_throughout(helper: Helper, span: Span) -> Bool {
+  every minute in span.start..span.end {
     has_minute(helper.free, minute) and not has_minute(helper.booked, minute)
   }
 }
+
+// Nobody is picked over a free housemate who has helped less, unless the job requires them.
+spec fn is_fair(job: Details, helpers: [Helper], span: Span, crew: [Text]) -> Bool {
+  every picked in helpers {
+    every other in helpers {
+      if crew.has(picked.id) and not crew.has(other.id) and other.can_work(span) {
+        job.required.has(picked.id) or picked.minutes_helped <= other.minutes_helped
+      }
+    }
+  }
+}
+
+// ## Finding the time
 
 // Whether they could take one of the places that the job doesn't require anyone for.
 fn Helper.can_fill_in(self, job: Details, span: Span) -> Bool {
@@ -145,11 +165,22 @@ proof fn slides_to_an_opening(
   }
 }
 
+// ## Picking the crew
+
+fn pick_crew(job: Details, helpers: [Helper], span: Span) -> List<Text> {
+  require has_enough(job, helpers, span)
+  claim result.size == job.crew_size and job.required.all(id => result.has(id))
+  claim is_free(helpers, span, result)
+  claim if have_own_ids(helpers) { are_different(result) }
+  claim if have_own_ids(helpers) { is_fair(job, helpers, span, result) }
+
+  job.required + fairest(job, helpers, span).map(helper => helper.id)
+}
+
 // Fills the places that are left once the required people have theirs.
 fn fairest(job: Details, helpers: [Helper], span: Span) -> List<Helper> {
-  require has_enough(job, helpers, span)
-
-  // Nobody is picked over a free housemate who has helped less.
+  claim every picked in result { helpers.has(picked) and picked.can_fill_in(job, span) }
+  claim if have_own_ids(helpers) { have_own_ids(result) }
   claim every picked in result {
     every other in helpers {
       if other.can_fill_in(job, span) and other.minutes_helped < picked.minutes_helped {
@@ -159,7 +190,9 @@ fn fairest(job: Details, helpers: [Helper], span: Span) -> List<Helper> {
   }
 
   var candidates = helpers.filter(helper => helper.can_fill_in(job, span))
+  prove if have_own_ids(helpers) { have_own_ids(candidates) }
   candidates.sort_by(helper => helper.minutes_helped)
+  prove if have_own_ids(helpers) { have_own_ids(candidates) }
   candidates.truncate(job.crew_size - job.required.size)
   candidates
 }
