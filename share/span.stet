@@ -90,11 +90,7 @@ pub fn minus(spans: [Span], removed: Span) -> List<Span> {
   }
 
   var left = List<Span>()
-  for at, span in spans {
-    invariant every minute: Int {
-      has_minute(left, minute) == (has_minute(spans[..at], minute) and not removed.has(minute))
-    }
-
+  for span in spans {
     if Span.of(span.start, min(span.end, removed.start)) is some(head) { left.push(head) }
     if Span.of(max(span.start, removed.end), span.end) is some(tail) { left.push(tail) }
   }

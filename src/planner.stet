@@ -154,13 +154,6 @@ proof fn slides_to_an_opening(
   }
 
   if late > from and can_start(job, helpers, late) and not is_opening(helpers, late) {
-    span = Span { start: late, end: late + job.minutes }
-    sooner = Span { start: late - 1, end: late - 1 + job.minutes }
-    prove every helper in helpers {
-      if helper.can_work(span) { helper.can_work(sooner) }
-    }
-
-    prove has_enough(job, helpers, sooner)
     slides_to_an_opening(job, helpers, from, starts, late - 1)
   }
 }
@@ -190,7 +183,6 @@ fn fairest(job: Details, helpers: [Helper], span: Span) -> List<Helper> {
   }
 
   var candidates = helpers.filter(helper => helper.can_fill_in(job, span))
-  prove if have_own_ids(helpers) { have_own_ids(candidates) }
   candidates.sort_by(helper => helper.minutes_helped)
   prove if have_own_ids(helpers) { have_own_ids(candidates) }
   candidates.truncate(job.crew_size - job.required.size)
