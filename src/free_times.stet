@@ -38,7 +38,7 @@ export mutation offer(edit db: State, edit tx: Tx, spans: List<Span>) {
     free = span.plus(free, offered)
   }
 
-  save(edit db, writer, free, now)
+  save_within_limit(edit db, writer, free, now)
 }
 
 export mutation withdraw(edit db: State, edit tx: Tx, spans: List<Span>) {
@@ -47,13 +47,19 @@ export mutation withdraw(edit db: State, edit tx: Tx, spans: List<Span>) {
   var free = access.free_times(db, writer, writer.id)
   for withdrawn in spans { free = span.minus(free, withdrawn) }
 
-  save(edit db, writer, free, minute_of(tx.now))
+  save_within_limit(edit db, writer, free, minute_of(tx.now))
 }
 
-// Replaces the writer's free times, leaving out those that have passed.
-pub fn save(edit db: State, writer: Viewer, free: [Span], now: Int) {
-  spans = free.filter(it => it.end > now)
-  check_count(spans)
+// Dropping out of a job can cut a span in two, and is never refused for that. So someone may be
+// over the limit already, and then they only can't go further.
+fn save_within_limit(edit db: State, writer: Viewer, free: [Span], now: Int) {
+  ahead = free.filter(it => it.end > now)
+  if ahead.size > access.free_times(db, writer, writer.id).size { check_count(ahead) }
+  save(edit db, writer, ahead, now)
+}
+
+// Replaces the writer's free times.
+pub fn save(edit db: State, writer: Viewer, spans: [Span], now: Int) {
   for (_, job) in access.jobs(db, writer) {
     if job.span_for(writer.id) is some(taken)
         and taken.end > now

@@ -1,5 +1,8 @@
 import server/scenarios { kill, start, wait }
-import ./house { at, between, move_in, resident }
+import ../share/job { Details }
+import ./board { book }
+import ./crews
+import ./house { at, between, House, move_in, resident }
 import ./main { play }
 
 with scenarios
@@ -40,11 +43,17 @@ test "a free time goes once it has ended" {
   })
 }
 
-test "one person can't have more than 200 separate free times" {
+test "someone with 200 separate free times can't add another, but can still drop out of a job" {
   play(() => {
-    (ann, first) = (resident("Ann"), at(:tue, "00:00"))
-    many = List.filled_by(200, i => Span { start: first + 2 * i, end: first + 2 * i + 1 })
+    House { olga, ann, .. } = move_in()
+    first = at(:tue, "00:00")
+    many = List.filled_by(200, i => Span { start: first + 120 * i, end: first + 120 * i + 60 })
     ann.client.send(Server.free_times.offer(many))
-    expect ann.offer(:fri, "10:00", "11:00") fails e and e.message.contains("up to 200")
+    expect ann.offer(:mon, "10:00", "11:00") fails e and e.message.contains("up to 200")
+
+    olga.offer(:tue, "10:15", "10:45")
+    ann.client.send(Server.crews.drop_out(book(olga, Details { title: "Sofa" })))
+    expect ann.free().size == 201
+    ann.withdraw(:tue, "00:00", "00:30")
   })
 }
