@@ -1,5 +1,6 @@
 import calls { Seen }
 import server/access_test { Customer }
+import server/request_search
 import server/scenarios { anonymous, TestClient }
 import server/two_worlds
 import ../share/job { Booking, Details }
@@ -13,6 +14,11 @@ import ./people { invited }
 test "outsiders can use no route, and housemates none of the organizer's" with scenarios {
   set_time_limit(5m)
   access_test.run(play, set_up_users, [:shared("/*")])
+}
+
+test "no request breaks a rule, or panics" (seed: request_search.Seed) with scenarios {
+  set_time_limit(10m)
+  request_search.run(play, seed, set_up_users)
 }
 
 test "only organizers can tell what someone's email address is" with scenarios {

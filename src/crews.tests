@@ -6,6 +6,7 @@ import ./jobs
 import ./main { play }
 import ./free_times
 import ./people
+import ./history
 
 with scenarios
 
@@ -205,5 +206,18 @@ test "moving out calls off someone's crews, unless their time has ended" {
     expect ann.refusal(Server.crews.mark_done(Seen.of(past))) is none
     expect ann.refusal(Server.crews.mark_done(Seen.of(coming)))
       == "This job has no confirmed crew now."
+  })
+}
+
+test "a job is counted once, even if the server crashes as it's marked done" {
+  play(() => {
+    House { olga, ann, bo, .. } = free_house()
+    proposed = proposal(sofa, [ann, bo])
+    olga.client.send(confirming(proposed))
+    (same_call, marking) =
+      (bo.client.with_header("idempotency-key", "done"), Server.crews.mark_done(Seen.of(proposed)))
+    _ = simulate(() => same_call.post_call(marking))
+    same_call.send(marking)
+    expect bo.client.send(Server.history.standings()).map(it => it.minutes_done) == [0, 0, 60, 60]
   })
 }

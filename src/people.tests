@@ -88,3 +88,13 @@ test "a household has up to 20 people" with scenarios {
       and e.message.contains("up to 20 people")
   })
 }
+
+test "a housemate has no link to the organizer's screen, and is turned away from it"
+    with scenarios, test_tabs {
+  play(() => {
+    tab = invited("Ann").0.open_tab("/")
+    expect tab.texts(css("nav a")) == ["Jobs", "My free times", "Done"]
+    tab.visit("/people")
+    expect tab.texts(css("h1")) == ["You don't have permission to do that."]
+  })
+}

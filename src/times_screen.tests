@@ -151,3 +151,20 @@ test "a mark shows at once, and goes if it can't be saved" {
     expect tab.count(css(".surface .free")) == 0
   })
 }
+
+test "on a phone, a tap marks half an hour, and scrolling marks nothing" {
+  play(() => {
+    ann = resident("Ann")
+    tab = ann.client.open_tab("/times")
+    tab.resize(390, 800)
+    grid = tab.bounding_box(css(".surface"))
+    (thursday, hour) = (grid.width / 2.0, grid.height / 18.0)
+    tab.finger_down(css(".surface"), thursday, 2.2 * hour)
+    tab.finger_up()
+    tab.finger_down(css(".surface"), thursday, 9.0 * hour)
+    tab.finger_move(css(".surface"), thursday, 4.0 * hour)
+    tab.finger_up()
+    expect ann.free() == [between(:thu, "08:00", "08:30")]
+    expect not tab.overflows_horizontally(css("html"))
+  })
+}
