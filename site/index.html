@@ -4,6 +4,7 @@
   <meta charset="utf-8">
   <meta name="viewport" content="width=device-width, initial-scale=1">
   <title>Jobs for Several Hands</title>
+  <link rel="icon" href="/sofa.svg">
   %SCRIPTS%
   %STYLES%
 </head>

@@ -77,6 +77,7 @@ view Status(home: Home, card: Card) {
         </div>
         <h2>{@calendar.when(booking.span)}</h2>
         <Crew home={home} ids={booking.crew}/>
+        <p class="muted">"Anyone in the crew can mark it done."</p>
         <div class="row"><CrewButtons home={home} card={card} booking={booking}/></div>
       }
       :suggested(booking) => {
