@@ -45,6 +45,8 @@ fn set_up_users(name: Str) -> Customer {
   expect signed_out.post("/_calls/sign_out", "").status() == 204
   (moved_out, moved_out_id) = invited("left-{name}")
   organizer.send(Server.people.move_out(moved_out_id))
+  organizer.send(Server.people.move_back_in(moved_out_id))
+  organizer.send(Server.people.move_out(moved_out_id))
   crew = [housemate, resident("mate-{name}")]
   organizer.send(Server.crews.call_off(confirm_a_job(organizer, crew)))
   housemate.client.send(Server.crews.drop_out(confirm_a_job(organizer, crew)))

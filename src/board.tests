@@ -85,3 +85,13 @@ test "a job offers its earliest time on each of four days" {
       == days[..4].map(day => booking(day, "10:00", "11:00", [ann, bo]))
   })
 }
+
+test "a later day begins at midnight at home" {
+  play(() => {
+    House { olga, ann, .. } = move_in()
+    olga.set_zone("Asia/Tokyo")
+    for person in [olga, ann] { person.offer(:tue, "10:00", "18:00") }
+    expect ann.client.send(Server.board.closeup(ann.list(sofa))).choices.map(it => it.span)
+      == [between(:tue, "10:00", "11:00"), between(:tue, "15:00", "16:00")]
+  })
+}

@@ -24,6 +24,7 @@ test "a job goes from suggested to confirmed to done, on everyone's screens" {
     (organizer, member, bystander) =
       (olga.client.open_tab("/"), bo.client.open_tab("/"), cy.client.open_tab("/"))
     expect member.count(css("article button")) == 0
+    expect bystander.is_visible("say when you're free") and member.count(css(".alert")) == 0
     organizer.click("Confirm: Sofa")
     wait(2s)
     expect member.is_visible("You're confirmed for 1 job.")
@@ -48,6 +49,7 @@ test "suggestions are listed soonest first, with their times, crews and overlaps
     tab = ann.client.open_tab("/")
     expect tab.texts(css("#suggested h2")) == ["Ready for an organizer 3"]
     expect tab.texts(css("h3")) == ["Sofa", "Rug", "Piano"]
+    expect tab.texts(css(".tile b")) == ["2", "2", "2"]
     expect tab.texts(css(".needs"))
       == ["1 h · 2 people", "1 h 15 min · 2 people", "45 min · 3 people · needs Cy"]
     expect tab.texts(css(".when")) == [

@@ -6,6 +6,7 @@ import ../share/job { Details }
 import ../share/span { Minute, minute_of, minutes_a_day, Span }
 import ./account { signed_in }
 import ./free_times
+import ./household { Settings }
 import ./people { id_of, invited }
 import ./jobs
 
@@ -59,4 +60,9 @@ pub fn Resident.list(self, details: Details) -> Text { @client.send(Server.jobs.
 pub fn Resident.refusal<T: Owned>(self, call: ExportCall<T>) -> Text? {
   _ = @client.send(call) catch error { return error.message }
   none
+}
+
+pub fn Resident.set_zone(self, zone: Str) {
+  saved = @client.send(Server.household.home()).settings
+  _ = @client.send(Server.household.configure(Edit.of(saved, Settings { ..saved, zone })))
 }

@@ -1,4 +1,3 @@
-import calls { Edit }
 import test_tabs { BrowserTab, css, open_blank_tab }
 import server/scenarios { wait }
 import ../share/job { Details }
@@ -6,7 +5,6 @@ import ../share/span { minutes_a_day }
 import ./account { sign_in_by_form }
 import ./board { book }
 import ./house { at, between, Day, House, move_in, resident }
-import ./household { Settings }
 import ./main { play }
 
 with scenarios, test_tabs
@@ -48,9 +46,7 @@ test "a time that's backward, or has passed, is explained" {
 test "a weekly time is in the household's zone, and keeps its hour when the clocks change" {
   play(() => {
     olga = move_in().olga
-    saved = olga.client.send(Server.household.home()).settings
-    in_new_york = Settings { ..saved, zone: "America/New_York" }
-    _ = olga.client.send(Server.household.configure(Edit.of(saved, in_new_york)))
+    olga.set_zone("America/New_York")
     tab = olga.client.open_tab("/times")
     expect tab.is_visible("These are the times at home (America/New York).")
     tab.type("Repeat", "four_weeks")
@@ -166,5 +162,17 @@ test "on a phone, a tap marks half an hour, and scrolling marks nothing" {
     tab.finger_up()
     expect ann.free() == [between(:thu, "08:00", "08:30")]
     expect not tab.overflows_horizontally(css("html"))
+  })
+}
+
+test "the grid takes in the night when a free time is in it" {
+  play(() => {
+    ann = resident("Ann")
+    ann.offer(:tue, "03:30", "05:00")
+    tab = ann.client.open_tab("/times")
+    expect tab.texts(css(".axis small"))[..2] == ["2 AM", "4 AM"]
+    tab.click("Later week")
+    expect tab.texts(css(".axis small"))[..2] == ["6 AM", "8 AM"]
+    expect tab.texts(css(".days b")) == ["8", "9", "10", "11", "12", "13", "14"]
   })
 }
