@@ -39,7 +39,7 @@
 - Only an organizer changes the household, or who lives in it.
 
 ## Other rules that a user would notice
-- One server is one household. All times are shown in its time zone, wherever the reader is.
+- One server is one household. All times are shown in its time zone, wherever the reader is. Until an organizer has set that, pages use the device's zone, and emails use UTC.
 - Suggestions begin from the next quarter hour. One job may start at the minute that another ends.
 - Each job gets its own earliest time, so two suggestions may want the same person at once. Confirming one moves the other.
 - Of two people who have helped equally, whoever joined first is picked.
@@ -47,3 +47,7 @@
 - Dropping out withdraws that time, and puts the job back on the list. Calling off a crew withdraws nobody's time.
 - A job can be marked done early, which frees its crew. One whose time has passed stays confirmed until it's marked done or called off.
 - Moving someone out calls off their crews for jobs that haven't ended. A job that requires them waits until it's edited.
+- A crew is emailed when it's confirmed, and when it's called off before its time has ended. Whoever made the change isn't.
+- Two housemates can't have the same name. Someone who is invited counts as a housemate straight away.
+- A household has up to 20 people, and 100 jobs that aren't done. A job takes up to 24 hours. Each person can enter up to 200 separate free times, within the next year.
+- The history lists the latest 200 jobs, and the totals of help count them all.
