@@ -11,6 +11,12 @@ pub data Helper { id: Text, free: List<Span>, booked: List<Span> = [], minutes_h
 pub fn Helper.can_work(self, span: Span) -> Bool {
   claim if result { is_free_throughout(self, span) }
 
+  // Nobody is overlooked if one of their free times holds the job, and no other job shares a
+  // minute.
+  spec is_offered = any free in @free { free.has(span.start) and free.has(span.end - 1) }
+  spec is_clear = every other in @booked { other.end <= span.start or span.end <= other.start }
+  claim if is_offered and is_clear { result }
+
   @has_offered(span) and not @booked.any(other => other.overlaps(span))
 }
 
@@ -167,7 +173,18 @@ fn pick_crew(job: Details, helpers: [Helper], span: Span) -> List<Text> {
   claim if have_own_ids(helpers) { are_different(result) }
   claim if have_own_ids(helpers) { is_fair(job, helpers, span, result) }
 
-  job.required + fairest(job, helpers, span).map(helper => helper.id)
+  picked = fairest(job, helpers, span)
+  picked_ids = picked.map(helper => helper.id)
+
+  // These carry what's known about the people who were picked over to their ids.
+  prove every helper in picked { picked_ids.has(helper.id) }
+  prove if have_own_ids(helpers) {
+    every helper in helpers {
+      if picked_ids.has(helper.id) { picked.has(helper) }
+    }
+  }
+
+  job.required + picked_ids
 }
 
 // Fills the places that are left once the required people have theirs.
