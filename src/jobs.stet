@@ -31,6 +31,7 @@ export mutation add(edit db: State, edit tx: Tx, details: Details) -> Text {
 
   check_all_live_here(db, writer, details.required)
   id = tx.new_id()
+  if db.done.has(id) { panic("the store never gives out an id twice") }
   db.jobs.insert(id, Job { details, listed_by: writer.id })
   id
 }

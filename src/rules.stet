@@ -18,6 +18,13 @@ pub fn jobs_are_signed(before: State, after: State, tx: Tx) -> Bool {
   after.jobs.all_new_values(before.jobs, job => job.listed_by, id => id == tx.user_id)
 }
 
+// Otherwise anyone could put their own name on a job, and then edit or remove it.
+pub fn lister_is_fixed(before: State, after: State) -> Bool {
+  after.jobs.all_changes(before.jobs, (_, was, now) => {
+    was is none or now is none or now?.listed_by == was?.listed_by
+  })
+}
+
 // Nobody may while it has a crew, who agreed to it as it was.
 pub fn lister_changes_job(before: State, after: State, tx: Tx) -> Bool {
   after.jobs.all_changes(before.jobs, (id, was, now) => {
@@ -89,8 +96,23 @@ pub fn crew_marks_done(before: State, after: State, tx: Tx) -> Bool {
   })
 }
 
+// The totals of help are added up from these records.
+pub fn done_is_truthful(before: State, after: State, tx: Tx) -> Bool {
+  after.done.all_changes(before.done, (id, _, now) => {
+    done = now else return true
+    before.jobs.get(id)?.details == done.details
+      and done.marked_by == tx.user_id
+      and done.marked_at == tx.now
+  })
+}
+
 pub fn done_is_final(before: State, after: State) -> Bool {
   after.done.all_old_rows(before.done, _ => false)
+}
+
+// `crew_marks_done` takes it off the list, so this only has to keep it from being added again.
+pub fn done_is_off_the_list(before: State, after: State) -> Bool {
+  after.jobs.all_changes(before.jobs, (id, was, _) => was is not none or not after.done.has(id))
 }
 
 fn has_offered(db: State, person_id: Str, span: Span) -> Bool {

@@ -6,6 +6,8 @@ import ../share/span { Span }
 import ./roles { Role }
 import ./state { DoneJob, FreeTimes, Household, Job, Person }
 
+const present = Moment.epoch() + 100m
+
 // It's minute 100. Olga is the organizer, and Ann has listed two jobs. She and Bo are confirmed for
 // the sofa at minute 200. Everyone but Olga is free until minute 500.
 fn sample() -> State {
@@ -24,9 +26,10 @@ fn booked(start: Int, crew: List<Text>) -> Job {
   Job { ..listed_by("ann"), booking: Booking { span: Span { start, end: start + 30 }, crew } }
 }
 
+// Bo is the one who marks it.
 fn done_by(start: Int, crew: List<Text>) -> DoneJob {
   Job { details, booking, .. } = booked(start, crew)
-  DoneJob { details, booking: booking else never, marked_by: crew[0], marked_at: Moment.epoch() }
+  DoneJob { details, booking: booking else never, marked_by: "bo", marked_at: present }
 }
 
 fn set_free(edit db: State, id: Str, start: Int, end: Int) {
@@ -37,7 +40,7 @@ fn set_free(edit db: State, id: Str, start: Int, end: Int) {
 fn broken_by(user_id: Str, make_edit: fn(edit State)) -> Text? {
   before = sample()
   role: Role = if user_id == "olga" { :organizer } else { :housemate }
-  var after = copy before, tx = saved_state.fake_tx(user_id, Moment.epoch() + 100m, role.rank())
+  var after = copy before, tx = saved_state.fake_tx(user_id, present, role.rank())
   make_edit(edit after)
   saved_state.run_rules(before, after, edit tx)
   tx.broken_rule.map(rule => "{rule.text()}")
@@ -58,6 +61,13 @@ test "nobody lists a job in someone else's name" {
   expect broken_by("ann", db => db.jobs.put("new", listed_by("ann"))) is none
   expect broken_by(each("bo", "olga"), db => db.jobs.put("new", listed_by("ann")))
     == "nobody lists a job in someone else's name"
+}
+
+test "a job stays in the name of whoever listed it" {
+  (taker, id) = (each("bo", "olga"), each("rug", "sofa"))
+  expect broken_by(taker, db => {
+    _ = db.jobs.update(id, job => { job.listed_by = taker })
+  }) == "a job stays in the name of whoever listed it"
 }
 
 test "nobody changes someone else's free times" {
@@ -124,7 +134,30 @@ test "only a member of its crew marks a job done, and only once" {
   expect broken_by("bo", db => db.done.put("sofa", done_by(200, ["ann", "bo"]))) == rule
 }
 
+test "a job that's done is recorded as it was confirmed, with who marked it and when" {
+  honest = done_by(200, ["ann", "bo"])
+  forged = each(
+    DoneJob { ..honest, details: Details { ..honest.details, minutes: 1440 } },
+    DoneJob { ..honest, details: Details { ..honest.details, title: "Another job" } },
+    DoneJob { ..honest, marked_by: "ann" },
+    DoneJob { ..honest, marked_at: present + 1m },
+  )
+
+  broken = broken_by("bo", db => {
+    db.jobs.remove("sofa")
+    db.done.put("sofa", forged)
+  })
+
+  expect broken == "a job that's done is recorded as it was confirmed, with who marked it and when"
+}
+
 test "a job that's done stays done" {
   expect broken_by(each("ann", "olga"), db => db.done.remove("fridge"))
     == "a job that's done stays done"
+}
+
+test "a job that's done is never back on the list" {
+  lister = each("bo", "olga")
+  expect broken_by(lister, db => db.jobs.put("fridge", listed_by(lister)))
+    == "a job that's done is never back on the list"
 }

@@ -98,6 +98,12 @@ pub State is saved_state.Stored {
     )
     proved require kept_signed
 
+    kept_lister = tx.keeps_rule(
+      "a job stays in the name of whoever listed it",
+      rules.lister_is_fixed(before, after),
+    )
+    proved require kept_lister
+
     kept_listings = tx.keeps_rule(
       "only whoever listed a job, or an organizer, changes it",
       rules.lister_changes_job(before, after, tx),
@@ -140,16 +146,28 @@ pub State is saved_state.Stored {
     )
     proved require kept_marking
 
+    kept_record = tx.keeps_rule(
+      "a job that's done is recorded as it was confirmed, with who marked it and when",
+      rules.done_is_truthful(before, after, tx),
+    )
+    proved require kept_record
+
     kept_history = tx.keeps_rule("a job that's done stays done", rules.done_is_final(before, after))
     proved require kept_history
   }
 
-  // A release also tests this on the rows that it starts with.
+  // A release also tests these on the rows that it starts with.
   fn invariants(before: State, after: State, edit checks: saved_state.Checks) {
     kept_apart = checks.keeps_rule(
       "nobody is confirmed for two jobs at once",
       rules.crews_never_clash(before, after),
     )
     proved require kept_apart
+
+    kept_off_list = checks.keeps_rule(
+      "a job that's done is never back on the list",
+      rules.done_is_off_the_list(before, after),
+    )
+    proved require kept_off_list
   }
 }
