@@ -78,7 +78,13 @@ export mutation drop_out(edit db: State, edit tx: Tx, seen: Seen<Proposal>) {
 
 // A job whose time has ended is left alone, so that the rest of its crew can still mark it done.
 pub fn release_leaver(edit db: State, edit tx: Tx, leaver_id: Str) {
-  for id in db.jobs.all().keys() {
+  claim if succeeds {
+    every id: Text { not is_still_due(db.jobs.row(id), leaver_id, tx.now) }
+  }
+
+  ids = db.jobs.all().keys()
+  for at, id in ids {
+    invariant every i in 0..at { not is_still_due(db.jobs.row(ids[i]), leaver_id, tx.now) }
     invariant every other: Text {
       has_at_most_lost_crew(old db.jobs.row(other), db.jobs.row(other))
     }
@@ -87,6 +93,10 @@ pub fn release_leaver(edit db: State, edit tx: Tx, leaver_id: Str) {
       release(edit db, edit tx, id, :moved_out, leaver_id)
     }
   }
+}
+
+spec fn is_still_due(job: Job?, person_id: Str, now: Moment) -> Bool {
+  job?.span_for(person_id) is some(taken) and taken.end > minute_of(now)
 }
 
 spec fn has_at_most_lost_crew(was: Job?, now: Job?) -> Bool {

@@ -9,6 +9,7 @@ import server/backend { After, Staff, Tx }
 import server/members
 import server/password_reset
 import ../share/job { max_housemates }
+import ./access
 import ./account
 import ./account_mail
 import ./crews
@@ -115,7 +116,7 @@ fn record_arrival(edit db: State, id: Str, name: Name) {
 }
 
 fn record_departure(edit db: State, edit tx: Tx, id: Str) {
-  person = db.people.get(id) else fail calls.not_found()
+  person = access.person(db, access.writer(db, tx), id)
   db.people.put(id, Person { ..person, has_moved_out: true })
   crews.release_leaver(edit db, edit tx, id)
 }

@@ -5,13 +5,35 @@ import ../share/span { covers, minute_of, Span }
 import ./roles { is_organizer }
 import ./state { State }
 
-// All that anyone else may change is their own name.
+// All that another housemate may change is their own name.
 pub fn organizer_runs_household(before: State, after: State, tx: Tx) -> Bool {
   is_only_renaming = after.people.all_changes(before.people, (id, was, now) => {
-    id == tx.user_id and was?.has_moved_out == now?.has_moved_out
+    id == tx.user_id and was?.has_moved_out == false and now?.has_moved_out == false
   })
 
   is_organizer(tx.role) or (is_only_renaming and after.household == before.household)
+}
+
+pub fn people_are_kept(before: State, after: State) -> Bool {
+  after.people.all_changes(before.people, (_, _, now) => now is not none)
+}
+
+// A job whose time has ended may keep them, so that the rest of its crew can still mark it done.
+pub fn leavers_are_released(before: State, after: State, tx: Tx) -> Bool {
+  after.people.all_changes(before.people, (id, _, _) => {
+    after.lives_here(id) or after.jobs.all().keys().all(job_id => {
+      span = after.jobs.get(job_id)?.span_for(id) else return true
+      span.end <= minute_of(tx.now)
+    })
+  })
+}
+
+// The other rules ask whose job or time it is, which would let in someone who has moved out.
+pub fn only_housemates_act(before: State, after: State, tx: Tx) -> Bool {
+  is_untouched = after.jobs.all_changes(before.jobs, (_, _, _) => false)
+    and after.free_times.all_changes(before.free_times, (_, _, _) => false)
+
+  is_untouched or before.lives_here(tx.user_id)
 }
 
 pub fn jobs_are_signed(before: State, after: State, tx: Tx) -> Bool {

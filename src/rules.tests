@@ -9,14 +9,15 @@ import ./state { DoneJob, FreeTimes, Household, Job, Person }
 const present = Moment.epoch() + 100m
 
 // It's minute 100. Olga is the organizer, and Ann has listed two jobs. She and Bo are confirmed for
-// the sofa at minute 200. Everyone but Olga is free until minute 500.
+// the sofa at minute 200. Everyone but Olga is free until minute 500. Di has moved out.
 fn sample() -> State {
   var db = State {}
   for id in ["olga", "ann", "bo", "cy"] { db.people.put(id, Person { name: "Someone" }) }
+  db.people.put("di", Person { name: "Someone", has_moved_out: true })
   db.jobs.put("rug", listed_by("ann"))
   db.jobs.put("sofa", booked(200, ["ann", "bo"]))
   db.done.put("fridge", done_by(0, ["ann", "bo"]))
-  for id in ["ann", "bo", "cy"] { set_free(edit db, id, 0, 500) }
+  for id in ["ann", "bo", "cy", "di"] { set_free(edit db, id, 0, 500) }
   db
 }
 
@@ -37,10 +38,10 @@ fn set_free(edit db: State, id: Str, start: Int, end: Int) {
 }
 
 // Returns the name of the rule that stops `user_id` from making this edit, if there is one.
-fn broken_by(user_id: Str, make_edit: fn(edit State)) -> Text? {
+fn broken_by(user_id: Str, make_edit: fn(edit State), now: Moment = present) -> Text? {
   before = sample()
   role: Role = if user_id == "olga" { :organizer } else { :housemate }
-  var after = copy before, tx = saved_state.fake_tx(user_id, present, role.rank())
+  var after = copy before, tx = saved_state.fake_tx(user_id, now, role.rank())
   make_edit(edit after)
   saved_state.run_rules(before, after, edit tx)
   tx.broken_rule.map(rule => "{rule.text()}")
@@ -49,12 +50,41 @@ fn broken_by(user_id: Str, make_edit: fn(edit State)) -> Text? {
 test "only an organizer changes the household, or who lives in it" {
   rule = "only an organizer changes the household, or who lives in it"
   (renamed, gone) = (Person { name: "New" }, Person { name: "New", has_moved_out: true })
-  expect broken_by("olga", db => db.people.put("bo", gone)) is none
+  expect broken_by("olga", db => db.people.put("cy", gone)) is none
   expect broken_by("ann", db => db.people.put("ann", renamed)) is none
   expect broken_by("ann", db => db.people.put("bo", renamed)) == rule
   expect broken_by("ann", db => db.people.put("ann", gone)) == rule
+  expect broken_by("di", db => db.people.put("di", each(renamed, gone))) == rule
   expect broken_by("stranger", db => db.people.put("stranger", renamed)) == rule
   expect broken_by("ann", db => { db.household = Household { name: "Mine", zone: "UTC" } }) == rule
+}
+
+test "a person is never removed" {
+  expect broken_by("olga", db => db.people.remove(each("cy", "di"))) == "a person is never removed"
+}
+
+fn move_bo_out(edit db: State) {
+  db.people.put("bo", Person { name: "Bo", has_moved_out: true })
+}
+
+test "nobody who moves out stays confirmed for a job that hasn't ended" {
+  expect broken_by("olga", move_bo_out, now: Moment.epoch() + each(100m, 200m, 229m))
+    == "nobody who moves out stays confirmed for a job that hasn't ended"
+  expect broken_by("olga", move_bo_out, now: Moment.epoch() + 230m) is none
+
+  broken = broken_by("olga", db => {
+    move_bo_out(edit db)
+    db.jobs.put("sofa", listed_by("ann"))
+  })
+
+  expect broken is none
+}
+
+test "only someone who lives here changes a job or a free time" {
+  rule = "only someone who lives here changes a job or a free time"
+  outsider = each("di", "stranger", "")  // A visitor's id is empty.
+  expect broken_by(outsider, db => db.jobs.put("new", listed_by(outsider))) == rule
+  expect broken_by(outsider, db => set_free(edit db, outsider, 0, 10)) == rule
 }
 
 test "nobody lists a job in someone else's name" {
@@ -102,6 +132,7 @@ test "nobody is confirmed unless they live here and are free" {
   rule = "nobody is confirmed unless they live here and are free"
   expect broken_by("olga", db => db.jobs.put("rug", booked(471, ["ann", "bo"]))) == rule
   expect broken_by("olga", db => db.jobs.put("rug", booked(300, ["ann", "olga"]))) == rule
+  expect broken_by("olga", db => db.jobs.put("rug", booked(300, ["ann", "di"]))) == rule
   expect rule == broken_by("olga", db => {
     db.people.put("cy", Person { name: "Cy", has_moved_out: true })
     db.jobs.put("rug", booked(300, ["ann", "cy"]))

@@ -92,6 +92,15 @@ pub State is saved_state.Stored {
     )
     proved require kept_household
 
+    kept_people = tx.keeps_rule("a person is never removed", rules.people_are_kept(before, after))
+    proved require kept_people
+
+    kept_outsiders = tx.keeps_rule(
+      "only someone who lives here changes a job or a free time",
+      rules.only_housemates_act(before, after, tx),
+    )
+    proved require kept_outsiders
+
     kept_signed = tx.keeps_rule(
       "nobody lists a job in someone else's name",
       rules.jobs_are_signed(before, after, tx),
@@ -133,6 +142,12 @@ pub State is saved_state.Stored {
       rules.crews_are_free(before, after),
     )
     proved require kept_offers
+
+    kept_leavers = tx.keeps_rule(
+      "nobody who moves out stays confirmed for a job that hasn't ended",
+      rules.leavers_are_released(before, after, tx),
+    )
+    proved require kept_leavers
 
     kept_crews = tx.keeps_rule(
       "only an organizer or one of its members calls off a crew",
