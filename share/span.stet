@@ -32,34 +32,60 @@ pub fn Span.overlaps(self, other: Span) -> Bool {
   @start < other.end and other.start < @end
 }
 
-pub fn are_in_order(spans: [Span]) -> Bool {
-  claim if result {
-    every j in 0..spans.size {
-      every i in 0..j {
-        spans[i].start <= spans[j].start and spans[i].end <= spans[j].end
-      }
+// Whether they're in order, with a gap after each, so that no two touch.
+pub fn are_apart(spans: [Span]) -> Bool {
+  claim result == have_gaps(spans)
+
+  for at in 1..spans.size {
+    invariant every j in 0..at {
+      every i in 0..j { spans[i].end < spans[j].start }
     }
+
+    if spans[at - 1].end >= spans[at].start { return false }
   }
 
-  spans.map(span => span.start).is_sorted() and spans.map(span => span.end).is_sorted()
+  true
+}
+
+pub spec fn have_gaps(spans: [Span]) -> Bool {
+  every j in 0..spans.size {
+    every i in 0..j { spans[i].end < spans[j].start }
+  }
+}
+
+spec fn are_before(earlier: [Span], later: [Span]) -> Bool {
+  every first in earlier {
+    every second in later { first.end < second.start }
+  }
 }
 
 pub spec fn has_minute(spans: [Span], minute: Int) -> Bool {
   any span in spans { span.start <= minute < span.end }
 }
 
-// Whether one of `spans` has all of `wanted`. In a list that `plus` has made, no two spans touch,
-// so they can't share it between them.
+pub spec fn has_every_minute(spans: [Span], wanted: Span) -> Bool {
+  every minute in wanted.start..wanted.end { has_minute(spans, minute) }
+}
+
+// Whether one of `spans` has all of `wanted`.
 pub fn covers(spans: [Span], wanted: Span) -> Bool {
-  claim if result {
-    every minute in wanted.start..wanted.end { has_minute(spans, minute) }
+  claim if result { has_every_minute(spans, wanted) }
+
+  // Spans that never touch can't share it between them.
+  claim if are_apart(spans) and has_every_minute(spans, wanted) { result }
+
+  prove if are_apart(spans) {
+    every span in spans { not has_minute(spans, span.end) }
   }
+
+  prove if has_every_minute(spans, wanted) { has_minute(spans, wanted.start) }
 
   spans.any(span => span.start <= wanted.start and wanted.end <= span.end)
 }
 
 // Adds a span to a list that's in order, joining it with any that it touches.
 pub fn plus(spans: [Span], added: Span) -> List<Span> {
+  claim if are_apart(spans) { are_apart(result) }
   claim every minute: Int {
     has_minute(result, minute) == (has_minute(spans, minute) or added.has(minute))
   }
@@ -70,6 +96,16 @@ pub fn plus(spans: [Span], added: Span) -> List<Span> {
     invariant every minute: Int {
       (has_minute(earlier, minute) or joined.has(minute) or has_minute(later, minute))
         == (has_minute(spans[..at], minute) or added.has(minute))
+    }
+
+    invariant if are_apart(spans) {
+      have_gaps(earlier)
+        and have_gaps(later)
+        and are_before(earlier, spans[at..])
+        and are_before(later, spans[at..])
+        and earlier.all(it => it.end < joined.start)
+        and later.all(it => joined.end < it.start)
+        and spans[at..].all(it => it.start <= added.end or joined.end < it.start)
     }
 
     if span.end < added.start {
@@ -85,12 +121,15 @@ pub fn plus(spans: [Span], added: Span) -> List<Span> {
 }
 
 pub fn minus(spans: [Span], removed: Span) -> List<Span> {
+  claim if are_apart(spans) { are_apart(result) }
   claim every minute: Int {
     has_minute(result, minute) == (has_minute(spans, minute) and not removed.has(minute))
   }
 
   var left = List<Span>()
-  for span in spans {
+  for at, span in spans {
+    invariant if are_apart(spans) { have_gaps(left) and are_before(left, spans[at..]) }
+
     if Span.of(span.start, min(span.end, removed.start)) is some(head) { left.push(head) }
     if Span.of(max(span.start, removed.end), span.end) is some(tail) { left.push(tail) }
   }

@@ -23,6 +23,14 @@ test "spans that only touch don't overlap" {
   expect morning.overlaps(each(Span { start: 19, end: 30 }, Span { start: 0, end: 11 }))
 }
 
+test "spans that touch, overlap or are out of order aren't apart" {
+  first = Span { start: 200, end: 215 }
+  expect not are_apart([first, Span { start: each(215, 214, 200), end: 230 }])
+  expect not are_apart([first, Span { start: 0, end: 10 }])
+  expect are_apart([first, Span { start: 216, end: 230 }])
+  expect are_apart([])
+}
+
 test "a window cuts the spans at its edges, and drops those outside it" {
   spans = [Span { start: 0, end: 5 }, Span { start: 7, end: 12 }, Span { start: 14, end: 30 }]
   expect within(spans, Span { start: 5, end: 20 })

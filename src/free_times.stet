@@ -2,7 +2,7 @@
 import calls
 import server/backend { Now, Tx, User }
 import server/private_rows { Private }
-import ../share/span { minute_of, minutes_a_day, Span }
+import ../share/span { are_apart, minute_of, minutes_a_day, Span }
 import ./access { Commitment, Viewer }
 import ./household { Housemate }
 import ./state { FreeTimes, State }
@@ -53,6 +53,8 @@ export mutation withdraw(edit db: State, edit tx: Tx, spans: List<Span>) {
 // Dropping out of a job can cut a span in two, and is never refused for that. So someone may be
 // over the limit already, and then they only can't go further.
 fn save_within_limit(edit db: State, writer: Viewer, free: [Span], now: Int) {
+  proved require are_apart(free)
+
   ahead = free.filter(it => it.end > now)
   if ahead.size > access.free_times(db, writer, writer.id).size { check_count(ahead) }
   save(edit db, writer, ahead, now)
@@ -60,6 +62,8 @@ fn save_within_limit(edit db: State, writer: Viewer, free: [Span], now: Int) {
 
 // Replaces the writer's free times.
 pub fn save(edit db: State, writer: Viewer, spans: [Span], now: Int) {
+  proved require are_apart(spans)
+
   for (_, job) in access.jobs(db, writer) {
     if job.span_for(writer.id) is some(taken)
         and taken.end > now
@@ -70,7 +74,7 @@ pub fn save(edit db: State, writer: Viewer, spans: [Span], now: Int) {
     }
   }
 
-  db.free_times.put(writer.id, Private(writer.id, FreeTimes { spans }))
+  db.free_times.put(writer.id, Private(writer.id, FreeTimes(spans)))
 }
 
 fn check_count(spans: [Span]) {

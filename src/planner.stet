@@ -1,12 +1,12 @@
 // Finds a job's earliest time and fairest crew. It works on plain values, and knows nothing of the
 // store or the clock.
 import ../share/job { are_different, Booking, Details }
-import ../share/span { are_in_order, covers, has_minute, Minute, Span }
+import ../share/span { are_apart, covers, has_minute, Minute, Span }
 
 // `booked` has the times of the jobs that they're confirmed for, and `minutes_helped` counts those
 // as well as the jobs that they've done.
 pub data Helper { id: Text, free: List<Span>, booked: List<Span> = [], minutes_helped: Int = 0 }
-  where are_in_order(free)
+  where are_apart(free)
 
 pub fn Helper.can_work(self, span: Span) -> Bool {
   claim if result { is_free_throughout(self, span) }

@@ -34,7 +34,7 @@ fn done_by(start: Int, crew: List<Text>) -> DoneJob {
 }
 
 fn set_free(edit db: State, id: Str, start: Int, end: Int) {
-  db.free_times.put(id, Private(id, FreeTimes { spans: [Span { start, end }] }))
+  db.free_times.put(id, Private(id, FreeTimes([Span { start, end }])))
 }
 
 // Returns the name of the rule that stops `user_id` from making this edit, if there is one.

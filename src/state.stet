@@ -5,7 +5,7 @@ import server/private_rows { Private }
 import server/saved_state
 import server/store
 import ../share/job { Booking, Details }
-import ../share/span { are_in_order, Span }
+import ../share/span { are_apart, Span }
 import ./roles { Role }
 import ./rules
 
@@ -18,7 +18,17 @@ pub data Household { name: Name, zone: Text }
 // A person is never removed, since jobs and their history go on naming them.
 pub data Person { name: Name, has_moved_out: Bool = false }
 
-pub data FreeTimes { spans: List<Span> } where are_in_order(spans)
+// If two touched, a job that ran from one into the other would be missed or refused.
+pub type FreeTimes { pub readonly spans: List<Span> }
+  claim are_apart(@spans)
+
+pub FreeTimes is store.Row
+
+pub fn FreeTimes.new(spans: [Span]) -> FreeTimes {
+  proved require are_apart(spans)
+
+  FreeTimes { spans }
+}
 
 pub type Reason = called_off | dropped_out | moved_out | missed
 
