@@ -25,7 +25,17 @@ pub data Details {
 // A time, and the ids of those who would work then.
 pub data Booking { span: Span, crew: List<Text> }
 
+// It's as long as the job, with just as many different people, and everyone who must be there.
+pub spec fn Booking.is_as_needed(self, job: Details) -> Bool {
+  @span.end == @span.start + job.minutes
+    and @crew.size == job.crew_size
+    and @crew.all_distinct(id => id)
+    and every id in job.required { @crew.has(id) }
+}
+
 pub fn Booking.suits(self, job: Details) -> Bool {
+  claim result == @is_as_needed(job)
+
   @span.minutes() == job.minutes
     and @crew.size == job.crew_size
     and are_different(@crew)

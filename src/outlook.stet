@@ -3,10 +3,11 @@ import zone { Zone }
 import ../share/job { Booking, Details }
 import ../share/span { last_minute, Minute, minute_of, moment_of, Span }
 import ./access { Viewer }
-import ./planner { Helper }
+import ./planner { have_own_ids, Helper }
 import ./state { State }
 
 pub type Outlook { helpers: List<Helper>, from: Minute }
+  claim have_own_ids(@helpers)
 
 pub fn Outlook.new(db: State, viewer: Viewer, now: Moment) -> Outlook {
   helpers = access.housemates(db, viewer).map(id => {

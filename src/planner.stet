@@ -9,13 +9,7 @@ pub data Helper { id: Text, free: List<Span>, booked: List<Span> = [], minutes_h
   where are_apart(free)
 
 pub fn Helper.can_work(self, span: Span) -> Bool {
-  claim if result { is_free_throughout(self, span) }
-
-  // Nobody is overlooked if one of their free times holds the job, and no other job shares a
-  // minute.
-  spec is_offered = any free in @free { free.has(span.start) and free.has(span.end - 1) }
-  spec is_clear = every other in @booked { other.end <= span.start or span.end <= other.start }
-  claim if is_offered and is_clear { result }
+  claim result == is_free_throughout(self, span)
 
   @has_offered(span) and not @booked.any(other => other.overlaps(span))
 }
@@ -36,18 +30,24 @@ pub fn Helper.has_room(self, minutes: Int, from: Minute) -> Bool {
 
 // Returns the earliest time from `from` on that the job can be done, and who should do it.
 pub fn suggest(job: Details, helpers: [Helper], from: Minute) -> Booking? {
-  claim if result is some(found) and have_own_ids(helpers) {
+  proved require have_own_ids(helpers)
+  claim if result is some(found) {
     found.span.start >= from
-      and found.suits(job)
-      and is_free(helpers, found.span, found.crew)
+      and is_workable(job, helpers, found)
       and is_fair(job, helpers, found.span, found.crew)
   }
 
-  // No earlier time would have worked, and there's no suggestion only if no time would.
-  claim every other: Minute {
-    if other >= from and can_start(job, helpers, other) {
-      result is some(found) and found.span.start <= other
+  // No crew could have started earlier, and there's no suggestion only if none ever could.
+  claim every other: Booking {
+    if other.span.start >= from and is_workable(job, helpers, other) {
+      result is some(found) and found.span.start <= other.span.start
     }
+  }
+
+  prove every other: Booking {
+    if is_workable(job, helpers, other) { can_start(job, helpers, other.span.start) }
+  } by {
+    any_crew_is_noticed(job, helpers, other)
   }
 
   start = try earliest_start(job, helpers, from)
@@ -55,10 +55,14 @@ pub fn suggest(job: Details, helpers: [Helper], from: Minute) -> Booking? {
   Booking { span, crew: pick_crew(job, helpers, span) }
 }
 
-spec fn have_own_ids(helpers: [Helper]) -> Bool {
+pub spec fn have_own_ids(helpers: [Helper]) -> Bool {
   every i in 0..helpers.size {
     every j in 0..i { helpers[i].id != helpers[j].id }
   }
+}
+
+pub spec fn is_workable(job: Details, helpers: [Helper], booking: Booking) -> Bool {
+  booking.is_as_needed(job) and is_free(helpers, booking.span, booking.crew)
 }
 
 // Nobody is asked for a minute that they didn't offer, or have given to another job.
@@ -78,7 +82,7 @@ spec fn is_free_throughout(helper: Helper, span: Span) -> Bool {
 spec fn is_fair(job: Details, helpers: [Helper], span: Span, crew: [Text]) -> Bool {
   every picked in helpers {
     every other in helpers {
-      if crew.has(picked.id) and not crew.has(other.id) and other.can_work(span) {
+      if crew.has(picked.id) and not crew.has(other.id) and is_free_throughout(other, span) {
         job.required.has(picked.id) or picked.minutes_helped <= other.minutes_helped
       }
     }
@@ -99,6 +103,20 @@ fn has_enough(job: Details, helpers: [Helper], span: Span) -> Bool {
 
 fn can_start(job: Details, helpers: [Helper], start: Minute) -> Bool {
   Span.of(start, start + job.minutes) is some(span) and has_enough(job, helpers, span)
+}
+
+// `can_start` only counts people. A crew's members are all different, and each is either required
+// or counted as able to fill in, so that count is never too low.
+proof fn any_crew_is_noticed(job: Details, helpers: [Helper], booking: Booking) {
+  require is_workable(job, helpers, booking)
+  claim can_start(job, helpers, booking.span.start)
+
+  spare = helpers.filter(helper => helper.can_fill_in(job, booking.span))
+  spare_ids = spare.map(helper => helper.id)
+  prove every helper in spare { spare_ids.has(helper.id) }
+  prove every id in booking.crew { job.required.has(id) or spare_ids.has(id) }
+  pigeonhole(booking.crew, id => id, job.required + spare_ids)
+  prove has_enough(job, helpers, booking.span)
 }
 
 fn earliest_start(job: Details, helpers: [Helper], from: Minute) -> Minute? {
