@@ -4,6 +4,7 @@ import calls
 import server/backend { Tx, User }
 import server/private_rows
 import ../share/span { Span }
+import ./board_spec
 import ./roles
 import ./state { DoneJob, Job, Person, State }
 
@@ -43,9 +44,26 @@ pub data Commitment { key job_id: Text, title: Text, span: Span }
 
 // The jobs that someone is confirmed for.
 pub fn commitments(db: State, viewer: Viewer, person_id: Str) -> List<Commitment> {
-  jobs(db, viewer).filter_map(((job_id, listed)) => {
-    Commitment { job_id, title: listed.details.title, span: try listed.span_for(person_id) }
-  })
+  claim result.sum(it => it.span.minutes()) == board_spec.minutes_booked(db, person_id)
+  claim every minute: Int {
+    result.any(it => it.span.has(minute)) == board_spec.is_booked(db, person_id, minute)
+  }
+
+  listings = jobs(db, viewer)
+  var found = List<Commitment>()
+  for at, (job_id, listed) in listings {
+    invariant found.sum(it => it.span.minutes())
+      == listings[..at].sum(((_, it)) => board_spec.minutes_in(it, person_id))
+    invariant every minute: Int {
+      found.any(it => it.span.has(minute))
+        == listings[..at].any(((_, it)) => board_spec.is_working_on(it, person_id, minute))
+    }
+
+    span = listed.span_for(person_id) else continue
+    found.push(Commitment { job_id, title: listed.details.title, span })
+  }
+
+  found
 }
 
 pub fn latest_done(db: State, _viewer: Viewer, count: Size) -> List<(Text, DoneJob)> {

@@ -2,6 +2,7 @@
 import server/backend { Now, User }
 import ../share/job { Booking, Details }
 import ./access { Action, Viewer }
+import ./board_spec { is_best, is_suggestible, next_quarter_hour }
 import ./household
 import ./outlook { Obstacle, Outlook }
 import ./state { Job, Setback, State }
@@ -21,8 +22,33 @@ pub data Card {
   allowed: List<Action>,
 }
 
+spec fn Card.is_right(self, db: State, now: Moment) -> Bool {
+  job = db.jobs.row(@id) else return false
+  @details == job.details and @stage.is_right(db, job, next_quarter_hour(now))
+}
+
+// A job is shown with its confirmed crew, or else with the best that the saved rows allow.
+spec fn Stage.is_right(self, db: State, job: Job, from: Int) -> Bool {
+  match self {
+    :confirmed(booking) => job.booking == booking
+    :suggested(booking) => job.booking is none and is_best(db, job.details, from, booking)
+    :waiting(_) => job.booking is none and is_best(db, job.details, from, none)
+  }
+}
+
 // The soonest jobs come first, and then those that are waiting, oldest first.
 export query cards(user: User, db: State, now: Now) -> List<Card> {
+  claim succeeds == board_spec.is_housemate(db, user.id)
+  claim if succeeds {
+    every shown in result { shown.is_right(db, now) }
+  }
+
+  // Each job is shown just once.
+  claim if succeeds { result.size == db.jobs.entries().size }
+  claim if succeeds {
+    every (id, _) in db.jobs.entries() { result.any(shown => shown.id == id) }
+  }
+
   viewer = access.viewer(db, user)
   outlook = Outlook(db, viewer, now)
   unsorted = access.jobs(db, viewer).map(((id, job)) => card(viewer, outlook, id, job))
@@ -33,6 +59,11 @@ export query cards(user: User, db: State, now: Now) -> List<Card> {
 }
 
 fn card(viewer: Viewer, outlook: Outlook, id: Str, job: Job) -> Card {
+  claim result.id == id and result.details == job.details
+  claim every db: State {
+    if outlook.reflects(db) { result.stage.is_right(db, job, outlook.from) }
+  }
+
   Card {
     id,
     details: job.details,
@@ -44,6 +75,10 @@ fn card(viewer: Viewer, outlook: Outlook, id: Str, job: Job) -> Card {
 }
 
 fn stage_of(viewer: Viewer, outlook: Outlook, job: Job) -> Stage {
+  claim every db: State {
+    if outlook.reflects(db) { result.is_right(db, job, outlook.from) }
+  }
+
   if job.booking is some(booking) { return :confirmed(booking) }
   if outlook.earliest(job.details) is some(booking) { return :suggested(booking) }
 
@@ -55,6 +90,11 @@ fn stage_of(viewer: Viewer, outlook: Outlook, job: Job) -> Stage {
 pub data Closeup { card: Card, choices: List<Booking> }
 
 export query closeup(user: User, db: State, now: Now, id: Text) -> Closeup {
+  claim if succeeds { result.card.id == id and result.card.is_right(db, now) }
+  claim if succeeds {
+    result.choices.all(it => is_suggestible(db, result.card.details, next_quarter_hour(now), it))
+  }
+
   viewer = access.viewer(db, user)
   (job, outlook) = (access.job(db, viewer, id, :see), Outlook(db, viewer, now))
   choices = if job.booking is none {

@@ -1,35 +1,100 @@
 // Gathers the household's times for the planner, and asks it what the screens want to know.
 import zone { Zone }
 import ../share/job { Booking, Details }
-import ../share/span { last_minute, Minute, minute_of, moment_of, Span }
+import ../share/span { has_minute, last_minute, Minute, minute_of, moment_of, Span }
 import ./access { Viewer }
+import ./board_spec
 import ./planner { have_own_ids, Helper }
 import ./state { State }
 
-pub type Outlook { helpers: List<Helper>, from: Minute }
+pub type Outlook { helpers: List<Helper>, pub readonly from: Minute }
   claim have_own_ids(@helpers)
 
+// Whether it has just those who live here, each as the store has them.
+pub spec fn Outlook.reflects(self, db: State) -> Bool {
+  opaque
+  has_everyone = every id: Text {
+    if board_spec.is_housemate(db, id) { @helpers.any(helper => helper.id == id) }
+  }
+
+  has_everyone and every helper in @helpers {
+    board_spec.is_housemate(db, helper.id) and is_as_saved(helper, db)
+  }
+}
+
+spec fn is_as_saved(helper: Helper, db: State) -> Bool {
+  has_same_times = every minute: Int {
+    has_minute(helper.free, minute) == board_spec.has_offered(db, helper.id, minute)
+      and has_minute(helper.booked, minute) == board_spec.is_booked(db, helper.id, minute)
+  }
+
+  has_same_times and board_spec.has_helped(db, helper.id, helper.minutes_helped)
+}
+
 pub fn Outlook.new(db: State, viewer: Viewer, now: Moment) -> Outlook {
-  helpers = access.housemates(db, viewer).map(id => {
-    booked = access.commitments(db, viewer, id).map(commitment => commitment.span)
-    minutes_helped = access.minutes_done(db, viewer, id) + booked.sum(span => span.minutes())
-    Helper { id, free: access.free_times(db, viewer, id), booked, minutes_helped }
-  })
+  claim result.reflects(db)
+  claim result.from == board_spec.next_quarter_hour(now)
+
+  ids = access.housemates(db, viewer)
+  helpers = ids.map(id => helper_for(db, viewer, id))
+  prove every id: Text { ids.has(id) == board_spec.is_housemate(db, id) }
+  prove every i in 0..ids.size { helpers[i].id == ids[i] and is_as_saved(helpers[i], db) }
 
   // Without the rounding, a suggestion for right away would move every minute, as it's being read.
   Outlook { helpers, from: minute_of(now.round_down(15m) + 15m) }
 }
 
-pub fn Outlook.earliest(self, job: Details) -> Booking? { planner.suggest(job, @helpers, @from) }
+fn helper_for(db: State, viewer: Viewer, id: Str) -> Helper {
+  claim result.id == id
+  claim if board_spec.is_housemate(db, id) { is_as_saved(result, db) }
+
+  booked = access.commitments(db, viewer, id).map(commitment => commitment.span)
+  prove every minute: Int {
+    has_minute(booked, minute) == board_spec.is_booked(db, id, minute)
+  }
+
+  prove booked.sum(span => span.minutes()) == board_spec.minutes_booked(db, id)
+  minutes_helped = access.minutes_done(db, viewer, id) + booked.sum(span => span.minutes())
+  Helper { id, free: access.free_times(db, viewer, id), booked, minutes_helped }
+}
+
+pub fn Outlook.earliest(self, job: Details) -> Booking? {
+  claim every db: State {
+    if @reflects(db) { board_spec.is_best(db, job, @from, result) }
+  }
+
+  @earliest_from(job, @from)
+}
+
+fn Outlook.earliest_from(self, job: Details, from: Minute) -> Booking? {
+  claim every db: State {
+    if @reflects(db) { board_spec.is_best(db, job, from, result) }
+  }
+
+  planner.suggest(job, @helpers, from)
+}
 
 // The earliest booking on each of the first few days that have one.
 pub fn Outlook.choices(self, job: Details, home: Zone, count: Int) -> List<Booking> {
+  claim every db: State {
+    if @reflects(db) {
+      result.all(booking => board_spec.is_suggestible(db, job, @from, booking))
+    }
+  }
+
   var found = List<Booking>(), from = @from
   while found.size < count {
-    booking = planner.suggest(job, @helpers, from) else break
+    invariant from >= @from
+    invariant every db: State {
+      if @reflects(db) {
+        found.all(booking => board_spec.is_suggestible(db, job, @from, booking))
+      }
+    }
+
+    booking = @earliest_from(job, from) else break
     found.push(booking)
     next_day = home.to_local(moment_of(booking.span.start)).date.plus_days(1) else break
-    from = minute_of(home.start_of_day(next_day))
+    from = max(from, minute_of(home.start_of_day(next_day)))
   }
 
   found
