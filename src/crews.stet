@@ -4,8 +4,10 @@ import server/backend { Tx }
 import ../share/job { Booking, Details }
 import ../share/span { covers, minute_of, Span }
 import ./access { Viewer }
+import ./board_spec
 import ./crew_mail
 import ./free_times
+import ./roles
 import ./state { DoneJob, Job, Reason, Setback, State }
 
 // A job and a crew for it, as someone saw them when they pressed a button.
@@ -14,6 +16,11 @@ pub data Proposal { job_id: Text, details: Details, booking: Booking }
 // A suggestion is never saved, and may be stale or forged by the time that it comes back. So all of
 // it is tested again here, in the transaction that saves it.
 export mutation confirm(edit db: State, edit tx: Tx, seen: Seen<Proposal>) {
+  claim succeeds == may_confirm(old db, old tx, seen.value)
+  claim if succeeds {
+    db.jobs.row(seen.value.job_id)?.booking == seen.value.booking
+  }
+
   Proposal { job_id, booking, .. } = seen.value
   writer = access.writer(db, tx)
   saved = access.job(db, writer, job_id, :confirm)
@@ -23,13 +30,37 @@ export mutation confirm(edit db: State, edit tx: Tx, seen: Seen<Proposal>) {
   }
 
   if booking.span.start < minute_of(tx.now) { fail calls.invalid("That time has already passed.") }
-  check_still_offered(db, writer, booking)
-  check_no_clash(db, writer, booking)
+  check_still_free(db, writer, booking)
   db.jobs.put(job_id, Job { ..saved, booking, setback: none })
   crew_mail.tell_crew(db, edit tx, seen.value, is_on: true)
 }
 
+// The board's suggestions are workable in this same sense, so one that's still true is accepted.
+spec fn may_confirm(db: State, tx: Tx, proposal: Proposal) -> Bool {
+  job = db.jobs.row(proposal.job_id) else return false
+  is_organizer = board_spec.is_housemate(db, tx.user_id) and roles.is_organizer(tx.role)
+  is_waiting = job.booking is none and db.done.row(proposal.job_id) is none
+  is_organizer
+    and is_waiting
+    and job.details == proposal.details
+    and proposal.booking.span.start >= minute_of(tx.now)
+    and board_spec.is_workable(db, job.details, proposal.booking)
+}
+
+fn check_still_free(db: State, viewer: Viewer, booking: Booking) {
+  claim succeeds == every id in booking.crew { board_spec.can_work(db, id, booking.span) }
+
+  check_still_offered(db, viewer, booking)
+  check_no_clash(db, viewer, booking)
+}
+
 fn check_still_offered(db: State, viewer: Viewer, booking: Booking) {
+  claim succeeds == every id in booking.crew {
+    board_spec.is_housemate(db, id) and every minute in booking.span.start..booking.span.end {
+      board_spec.has_offered(db, id, minute)
+    }
+  }
+
   for id in booking.crew {
     person = access.person(db, viewer, id)
     if person.has_moved_out { fail calls.invalid("{person.name} has moved out.") }
@@ -44,10 +75,19 @@ fn check_no_clash(db: State, viewer: Viewer, booking: Booking) {
     every id: Text { db.jobs.row(id)?.booking?.clashes_with(booking) != true }
   }
 
+  claim succeeds == every id in booking.crew {
+    every minute in booking.span.start..booking.span.end {
+      not board_spec.is_booked(db, id, minute)
+    }
+  }
+
   for (_, other) in access.jobs(db, viewer) {
     taken = other.booking else continue
     if not taken.span.overlaps(booking.span) { continue }
     if taken.crew.first_where(id => booking.crew.has(id)) is some(id) {
+      spec minute_of_both = max(taken.span.start, booking.span.start)
+      prove board_spec.is_working_on(other, id, minute_of_both)
+        and board_spec.is_booked(db, id, minute_of_both)
       name = access.person(db, viewer, id).name
       fail calls.invalid("{name} is now confirmed for “{other.details.title}” then.")
     }
