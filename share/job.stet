@@ -43,6 +43,13 @@ pub fn Booking.suits(self, job: Details) -> Bool {
 }
 
 pub fn Booking.clashes_with(self, other: Booking) -> Bool {
+  // It never misses someone who would be in two places at once.
+  claim every id in @crew {
+    every minute in @span.start..@span.end {
+      if other.crew.has(id) and other.span.start <= minute < other.span.end { result }
+    }
+  }
+
   @span.overlaps(other.span) and @crew.any(id => other.crew.has(id))
 }
 

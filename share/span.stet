@@ -7,7 +7,14 @@ pub type Minute = Int where 0 <= it <= last_minute
 pub const last_minute = 4_000_000_000
 pub const minutes_a_day = 24 * 60
 
-pub fn minute_of(moment: Moment) -> Minute { moment.seconds().floor_div(60).clamp(0, last_minute) }
+pub fn minute_of(moment: Moment) -> Minute {
+  claim if 0 <= moment.seconds() < last_minute * 60 {
+    result * 60 <= moment.seconds() < result * 60 + 60
+  }
+
+  moment.seconds().floor_div(60).clamp(0, last_minute)
+}
+
 pub fn moment_of(minute: Minute) -> Moment { Moment.from_seconds(minute * 60) }
 
 // It includes `start` but not `end`, so one Span can begin as another ends.

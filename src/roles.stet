@@ -10,3 +10,5 @@ pub table Role.rank(self) -> Int {
 }
 
 pub fn is_organizer(rank: Int) -> Bool { rank >= Role.organizer.rank() }
+
+claim every role: Role { is_organizer(role.rank()) == (role == :organizer) }

@@ -45,6 +45,9 @@ pub data Job {
 
 // When this person is confirmed to work on the job, if they are.
 pub fn Job.span_for(self, person_id: Str) -> Span? {
+  claim (result is not none) == (@booking?.crew.has(person_id) == true)
+  claim result is none or result == @booking?.span
+
   if @booking is some(booking) and booking.crew.has(person_id) { booking.span } else { none }
 }
 
@@ -75,6 +78,8 @@ pub type State {
 pub State is store.Tables
 
 pub fn State.lives_here(self, id: Str) -> Bool {
+  claim result == (@people.row(id)?.has_moved_out == false)
+
   @people.get(id) is some(person) and not person.has_moved_out
 }
 
