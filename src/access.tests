@@ -9,6 +9,7 @@ import ./crews { Proposal }
 import ./house { between, resident, Resident }
 import ./main { play }
 import ./people { invited }
+import ./free_times
 
 // This finds each export by itself, so it also covers any that's added later.
 test "outsiders can use no route, and housemates none of the organizer's" with scenarios {
@@ -31,6 +32,20 @@ test "only organizers can tell what someone's email address is" with scenarios {
       outsiders: [bo.client, anonymous()],
       () => organizer.post_call(Server.people.invite("Ann", "ann@example.com")),
       () => organizer.post_call(Server.people.invite("Ann", "amy@example.com")),
+    )
+  })
+}
+
+test "a visitor, or someone who has moved out, can't tell when anyone is free" with scenarios {
+  set_time_limit(5m)
+  two_worlds.run(play, worlds => {
+    (ann, bo) = (resident("Ann"), resident("Bo"))
+    _ = bo.list(Details { title: "Move the sofa", required: [ann.id] })
+    signed_in("admin").send(Server.people.move_out(bo.id))
+    _ = worlds.secretly(
+      owner: ann.client,
+      outsiders: [bo.client, anonymous()],
+      () => ann.client.post_call(Server.free_times.offer([between(:tue, "10:00", "12:00")])),
     )
   })
 }

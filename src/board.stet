@@ -90,6 +90,7 @@ fn stage_of(viewer: Viewer, outlook: Outlook, job: Job) -> Stage {
 pub data Closeup { card: Card, choices: List<Booking> }
 
 export query closeup(user: User, db: State, now: Now, id: Text) -> Closeup {
+  claim if succeeds { db.lives_here(user.id) }
   claim if succeeds { result.card.id == id and result.card.is_right(db, now) }
   claim if succeeds {
     result.choices.all(it => is_suggestible(db, result.card.details, next_quarter_hour(now), it))

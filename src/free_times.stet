@@ -15,6 +15,8 @@ const max_minutes_ahead = 366 * minutes_a_day
 pub data Schedule { person: Housemate, free: List<Span>, booked: List<Commitment> }
 
 export query everyone(user: User, db: State, now: Now) -> List<Schedule> {
+  claim if succeeds { db.lives_here(user.id) }
+
   viewer = access.viewer(db, user)
   access.housemates(db, viewer).map(id => Schedule {
     person: household.housemate(db, viewer, id),

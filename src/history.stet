@@ -10,6 +10,8 @@ pub data Standing { person: Housemate, minutes_done: Int, minutes_booked: Int }
 
 // These are in the order that people are picked, so whoever has helped least is first.
 export query standings(user: User, db: State) -> List<Standing> {
+  claim if succeeds { db.lives_here(user.id) }
+
   viewer = access.viewer(db, user)
   everyone = access.housemates(db, viewer).map(id => Standing {
     person: household.housemate(db, viewer, id),
@@ -28,6 +30,8 @@ pub Entry is fields.Fields
 pub data History { latest: List<Entry>, total: Int }
 
 export query done(user: User, db: State) -> History {
+  claim if succeeds { db.lives_here(user.id) }
+
   viewer = access.viewer(db, user)
   latest = access.latest_done(db, viewer, 200).map(((id, job)) => Entry {
     id,

@@ -38,6 +38,8 @@ pub fn housemate(db: State, viewer: Viewer, id: Str) -> Housemate {
 }
 
 export query home(user: User, db: State, now: Now) -> Home {
+  claim if succeeds { db.lives_here(user.id) }
+
   viewer = access.viewer(db, user)
   everyone = access.people(db, viewer).map(((id, person)) => Housemate { id, name: person.name })
   Home {

@@ -16,6 +16,8 @@ pub data Listing { key id: Text, details: Details }
 pub data Editable { details: Details, choices: List<Housemate> }
 
 export query to_edit(user: User, db: State, id: Text) -> Editable {
+  claim if succeeds { db.lives_here(user.id) }
+
   viewer = access.viewer(db, user)
   details = access.job(db, viewer, id, :change).details
   ids = access.housemates(db, viewer) + details.required.filter(it => not db.lives_here(it))
