@@ -5,14 +5,28 @@ import smtp
 import server/backend { Tx }
 import server/jobs
 import server/mail
+import ../share/job { Booking }
 import ../share/span { moment_of, Span }
+import ./board_spec
 import ./crews { Proposal }
 import ./household
 import ./mail_settings { Mailer }
-import ./state { database, State }
+import ./state { database, Job, State }
 
-// `is_on` says whether the mail is to confirm the job at `start`, or to call it off.
-data Notice { person_id: Text, job_id: Text, start: Int, is_on: Bool, subject: Text, text: Text }
+// `is_on` says whether the mail is to confirm the job at `start`, or to call it off. `plan` is none
+// in a notice that an earlier release queued.
+data Notice {
+  person_id: Text,
+  job_id: Text,
+  start: Int,
+  is_on: Bool,
+  subject: Text,
+  text: Text,
+  plan: Plan? = none,
+}
+
+// What a mail says about its job.
+data Plan { title: Text, booking: Booking }
 
 Notice is Json { is_saved = true }
 
@@ -39,7 +53,8 @@ pub fn tell_crew(db: State, edit tx: Tx, about: Proposal, is_on: Bool) {
   }
 
   for person_id in booking.crew.filter(id => id != tx.user_id) {
-    notice = Notice { person_id, job_id, start: booking.span.start, is_on, subject, text }
+    plan = Plan { title: details.title, booking }
+    notice = Notice { person_id, job_id, start: booking.span.start, is_on, subject, text, plan }
     Notices {}.add(edit tx, person_id, notice)
   }
 }
@@ -56,11 +71,35 @@ pub fn send_notices() {
   Notices {}.run_calls(database, :one_peer, job => send(mailer, site_url, job.value))
 }
 
+// Whether it should still be sent, given its job as that's saved now.
+fn Notice.is_current(self, saved: Job?) -> Bool {
+  // A confirmation is sent just if its title, times and crew are all still right.
+  claim if @is_on and @plan is some(plan) {
+    result == (saved?.booking == plan.booking and saved?.details.title == plan.title)
+  }
+
+  // Nobody is told that they aren't needed at a minute when this job needs them, and nobody is
+  // left to turn up for a crew that they're no longer in.
+  claim if not @is_on and @plan is some(plan) {
+    every minute in plan.booking.span.start..plan.booking.span.end {
+      if saved is some(job) and board_spec.is_working_on(job, @person_id, minute) { not result }
+    }
+  }
+
+  claim if not @is_on and saved?.booking?.crew.has(@person_id) != true { result }
+
+  confirmed = saved?.span_for(@person_id)
+  told = @plan else return (confirmed?.start == @start) == @is_on
+  if not @is_on { return confirmed?.overlaps(told.booking.span) != true }
+  saved is some(job) and job.booking == told.booking and job.details.title == told.title
+}
+
 // If this fails, it's called again later. By then the news may be stale, or its reader gone.
 fn send(mailer: Mailer, site_url: Href, notice: Notice) {
+  claim before mail.try_send(_, _) { last Notice.is_current(notice, _) returned true }
+
   member = database.members().get(notice.person_id) else return
-  confirmed = database.state().jobs.get(notice.job_id)?.span_for(notice.person_id)
-  if member.disabled or (confirmed?.start == notice.start) != notice.is_on { return }
+  if member.disabled or not notice.is_current(database.state().jobs.get(notice.job_id)) { return }
 
   address = smtp.Address.parse_international(member.name)
     else fail jobs.give_up(error.other("a housemate's address can't be mailed"))

@@ -56,6 +56,10 @@ pub fn Resident.free(self) -> List<Span> {
 // Returns the job's id.
 pub fn Resident.list(self, details: Details) -> Text { @client.send(Server.jobs.add(details)) }
 
+pub fn Resident.update(self, id: Str, saved: Details, edited: Details) {
+  _ = @client.send(Server.jobs.update(id, Edit.of(saved, edited)))
+}
+
 // Sends a call, and returns what they're told if it's refused.
 pub fn Resident.refusal<T: Owned>(self, call: ExportCall<T>) -> Text? {
   _ = @client.send(call) catch error { return error.message }
