@@ -6,9 +6,10 @@ import server/two_worlds
 import ../share/job { Booking, Details }
 import ./account { joined, signed_in }
 import ./crews { Proposal }
-import ./house { between, resident, Resident }
+import ./house { between, Day, resident, Resident }
+import ./jobs
 import ./main { play }
-import ./people { invited }
+import ./people { id_of, invited }
 import ./free_times
 
 // This finds each export by itself, so it also covers any that's added later.
@@ -62,11 +63,14 @@ fn set_up_users(name: Str) -> Customer {
   organizer.send(Server.people.move_out(moved_out_id))
   organizer.send(Server.people.move_back_in(moved_out_id))
   organizer.send(Server.people.move_out(moved_out_id))
+  organizer.send(Server.people.invite("new-{name}", "new-{name}@example.com"))
+  organizer.send(Server.people.withdraw(id_of(organizer, "new-{name}")))
   crew = [housemate, resident("mate-{name}")]
-  organizer.send(Server.crews.call_off(confirm_a_job(organizer, crew)))
-  housemate.client.send(Server.crews.drop_out(confirm_a_job(organizer, crew)))
-  housemate.client.send(Server.crews.mark_done(confirm_a_job(organizer, crew)))
-  _ = confirm_a_job(organizer, crew)
+  organizer.send(Server.crews.call_off(confirm_a_job(organizer, crew, :thu)))
+  housemate.client.send(Server.crews.drop_out(confirm_a_job(organizer, crew, :fri)))
+  housemate.client.send(Server.crews.mark_done(confirm_a_job(organizer, crew, :sat)))
+  _ = confirm_a_job(organizer, crew, :sun)
+  edit_and_remove_a_job(crew)
   Customer {
     people: [housemate.client],
     staff: [organizer],
@@ -79,14 +83,24 @@ fn set_up_users(name: Str) -> Customer {
   }
 }
 
-fn confirm_a_job(organizer: TestClient, people: [Resident]) -> Seen<Proposal> {
+// The search replays this. So each job has its own day, or every replay would clash with the one
+// that stays confirmed.
+fn confirm_a_job(organizer: TestClient, people: [Resident], day: Day) -> Seen<Proposal> {
   crew = people.map(person => person.id)
   details = Details { title: "Move the sofa", minutes: 60, required: crew }
-  for person in people { person.offer(:sun, "10:00", "12:00") }
+  for person in people { person.offer(day, "10:00", "12:00") }
 
   job_id = people[0].list(details)
-  booking = Booking { span: between(:sun, "10:00", "11:00"), crew }
+  booking = Booking { span: between(day, "10:00", "11:00"), crew }
   seen = Seen.of(Proposal { job_id, details, booking })
   organizer.send(Server.crews.confirm(seen))
   seen
+}
+
+fn edit_and_remove_a_job(people: [Resident]) {
+  listed = Details { title: "Beat the rug" }
+  details = Details { ..listed, required: people.map(person => person.id) }
+  id = people[0].list(listed)
+  people[0].update(id, listed, details)
+  people[0].client.send(Server.jobs.remove(Seen.of(jobs.Listing { id, details })))
 }
