@@ -44,10 +44,6 @@ pub fn are_apart(spans: [Span]) -> Bool {
   claim result == have_gaps(spans)
 
   for at in 1..spans.size {
-    invariant every j in 0..at {
-      every i in 0..j { spans[i].end < spans[j].start }
-    }
-
     if spans[at - 1].end >= spans[at].start { return false }
   }
 
@@ -85,8 +81,6 @@ pub fn covers(spans: [Span], wanted: Span) -> Bool {
     every span in spans { not has_minute(spans, span.end) }
   }
 
-  prove if has_every_minute(spans, wanted) { has_minute(spans, wanted.start) }
-
   spans.any(span => span.start <= wanted.start and wanted.end <= span.end)
 }
 
@@ -100,6 +94,8 @@ pub fn plus(spans: [Span], added: Span) -> List<Span> {
   var earlier = List<Span>(), later = List<Span>(), joined = copy added
   for at, span in spans {
     invariant joined.start <= added.start and added.end <= joined.end
+
+    // Between them, the three parts have just the minutes of `added` and of the spans so far.
     invariant every minute: Int {
       (has_minute(earlier, minute) or joined.has(minute) or has_minute(later, minute))
         == (has_minute(spans[..at], minute) or added.has(minute))

@@ -38,7 +38,6 @@ pub fn Outlook.new(db: State, viewer: Viewer, now: Moment) -> Outlook {
   ids = access.housemates(db, viewer)
   helpers = ids.map(id => helper_for(db, viewer, id))
   prove every id: Text { ids.has(id) == board_spec.is_housemate(db, id) }
-  prove every i in 0..ids.size { helpers[i].id == ids[i] and is_as_saved(helpers[i], db) }
 
   // Without the rounding, a suggestion for right away would move every minute, as it's being read.
   Outlook { helpers, from: minute_of(now.round_down(15m) + 15m) }
@@ -85,11 +84,6 @@ pub fn Outlook.choices(self, job: Details, home: Zone, count: Int) -> List<Booki
   var found = List<Booking>(), from = @from
   while found.size < count {
     invariant from >= @from
-    invariant every db: State {
-      if @reflects(db) {
-        found.all(booking => board_spec.is_suggestible(db, job, @from, booking))
-      }
-    }
 
     booking = @earliest_from(job, from) else break
     found.push(booking)

@@ -113,10 +113,8 @@ proof fn any_crew_is_noticed(job: Details, helpers: [Helper], booking: Booking) 
 
   spare = helpers.filter(helper => helper.can_fill_in(job, booking.span))
   spare_ids = spare.map(helper => helper.id)
-  prove every helper in spare { spare_ids.has(helper.id) }
   prove every id in booking.crew { job.required.has(id) or spare_ids.has(id) }
   pigeonhole(booking.crew, id => id, job.required + spare_ids)
-  prove has_enough(job, helpers, booking.span)
 }
 
 fn earliest_start(job: Details, helpers: [Helper], from: Minute) -> Minute? {
@@ -219,7 +217,6 @@ fn fairest(job: Details, helpers: [Helper], span: Span) -> List<Helper> {
 
   var candidates = helpers.filter(helper => helper.can_fill_in(job, span))
   candidates.sort_by(helper => helper.minutes_helped)
-  prove if have_own_ids(helpers) { have_own_ids(candidates) }
   candidates.truncate(job.crew_size - job.required.size)
   candidates
 }
