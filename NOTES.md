@@ -13,11 +13,11 @@
 - **A housemate** sees every job, when each housemate is free, and how much each has helped. They list jobs, and edit or remove those that they listed.
 - **A member of a crew** can also mark its job done, or drop out.
 - **An organizer** is a housemate who also confirms crews and calls them off, edits or removes anyone's job, invites people, gives roles, moves people out, and sets the household's name and time zone. Only organizers see email addresses.
-- **Someone who has moved out** sees and does nothing, and is never suggested or confirmed.
+- **Someone who has moved out** sees and does nothing, is never suggested or confirmed, and stays in no crew whose time hasn't ended.
 
 ### Suggestions
 - A suggested crew has just as many people as the job needs, includes everyone that it requires, and is free for its whole length.
-- No earlier time would have worked.
+- No such crew could have started earlier.
 - Nobody is picked over a free housemate who has helped less, unless the job requires them.
 
 ### Crews
@@ -28,26 +28,28 @@
 - Nobody is confirmed for two jobs at once.
 - Only an organizer or one of its members calls off a crew.
 - Only a member of its crew marks a job done.
-- A job that's done stays done, and counts once.
+- A job that's done stays done, is never back on the list, and counts once. It's recorded as it was confirmed, with who marked it and when.
 
 ### Jobs, times and people
 - A job takes at least two people.
-- Nobody lists a job in someone else's name.
+- Nobody lists a job in someone else's name, and a job stays in the name of whoever listed it.
 - Only whoever listed a job, or an organizer, edits or removes it, and not while it has a crew.
 - Nobody changes someone else's free times.
 - Nobody withdraws a time while they're confirmed for it.
+- No two of a person's free times touch. Those that would touch or overlap become one.
 - Only an organizer changes the household, or who lives in it.
+- A person is never removed, since jobs and their history go on naming them.
 
 ## Other rules that a user would notice
 - One server is one household. All times are shown in its time zone, wherever the reader is. Until an organizer has set that, pages use the device's zone, and emails use UTC.
 - Suggestions begin from the next quarter hour. One job may start at the minute that another ends.
 - Each job gets its own earliest time, so two suggestions may want the same person at once. Confirming one moves the other.
 - Of two people who have helped equally, whoever joined first is picked.
-- Free times that touch or overlap become one.
 - Dropping out withdraws that time, and puts the job back on the list. Calling off a crew withdraws nobody's time.
 - A job can be marked done early, which frees its crew. One whose time has passed stays confirmed until it's marked done or called off.
 - Moving someone out calls off their crews for jobs that haven't ended. A job that requires them waits until it's edited.
 - A crew is emailed when it's confirmed, and when it's called off before its time has ended. Whoever made the change isn't.
+- An email that was held up is dropped if it has gone stale. A confirmation has if the job is done or called off, or has another title, time or crew. A call-off has if that job needs its reader again during any of that time.
 - Two housemates can't have the same name. Someone who is invited counts as a housemate straight away.
 - A household has up to 20 people, and 100 jobs that aren't done. A job takes up to 24 hours. Each person can enter up to 200 separate free times, within the next year.
 - The history lists the latest 200 jobs, and the totals of help count them all.
