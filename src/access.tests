@@ -63,8 +63,7 @@ fn set_up_users(name: Str) -> Customer {
   organizer.send(Server.people.move_out(moved_out_id))
   organizer.send(Server.people.move_back_in(moved_out_id))
   organizer.send(Server.people.move_out(moved_out_id))
-  organizer.send(Server.people.invite("new-{name}", "new-{name}@example.com"))
-  organizer.send(Server.people.withdraw(id_of(organizer, "new-{name}")))
+  withdraw_an_invitation(organizer, "new-{name}")
   crew = [housemate, resident("mate-{name}")]
   organizer.send(Server.crews.call_off(confirm_a_job(organizer, crew, :thu)))
   housemate.client.send(Server.crews.drop_out(confirm_a_job(organizer, crew, :fri)))
@@ -81,6 +80,14 @@ fn set_up_users(name: Str) -> Customer {
     ],
     refused: [(signed_out, for_housemates), (moved_out, for_housemates)],
   }
+}
+
+// This leaves another open, so that the search has one to withdraw.
+fn withdraw_an_invitation(organizer: TestClient, name: Str) {
+  invitation = Server.people.invite(name, "{name}@example.com")
+  organizer.send(invitation)
+  organizer.send(Server.people.withdraw(id_of(organizer, name)))
+  organizer.send(invitation)
 }
 
 // The search replays this. So each job has its own day, or every replay would clash with the one
