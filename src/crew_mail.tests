@@ -157,6 +157,30 @@ test "someone is told about both times if the job has moved to a later one" {
   })
 }
 
+test "a call-off doesn't release someone from a time that another job now needs them for" {
+  play(() => {
+    mails = after_outage((home, first) => {
+      home.olga.client.send(Server.crews.call_off(Seen.of(first)))
+      _ = book(home.olga, Details { title: "Rug" })
+    })
+
+    expect mails == [confirmation("10:00 to 10:30", title: "Rug"), release]
+    expect release.contains("needed for “Sofa” on")
+  })
+}
+
+test "a call-off doesn't say that a job is back on the list once others have done it" {
+  play(() => {
+    mails = after_outage((home, first) => {
+      booking = Booking { ..first.booking, crew: [home.bo.id, home.cy.id] }
+      replan(home, first, moving, booking)
+      home.bo.client.send(Server.crews.mark_done(Seen.of(Proposal { ..first, booking })))
+    })
+
+    expect mails.size == 1 and not mails[0].contains("back on the list")
+  })
+}
+
 test "a notice that an earlier release queued is still read, and is judged by its start" {
   queued = json.decode_saved<Notice>(
     `{"person_id":"ann","job_id":"sofa","start":200,"is_on":true,"subject":"","text":""}`
