@@ -1,5 +1,7 @@
 import calls { Edit, Seen }
-import server/scenarios { Checkpoint, checkpoint, kill, last_as_reply, set_peer, start, wait }
+import server/scenarios {
+  Checkpoint, OutgoingCall, checkpoint, kill, last_as_reply, set_peer, start, wait,
+}
 import ../share/job { Booking, Details }
 import ./board { book }
 import ./house { between, House, move_in }
@@ -191,4 +193,88 @@ test "a notice that an earlier release queued is still read, and is judged by it
   saved = Job { details: moving, listed_by: "ann", booking }
   expect queued.is_current(saved) == (from == 200)
   expect Notice { ..queued, is_on: false }.is_current(saved) == (from == 300)
+}
+
+// ## Someone who goes by their email alone
+
+const titles = ["Sofa", "Rug"]
+const slots = [("10:00", "10:30"), ("10:15", "10:45"), ("11:00", "11:30")]
+
+type Which = Int where 0 <= it < 2
+type Slot = Int where 0 <= it < 3
+
+// Calls off a job's crew, or confirms one if it has none.
+type Step { job: Which, slot: Slot, is_without_ann: Bool = false, is_relay_up: Bool = false }
+type Steps = List<Step> where it.size <= 12
+
+// `diary` has the times that its owner would turn up at, by the job's title. They take a call-off
+// to be about whatever they have at that time, unless its subject names a job.
+fn read_mail(edit diary: Map<Text, Text>, sent: OutgoingCall) {
+  (subject, text) = (sent.header("subject"), last_as_reply([sent]).body)
+  title = titles.first_where(it => text.contains(it)) else panic("it names no job")
+  times = slots.map(((from, until)) => "{from} to {until}").first_where(it => subject.contains(it))
+    else panic("it names no time")
+
+  if not subject.starts_with("Called off") {
+    diary[title] = times
+    return
+  }
+
+  diary.retain((job, when) => when != times or (job != title and subject.contains(title)))
+  if text.contains("back on the list") { _ = diary.swap_remove(title) }
+}
+
+fn check_diary_after(steps: [Step]) {
+  play(() => {
+    House { olga, ann, bo, cy } = move_in()
+    for person in [olga, ann, bo, cy] { person.offer(:tue, "10:00", "12:00") }
+    (ids, since) = (titles.map(title => olga.list(Details { title })), checkpoint())
+    var confirmed = Map<Int, Proposal>(), due = Map<Text, Text>(), diary = Map<Text, Text>()
+    for step in steps {
+      set_peer("smtp", if step.is_relay_up { :ok } else { :down }, optional: true)
+      (title, (from, until)) = (titles[step.job], slots[step.slot])
+      crew = [if step.is_without_ann { olga.id } else { ann.id }, [bo.id, cy.id][step.job]]
+      booking = Booking { span: between(:tue, from, until), crew }
+      proposal = Proposal { job_id: ids[step.job], details: Details { title }, booking }
+      if confirmed.swap_remove(step.job) is some(earlier) {
+        olga.client.send(Server.crews.call_off(Seen.of(earlier)))
+        _ = due.swap_remove(title)
+      } else if olga.refusal(Server.crews.confirm(Seen.of(proposal))) is none {
+        confirmed[step.job] = proposal
+        if not step.is_without_ann { due[title] = "{from} to {until}" }
+      }
+
+      wait(3m)
+    }
+
+    set_peer("smtp", :ok)
+    wait(15m)
+    for sent in since.outgoing_calls("MAIL ann@example.com") { read_mail(edit diary, sent) }
+    for title in titles { expect diary.get(title) == due.get(title) }
+  })
+}
+
+test "whichever mails are held up, their reader turns up for just their jobs" (steps: Steps) {
+  set_time_limit(2m)
+  check_diary_after([Step { job: 0, slot: 0, is_relay_up: true }] + steps)
+}
+
+test "they do so if a call-off comes after another job's confirmation" {
+  sofa = Step { job: 0, slot: 0 }
+  check_diary_after([
+    Step { ..sofa, is_relay_up: true },
+    sofa,
+    Step { ..sofa, job: 1, is_relay_up: true },
+  ])
+}
+
+test "they do so if a job is moved a little and then called off, and they never hear of the move" {
+  moved = Step { job: 0, slot: 1 }
+  check_diary_after([
+    Step { job: 0, slot: 0, is_relay_up: true },
+    moved,
+    moved,
+    Step { job: 1, slot: 2 },
+    moved,
+  ])
 }
