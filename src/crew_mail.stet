@@ -2,6 +2,7 @@
 import error
 import json { Json }
 import smtp
+import unicode
 import server/backend { Tx }
 import server/jobs
 import server/mail
@@ -41,15 +42,14 @@ Notices is jobs.Queue {
 // Whoever made the change isn't told.
 pub fn tell_crew(db: State, edit tx: Tx, about: Proposal, is_on: Bool) {
   Proposal { job_id, details, booking } = about
-  when = describe(db, booking.span)
   crew = booking.crew.filter_map(id => Text(try db.people.get(id)?.name)).join(", ")
+
+  // Mails can arrive in any order, so each is about just one job at one time.
+  shift = "“{on_one_line(details.title)}” on {describe(db, booking.span)}"
   (subject, text) = if is_on {
-    (
-      "You're helping on {when}",
-      "You're confirmed for “{details.title}” on {when}. The crew is {crew}.",
-    )
+    ("You're helping with {shift}", "You're confirmed for {shift}. The crew is {crew}.")
   } else {
-    ("Called off: {when}", "“{details.title}” is back on the list, so you aren't needed on {when}.")
+    ("Called off: {shift}", "You're no longer needed for {shift}.")
   }
 
   for person_id in booking.crew.filter(id => id != tx.user_id) {
@@ -57,6 +57,11 @@ pub fn tell_crew(db: State, edit tx: Tx, about: Proposal, is_on: Bool) {
     notice = Notice { person_id, job_id, start: booking.span.start, is_on, subject, text, plan }
     Notices {}.add(edit tx, person_id, notice)
   }
+}
+
+// A mail can't be sent if its subject has a control character.
+fn on_one_line(title: Str) -> Text {
+  unicode.split_where(title, it => it < ' ' or it == '\u{7f}').join(" ")
 }
 
 fn describe(db: State, span: Span) -> Text {
@@ -99,7 +104,12 @@ fn send(mailer: Mailer, site_url: Href, notice: Notice) {
   claim before mail.try_send(_, _) { last Notice.is_current(notice, _) returned true }
 
   member = database.members().get(notice.person_id) else return
-  if member.disabled or not notice.is_current(database.state().jobs.get(notice.job_id)) { return }
+  saved = database.state().jobs.get(notice.job_id)
+  if member.disabled or not notice.is_current(saved) { return }
+
+  // The call-off of an earlier time may have been dropped, if this one overlapped it.
+  is_released = saved?.span_for(notice.person_id) is none
+  postscript = if is_released { "\nYou aren't in its crew for any other time." } else { "" }
 
   address = smtp.Address.parse_international(member.name)
     else fail jobs.give_up(error.other("a housemate's address can't be mailed"))
@@ -108,7 +118,7 @@ fn send(mailer: Mailer, site_url: Href, notice: Notice) {
     sender: smtp.Mailbox { name: "Jobs for Several Hands", address: mailer.sender },
     to: [smtp.Mailbox { name: "", address }],
     subject: notice.subject,
-    text: "{notice.text}\n\n{link}\n",
+    text: "{notice.text}{postscript}\n\n{link}\n",
   }
 
   with mail.Transport = mailer.relay { jobs.require_sent(mail.try_send("", message)) }

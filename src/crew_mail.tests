@@ -35,7 +35,17 @@ test "a crew is told when it's confirmed, and the rest of it when someone drops 
       olga.client.send(Server.people.move_out(bo.id))
     }
 
-    expect inboxes(later) == ["ann: “Sofa” is back on the list, so you aren't needed on {when}."]
+    expect inboxes(later) == ["ann: You're no longer needed for “Sofa” on {when}."]
+  })
+}
+
+test "a crew is told whatever characters the job's title has" {
+  play(() => {
+    House { olga, ann, bo, .. } = move_in()
+    for person in [ann, bo] { person.offer(:tue, "10:00", "12:00") }
+    since = checkpoint()
+    _ = book(olga, Details { title: "Move\tthe\nsofa\u{7f}🛋" })
+    expect inboxes(since)[0] == "ann: {confirmation("10:00 to 10:30", title: "Move the sofa 🛋")}"
   })
 }
 
@@ -71,8 +81,7 @@ fn confirmation(times: Str, crew: Str = "Ann, Bo", title: Str = "Sofa") -> Text 
   "You're confirmed for “{title}” on Tuesday 2 March, {times} UTC. The crew is {crew}."
 }
 
-const release =
-  "“Sofa” is back on the list, so you aren't needed on Tuesday 2 March, 10:00 to 10:30 UTC."
+const release = "You're no longer needed for “Sofa” on Tuesday 2 March, 10:00 to 10:30 UTC."
 
 test "a mail that's still true arrives after an outage and a restart" {
   play(() => {
@@ -167,7 +176,6 @@ test "a call-off doesn't release someone from a time that another job now needs 
     })
 
     expect mails == [confirmation("10:00 to 10:30", title: "Rug"), release]
-    expect release.contains("needed for “Sofa” on")
   })
 }
 
@@ -179,7 +187,7 @@ test "a call-off doesn't say that a job is back on the list once others have don
       home.bo.client.send(Server.crews.mark_done(Seen.of(Proposal { ..first, booking })))
     })
 
-    expect mails.size == 1 and not mails[0].contains("back on the list")
+    expect mails == [release]
   })
 }
 
@@ -221,7 +229,7 @@ fn read_mail(edit diary: Map<Text, Text>, sent: OutgoingCall) {
   }
 
   diary.retain((job, when) => when != times or (job != title and subject.contains(title)))
-  if text.contains("back on the list") { _ = diary.swap_remove(title) }
+  if text.contains("for any other time") { _ = diary.swap_remove(title) }
 }
 
 fn check_diary_after(steps: [Step]) {
