@@ -49,6 +49,22 @@ test "a crew is told whatever characters the job's title has" {
   })
 }
 
+test "a call-off waits for a confirmation that a slow relay hasn't taken yet" {
+  play(() => {
+    House { olga, ann, bo, .. } = move_in()
+    for person in [ann, bo] { person.offer(:tue, "10:00", "12:00") }
+    since = checkpoint()
+    set_peer("smtp", :slow(20s))
+    sofa = book(olga, moving)
+    wait(2s)
+    set_peer("smtp", :ok)
+    olga.client.send(Server.crews.call_off(sofa))
+    wait(15s)
+    expect since.outgoing_calls("MAIL ann@example.com").size == 1
+    expect inboxes(since)[0] == "ann: {release}"
+  })
+}
+
 // ## While the relay is down
 
 const moving = Details { title: "Sofa" }
