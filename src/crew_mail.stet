@@ -70,10 +70,19 @@ fn describe(db: State, span: Span) -> Text {
   "{start} to {home.format("%H:%M %Z", moment_of(span.end))}"
 }
 
+const sending = jobs.Options {
+  max_concurrent_per_owner: 1,  // so that a mail can't overtake one that's on its way to the relay
+}
+
 // Runs until the server stops. `account_mail.send_links` logs what's wrong with the settings.
 pub fn send_notices() {
   (mailer, site_url) = (mail_settings.mailer(), mail_settings.site_url()) catch _ { return }
-  Notices {}.run_calls(database, :one_peer, job => send(mailer, site_url, job.value))
+  Notices {}.run_calls(
+    database,
+    :one_peer,
+    job => send(mailer, site_url, job.value),
+    options: sending,
+  )
 }
 
 // Whether it should still be sent, given its job as that's saved now.
