@@ -207,6 +207,20 @@ test "a call-off doesn't say that a job is back on the list once others have don
   })
 }
 
+test "a crew is still told if the relay refuses its mail for a minute, as at a sending limit" {
+  play(() => {
+    House { olga, ann, bo, .. } = move_in()
+    for person in [ann, bo] { person.offer(:tue, "10:00", "12:00") }
+    set_peer("smtp", :status(550))
+    _ = book(olga, moving)
+    wait(1m)
+    since = checkpoint()
+    set_peer("smtp", :ok)
+    wait(15m)
+    expect inboxes(since) == ["ann", "bo"].map(name => "{name}: {confirmation("10:00 to 10:30")}")
+  })
+}
+
 test "a notice that an earlier release queued is still read, and is judged by its start" {
   queued = json.decode_saved<Notice>(
     `{"person_id":"ann","job_id":"sofa","start":200,"is_on":true,"subject":"","text":""}`
