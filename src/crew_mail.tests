@@ -1,6 +1,6 @@
 import calls { Edit, Seen }
 import server/scenarios {
-  Checkpoint, OutgoingCall, checkpoint, kill, last_as_reply, set_peer, start, wait,
+  Checkpoint, OutgoingCall, PeerResponse, checkpoint, kill, last_as_reply, set_peer, start, wait,
 }
 import ../share/job { Booking, Details }
 import ./board { book }
@@ -218,6 +218,29 @@ test "a crew is still told if the relay refuses its mail for a minute, as at a s
     set_peer("smtp", :ok)
     wait(15m)
     expect inboxes(since) == ["ann", "bo"].map(name => "{name}: {confirmation("10:00 to 10:30")}")
+  })
+}
+
+// The job is on Friday from 10:00 to 12:00, which is 97 to 99 hours away.
+test "however the relay fails, a mail is sent once it recovers, just if its time hasn't ended" {
+  set_time_limit(2m)
+  trouble: PeerResponse = each(:down, :drop, :status(451), :status(550))
+  (outage, is_on) = (each(1m, 98h, 99h), each(true, false))
+  play(() => {
+    House { olga, ann, .. } = move_in()
+    for person in [olga, ann] { person.offer(:fri, "10:00", "12:00") }
+    set_peer("smtp", trouble)
+    sofa = book(olga, Details { ..moving, minutes: 120 })
+    if not is_on { olga.client.send(Server.crews.call_off(sofa)) }
+    wait(outage)
+
+    since = checkpoint()
+    set_peer("smtp", :ok)
+    wait(30m)
+    news = if is_on { "You're helping with" } else { "Called off:" }
+    subjects = since.outgoing_calls("MAIL ann@example.com").map(it => it.header("subject"))
+    expect subjects.size == if outage < 99h { 1 } else { 0 }
+    expect subjects.all(it => it == "{news} “Sofa” on Friday 5 March, 10:00 to 12:00 UTC")
   })
 }
 
