@@ -7,7 +7,7 @@ import server/backend { Tx }
 import server/jobs
 import server/mail
 import ../share/job { Booking }
-import ../share/span { moment_of, Span }
+import ../share/span { minute_of, moment_of, Span }
 import ./board_spec
 import ./crews { Proposal }
 import ./household
@@ -72,6 +72,7 @@ fn describe(db: State, span: Span) -> Text {
 
 const sending = jobs.Options {
   max_concurrent_per_owner: 1,  // so that a mail can't overtake one that's on its way to the relay
+  give_up: :not_ever,           // `send` drops a mail once its time has ended.
 }
 
 // Runs until the server stops. `account_mail.send_links` logs what's wrong with the settings.
@@ -86,9 +87,12 @@ pub fn send_notices() {
 }
 
 // Whether it should still be sent, given its job as that's saved now.
-fn Notice.is_current(self, saved: Job?) -> Bool {
-  // A confirmation is sent just if its title, times and crew are all still right.
-  claim if @is_on and @plan is some(plan) {
+fn Notice.is_current(self, saved: Job?, now: Int) -> Bool {
+  // Nobody is told about a time that has ended.
+  claim if @plan is some(plan) and plan.booking.span.end <= now { not result }
+
+  // Until then, a confirmation is sent just if its title, times and crew are all still right.
+  claim if @is_on and @plan is some(plan) and now < plan.booking.span.end {
     result == (saved?.booking == plan.booking and saved?.details.title == plan.title)
   }
 
@@ -100,21 +104,24 @@ fn Notice.is_current(self, saved: Job?) -> Bool {
     }
   }
 
-  claim if not @is_on and saved?.booking?.crew.has(@person_id) != true { result }
+  claim if not @is_on and saved?.booking?.crew.has(@person_id) != true {
+    result == (now < (@plan?.booking.span.end else @start))
+  }
 
   confirmed = saved?.span_for(@person_id)
-  told = @plan else return (confirmed?.start == @start) == @is_on
+  told = @plan else return now < @start and (confirmed?.start == @start) == @is_on
+  if told.booking.span.end <= now { return false }
   if not @is_on { return confirmed?.overlaps(told.booking.span) != true }
   saved is some(job) and job.booking == told.booking and job.details.title == told.title
 }
 
 // If this fails, it's called again later. By then the news may be stale, or its reader gone.
 fn send(mailer: Mailer, site_url: Href, notice: Notice) {
-  claim before mail.try_send(_, _) { last Notice.is_current(notice, _) returned true }
+  claim before mail.try_send(_, _) { last Notice.is_current(notice, _, _) returned true }
 
   member = database.members().get(notice.person_id) else return
   saved = database.state().jobs.get(notice.job_id)
-  if member.disabled or not notice.is_current(saved) { return }
+  if member.disabled or not notice.is_current(saved, minute_of(Clock.now())) { return }
 
   // The call-off of an earlier time may have been dropped, if this one overlapped it.
   is_released = saved?.span_for(notice.person_id) is none

@@ -252,8 +252,9 @@ test "a notice that an earlier release queued is still read, and is judged by it
   from = each(200, 300)
   booking = Booking { span: Span { start: from, end: from + 30 }, crew: ["ann", "bo"] }
   saved = Job { details: moving, listed_by: "ann", booking }
-  expect queued.is_current(saved) == (from == 200)
-  expect Notice { ..queued, is_on: false }.is_current(saved) == (from == 300)
+  expect queued.is_current(saved, 199) == (from == 200)
+  expect Notice { ..queued, is_on: false }.is_current(saved, 199) == (from == 300)
+  expect not Notice { ..queued, is_on: each(true, false) }.is_current(saved, 200)
 }
 
 // ## Someone who goes by their email alone
