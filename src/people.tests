@@ -1,5 +1,5 @@
 import test_tabs { css }
-import server/scenarios { TestClient, anonymous, checkpoint }
+import server/scenarios { TestClient, anonymous, checkpoint, start }
 import ./account { mailed_code, signed_in }
 import ./main { play }
 import ./reset
@@ -64,6 +64,14 @@ test "two housemates can't have the same name" with scenarios {
     _ = invited("Ann")
     expect signed_in("admin").send(Server.people.invite("ann ", "other@example.com")) fails e
       and e.message == "Someone here is already called Ann."
+  })
+}
+
+test "each organizer that a new ADMIN_EMAIL adds has a name of their own" with scenarios {
+  play(() => {
+    for name in ["second", "third"] { start(["ADMIN_EMAIL={name}@example.com"]) }
+    expect signed_in("third").send(Server.people.list()).map(it => Text(it.name))
+      == ["Organizer", "Organizer 2", "Organizer 3"]
   })
 }
 
