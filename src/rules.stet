@@ -1,4 +1,5 @@
 // The rules that state.stet lists. Each compares the State before a change with the State after it.
+import unicode
 import server/private_rows
 import server/saved_state { Tx }
 import ../share/span { covers, minute_of, Span }
@@ -16,6 +17,19 @@ pub fn organizer_runs_household(before: State, after: State, tx: Tx) -> Bool {
 
 pub fn people_are_kept(before: State, after: State) -> Bool {
   after.people.all_changes(before.people, (_, _, now) => now is not none)
+}
+
+// This isn't an invariant, since an earlier release could save two people under one name.
+pub fn names_are_distinct(before: State, after: State) -> Bool {
+  after.people.all_changes(before.people, (id, _, now) => {
+    person = now else return true
+    person.has_moved_out or after.people.all().keys().all(other_id => {
+      other = after.people.get(other_id) else return true
+      other_id == id
+        or other.has_moved_out
+        or unicode.name_key(other.name) != unicode.name_key(person.name)
+    })
+  })
 }
 
 // A job whose time has ended may keep them, so that the rest of its crew can still mark it done.

@@ -12,8 +12,8 @@ const present = Moment.epoch() + 100m
 // the sofa at minute 200. Everyone but Olga is free until minute 500. Di has moved out.
 fn sample() -> State {
   var db = State {}
-  for id in ["olga", "ann", "bo", "cy"] { db.people.put(id, Person { name: "Someone" }) }
-  db.people.put("di", Person { name: "Someone", has_moved_out: true })
+  for id in ["olga", "ann", "bo", "cy"] { db.people.put(id, Person { name: id }) }
+  db.people.put("di", Person { name: "di", has_moved_out: true })
   db.jobs.put("rug", listed_by("ann"))
   db.jobs.put("sofa", booked(200, ["ann", "bo"]))
   db.done.put("fridge", done_by(0, ["ann", "bo"]))
@@ -61,6 +61,13 @@ test "only an organizer changes the household, or who lives in it" {
 
 test "a person is never removed" {
   expect broken_by("olga", db => db.people.remove(each("cy", "di"))) == "a person is never removed"
+}
+
+test "nobody is given a name that another housemate has" {
+  rule = "nobody is given a name that another housemate has"
+  expect broken_by("ann", db => db.people.put("ann", Person { name: "BO" })) == rule
+  expect broken_by("olga", db => db.people.put(each("new", "di"), Person { name: "Bo" })) == rule
+  expect broken_by("ann", db => db.people.put("ann", Person { name: each("ANN", "Di") })) is none
 }
 
 fn move_bo_out(edit db: State) {

@@ -110,6 +110,12 @@ pub State is saved_state.Stored {
     kept_people = tx.keeps_rule("a person is never removed", rules.people_are_kept(before, after))
     proved require kept_people
 
+    kept_names = tx.keeps_rule(
+      "nobody is given a name that another housemate has",
+      rules.names_are_distinct(before, after),
+    )
+    proved require kept_names
+
     kept_outsiders = tx.keeps_rule(
       "only someone who lives here changes a job or a free time",
       rules.only_housemates_act(before, after, tx),
