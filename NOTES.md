@@ -38,6 +38,7 @@
 - Nobody withdraws a time while they're confirmed for it.
 - No two of a person's free times touch. Those that would touch or overlap become one.
 - Only an organizer changes the household, or who lives in it.
+- Nobody is given a name that another housemate has.
 - A person is never removed, since jobs and their history go on naming them.
 
 ## Other rules that a user would notice
@@ -50,6 +51,7 @@
 - Moving someone out calls off their crews for jobs that haven't ended. A job that requires them waits until it's edited.
 - A crew is emailed when it's confirmed, and when it's called off before its time has ended. Whoever made the change isn't. Each email names its job and time, and says nothing of any other job.
 - An email that the relay doesn't take is tried again until the time that it's about has ended. It's dropped sooner if it has gone stale. A confirmation has if the job is done or called off, or has another title, time or crew. A call-off has if that job needs its reader again during any of that time.
-- Two housemates can't have the same name. Someone who is invited counts as a housemate straight away.
+- Someone who is invited counts as a housemate straight away.
+- A new ADMIN_EMAIL adds an organizer, called Organizer, or Organizer 2 and so on if that's taken. It does so even in a full household, which could otherwise be locked out.
 - A household has up to 20 people, and 100 jobs that aren't done. A job takes up to 24 hours. Each person can enter up to 200 separate free times, within the next year.
 - The history lists the latest 200 jobs, and the totals of help count them all.

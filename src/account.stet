@@ -33,7 +33,14 @@ export mutation rename(edit db: State, edit tx: Tx, name: Edit<Name>) -> Name {
 
 // A crew is shown by its members' names, so two housemates can't share one.
 pub fn check_name_is_free(db: State, person_id: Str, name: Str) {
-  claim if succeeds {
+  if namesake(db, person_id, name) is some(other) {
+    fail calls.invalid("Someone here is already called {other.name}.", field: "name")
+  }
+}
+
+// Returns someone else who lives here and has this name.
+pub fn namesake(db: State, person_id: Str, name: Str) -> Person? {
+  claim if result is none {
     every id: Text {
       if id != person_id and db.people.row(id) is some(other) and not other.has_moved_out {
         unicode.name_key(other.name) != unicode.name_key(name)
@@ -44,7 +51,9 @@ pub fn check_name_is_free(db: State, person_id: Str, name: Str) {
   key = unicode.name_key(name)
   for (id, other) in db.people.all().to_list() {
     if id != person_id and not other.has_moved_out and unicode.name_key(other.name) == key {
-      fail calls.invalid("Someone here is already called {other.name}.", field: "name")
+      return other
     }
   }
+
+  none
 }

@@ -19,7 +19,7 @@ import ./state { database, Person, State }
 pub type Name = state.Name
 
 // If the role went to whoever came first, a stranger could take over a new server. If no organizer
-// can sign in, a new ADMIN_EMAIL adds another.
+// can sign in, a new ADMIN_EMAIL adds another, even to a household that's full.
 pub fn add_first_organizer() {
   members.add_admin_from_env_with(
     "ADMIN_EMAIL",
@@ -31,9 +31,20 @@ pub fn add_first_organizer() {
         panic("this change has the rank that's given above")
       }
 
-      draft.state.people.put(added.id, Person { name: "Organizer" })
+      name = spare_name(draft.state, added.id)
+      draft.state.people.put(added.id, Person { name })
     },
   )
+}
+
+fn spare_name(db: State, id: Str) -> Name {
+  var name: Name = "Organizer", number = 1
+  while account.namesake(db, id, name) is not none {
+    number += 1
+    name = "Organizer {number}"
+  }
+
+  name
 }
 
 pub type Status = invited | living_here | moved_out
