@@ -58,3 +58,12 @@ test "a housemate changes their name, but not to another's" with scenarios, test
     expect ann.send(Server.household.home()).me.name == "Annie"
   })
 }
+
+test "a name that would be drawn just like another's is taken" with scenarios {
+  play(() => {
+    ann = joined("Ann")
+    signed_in("admin").send(Server.people.invite("Mary Jo", "mary@example.com"))
+    expect ann.send(Server.account.rename(Edit.of("Ann", "Mary  Jo"))) fails e
+      and e.message == "Someone here is already called Mary Jo."
+  })
+}
