@@ -67,3 +67,17 @@ test "a name that would be drawn just like another's is taken" with scenarios {
       and e.message == "Someone here is already called Mary Jo."
   })
 }
+
+test "no space or invisible character makes a new name, but a letter or an accent does" {
+  var db = State {}
+  db.people.put("mary", Person { name: "Mary Jo" })
+  for code in 0..0x10000 {
+    added = Char.of(code) else continue
+    if not unicode.is_default_ignorable(added) and not "{added}".is_blank() { continue }
+    for name in ["{added}Mary Jo", "Mary {added}Jo", "Mary Jo{added}"] {
+      expect namesake(db, "ann", name)?.name == "Mary Jo"
+    }
+  }
+
+  for name in ["Mary Joe", "Mary Jó", "MaryJo"] { expect namesake(db, "ann", name) is none }
+}
