@@ -43,17 +43,21 @@ pub fn namesake(db: State, person_id: Str, name: Str) -> Person? {
   claim if result is none {
     every id: Text {
       if id != person_id and db.people.row(id) is some(other) and not other.has_moved_out {
-        unicode.name_key(other.name) != unicode.name_key(name)
+        name_key(other.name) != name_key(name)
       }
     }
   }
 
-  key = unicode.name_key(name)
+  key = name_key(name)
   for (id, other) in db.people.all().to_list() {
-    if id != person_id and not other.has_moved_out and unicode.name_key(other.name) == key {
-      return other
-    }
+    if id != person_id and not other.has_moved_out and name_key(other.name) == key { return other }
   }
 
   none
+}
+
+// Two names are the same if they differ only in case, or in what a page doesn't draw.
+pub fn name_key(name: Str) -> Text {
+  visible = unicode.split_where(name, unicode.is_default_ignorable).join("")
+  unicode.name_key(unicode.words(visible).join(" "))
 }

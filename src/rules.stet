@@ -1,8 +1,8 @@
 // The rules that state.stet lists. Each compares the State before a change with the State after it.
-import unicode
 import server/private_rows
 import server/saved_state { Tx }
 import ../share/span { covers, minute_of, Span }
+import ./account { name_key }
 import ./roles { is_organizer }
 import ./state { State }
 
@@ -25,9 +25,7 @@ pub fn names_are_distinct(before: State, after: State) -> Bool {
     person = now else return true
     person.has_moved_out or after.people.all().keys().all(other_id => {
       other = after.people.get(other_id) else return true
-      other_id == id
-        or other.has_moved_out
-        or unicode.name_key(other.name) != unicode.name_key(person.name)
+      other_id == id or other.has_moved_out or name_key(other.name) != name_key(person.name)
     })
   })
 }
