@@ -62,6 +62,18 @@ test "a weekly time is in the household's zone, and keeps its hour when the cloc
   })
 }
 
+test "a time that ends in the hour that the clocks skip doesn't run on past it" {
+  play(() => {
+    olga = move_in().olga
+    olga.set_zone("America/New_York")
+    tab = olga.client.open_tab("/times?week=1")
+    type_in(tab, "2027-03-14", "01:00", "02:30")
+    expect tab.texts(css("#my-times li div")) == ["Sun, Mar 14 1:00 AM – 3:00 AM"]
+    type_in(tab, "2027-03-14", "02:00", "02:30")
+    expect tab.is_visible("The clocks skip that time.")
+  })
+}
+
 test "a time for every weekday leaves out weekends, and today's if that has passed" {
   play(() => {
     ann = resident("Ann")
