@@ -1,11 +1,14 @@
 import test_tabs { BrowserTab, css, open_blank_tab }
+import time
+import tzdata
 import server/scenarios { wait }
 import ../share/job { Details }
-import ../share/span { minutes_a_day }
+import ../share/span { minute_of, minutes_a_day, moment_of, Span }
 import ./account { sign_in_by_form }
 import ./board { book }
 import ./house { at, between, Day, House, move_in, resident }
 import ./main { play }
+import ./free_times
 
 with scenarios, test_tabs
 
@@ -71,6 +74,37 @@ test "a time that ends in the hour that the clocks skip doesn't run on past it" 
     expect tab.texts(css("#my-times li div")) == ["Sun, Mar 14 1:00 AM – 3:00 AM"]
     type_in(tab, "2027-03-14", "02:00", "02:30")
     expect tab.is_visible("The clocks skip that time.")
+  })
+}
+
+// The first minute at which the clocks in `zone` have reached this time.
+fn first_reaching(zone: Str, day: Str, clock: Str) -> Int {
+  home = tzdata.load(zone) else panic("not a zone")
+  var minute = minute_of((time.parse("{day}T00:00:00Z") else panic("not a day")) - 24h)
+  while home.format("%Y-%m-%d %H:%M", moment_of(minute)) < "{day} {clock}" { minute += 1 }
+  minute
+}
+
+test "on a night when the clocks change, a time runs from when they reach its start to its end" {
+  (zone, day) = each(
+    ("America/New_York", "2027-03-14"),     // 2:00 becomes 3:00.
+    ("America/New_York", "2027-11-07"),     // 2:00 becomes 1:00.
+    ("America/Santiago", "2027-09-05"),     // 0:00 becomes 1:00.
+    ("Australia/Lord_Howe", "2027-10-03"),  // 2:00 becomes 2:30.
+  )
+
+  clocks = ["00:00", "00:30", "01:15", "02:00", "02:15", "02:40", "03:10", "04:00"]
+  play(() => {
+    olga = move_in().olga
+    olga.set_zone(zone)
+    tab = olga.client.open_tab("/times")
+    for i in 1..clocks.size {
+      (from, until) = (clocks[i - 1], clocks[i])
+      type_in(tab, day, from, until)
+      expect olga.free().first()
+        == Span.of(first_reaching(zone, day, from), first_reaching(zone, day, until))
+      olga.client.send(Server.free_times.withdraw(olga.free()))
+    }
   })
 }
 
