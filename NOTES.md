@@ -43,6 +43,7 @@
 
 ## Other rules that a user would notice
 - One server is one household. All times are shown in its time zone, wherever the reader is. Until an organizer has set that, pages use the device's zone, and emails use UTC.
+- A time of day that the clocks skip stands for the moment that they change. One that they repeat stands for its first time.
 - Suggestions begin from the next quarter hour. One job may start at the minute that another ends.
 - Each job gets its own earliest time, so two suggestions may want the same person at once. Confirming one moves the other.
 - Of two people who have helped equally, whoever joined first is picked.

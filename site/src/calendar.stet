@@ -31,7 +31,11 @@ pub fn Calendar.today(self) -> Date { @date_of(@now) }
 pub fn Calendar.minute_at(self, date: Date, clock: Int) -> Minute {
   day = add_days(date, clock / minutes_a_day)
   of_day = TimeOfDay.from_ms_since_midnight(clock * 60_000)
-  minute_of(locale.moment_at(day, of_day, zone: @zone) else day.at(of_day))
+  var minute = minute_of(locale.moment_at(day, of_day, zone: @zone) else day.at(of_day))
+
+  // If the clocks skip from 2:00 to 3:00, `moment_at` takes 2:30 for 3:30. It has passed by 3:00.
+  while minute > 0 and @on_the_wall(minute - 1) >= day.at(of_day) { minute -= 1 }
+  minute
 }
 
 // This is none if the clocks skip all of that time.
