@@ -121,6 +121,14 @@ test "a time for every weekday leaves out weekends, and today's if that has pass
   })
 }
 
+test "a time on the last day that the form takes is listed in the last week" {
+  play(() => {
+    tab = resident("Ann").client.open_tab("/times?week=99")
+    type_in(tab, "2028-02-29", "18:00", "20:00")
+    expect tab.texts(css("#my-times li div")) == ["Tue, Feb 29 6:00 PM – 8:00 PM"]
+  })
+}
+
 test "until the household has a time zone, times are the device's" {
   play(() => {
     (ann, tab) = (resident("Ann"), open_blank_tab())
