@@ -10,7 +10,7 @@ import ./state { FreeTimes, State }
 // This bounds the work of planning, which is done afresh for every screen.
 pub const max_spans = 200
 
-const max_minutes_ahead = 366 * minutes_a_day
+pub const max_minutes_ahead = 366 * minutes_a_day
 
 pub data Schedule { person: Housemate, free: List<Span>, booked: List<Commitment> }
 
