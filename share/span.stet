@@ -7,6 +7,9 @@ pub type Minute = Int where 0 <= it <= last_minute
 pub const last_minute = 4_000_000_000
 pub const minutes_a_day = 24 * 60
 
+// How far ahead a free time may end.
+pub const max_minutes_ahead = 366 * minutes_a_day
+
 pub fn minute_of(moment: Moment) -> Minute {
   claim if 0 <= moment.seconds() < last_minute * 60 {
     result * 60 <= moment.seconds() < result * 60 + 60

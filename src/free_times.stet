@@ -2,15 +2,13 @@
 import calls
 import server/backend { Now, Tx, User }
 import server/private_rows { Private }
-import ../share/span { are_apart, minute_of, minutes_a_day, Span }
+import ../share/span { are_apart, max_minutes_ahead, minute_of, Span }
 import ./access { Commitment, Viewer }
 import ./household { Housemate }
 import ./state { FreeTimes, State }
 
 // This bounds the work of planning, which is done afresh for every screen.
 pub const max_spans = 200
-
-pub const max_minutes_ahead = 366 * minutes_a_day
 
 pub data Schedule { person: Housemate, free: List<Span>, booked: List<Commitment> }
 

@@ -133,7 +133,7 @@ test "the weeks reach the last minute that the server takes, at any time of day"
   play(() => {
     olga = move_in().olga
     olga.set_zone(each("UTC", "Pacific/Honolulu", "America/Anchorage"))  // 9:00, 23:00 and 0:00
-    end = at(:mon, "09:00") + free_times.max_minutes_ahead
+    end = at(:mon, "09:00") + span.max_minutes_ahead
     olga.client.send(Server.free_times.offer([Span { start: end - 1, end }]))
     expect olga.refusal(Server.free_times.offer([Span { start: end, end: end + 1 }]))
       == "Choose a time within the next year."

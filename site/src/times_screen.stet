@@ -2,7 +2,7 @@
 import icons { Icon }
 import locale
 import time { Date }
-import ../../share/span { Span }
+import ../../share/span { max_minutes_ahead, minutes_a_day, Span }
 import ../../src/free_times { Schedule }
 import ../../src/household
 import ./calendar { add_days, Calendar }
@@ -10,7 +10,7 @@ import ./layout { Shell }
 import ./time_form { TimeForm }
 import ./week_grid { WeekGrid }
 
-const last_week = 51
+const last_week = max_minutes_ahead / minutes_a_day / 7
 
 // A week here is seven days from today's weekday, so that none of it is in the past.
 view TimesScreen(edit week: Int = 0) at "/times" in Shell {
