@@ -82,6 +82,23 @@ test "a job can't require a stranger, or someone who has moved out" {
   })
 }
 
+test "someone who moves out while they're ticked in a new job can be unticked" with test_tabs {
+  play(() => {
+    House { olga, ann, cy, .. } = move_in()
+    tab = ann.client.open_tab("/jobs/new")
+    tab.type("What needs doing?", "Piano")
+    tab.click("Cy")
+    olga.client.send(Server.people.move_out(cy.id))
+    wait(5s)
+    tab.click("List the job")
+    expect tab.is_visible("Cy has moved out.")
+    tab.click("Cy")
+    tab.click("List the job")
+    expect ann.client.send(Server.board.cards()).map(it => it.details)
+      == [Details { title: "Piano" }]
+  })
+}
+
 test "the list holds 100 jobs" {
   play(() => {
     ann = resident("Ann")
