@@ -99,6 +99,22 @@ test "someone who moves out while they're ticked in a new job can be unticked" w
   })
 }
 
+test "either form has a ticked box for everyone that it would require, whoever moves out"
+    with test_tabs {
+  play(() => {
+    House { olga, ann, bo, cy } = move_in()
+    id = ann.list(Details { title: "Sofa", required: [bo.id] })
+    (address, ticked) = each(("/jobs/{id}/edit", "Cy"), ("/jobs/new", "Bo Cy"))
+    tab = olga.client.open_tab(address)
+    for name in ticked.words() { tab.click(name) }
+    leaver = each(ann.id, bo.id, cy.id)
+    olga.client.send(Server.people.move_out(leaver))
+    wait(5s)
+    expect tab.count(css(".choices input")) == if leaver == ann.id { 3 } else { 4 }
+    expect tab.is_checked("Bo") and tab.is_checked("Cy")
+  })
+}
+
 test "the list holds 100 jobs" {
   play(() => {
     ann = resident("Ann")
