@@ -3,7 +3,6 @@ import calls { Edit, Seen }
 import server/backend { Tx, User }
 import ../share/job { Details }
 import ./access { Viewer }
-import ./household { Housemate }
 import ./state { Job, State }
 
 // This bounds the work of planning. Jobs that are done don't count.
@@ -12,16 +11,10 @@ pub const max_jobs = 100
 // A job as someone saw it when they chose to remove it.
 pub data Listing { key id: Text, details: Details }
 
-// `choices` has those who live here, and anyone that the job requires who has since moved out.
-pub data Editable { details: Details, choices: List<Housemate> }
-
-export query to_edit(user: User, db: State, id: Text) -> Editable {
+export query to_edit(user: User, db: State, id: Text) -> Details {
   claim if succeeds { db.lives_here(user.id) }
 
-  viewer = access.viewer(db, user)
-  details = access.job(db, viewer, id, :change).details
-  ids = access.housemates(db, viewer) + details.required.filter(it => not db.lives_here(it))
-  Editable { details, choices: ids.map(it => household.housemate(db, viewer, it)) }
+  access.job(db, access.viewer(db, user), id, :change).details
 }
 
 // Returns the new job's id.

@@ -18,12 +18,12 @@ test "a housemate lists a job that requires someone, and then edits it" with tes
     tab.click("List the job")
     id = Text(tab.address().strip_prefix("/jobs/") else "")
     listed = Details { title: "Move the sofa", minutes: 45, crew_size: 3, required: [bo.id] }
-    expect ann.client.send(Server.jobs.to_edit(id)).details == listed
+    expect ann.client.send(Server.jobs.to_edit(id)) == listed
 
     tab.visit("/jobs/{id}/edit")
     tab.click("Bo")
     tab.click("Save")
-    expect ann.client.send(Server.jobs.to_edit(id)).details == Details { ..listed, required: [] }
+    expect ann.client.send(Server.jobs.to_edit(id)) == Details { ..listed, required: [] }
   })
 }
 

@@ -2,7 +2,7 @@
 import editing { Draft }
 import router
 import ../../share/job { Details }
-import ../../src/household { Housemate }
+import ../../src/household { Home }
 import ../../src/jobs
 import ./layout { Field, Shell }
 import ./names { Person }
@@ -23,7 +23,7 @@ view NewJobScreen() at "/jobs/new" in Shell {
     }
   >
     <h1>"List a job"</h1>
-    <JobFields details={edit @draft} choices={@home.housemates}/>
+    <JobFields details={edit @draft} home={@home}/>
     <footer>
       <button class="primary">"List the job"</button>
       <button type="button" on.click={router.return_to("/")}>"Cancel"</button>
@@ -32,8 +32,9 @@ view NewJobScreen() at "/jobs/new" in Shell {
 }
 
 view EditJobScreen(id: Text) at "/jobs/{id}/edit" in Shell {
-  live editable = await Server.jobs.to_edit(id)
-  var draft = Draft.of(@editable.details)
+  live home = await Server.household.home()
+  live saved = await Server.jobs.to_edit(id)
+  var draft = Draft.of(@saved)
 
   <title>"Edit a job"</title>
   <form
@@ -46,7 +47,7 @@ view EditJobScreen(id: Text) at "/jobs/{id}/edit" in Shell {
     }
   >
     <h1>"Edit a job"</h1>
-    <JobFields details={edit @draft} choices={@editable.choices}/>
+    <JobFields details={edit @draft} home={@home}/>
     <footer>
       <button class="primary">"Save"</button>
       <button type="button" on.click={router.return_to("/jobs/{id}")}>"Cancel"</button>
@@ -54,7 +55,10 @@ view EditJobScreen(id: Text) at "/jobs/{id}/edit" in Shell {
   </form>
 }
 
-view JobFields(edit details: Draft<Details>, choices: List<Housemate>) {
+view JobFields(edit details: Draft<Details>, home: Home) {
+  // Someone who has moved out keeps their box until it's unticked.
+  live leavers = home.former_housemates.filter(it => @details.required.value()?.has(it.id) == true)
+
   <Field
     label="What needs doing?"
     placeholder="Move the sofa"
@@ -68,8 +72,8 @@ view JobFields(edit details: Draft<Details>, choices: List<Housemate>) {
   </div>
   <fieldset>
     <legend>"Must anyone be there?"</legend>
-    <div class="choices">
-      for person in choices {
+    <div class="choices" tabindex="-1">
+      for person in home.housemates + @leavers {
         <label>
           <input
             type="checkbox"
