@@ -1,5 +1,5 @@
 import test_tabs { BrowserTab, css }
-import server/scenarios
+import server/scenarios { wait }
 import ../share/job { Details }
 import ./board { book }
 import ./house { House, move_in }
@@ -73,5 +73,17 @@ test "the chart draws each person's free times and jobs where they belong" {
 
     tab.click("Later day")
     expect bars(tab, "Cy", "free") == ["19.0 to 21.0"] and tab.count(css(".track div")) == 1
+  })
+}
+
+test "the keyboard can find out just when a housemate is free" {
+  play(() => {
+    House { ann, bo, .. } = move_in()
+    bo.offer(:tue, "10:10", "12:20")
+    tab = ann.client.open_tab("/jobs/{ann.list(Details { ..sofa, crew_size: 3 })}")
+    tab.press_in("Later day", "enter")
+    tab.press("tab")
+    wait(1s)
+    expect tab.texts(css("[role=tooltip]")) == ["Free, 10:10 AM – 12:20 PM"]
   })
 }
