@@ -87,3 +87,16 @@ test "the keyboard can find out just when a housemate is free" {
     expect tab.texts(css("[role=tooltip]")) == ["Free, 10:10 AM – 12:20 PM"]
   })
 }
+
+test "on every screen, whatever has a tooltip can take the focus" {
+  play(() => {
+    House { olga, ann, .. } = move_in()
+    for person in [olga, ann] { person.offer(:tue, "10:00", "12:00") }
+    id = book(olga, sofa).value.job_id
+    tab = olga.client.open_tab("/")
+    for address in ["/", "/times", "/done", "/people", "/account", "/jobs/new", "/jobs/{id}"] {
+      tab.visit(address)
+      expect tab.count(css(`[data-tip]:not(button):not(a):not([tabindex="0"])`)) == 0
+    }
+  })
+}
