@@ -75,6 +75,7 @@ view Track(calendar: Calendar, day: Date, hours: Hours, schedule: Schedule, book
 view Bar(hours: Hours, part: Part, label: Str, ...div) {
   <div
     role="img"
+    tabindex="0"
     aria-label={label}
     data-tip={label}
     style.inset-inline-start="{hours.offset(part.from)}%"
