@@ -39,6 +39,18 @@ test "a crew is told when it's confirmed, and the rest of it when someone drops 
   })
 }
 
+test "a mail gives the day and the time at home" {
+  play(() => {
+    House { olga, ann, .. } = move_in()
+    olga.set_zone("Asia/Tokyo")
+    for person in [olga, ann] { person.offer(:tue, "23:00", "23:30") }
+    since = checkpoint()
+    _ = book(olga, moving)
+    when = "Wednesday 3 March, 08:00 to 08:30 JST"
+    expect inboxes(since) == ["ann: You're confirmed for “Sofa” on {when}. The crew is Olga, Ann."]
+  })
+}
+
 test "a crew is told whatever characters the job's title has" {
   play(() => {
     House { olga, ann, bo, .. } = move_in()

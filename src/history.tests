@@ -41,3 +41,21 @@ test "the history has the last to be done first, and the bars add up each person
     expect parts.map(part => (part.width / whole).to_fixed(2)) == ["0.70", "0.30"]
   })
 }
+
+test "the totals count the jobs that are too old to be listed" {
+  set_time_limit(2m)
+  play(() => {
+    House { olga, ann, bo, .. } = move_in()
+    for person in [ann, bo] { person.offer(:tue, "10:00", "12:00") }
+    for number in 1..=201 {
+      ann.client.send(Server.crews.mark_done(book(olga, Details { title: "No. {number}" })))
+    }
+
+    kill()
+    start([])
+    shown = ann.client.send(Server.history.done())
+    expect shown.total == 201 and shown.latest.size == 200 and shown.latest[0].title == "No. 201"
+    expect ann.client.send(Server.history.standings()).map(it => it.minutes_done)
+      == [0, 0, 6030, 6030]
+  })
+}

@@ -1,3 +1,4 @@
+import tasks
 import test_tabs { css }
 import server/scenarios { TestClient, anonymous, checkpoint, start }
 import ./account { mailed_code, signed_in }
@@ -82,6 +83,38 @@ test "an organizer can move out another, even the first, but not themselves" wit
     ann.send(Server.people.move_out(id_of(ann, "Organizer")))
     expect first.send(Server.people.list()) fails e and e.kind is :signed_out
     expect ann.send(Server.people.move_out(ann_id)) fails e and e.kind is :forbidden
+  })
+}
+
+test "of two organizers who remove each other at once, one is left" with scenarios {
+  play(() => {
+    ((ann, ann_id), first) = (invited("Ann"), signed_in("admin"))
+    first.send(Server.people.set_role(ann_id, :organizer))
+    first_id = id_of(ann, "Organizer")
+    racing = [
+      (first, Server.people.set_role(ann_id, :housemate)),
+      (ann, each(Server.people.set_role(first_id, :housemate), Server.people.move_out(first_id))),
+    ]
+
+    simulate(only: [], () => {
+      replies = tasks.map_index(2, i => racing[i].0.post_call(racing[i].1))
+      expect replies.count(reply => reply.status() == 200) == 1
+    })
+  })
+}
+
+test "nobody moves back into a full household, but a new ADMIN_EMAIL gets in" with scenarios {
+  play(() => {
+    (ann_id, organizer) = (invited("Ann").1, signed_in("admin"))
+    organizer.send(Server.people.move_out(ann_id))
+    for n in 2..=20 {
+      organizer.send(Server.people.invite("No. {n}", "{n}@example.com"))
+    }
+
+    expect organizer.send(Server.people.move_back_in(ann_id)) fails e
+      and e.message.contains("up to 20 people")
+    start(["ADMIN_EMAIL=second@example.com"])
+    expect signed_in("second").send(Server.people.list()).count(it => it.status != :moved_out) == 21
   })
 }
 
