@@ -2,8 +2,9 @@
 import calls
 import server/backend { Now, Tx, User }
 import server/private_rows { Private }
-import ../share/span { are_apart, max_minutes_ahead, minute_of, Span }
+import ../share/span { are_apart, has_minute, max_minutes_ahead, minute_of, Span }
 import ./access { Commitment, Viewer }
+import ./board_spec { has_offered }
 import ./household { Housemate }
 import ./state { FreeTimes, State }
 
@@ -26,10 +27,25 @@ export query everyone(user: User, db: State, now: Now) -> List<Schedule> {
 // This and `withdraw` take a change and not the whole list, so a screen that's out of date can't
 // undo what was entered on another.
 export mutation offer(edit db: State, edit tx: Tx, spans: List<Span>) {
+  // From now on, they're free at these times as well, and at no others.
+  claim if succeeds {
+    every minute: Int {
+      if minute >= minute_of(tx.now) {
+        has_offered(db, tx.user_id, minute)
+          == (has_offered(old db, tx.user_id, minute) or has_minute(spans, minute))
+      }
+    }
+  }
+
   (writer, now) = (access.writer(db, tx), minute_of(tx.now))
   check_count(spans)
   var free = access.free_times(db, writer, writer.id)
-  for offered in spans {
+  for at, offered in spans {
+    invariant every minute: Int {
+      has_minute(free, minute)
+        == (has_offered(db, writer.id, minute) or has_minute(spans[..at], minute))
+    }
+
     if offered.end <= now { fail calls.invalid("That time has already passed.") }
     if offered.end > now + max_minutes_ahead {
       fail calls.invalid("Choose a time within the next year.")
@@ -42,10 +58,26 @@ export mutation offer(edit db: State, edit tx: Tx, spans: List<Span>) {
 }
 
 export mutation withdraw(edit db: State, edit tx: Tx, spans: List<Span>) {
+  claim if succeeds {
+    every minute: Int {
+      if minute >= minute_of(tx.now) {
+        has_offered(db, tx.user_id, minute)
+          == (has_offered(old db, tx.user_id, minute) and not has_minute(spans, minute))
+      }
+    }
+  }
+
   writer = access.writer(db, tx)
   check_count(spans)
   var free = access.free_times(db, writer, writer.id)
-  for withdrawn in spans { free = span.minus(free, withdrawn) }
+  for at, withdrawn in spans {
+    invariant every minute: Int {
+      has_minute(free, minute)
+        == (has_offered(db, writer.id, minute) and not has_minute(spans[..at], minute))
+    }
+
+    free = span.minus(free, withdrawn)
+  }
 
   save_within_limit(edit db, writer, free, minute_of(tx.now))
 }
@@ -54,6 +86,13 @@ export mutation withdraw(edit db: State, edit tx: Tx, spans: List<Span>) {
 // over the limit already, and then they only can't go further.
 fn save_within_limit(edit db: State, writer: Viewer, free: [Span], now: Int) {
   proved require are_apart(free)
+  claim if succeeds {
+    every minute: Int {
+      if minute >= now {
+        has_offered(db, writer.id, minute) == has_minute(free, minute)
+      }
+    }
+  }
 
   ahead = free.filter(it => it.end > now)
   if ahead.size > access.free_times(db, writer, writer.id).size { check_count(ahead) }
@@ -63,6 +102,11 @@ fn save_within_limit(edit db: State, writer: Viewer, free: [Span], now: Int) {
 // Replaces the writer's free times.
 pub fn save(edit db: State, writer: Viewer, spans: [Span], now: Int) {
   proved require are_apart(spans)
+  claim if succeeds {
+    every minute: Int {
+      has_offered(db, writer.id, minute) == has_minute(spans, minute)
+    }
+  }
 
   for (_, job) in access.jobs(db, writer) {
     if job.span_for(writer.id) is some(taken)
