@@ -113,6 +113,8 @@ proof fn any_crew_is_noticed(job: Details, helpers: [Helper], booking: Booking) 
 
   spare = helpers.filter(helper => helper.can_fill_in(job, booking.span))
   spare_ids = spare.map(helper => helper.id)
+
+  // The whole crew is in these two lists, so between them they're at least as long as it is.
   prove every id in booking.crew { job.required.has(id) or spare_ids.has(id) }
   pigeonhole(booking.crew, id => id, job.required + spare_ids)
 }
