@@ -1,5 +1,5 @@
 #!/usr/bin/env python3
-"""Fills the built server to its limits, with times that make planning as slow as it gets."""
+"""Fills the built server to its limits, in two ways that make planning slow."""
 import json
 import os
 import re
@@ -54,7 +54,16 @@ def move_in():
     return people
 
 
-def check_planning(people):
+def timed_stages(viewer):
+    began = time.monotonic()
+    stages = [json.dumps(card["stage"]) for card in viewer.call("board/cards")]
+    seconds = time.monotonic() - began
+    print(f"planned {len(stages)} jobs in {seconds:.2f} s")
+    assert len(stages) == JOBS and seconds < 5
+    return stages
+
+
+def check_seldom_free(people):
     # Everyone's times start at different minutes, and only the very last suits them all.
     first = int(time.time()) // 60 + 1440
     last = first + SPANS * 1440
@@ -67,13 +76,31 @@ def check_planning(people):
         details = {"title": "Raise the barn", "minutes": minutes, "crew_size": PEOPLE}
         people[0].call("jobs/add", details=details)
 
-    began = time.monotonic()
-    stages = [json.dumps(card["stage"]) for card in people[0].call("board/cards")]
-    seconds = time.monotonic() - began
-    print(f"planned {len(stages)} jobs in {seconds:.2f} s")
-    assert len(stages) == JOBS and seconds < 5
+    stages = timed_stages(people[0])
     assert "suggested" in stages[0] and str(last) in stages[0]
     assert all("waiting" in stage for stage in stages[1:])
+
+
+def start_afresh(people):
+    for card in people[0].call("board/cards"):
+        people[0].call("jobs/remove", seen={"id": card["id"], "details": card["details"]})
+    for person in people:
+        person.call("free_times/withdraw", spans=[{"start": 0, "end": 4_000_000_000}])
+
+
+def check_one_short(people):
+    # The 19 who are required are nearly always free, so each of them is looked at for every start.
+    first = int(time.time()) // 60 + 1440
+    for number, person in enumerate(people[:-1]):
+        starts = [first + day * 1440 + number * 70 for day in range(SPANS)]
+        person.call("free_times/offer", spans=[{"start": at, "end": at + 1439} for at in starts])
+
+    required = [person["id"] for person in people[0].call("household/home")["housemates"][:-1]]
+    for _ in range(JOBS):
+        details = {"title": "Raise the barn", "crew_size": PEOPLE, "required": required}
+        people[1].call("jobs/add", details=details)
+
+    assert all("waiting" in stage for stage in timed_stages(people[0]))
 
 
 def main():
@@ -82,7 +109,10 @@ def main():
     server = subprocess.Popen([program], env=os.environ | settings, stderr=open(LOG, "w"))
     try:
         wait_for(lambda: Client().get("/healthz"))
-        check_planning(move_in())
+        people = move_in()
+        check_seldom_free(people)
+        start_afresh(people)
+        check_one_short(people)
     except Exception:
         print(open(LOG).read()[-2000:])
         raise
