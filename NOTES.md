@@ -6,6 +6,15 @@
 - **Which comes first, the earliest time or the fairest crew?** Here it's the time. Fairness chooses among those who are free then, and the organizer is offered later days too.
 - **May someone withdraw a time once they're confirmed for it?** Here only by dropping out of the job, so that the rest of the crew is told.
 
+The rules allow each of these harms, so they need the owner's answer before a release:
+- **May a job be marked done before its time?** Here it may, by any one member, even months ahead. The whole crew gets the minutes for good, and the others aren't emailed, so they may still turn up. It could be refused until the job starts, or they could be told.
+- **Should "It didn't happen" ask first?** Here one press, beside "Mark done", takes the crew off a job whose time has passed. That time can't be confirmed again, so a slip loses their minutes.
+- **What comes back with someone who moves back in?** Here it's their role and their free times. So a former organizer is one again with no warning, and they can be confirmed for a time that they offered before they left. They could start afresh.
+- **How much has a newcomer helped?** Here it's nothing, so they're picked whenever they're free until they catch up with years of jobs. Only recent help could count.
+- **Should a crew that has become unfair be refused?** Here it isn't, since the spec names only two reasons to refuse. So an organizer who writes their own request can pick any free crew.
+- **Should the organizer hear of an email that never gets through?** Here it's only in the server's log.
+- **May a withdrawal go over the limit of 200 free times?** Here one that cuts a time in two is refused at the limit, and its owner stays free then until they remove another.
+
 ## Rules that always hold
 
 ### Who may see and do what
@@ -52,6 +61,7 @@
 - Moving someone out calls off their crews for jobs that haven't ended. A job that requires them waits until it's edited.
 - A crew is emailed when it's confirmed, and when it's called off before its time has ended. Whoever made the change isn't. Each email names its job and time, and says nothing of any other job.
 - An email that the relay doesn't take is tried again until the time that it's about has ended. It's dropped sooner if it has gone stale. A confirmation has if the job is done or called off, or has another title, time or crew. A call-off has if that job needs its reader again during any of that time.
+- Names count as the same if they differ only in case, extra spaces or invisible characters. Letters that look alike in two alphabets still differ.
 - Someone who is invited counts as a housemate straight away.
 - A new ADMIN_EMAIL adds an organizer, called Organizer, or Organizer 2 and so on if that's taken. It does so even in a full household, which could otherwise be locked out.
 - A household has up to 20 people, and 100 jobs that aren't done. A job takes up to 24 hours. Each person can enter up to 200 separate free times, within the next year.
