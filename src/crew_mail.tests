@@ -4,7 +4,8 @@ import server/scenarios {
 }
 import ../share/job { Booking, Details }
 import ./board { book }
-import ./house { between, House, move_in }
+import ./history
+import ./house { between, Day, House, move_in, wait_until }
 import ./main { play }
 import ./people
 
@@ -267,6 +268,74 @@ test "a notice that an earlier release queued is still read, and is judged by it
   expect queued.is_current(saved, 199) == (from == 200)
   expect Notice { ..queued, is_on: false }.is_current(saved, 199) == (from == 300)
   expect not Notice { ..queued, is_on: each(true, false) }.is_current(saved, 200)
+}
+
+// ## A job that's done early
+
+// Ann, Bo and Cy are confirmed for Tuesday from 10:00 to 11:00.
+fn book_three(home: House) -> Seen<Proposal> {
+  home.olga.set_zone("Europe/London")
+  for person in [home.ann, home.bo, home.cy] { person.offer(:tue, "10:00", "11:00") }
+  book(home.olga, Details { ..moving, minutes: 60, crew_size: 3 })
+}
+
+const done_by_ann = "“Sofa” on Tuesday 2 March, 10:00 to 11:00 GMT is already done, "
+  + "and doesn't need you then. Ann marked it done."
+
+test "the rest of a crew is told that its job is done, just if that's before its first minute" {
+  (past_9_59, is_early) = each((0s, true), (58s, true), (60s, false), (2h, false))
+  play(() => {
+    home = move_in()
+    sofa = book_three(home)
+    wait_until(:tue, "09:59")
+    wait(past_9_59)
+    since = checkpoint()
+    home.ann.client.send(Server.crews.mark_done(sofa))
+    told: List<Text> = if is_early { ["bo", "cy"] } else { [] }
+    expect inboxes(since) == told.map(name => "{name}: {done_by_ann}")
+    for name in told {
+      expect since.outgoing_calls("MAIL {name}@example.com").map(it => it.header("subject"))
+        == ["Already done: “Sofa” on Tuesday 2 March, 10:00 to 11:00 GMT"]
+    }
+
+    expect home.ann.client.send(Server.history.standings()).map(it => it.minutes_done)
+      == [0, 60, 60, 60]
+  })
+}
+
+test "they're told after an outage and a restart, just if the job's time hasn't ended" {
+  (day, clock, is_in_time) =
+    each((Day.mon, "19:00", true), (Day.tue, "10:30", true), (Day.tue, "11:00", false))
+  play(() => {
+    home = move_in()
+    sofa = book_three(home)
+    wait(1m)
+    set_peer("smtp", :down)
+    home.ann.client.send(Server.crews.mark_done(sofa))
+    kill()
+    start([])
+    wait_until(day, clock)
+
+    since = checkpoint()
+    set_peer("smtp", :ok)
+    wait(25m)
+    expect inboxes(since)
+      == if is_in_time { ["bo: {done_by_ann}", "cy: {done_by_ann}"] } else { [] }
+  })
+}
+
+test "the news that a job is done waits for a confirmation that a slow relay hasn't taken yet" {
+  play(() => {
+    (home, since) = (move_in(), checkpoint())
+    set_peer("smtp", :slow(20s))
+    sofa = book_three(home)
+    wait(2s)
+    set_peer("smtp", :ok)
+    home.ann.client.send(Server.crews.mark_done(sofa))
+    wait(15s)
+    expect since.outgoing_calls("MAIL bo@example.com").size == 1
+    expect inboxes(since)[1] == "bo: {done_by_ann}"
+  })
 }
 
 // ## Someone who goes by their email alone

@@ -1,9 +1,9 @@
 // The household that most scenes start from.
 import calls { Edit, ExportCall }
 import time
-import server/scenarios { TestClient }
+import server/scenarios { TestClient, wait }
 import ../share/job { Details }
-import ../share/span { Minute, minute_of, minutes_a_day, Span }
+import ../share/span { Minute, minute_of, minutes_a_day, moment_of, Span }
 import ./account { signed_in }
 import ./free_times
 import ./household { Settings }
@@ -39,6 +39,8 @@ pub fn at(day: Day, clock: Str) -> Minute {
 pub fn between(day: Day, from: Str, until: Str) -> Span {
   Span { start: at(day, from), end: at(day, until) }
 }
+
+pub fn wait_until(day: Day, clock: Str) { wait(moment_of(at(day, clock)) - Clock.now()) }
 
 pub fn Resident.offer(self, day: Day, from: Str, until: Str) {
   @client.send(Server.free_times.offer([between(day, from, until)]))
