@@ -3,9 +3,10 @@ import server/scenarios {
   Checkpoint, OutgoingCall, PeerResponse, checkpoint, kill, last_as_reply, set_peer, start, wait,
 }
 import ../share/job { Booking, Details }
+import ./account { signed_in }
 import ./board { book }
 import ./history
-import ./house { between, Day, House, move_in, wait_until }
+import ./house { between, Day, House, move_in, Resident, wait_until }
 import ./main { play }
 import ./people
 
@@ -346,19 +347,28 @@ const slots = [("10:00", "10:30"), ("10:15", "10:45"), ("11:00", "11:30")]
 type Which = Int where 0 <= it < 2
 type Slot = Int where 0 <= it < 3
 
-// Calls off a job's crew, or confirms one if it has none.
-type Step { job: Which, slot: Slot, is_without_ann: Bool = false, is_relay_up: Bool = false }
+type Ending = called_off | mate_drops_out | mate_moves_out | done_early
+
+// Ends a job's crew, or confirms one if it has none.
+type Step {
+  job: Which,
+  slot: Slot,
+  ending: Ending = :called_off,
+  is_without_ann: Bool = false,
+  is_relay_up: Bool = false,
+}
+
 type Steps = List<Step> where it.size <= 12
 
-// `diary` has the times that its owner would turn up at, by the job's title. They take a call-off
-// to be about whatever they have at that time, unless its subject names a job.
+// `diary` has the times that its owner would turn up at, by the job's title. They take any mail but
+// a confirmation to cancel whatever they have at that time, unless its subject names a job.
 fn read_mail(edit diary: Map<Text, Text>, sent: OutgoingCall) {
   (subject, text) = (sent.header("subject"), last_as_reply([sent]).body)
-  title = titles.first_where(it => text.contains(it)) else panic("it names no job")
+  title = text.cut_text("“").1?.cut_text("”").0 else panic("it names no job")
   times = slots.map(((from, until)) => "{from} to {until}").first_where(it => subject.contains(it))
     else panic("it names no time")
 
-  if not subject.starts_with("Called off") {
+  if subject.starts_with("You're helping") {
     diary[title] = times
     return
   }
@@ -367,20 +377,39 @@ fn read_mail(edit diary: Map<Text, Text>, sent: OutgoingCall) {
   if text.contains("for any other time") { _ = diary.swap_remove(title) }
 }
 
+fn move_out_and_back(olga: Resident, edit person: Resident) {
+  name = person.client.send(Server.household.home()).me.name
+  olga.client.send(Server.people.move_out(person.id))
+  wait(1m)
+  olga.client.send(Server.people.move_back_in(person.id))
+  person.client = signed_in(name)
+}
+
 fn check_diary_after(steps: [Step]) {
   play(() => {
     House { olga, ann, bo, cy } = move_in()
-    for person in [olga, ann, bo, cy] { person.offer(:tue, "10:00", "12:00") }
-    (ids, since) = (titles.map(title => olga.list(Details { title })), checkpoint())
+    since = checkpoint()
+    var mates = [bo, cy], listed = titles.map(title => (Text(title), olga.list(Details { title })))
     var confirmed = Map<Int, Proposal>(), due = Map<Text, Text>(), diary = Map<Text, Text>()
-    for step in steps {
+    for number, step in steps {
       set_peer("smtp", if step.is_relay_up { :ok } else { :down }, optional: true)
-      (title, (from, until)) = (titles[step.job], slots[step.slot])
-      crew = [if step.is_without_ann { olga.id } else { ann.id }, [bo.id, cy.id][step.job]]
+      edit mate = mates[step.job]
+      for person in [olga, ann, mate] { person.offer(:tue, "10:00", "12:00") }
+      ((title, job_id), (from, until)) = (copy listed[step.job], slots[step.slot])
+      crew = [if step.is_without_ann { olga.id } else { ann.id }, mate.id]
       booking = Booking { span: between(:tue, from, until), crew }
-      proposal = Proposal { job_id: ids[step.job], details: Details { title }, booking }
+      proposal = Proposal { job_id, details: Details { title }, booking }
       if confirmed.swap_remove(step.job) is some(earlier) {
-        olga.client.send(Server.crews.call_off(Seen.of(earlier)))
+        match step.ending {
+          :called_off => olga.client.send(Server.crews.call_off(Seen.of(earlier)))
+          :mate_drops_out => mate.client.send(Server.crews.drop_out(Seen.of(earlier)))
+          :mate_moves_out => move_out_and_back(olga, edit mate)
+          :done_early => {
+            mate.client.send(Server.crews.mark_done(Seen.of(earlier)))
+            listed[step.job] = ("Job {number}.", olga.list(Details { title: "Job {number}." }))
+          }
+        }
+
         _ = due.swap_remove(title)
       } else if olga.refusal(Server.crews.confirm(Seen.of(proposal))) is none {
         confirmed[step.job] = proposal
@@ -393,8 +422,16 @@ fn check_diary_after(steps: [Step]) {
     set_peer("smtp", :ok)
     wait(15m)
     for sent in since.outgoing_calls("MAIL ann@example.com") { read_mail(edit diary, sent) }
-    for title in titles { expect diary.get(title) == due.get(title) }
+    expect diary == due
   })
+}
+
+test "however a crew ends, a reader of its mails doesn't turn up" {
+  sofa = Step { job: 0, slot: 0, is_relay_up: true }
+  check_diary_after([
+    sofa,
+    Step { ..sofa, ending: each(Ending.all), is_relay_up: each(true, false) },
+  ])
 }
 
 test "whichever mails are held up, their reader turns up for just their jobs" (steps: Steps) {
@@ -411,13 +448,13 @@ test "they do so if a call-off comes after another job's confirmation" {
   ])
 }
 
-test "they do so if a job is moved a little and then called off, and they never hear of the move" {
+test "they do so if a job is moved a little and its crew then ends, and they never hear of the move" {
   moved = Step { job: 0, slot: 1 }
   check_diary_after([
     Step { job: 0, slot: 0, is_relay_up: true },
     moved,
     moved,
     Step { job: 1, slot: 2 },
-    moved,
+    Step { ..moved, ending: each(Ending.all) },
   ])
 }
