@@ -7,7 +7,6 @@
 - **May someone withdraw a time once they're confirmed for it?** Here only by dropping out of the job, so that the rest of the crew is told.
 
 The rules allow each of these harms, so they need the owner's answer before a release:
-- **May a job be marked done before its time?** Here it may, by any one member, even months ahead. The whole crew gets the minutes for good, and the others aren't emailed, so they may still turn up. It could be refused until the job starts, or they could be told.
 - **Should "It didn't happen" ask first?** Here one press, beside "Mark done", takes the crew off a job whose time has passed. That time can't be confirmed again, so a slip loses their minutes.
 - **What comes back with someone who moves back in?** Here it's their role and their free times. So a former organizer is one again with no warning, and they can be confirmed for a time that they offered before they left. They could start afresh.
 - **How much has a newcomer helped?** Here it's nothing, so they're picked whenever they're free until they catch up with years of jobs. Only recent help could count.
@@ -38,6 +37,7 @@ The rules allow each of these harms, so they need the owner's answer before a re
 - Only an organizer or one of its members calls off a crew.
 - Only a member of its crew marks a job done.
 - A job that's done stays done, is never back on the list, and counts once. It's recorded as it was confirmed, with who marked it and when.
+- Someone whose emails have all reached them turns up for just the jobs that still need them, including when a job is done early.
 
 ### Jobs, times and people
 - A job takes at least two people.
@@ -59,8 +59,8 @@ The rules allow each of these harms, so they need the owner's answer before a re
 - Dropping out withdraws that time, and puts the job back on the list. Calling off a crew withdraws nobody's time.
 - A job can be marked done early, which frees its crew. One whose time has passed stays confirmed until it's marked done or called off.
 - Moving someone out calls off their crews for jobs that haven't ended. A job that requires them waits until it's edited.
-- A crew is emailed when it's confirmed, and when it's called off before its time has ended. Whoever made the change isn't. Each email names its job and time, and says nothing of any other job.
-- An email that the relay doesn't take is tried again until the time that it's about has ended. It's dropped sooner if it has gone stale. A confirmation has if the job is done or called off, or has another title, time or crew. A call-off has if that job needs its reader again during any of that time.
+- A crew is emailed when it's confirmed, when it's called off before its time has ended, and when its job is marked done before the minute that it starts. Whoever made the change isn't. Each email names its job and time, and says nothing of any other job. One about a job that's done also says who marked it.
+- An email that the relay doesn't take is tried again until the time that it's about has ended. It's dropped sooner if it has gone stale. A confirmation has if the job is done or called off, or has another title, time or crew. A call-off has if that job needs its reader again during any of that time. The news that a job is done never has.
 - Names count as the same if they differ only in case, extra spaces or invisible characters. Letters that look alike in two alphabets still differ.
 - Someone who is invited counts as a housemate straight away.
 - A new ADMIN_EMAIL adds an organizer, called Organizer, or Organizer 2 and so on if that's taken. It does so even in a full household, which could otherwise be locked out.

@@ -1,4 +1,4 @@
-// Tells a crew by email when it's confirmed or called off.
+// Tells a crew by email when it's confirmed or called off, or its job is done early.
 import error
 import json { Json }
 import smtp
@@ -12,10 +12,10 @@ import ./board_spec
 import ./crews { Proposal }
 import ./household
 import ./mail_settings { Mailer }
-import ./state { database, Job, State }
+import ./state { database, Job, Name, State }
 
-// `is_on` says whether the mail is to confirm the job at `start`, or to call it off. `plan` is none
-// in a notice that an earlier release queued.
+// `is_on` says whether the mail is to confirm the job at `start`, or to say that its reader isn't
+// needed then. `plan` is none in a notice that an earlier release queued.
 data Notice {
   person_id: Text,
   job_id: Text,
@@ -38,20 +38,27 @@ Notices is jobs.Queue {
   Value = Notice
 }
 
+pub type News = confirmed | called_off | done_early(marked_by: Name)
+
 // The mail is queued in the change that it's about, so a crash can't save one without the other.
 // Whoever made the change isn't told.
-pub fn tell_crew(db: State, edit tx: Tx, about: Proposal, is_on: Bool) {
+pub fn tell_crew(db: State, edit tx: Tx, about: Proposal, news: News) {
   Proposal { job_id, details, booking } = about
   crew = booking.crew.filter_map(id => Text(try db.people.get(id)?.name)).join(", ")
 
   // Mails can arrive in any order, so each is about just one job at one time.
   shift = "“{on_one_line(details.title)}” on {describe(db, booking.span)}"
-  (subject, text) = if is_on {
-    ("You're helping with {shift}", "You're confirmed for {shift}. The crew is {crew}.")
-  } else {
-    ("Called off: {shift}", "You're no longer needed for {shift}.")
+  (subject, text) = match news {
+    :confirmed =>
+      ("You're helping with {shift}", "You're confirmed for {shift}. The crew is {crew}.")
+    :called_off => ("Called off: {shift}", "You're no longer needed for {shift}.")
+    :done_early(name) => (
+      "Already done: {shift}",
+      "{shift} is already done, and doesn't need you then. {on_one_line(name)} marked it done.",
+    )
   }
 
+  is_on = news is :confirmed
   for person_id in booking.crew.filter(id => id != tx.user_id) {
     plan = Plan { title: details.title, booking }
     notice = Notice { person_id, job_id, start: booking.span.start, is_on, subject, text, plan }

@@ -111,6 +111,11 @@ fn confirmation(times: Str, crew: Str = "Ann, Bo", title: Str = "Sofa") -> Text 
   "You're confirmed for “{title}” on Tuesday 2 March, {times} UTC. The crew is {crew}."
 }
 
+fn already_done(times: Str, marked_by: Str) -> Text {
+  "“Sofa” on Tuesday 2 March, {times} is already done, and doesn't need you then. "
+    + "{marked_by} marked it done."
+}
+
 const release = "You're no longer needed for “Sofa” on Tuesday 2 March, 10:00 to 10:30 UTC."
 
 test "a mail that's still true arrives after an outage and a restart" {
@@ -136,7 +141,7 @@ test "a confirmation is dropped once the job is done" {
   play(() => {
     mails =
       after_outage((home, first) => home.bo.client.send(Server.crews.mark_done(Seen.of(first))))
-    expect mails.is_empty()
+    expect mails == [already_done("10:00 to 10:30 UTC", "Bo")]
   })
 }
 
@@ -280,8 +285,7 @@ fn book_three(home: House) -> Seen<Proposal> {
   book(home.olga, Details { ..moving, minutes: 60, crew_size: 3 })
 }
 
-const done_by_ann = "“Sofa” on Tuesday 2 March, 10:00 to 11:00 GMT is already done, "
-  + "and doesn't need you then. Ann marked it done."
+const done_by_ann = already_done("10:00 to 11:00 GMT", "Ann")
 
 test "the rest of a crew is told that its job is done, just if that's before its first minute" {
   (past_9_59, is_early) = each((0s, true), (58s, true), (60s, false), (2h, false))

@@ -32,7 +32,7 @@ export mutation confirm(edit db: State, edit tx: Tx, seen: Seen<Proposal>) {
   if booking.span.start < minute_of(tx.now) { fail calls.invalid("That time has already passed.") }
   check_still_free(db, writer, booking)
   db.jobs.put(job_id, Job { ..saved, booking, setback: none })
-  crew_mail.tell_crew(db, edit tx, seen.value, is_on: true)
+  crew_mail.tell_crew(db, edit tx, seen.value, :confirmed)
 }
 
 // The board's suggestions are workable in this same sense, so one that's still true is accepted.
@@ -96,10 +96,20 @@ fn check_no_clash(db: State, viewer: Viewer, booking: Booking) {
 
 // This may come before the confirmed time, since a crew may get to a job early.
 export mutation mark_done(edit db: State, edit tx: Tx, seen: Seen<Proposal>) {
+  claim if succeeds {
+    is_early = minute_of(tx.now) < seen.value.booking.span.start
+    crew_mail.tell_crew.calls.size == if is_early { 1 } else { 0 }
+  }
+
   writer = access.writer(db, tx)
-  Proposal { job_id, details, booking } = confirmed(db, writer, seen, :mark_done)
+  finished = confirmed(db, writer, seen, :mark_done)
+  Proposal { job_id, details, booking } = finished
   db.jobs.remove(job_id)
   db.done.insert(job_id, DoneJob { details, booking, marked_by: writer.id, marked_at: tx.now })
+  if minute_of(tx.now) < booking.span.start {
+    name = access.person(db, writer, writer.id).name
+    crew_mail.tell_crew(db, edit tx, finished, :done_early(name))
+  }
 }
 
 export mutation call_off(edit db: State, edit tx: Tx, seen: Seen<Proposal>) {
@@ -166,7 +176,7 @@ fn release(edit db: State, edit tx: Tx, id: Str, reason: Reason, person: Str) {
       db,
       edit tx,
       Proposal { job_id: id, details: saved.details, booking },
-      is_on: false,
+      :called_off,
     )
   }
 }
