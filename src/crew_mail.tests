@@ -3,10 +3,9 @@ import server/scenarios {
   Checkpoint, OutgoingCall, PeerResponse, checkpoint, kill, last_as_reply, set_peer, start, wait,
 }
 import ../share/job { Booking, Details }
-import ./account { signed_in }
 import ./board { book }
 import ./history
-import ./house { between, Day, House, move_in, Resident, wait_until }
+import ./house { between, Day, House, move_in, move_out_and_back, wait_until }
 import ./main { play }
 import ./people
 
@@ -379,14 +378,6 @@ fn read_mail(edit diary: Map<Text, Text>, sent: OutgoingCall) {
 
   diary.retain((job, when) => when != times or (job != title and subject.contains(title)))
   if text.contains("for any other time") { _ = diary.swap_remove(title) }
-}
-
-fn move_out_and_back(olga: Resident, edit person: Resident) {
-  name = person.client.send(Server.household.home()).me.name
-  olga.client.send(Server.people.move_out(person.id))
-  wait(1m)
-  olga.client.send(Server.people.move_back_in(person.id))
-  person.client = signed_in(name)
 }
 
 fn check_diary_after(steps: [Step]) {

@@ -27,6 +27,14 @@ pub fn resident(name: Str) -> Resident {
   Resident { client, id }
 }
 
+pub fn move_out_and_back(olga: Resident, edit person: Resident) {
+  name = person.client.send(Server.household.home()).me.name
+  olga.client.send(Server.people.move_out(person.id))
+  wait(1m)
+  olga.client.send(Server.people.move_back_in(person.id))
+  person.client = signed_in(name)
+}
+
 // The first week of a scene, which starts on Monday, March 1, 2027, just after 09:00 UTC.
 pub type Day = mon | tue | wed | thu | fri | sat | sun
 
