@@ -148,6 +148,7 @@ fn Trial.move(edit self, who: Who) {
     @residents[0].client.send(Server.people.move_back_in(id))
     @residents[who].client = signed_in(["admin", "Ann", "Bo", "Cy"][who])
     @model.gone.swap_remove(who)
+    for slot in 0..slots { @model.withdrawn.add((who, slot)) }
   } else if @send(0, Server.people.move_out(id), who != 0) {
     @model.gone.add(who)
     for edit chore in @model.chores {

@@ -3,7 +3,7 @@ import server/private_rows
 import server/saved_state { Tx }
 import ../share/span { covers, minute_of, Span }
 import ./account { name_key }
-import ./roles { is_organizer }
+import ./roles { is_organizer, Role }
 import ./state { State }
 
 // All that another housemate may change is their own name.
@@ -37,6 +37,19 @@ pub fn leavers_are_released(before: State, after: State, tx: Tx) -> Bool {
       span = after.jobs.get(job_id)?.span_for(id) else return true
       span.end <= minute_of(tx.now)
     })
+  })
+}
+
+pub fn returners_have_no_times(before: State, after: State) -> Bool {
+  after.people.all_changes(before.people, (id, _, _) => {
+    not is_moving_back(before, after, id) or not after.free_times.has(id)
+  })
+}
+
+pub fn returners_are_housemates(before: State, after: State, tx: Tx) -> Bool {
+  after.people.all_changes(before.people, (id, _, _) => {
+    given = tx.members.new_roles().last_where(it => it.id == id)?.role
+    not is_moving_back(before, after, id) or given == Role.housemate.rank()
   })
 }
 
@@ -147,6 +160,10 @@ pub fn done_is_final(before: State, after: State) -> Bool {
 // `crew_marks_done` takes it off the list, so this only has to keep it from being added again.
 pub fn done_is_off_the_list(before: State, after: State) -> Bool {
   after.jobs.all_changes(before.jobs, (id, was, _) => was is not none or not after.done.has(id))
+}
+
+fn is_moving_back(before: State, after: State, id: Str) -> Bool {
+  before.people.get(id)?.has_moved_out == true and after.lives_here(id)
 }
 
 fn has_offered(db: State, person_id: Str, span: Span) -> Bool {

@@ -1,10 +1,11 @@
 // These tests break each rule on purpose. The mutations never do, so nothing else would notice if a
 // rule were weakened or removed.
+import server/members
 import server/private_rows { Private }
 import ../share/job { Booking, Details }
 import ../share/span { Span }
 import ./roles { Role }
-import ./state { DoneJob, FreeTimes, Household, Job, Person }
+import ./state { database, DoneJob, FreeTimes, Household, Job, Person }
 
 const present = Moment.epoch() + 100m
 
@@ -85,6 +86,37 @@ test "nobody who moves out stays confirmed for a job that hasn't ended" {
   })
 
   expect broken is none
+}
+
+// Ed moves back in, and is given each of these roles in turn.
+fn broken_by_return(given: [Role], make_edit: fn(edit State, Str)) -> Text? {
+  var before = sample(), tx = saved_state.fake_tx("olga", present, Role.organizer.rank())
+  id = members.add_account(edit tx, "ed@example.com", members.no_password(), database).id
+  before.people.put(id, Person { name: "Ed", has_moved_out: true })
+  set_free(edit before, id, 0, 500)
+
+  var after = copy before
+  after.people.put(id, Person { name: "Ed" })
+  for role in given {
+    members.set_role(edit tx, id, role.rank(), members.allowed_by_app(), database)
+  }
+
+  make_edit(edit after, id)
+  saved_state.run_rules(before, after, edit tx)
+  tx.broken_rule.map(rule => "{rule.text()}")
+}
+
+fn clear_free(edit db: State, id: Str) { db.free_times.remove(id) }
+
+test "whoever moves back in has no free times" {
+  expect broken_by_return([:housemate], (_, _) => {}) == "whoever moves back in has no free times"
+  expect broken_by_return([:housemate], clear_free) is none
+}
+
+test "whoever moves back in is made a plain housemate" {
+  rule = "whoever moves back in is made a plain housemate"
+  expect broken_by_return([], clear_free) == rule
+  expect broken_by_return([:housemate, :organizer], clear_free) == rule
 }
 
 test "only someone who lives here changes a job or a free time" {

@@ -170,6 +170,18 @@ pub State is saved_state.Stored {
     )
     proved require kept_leavers
 
+    kept_fresh_times = tx.keeps_rule(
+      "whoever moves back in has no free times",
+      rules.returners_have_no_times(before, after),
+    )
+    proved require kept_fresh_times
+
+    kept_fresh_role = tx.keeps_rule(
+      "whoever moves back in is made a plain housemate",
+      rules.returners_are_housemates(before, after, tx),
+    )
+    proved require kept_fresh_role
+
     kept_crews = tx.keeps_rule(
       "only an organizer or one of its members calls off a crew",
       rules.crews_stand(before, after, tx),
