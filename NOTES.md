@@ -8,7 +8,6 @@
 
 The rules allow each of these harms, so they need the owner's answer before a release:
 - **Should "It didn't happen" ask first?** Here one press, beside "Mark done", takes the crew off a job whose time has passed. That time can't be confirmed again, so a slip loses their minutes.
-- **What comes back with someone who moves back in?** Here it's their role and their free times. So a former organizer is one again with no warning, and they can be confirmed for a time that they offered before they left. They could start afresh.
 - **How much has a newcomer helped?** Here it's nothing, so they're picked whenever they're free until they catch up with years of jobs. Only recent help could count.
 - **Should a crew that has become unfair be refused?** Here it isn't, since the spec names only two reasons to refuse. So an organizer who writes their own request can pick any free crew.
 - **Should the organizer hear of an email that never gets through?** Here it's only in the server's log.
@@ -22,6 +21,7 @@ The rules allow each of these harms, so they need the owner's answer before a re
 - **A member of a crew** can also mark its job done, or drop out.
 - **An organizer** is a housemate who also confirms crews and calls them off, edits or removes anyone's job, invites people, gives roles, moves people out, and sets the household's name and time zone. Only organizers see email addresses.
 - **Someone who has moved out** sees and does nothing, is never suggested or confirmed, and stays in no crew whose time hasn't ended.
+- **Someone who moves back in** is a plain housemate with no free times, whenever they left.
 
 ### Suggestions
 - A suggested crew has just as many people as the job needs, includes everyone that it requires, and is free for its whole length.
@@ -43,7 +43,7 @@ The rules allow each of these harms, so they need the owner's answer before a re
 - A job takes at least two people.
 - Nobody lists a job in someone else's name, and a job stays in the name of whoever listed it.
 - Only whoever listed a job, or an organizer, edits or removes it, and not while it has a crew.
-- Nobody changes someone else's free times.
+- Nobody adds to someone else's free times, or changes those of someone who goes on living here. The only change to another's is that moving them back in clears them all.
 - Nobody withdraws a time while they're confirmed for it.
 - No two of a person's free times touch. Those that would touch or overlap become one.
 - Only an organizer changes the household, or who lives in it.
@@ -59,6 +59,7 @@ The rules allow each of these harms, so they need the owner's answer before a re
 - Dropping out withdraws that time, and puts the job back on the list. Calling off a crew withdraws nobody's time.
 - A job can be marked done early, which frees its crew. One whose time has passed stays confirmed until it's marked done or called off.
 - Moving someone out calls off their crews for jobs that haven't ended. A job that requires them waits until it's edited.
+- Whoever moves back in keeps their minutes, their history, the jobs that they listed, and their place in any crew whose time had ended. Moving back in someone who already lives here changes nothing.
 - A crew is emailed when it's confirmed, when it's called off before its time has ended, and when its job is marked done before the minute that it starts. Whoever made the change isn't. Each email names its job and time, and says nothing of any other job. One about a job that's done also says who marked it.
 - An email that the relay doesn't take is tried again until the time that it's about has ended. It's dropped sooner if it has gone stale. A confirmation has if the job is done or called off, or has another title, time or crew. A call-off has if that job needs its reader again during any of that time. The news that a job is done never has.
 - Names count as the same if they differ only in case, extra spaces or invisible characters. Letters that look alike in two alphabets still differ.

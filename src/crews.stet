@@ -132,6 +132,10 @@ pub fn release_leaver(edit db: State, edit tx: Tx, leaver_id: Str) {
     every id: Text { not is_still_due(db.jobs.row(id), leaver_id, tx.now) }
   }
 
+  claim if succeeds {
+    every (_, job) in db.jobs.entries() { not is_still_due(job, leaver_id, tx.now) }
+  }
+
   ids = db.jobs.all().keys()
   for at, id in ids {
     invariant every i in 0..at { not is_still_due(db.jobs.row(ids[i]), leaver_id, tx.now) }

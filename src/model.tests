@@ -262,7 +262,8 @@ test "it agrees through a morning that has every kind of action" {
   needs = [short, Need { length: 3, hands: 3, required: 1 }, Need { ..short, length: 2 }, short]
   run(needs, [
     :confirm_stale(2), :withdraw(1, 0), :wait, :wait, :withdraw(1, 0), :move(1), :mark_done(0, 1),
-    :mark_done(0, 0), :restart, :move(1), :confirm(1), :drop_out(1, 2), :offer(2, 2), :offer(2, 3),
+    :mark_done(0, 0), :restart, :move(1), :offer(1, 2), :offer(1, 3), :offer(1, 4), :confirm(1),
+    :drop_out(1, 2), :offer(2, 2), :offer(2, 3),
     :confirm(2), :call_off(2), :confirm(2), :mark_done(2, 3), :mark_done(2, 2), :confirm_stale(3),
   ])
 }

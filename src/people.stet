@@ -32,7 +32,7 @@ pub fn add_first_organizer() {
       }
 
       name = spare_name(draft.state, added.id)
-      draft.state.people.put(added.id, Person { name })
+      draft.state.people.insert(added.id, Person { name })
     },
   )
 }
@@ -90,6 +90,10 @@ data Invitation { name: Name, email: Text }
 Invitation is backend.Change {
   fn save(self, staff: Staff, edit db: State, edit tx: Tx) {
     member = password_reset.invite(edit tx, @email, members.as_staff(staff), database)
+    if db.people.get(member.id)?.has_moved_out == true {
+      panic("an account that's disabled or removed can't be invited again")
+    }
+
     record_arrival(edit db, member.id, @name)
   }
 }
@@ -111,9 +115,20 @@ export mutation move_out(staff: Staff, edit db: State, edit tx: Tx, id: Text) {
   record_departure(edit db, edit tx, id)
 }
 
+// Their role and free times are cleared now, and not as they leave, so that this covers everyone
+// who has ever moved out.
 export mutation move_back_in(staff: Staff, edit db: State, edit tx: Tx, id: Text) {
+  claim if (old db).lives_here(id) { identical(db, old db) and identical(tx, old tx) }
+
+  person = access.person(db, access.writer(db, tx), id)
+  if not person.has_moved_out { return }
+
   members.enable(edit tx, id, members.as_staff(staff), database)
-  person = db.people.get(id) else fail calls.not_found()
+  members.set_role(edit tx, id, Role.housemate.rank(), members.as_staff(staff), database)
+
+  // If the clock has been set back, a crew that had ended when they left may be due again.
+  crews.release_leaver(edit db, edit tx, id)
+  db.free_times.remove(id)
   record_arrival(edit db, id, person.name)
 }
 

@@ -43,7 +43,8 @@ test "the organizer invites someone, promotes them, and moves them out and back 
 
     tab.click("Change Ann")
     tab.click("Move back in")
-    expect signed_in("Ann").send(Server.people.list()).size == 2
+    expect tab.texts(css("td .badge")) == ["Organizer", "Housemate"]
+    expect signed_in("Ann").send(Server.people.list()) fails e and e.kind is :forbidden
   })
 }
 

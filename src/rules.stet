@@ -82,8 +82,11 @@ pub fn lister_changes_job(before: State, after: State, tx: Tx) -> Bool {
   })
 }
 
+// The one exception is that they're all removed as their owner moves back in.
 pub fn times_are_own(before: State, after: State, tx: Tx) -> Bool {
-  after.free_times.all_changes(before.free_times, (id, _, _) => id == tx.user_id)
+  after.free_times.all_changes(before.free_times, (id, _, now) => {
+    id == tx.user_id or (now is none and is_moving_back(before, after, id))
+  })
 }
 
 pub fn confirmed_times_stay(before: State, after: State, tx: Tx) -> Bool {

@@ -145,6 +145,12 @@ test "nobody changes someone else's free times" {
     == "nobody changes someone else's free times"
 }
 
+test "someone else's free times are only ever cleared, and only as they move back in" {
+  rule = "nobody changes someone else's free times"
+  expect broken_by("olga", db => clear_free(edit db, each("cy", "di"))) == rule
+  expect broken_by_return([:housemate], (db, id) => set_free(edit db, id, 0, 10)) == rule
+}
+
 test "only whoever listed a job, or an organizer, changes it" {
   rule = "only whoever listed a job, or an organizer, changes it"
   edited = Job { details: Details { title: "Another job" }, listed_by: "ann" }
