@@ -40,6 +40,25 @@ test "a crew is told when it's confirmed, and the rest of it when someone drops 
   })
 }
 
+test "someone who has moved out is told of a call-off just if they're back before its time ends" {
+  (clock, is_in_time) = each(("09:00", true), ("10:30", false))
+  play(() => {
+    House { olga, ann, bo, .. } = move_in()
+    for person in [ann, bo] { person.offer(:tue, "10:00", "12:00") }
+    _ = book(olga, moving)
+    wait(1m)
+    since = checkpoint()
+    olga.client.send(Server.people.move_out(bo.id))
+    wait_until(:tue, clock)
+    expect inboxes(since) == ["ann: {release}"]
+
+    later = checkpoint()
+    olga.client.send(Server.people.move_back_in(bo.id))
+    wait(15m)
+    expect inboxes(later) == if is_in_time { ["bo: {release}"] } else { [] }
+  })
+}
+
 test "a mail gives the day and the time at home" {
   play(() => {
     House { olga, ann, .. } = move_in()
