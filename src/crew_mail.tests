@@ -369,7 +369,7 @@ const slots = [("10:00", "10:30"), ("10:15", "10:45"), ("11:00", "11:30")]
 type Which = Int where 0 <= it < 2
 type Slot = Int where 0 <= it < 3
 
-type Ending = called_off | mate_drops_out | mate_moves_out | done_early
+type Ending = called_off | mate_drops_out | mate_moves_out | reader_moves_out | done_early
 
 // Ends a job's crew, or confirms one if it has none.
 type Step {
@@ -403,12 +403,13 @@ fn check_diary_after(steps: [Step]) {
   play(() => {
     House { olga, ann, bo, cy } = move_in()
     since = checkpoint()
-    var mates = [bo, cy], listed = titles.map(title => (Text(title), olga.list(Details { title })))
+    var reader = copy ann, mates = [bo, cy]
+    var listed = titles.map(title => (Text(title), olga.list(Details { title })))
     var confirmed = Map<Int, Proposal>(), due = Map<Text, Text>(), diary = Map<Text, Text>()
     for number, step in steps {
       set_peer("smtp", if step.is_relay_up { :ok } else { :down }, optional: true)
       edit mate = mates[step.job]
-      for person in [olga, ann, mate] { person.offer(:tue, "10:00", "12:00") }
+      for person in [olga, reader, mate] { person.offer(:tue, "10:00", "12:00") }
       ((title, job_id), (from, until)) = (copy listed[step.job], slots[step.slot])
       crew = [if step.is_without_ann { olga.id } else { ann.id }, mate.id]
       booking = Booking { span: between(:tue, from, until), crew }
@@ -417,7 +418,9 @@ fn check_diary_after(steps: [Step]) {
         match step.ending {
           :called_off => olga.client.send(Server.crews.call_off(Seen.of(earlier)))
           :mate_drops_out => mate.client.send(Server.crews.drop_out(Seen.of(earlier)))
-          :mate_moves_out => move_out_and_back(olga, edit mate)
+          :reader_moves_out if earlier.booking.crew.has(ann.id) =>
+            move_out_and_back(olga, edit reader)
+          :mate_moves_out | :reader_moves_out => move_out_and_back(olga, edit mate)
           :done_early => {
             mate.client.send(Server.crews.mark_done(Seen.of(earlier)))
             listed[step.job] = ("Job {number}.", olga.list(Details { title: "Job {number}." }))
