@@ -128,7 +128,10 @@ fn send(mailer: Mailer, site_url: Href, notice: Notice) {
 
   member = database.members().get(notice.person_id) else return
   saved = database.state().jobs.get(notice.job_id)
-  if member.disabled or not notice.is_current(saved, minute_of(Clock.now())) { return }
+  if not notice.is_current(saved, minute_of(Clock.now())) { return }
+
+  // A leaver isn't mailed, but has to be told if they move back in, or they'd turn up.
+  if member.disabled { fail jobs.again_in(10m) }
 
   // The call-off of an earlier time may have been dropped, if this one overlapped it.
   is_released = saved?.span_for(notice.person_id) is none

@@ -418,8 +418,11 @@ fn check_diary_after(steps: [Step]) {
         match step.ending {
           :called_off => olga.client.send(Server.crews.call_off(Seen.of(earlier)))
           :mate_drops_out => mate.client.send(Server.crews.drop_out(Seen.of(earlier)))
-          :reader_moves_out if earlier.booking.crew.has(ann.id) =>
+          :reader_moves_out if earlier.booking.crew.has(ann.id) => {
             move_out_and_back(olga, edit reader)
+            confirmed.retain((_, other) => not other.booking.crew.has(ann.id))
+            due.clear()
+          }
           :mate_moves_out | :reader_moves_out => move_out_and_back(olga, edit mate)
           :done_early => {
             mate.client.send(Server.crews.mark_done(Seen.of(earlier)))
