@@ -2,7 +2,8 @@ import test_tabs { BrowserTab, css }
 import server/scenarios { becomes_true, kill, start, wait }
 import ../share/job { Details }
 import ./board { book }
-import ./house { between, House, move_in }
+import ./history
+import ./house { between, House, move_in, wait_until }
 import ./main { play }
 import ./people
 
@@ -176,5 +177,35 @@ test "once a job's time has passed, its crew is asked whether it happened" {
     expect becomes_true(5s, () => tab.is_visible("Did it happen?"))
     tab.click("It didn't happen: Sofa")
     expect tab.is_visible("The last try didn't happen (Today, 10:00 AM – 11:00 AM).")
+  })
+}
+
+test "saying that a job didn't happen asks first, and only accepting loses its minutes" {
+  play(() => {
+    House { olga, ann, bo, .. } = move_in()
+    olga.set_zone("Europe/London")
+    for person in [ann, bo] { person.offer(:mon, "10:00", "10:30") }
+    _ = book(olga, Details { title: "Rug" })
+    wait_until(:mon, "11:00")
+    tab = ann.client.open_tab("/")
+    tab.click("It didn't happen: Rug")
+    expect tab.is_visible("Say that “Rug” didn't happen?")
+    expect tab.is_visible("The job goes back on the list, and nobody gets the minutes.")
+    tab.click("Cancel")
+    expect tab.texts(css("#confirmed h3")) == ["Rug"]
+
+    did_happen = each(false, true)
+    if did_happen {
+      tab.click("Mark done: Rug")
+      tab.click("Yes, it's done")
+    } else {
+      tab.click("It didn't happen: Rug")
+      tab.click(css("dialog button", text: "It didn't happen"))
+      expect tab.texts(css("#waiting h3")) == ["Rug"]
+    }
+
+    standings = ann.client.send(Server.history.standings())
+    expect standings.map(it => it.minutes_done + it.minutes_booked)
+      == if did_happen { [0, 0, 30, 30] } else { [0, 0, 0, 0] }
   })
 }
