@@ -209,3 +209,28 @@ test "saying that a job didn't happen asks first, and only accepting loses its m
       == if did_happen { [0, 0, 30, 30] } else { [0, 0, 0, 0] }
   })
 }
+
+test "before, during and after a job, each button that ends its crew asks, and can be cancelled" {
+  play(() => {
+    House { olga, ann, .. } = move_in()
+    for person in [olga, ann] { person.offer(:mon, "10:00", "12:00") }
+    id = book(olga, sofa).value.job_id
+    for clock in ["09:30", "10:30", "11:30"] {
+      wait_until(:mon, clock)
+      saved = (olga.client.send(Server.board.cards()), olga.free())
+      for (address, card) in [("/", "article"), ("/jobs/{id}", "#status")] {
+        tab = olga.client.open_tab(address)
+        labels = tab.texts(css("{card} button"))
+        expect labels.size == 3
+        for label in labels {
+          tab.click(css("{card} button", text: label))
+          expect tab.count(css("dialog")) == 1
+          tab.click("Cancel")
+          expect (olga.client.send(Server.board.cards()), olga.free()) == saved
+        }
+
+        tab.close()
+      }
+    }
+  })
+}
