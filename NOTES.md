@@ -7,7 +7,6 @@
 - **May someone withdraw a time once they're confirmed for it?** Here only by dropping out of the job, so that the rest of the crew is told.
 
 The rules allow each of these harms, so they need the owner's answer before a release:
-- **Should "It didn't happen" ask first?** Here one press, beside "Mark done", takes the crew off a job whose time has passed. That time can't be confirmed again, so a slip loses their minutes.
 - **How much has a newcomer helped?** Here it's nothing, so they're picked whenever they're free until they catch up with years of jobs. Only recent help could count.
 - **Should a crew that has become unfair be refused?** Here it isn't, since the spec names only two reasons to refuse. So an organizer who writes their own request can pick any free crew.
 - **Should the organizer hear of an email that never gets through?** Here it's only in the server's log.
@@ -58,6 +57,7 @@ The rules allow each of these harms, so they need the owner's answer before a re
 - Of two people who have helped equally, whoever joined first is picked.
 - Dropping out withdraws that time, and puts the job back on the list. Calling off a crew withdraws nobody's time.
 - A job can be marked done early, which frees its crew. One whose time has passed stays confirmed until it's marked done or called off.
+- "It didn't happen" asks first. It puts the job back on the list, and nobody gets the minutes.
 - Moving someone out calls off their crews for jobs that haven't ended. A job that requires them waits until it's edited.
 - Whoever moves back in keeps their minutes, their history, the jobs that they listed, and their place in any crew whose time had ended. Moving back in someone who already lives here changes nothing.
 - A crew is emailed when it's confirmed, when it's called off before its time has ended, and when its job is marked done before the minute that it starts. Whoever made the change isn't. Each email names its job and time, and says nothing of any other job. One about a job that's done also says who marked it.

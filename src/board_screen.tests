@@ -176,6 +176,7 @@ test "once a job's time has passed, its crew is asked whether it happened" {
     wait(1h)
     expect becomes_true(5s, () => tab.is_visible("Did it happen?"))
     tab.click("It didn't happen: Sofa")
+    tab.click(css("dialog button", text: "It didn't happen"))
     expect tab.is_visible("The last try didn't happen (Today, 10:00 AM – 11:00 AM).")
   })
 }

@@ -45,10 +45,20 @@ pub view CrewButtons(home: Home, card: Card, booking: Booking) {
 
   fn drop_out() {
     detail = "The job goes back on the list, and you'll no longer be free at that time."
-    if @has_ended
-        or await dialog.confirm("Drop out of “{@title}”?", detail: detail, accept: "Drop out") {
+    if await dialog.confirm("Drop out of “{@title}”?", detail: detail, accept: "Drop out") {
       await Server.crews.drop_out(@decision.seen)
     }
+  }
+
+  fn mark_missed() {
+    is_sure = await dialog.confirm(
+      "Say that “{@title}” didn't happen?",
+      detail: "The job goes back on the list, and nobody gets the minutes.",
+      accept: "It didn't happen",
+      is_destructive: true,
+    )
+
+    if is_sure { await Server.crews.drop_out(@decision.seen) }
   }
 
   fn call_off() {
@@ -65,7 +75,7 @@ pub view CrewButtons(home: Home, card: Card, booking: Booking) {
   }
   if card.allowed.has(:drop_out) {
     label = if @has_ended { "It didn't happen" } else { "Drop out" }
-    <button class="ghost" aria-label="{label}: {@title}" on.click={await drop_out()}>
+    <button class="ghost" aria-label="{label}: {@title}" on.click={if @has_ended { await mark_missed() } else { await drop_out() }}>
       {label}
     </button>
   }
