@@ -1,9 +1,12 @@
 // How pages and emails give a time that ends on a later day.
 import test_tabs { css }
+import time
+import tzdata
 import server/scenarios { checkpoint, last_as_reply, wait }
 import ../share/job { Details }
-import ../share/span { Span }
+import ../share/span { minute_of, moment_of, Span }
 import ./board { book }
+import ./crews
 import ./free_times
 import ./house { at, House, move_in }
 import ./main { play }
@@ -31,5 +34,49 @@ test "a job that runs past midnight names the next day, and one that ends at mid
     shift = "“Sofa” on Saturday 6 March, 22:00 to {in_mail} GMT"
     expect mails.map(it => it.header("subject")) == ["You're helping with {shift}"]
     expect last_as_reply(mails).body.starts_with("You're confirmed for {shift}.")
+  })
+}
+
+test "wherever a job's time is given, it names each day at home that the job runs into" {
+  (zone, start) = each(
+    ("Europe/London", "2027-03-09T10:00:00Z"),
+    ("Europe/London", "2027-03-09T00:00:00Z"),
+    ("Europe/London", "2027-03-27T23:00:00Z"),     // The next day has 23 hours.
+    ("Europe/London", "2027-10-30T23:30:00Z"),     // This day has 25.
+    ("Asia/Tokyo", "2027-03-09T23:00:00Z"),        // It's 8:00 at home.
+    ("America/New_York", "2028-01-01T03:00:00Z"),  // It's 22:00 on New Year's Eve.
+  )
+
+  (home, minutes) = (tzdata.load(zone) else panic("not a zone"), each(120, 121, 1440))
+  from = time.parse(start) else panic("not a time")
+  span = Span { start: minute_of(from), end: minute_of(from) + minutes }
+  days = Set.of(List.filled_by(minutes, i => home.format("%Y-%m-%d", from + 1m * i)))
+  (page_day, mail_day) = if days.size > 1 { ("%a, %b %-d, ", "%A %-d %B, ") } else { ("", "") }
+  page_end = home.format("{page_day}%-I:%M %p", moment_of(span.end))
+  mail_end = home.format("{mail_day}%H:%M %Z", moment_of(span.end))
+  on_page = "{home.format("%a, %b %-d, %-I:%M %p", from)} – {page_end}"
+  on_chart = "{home.format("{page_day}%-I:%M %p", from)} – {page_end}"
+  in_mail = "{home.format("%A %-d %B, %H:%M", from)} to {mail_end}"
+
+  play(() => {
+    House { olga, ann, .. } = move_in()
+    olga.set_zone(zone)
+    for person in [olga, ann] { person.client.send(Server.free_times.offer([span])) }
+    since = checkpoint()
+    sofa = book(olga, Details { title: "Sofa", minutes })
+    wait(20s)
+    tab = ann.client.open_tab("/jobs/{sofa.value.job_id}")
+    expect tab.texts(css("#status h2")) == [on_page]
+    expect tab.name_of(css(`[aria-label="Ann's day"] .booked`)) == "Sofa, {on_chart}"
+
+    olga.client.send(Server.crews.call_off(sofa))
+    tab.visit("/")
+    expect tab.texts(css(".when")) == [on_page]
+    expect tab.is_visible("Olga called off the last crew ({on_page}).")
+    ann.client.send(Server.free_times.withdraw([span]))
+    wait(20s)
+    expect tab.texts(css(".chance strong")) == [on_page]
+    expect since.outgoing_calls("MAIL ann@example.com").map(it => it.header("subject"))
+      == ["You're helping with “Sofa” on {in_mail}", "Called off: “Sofa” on {in_mail}"]
   })
 }
