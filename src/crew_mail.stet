@@ -73,8 +73,12 @@ fn on_one_line(title: Str) -> Text {
 
 fn describe(db: State, span: Span) -> Text {
   home = household.zone_of(db)
-  start = home.format("%A %-d %B, %H:%M", moment_of(span.start))
-  "{start} to {home.format("%H:%M %Z", moment_of(span.end))}"
+  (start, end) = (moment_of(span.start), moment_of(span.end))
+
+  // A span that ends at midnight has no minute in the next day.
+  is_in_one_day = home.to_local(end - 1m).date == home.to_local(start).date
+  until = home.format(if is_in_one_day { "%H:%M %Z" } else { "%A %-d %B, %H:%M %Z" }, end)
+  "{home.format("%A %-d %B, %H:%M", start)} to {until}"
 }
 
 const sending = jobs.Options {

@@ -83,8 +83,21 @@ pub fn Calendar.time(self, minute: Minute) -> Text {
   locale.moment_time(moment_of(minute), zone: @zone)
 }
 
-pub fn Calendar.hours(self, span: Span) -> Text { "{@time(span.start)} – {@time(span.end)}" }
+fn Calendar.day_and_time(self, minute: Minute) -> Text {
+  "{@day_name(@date_of(minute))}, {@time(minute)}"
+}
+
+// A span that ends at midnight has no minute in the next day.
+fn Calendar.is_in_one_day(self, span: Span) -> Bool {
+  @date_of(span.end - 1) == @date_of(span.start)
+}
+
+// For where the day is already shown. That isn't enough for a span that has more than one.
+pub fn Calendar.hours(self, span: Span) -> Text {
+  if @is_in_one_day(span) { "{@time(span.start)} – {@time(span.end)}" } else { @when(span) }
+}
 
 pub fn Calendar.when(self, span: Span) -> Text {
-  "{@day_name(@date_of(span.start))}, {@hours(span)}"
+  end = if @is_in_one_day(span) { @time(span.end) } else { @day_and_time(span.end) }
+  "{@day_and_time(span.start)} – {end}"
 }
