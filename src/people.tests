@@ -1,9 +1,10 @@
 import tasks
 import test_tabs { css }
-import server/scenarios { TestClient, anonymous, checkpoint, start }
+import server/scenarios { TestClient, anonymous, checkpoint, start, wait }
 import ./account { mailed_code, signed_in }
 import ./main { play }
 import ./reset
+import ./household
 
 // Returns someone whom the organizer has invited, and their account's id.
 pub fn invited(name: Str) -> (TestClient, Text) {
@@ -116,6 +117,28 @@ test "nobody moves back into a full household, but a new ADMIN_EMAIL gets in" wi
       and e.message.contains("up to 20 people")
     start(["ADMIN_EMAIL=second@example.com"])
     expect signed_in("second").send(Server.people.list()).count(it => it.status != :moved_out) == 21
+  })
+}
+
+test "a new link can be sent in a household of 21, but nobody else can be invited"
+    with scenarios, test_tabs {
+  play(() => {
+    organizer = signed_in("admin")
+    organizer.send(Server.people.invite("Di", "di@example.com"))
+    for n in 3..=20 {
+      organizer.send(Server.people.invite("No. {n}", "{n}@example.com"))
+    }
+
+    wait(1m)
+    start(["ADMIN_EMAIL=second@example.com"])
+    (tab, since) = (organizer.open_tab("/people"), checkpoint())
+    tab.click("Change Di")
+    tab.click("Send a new link")
+    expect tab.is_visible("A new link is on its way to di@example.com.")
+    anonymous().send(Server.reset.set_password(mailed_code("Di", since), "a-password"))
+    expect signed_in("Di").send(Server.household.home()).housemates.size == 21
+    expect organizer.send(Server.people.invite("Ed", "ed@example.com")) fails e
+      and e.message.contains("up to 20 people")
   })
 }
 
