@@ -142,6 +142,39 @@ test "a new link can be sent in a household of 21, but nobody else can be invite
   })
 }
 
+test "at any size, the limit refuses just what would add someone to a household of 20 or more"
+    with scenarios {
+  size = each(19, 20, 21, 22)
+  play(() => {
+    (ann_id, bo_id, organizer) = (invited("Ann").1, invited("Bo").1, signed_in("admin"))
+    organizer.send(Server.people.move_out(bo_id))
+    for n in 3..=size {
+      if n <= 20 {
+        organizer.send(Server.people.invite("No. {n}", "{n}@example.com"))
+      } else {
+        start(["ADMIN_EMAIL={n}@example.com"])
+      }
+    }
+
+    (call, added) = each(
+      (Server.people.invite("Ed", "ed@example.com"), 1),
+      (Server.people.move_back_in(bo_id), 1),
+      (Server.people.invite("No. 3", "3@example.com"), 0),
+      (Server.people.move_back_in(ann_id), 0),
+      (Server.people.set_role(ann_id, :organizer), 0),
+      (Server.people.withdraw(id_of(organizer, "No. 3")), -1),
+      (Server.people.move_out(ann_id), -1),
+    )
+
+    if added > 0 and size >= 20 {
+      expect organizer.send(call) fails e and e.message.contains("up to 20 people")
+    } else {
+      organizer.send(call)
+      expect organizer.send(Server.household.home()).housemates.size == size + added
+    }
+  })
+}
+
 test "a household has up to 20 people" with scenarios {
   play(() => {
     organizer = signed_in("admin")
