@@ -66,6 +66,6 @@ The rules allow each of these harms, so they need the owner's answer before a re
 - Someone who has moved out gets no email about a crew. If they move back in before its time has ended, they get its call-off within about ten minutes.
 - Names count as the same if they differ only in case, extra spaces or invisible characters. Letters that look alike in two alphabets still differ.
 - Someone who is invited counts as a housemate straight away.
-- A new ADMIN_EMAIL adds an organizer, called Organizer, or Organizer 2 and so on if that's taken. It does so even in a full household, which could otherwise be locked out.
+- A new ADMIN_EMAIL adds an organizer, called Organizer, or Organizer 2 and so on if that's taken. It does so even in a full household, which could otherwise be locked out. A full household refuses only what would add someone, so a new link can still be sent.
 - A household has up to 20 people, and 100 jobs that aren't done. A job takes up to 24 hours. Each person can enter up to 200 separate free times, within the next year.
 - The history lists the latest 200 jobs, and the totals of help count them all.

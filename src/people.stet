@@ -133,7 +133,8 @@ export mutation move_back_in(staff: Staff, edit db: State, edit tx: Tx, id: Text
 }
 
 fn record_arrival(edit db: State, id: Str, name: Name) {
-  if db.people.all().keys().count(other => other != id and db.lives_here(other)) >= max_housemates {
+  is_full = db.people.all().keys().count(other => db.lives_here(other)) >= max_housemates
+  if is_full and not db.lives_here(id) {
     fail calls.invalid("A household has up to {max_housemates} people. Move someone out first.")
   }
 
