@@ -1,4 +1,4 @@
-import test_tabs { BrowserTab, css, open_blank_tab }
+import test_tabs { BoundingBox, BrowserTab, css, open_blank_tab }
 import time
 import tzdata
 import server/scenarios { wait }
@@ -240,5 +240,39 @@ test "the grid takes in the night when a free time is in it" {
     tab.click("Later week")
     expect tab.texts(css(".axis small"))[..2] == ["6 AM", "8 AM"]
     expect tab.texts(css(".days b")) == ["8", "9", "10", "11", "12", "13", "14"]
+  })
+}
+
+// ## Labels
+
+// Boxes that only touch may share a fraction of a pixel.
+fn overlap(a: BoundingBox, b: BoundingBox) -> Bool {
+  min(a.x + a.width, b.x + b.width) - max(a.x, b.x) > 0.5
+    and min(a.y + a.height, b.y + b.height) - max(a.y, b.y) > 0.5
+}
+
+// The labels of one kind of block that are in sight.
+fn labels(tab: BrowserTab, kind: Str) -> List<BoundingBox> {
+  grid = tab.bounding_box(css(".surface"))
+  tab.bounding_boxes(css(".surface .{kind} span")).filter(label => overlap(label, grid))
+}
+
+fn jobs_over(tab: BrowserTab, label: BoundingBox) -> Int {
+  tab.bounding_boxes(css(".surface .booked")).count(job => overlap(job, label))
+}
+
+test "a job at the start of a free time hides none of its label, and a phone shows no labels" {
+  play(() => {
+    House { olga, ann, bo, .. } = move_in()
+    olga.set_zone("Europe/London")
+    for person in [ann, bo] { person.offer(:tue, "18:00", "21:00") }
+    _ = book(olga, Details { title: "Move the sofa upstairs", minutes: 45 })
+    tab = ann.client.open_tab("/times")
+    tab.resize(1280, 900)
+    expect tab.texts(css(".surface .free")) == ["6:00 PM – 9:00 PM"]
+    expect labels(tab, "free").map(label => jobs_over(tab, label)) == [0]
+    expect labels(tab, "booked").size == 1
+    tab.resize(390, 800)
+    expect tab.count(css(".surface span")) == 0
   })
 }
