@@ -1,11 +1,13 @@
+import calls { Seen }
 import test_tabs { BoundingBox, BrowserTab, css, open_blank_tab }
 import time
 import tzdata
 import server/scenarios { wait }
-import ../share/job { Details }
+import ../share/job { Booking, Details }
 import ../share/span { minute_of, minutes_a_day, moment_of, Span }
 import ./account { sign_in_by_form }
 import ./board { book }
+import ./crews { Proposal }
 import ./house { at, between, Day, House, move_in, resident }
 import ./main { play }
 import ./free_times
@@ -274,5 +276,47 @@ test "a job at the start of a free time hides none of its label, and a phone sho
     expect labels(tab, "booked").size == 1
     tab.resize(390, 800)
     expect tab.count(css(".surface span")) == 0
+  })
+}
+
+type Fives = Int where 0 <= it <= 15
+
+// Both are counted in five minutes. The job lasts for one more than `length`.
+type Slot { gap: Fives, length: Fives }
+type Slots = List<Slot> where it.size <= 4
+
+// Each day's free time has a job in each of its slots. The last day's runs through the hour that
+// the clocks repeat, so its jobs may be drawn over one another.
+test "wherever jobs fall, no label is partly under one, at any width" (days: [Slots; 7]) {
+  set_time_limit(5m)
+  play(() => {
+    House { olga, ann, .. } = move_in()
+    olga.set_zone("Europe/London")
+    monday = minute_of(time.parse("2027-10-25T00:00:00Z") else panic("not a time"))
+    for day, slots in days {
+      var start = monday + day * minutes_a_day
+      end = start + 15 + slots.sum(it => 5 * (it.gap + it.length + 1))
+      for person in [olga, ann] {
+        person.client.send(Server.free_times.offer([Span { start, end }]))
+      }
+
+      for slot in slots {
+        start += 5 * slot.gap
+        details = Details { title: "Move the sofa upstairs", minutes: 5 * (slot.length + 1) }
+        span = Span { start, end: start + details.minutes }
+        booking = Booking { span, crew: [olga.id, ann.id] }
+        proposal = Proposal { job_id: olga.list(details), details, booking }
+        olga.client.send(Server.crews.confirm(Seen.of(proposal)))
+        start = span.end
+      }
+    }
+
+    tab = ann.client.open_tab("/times?week=34")
+    expect tab.count(css(".surface .free")) == 7
+    for width in [1280, 1000, 640, 390] {
+      tab.resize(width, 900)
+      expect labels(tab, "free").all(label => jobs_over(tab, label) == 0)
+      expect labels(tab, "booked").all(label => jobs_over(tab, label) == 1)
+    }
   })
 }
