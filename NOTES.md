@@ -53,6 +53,7 @@ The rules allow each of these harms, so they need the owner's answer before a re
 - One server is one household. All times are shown in its time zone, wherever the reader is. Until an organizer has set that, pages use the device's zone, and emails use UTC.
 - A time that ends on a later day at home names that day too, on a page or in an email, unless it ends at the midnight that closes its first day. Free times are listed and drawn a day at a time.
 - A time of day that the clocks skip stands for the moment that they change. One that they repeat stands for its first time.
+- On My free times, no job partly covers a label. A free time's label moves to a gap between its jobs, and a label that has no room beside a job is left out. A phone's calendar has no labels.
 - Suggestions begin from the next quarter hour. One job may start at the minute that another ends.
 - Each job gets its own earliest time, so two suggestions may want the same person at once. Confirming one moves the other.
 - Of two people who have helped equally, whoever joined first is picked.

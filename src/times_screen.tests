@@ -253,14 +253,18 @@ fn overlap(a: BoundingBox, b: BoundingBox) -> Bool {
     and min(a.y + a.height, b.y + b.height) - max(a.y, b.y) > 0.5
 }
 
+fn boxes(tab: BrowserTab, selector: Str) -> List<BoundingBox> {
+  if tab.is_visible(css(selector)) { tab.bounding_boxes(css(selector)) } else { [] }
+}
+
 // The labels of one kind of block that are in sight.
 fn labels(tab: BrowserTab, kind: Str) -> List<BoundingBox> {
   grid = tab.bounding_box(css(".surface"))
-  tab.bounding_boxes(css(".surface .{kind} span")).filter(label => overlap(label, grid))
+  boxes(tab, ".surface .{kind} span").filter(label => overlap(label, grid))
 }
 
 fn jobs_over(tab: BrowserTab, label: BoundingBox) -> Int {
-  tab.bounding_boxes(css(".surface .booked")).count(job => overlap(job, label))
+  boxes(tab, ".surface .booked").count(job => overlap(job, label))
 }
 
 test "a job at the start of a free time hides none of its label, and a phone shows no labels" {
@@ -275,7 +279,28 @@ test "a job at the start of a free time hides none of its label, and a phone sho
     expect labels(tab, "free").map(label => jobs_over(tab, label)) == [0]
     expect labels(tab, "booked").size == 1
     tab.resize(390, 800)
-    expect tab.count(css(".surface span")) == 0
+    expect labels(tab, "free").is_empty() and labels(tab, "booked").is_empty()
+  })
+}
+
+test "a free time's label is in the first gap that holds it, and is left out if none does" {
+  (from, until, label_at) = each(
+    ("18:00", "18:45", some("18.75")),
+    ("18:15", "20:00", some("20.00")),
+    ("19:30", "19:45", some("18.00")),
+    ("18:15", "20:45", none),
+    ("18:00", "21:00", none),
+  )
+
+  play(() => {
+    House { olga, ann, .. } = move_in()
+    ann.offer(:tue, "18:00", "21:00")
+    olga.offer(:tue, from, until)
+    _ = book(olga, Details { title: "Sofa", minutes: between(:tue, from, until).minutes() })
+    tab = ann.client.open_tab("/times")
+    grid = tab.bounding_box(css(".surface"))
+    tops = labels(tab, "free").map(it => (6.0 + 18.0 * (it.y - grid.y) / grid.height).to_fixed(2))
+    expect tops.first() == label_at
   })
 }
 

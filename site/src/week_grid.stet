@@ -114,17 +114,20 @@ pub view WeekGrid(calendar: Calendar, days: List<Date>, mine: Schedule, others: 
 }
 
 view Column(calendar: Calendar, day: Date, hours: Hours, mine: Schedule, others: List<Span>) {
+  live jobs = mine.booked
+    .flat_map(job => calendar.parts_on(day, [job.span]).map(part => (job, part)))
+    .sorted_by(((_, part)) => part.from)
+  live taken = @jobs.map(((_, part)) => on_the_clock(part))
+
   <div class="column">
     for i, part in calendar.parts_on(day, others) key i {
       <Block class="others" hours={hours} part={part}/>
     }
     for part in calendar.parts_on(day, mine.free) {
-      <Block class="free" hours={hours} part={part} label={calendar.hours(part.span)}/>
+      <Block class="free" hours={hours} part={part} label={calendar.hours(part.span)} taken={@taken}/>
     }
-    for job in mine.booked {
-      for part in calendar.parts_on(day, [job.span]) {
-        <Block class="booked" hours={hours} part={part} label={job.title}/>
-      }
+    for i, (job, part) in @jobs key job.job_id {
+      <Block class="booked" hours={hours} part={part} label={job.title} taken={@taken[i + 1..]}/>
     }
     for part in calendar.parts_on(day, [Span { start: 0, end: calendar.now }]) {
       <Block class="past" hours={hours} part={part}/>
@@ -132,12 +135,35 @@ view Column(calendar: Calendar, day: Date, hours: Hours, mine: Schedule, others:
   </div>
 }
 
-view Block(hours: Hours, part: Part, label: Str = "", ...div) {
+// `taken` has where the jobs that are drawn after it lie on the clock.
+view Block(hours: Hours, part: Part, label: Str = "", taken: List<Span> = [], ...div) {
   <div
     style.top="{hours.offset(part.from)}%"
     style.height="{hours.extent(part.from, part.until)}%"
     ...
   >
-    <span>{label}</span>
+    if not label.is_empty() { <Label text={label} block={on_the_clock(part)} taken={taken}/> }
+  </div>
+}
+
+// Labels are placed by the clock, since both passes of an hour that it repeats are drawn together.
+fn on_the_clock(part: Part) -> Span { Span { start: part.from, end: part.until } }
+
+// No label is taller than this much of the calendar.
+const label_minutes = 90
+
+// It goes in the block's first gap between jobs that's sure to hold it, or else in the longest.
+view Label(text: Str, block: Span, taken: List<Span>) {
+  gaps = painted([block], taken, is_erasing: true)
+  gap = gaps.max_by(it => min(it.minutes(), label_minutes)) else return
+  reach = Span { ..block, end: max(block.end, block.start + label_minutes) }
+
+  <div
+    class="gap"
+    class.near-job={taken.any(job => job.overlaps(reach))}
+    style.--from="{gap.start - block.start}"
+    style.--minutes="{gap.minutes()}"
+  >
+    <span>{text}</span>
   </div>
 }
