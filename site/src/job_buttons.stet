@@ -75,7 +75,11 @@ pub view CrewButtons(home: Home, card: Card, booking: Booking) {
   }
   if card.allowed.has(:drop_out) {
     label = if @has_ended { "It didn't happen" } else { "Drop out" }
-    <button class="ghost" aria-label="{label}: {@title}" on.click={if @has_ended { await mark_missed() } else { await drop_out() }}>
+    <button
+      class="ghost"
+      aria-label="{label}: {@title}"
+      on.click={if @has_ended { await mark_missed() } else { await drop_out() }}
+    >
       {label}
     </button>
   }

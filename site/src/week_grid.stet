@@ -124,7 +124,13 @@ view Column(calendar: Calendar, day: Date, hours: Hours, mine: Schedule, others:
       <Block class="others" hours={hours} part={part}/>
     }
     for part in calendar.parts_on(day, mine.free) {
-      <Block class="free" hours={hours} part={part} label={calendar.hours(part.span)} taken={@taken}/>
+      <Block
+        class="free"
+        hours={hours}
+        part={part}
+        label={calendar.hours(part.span)}
+        taken={@taken}
+      />
     }
     for i, (job, part) in @jobs key job.job_id {
       <Block class="booked" hours={hours} part={part} label={job.title} taken={@taken[i + 1..]}/>
@@ -142,7 +148,9 @@ view Block(hours: Hours, part: Part, label: Str = "", taken: List<Span> = [], ..
     style.height="{hours.extent(part.from, part.until)}%"
     ...
   >
-    if not label.is_empty() { <Label text={label} block={on_the_clock(part)} taken={taken}/> }
+    if not label.is_empty() {
+      <Label text={label} block={on_the_clock(part)} taken={taken}/>
+    }
   </div>
 }
 
