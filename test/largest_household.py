@@ -1,5 +1,5 @@
 #!/usr/bin/env python3
-"""Fills the built server to its limits, in two ways that make planning slow."""
+"""Fills the built server to its limits: in two ways that make planning slow, and with crews."""
 import json
 import os
 import re
@@ -103,6 +103,30 @@ def check_one_short(people):
     assert all("waiting" in stage for stage in timed_stages(people[0]))
 
 
+def check_full_crews(people):
+    # Everyone is confirmed for every job, and each takes a whole day.
+    first = int(time.time()) // 60 + 1440
+    spans = [{"start": at, "end": at + 1440} for at in range(first, first + SPANS * 1441, 1441)]
+    for person in people:
+        person.call("free_times/offer", spans=spans)
+
+    crew = [person["id"] for person in people[0].call("household/home")["housemates"]]
+    details = {"title": "🛋" * 80, "minutes": 1440, "crew_size": PEOPLE}
+    jobs = []
+    for span in spans[:JOBS]:
+        job_id = people[1].call("jobs/add", details=details)
+        jobs.append({"job_id": job_id, "details": details, "booking": {"span": span, "crew": crew}})
+        people[0].call("crews/confirm", seen=jobs[-1])
+
+    people[1].call("crews/mark_done", seen=jobs[0])
+    wait_for(lambda: re.findall("No. 1 marked it done", open(LOG).read())[PEOPLE - 2])
+
+    people[0].call("people/move_out", id=crew[-1])
+    people[0].call("people/move_back_in", id=crew[-1])
+    schedules = people[0].call("free_times/everyone")
+    assert [len(it["free"]) for it in schedules] == [SPANS] * (PEOPLE - 1) + [0]
+
+
 def main():
     settings = {"SMTP": "log", "ADMIN_EMAIL": "0@example.com", "ADMIN_PASSWORD": PASSWORD}
     program = os.environ["PROGRAM"]
@@ -113,6 +137,8 @@ def main():
         check_seldom_free(people)
         start_afresh(people)
         check_one_short(people)
+        start_afresh(people)
+        check_full_crews(people)
     except Exception:
         print(open(LOG).read()[-2000:])
         raise
