@@ -1,16 +1,7 @@
 # Notes
 
 ## Open questions
-- **Who is "the organizer"?** Here it's a role in the household, and not whoever listed the job. A household that wants everyone to confirm crews can make everyone an organizer.
-- **What counts as having helped?** Here it's minutes: those of the jobs that someone has done, and of those that they're confirmed for. Without the second, five jobs confirmed in a row would all go to the same people.
-- **Which comes first, the earliest time or the fairest crew?** Here it's the time. Fairness chooses among those who are free then, and the organizer is offered later days too.
-- **May someone withdraw a time once they're confirmed for it?** Here only by dropping out of the job, so that the rest of the crew is told.
-
-The rules allow each of these harms, so they need the owner's answer before a release:
-- **How much has a newcomer helped?** Here it's nothing, so they're picked whenever they're free until they catch up with years of jobs. Only recent help could count.
-- **Should a crew that has become unfair be refused?** Here it isn't, since the spec names only two reasons to refuse. So an organizer who writes their own request can pick any free crew.
-- **Should the organizer hear of an email that never gets through?** Here it's only in the server's log.
-- **May a withdrawal go over the limit of 200 free times?** Here one that cuts a time in two is refused at the limit, and its owner stays free then until they remove another.
+There are none.
 
 ## Rules that always hold
 
@@ -43,13 +34,17 @@ The rules allow each of these harms, so they need the owner's answer before a re
 - Nobody lists a job in someone else's name, and a job stays in the name of whoever listed it.
 - Only whoever listed a job, or an organizer, edits or removes it, and not while it has a crew.
 - Nobody adds to someone else's free times, or changes those of someone who goes on living here. The only change to another's is that moving them back in clears them all.
-- Nobody withdraws a time while they're confirmed for it.
+- Nobody withdraws a time while they're confirmed for it. A member does so only by dropping out, so that the rest of the crew is told.
 - No two of a person's free times touch. Those that would touch or overlap become one.
 - Only an organizer changes the household, or who lives in it.
 - Nobody is given a name that another housemate has.
 - A person is never removed, since jobs and their history go on naming them.
 
 ## Other rules that a user would notice
+- The organizer is a role in the household, which several people may have, and not whoever listed a job.
+- Help is minutes done plus minutes confirmed. A newcomer starts with none, so is picked first until they catch up.
+- The earliest time comes before the fairest crew. Fairness chooses among those who are free then, and later days are offered too.
+- An organizer may confirm any complete, free crew, fair or not.
 - One server is one household. All times are shown in its time zone, wherever the reader is. Until an organizer has set that, pages use the device's zone, and emails use UTC.
 - A time that ends on a later day at home names that day too, on a page or in an email, unless it ends at the midnight that closes its first day. Free times are listed and drawn a day at a time.
 - A time of day that the clocks skip stands for the moment that they change. One that they repeat stands for its first time.
@@ -64,9 +59,10 @@ The rules allow each of these harms, so they need the owner's answer before a re
 - Whoever moves back in keeps their minutes, their history, the jobs that they listed, and their place in any crew whose time had ended. Moving back in someone who already lives here changes nothing.
 - A crew is emailed when it's confirmed, when it's called off before its time has ended, and when its job is marked done before the minute that it starts. Whoever made the change isn't. Each email names its job and time, and says nothing of any other job. One about a job that's done also says who marked it.
 - An email that the relay doesn't take is tried again until the time that it's about has ended. It's dropped sooner if it has gone stale. A confirmation has if the job is done or called off, or has another title, time or crew. A call-off has if that job needs its reader again during any of that time. The news that a job is done never has.
+- No email about a crew goes out once its time has ended. One that never gets through is only logged.
 - Someone who has moved out gets no email about a crew. If they move back in before its time has ended, they get its call-off within about ten minutes.
 - Names count as the same if they differ only in case, extra spaces or invisible characters. Letters that look alike in two alphabets still differ.
 - Someone who is invited counts as a housemate straight away.
 - A new ADMIN_EMAIL adds an organizer, called Organizer, or Organizer 2 and so on if that's taken. It does so even in a full household, which could otherwise be locked out. A full household refuses only what would add someone, so a new link can still be sent.
-- A household has up to 20 people, and 100 jobs that aren't done. A job takes up to 24 hours. Each person can enter up to 200 separate free times, within the next year.
+- A household has up to 20 people, and 100 jobs that aren't done. A job takes up to 24 hours. Each person can enter up to 200 separate free times, within the next year. At 200, a withdrawal that splits one in two is refused, though dropping out never is.
 - The history lists the latest 200 jobs, and the totals of help count them all.

@@ -50,6 +50,7 @@ test "someone with 200 separate free times can't add another, but can still drop
     many = List.filled_by(200, i => Span { start: first + 120 * i, end: first + 120 * i + 60 })
     ann.client.send(Server.free_times.offer(many))
     expect ann.offer(:mon, "10:00", "11:00") fails e and e.message.contains("up to 200")
+    expect ann.withdraw(:tue, "00:15", "00:30") fails e and e.message.contains("up to 200")
 
     olga.offer(:tue, "10:15", "10:45")
     ann.client.send(Server.crews.drop_out(book(olga, Details { title: "Sofa" })))
