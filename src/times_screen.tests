@@ -312,8 +312,7 @@ type Slots = List<Slot> where it.size <= 4
 
 // Each day's free time has a job in each of its slots. The last day's runs through the hour that
 // the clocks repeat, so its jobs may be drawn over one another.
-test "wherever jobs fall, no label is partly under one, at any width" (days: [Slots; 7]) {
-  set_time_limit(5m)
+fn check_labels(days: [Slots; 7]) {
   play(() => {
     House { olga, ann, .. } = move_in()
     olga.set_zone("Europe/London")
@@ -341,7 +340,22 @@ test "wherever jobs fall, no label is partly under one, at any width" (days: [Sl
     for width in [1280, 1000, 640, 390] {
       tab.resize(width, 900)
       expect labels(tab, "free").all(label => jobs_over(tab, label) == 0)
-      expect labels(tab, "booked").all(label => jobs_over(tab, label) == 1)
+      for from_last in 2..=4 {
+        job = "booked:nth-last-child({from_last})"
+        drawn_later = boxes(tab, ".surface .{job} ~ .booked")
+        expect labels(tab, job).all(label => not drawn_later.any(it => overlap(it, label)))
+      }
     }
   })
+}
+
+test "wherever jobs fall, no label is partly under one, at any width" (days: [Slots; 7]) {
+  set_time_limit(5m)
+  check_labels(days)
+}
+
+test "nor is one when short jobs follow each other, or two jobs share the hour that's repeated" {
+  quarter = Slot { gap: 0, length: 2 }
+  repeated: Slots = [Slot { gap: 1, length: 9 }, Slot { gap: 1, length: each(1, 11) }]
+  check_labels([[quarter, quarter], [], [], [], [], [], repeated])
 }
