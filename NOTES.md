@@ -14,9 +14,17 @@ There are none.
 - **Someone who moves back in** is a plain housemate with no free times, whenever they left.
 
 ### Suggestions
-- A suggested crew has just as many people as the job needs, includes everyone that it requires, and is free for its whole length.
+- A suggested crew has just as many people as the job needs, includes everyone that it requires, and is free for its whole length, at a time within the job's limits.
 - No such crew could have started earlier.
 - Nobody is picked over a free housemate who has helped less, unless the job requires them.
+
+### A job's limits
+- No job is suggested or newly confirmed for any minute outside its dates and hours, in the household's zone. That goes for later days too, and for the hint of when you could complete a crew.
+- A job is suggested or confirmed only once every job on the list that it comes directly after is confirmed, and starts no earlier than they all end. A job that's removed or done holds nothing up.
+- While a confirmed job's time hasn't ended, every job on the list that it comes directly after is confirmed to end by its start.
+- No job on the list comes after itself, even through others.
+- A last day isn't before the first, an until is after its from, and a job's hours aren't shorter than the job.
+- No limit stops a member marking a job done, and a change of zone leaves confirmed crews alone.
 
 ### Crews
 - Only an organizer confirms a crew.
@@ -24,7 +32,7 @@ There are none.
 - Nobody is confirmed for a time that they didn't offer, or have withdrawn.
 - Nobody is confirmed for a time that has passed.
 - Nobody is confirmed for two jobs at once.
-- Only an organizer or one of its members calls off a crew.
+- Only an organizer or one of its members calls off a crew. The one exception is that when a crew falls through, so does that of each job that comes after it, down the chain, all or nothing. The chain stops at a job whose time has ended.
 - Only a member of its crew marks a job done.
 - A job that's done stays done, is never back on the list, and counts once. It's recorded as it was confirmed, with who marked it and when.
 - Someone whose emails have all reached them turns up for just the jobs that still need them, including when a job is done early.
@@ -45,16 +53,23 @@ There are none.
 - Help is minutes done plus minutes confirmed. A newcomer starts with none, so is picked first until they catch up.
 - The earliest time comes before the fairest crew. Fairness chooses among those who are free then, and later days are offered too.
 - An organizer may confirm any complete, free crew, fair or not.
-- One server is one household. All times are shown in its time zone, wherever the reader is. Until an organizer has set that, pages use the device's zone, and emails use UTC.
+- One server is one household. All times are shown in its time zone, wherever the reader is. Until an organizer has set that, pages use the device's zone, and emails and jobs' limits use UTC, and say so.
 - A time that ends on a later day at home names that day too, on a page or in an email, unless it ends at the midnight that closes its first day. Free times are listed and drawn a day at a time.
-- A time of day that the clocks skip stands for the moment that they change. One that they repeat stands for its first time.
-- On My free times, no job partly covers a label. A free time's label moves to a gap between its jobs, and a label that has no room beside a job is left out. A phone's calendar has no labels.
+- In a free time, a time of day that the clocks skip stands for the moment that they change. One that they repeat stands for its first time.
+- A job's dates and hours go by what the calendar and the clock at home show at each minute. So both passes of a repeated hour count, and a job may cross midnight where both sides are allowed.
+- A job's first and last days are both included. With no day of the week ticked, any will do. A blank from is the start of the day, and an until that's blank or 00:00 is the midnight that closes it.
+- A job comes directly after up to five others. One that has left the list isn't shown or counted, even if it leaves while the form is open.
+- A job with no time gives the first reason that applies: its last day has passed, it's waiting for other jobs, a crew is free only outside its limits, or too few are free. The first two have their own headings, and the others are "Short of hands". A crew that's free only before an earlier job ends is outside the limits.
+- A job whose last day has passed stays on the list, to be edited or removed.
+- On My free times, no job partly covers a label. A free time's label moves to a gap between its jobs, and a label that has no room beside a job is left out. A free time's label is shown whole or not at all, however short the time. A phone's calendar has no labels.
 - Suggestions begin from the next quarter hour. One job may start at the minute that another ends.
-- Each job gets its own earliest time, so two suggestions may want the same person at once. Confirming one moves the other.
+- Each job gets its own earliest time, so two suggestions may want the same person at once. Each names up to three that it overlaps, and counts the rest. Confirming one may leave the others with no time.
 - Of two people who have helped equally, whoever joined first is picked.
 - Dropping out withdraws that time, and puts the job back on the list. Calling off a crew withdraws nobody's time.
 - A job can be marked done early, which frees its crew. One whose time has passed stays confirmed until it's marked done or called off.
-- "It didn't happen" asks first. It puts the job back on the list, and nobody gets the minutes.
+- "It didn't happen" asks first. It puts the job back on the list, and nobody gets the minutes. So does "Call off" after a job's time, and both say so.
+- A crew that's called off down a chain keeps its free times, and gets the usual email. Its job says which job it was waiting on, by the title that that had then. If whoever moved out was in that crew too, it says that instead.
+- The question before a call-off, a drop-out, "It didn't happen" or a move out names the later jobs that would lose their crews. If another would by the time that it's accepted, nothing changes, and they're told to try again.
 - Moving someone out calls off their crews for jobs that haven't ended. A job that requires them waits until it's edited.
 - Whoever moves back in keeps their minutes, their history, the jobs that they listed, and their place in any crew whose time had ended. Moving back in someone who already lives here changes nothing.
 - A crew is emailed when it's confirmed, when it's called off before its time has ended, and when its job is marked done before the minute that it starts. Whoever made the change isn't. Each email names its job and time, and says nothing of any other job. One about a job that's done also says who marked it.
