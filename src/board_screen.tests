@@ -60,7 +60,24 @@ test "suggestions are listed soonest first, with their times, crews and overlaps
     ]
     expect tab.texts(css(".crew .name")) == ["Ann", "Bo", "Ann", "Bo", "Cy", "Ann", "Bo"]
     expect tab.texts(css("article small"))
-      == ["Rug", "Sofa"].map(it => "Overlaps with “{it}”. Confirming one moves the other.")
+      == ["Rug", "Sofa"].map(it => "Overlaps with “{it}”, and wants some of the same people.")
+  })
+}
+
+test "a suggestion names up to three that it overlaps, and counts the rest" {
+  (others, named) = each(
+    ("B C", "“B” and “C”"),
+    ("B C D", "“B”, “C”, and “D”"),
+    ("B C D E", "“B”, “C”, “D”, and 1 more"),
+    ("B C D E F", "“B”, “C”, “D”, and 2 more"),
+  )
+
+  play(() => {
+    ann = two_are_free().ann
+    _ = ann.list(sofa)
+    for title in others.words() { _ = ann.list(Details { title }) }
+    expect ann.client.open_tab("/").texts(css("article small"))[0]
+      == "Overlaps with {named}, and wants some of the same people."
   })
 }
 

@@ -82,20 +82,21 @@ view Group(title: Str, hint: Str, home: Home, cards: List<Card>, ...section) {
       <p>{hint}</p>
     </hgroup>
     for card in cards {
-      <JobCard home={home} card={card} rival={rival_of(card, cards)}/>
+      <JobCard home={home} card={card} rivals={rivals_of(card, cards)}/>
     }
   </section>
 }
 
-fn rival_of(card: Card, cards: [Card]) -> Text? {
-  :suggested(wanted) = card.stage else return none
+fn rivals_of(card: Card, cards: [Card]) -> List<Text> {
+  :suggested(wanted) = card.stage else return []
+  var titles = List<Text>()
   for other in cards {
     if other.id != card.id and other.stage is :suggested(theirs) and theirs.clashes_with(wanted) {
-      return other.details.title
+      titles.push(other.details.title)
     }
   }
 
-  none
+  titles
 }
 
 view NoJobs() {

@@ -17,8 +17,8 @@ pub fn booking_of(card: Card) -> Booking? {
   }
 }
 
-// `rival` is the title of a job whose suggestion wants some of the same people at the same time.
-pub view JobCard(home: Home, card: Card, rival: Text? = none) {
+// `rivals` has the titles of jobs whose suggestions want some of the same people at the same time.
+pub view JobCard(home: Home, card: Card, rivals: List<Text>) {
   live calendar = Calendar(home)
   live booking = booking_of(card)
 
@@ -37,9 +37,7 @@ pub view JobCard(home: Home, card: Card, rival: Text? = none) {
         <p class="obstacle">{job_words.obstacle(home, card.details, waiting.obstacle)}</p>
       }
       if card.setback is some(setback) { <small>{job_words.setback(home, setback)}</small> }
-      if rival is some(title) {
-        <small>"Overlaps with “{title}”. Confirming one moves the other."</small>
-      }
+      if not rivals.is_empty() { <small>{job_words.overlap(rivals)}</small> }
     </div>
     <NextStep home={home} card={card}/>
   </article>

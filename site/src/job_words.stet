@@ -1,4 +1,5 @@
 // The sentences that describe a job.
+import locale
 import ../../share/job { Booking, Details }
 import ../../src/household { Home }
 import ../../src/outlook { Obstacle }
@@ -48,3 +49,11 @@ pub fn setback(home: Home, last: Setback) -> Text {
     :missed => "The last try didn't happen ({when})."
   }
 }
+
+pub fn overlap(rivals: [Text]) -> Text {
+  var named = rivals[..min(rivals.size, 3)].map(quoted)
+  if rivals.size > named.size { named.push("{rivals.size - named.size} more") }
+  "Overlaps with {locale.list(named)}, and wants some of the same people."
+}
+
+fn quoted(title: Text) -> Text { "“{title}”" }
