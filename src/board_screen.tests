@@ -228,6 +228,19 @@ test "saying that a job didn't happen asks first, and only accepting loses its m
   })
 }
 
+test "calling off a crew says that nobody gets the minutes, once its time has ended" {
+  (clock, outcome) =
+    each(("10:59", "everyone keeps their free times"), ("11:00", "nobody gets the minutes"))
+  play(() => {
+    olga = two_are_free().olga
+    _ = book(olga, sofa)
+    wait_until(:tue, clock)
+    tab = olga.client.open_tab("/")
+    tab.click("Call off: Sofa")
+    expect tab.is_visible("The job goes back on the list, and {outcome}.")
+  })
+}
+
 test "before, during and after a job, each button that ends its crew asks, and can be cancelled" {
   play(() => {
     House { olga, ann, .. } = move_in()

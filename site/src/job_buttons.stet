@@ -27,6 +27,8 @@ pub view ConfirmButton(card: Card, booking: Booking, ...button) {
   </button>
 }
 
+const no_minutes = "The job goes back on the list, and nobody gets the minutes."
+
 // For a job that has a confirmed crew.
 pub view CrewButtons(home: Home, card: Card, booking: Booking) {
   live decision = calls.deciding_on(Proposal { job_id: card.id, details: card.details, booking })
@@ -53,7 +55,7 @@ pub view CrewButtons(home: Home, card: Card, booking: Booking) {
   fn mark_missed() {
     is_sure = await dialog.confirm(
       "Say that “{@title}” didn't happen?",
-      detail: "The job goes back on the list, and nobody gets the minutes.",
+      detail: no_minutes,
       accept: "It didn't happen",
       is_destructive: true,
     )
@@ -62,7 +64,12 @@ pub view CrewButtons(home: Home, card: Card, booking: Booking) {
   }
 
   fn call_off() {
-    detail = "The job goes back on the list, and everyone keeps their free times."
+    detail = if @has_ended {
+      no_minutes
+    } else {
+      "The job goes back on the list, and everyone keeps their free times."
+    }
+
     if await dialog.confirm("Call off this crew?", detail: detail, accept: "Call it off") {
       await Server.crews.call_off(@decision.seen)
     }
