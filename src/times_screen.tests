@@ -304,6 +304,26 @@ test "a free time's label is in the first gap that holds it, and is left out if 
   })
 }
 
+test "a free time's label is whole or left out, however short the time, at any width" {
+  play(() => {
+    ann = resident("Ann")
+    for i, until in ["10:05", "10:30", "10:45", "11:00", "11:30", "11:45", "13:00"] {
+      ann.offer(Day.all[i], "10:00", until)
+    }
+
+    tab = ann.client.open_tab("/times")
+    for width in [1280, 1000, 980, 640] {
+      tab.resize(width, 900)
+      expect labels(tab, "free").size >= 2
+      for label in labels(tab, "free") {
+        block = boxes(tab, ".surface .free").first_where(it => overlap(it, label))
+          else panic("a label has no block")
+        expect label.y + label.height <= block.y + block.height + 0.5
+      }
+    }
+  })
+}
+
 type Fives = Int where 0 <= it <= 15
 
 // Both are counted in five minutes. The job lasts for one more than `length`.

@@ -23,9 +23,9 @@
 .column > :is(.free, .booked) { inset-inline: 2px 14%; border-radius: 0.3rem }
 
 .gap { margin-top: calc(var(--from) * var(--hour) / 60); height: calc(var(--minutes) * var(--hour) / 60) }
-/* Near a job, a label shows whole or not at all. One that's too tall wraps away, out of sight. */
-.near-job { display: flex; flex-flow: column wrap; column-gap: 100vw; overflow: clip }
-.near-job::before { content: "" }
+/* In a free time or near a job, a label shows whole or not at all. One that's too tall wraps away, out of sight. */
+.free .gap, .near-job { display: flex; flex-flow: column wrap; column-gap: 100vw; overflow: clip }
+.free .gap::before, .near-job::before { content: "" }
 .column span { display: block; width: 100%; padding: 0.1rem 0.3rem 0; color: white; font-size: 0.7rem; font-weight: 600; line-height: 1.2 }
 .booked span { overflow: hidden; text-overflow: ellipsis; white-space: nowrap }
 @media (width < 40rem) { .column span { display: none } }

@@ -158,7 +158,7 @@ view Block(hours: Hours, part: Part, label: Str = "", taken: List<Span> = [], ..
 fn on_the_clock(part: Part) -> Span { Span { start: part.from, end: part.until } }
 
 // No label is taller than this much of the calendar.
-const label_minutes = 90
+const label_minutes = 105
 
 // It goes in the block's first gap between jobs that's sure to hold it, or else in the longest.
 view Label(text: Str, block: Span, taken: List<Span>) {
