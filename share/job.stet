@@ -1,5 +1,6 @@
 // What a job asks for, and what it takes to satisfy it. A form shows the message that follows each
 // `where`.
+import ./limits { Dates, Hours }
 import ./span { Span }
 
 pub const max_housemates = 20
@@ -18,9 +19,14 @@ pub data Details {
   minutes: Length = 30,
   crew_size: CrewSize = 2,
   required: List<Text> = [],
+  dates: Dates = Dates {},
+  hours: Hours = Hours {},
 }
   where required.size <= crew_size and are_different(required),
-    "More people must be there than the job takes."
+    "More people must be there than the job takes.",
+    minutes <= hours.minutes(), "Those hours are shorter than the job."
+
+pub fn Details.has_dates_or_hours(self) -> Bool { @dates != Dates {} or @hours != Hours {} }
 
 // A time, and the ids of those who would work then.
 pub data Booking { span: Span, crew: List<Text> }
