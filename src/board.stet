@@ -3,7 +3,6 @@ import server/backend { Now, User }
 import ../share/job { Booking, Details }
 import ./access { Action, Viewer }
 import ./board_spec { is_best, is_suggestible, next_quarter_hour }
-import ./household
 import ./outlook { Obstacle, Outlook }
 import ./state { Job, Setback, State }
 
@@ -98,11 +97,6 @@ export query closeup(user: User, db: State, now: Now, id: Text) -> Closeup {
 
   viewer = access.viewer(db, user)
   (job, outlook) = (access.job(db, viewer, id, :see), Outlook(db, viewer, now))
-  choices = if job.booking is none {
-    outlook.choices(job.details, household.zone_of(db), 4)
-  } else {
-    []
-  }
-
+  choices = if job.booking is none { outlook.choices(job.details, 4) } else { [] }
   Closeup { card: card(viewer, outlook, id, job), choices }
 }

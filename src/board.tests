@@ -9,12 +9,18 @@ with scenarios
 
 const sofa = Details { title: "Move the sofa", minutes: 60 }
 
-fn stage(viewer: Resident, id: Str) -> Stage {
+pub fn stage(viewer: Resident, id: Str) -> Stage {
   viewer.client.send(Server.board.closeup(id)).card.stage
 }
 
-fn booking(day: Day, from: Str, until: Str, crew: [Resident]) -> Booking {
+pub fn booking(day: Day, from: Str, until: Str, crew: [Resident]) -> Booking {
   Booking { span: between(day, from, until), crew: crew.map(it => it.id) }
+}
+
+// The job as it's saved now, with this booking.
+pub fn proposal(viewer: Resident, job_id: Str, proposed: Booking) -> Seen<Proposal> {
+  details = viewer.client.send(Server.board.closeup(job_id)).card.details
+  Seen.of(Proposal { job_id, details, booking: proposed })
 }
 
 // Has the organizer list a job and confirm whatever is suggested for it.

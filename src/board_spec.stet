@@ -1,9 +1,11 @@
 // What the board has to show, in terms of the saved rows. board.stet claims this of its queries.
 // It reads the tables itself, since a slip in a helper that it shared with the code would go
 // unseen.
+import tzdata
+import zone { LocalTime, Zone }
 import server/private_rows
 import ../share/job { Booking, Details }
-import ../share/span { has_minute, last_minute, Span }
+import ../share/span { has_minute, last_minute, moment_of, Span }
 import ./state { Job, State }
 
 // The earliest booking from `from` on, with a fair crew. It's none only if no crew could ever do
@@ -24,7 +26,7 @@ pub spec fn is_suggestible(db: State, job: Details, from: Int, booking: Booking)
 
 pub spec fn is_workable(db: State, job: Details, booking: Booking) -> Bool {
   opaque
-  booking.is_as_needed(job) and every id in booking.crew { can_work(db, id, booking.span) }
+  booking.is_as_needed(job) and is_within_dates_and_hours(db, job, booking.span) and every id in booking.crew { can_work(db, id, booking.span) }
 }
 
 // Nobody is picked over a free housemate who has helped less, unless the job requires them.
@@ -41,6 +43,30 @@ pub spec fn is_fair(db: State, job: Details, booking: Booking) -> Bool {
 
 pub spec fn next_quarter_hour(now: Moment) -> Int {
   min(max((now.seconds().floor_div(900) + 1) * 15, 0), last_minute)
+}
+
+// ## When a job may be done
+
+pub spec fn home_zone(db: State) -> Zone? { tzdata.load(db.household?.zone else "UTC") }
+
+pub spec fn is_within_dates_and_hours(db: State, job: Details, span: Span) -> Bool {
+  home_zone(db) is some(home) and every minute in span.start..span.end {
+    is_allowed(job, home, minute)
+  }
+}
+
+pub spec fn is_allowed(job: Details, home: Zone, minute: Int) -> Bool {
+  opaque
+  0 <= minute <= last_minute and is_allowed_at(job, home.to_local(moment_of(minute)))
+}
+
+spec fn is_allowed_at(job: Details, wall: LocalTime) -> Bool {
+  (day, clock) = (wall.date.day_number(), wall.time.ms_since_midnight())
+  if job.dates.first is some(first) and day < first.day_number() { return false }
+  if job.dates.last is some(last) and day > last.day_number() { return false }
+  if job.hours.from is some(from) and clock < from.ms_since_midnight() { return false }
+  if job.hours.until is some(until) and 0 < until.ms_since_midnight() <= clock { return false }
+  job.hours.days.is_empty() or job.hours.days.any(it => Int(it) + 1 == wall.date.weekday())
 }
 
 // ## Who is free

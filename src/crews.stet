@@ -7,8 +7,10 @@ import ./access { Viewer }
 import ./board_spec
 import ./crew_mail
 import ./free_times
+import ./household
 import ./roles
 import ./state { DoneJob, Job, Reason, Setback, State }
+import ./timetable { Limit }
 
 // A job and a crew for it, as someone saw them when they pressed a button.
 pub data Proposal { job_id: Text, details: Details, booking: Booking }
@@ -30,6 +32,7 @@ export mutation confirm(edit db: State, edit tx: Tx, seen: Seen<Proposal>) {
   }
 
   if booking.span.start < minute_of(tx.now) { fail calls.invalid("That time has already passed.") }
+  check_dates_and_hours(db, saved.details, booking.span)
   check_still_free(db, writer, booking)
   db.jobs.put(job_id, Job { ..saved, booking, setback: none })
   crew_mail.tell_crew(db, edit tx, seen.value, :confirmed)
@@ -45,6 +48,21 @@ spec fn may_confirm(db: State, tx: Tx, proposal: Proposal) -> Bool {
     and job.details == proposal.details
     and proposal.booking.span.start >= minute_of(tx.now)
     and board_spec.is_workable(db, job.details, proposal.booking)
+}
+
+fn check_dates_and_hours(db: State, job: Details, span: Span) {
+  claim succeeds == board_spec.is_within_dates_and_hours(db, job, span)
+
+  if timetable.broken_during(job, household.zone_of(db), span) is some(limit) {
+    fail calls.invalid(refusal_for(limit))
+  }
+}
+
+table refusal_for(broken: Limit) -> Str {
+  :first_day => "That time starts before this job's first day."
+  :last_day => "That time runs past this job's last day."
+  :days_of_week => "That time is outside this job's days of the week."
+  :hours => "That time is outside this job's hours."
 }
 
 fn check_still_free(db: State, viewer: Viewer, booking: Booking) {

@@ -22,6 +22,12 @@ pub fn move_in() -> House {
   House { olga, ann: resident("Ann"), bo: resident("Bo"), cy: resident("Cy") }
 }
 
+pub fn move_in_to_london() -> House {
+  people = move_in()
+  people.olga.set_zone("Europe/London")
+  people
+}
+
 pub fn resident(name: Str) -> Resident {
   (client, id) = invited(name)
   Resident { client, id }

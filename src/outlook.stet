@@ -4,10 +4,13 @@ import ../share/job { Booking, Details }
 import ../share/span { has_minute, last_minute, Minute, minute_of, moment_of, Span }
 import ./access { Viewer }
 import ./board_spec
+import ./household
 import ./planner { have_own_ids, Helper }
 import ./state { State }
+import ./timetable
 
-pub type Outlook { helpers: List<Helper>, pub readonly from: Minute }
+// Nobody is free from `until` on.
+pub type Outlook { helpers: List<Helper>, home: Zone, pub readonly from: Minute, until: Minute }
   claim have_own_ids(@helpers)
 
 // Whether it has just those who live here, each as the store has them.
@@ -40,7 +43,9 @@ pub fn Outlook.new(db: State, viewer: Viewer, now: Moment) -> Outlook {
   prove every id: Text { ids.has(id) == board_spec.is_housemate(db, id) }
 
   // Without the rounding, a suggestion for right away would move every minute, as it's being read.
-  Outlook { helpers, from: minute_of(now.round_down(15m) + 15m) }
+  from = minute_of(now.round_down(15m) + 15m)
+  until = helpers.flat_map(helper => helper.free.map(span => span.end)).max() else 0
+  Outlook { helpers, home: household.zone_of(db), from, until }
 }
 
 fn helper_for(db: State, viewer: Viewer, id: Str) -> Helper {
@@ -70,11 +75,17 @@ fn Outlook.earliest_from(self, job: Details, from: Minute) -> Booking? {
     if @reflects(db) { board_spec.is_best(db, job, from, result) }
   }
 
-  planner.suggest(job, @helpers, from)
+  planner.suggest(job, @helpers, @allowed(job), from)
+}
+
+// The times within the job's limits, for as long as anyone is free.
+fn Outlook.allowed(self, job: Details) -> List<Span> {
+  window = Span.of(@from, @until) else return []
+  timetable.allowed(job, @home, window)
 }
 
 // The earliest booking on each of the first few days that have one.
-pub fn Outlook.choices(self, job: Details, home: Zone, count: Int) -> List<Booking> {
+pub fn Outlook.choices(self, job: Details, count: Int) -> List<Booking> {
   claim every db: State {
     if @reflects(db) {
       result.all(booking => board_spec.is_suggestible(db, job, @from, booking))
@@ -87,8 +98,8 @@ pub fn Outlook.choices(self, job: Details, home: Zone, count: Int) -> List<Booki
 
     booking = @earliest_from(job, from) else break
     found.push(booking)
-    next_day = home.to_local(moment_of(booking.span.start)).date.plus_days(1) else break
-    from = max(from, minute_of(home.start_of_day(next_day)))
+    next_day = @home.to_local(moment_of(booking.span.start)).date.plus_days(1) else break
+    from = max(from, minute_of(@home.start_of_day(next_day)))
   }
 
   found
@@ -101,7 +112,7 @@ pub fn Outlook.earliest_with(self, job: Details, person_id: Str) -> Booking? {
     if helper.id == person_id { helper.free = [Span { start: 0, end: last_minute }] }
   }
 
-  planner.suggest(job, helpers, @from)
+  planner.suggest(job, helpers, @allowed(job), @from)
 }
 
 // The two cases with a Text have the id of someone whom the job requires.

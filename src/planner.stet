@@ -1,7 +1,7 @@
 // Finds a job's earliest time and fairest crew. It works on plain values, and knows nothing of the
 // store or the clock.
 import ../share/job { are_different, Booking, Details }
-import ../share/span { are_apart, covers, has_minute, Minute, Span }
+import ../share/span { are_apart, covers, has_every_minute, has_minute, Minute, Span }
 
 // `booked` has the times of the jobs that they're confirmed for, and `minutes_helped` counts those
 // as well as the jobs that they've done.
@@ -11,46 +11,52 @@ pub data Helper { id: Text, free: List<Span>, booked: List<Span> = [], minutes_h
 pub fn Helper.can_work(self, span: Span) -> Bool {
   claim result == is_free_throughout(self, span)
 
-  @has_offered(span) and not @booked.any(other => other.overlaps(span))
+  has_all_of(@free, span) and not @booked.any(other => other.overlaps(span))
 }
 
 // Planning spends nearly all of its time here, so this is a binary search.
-fn Helper.has_offered(self, wanted: Span) -> Bool {
-  claim result == covers(@free, wanted)
+fn has_all_of(spans: [Span], wanted: Span) -> Bool {
+  claim if are_apart(spans) { result == covers(spans, wanted) }
 
-  nearest = @free.partition_point(span => span.end < wanted.end)
-  @free.get(nearest) is some(span) and span.start <= wanted.start
+  nearest = spans.partition_point(span => span.end < wanted.end)
+  spans.get(nearest) is some(span) and span.start <= wanted.start
 }
 
 // Whether they could ever work for this long, with anyone.
 pub fn Helper.has_room(self, minutes: Int, from: Minute) -> Bool {
-  openings([self], from)
+  openings([self], [], from)
     .any(start => Span.of(start, start + minutes) is some(span) and @can_work(span))
 }
 
-// Returns the earliest time from `from` on that the job can be done, and who should do it.
-pub fn suggest(job: Details, helpers: [Helper], from: Minute) -> Booking? {
-  proved require have_own_ids(helpers)
+// Returns the earliest time from `from` on that the job can be done, and who should do it. All of
+// it has to lie in `allowed`.
+pub fn suggest(job: Details, helpers: [Helper], allowed: [Span], from: Minute) -> Booking? {
+  proved require have_own_ids(helpers) and are_apart(allowed)
   claim if result is some(found) {
     found.span.start >= from
+      and has_every_minute(allowed, found.span)
       and is_workable(job, helpers, found)
       and is_fair(job, helpers, found.span, found.crew)
   }
 
   // No crew could have started earlier, and there's no suggestion only if none ever could.
   claim every other: Booking {
-    if other.span.start >= from and is_workable(job, helpers, other) {
+    if other.span.start >= from
+        and has_every_minute(allowed, other.span)
+        and is_workable(job, helpers, other) {
       result is some(found) and found.span.start <= other.span.start
     }
   }
 
   prove every other: Booking {
-    if is_workable(job, helpers, other) { can_start(job, helpers, other.span.start) }
+    if has_every_minute(allowed, other.span) and is_workable(job, helpers, other) {
+      can_start(job, helpers, allowed, other.span.start)
+    }
   } by {
     any_crew_is_noticed(job, helpers, other)
   }
 
-  start = try earliest_start(job, helpers, from)
+  start = try earliest_start(job, helpers, allowed, from)
   span = Span { start, end: start + job.minutes }
   Booking { span, crew: pick_crew(job, helpers, span) }
 }
@@ -101,15 +107,17 @@ fn has_enough(job: Details, helpers: [Helper], span: Span) -> Bool {
     and job.required.size + helpers.count(helper => helper.can_fill_in(job, span)) >= job.crew_size
 }
 
-fn can_start(job: Details, helpers: [Helper], start: Minute) -> Bool {
-  Span.of(start, start + job.minutes) is some(span) and has_enough(job, helpers, span)
+fn can_start(job: Details, helpers: [Helper], allowed: [Span], start: Minute) -> Bool {
+  Span.of(start, start + job.minutes) is some(span)
+    and has_all_of(allowed, span)
+    and has_enough(job, helpers, span)
 }
 
-// `can_start` only counts people. A crew's members are all different, and each is either required
+// `has_enough` only counts people. A crew's members are all different, and each is either required
 // or counted as able to fill in, so that count is never too low.
 proof fn any_crew_is_noticed(job: Details, helpers: [Helper], booking: Booking) {
   require is_workable(job, helpers, booking)
-  claim can_start(job, helpers, booking.span.start)
+  claim has_enough(job, helpers, booking.span)
 
   spare = helpers.filter(helper => helper.can_fill_in(job, booking.span))
   spare_ids = spare.map(helper => helper.id)
@@ -119,39 +127,44 @@ proof fn any_crew_is_noticed(job: Details, helpers: [Helper], booking: Booking) 
   pigeonhole(booking.crew, id => id, job.required + spare_ids)
 }
 
-fn earliest_start(job: Details, helpers: [Helper], from: Minute) -> Minute? {
-  claim if result is some(found) { found >= from and can_start(job, helpers, found) }
+fn earliest_start(job: Details, helpers: [Helper], allowed: [Span], from: Minute) -> Minute? {
+  proved require are_apart(allowed)
+  claim if result is some(found) { found >= from and can_start(job, helpers, allowed, found) }
   claim every other: Minute {
-    if other >= from and can_start(job, helpers, other) { result is some(found) and found <= other }
+    if other >= from and can_start(job, helpers, allowed, other) {
+      result is some(found) and found <= other
+    }
   }
 
-  starts = openings(helpers, from)
+  starts = openings(helpers, allowed, from)
   prove every other: Minute {
-    if other >= from and can_start(job, helpers, other) {
-      any start in starts { start <= other and can_start(job, helpers, start) }
+    if other >= from and can_start(job, helpers, allowed, other) {
+      any start in starts { start <= other and can_start(job, helpers, allowed, start) }
     }
   } by {
-    slides_to_an_opening(job, helpers, from, starts, other)
+    slides_to_an_opening(job, helpers, allowed, from, starts, other)
   }
 
-  starts.first_where(start => can_start(job, helpers, start))
+  starts.first_where(start => can_start(job, helpers, allowed, start))
 }
 
-// A job can only become possible as someone's free time begins or another job ends.
-spec fn is_opening(helpers: [Helper], minute: Int) -> Bool {
-  any helper in helpers {
+// A job can only become possible as an allowed time or someone's free time begins, or another job
+// ends.
+spec fn is_opening(helpers: [Helper], allowed: [Span], minute: Int) -> Bool {
+  allowed.any(span => span.start == minute) or any helper in helpers {
     helper.free.any(span => span.start == minute) or helper.booked.any(span => span.end == minute)
   }
 }
 
 // Returns the only starts that are worth trying, in order.
-fn openings(helpers: [Helper], from: Minute) -> List<Minute> {
+fn openings(helpers: [Helper], allowed: [Span], from: Minute) -> List<Minute> {
   claim result.has(from) and result.is_sorted() and every start in result { start >= from }
   claim every start: Minute {
-    if start >= from and is_opening(helpers, start) { result.has(start) }
+    if start >= from and is_opening(helpers, allowed, start) { result.has(start) }
   }
 
   var starts: List<Minute> = [from]
+  starts += allowed.map(span => span.start)
   for helper in helpers {
     starts += helper.free.map(span => span.start)
     starts += helper.booked.map(span => span.end)
@@ -164,21 +177,24 @@ fn openings(helpers: [Helper], from: Minute) -> List<Minute> {
 proof fn slides_to_an_opening(
   job: Details,
   helpers: [Helper],
+  allowed: [Span],
   from: Minute,
   starts: [Minute],
   late: Minute,
 ) {
-  require starts.has(from)
+  require are_apart(allowed) and starts.has(from)
   require every start: Minute {
-    if start >= from and is_opening(helpers, start) { starts.has(start) }
+    if start >= from and is_opening(helpers, allowed, start) { starts.has(start) }
   }
 
-  claim if late >= from and can_start(job, helpers, late) {
-    any start in starts { start <= late and can_start(job, helpers, start) }
+  claim if late >= from and can_start(job, helpers, allowed, late) {
+    any start in starts { start <= late and can_start(job, helpers, allowed, start) }
   }
 
-  if late > from and can_start(job, helpers, late) and not is_opening(helpers, late) {
-    slides_to_an_opening(job, helpers, from, starts, late - 1)
+  if late > from
+      and can_start(job, helpers, allowed, late)
+      and not is_opening(helpers, allowed, late) {
+    slides_to_an_opening(job, helpers, allowed, from, starts, late - 1)
   }
 }
 

@@ -7,18 +7,20 @@ fn booking(start: Int, crew: List<Text>) -> Booking {
 }
 
 const sofa = Details { title: "Move the sofa", minutes: 30, crew_size: 2 }
+const any_time = [Span { start: 0, end: span.last_minute }]
 
 test "an overlap that's a minute too short is passed over" {
   helpers = [free("ann", 0, 200), free("bo", 10, 39), free("cy", 100, 130)]
-  expect suggest(sofa, helpers, 0) == booking(100, ["ann", "cy"])
-  expect suggest(sofa, helpers, 101) is none
-  expect suggest(sofa, [], 0) is none
+  expect suggest(sofa, helpers, any_time, 0) == booking(100, ["ann", "cy"])
+  expect suggest(sofa, helpers, any_time, 101) is none
+  expect suggest(sofa, [], any_time, 0) is none
 }
 
 test "a job waits for someone that it requires, however much they've helped" {
   helpers = [free("ann", 0, 200), free("bo", 0, 200), free("cy", 100, 200, helped: 999)]
-  expect suggest(Details { ..sofa, required: ["cy"] }, helpers, 0) == booking(100, ["cy", "ann"])
-  expect suggest(Details { ..sofa, required: ["gone"] }, helpers, 0) is none
+  expect suggest(Details { ..sofa, required: ["cy"] }, helpers, any_time, 0)
+    == booking(100, ["cy", "ann"])
+  expect suggest(Details { ..sofa, required: ["gone"] }, helpers, any_time, 0) is none
 }
 
 test "those who have helped least are picked, but a job doesn't wait for them" {
@@ -29,12 +31,19 @@ test "those who have helped least are picked, but a job doesn't wait for them" {
     free("di", 1, 200),
   ]
 
-  expect suggest(sofa, helpers, 0) == booking(0, ["cy", "bo"])
+  expect suggest(sofa, helpers, any_time, 0) == booking(0, ["cy", "bo"])
 }
 
 test "a job can start at the minute that another ends" {
   busy = Helper { ..free("bo", 0, 200), booked: [Span { start: 20, end: 47 }] }
-  expect suggest(sofa, [free("ann", 0, 200), busy], 0) == booking(47, ["ann", "bo"])
+  expect suggest(sofa, [free("ann", 0, 200), busy], any_time, 0) == booking(47, ["ann", "bo"])
+}
+
+test "a job waits for an allowed time that holds all of it" {
+  allowed = [Span { start: 10, end: 39 }, Span { start: 73, end: 103 }]
+  helpers = [free("ann", 0, 200), free("bo", 0, 200)]
+  expect suggest(sofa, helpers, allowed, 0) == booking(73, ["ann", "bo"])
+  expect suggest(sofa, helpers, allowed, 74) is none
 }
 
 // ## A slow, plain model
@@ -65,10 +74,11 @@ fn spans_of(bits: Int) -> List<Span> {
 }
 
 // Tries every crew at every minute, and returns all that work.
-fn every_booking(job: Details, people: [Drawn], from: Int) -> List<Booking> {
+fn every_booking(job: Details, people: [Drawn], allowed_bits: Int, from: Int) -> List<Booking> {
   var found = List<Booking>()
   for start in from..16 {
     needed = ((1 << job.minutes) - 1) << start
+    if (allowed_bits & needed) != needed { continue }
     for choice in 0..(1 << people.size) {
       var crew = List<Text>()
       for i, person in people {
@@ -90,6 +100,7 @@ test "a suggestion is the earliest, and then the fairest, of every possible book
   extra_minutes: Small,
   extra_people: Small,
   from: Small,
+  barred: (u16, u16)?,
 ) {
   var helpers = List<Helper>(), required = List<Text>()
   for i, person in people {
@@ -105,8 +116,9 @@ test "a suggestion is the earliest, and then the fairest, of every possible book
     required,
   }
 
-  possible = every_booking(job, people, from)
-  found = suggest(job, helpers, from) else {
+  allowed_bits = barred.map(bits => Int(~(bits.0 & bits.1))) else 0xffff
+  possible = every_booking(job, people, allowed_bits, from)
+  found = suggest(job, helpers, spans_of(allowed_bits), from) else {
     expect possible.is_empty()
     return
   }

@@ -3,8 +3,10 @@ import server/private_rows
 import server/saved_state { Tx }
 import ../share/span { covers, minute_of, Span }
 import ./account { name_key }
+import ./household
 import ./roles { is_organizer, Role }
 import ./state { State }
+import ./timetable
 
 // All that another housemate may change is their own name.
 pub fn organizer_runs_household(before: State, after: State, tx: Tx) -> Bool {
@@ -118,6 +120,16 @@ pub fn crews_are_free(before: State, after: State) -> Bool {
       booking.crew.all(id => after.lives_here(id) and has_offered(after, id, booking.span))
     },
   )
+}
+
+// This only tests a new crew, since a change of zone leaves the others alone.
+pub fn crews_keep_to_hours(before: State, after: State) -> Bool {
+  after.jobs.all_changes(before.jobs, (_, was, now) => {
+    job = now else return true
+    booking = job.booking else return true
+    was?.booking == booking
+      or timetable.broken_during(job.details, household.zone_of(after), booking.span) is none
+  })
 }
 
 pub fn crews_never_clash(before: State, after: State) -> Bool {

@@ -3,9 +3,11 @@
 import server/members
 import server/private_rows { Private }
 import ../share/job { Booking, Details }
+import ../share/limits { Dates }
 import ../share/span { Span }
 import ./roles { Role }
 import ./state { database, DoneJob, FreeTimes, Household, Job, Person }
+import ./timetable { hours, march }
 
 const present = Moment.epoch() + 100m
 
@@ -182,6 +184,18 @@ test "nobody is confirmed unless they live here and are free" {
     db.people.put("cy", Person { name: "Cy", has_moved_out: true })
     db.jobs.put("rug", booked(300, ["ann", "cy"]))
   })
+}
+
+test "no job is confirmed outside its dates and hours" {
+  rule = "no job is confirmed outside its dates and hours"
+  var rug = booked(300, ["ann", "bo"])
+  rug.details.hours = hours("05:00", "05:30")
+  expect broken_by("olga", db => db.jobs.put("rug", rug)) is none
+  rug.details = each(
+    Details { ..rug.details, hours: hours("04:00", "05:29") },
+    Details { ..rug.details, dates: Dates { first: march(1) } },
+  )
+  expect broken_by("olga", db => db.jobs.put("rug", rug)) == rule
 }
 
 test "nobody is confirmed for two jobs at once" {

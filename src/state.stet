@@ -164,6 +164,12 @@ pub State is saved_state.Stored {
     )
     proved require kept_offers
 
+    kept_hours = tx.keeps_rule(
+      "no job is confirmed outside its dates and hours",
+      rules.crews_keep_to_hours(before, after),
+    )
+    proved require kept_hours
+
     kept_leavers = tx.keeps_rule(
       "nobody who moves out stays confirmed for a job that hasn't ended",
       rules.leavers_are_released(before, after, tx),

@@ -1,0 +1,116 @@
+import test_tabs { css }
+import server/scenarios { kill, start }
+import ../share/job { Booking, Details }
+import ../share/limits { Dates }
+import ../share/span { Span }
+import ./board { booking, proposal, stage }
+import ./crews
+import ./free_times
+import ./house { at, Day, House, move_in_to_london }
+import ./main { play }
+import ./timetable { during, hours, march }
+
+with scenarios, test_tabs
+
+fn tip(minutes: Int = 120) -> Details {
+  Details { title: "Tip", minutes, hours: hours("10:00", "16:00", [:saturday, :sunday]) }
+}
+
+fn free_on_tuesday_and_saturday() -> House {
+  people = move_in_to_london()
+  for person in [people.ann, people.bo] {
+    person.offer(:tue, "18:00", "21:00")
+    person.offer(:sat, "08:00", "12:00")
+  }
+
+  people
+}
+
+test "a job is suggested and confirmed only within its hours" {
+  play(() => {
+    House { olga, ann, bo, .. } = free_on_tuesday_and_saturday()
+    (id, on_time) = (ann.list(tip()), booking(:sat, "10:00", "12:00", [ann, bo]))
+    expect stage(ann, id) == :suggested(on_time)
+
+    on_tuesday = proposal(olga, id, booking(:tue, "18:00", "20:00", [ann, bo]))
+    expect olga.refusal(Server.crews.confirm(on_tuesday))
+      == "That time is outside this job's days of the week."
+    too_soon = proposal(olga, id, booking(:sat, "09:59", "11:59", [ann, bo]))
+    expect olga.refusal(Server.crews.confirm(too_soon)) == "That time is outside this job's hours."
+    olga.client.send(Server.crews.confirm(proposal(olga, id, on_time)))
+  })
+}
+
+test "the hint of when you could complete a crew keeps to the job's hours" {
+  play(() => {
+    House { ann, bo, cy, .. } = free_on_tuesday_and_saturday()
+    _ = ann.list(tip())
+    bo.client.send(Server.free_times.withdraw(bo.free()))
+    expect cy.client.open_tab("/").texts(css(".chance p"))
+      == ["You could join Ann: Sat, Mar 6, 10:00 AM – 12:00 PM"]
+  })
+}
+
+fn wardrobe(minutes: Int, last_day: Int) -> Details {
+  Details { title: "Wardrobe", minutes, dates: Dates { first: march(3), last: march(last_day) } }
+}
+
+fn from_ten_at_night(day: Day, minutes: Int) -> Span {
+  Span { start: at(day, "22:00"), end: at(day, "22:00") + minutes }
+}
+
+fn free_on_weeknights() -> House {
+  (people, nights) = (move_in_to_london(), Day.all[..5].map(day => from_ten_at_night(day, 240)))
+  for person in [people.ann, people.bo] { person.client.send(Server.free_times.offer(nights)) }
+  people
+}
+
+test "a job may cross midnight between its dates, but not out of them" {
+  play(() => {
+    House { olga, ann, bo, .. } = free_on_weeknights()
+    id = ann.list(wardrobe(150, 4))
+    suggested = Booking { span: from_ten_at_night(:wed, 150), crew: [ann.id, bo.id] }
+    expect ann.client.send(Server.board.closeup(id)).choices == [suggested]
+
+    for (day, refusal) in [
+      (Day.tue, "That time starts before this job's first day."),
+      (Day.thu, "That time runs past this job's last day."),
+    ] {
+      outside = proposal(olga, id, Booking { ..suggested, span: from_ten_at_night(day, 150) })
+      expect olga.refusal(Server.crews.confirm(outside)) == refusal
+    }
+
+    ann.update(id, wardrobe(150, 4), wardrobe(150, 3))
+    expect stage(ann, id) is :waiting(_)
+    ann.update(id, wardrobe(150, 3), wardrobe(120, 3))
+    expect stage(ann, id) == :suggested(booking(:wed, "00:00", "02:00", [ann, bo]))
+  })
+}
+
+test "hours follow the clocks and the zone, but a change of zone leaves a confirmed crew alone" {
+  play(() => {
+    House { olga, ann, bo, .. } = move_in_to_london()
+    for person in [ann, bo] {
+      person.client.send(Server.free_times.offer([during("03-28T00:00", "03-28T23:00")]))
+    }
+
+    id = ann.list(Details { title: "Gutters", minutes: 60, hours: hours("09:00", "12:00") })
+    in_london = Booking { span: during("03-28T08:00", "03-28T09:00"), crew: [ann.id, bo.id] }
+    expect stage(ann, id) == :suggested(in_london)
+    seen = proposal(olga, id, in_london)
+    olga.client.send(Server.crews.confirm(seen))
+    olga.set_zone("America/New_York")
+    kill()
+    start([])
+    expect ann.client.open_tab("/").texts(css("#confirmed .when"))
+      == ["Sun, Mar 28, 4:00 AM – 5:00 AM"]
+
+    if each(true, false) {
+      ann.client.send(Server.crews.mark_done(seen))
+    } else {
+      olga.client.send(Server.crews.call_off(seen))
+      expect stage(ann, id)
+        == :suggested(Booking { ..in_london, span: during("03-28T13:00", "03-28T14:00") })
+    }
+  })
+}
