@@ -1,12 +1,13 @@
 import test_tabs { css }
+import time { Date }
 import server/scenarios { kill, start }
 import ../share/job { Booking, Details }
-import ../share/limits { Dates }
+import ../share/limits { Dates, Hours }
 import ../share/span { Span }
 import ./board { booking, proposal, stage }
 import ./crews
 import ./free_times
-import ./house { at, Day, House, move_in_to_london }
+import ./house { at, Day, House, move_in_to_london, resident, wait_until }
 import ./main { play }
 import ./timetable { during, hours, march }
 
@@ -112,5 +113,72 @@ test "hours follow the clocks and the zone, but a change of zone leaves a confir
       expect stage(ann, id)
         == :suggested(Booking { ..in_london, span: during("03-28T13:00", "03-28T14:00") })
     }
+  })
+}
+
+// ## The screens
+
+test "a job says that a crew is free only outside its limits, if one is free at all" {
+  play(() => {
+    ann = free_on_tuesday_and_saturday().ann
+    for minutes in [121, 241] { _ = ann.list(tip(minutes)) }
+    expect ann.client.open_tab("/").texts(css("#waiting .obstacle"))
+      == ["A crew is free, but only outside its limits.", "Nobody has 4 h 1 min free yet."]
+  })
+}
+
+test "a job stays on the list once its last day has passed, and isn't short of hands" {
+  play(() => {
+    House { olga, ann, .. } = free_on_weeknights()
+    id = ann.list(wardrobe(120, 3))
+    wait_until(:wed, "23:59")
+    expect stage(ann, id) is :waiting(it) and it.obstacle is :outside_limits
+    wait_until(:thu, "00:00")
+    tab = ann.client.open_tab("/")
+    expect tab.texts(css("#too-late .obstacle")) == ["Its last day has passed."]
+    expect not tab.has_text(css("main"), "Short of hands")
+    tab.click("Wardrobe")
+    expect tab.texts(css("#status")) == ["Out of time Its last day has passed."]
+    expect tab.is_visible("Edit") and tab.is_visible("Remove")
+
+    olga.set_zone("America/New_York")  // where it's still Wednesday
+    expect stage(ann, id) is :waiting(it) and it.obstacle is :outside_limits
+  })
+}
+
+test "a job's card and screen give its dates and hours in words" {
+  plain = Details { title: "A job" }
+  examples = [
+    (tip(), "Saturdays and Sundays · Between 10:00 AM and 4:00 PM"),
+    (wardrobe(60, 4), "From Wed, Mar 3 to Thu, Mar 4"),
+    (wardrobe(60, 3), "Only on Wed, Mar 3"),
+    (Details { ..plain, dates: Dates { first: march(5) } }, "On or after Fri, Mar 5"),
+    (
+      Details { ..plain, dates: Dates { last: Date.of(9999, 12, 31) } },
+      "On or before Fri, Dec 31, 9999",
+    ),
+    (Details { ..plain, hours: Hours { days: [:friday, :monday] } }, "Mondays and Fridays"),
+    (Details { ..plain, hours: hours("23:00", "00:00") }, "Between 11:00 PM and midnight"),
+  ]
+
+  play(() => {
+    ann = move_in_to_london().ann
+    _ = ann.list(plain)
+    tab = ann.client.open_tab("/")
+    for (details, words) in examples {
+      tab.visit("/jobs/{ann.list(details)}")
+      expect tab.texts(css(".limits")) == [words]
+    }
+
+    tab.visit("/")
+    expect tab.texts(css(".limits")) == examples.map(it => Text(it.1))
+  })
+}
+
+test "limits say that they're in UTC until the household has a zone" {
+  play(() => {
+    ann = resident("Ann")
+    _ = ann.list(wardrobe(60, 3))
+    expect ann.client.open_tab("/").texts(css(".limits")) == ["Only on Wed, Mar 3 · UTC"]
   })
 }

@@ -1,4 +1,5 @@
 // Gathers the household's times for the planner, and asks it what the screens want to know.
+import time { Date }
 import zone { Zone }
 import ../share/job { Booking, Details }
 import ../share/span { has_minute, last_minute, Minute, minute_of, moment_of, Span }
@@ -10,7 +11,7 @@ import ./state { State }
 import ./timetable
 
 // Nobody is free from `until` on.
-pub type Outlook { helpers: List<Helper>, home: Zone, pub readonly from: Minute, until: Minute }
+pub type Outlook { helpers: List<Helper>, home: Zone, today: Date, pub readonly from: Minute, until: Minute }
   claim have_own_ids(@helpers)
 
 // Whether it has just those who live here, each as the store has them.
@@ -45,7 +46,8 @@ pub fn Outlook.new(db: State, viewer: Viewer, now: Moment) -> Outlook {
   // Without the rounding, a suggestion for right away would move every minute, as it's being read.
   from = minute_of(now.round_down(15m) + 15m)
   until = helpers.flat_map(helper => helper.free.map(span => span.end)).max() else 0
-  Outlook { helpers, home: household.zone_of(db), from, until }
+  home = household.zone_of(db)
+  Outlook { helpers, home, today: home.to_local(now).date, from, until }
 }
 
 fn helper_for(db: State, viewer: Viewer, id: Str) -> Helper {
@@ -105,11 +107,13 @@ pub fn Outlook.choices(self, job: Details, count: Int) -> List<Booking> {
   found
 }
 
+const any_time = Span { start: 0, end: last_minute }
+
 // The earliest booking that there would be, if this person offered whatever time it took.
 pub fn Outlook.earliest_with(self, job: Details, person_id: Str) -> Booking? {
   var helpers = copy @helpers
   for edit helper in helpers {
-    if helper.id == person_id { helper.free = [Span { start: 0, end: last_minute }] }
+    if helper.id == person_id { helper.free = [any_time] }
   }
 
   planner.suggest(job, helpers, @allowed(job), @from)
@@ -117,14 +121,21 @@ pub fn Outlook.earliest_with(self, job: Details, person_id: Str) -> Booking? {
 
 // The two cases with a Text have the id of someone whom the job requires.
 pub type Obstacle =
+  | last_day_passed
+  | outside_limits
   | moved_out(Text)
   | too_few_housemates(Int)
   | never_free(Text)
   | too_few_free(Int)
   | never_together
 
-// Says why a job has no workable time.
+// Gives the first reason that applies to a job with no workable time.
 pub fn Outlook.obstacle(self, job: Details) -> Obstacle {
+  if job.dates.last is some(last) and last < @today { return :last_day_passed }
+  if job.has_dates_or_hours() and planner.suggest(job, @helpers, [any_time], @from) is not none {
+    return :outside_limits
+  }
+
   everyone = @helpers.map(helper => helper.id)
   if job.required.first_where(id => not everyone.has(id)) is some(id) { return :moved_out(id) }
   if everyone.size < job.crew_size { return :too_few_housemates(everyone.size) }

@@ -5,6 +5,7 @@ import ../../src/free_times
 import ../../src/history
 import ../../src/household { Home }
 import ./job_card { JobCard }
+import ./job_words { Holdup }
 import ./layout { Shell }
 import ./standings { Standings }
 
@@ -66,11 +67,22 @@ view Stages(home: Home, cards: List<Card>) {
   />
   <Group
     id="waiting"
-    title="Short of hands"
+    title={Holdup.hands.title}
     hint="These get a time as soon as enough people are free."
     home={home}
-    cards={cards.filter(it => it.stage is :waiting(_))}
+    cards={held_up(cards, :hands)}
   />
+  <Group
+    id="too-late"
+    title={Holdup.too_late.title}
+    hint="These stay on the list until they're edited or removed."
+    home={home}
+    cards={held_up(cards, :too_late)}
+  />
+}
+
+fn held_up(cards: [Card], holdup: Holdup) -> List<Card> {
+  cards.filter(card => card.stage is :waiting(it) and job_words.holdup(it.obstacle) == holdup)
 }
 
 view Group(title: Str, hint: Str, home: Home, cards: List<Card>, ...section) {

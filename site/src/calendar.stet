@@ -79,6 +79,12 @@ pub fn Calendar.day_name(self, date: Date) -> Text {
   }
 }
 
+// For a date that may be in any year.
+pub fn Calendar.date_name(self, date: Date) -> Text {
+  rest = locale.date(date, style: if date.year == @today().year { :month_and_day } else { :medium })
+  "{locale.date(date, style: :short_weekday)}, {rest}"
+}
+
 pub fn Calendar.time(self, minute: Minute) -> Text {
   locale.moment_time(moment_of(minute), zone: @zone)
 }

@@ -5,6 +5,7 @@ h3 { font-size: 1.15rem }
 h3 a { color: inherit; text-decoration: none }
 h3 a:hover { color: var(--primary-text); text-decoration: underline }
 h3 a::after { content: "\a0›" / ""; color: var(--muted-foreground) }
+.limits { overflow-wrap: anywhere }
 .when { display: flex; flex-wrap: wrap; align-items: center; gap: 0 0.6rem; font-weight: 600 }
 
 footer, .below { grid-column: 1 / -1 }

@@ -27,6 +27,7 @@ pub view JobCard(home: Home, card: Card, rivals: List<Text>) {
     <div class="about">
       <h3><a href="/jobs/{card.id}">{card.details.title}</a></h3>
       <p class="needs muted">{job_words.needs(home, card.details)}</p>
+      <Limits home={home} card={card}/>
       if @booking is some(booking) {
         <p class="when">
           {@calendar.when(booking.span)}
@@ -70,6 +71,11 @@ view NextStep(home: Home, card: Card) {
       }
     }
   }
+}
+
+pub view Limits(home: Home, card: Card) {
+  words = job_words.limits_of(home, card)
+  if not words.is_empty() { <p class="limits muted">{words}</p> }
 }
 
 pub view Urgency(now: Int, booking: Booking) {

@@ -11,7 +11,7 @@ import ../../src/jobs { Listing }
 import ./calendar { Calendar }
 import ./day_chart { DayChart }
 import ./job_buttons { ChanceToHelp, ConfirmButton, CrewButtons }
-import ./job_card { booking_of, Urgency }
+import ./job_card { booking_of, Limits, Urgency }
 import ./job_words
 import ./layout { Shell }
 import ./names { Crew, name_of, names_of }
@@ -32,6 +32,7 @@ view JobScreen(id: Text) at "/jobs/{id}" in Shell {
     <hgroup>
       <h1>{@card.details.title}</h1>
       <p>"{job_words.needs(@home, @card.details)} · listed by {name_of(@home, @card.listed_by)}"</p>
+      <Limits home={@home} card={@card}/>
     </hgroup>
     if @card.allowed.has(:change) { <ListingButtons card={@card}/> }
   </header>
@@ -92,12 +93,13 @@ view Status(home: Home, card: Card) {
         }
       }
       :waiting(waiting) => {
-        <div><span class="badge warning">"Short of hands"</span></div>
+        holdup = job_words.holdup(waiting.obstacle)
+        <div><span class="badge warning">{holdup.title}</span></div>
         <h2>{job_words.obstacle(home, card.details, waiting.obstacle)}</h2>
         if waiting.my_chance is some(chance) {
           <ChanceToHelp home={home} card={card} chance={chance}/>
         }
-        <a href="/times">"Change my free times"</a>
+        if holdup is :hands { <a href="/times">"Change my free times"</a> }
       }
     }
     if card.setback is some(setback) { <small>{job_words.setback(home, setback)}</small> }

@@ -1,6 +1,10 @@
 // The sentences that describe a job.
 import locale
+import time { TimeOfDay }
 import ../../share/job { Booking, Details }
+import ../../share/limits { Dates, Hours, Weekday }
+import ../../share/span { minutes_a_day }
+import ../../src/board { Card }
 import ../../src/household { Home }
 import ../../src/outlook { Obstacle }
 import ../../src/state { Setback }
@@ -10,6 +14,39 @@ import ./names { name_of, names_of }
 pub fn needs(home: Home, job: Details) -> Text {
   required = if job.required.is_empty() { "" } else { " · needs {names_of(home, job.required)}" }
   "{length(job.minutes)} · {job.crew_size} people{required}"
+}
+
+// This is empty if the job has none.
+pub fn limits_of(home: Home, card: Card) -> Text {
+  job = card.details
+  var parts = [dates(Calendar(home), job.dates), days(job.hours.days), hours(job.hours)].filter_map(it => it)
+  if not parts.is_empty() and not home.is_set_up { parts.push("UTC") }
+  parts.join(" · ")
+}
+
+fn dates(calendar: Calendar, allowed: Dates) -> Text? {
+  match (allowed.first, allowed.last) {
+    (some(first), some(last)) if first == last => "Only on {calendar.date_name(first)}"
+    (some(first), some(last)) => "From {calendar.date_name(first)} to {calendar.date_name(last)}"
+    (some(first), none) => "On or after {calendar.date_name(first)}"
+    (none, some(last)) => "On or before {calendar.date_name(last)}"
+    (none, none) => none
+  }
+}
+
+fn days(allowed: [Weekday]) -> Text? {
+  if allowed.is_empty() { return none }
+  locale.list(Weekday.all.filter(day => allowed.has(day)).map(day => "{day.label}s"))
+}
+
+fn hours(allowed: Hours) -> Text? {
+  if allowed.minutes() == minutes_a_day { return none }
+  "Between {clock_name(allowed.opens())} and {clock_name(allowed.closes())}"
+}
+
+fn clock_name(clock: Int) -> Text {
+  if clock % minutes_a_day == 0 { return "midnight" }
+  locale.time(TimeOfDay.from_ms_since_midnight(clock * 60_000))
 }
 
 pub fn choice_of_crew(home: Home, job: Details, booking: Booking) -> Text {
@@ -26,9 +63,24 @@ pub fn choice_of_crew(home: Home, job: Details, booking: Booking) -> Text {
   reasons.join(" ")
 }
 
+// The headings that jobs with no time come under.
+pub table Holdup | title: Str {
+  hands          | "Short of hands"
+  too_late       | "Out of time"
+}
+
+pub fn holdup(in_the_way: Obstacle) -> Holdup {
+  match in_the_way {
+    :last_day_passed => :too_late
+    else => :hands
+  }
+}
+
 pub fn obstacle(home: Home, job: Details, in_the_way: Obstacle) -> Text {
   time = length(job.minutes)
   match in_the_way {
+    :last_day_passed => "Its last day has passed."
+    :outside_limits => "A crew is free, but only outside its limits."
     :moved_out(id) => "It needs {name_of(home, id)}, who has moved out."
     :too_few_housemates(count) => "It takes {job.crew_size} people, and the household has {count}."
     :never_free(id) if id == home.me.id => "It needs you, and you don't have {time} free yet."
