@@ -8,6 +8,7 @@ import ./board { booking, proposal, stage }
 import ./crews
 import ./free_times
 import ./house { at, Day, House, move_in_to_london, resident, wait_until }
+import ./jobs
 import ./main { play }
 import ./timetable { during, hours, march }
 
@@ -180,5 +181,59 @@ test "limits say that they're in UTC until the household has a zone" {
     ann = resident("Ann")
     _ = ann.list(wardrobe(60, 3))
     expect ann.client.open_tab("/").texts(css(".limits")) == ["Only on Wed, Mar 3 · UTC"]
+  })
+}
+
+test "dates and hours are folded away until they're wanted, and can be set and cleared" {
+  play(() => {
+    ann = move_in_to_london().ann
+    tab = ann.client.open_tab("/jobs/new")
+    expect not tab.is_visible("First day")
+    tab.type("What needs doing?", "Tip")
+    tab.click("Limit when it can be done")
+    fields = [("First day", "2027-03-03"), ("From", "10:00"), ("Until", "16:00")]
+    for (label, text) in fields { tab.type(label, text) }
+    for day in ["Saturday", "Sunday"] { tab.click(day) }
+    tab.reload()
+    expect tab.is_visible("First day")
+    tab.click("List the job")
+    expect ann.client.send(Server.board.cards())[0].details
+      == Details { ..tip(30), dates: Dates { first: march(3) } }
+
+    tab.click("Edit")
+    for (label, _) in fields { tab.type(label, "") }
+    for day in ["Saturday", "Sunday"] { tab.click(day) }
+    tab.click("Save")
+    expect ann.client.send(Server.board.cards())[0].details == Details { title: "Tip" }
+  })
+}
+
+test "dates or hours that could never hold the job are refused, and say why" {
+  backward = "“Until” has to be later than “From”, or midnight."
+  (fields, refusal) = each(
+    (
+      [("First day", "2027-03-05"), ("Last day", "2027-03-04")],
+      "The last day can't be before the first.",
+    ),
+    ([("From", "22:00"), ("Until", "02:00")], backward),
+    ([("From", "10:00"), ("Until", "10:00")], backward),
+    ([("From", "10:00"), ("Until", "10:59")], "Those hours are shorter than the job."),
+  )
+
+  play(() => {
+    (ann, room) = (move_in_to_london().ann, Details { title: "Room", minutes: 60 })
+    id = ann.list(room)
+    tab = ann.client.open_tab("/jobs/{id}/edit")
+    tab.click("Limit when it can be done")
+    for (label, text) in fields { tab.type(label, text) }
+    tab.click("Save")
+    expect tab.is_visible(refusal)
+    expect ann.client.send(Server.jobs.to_edit(id)) == room
+
+    for (label, _) in fields { tab.type(label, "") }
+    tab.type("From", "23:00")
+    tab.type("Until", "00:00")
+    tab.click("Save")
+    expect ann.client.send(Server.jobs.to_edit(id)).hours == hours("23:00", "00:00")
   })
 }

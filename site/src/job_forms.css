@@ -1,7 +1,7 @@
 .job-form { width: 100%; max-width: 38rem; margin-inline: auto }
 
-.choices { display: flex; flex-wrap: wrap; gap: 0.5rem }
-.choices label {
+.choices, .weekdays { display: flex; flex-wrap: wrap; gap: 0.5rem }
+:is(.choices, .weekdays) label {
   display: flex;
   align-items: center;
   padding: 0.35rem 0.8rem;
@@ -9,8 +9,8 @@
   border-radius: 2rem;
   cursor: pointer;
 }
-.choices input { margin: 0 }
-.choices label:has(:checked) {
+:is(.choices, .weekdays) input { margin: 0 }
+:is(.choices, .weekdays) label:has(:checked) {
   border-color: var(--primary);
   background: color-mix(in oklab, var(--primary) 9%, transparent);
 }

@@ -2,6 +2,7 @@
 import editing { Draft }
 import router
 import ../../share/job { Details }
+import ../../share/limits { Dates, Hours, Weekday }
 import ../../src/household { Home }
 import ../../src/jobs
 import ./layout { Field, Shell }
@@ -99,4 +100,55 @@ view JobFields(edit details: Draft<Details>, home: Home) {
       ></textarea>
     </label>
   </div>
+  <LimitFields details={edit @details} home={home}/>
+}
+
+// Most jobs have no limits, so these start folded away.
+view LimitFields(edit details: Draft<Details>, home: Home) {
+  live has_limits = @details.dates.value() != Dates {} or @details.hours.value() != Hours {}
+  var has_had_limits = @has_limits
+
+  // A reload, or someone else's edit, can bring one. Clearing the last doesn't fold them again.
+  task unfold {
+    run while @has_limits
+
+    @has_had_limits = true
+  }
+
+  <details open={@has_had_limits}>
+    <summary>"Limit when it can be done"</summary>
+    <div class="stack">
+      <fieldset form-part={edit @details.dates}>
+        <legend>"Dates"</legend>
+        <div class="pair">
+          <Field label="First day" type="date" value={edit @details.dates.first}/>
+          <Field label="Last day" type="date" value={edit @details.dates.last}/>
+        </div>
+      </fieldset>
+      <fieldset form-part={edit @details.hours}>
+        <legend>"Hours"</legend>
+        <div class="weekdays">
+          for day in Weekday.all {
+            <label>
+              <input
+                type="checkbox"
+                aria-label={day.label}
+                value={day.name}
+                checked={edit @details.hours.days}
+              />
+              {day.label.first_bytes(3)}
+            </label>
+          }
+        </div>
+        <div class="pair">
+          <Field label="From" type="time" value={edit @details.hours.from}/>
+          <Field label="Until" type="time" value={edit @details.hours.until}/>
+        </div>
+        <small>
+          "With no day ticked, any will do. Leave “Until” blank for midnight."
+          if not home.is_set_up { " These are in UTC until the household's time zone is set." }
+        </small>
+      </fieldset>
+    </div>
+  </details>
 }
