@@ -4,6 +4,7 @@ import ./limits { Dates, Hours }
 import ./span { Span }
 
 pub const max_housemates = 20
+pub const max_earlier_jobs = 5
 
 pub type Title = Text
   where not it.is_blank() and it.char_count() <= 80, "Name the job, in up to 80 characters."
@@ -12,7 +13,8 @@ pub type Note = Text where it.char_count() <= 500, "Keep the note to 500 charact
 pub type Length = Int where 1 <= it <= 1440, "Enter from 1 to 1,440 minutes."
 pub type CrewSize = Int where 2 <= it <= max_housemates, "A job takes from 2 to 20 people."
 
-// `required` has the ids of those who must be there.
+// `required` has the ids of those who must be there, and `after` those of the jobs that it comes
+// directly after. A job's id stays there when that leaves the list, and then means nothing.
 pub data Details {
   title: Title,
   note: Note = "",
@@ -21,6 +23,7 @@ pub data Details {
   required: List<Text> = [],
   dates: Dates = Dates {},
   hours: Hours = Hours {},
+  after: List<Text> = [],
 }
   where required.size <= crew_size and are_different(required),
     "More people must be there than the job takes.",

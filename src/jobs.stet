@@ -1,8 +1,9 @@
 // Listing jobs, and editing and removing them.
 import calls { Edit, Seen }
 import server/backend { Tx, User }
-import ../share/job { Details }
+import ../share/job { Details, max_earlier_jobs }
 import ./access { Viewer }
+import ./order
 import ./state { Job, State }
 
 // This bounds the work of planning. Jobs that are done don't count.
@@ -27,16 +28,18 @@ export mutation add(edit db: State, edit tx: Tx, details: Details) -> Text {
   check_all_live_here(db, writer, details.required)
   id = tx.new_id()
   if db.done.has(id) { panic("the store never gives out an id twice") }
-  db.jobs.insert(id, Job { details, listed_by: writer.id })
+  db.jobs.insert(id, Job { details: with_listed_order(db, details), listed_by: writer.id })
+  check_no_circle(db, writer, id)
   id
 }
 
 export mutation update(edit db: State, edit tx: Tx, id: Text, change: Edit<Details>) -> Details {
   writer = access.writer(db, tx)
   saved = access.job(db, writer, id, :change)
-  details = change.over(saved.details)
+  details = with_listed_order(db, change.over(saved.details))
   check_all_live_here(db, writer, details.required)
   db.jobs.put(id, Job { ..saved, details })
+  check_no_circle(db, writer, id)
   details
 }
 
@@ -51,5 +54,22 @@ fn check_all_live_here(db: State, viewer: Viewer, ids: [Text]) {
   for id in ids {
     person = access.person(db, viewer, id)
     if person.has_moved_out { fail calls.invalid("{person.name} has moved out.") }
+  }
+}
+
+// A form may still have the id of a job that has left the list. That isn't kept, or counted.
+fn with_listed_order(db: State, details: Details) -> Details {
+  after = details.after.filter(id => db.jobs.has(id))
+  if after.size > max_earlier_jobs {
+    fail calls.invalid("A job can come after up to {max_earlier_jobs} others.")
+  }
+
+  Details { ..details, after }
+}
+
+// This comes after the job is put in its table. Nothing is saved if it fails.
+fn check_no_circle(db: State, viewer: Viewer, id: Text) {
+  if order.comes_after_itself(access.jobs(db, viewer), id) {
+    fail calls.invalid("A job can't come after itself, or after a job that has to follow it.")
   }
 }

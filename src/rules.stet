@@ -4,6 +4,7 @@ import server/saved_state { Tx }
 import ../share/span { covers, minute_of, Span }
 import ./account { name_key }
 import ./household
+import ./order
 import ./roles { is_organizer, Role }
 import ./state { State }
 import ./timetable
@@ -138,6 +139,15 @@ pub fn crews_never_clash(before: State, after: State) -> Bool {
     after.jobs.all().keys().all(other_id => {
       other_id == id or after.jobs.get(other_id)?.booking?.clashes_with(booking) != true
     })
+  })
+}
+
+// A new circle would have to go through a job whose order has just been set.
+pub fn order_has_no_circle(before: State, after: State) -> Bool {
+  after.jobs.all_changes(before.jobs, (id, was, now) => {
+    job = now else return true
+    was?.details.after == job.details.after
+      or not order.comes_after_itself(after.jobs.all().to_list(), id)
   })
 }
 

@@ -210,6 +210,22 @@ test "only an organizer or one of its members calls off a crew" {
     == "only an organizer or one of its members calls off a crew"
 }
 
+fn following(job: Job, earlier_id: Text) -> Job {
+  Job { ..job, details: Details { ..job.details, after: [earlier_id] } }
+}
+
+test "no job comes after itself" {
+  rule = some("no job comes after itself")
+  (earlier_id, expected) = each(("rug", rule), ("bed", rule), ("lamp", rule), ("sofa", none))
+  broken = broken_by("ann", db => {
+    db.jobs.put("rug", following(listed_by("ann"), earlier_id))
+    db.jobs.put("bed", following(listed_by("ann"), "rug"))
+    db.jobs.put("lamp", following(listed_by("ann"), "bed"))
+  })
+
+  expect broken == expected
+}
+
 fn finish(edit db: State, id: Str, crew: List<Text>) {
   db.jobs.remove(id)
   db.done.put(id, done_by(200, crew))

@@ -223,5 +223,11 @@ pub State is saved_state.Stored {
       rules.done_is_off_the_list(before, after),
     )
     proved require kept_off_list
+
+    kept_straight = checks.keeps_rule(
+      "no job comes after itself",
+      rules.order_has_no_circle(before, after),
+    )
+    proved require kept_straight
   }
 }

@@ -1,0 +1,16 @@
+// Follows the chains of jobs that come after one another.
+import ./state { Job }
+
+// The ids of those of `jobs` that come after any of `firsts`, directly or through others of `jobs`.
+pub fn later(jobs: [(Text, Job)], firsts: [Text]) -> Set<Text> {
+  var found = Set<Text>()
+  loop {
+    (next, _) = jobs.first_where(((id, job)) => {
+      not found.has(id) and job.details.after.any(it => found.has(it) or firsts.has(it))
+    }) else return found
+
+    found.add(next)
+  }
+}
+
+pub fn comes_after_itself(jobs: [(Text, Job)], id: Text) -> Bool { later(jobs, [id]).has(id) }
