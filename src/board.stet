@@ -11,10 +11,12 @@ pub data Waiting { obstacle: Obstacle, my_chance: Booking? }
 
 pub type Stage = confirmed(Booking) | suggested(Booking) | waiting(Waiting)
 
-// `allowed` has what the viewer may do to the job.
+// `earlier` has the titles of the listed jobs that it comes directly after, and `allowed` what the
+// viewer may do to it.
 pub data Card {
   key id: Text,
   details: Details,
+  earlier: List<Text>,
   listed_by: Text,
   stage: Stage,
   setback: Setback?,
@@ -66,6 +68,7 @@ fn card(viewer: Viewer, outlook: Outlook, id: Str, job: Job) -> Card {
   Card {
     id,
     details: job.details,
+    earlier: outlook.earlier(job.details).map(other => Text(other.details.title)),
     listed_by: job.listed_by,
     stage: stage_of(viewer, outlook, job),
     setback: job.setback,

@@ -8,6 +8,7 @@ import ./board_spec
 import ./crew_mail
 import ./free_times
 import ./household
+import ./order
 import ./roles
 import ./state { DoneJob, Job, Reason, Setback, State }
 import ./timetable { Limit }
@@ -33,6 +34,7 @@ export mutation confirm(edit db: State, edit tx: Tx, seen: Seen<Proposal>) {
 
   if booking.span.start < minute_of(tx.now) { fail calls.invalid("That time has already passed.") }
   check_dates_and_hours(db, saved.details, booking.span)
+  check_order(db, writer, saved.details, booking.span.start)
   check_still_free(db, writer, booking)
   db.jobs.put(job_id, Job { ..saved, booking, setback: none })
   crew_mail.tell_crew(db, edit tx, seen.value, :confirmed)
@@ -63,6 +65,16 @@ table refusal_for(broken: Limit) -> Str {
   :last_day => "That time runs past this job's last day."
   :days_of_week => "That time is outside this job's days of the week."
   :hours => "That time is outside this job's hours."
+}
+
+fn check_order(db: State, viewer: Viewer, job: Details, start: Int) {
+  claim succeeds == board_spec.is_in_order(db, job, start)
+
+  for other in order.earlier(access.jobs(db, viewer), job) {
+    lead = "This job comes after “{other.details.title}”"
+    booking = other.booking else fail calls.invalid("{lead}, which has no confirmed crew.")
+    if start < booking.span.end { fail calls.invalid("{lead}, which won't have ended by then.") }
+  }
 }
 
 fn check_still_free(db: State, viewer: Viewer, booking: Booking) {

@@ -1,5 +1,11 @@
 // Follows the chains of jobs that come after one another.
+import ../share/job { Details }
 import ./state { Job }
+
+// Those of `jobs` that this one comes directly after.
+pub fn earlier(jobs: [(Text, Job)], job: Details) -> List<Job> {
+  jobs.filter(((id, _)) => job.after.has(id)).map(((_, other)) => other)
+}
 
 // The ids of those of `jobs` that come after any of `firsts`, directly or through others of `jobs`.
 pub fn later(jobs: [(Text, Job)], firsts: [Text]) -> Set<Text> {

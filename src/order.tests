@@ -1,12 +1,17 @@
 import calls { Edit, Seen }
 import tasks
-import server/scenarios
+import test_tabs { BrowserTab, css }
+import server/scenarios { becomes_true }
 import ../share/job { Details }
-import ./house { House, move_in_to_london }
+import ../share/limits { Dates }
+import ./board { booking, proposal, stage }
+import ./crews { Proposal }
+import ./house { House, move_in_to_london, Resident, wait_until }
 import ./jobs { Listing }
 import ./main { play }
+import ./timetable { march }
 
-with scenarios
+with scenarios, test_tabs
 
 // The jobs' ids. The carpet comes after the room, and the bed after the carpet.
 pub data Chain { people: House, room: Text, carpet: Text, bed: Text }
@@ -25,6 +30,13 @@ pub fn list_chain() -> Chain {
   room = ann.list(Details { ..hour_long("Room"), required: [ann.id, bo.id] })
   carpet = ann.list(hour_long("Carpet", [room]))
   Chain { people, room, carpet, bed: ann.list(hour_long("Bed", [carpet])) }
+}
+
+pub fn confirm(organizer: Resident, id: Str) -> Seen<Proposal> {
+  :suggested(suggestion) = stage(organizer, id) else panic("nothing is suggested")
+  seen = proposal(organizer, id, suggestion)
+  organizer.client.send(Server.crews.confirm(seen))
+  seen
 }
 
 const circular = "A job can't come after itself, or after a job that has to follow it."
@@ -76,4 +88,94 @@ test "a job comes after up to five others, and one that has left the list doesn'
     ann.update(id, after_five, after_six)
     expect ann.client.send(Server.jobs.to_edit(id)).after == six[1..]
   })
+}
+
+// ## Suggesting and confirming
+
+test "each job of a chain is suggested once the one before it is confirmed, from when that ends" {
+  play(() => {
+    Chain { people, room, carpet, bed } = list_chain()
+    House { olga, ann, bo, cy } = people
+    expect stage(ann, room) == :suggested(booking(:sat, "10:00", "11:00", [ann, bo]))
+    tab = olga.client.open_tab("/")
+    expect tab.texts(css("#suggested h3")) == ["Room"]
+    expect tab.texts(css("#next-in-line .obstacle"))
+      == ["It's waiting for “Room”.", "It's waiting for “Carpet”."]
+    expect tab.texts(css(".limits")) == ["After “Room”", "After “Carpet”"]
+    expect not tab.has_text(css("main"), "Short of hands") and tab.count(css(".chance")) == 0
+
+    _ = confirm(olga, room)
+    expect stage(ann, carpet) == :suggested(booking(:sat, "11:00", "12:00", [olga, cy]))
+    too_soon = proposal(olga, carpet, booking(:sat, "10:59", "11:59", [olga, cy]))
+    expect olga.refusal(Server.crews.confirm(too_soon))
+      == "This job comes after “Room”, which won't have ended by then."
+    _ = confirm(olga, carpet)
+    expect stage(ann, bed) == :suggested(booking(:sat, "12:00", "13:00", [olga, ann]))
+  })
+}
+
+test "a stale confirmation is refused if the job before has lost its crew" {
+  play(() => {
+    Chain { people, room, .. } = list_chain()
+    seen = confirm(people.olga, room)
+    tab = people.olga.client.open_tab("/")
+    tab.set_network(:late_request(1s))
+    tab.click("Confirm: Carpet")
+    people.ann.client.send(Server.crews.drop_out(seen))
+    refusal = "This job comes after “Room”, which has no confirmed crew."
+    expect becomes_true(5s, () => tab.is_visible(refusal))
+    expect tab.count(css("#confirmed")) == 0
+  })
+}
+
+test "a job that's done early, or removed, holds nothing up" {
+  play(() => {
+    Chain { people, room, carpet, .. } = list_chain()
+    House { olga, ann, cy, .. } = people
+    seen = confirm(olga, room)
+    if each(true, false) {
+      ann.client.send(Server.crews.mark_done(seen))
+    } else {
+      olga.client.send(Server.crews.call_off(seen))
+      ann.client.send(Server.jobs.remove(Seen.of(Listing {
+        id: room,
+        details: seen.value.details,
+      })))
+    }
+
+    expect stage(ann, carpet) == :suggested(booking(:sat, "09:00", "10:00", [olga, cy]))
+    expect ann.client.open_tab("/jobs/{carpet}").count(css(".limits")) == 0
+    _ = confirm(olga, carpet)
+  })
+}
+
+test "a job with no time gives the first reason that applies" {
+  play(() => {
+    Chain { people, room, carpet, .. } = list_chain()
+    House { olga, ann, .. } = people
+    paint = Details {
+      title: "Paint",
+      minutes: 121,
+      dates: Dates { last: march(6) },
+      after: [room, carpet],
+    }
+
+    tab = olga.client.open_tab("/jobs/{ann.list(paint)}")
+    expect status(tab) == "Waiting for other jobs It's waiting for “Room” and “Carpet”."
+    _ = confirm(olga, room)
+    expect status(tab) == "Waiting for other jobs It's waiting for “Carpet”."
+    seen = confirm(olga, carpet)
+    expect status(tab).starts_with("Short of hands A crew is free, but only outside its limits.")
+
+    olga.client.send(Server.crews.call_off(seen))
+    address = tab.address()
+    tab.close()
+    wait_until(:sun, "00:00")
+    expect status(olga.client.open_tab(address)) == "Out of time Its last day has passed."
+  })
+}
+
+fn status(tab: BrowserTab) -> Text {
+  tab.reload()
+  tab.texts(css("#status"))[0]
 }

@@ -6,12 +6,14 @@ import ../share/span { has_minute, last_minute, Minute, minute_of, moment_of, Sp
 import ./access { Viewer }
 import ./board_spec
 import ./household
+import ./order
 import ./planner { have_own_ids, Helper }
-import ./state { State }
+import ./state { Job, State }
 import ./timetable
 
 // Nobody is free from `until` on.
-pub type Outlook { helpers: List<Helper>, home: Zone, today: Date, pub readonly from: Minute, until: Minute }
+pub type Outlook { helpers: List<Helper>, jobs: List<(Text, Job)>,
+  home: Zone, today: Date, pub readonly from: Minute, until: Minute }
   claim have_own_ids(@helpers)
 
 // Whether it has just those who live here, each as the store has them.
@@ -46,8 +48,8 @@ pub fn Outlook.new(db: State, viewer: Viewer, now: Moment) -> Outlook {
   // Without the rounding, a suggestion for right away would move every minute, as it's being read.
   from = minute_of(now.round_down(15m) + 15m)
   until = helpers.flat_map(helper => helper.free.map(span => span.end)).max() else 0
-  home = household.zone_of(db)
-  Outlook { helpers, home, today: home.to_local(now).date, from, until }
+  (jobs, home) = (access.jobs(db, viewer), household.zone_of(db))
+  Outlook { helpers, jobs, home, today: home.to_local(now).date, from, until }
 }
 
 fn helper_for(db: State, viewer: Viewer, id: Str) -> Helper {
@@ -80,9 +82,17 @@ fn Outlook.earliest_from(self, job: Details, from: Minute) -> Booking? {
   planner.suggest(job, @helpers, @allowed(job), from)
 }
 
+pub fn Outlook.earlier(self, job: Details) -> List<Job> { order.earlier(@jobs, job) }
+
 // The times within the job's limits, for as long as anyone is free.
 fn Outlook.allowed(self, job: Details) -> List<Span> {
-  window = Span.of(@from, @until) else return []
+  var start = @from
+  for other in @earlier(job) {
+    booking = other.booking else return []
+    start = max(start, booking.span.end)
+  }
+
+  window = Span.of(start, @until) else return []
   timetable.allowed(job, @home, window)
 }
 
@@ -122,6 +132,7 @@ pub fn Outlook.earliest_with(self, job: Details, person_id: Str) -> Booking? {
 // The two cases with a Text have the id of someone whom the job requires.
 pub type Obstacle =
   | last_day_passed
+  | waiting_for(titles: List<Text>)
   | outside_limits
   | moved_out(Text)
   | too_few_housemates(Int)
@@ -132,7 +143,13 @@ pub type Obstacle =
 // Gives the first reason that applies to a job with no workable time.
 pub fn Outlook.obstacle(self, job: Details) -> Obstacle {
   if job.dates.last is some(last) and last < @today { return :last_day_passed }
-  if job.has_dates_or_hours() and planner.suggest(job, @helpers, [any_time], @from) is not none {
+
+  earlier = @earlier(job)
+  awaited = earlier.filter(other => other.booking is none).map(other => Text(other.details.title))
+  if not awaited.is_empty() { return :waiting_for(awaited) }
+
+  has_limits = job.has_dates_or_hours() or not earlier.is_empty()
+  if has_limits and planner.suggest(job, @helpers, [any_time], @from) is not none {
     return :outside_limits
   }
 

@@ -73,6 +73,13 @@ view Stages(home: Home, cards: List<Card>) {
     cards={held_up(cards, :hands)}
   />
   <Group
+    id="next-in-line"
+    title={Holdup.other_jobs.title}
+    hint="These can't have a time until the jobs before them are confirmed."
+    home={home}
+    cards={held_up(cards, :other_jobs)}
+  />
+  <Group
     id="too-late"
     title={Holdup.too_late.title}
     hint="These stay on the list until they're edited or removed."

@@ -21,6 +21,7 @@ pub fn limits_of(home: Home, card: Card) -> Text {
   job = card.details
   var parts = [dates(Calendar(home), job.dates), days(job.hours.days), hours(job.hours)].filter_map(it => it)
   if not parts.is_empty() and not home.is_set_up { parts.push("UTC") }
+  if not card.earlier.is_empty() { parts.push("After {all_quoted(card.earlier)}") }
   parts.join(" · ")
 }
 
@@ -66,12 +67,14 @@ pub fn choice_of_crew(home: Home, job: Details, booking: Booking) -> Text {
 // The headings that jobs with no time come under.
 pub table Holdup | title: Str {
   hands          | "Short of hands"
+  other_jobs     | "Waiting for other jobs"
   too_late       | "Out of time"
 }
 
 pub fn holdup(in_the_way: Obstacle) -> Holdup {
   match in_the_way {
     :last_day_passed => :too_late
+    :waiting_for(_) => :other_jobs
     else => :hands
   }
 }
@@ -80,6 +83,7 @@ pub fn obstacle(home: Home, job: Details, in_the_way: Obstacle) -> Text {
   time = length(job.minutes)
   match in_the_way {
     :last_day_passed => "Its last day has passed."
+    :waiting_for(titles) => "It's waiting for {all_quoted(titles)}."
     :outside_limits => "A crew is free, but only outside its limits."
     :moved_out(id) => "It needs {name_of(home, id)}, who has moved out."
     :too_few_housemates(count) => "It takes {job.crew_size} people, and the household has {count}."
@@ -109,3 +113,4 @@ pub fn overlap(rivals: [Text]) -> Text {
 }
 
 fn quoted(title: Text) -> Text { "“{title}”" }
+fn all_quoted(titles: [Text]) -> Text { locale.list(titles.map(quoted)) }
