@@ -61,10 +61,10 @@ fn check_dates_and_hours(db: State, job: Details, span: Span) {
 }
 
 table refusal_for(broken: Limit) -> Str {
-  :first_day => "That time starts before this job's first day."
-  :last_day => "That time runs past this job's last day."
+  :first_day    => "That time starts before this job's first day."
+  :last_day     => "That time runs past this job's last day."
   :days_of_week => "That time is outside this job's days of the week."
-  :hours => "That time is outside this job's hours."
+  :hours        => "That time is outside this job's hours."
 }
 
 fn check_order(db: State, viewer: Viewer, job: Details, start: Int) {
@@ -73,7 +73,9 @@ fn check_order(db: State, viewer: Viewer, job: Details, start: Int) {
   for other in order.earlier(access.jobs(db, viewer), job) {
     lead = "This job comes after “{other.details.title}”"
     booking = other.booking else fail calls.invalid("{lead}, which has no confirmed crew.")
-    if start < booking.span.end { fail calls.invalid("{lead}, which won't have ended by then.") }
+    if start < booking.span.end {
+      fail calls.invalid("{lead}, which won't have ended by then.")
+    }
   }
 }
 
@@ -144,14 +146,15 @@ export mutation mark_done(edit db: State, edit tx: Tx, seen: Seen<Proposal>) {
 
 export mutation call_off(edit db: State, edit tx: Tx, seen: Seen<Proposal>) {
   writer = access.writer(db, tx)
-  release(edit db, edit tx, confirmed(db, writer, seen, :call_off).job_id, :called_off, writer.id)
+  job_id = confirmed(db, writer, seen, :call_off).job_id
+  release(edit db, edit tx, [job_id], :called_off, writer.id)
 }
 
 // This also withdraws the time, or the same crew would be suggested for it straight away.
 export mutation drop_out(edit db: State, edit tx: Tx, seen: Seen<Proposal>) {
   writer = access.writer(db, tx)
   Proposal { job_id, booking, .. } = confirmed(db, writer, seen, :drop_out)
-  release(edit db, edit tx, job_id, :dropped_out, writer.id)
+  release(edit db, edit tx, [job_id], :dropped_out, writer.id)
   free = span.minus(access.free_times(db, writer, writer.id), booking.span)
   free_times.save(edit db, writer, free, minute_of(tx.now))
 }
@@ -166,17 +169,14 @@ pub fn release_leaver(edit db: State, edit tx: Tx, leaver_id: Str) {
     every (_, job) in db.jobs.entries() { not is_still_due(job, leaver_id, tx.now) }
   }
 
-  ids = db.jobs.all().keys()
-  for at, id in ids {
-    invariant every i in 0..at { not is_still_due(db.jobs.row(ids[i]), leaver_id, tx.now) }
-    invariant every other: Text {
-      has_at_most_lost_crew(old db.jobs.row(other), db.jobs.row(other))
-    }
+  release(edit db, edit tx, still_due(db, leaver_id, tx.now), :moved_out, leaver_id)
+}
 
-    if db.jobs.get(id)?.span_for(leaver_id) is some(taken) and taken.end > minute_of(tx.now) {
-      release(edit db, edit tx, id, :moved_out, leaver_id)
-    }
-  }
+// The ids of the jobs that someone is confirmed for, and whose time hasn't ended.
+fn still_due(db: State, person_id: Str, now: Moment) -> List<Text> {
+  db.jobs.all().keys().filter(id => {
+    db.jobs.get(id)?.span_for(person_id) is some(taken) and taken.end > minute_of(now)
+  })
 }
 
 spec fn is_still_due(job: Job?, person_id: Str, now: Moment) -> Bool {
@@ -198,8 +198,27 @@ fn confirmed(db: State, writer: Viewer, seen: Seen<Proposal>, action: access.Act
   current
 }
 
-// Puts a confirmed job back on the list.
-fn release(edit db: State, edit tx: Tx, id: Str, reason: Reason, person: Str) {
+// Puts these confirmed jobs back on the list, and with them each that's due after them.
+fn release(edit db: State, edit tx: Tx, fallen: [Text], reason: Reason, person: Str) {
+  listings = db.jobs.all().to_list()
+  later = order.falling_with(listings, fallen, minute_of(tx.now))
+  for (id, job) in listings {
+    invariant every other: Text {
+      has_at_most_lost_crew(old db.jobs.row(other), db.jobs.row(other))
+    }
+
+    if fallen.has(id) {
+      release_one(edit db, edit tx, id, reason, person)
+    } else if later.has(id) {
+      cause_id = job.details.after.first_where(it => fallen.has(it) or later.has(it))
+        else panic("each of these comes after another that goes")
+      cause = db.jobs.get(cause_id) else panic("those are all on the list")
+      release_one(edit db, edit tx, id, :waited_on(cause.details.title), person)
+    }
+  }
+}
+
+fn release_one(edit db: State, edit tx: Tx, id: Str, reason: Reason, person: Str) {
   saved = db.jobs.get(id) else panic("the caller has found the job")
   booking = saved.booking else panic("the caller has found its crew")
   has_ended = booking.span.end <= minute_of(tx.now)

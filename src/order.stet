@@ -20,3 +20,8 @@ pub fn later(jobs: [(Text, Job)], firsts: [Text]) -> Set<Text> {
 }
 
 pub fn comes_after_itself(jobs: [(Text, Job)], id: Text) -> Bool { later(jobs, [id]).has(id) }
+
+// The jobs that lose their crews if these do. The chain stops at a job whose time has ended.
+pub fn falling_with(jobs: [(Text, Job)], fallen: [Text], now: Int) -> Set<Text> {
+  later(jobs.filter(((_, job)) => job.is_due(now)), fallen)
+}

@@ -142,6 +142,32 @@ pub fn crews_never_clash(before: State, after: State) -> Bool {
   })
 }
 
+pub fn crews_start_in_order(before: State, after: State) -> Bool {
+  after.jobs.all_changes(before.jobs, (_, was, now) => {
+    job = now else return true
+    booking = job.booking else return true
+    was?.booking == booking or job.details.after.all(id => {
+      earlier = after.jobs.get(id) else return true
+      earlier.booking is some(first) and first.span.end <= booking.span.start
+    })
+  })
+}
+
+// A crew that's due can't be left after a job that's new, or whose crew is gone or changed.
+pub fn later_crews_go_too(before: State, after: State, tx: Tx) -> Bool {
+  after.jobs.all_changes(before.jobs, (id, was, now) => {
+    job = now else return true
+    if was is some(saved) and (saved.booking is none or saved.booking == job.booking) {
+      return true
+    }
+
+    after.jobs.all().keys().all(other_id => {
+      other = after.jobs.get(other_id) else return true
+      not (other.is_due(minute_of(tx.now)) and other.details.after.has(id))
+    })
+  })
+}
+
 // A new circle would have to go through a job whose order has just been set.
 pub fn order_has_no_circle(before: State, after: State) -> Bool {
   after.jobs.all_changes(before.jobs, (id, was, now) => {
@@ -151,10 +177,18 @@ pub fn order_has_no_circle(before: State, after: State) -> Bool {
   })
 }
 
+// The one exception is a crew that's still due, and goes with that of a job that it comes after.
 pub fn crews_stand(before: State, after: State, tx: Tx) -> Bool {
-  after.jobs.all_changes(before.jobs, (_, was, now) => {
-    booking = was?.booking else return true
-    now?.booking == booking or is_organizer(tx.role) or booking.crew.has(tx.user_id)
+  after.jobs.all_changes(before.jobs, (id, was, now) => {
+    job = was else return true
+    booking = job.booking else return true
+    if now?.booking == booking or is_organizer(tx.role) or booking.crew.has(tx.user_id) {
+      return true
+    }
+
+    job.is_due(minute_of(tx.now))
+      and falls_through(before, after, id)
+      and job.details.after.any(earlier_id => falls_through(before, after, earlier_id))
   })
 }
 
@@ -185,6 +219,12 @@ pub fn done_is_final(before: State, after: State) -> Bool {
 // `crew_marks_done` takes it off the list, so this only has to keep it from being added again.
 pub fn done_is_off_the_list(before: State, after: State) -> Bool {
   after.jobs.all_changes(before.jobs, (id, was, _) => was is not none or not after.done.has(id))
+}
+
+fn falls_through(before: State, after: State, id: Str) -> Bool {
+  before.jobs.get(id)?.booking is not none
+    and after.jobs.get(id) is some(job)
+    and job.booking is none
 }
 
 fn is_moving_back(before: State, after: State, id: Str) -> Bool {

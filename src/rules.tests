@@ -42,7 +42,10 @@ fn set_free(edit db: State, id: Str, start: Int, end: Int) {
 
 // Returns the name of the rule that stops `user_id` from making this edit, if there is one.
 fn broken_by(user_id: Str, make_edit: fn(edit State), now: Moment = present) -> Text? {
-  before = sample()
+  broken_from(sample(), user_id, now, make_edit)
+}
+
+fn broken_from(before: State, user_id: Str, now: Moment, make_edit: fn(edit State)) -> Text? {
   role: Role = if user_id == "olga" { :organizer } else { :housemate }
   var after = copy before, tx = saved_state.fake_tx(user_id, now, role.rank())
   make_edit(edit after)
@@ -224,6 +227,50 @@ test "no job comes after itself" {
   })
 
   expect broken == expected
+}
+
+test "no job is confirmed until those before it are, to end by its start" {
+  rule = some("no job is confirmed until those before it are, to end by its start")
+  (start, earlier_id, expected) =
+    each((230, "rug", rule), (170, "sofa", rule), (230, "sofa", none), (170, "fridge", none))
+  var before = sample()
+  before.jobs.put("bed", following(listed_by("ann"), earlier_id))
+  bed = following(booked(start, ["ann", "cy"]), earlier_id)
+  expect broken_from(before, "olga", present, db => db.jobs.put("bed", bed)) == expected
+}
+
+// Ann and Cy are confirmed for the rug, which comes after the sofa, until minute 260.
+fn chained() -> State {
+  var db = sample()
+  db.jobs.put("rug", following(booked(230, ["ann", "cy"]), "sofa"))
+  db
+}
+
+fn call_off(edit db: State, ids: [Str]) {
+  for id in ids {
+    _ = db.jobs.update(id, job => { job.booking = none })
+  }
+}
+
+test "no crew stays due after a job whose own crew has gone" {
+  (rule, last_minute) =
+    ("no crew stays due after a job whose own crew has gone", Moment.epoch() + 259m)
+  expect broken_from(chained(), "olga", last_minute, db => call_off(edit db, ["sofa"])) == rule
+  expect broken_from(chained(), "olga", last_minute + 1m, db => call_off(edit db, ["sofa"])) is none
+  moved = booked(300, ["ann", "bo"])
+  expect broken_from(chained(), "olga", present, db => db.jobs.put("sofa", moved)) == rule
+}
+
+test "anyone else calls off a crew only while it's due, and along with one that it comes after" {
+  rule = "only an organizer or one of its members calls off a crew"
+  expect broken_from(chained(), "bo", present, db => call_off(edit db, ["sofa", "rug"])) is none
+  expect broken_from(chained(), "bo", present, db => call_off(edit db, ["rug"])) == rule
+  ended = Moment.epoch() + 260m
+  expect broken_from(chained(), "bo", ended, db => call_off(edit db, ["sofa", "rug"])) == rule
+
+  var unrelated = sample()
+  unrelated.jobs.put("rug", booked(230, ["ann", "cy"]))
+  expect broken_from(unrelated, "bo", present, db => call_off(edit db, ["sofa", "rug"])) == rule
 }
 
 fn finish(edit db: State, id: Str, crew: List<Text>) {

@@ -30,7 +30,8 @@ pub fn FreeTimes.new(spans: [Span]) -> FreeTimes {
   FreeTimes { spans }
 }
 
-pub type Reason = called_off | dropped_out | moved_out | missed
+// `waited_on` names a job that this one comes after, whose crew fell through.
+pub type Reason = called_off | dropped_out | moved_out | missed | waited_on(title: Text)
 
 // Why a job that had a crew is back on the list. `person` is who called it off, or who left.
 pub data Setback { reason: Reason, person: Text, span: Span }
@@ -50,6 +51,9 @@ pub fn Job.span_for(self, person_id: Str) -> Span? {
 
   if @booking is some(booking) and booking.crew.has(person_id) { booking.span } else { none }
 }
+
+// Whether it's confirmed for a time that hasn't ended.
+pub fn Job.is_due(self, now: Int) -> Bool { @booking is some(booking) and now < booking.span.end }
 
 pub data DoneJob { details: Details, booking: Booking, marked_by: Text, marked_at: Moment }
 
@@ -169,6 +173,18 @@ pub State is saved_state.Stored {
       rules.crews_keep_to_hours(before, after),
     )
     proved require kept_hours
+
+    kept_order = tx.keeps_rule(
+      "no job is confirmed until those before it are, to end by its start",
+      rules.crews_start_in_order(before, after),
+    )
+    proved require kept_order
+
+    kept_chains = tx.keeps_rule(
+      "no crew stays due after a job whose own crew has gone",
+      rules.later_crews_go_too(before, after, tx),
+    )
+    proved require kept_chains
 
     kept_leavers = tx.keeps_rule(
       "nobody who moves out stays confirmed for a job that hasn't ended",

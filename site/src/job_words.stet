@@ -103,6 +103,8 @@ pub fn setback(home: Home, last: Setback) -> Text {
     :dropped_out => "{name} dropped out of the last crew ({when})."
     :moved_out => "{name} was in the last crew ({when}), and has moved out."
     :missed => "The last try didn't happen ({when})."
+    :waited_on(title) =>
+      "The last crew ({when}) was called off: it was waiting on “{title}”, which lost its own."
   }
 }
 

@@ -1,0 +1,146 @@
+import calls { Seen }
+import tasks
+import test_tabs { BrowserTab, css }
+import server/scenarios { Checkpoint, checkpoint, wait }
+import ./board { booking, proposal, stage }
+import ./crews { Proposal }
+import ./house { between, House, Resident, wait_until }
+import ./main { play }
+import ./order { Chain, confirm, hour_long, list_chain }
+import ./people
+
+with scenarios, test_tabs
+
+// On Saturday, Ann and Bo do the room at 10:00, Olga and Cy the carpet at 11:00, and Olga and Ann
+// the bed at 12:00. Their emails have arrived.
+fn confirm_chain() -> Chain {
+  chain = list_chain()
+  for id in [chain.room, chain.carpet, chain.bed] { _ = confirm(chain.people.olga, id) }
+  wait(1m)
+  chain
+}
+
+fn with_crews(viewer: Resident) -> List<Text> {
+  cards = viewer.client.send(Server.board.cards())
+  cards.filter(it => it.stage is :confirmed(_)).map(it => Text(it.details.title))
+}
+
+fn crew_of(viewer: Resident, id: Str) -> Seen<Proposal> {
+  :confirmed(confirmed) = stage(viewer, id) else panic("it has no crew")
+  proposal(viewer, id, confirmed)
+}
+
+// Waits for the mail, and returns the jobs that Olga, Ann, Bo and Cy have each had a call-off for.
+fn call_offs(since: Checkpoint) -> List<Text> {
+  wait(1m)
+  ["admin", "ann", "bo", "cy"].map(name => {
+    titles = since.outgoing_calls("MAIL {name}@example.com").map(mail => {
+      subject = mail.header("subject")
+      Text(subject.strip_prefix("Called off: “")?.cut_text("”").0 else panic("it's no call-off"))
+    })
+
+    titles.sorted().join(" ")
+  })
+}
+
+fn accept(tab: BrowserTab, label: Str) { tab.click(css("dialog button", text: label)) }
+
+test "a drop-out calls off the chain, and those crews are told and keep their free times" {
+  play(() => {
+    chain = confirm_chain()
+    House { olga, ann, bo, cy } = chain.people
+    (since, tab) = (checkpoint(), bo.client.open_tab("/"))
+    tab.click("Drop out: Room")
+    accept(tab, "Drop out")
+    expect with_crews(ann) == []
+    expect call_offs(since) == ["Bed Carpet", "Bed Room", "", "Carpet"]
+    expect [olga, ann, bo, cy].flat_map(it => it.free())
+      == ["09:00", "10:00", "11:00", "09:00"].map(from => between(:sat, from, "14:00"))
+    expect stage(ann, chain.room) == :suggested(booking(:sat, "11:00", "12:00", [ann, bo]))
+    expect tab.texts(css("#next-in-line small"))
+      == [("11:00 AM – 12:00 PM", "Room"), ("12:00 PM – 1:00 PM", "Carpet")].map(
+        ((when, title)) => {
+          "The last crew (Sat, Mar 6, {when}) was called off: it was waiting on “{title}”, which lost its own."
+        }
+      )
+  })
+}
+
+test "so does a move out or a call-off, and whoever made it isn't emailed" {
+  play(() => {
+    House { olga, ann, .. } = confirm_chain().people
+    (since, tab) = (checkpoint(), olga.client.open_tab("/"))
+    if each(true, false) {
+      tab.visit("/people")
+      tab.click("Change Bo")
+      tab.click("Move out…")
+      accept(tab, "Move out")
+      expect call_offs(since) == ["", "Bed Room", "", "Carpet"]
+    } else {
+      tab.click("Call off: Room")
+      accept(tab, "Call it off")
+      expect call_offs(since) == ["", "Bed Room", "Room", "Carpet"]
+    }
+
+    expect with_crews(ann) == []
+  })
+}
+
+test "the chain stops at a job whose time has ended, which can still be marked done" {
+  (clock, has_ended) = each(("11:30", false), ("11:59", false), ("12:00", true), ("12:10", true))
+  play(() => {
+    chain = confirm_chain()
+    House { ann, cy, .. } = chain.people
+    wait_until(:sat, clock)
+    tab = ann.client.open_tab("/")
+    tab.click("It didn't happen: Room")
+    accept(tab, "It didn't happen")
+    expect with_crews(ann) == if has_ended { ["Carpet", "Bed"] } else { [] }
+    if has_ended {
+      cy.client.send(Server.crews.mark_done(crew_of(cy, chain.carpet)))
+    }
+  })
+}
+
+test "it stops at a job that's done out of turn, and never runs backward" {
+  play(() => {
+    chain = confirm_chain()
+    olga = chain.people.olga
+    if each(true, false) {
+      olga.client.send(Server.crews.mark_done(crew_of(olga, chain.carpet)))
+      olga.client.send(Server.crews.call_off(crew_of(olga, chain.room)))
+      expect with_crews(olga) == ["Bed"]
+    } else {
+      olga.client.send(Server.crews.call_off(crew_of(olga, chain.bed)))
+      expect with_crews(olga) == ["Room", "Carpet"]
+    }
+  })
+}
+
+test "a crew that goes for several reasons is told once" {
+  play(() => {
+    chain = confirm_chain()
+    olga = chain.people.olga
+    _ = confirm(olga, olga.list(hour_long("Lamp", [chain.room, chain.bed])))
+    wait(1m)
+    (since, tab) = (checkpoint(), olga.client.open_tab("/people"))
+    tab.click("Change Ann")
+    tab.click("Move out…")
+    accept(tab, "Move out")
+    expect call_offs(since) == ["", "", "Lamp Room", "Carpet Lamp"]
+  })
+}
+
+test "a confirmation that races a drop-out never leaves its job without the one before" {
+  play(() => {
+    chain = list_chain()
+    House { olga, bo, cy, .. } = chain.people
+    dropping = Server.crews.drop_out(confirm(olga, chain.room))
+    carpet = proposal(olga, chain.carpet, booking(:sat, "11:00", "12:00", [olga, cy]))
+    racing = [(bo, dropping), (olga, Server.crews.confirm(carpet))]
+    simulate(only: [], () => {
+      refusals = tasks.map_index(2, i => racing[i].0.refusal(racing[i].1))
+      expect with_crews(olga) == if refusals[0] is none { [] } else { ["Room", "Carpet"] }
+    })
+  })
+}
