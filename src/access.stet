@@ -1,7 +1,7 @@
 // Who may see and do what. Queries and mutations get their rows from these functions, and don't
 // test the caller themselves.
 import calls
-import server/backend { Tx, User }
+import server/backend { Staff, Tx, User }
 import server/private_rows
 import ../share/span { Span }
 import ./board_spec
@@ -12,6 +12,7 @@ import ./state { DoneJob, Job, Person, State }
 pub check Viewer { pub readonly id: Text, pub readonly is_organizer: Bool }
 
 pub fn viewer(db: State, user: User) -> Viewer { admit(db, user.id, user.role) }
+pub fn organizer(db: State, staff: Staff) -> Viewer { admit(db, staff.id, staff.role) }
 
 // A mutation takes its caller from the transaction, which is where the rules look.
 pub fn writer(db: State, tx: Tx) -> Viewer { admit(db, tx.user_id, tx.role) }

@@ -11,6 +11,7 @@ import ./jobs
 import ./main { play }
 import ./people { id_of, invited }
 import ./free_times
+import ./timetable
 
 // This finds each export by itself, so it also covers any that's added later.
 test "outsiders can use no route, and housemates none of the organizer's" with scenarios {
@@ -68,7 +69,10 @@ fn set_up_users(name: Str) -> Customer {
   organizer.send(Server.crews.call_off(confirm_a_job(organizer, crew, :thu)))
   housemate.client.send(Server.crews.drop_out(confirm_a_job(organizer, crew, :fri)))
   housemate.client.send(Server.crews.mark_done(confirm_a_job(organizer, crew, :sat)))
-  _ = confirm_a_job(organizer, crew, :sun)
+  first = confirm_a_job(organizer, crew, :wed).value.job_id
+  _ = confirm_a_job(organizer, crew, :sun, after: [first])
+  _ = housemate.client.send(Server.crews.going_too(first))
+  _ = organizer.send(Server.people.going_too(housemate.id))
   edit_and_remove_a_job(crew)
   Customer {
     people: [housemate.client],
@@ -90,11 +94,17 @@ fn withdraw_an_invitation(organizer: TestClient, name: Str) {
   organizer.send(invitation)
 }
 
-// The search replays this. So each job has its own day, or every replay would clash with the one
-// that stays confirmed.
-fn confirm_a_job(organizer: TestClient, people: [Resident], day: Day) -> Seen<Proposal> {
+// The search replays this. So each job has its own day, or every replay would clash with those
+// that stay confirmed.
+fn confirm_a_job(
+  organizer: TestClient,
+  people: [Resident],
+  day: Day,
+  after: List<Text> = [],
+) -> Seen<Proposal> {
   crew = people.map(person => person.id)
-  details = Details { title: "Move the sofa", minutes: 60, required: crew }
+  hours = timetable.hours("10:00", "12:00")
+  details = Details { title: "Move the sofa", minutes: 60, required: crew, hours, after }
   for person in people { person.offer(day, "10:00", "12:00") }
 
   job_id = people[0].list(details)

@@ -1,6 +1,6 @@
 // Confirming a crew, and the ways that one ends.
 import calls { Seen }
-import server/backend { Tx }
+import server/backend { Now, Tx, User }
 import ../share/job { Booking, Details }
 import ../share/span { covers, minute_of, Span }
 import ./access { Viewer }
@@ -8,7 +8,7 @@ import ./board_spec
 import ./crew_mail
 import ./free_times
 import ./household
-import ./order
+import ./order { JobName }
 import ./roles
 import ./state { DoneJob, Job, Reason, Setback, State }
 import ./timetable { Limit }
@@ -144,16 +144,39 @@ export mutation mark_done(edit db: State, edit tx: Tx, seen: Seen<Proposal>) {
   }
 }
 
-export mutation call_off(edit db: State, edit tx: Tx, seen: Seen<Proposal>) {
+// The later jobs that would lose their crews along with this one, for the question beforehand.
+export query going_too(user: User, db: State, now: Now, id: Text) -> List<JobName> {
+  claim if succeeds { db.lives_here(user.id) }
+
+  going_with(db, access.viewer(db, user), [id], now)
+}
+
+pub fn going_with(db: State, viewer: Viewer, fallen: [Text], now: Moment) -> List<JobName> {
+  listings = access.jobs(db, viewer)
+  later = order.falling_with(listings, fallen, minute_of(now))
+  listings.filter(((id, _)) => later.has(id)).map(((id, job)) => JobName { id, title: job.details.title })
+}
+
+// `named` has the ids of the jobs that the question named. Whoever answers it gets no email, so they
+// might turn up for one that it left out.
+pub fn check_all_named(going: [JobName], named: [Text]) {
+  if going.first_where(it => not named.has(it.id)) is some(unnamed) {
+    fail calls.invalid("“{unnamed.title}” would now lose its crew too, so nothing has changed. Try again.")
+  }
+}
+
+export mutation call_off(edit db: State, edit tx: Tx, seen: Seen<Proposal>, named: List<Text> = []) {
   writer = access.writer(db, tx)
   job_id = confirmed(db, writer, seen, :call_off).job_id
+  check_all_named(going_with(db, writer, [job_id], tx.now), named)
   release(edit db, edit tx, [job_id], :called_off, writer.id)
 }
 
 // This also withdraws the time, or the same crew would be suggested for it straight away.
-export mutation drop_out(edit db: State, edit tx: Tx, seen: Seen<Proposal>) {
+export mutation drop_out(edit db: State, edit tx: Tx, seen: Seen<Proposal>, named: List<Text> = []) {
   writer = access.writer(db, tx)
   Proposal { job_id, booking, .. } = confirmed(db, writer, seen, :drop_out)
+  check_all_named(going_with(db, writer, [job_id], tx.now), named)
   release(edit db, edit tx, [job_id], :dropped_out, writer.id)
   free = span.minus(access.free_times(db, writer, writer.id), booking.span)
   free_times.save(edit db, writer, free, minute_of(tx.now))
@@ -173,7 +196,7 @@ pub fn release_leaver(edit db: State, edit tx: Tx, leaver_id: Str) {
 }
 
 // The ids of the jobs that someone is confirmed for, and whose time hasn't ended.
-fn still_due(db: State, person_id: Str, now: Moment) -> List<Text> {
+pub fn still_due(db: State, person_id: Str, now: Moment) -> List<Text> {
   db.jobs.all().keys().filter(id => {
     db.jobs.get(id)?.span_for(person_id) is some(taken) and taken.end > minute_of(now)
   })

@@ -43,6 +43,10 @@ fn call_offs(since: Checkpoint) -> List<Text> {
   })
 }
 
+fn question(tab: BrowserTab) -> Text { tab.texts(css("dialog p"))[0] }
+
+const both_go = " “Carpet” and “Bed” have to come afterward, so their crews are called off too."
+
 fn accept(tab: BrowserTab, label: Str) { tab.click(css("dialog button", text: label)) }
 
 test "a drop-out calls off the chain, and those crews are told and keep their free times" {
@@ -51,6 +55,7 @@ test "a drop-out calls off the chain, and those crews are told and keep their fr
     House { olga, ann, bo, cy } = chain.people
     (since, tab) = (checkpoint(), bo.client.open_tab("/"))
     tab.click("Drop out: Room")
+    expect question(tab).ends_with(both_go)
     accept(tab, "Drop out")
     expect with_crews(ann) == []
     expect call_offs(since) == ["Bed Carpet", "Bed Room", "", "Carpet"]
@@ -74,10 +79,12 @@ test "so does a move out or a call-off, and whoever made it isn't emailed" {
       tab.visit("/people")
       tab.click("Change Bo")
       tab.click("Move out…")
+      expect question(tab).ends_with(both_go)
       accept(tab, "Move out")
       expect call_offs(since) == ["", "Bed Room", "", "Carpet"]
     } else {
       tab.click("Call off: Room")
+      expect question(tab).ends_with(both_go)
       accept(tab, "Call it off")
       expect call_offs(since) == ["", "Bed Room", "Room", "Carpet"]
     }
@@ -94,6 +101,7 @@ test "the chain stops at a job whose time has ended, which can still be marked d
     wait_until(:sat, clock)
     tab = ann.client.open_tab("/")
     tab.click("It didn't happen: Room")
+    expect question(tab).ends_with(if has_ended { "nobody gets the minutes." } else { both_go })
     accept(tab, "It didn't happen")
     expect with_crews(ann) == if has_ended { ["Carpet", "Bed"] } else { [] }
     if has_ended {
@@ -131,16 +139,56 @@ test "a crew that goes for several reasons is told once" {
   })
 }
 
+test "nothing goes if a job that the question didn't name has been confirmed meanwhile" {
+  (address, presses, answer) = each(
+    ("/", "Drop out: Carpet", "Drop out"),
+    ("/", "Call off: Carpet", "Call it off"),
+    ("/people", "Change Cy|Move out…", "Move out"),
+  )
+
+  play(() => {
+    chain = list_chain()
+    olga = chain.people.olga
+    for id in [chain.room, chain.carpet] { _ = confirm(olga, id) }
+    tab = olga.client.open_tab(address)
+    for label in presses.split('|') { tab.click(label) }
+    expect not question(tab).contains("Bed")
+    _ = confirm(olga, chain.bed)
+    wait(5s)
+    accept(tab, answer)
+    expect tab.is_visible("“Bed” would now lose its crew too, so nothing has changed. Try again.")
+    expect with_crews(chain.people.cy) == ["Room", "Carpet", "Bed"]
+
+    for label in presses.split('|') { tab.click(label) }
+    expect question(tab).ends_with(" “Bed” has to come afterward, so its crew is called off too.")
+    accept(tab, answer)
+    expect with_crews(olga) == ["Room"]
+  })
+}
+
 test "a confirmation that races a drop-out never leaves its job without the one before" {
   play(() => {
     chain = list_chain()
     House { olga, bo, cy, .. } = chain.people
-    dropping = Server.crews.drop_out(confirm(olga, chain.room))
+    dropping = Server.crews.drop_out(confirm(olga, chain.room), [chain.carpet])
     carpet = proposal(olga, chain.carpet, booking(:sat, "11:00", "12:00", [olga, cy]))
     racing = [(bo, dropping), (olga, Server.crews.confirm(carpet))]
     simulate(only: [], () => {
       refusals = tasks.map_index(2, i => racing[i].0.refusal(racing[i].1))
-      expect with_crews(olga) == if refusals[0] is none { [] } else { ["Room", "Carpet"] }
+      expect refusals[0] is none and with_crews(olga) == []
     })
+  })
+}
+
+test "a crash or a failing disk calls off the whole chain or none of it" {
+  set_time_limit(2m)
+  play(() => {
+    chain = confirm_chain()
+    bo = chain.people.bo
+    dropping = Server.crews.drop_out(crew_of(bo, chain.room), [chain.carpet, chain.bed])
+    simulate(() => { _ = bo.refusal(dropping) })
+    wait(1m)
+    has_dropped_out = bo.free() == [between(:sat, "11:00", "14:00")]
+    expect with_crews(bo) == if has_dropped_out { [] } else { ["Room", "Carpet", "Bed"] }
   })
 }

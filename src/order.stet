@@ -2,6 +2,8 @@
 import ../share/job { Details }
 import ./state { Job }
 
+pub data JobName { key id: Text, title: Text }
+
 // Those of `jobs` that this one comes directly after.
 pub fn earlier(jobs: [(Text, Job)], job: Details) -> List<Job> {
   jobs.filter(((id, _)) => job.after.has(id)).map(((_, other)) => other)

@@ -5,7 +5,7 @@
 // People choose their own passwords, by a link that's mailed to them.
 import calls
 import fields
-import server/backend { After, Staff, Tx }
+import server/backend { After, Now, Staff, Tx }
 import server/members
 import server/password_reset
 import ../share/job { max_housemates }
@@ -13,6 +13,7 @@ import ./access
 import ./account
 import ./account_mail
 import ./crews
+import ./order { JobName }
 import ./roles { Role }
 import ./state { database, Person, State }
 
@@ -109,9 +110,24 @@ export mutation set_role(staff: Staff, edit _db: State, edit tx: Tx, id: Text, r
   members.set_role(edit tx, id, role.rank(), members.as_staff(staff), database)
 }
 
+// The jobs that come after this person's, and would lose their crews if they moved out.
+export query going_too(staff: Staff, db: State, now: Now, id: Text) -> List<JobName> {
+  claim if succeeds { db.lives_here(staff.id) }
+
+  crews.going_with(db, access.organizer(db, staff), crews.still_due(db, id, now), now)
+}
+
 // They're signed out, and can't sign in again.
-export mutation move_out(staff: Staff, edit db: State, edit tx: Tx, id: Text) {
+export mutation move_out(
+  staff: Staff,
+  edit db: State,
+  edit tx: Tx,
+  id: Text,
+  named: List<Text> = [],
+) {
   members.disable(edit tx, id, members.as_staff(staff), database)
+  going = crews.going_with(db, access.writer(db, tx), crews.still_due(db, id, tx.now), tx.now)
+  crews.check_all_named(going, named)
   record_departure(edit db, edit tx, id)
 }
 

@@ -11,6 +11,7 @@ import ../../src/crews { Proposal }
 import ../../src/free_times
 import ../../src/household { Home }
 import ./calendar { Calendar }
+import ./job_words
 import ./names { names_of }
 
 pub view ConfirmButton(card: Card, booking: Booking, ...button) {
@@ -45,34 +46,35 @@ pub view CrewButtons(home: Home, card: Card, booking: Booking) {
     }
   }
 
+  // If they accept, this returns the ids of the later jobs that the question named.
+  fn ask(question: Text, outcome: Text, accept: Text, is_destructive: Bool = false) -> List<Text>? {
+    going = await Server.crews.going_too(card.id)
+    detail = job_words.with_going(outcome, going)
+    is_sure = await dialog.confirm(question, detail: detail, accept: accept, is_destructive: is_destructive)
+    if is_sure { going.map(job => job.id) } else { none }
+  }
+
   fn drop_out() {
-    detail = "The job goes back on the list, and you'll no longer be free at that time."
-    if await dialog.confirm("Drop out of “{@title}”?", detail: detail, accept: "Drop out") {
-      await Server.crews.drop_out(@decision.seen)
-    }
+    outcome = "The job goes back on the list, and you'll no longer be free at that time."
+    named = (await ask("Drop out of “{@title}”?", outcome, "Drop out")) else return
+    await Server.crews.drop_out(@decision.seen, named)
   }
 
   fn mark_missed() {
-    is_sure = await dialog.confirm(
-      "Say that “{@title}” didn't happen?",
-      detail: no_minutes,
-      accept: "It didn't happen",
-      is_destructive: true,
-    )
-
-    if is_sure { await Server.crews.drop_out(@decision.seen) }
+    question = "Say that “{@title}” didn't happen?"
+    named = (await ask(question, no_minutes, "It didn't happen", is_destructive: true)) else return
+    await Server.crews.drop_out(@decision.seen, named)
   }
 
   fn call_off() {
-    detail = if @has_ended {
+    outcome = if @has_ended {
       no_minutes
     } else {
       "The job goes back on the list, and everyone keeps their free times."
     }
 
-    if await dialog.confirm("Call off this crew?", detail: detail, accept: "Call it off") {
-      await Server.crews.call_off(@decision.seen)
-    }
+    named = (await ask("Call off this crew?", outcome, "Call it off")) else return
+    await Server.crews.call_off(@decision.seen, named)
   }
 
   if card.allowed.has(:mark_done) {

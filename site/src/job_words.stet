@@ -6,6 +6,7 @@ import ../../share/limits { Dates, Hours, Weekday }
 import ../../share/span { minutes_a_day }
 import ../../src/board { Card }
 import ../../src/household { Home }
+import ../../src/order { JobName }
 import ../../src/outlook { Obstacle }
 import ../../src/state { Setback }
 import ./calendar { Calendar, length }
@@ -105,6 +106,16 @@ pub fn setback(home: Home, last: Setback) -> Text {
     :missed => "The last try didn't happen ({when})."
     :waited_on(title) =>
       "The last crew ({when}) was called off: it was waiting on “{title}”, which lost its own."
+  }
+}
+
+// Adds the later jobs that would lose their crews to what a question says.
+pub fn with_going(detail: Str, going: [JobName]) -> Text {
+  titles = all_quoted(going.map(job => job.title))
+  match going.size {
+    0 => detail
+    1 => "{detail} {titles} has to come afterward, so its crew is called off too."
+    else => "{detail} {titles} have to come afterward, so their crews are called off too."
   }
 }
 

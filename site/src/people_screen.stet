@@ -6,6 +6,7 @@ import widgets/dialog
 import widgets/menus { Menu, MenuItem }
 import widgets/toasts
 import ../../src/people { Account }
+import ./job_words
 import ./layout { Field, Shell }
 import ./names { Person }
 import ./settings_forms { HouseholdForm }
@@ -62,10 +63,12 @@ view AccountMenu(account: Account) {
   action move_out() {
     skip if running
 
-    detail = "They'll be signed out, and the crews that they're in will be called off."
+    going = await Server.people.going_too(account.id)
+    outcome = "They'll be signed out, and the crews that they're in will be called off."
+    detail = job_words.with_going(outcome, going)
     question = "Move {account.name} out?"
     if await dialog.confirm(question, detail: detail, accept: "Move out", is_destructive: true) {
-      await Server.people.move_out(account.id)
+      await Server.people.move_out(account.id, going.map(job => job.id))
     }
   }
 
