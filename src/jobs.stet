@@ -3,7 +3,7 @@ import calls { Edit, Seen }
 import server/backend { Tx, User }
 import ../share/job { Details, max_earlier_jobs }
 import ./access { Viewer }
-import ./order
+import ./order { JobName }
 import ./state { Job, State }
 
 // This bounds the work of planning. Jobs that are done don't count.
@@ -16,6 +16,14 @@ export query to_edit(user: User, db: State, id: Text) -> Details {
   claim if succeeds { db.lives_here(user.id) }
 
   access.job(db, access.viewer(db, user), id, :change).details
+}
+
+// The jobs that another could come after.
+export query names(user: User, db: State) -> List<JobName> {
+  claim if succeeds { db.lives_here(user.id) }
+
+  listings = access.jobs(db, access.viewer(db, user))
+  listings.map(((id, job)) => JobName { id, title: job.details.title })
 }
 
 // Returns the new job's id.

@@ -179,3 +179,64 @@ fn status(tab: BrowserTab) -> Text {
   tab.reload()
   tab.texts(css("#status"))[0]
 }
+
+// ## The form
+
+fn pick(tab: BrowserTab, title: Str) {
+  tab.type("Comes after", title)
+  tab.click(css("[role=option]", text: title))
+}
+
+test "the jobs that one comes after are picked in its form, and one that leaves the list goes" {
+  play(() => {
+    Chain { people, room, carpet, bed } = list_chain()
+    ann = people.ann
+    tab = ann.client.open_tab("/jobs/new")
+    tab.type("What needs doing?", "Lamp")
+    tab.click("Limit when it can be done")
+    for title in ["Room", "Carpet", "Bed"] { pick(tab, title) }
+    tab.click("List the job")
+    expect tab.texts(css(".limits")) == ["After “Room”, “Carpet”, and “Bed”"]
+
+    tab.click("Edit")
+    expect tab.is_visible("Comes after") and tab.count(css(".chip")) == 3
+    listing = Listing { id: bed, details: hour_long("Bed", [carpet]) }
+    ann.client.send(Server.jobs.remove(Seen.of(listing)))
+    expect becomes_true(5s, () => tab.count(css(".chip")) == 2)
+    is_changed = each(true, false)
+    if is_changed { tab.press_in("Comes after", "backspace") }
+    tab.click("Save")
+    id = tab.address().strip_prefix("/jobs/") else panic("it isn't a job's screen")
+    expect ann.client.send(Server.jobs.to_edit(id)).after
+      == if is_changed { [room] } else { [room, carpet] }
+  })
+}
+
+test "a job's form doesn't offer the job itself, and says why a circle is refused" {
+  play(() => {
+    Chain { people, room, .. } = list_chain()
+    tab = people.ann.client.open_tab("/jobs/{room}/edit")
+    tab.click("Limit when it can be done")
+    tab.click("Comes after")
+    expect tab.texts(css("[role=option]")) == ["Carpet", "Bed"]
+    pick(tab, "Bed")
+    tab.click("Save")
+    expect tab.is_visible(circular)
+  })
+}
+
+test "on a phone, a job can be listed without scrolling, and a long title that it waits for wraps" {
+  play(() => {
+    ann = move_in_to_london().ann
+    tab = ann.client.open_tab("/jobs/new")
+    tab.resize(390, 800)
+    button = tab.bounding_box("List the job")
+    expect button.y + button.height <= tab.bounding_box(css("nav")).y
+
+    id = ann.list(hour_long("Bed", [ann.list(hour_long("W".repeat(80)))]))
+    for address in ["/", "/jobs/{id}", "/jobs/{id}/edit"] {
+      tab.visit(address)
+      expect not tab.overflows_horizontally(css("html"))
+    }
+  })
+}

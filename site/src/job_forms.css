@@ -1,4 +1,5 @@
 .job-form { width: 100%; max-width: 38rem; margin-inline: auto }
+details { margin-block: -0.75rem; border: 0 }
 
 .choices, .weekdays { display: flex; flex-wrap: wrap; gap: 0.5rem }
 :is(.choices, .weekdays) label {

@@ -1,7 +1,9 @@
 // The screens for listing a job and for editing one.
 import editing { Draft }
 import router
-import ../../share/job { Details }
+import text_search
+import widgets/combobox
+import ../../share/job { Details, max_earlier_jobs }
 import ../../share/limits { Dates, Hours, Weekday }
 import ../../src/household { Home }
 import ../../src/jobs
@@ -48,7 +50,7 @@ view EditJobScreen(id: Text) at "/jobs/{id}/edit" in Shell {
     }
   >
     <h1>"Edit a job"</h1>
-    <JobFields details={edit @draft} home={@home}/>
+    <JobFields details={edit @draft} home={@home} own_id={id}/>
     <footer>
       <button class="primary">"Save"</button>
       <button type="button" on.click={router.return_to("/jobs/{id}")}>"Cancel"</button>
@@ -56,7 +58,7 @@ view EditJobScreen(id: Text) at "/jobs/{id}/edit" in Shell {
   </form>
 }
 
-view JobFields(edit details: Draft<Details>, home: Home) {
+view JobFields(edit details: Draft<Details>, home: Home, own_id: Text? = none) {
   // Someone who has moved out keeps their box until it's unticked.
   live leavers = home.former_housemates.filter(it => @details.required.value()?.has(it.id) == true)
 
@@ -100,12 +102,19 @@ view JobFields(edit details: Draft<Details>, home: Home) {
       ></textarea>
     </label>
   </div>
-  <LimitFields details={edit @details} home={home}/>
+  <LimitFields details={edit @details} home={home} own_id={own_id}/>
 }
 
 // Most jobs have no limits, so these start folded away.
-view LimitFields(edit details: Draft<Details>, home: Home) {
+view LimitFields(edit details: Draft<Details>, home: Home, own_id: Text?) {
+  var search = ""
+  live listed = Server.jobs.names()
+  live others = (@listed else [])
+    .filter(job => job.id != own_id)
+    .map(job => combobox.Option { value: job.id, label: job.title })
+  live earlier = @others.filter(job => @details.after.value()?.has(job.value) == true)
   live has_limits = @details.dates.value() != Dates {} or @details.hours.value() != Hours {}
+    or not @earlier.is_empty()
   var has_had_limits = @has_limits
 
   // A reload, or someone else's edit, can bring one. Clearing the last doesn't fold them again.
@@ -148,6 +157,19 @@ view LimitFields(edit details: Draft<Details>, home: Home) {
           "With no day ticked, any will do. Leave “Until” blank for midnight."
           if not home.is_set_up { " These are in UTC until the household's time zone is set." }
         </small>
+      </fieldset>
+      <fieldset form-part={edit @details.after}>
+        <legend>"After other jobs"</legend>
+        <combobox.MultiSelect
+          aria-label="Comes after"
+          placeholder="Choose a job"
+          chosen={@earlier}
+          options={@others.filter(job => text_search.contains(job.label, @search))}
+          no_options="No other job matches."
+          on.search={@search = value}
+          on.change={@details.after.set(value.map(job => job.value))}
+        />
+        <small>"Up to {max_earlier_jobs}. It gets a time once they're all confirmed."</small>
       </fieldset>
     </div>
   </details>

@@ -1,4 +1,5 @@
 blockquote { border-inline-start: 3px solid var(--primary); color: var(--foreground); white-space: pre-line; overflow-wrap: anywhere }
 .columns { align-items: stretch; gap: 1rem }
+#status { overflow-wrap: anywhere }
 #status h2 { font-size: clamp(1.15rem, 4vw, 1.45rem) }
 .row:empty { display: none }
