@@ -1,16 +1,19 @@
 // Runs generated actions on the real server and on a plain model of NOTES.md, and compares them
 // after each. The model counts time in quarter hours from 09:15, and people in the order that they
 // joined, so 0 is the organizer.
-import calls { ExportCall, Seen }
+import calls { Edit, ExportCall, Seen }
+import time
 import server/scenarios { kill, start, wait }
 import ../share/job { Booking, Details }
-import ../share/span { Span }
+import ../share/limits { Hours }
+import ../share/span { moment_of, Span }
 import ./account { signed_in }
 import ./board
 import ./crews { Proposal }
 import ./free_times
 import ./history
 import ./house { at, House, move_in, Resident }
+import ./jobs
 import ./main { play }
 import ./people
 
@@ -18,6 +21,7 @@ with scenarios
 
 const slots = 8
 const everyone = [0, 1, 2, 3]
+const all_jobs = [0, 1, 2, 3]
 
 type Who = Int where 0 <= it <= 3
 type Slot = Int where 0 <= it < slots
@@ -25,7 +29,16 @@ type Which = Int where 0 <= it <= 3
 type Slots = Int where 1 <= it <= 3
 type Hands = Int where 2 <= it <= 3
 
-type Need { length: Slots, hands: Hands, required: Who? }
+// A job's hours begin at `from`, and are `slack` slots longer than it is.
+type Window { from: Slot, slack: Slot }
+
+type Need {
+  length: Slots,
+  hands: Hands,
+  required: Who?,
+  window: Window? = none,
+  follows_previous: Bool = false,
+}
 
 type Action =
   | offer(Who, Slot)
@@ -35,6 +48,7 @@ type Action =
   | mark_done(Which, Who)
   | drop_out(Which, Who)
   | call_off(Which)
+  | toggle_after(Which, Which)
   | move(Who)
   | wait
   | restart
@@ -45,10 +59,11 @@ type Actions = List<Action> where it.size <= 20
 
 type Shift { from: Int, until: Int, crew: List<Int> }
 
-// `first_shown` is its first suggestion, as on a screen that was left open.
+// `first_shown` is what was suggested before it had limits, as on a screen that was left open.
 type Chore {
   id: Text,
   need: Need,
+  after: List<Int>,
   first_shown: Shift?,
   shift: Shift? = none,
   is_done: Bool = false,
@@ -86,15 +101,49 @@ fn Model.minutes(self, who: Int, is_done: Bool) -> Int {
   counted.sum(it => it.need.length * 15)
 }
 
+fn Model.is_within_limits(self, chore: Chore, shift: Shift) -> Bool {
+  is_in_hours = chore.need.window.map(it => it.from <= shift.from <= it.from + it.slack) != false
+  is_in_hours and chore.after.all(which => {
+    earlier = @chores[which]
+    earlier.is_done or (earlier.shift is some(first) and first.until <= shift.from)
+  })
+}
+
+// Whether the first is the second, or comes after it through jobs that are on the list.
+fn Model.leads_back(self, from: Int, to: Int) -> Bool {
+  not @chores[from].is_done and (from == to or @chores[from].after.any(it => @leads_back(it, to)))
+}
+
+fn Model.is_due(self, which: Int) -> Bool {
+  not @chores[which].is_done and @chores[which].shift is some(shift) and shift.until > @now
+}
+
+// The jobs that would lose their crews if these did.
+fn Model.going_with(self, fallen: [Int]) -> List<Int> {
+  var going = List<Int>()
+  for _ in @chores {
+    going =
+      all_jobs.filter(it => @is_due(it) and @chores[it].after.any(e => (fallen + going).has(e)))
+  }
+
+  going
+}
+
+fn Model.best(self, chore: Chore) -> Shift? {
+  @best_where(chore.need, shift => @is_within_limits(chore, shift))
+}
+
 // Tries every crew at every time. A tie goes to whoever joined first.
-fn Model.best(self, need: Need) -> Shift? {
+fn Model.best_where(self, need: Need, is_allowed: fn(Shift) -> Bool) -> Shift? {
   var found = List<Shift>()
   for from in 0..slots {
     for bits in 0..16 {
       crew = everyone.filter(who => (bits >> who) % 2 == 1)
       shift = Shift { from, until: from + need.length, crew }
       has_required = need.required.map(who => crew.has(who)) != false
-      if crew.size == need.hands and has_required and @works(shift) { found.push(shift) }
+      if crew.size == need.hands and has_required and @works(shift) and is_allowed(shift) {
+        found.push(shift)
+      }
     }
   }
 
@@ -112,9 +161,27 @@ fn span_of(from: Int, until: Int) -> Span {
   Span { start: at(:mon, "09:15") + from * 15, end: at(:mon, "09:15") + until * 15 }
 }
 
-fn Trial.details(self, need: Need) -> Details {
+fn Trial.ids(self, jobs: [Int]) -> List<Text> { jobs.map(which => @model.chores[which].id) }
+
+fn Need.hours(self) -> Hours {
+  window = @window else return Hours {}
+  allowed = span_of(window.from, window.from + @length + window.slack)
+  Hours {
+    from: time.time_of_day(moment_of(allowed.start)),
+    until: time.time_of_day(moment_of(allowed.end)),
+  }
+}
+
+fn Trial.details(self, need: Need, after: [Int]) -> Details {
   required = everyone.filter(who => need.required == who).map(who => @residents[who].id)
-  Details { title: "A job", minutes: need.length * 15, crew_size: need.hands, required }
+  Details {
+    title: "A job",
+    minutes: need.length * 15,
+    crew_size: need.hands,
+    required,
+    hours: need.hours(),
+    after: @ids(after),
+  }
 }
 
 fn Trial.booking(self, shift: Shift) -> Booking {
@@ -125,35 +192,54 @@ fn Trial.booking(self, shift: Shift) -> Booking {
 }
 
 fn Trial.seen(self, chore: Chore, shift: Shift) -> Seen<Proposal> {
-  Seen.of(Proposal { job_id: chore.id, details: @details(chore.need), booking: @booking(shift) })
+  Seen.of(Proposal {
+    job_id: chore.id,
+    details: @details(chore.need, chore.after),
+    booking: @booking(shift),
+  })
 }
 
 // Expects the server to accept the call just if the model allows it, and returns whether it did.
-fn Trial.send(self, who: Int, call: ExportCall<()>, is_allowed: Bool) -> Bool {
+fn Trial.send<T: Owned>(self, who: Int, call: ExportCall<T>, is_allowed: Bool) -> Bool {
   expect @residents[who].client.post_call(call).status() / 100 == if is_allowed { 2 } else { 4 }
   is_allowed
 }
 
 fn Trial.confirm(edit self, which: Which, proposed: Shift?) {
   (chore, shift) = (@model.chores[which], proposed else return)
-  is_allowed = chore.shift is none and @model.works(shift)
+  is_allowed = chore.shift is none and @model.works(shift) and @model.is_within_limits(chore, shift)
   if @send(0, Server.crews.confirm(@seen(chore, shift)), is_allowed) {
     @model.chores[which].shift = shift
   }
 }
 
+fn Trial.toggle_after(edit self, which: Which, earlier: Which) {
+  chore = @model.chores[which]
+  wanted = all_jobs.filter(it => chore.after.has(it) != (it == earlier))
+  change = Edit.of(@details(chore.need, chore.after), @details(chore.need, wanted))
+  is_allowed = chore.shift is none and not wanted.any(it => @model.leads_back(it, which))
+  if @send(0, Server.jobs.update(chore.id, change), is_allowed) {
+    @model.chores[which].after = wanted.filter(it => not @model.chores[it].is_done)
+  }
+}
+
+fn Trial.named(self, fallen: [Int]) -> List<Text> { @ids(@model.going_with(fallen)) }
+
+fn Trial.fall_through(edit self, fallen: [Int]) {
+  for which in fallen + @model.going_with(fallen) { @model.chores[which].shift = none }
+}
+
 fn Trial.move(edit self, who: Who) {
   id = @residents[who].id
+  theirs = all_jobs.filter(it => @model.is_due(it) and @model.chores[it].shift_for(who) is not none)
   if @model.gone.has(who) {
     @residents[0].client.send(Server.people.move_back_in(id))
     @residents[who].client = signed_in(["admin", "Ann", "Bo", "Cy"][who])
     @model.gone.swap_remove(who)
     for slot in 0..slots { @model.withdrawn.add((who, slot)) }
-  } else if @send(0, Server.people.move_out(id), who != 0) {
+  } else if @send(0, Server.people.move_out(id, @named(theirs)), who != 0) {
     @model.gone.add(who)
-    for edit chore in @model.chores {
-      if chore.shift_for(who) is some(shift) and shift.until > @model.now { chore.shift = none }
-    }
+    @fall_through(theirs)
   }
 }
 
@@ -172,7 +258,7 @@ fn Trial.act(edit self, action: Action) {
         @model.withdrawn.add((who, slot))
       }
     }
-    :confirm(which) => @confirm(which, @model.best(@model.chores[which].need))
+    :confirm(which) => @confirm(which, @model.best(@model.chores[which]))
     :confirm_stale(which) => @confirm(which, copy @model.chores[which].first_shown)
     :mark_done(which, who) => {
       chore = @model.chores[which]
@@ -184,17 +270,18 @@ fn Trial.act(edit self, action: Action) {
     :drop_out(which, who) => {
       chore = @model.chores[which]
       shift = chore.shift else return
-      call = Server.crews.drop_out(@seen(chore, shift))
+      call = Server.crews.drop_out(@seen(chore, shift), @named([which]))
       if @send(who, call, not @model.gone.has(who) and chore.shift_for(who) is not none) {
         for slot in shift.from..shift.until { @model.withdrawn.add((who, slot)) }
-        @model.chores[which].shift = none
+        @fall_through([which])
       }
     }
     :call_off(which) => {
       chore = @model.chores[which]
-      call = Server.crews.call_off(@seen(chore, chore.shift else return))
-      if @send(0, call, not chore.is_done) { @model.chores[which].shift = none }
+      call = Server.crews.call_off(@seen(chore, chore.shift else return), @named([which]))
+      if @send(0, call, not chore.is_done) { @fall_through([which]) }
     }
+    :toggle_after(which, earlier) => @toggle_after(which, earlier)
     :move(who) => @move(who)
     :wait => {
       wait(15m, jumps: 1)
@@ -213,13 +300,26 @@ fn Trial.compare(self) {
   expect cards.size == listed.size
   for chore in listed {
     card = cards.first_where(it => it.id == chore.id) else panic("a job isn't on the board")
-    best = @model.best(chore.need).map(shift => @booking(shift))
+    best = @model.best(chore).map(shift => @booking(shift))
     match card.stage {
       :confirmed(booking) => expect chore.shift.map(shift => @booking(shift)) == booking
       :suggested(booking) => expect chore.shift is none
         and best == Booking { ..booking, crew: booking.crew.sorted() }
-      :waiting(_) => expect chore.shift is none and best is none
+      :waiting(waiting) => {
+        expect chore.shift is none and best is none
+        is_held_up = chore.after.any(it => @model.chores[it].shift is none)
+        has_free_crew = @model.best_where(chore.need, _ => true) is not none
+        expect (waiting.obstacle is :waiting_for(_)) == is_held_up
+        expect (waiting.obstacle is :outside_limits) == (has_free_crew and not is_held_up)
+      }
     }
+  }
+
+  for which in all_jobs.filter(it => @model.is_due(it)) {
+    chore = @model.chores[which]
+    expect chore.shift is some(shift) and @model.is_within_limits(chore, shift)
+    expect @residents[0].client.send(Server.crews.going_too(chore.id)).map(it => it.id)
+      == @named([which])
   }
 
   totals = everyone
@@ -240,9 +340,11 @@ fn run(needs: [Need], actions: [Action]) {
       person.client.send(Server.free_times.offer([span_of(0, slots)]))
     }
 
-    for need in needs {
-      id = ann.list(trial.details(need))
-      trial.model.chores.push(Chore { id, need, first_shown: trial.model.best(need) })
+    for which, need in needs {
+      after = all_jobs.filter(it => need.follows_previous and it == which - 1)
+      id = ann.list(trial.details(need, after))
+      first_shown = trial.model.best_where(need, _ => true)
+      trial.model.chores.push(Chore { id, need, after, first_shown })
     }
 
     for action in [Action.confirm(0), :confirm(1)] + actions {
@@ -266,4 +368,22 @@ test "it agrees through a morning that has every kind of action" {
     :drop_out(1, 2), :offer(2, 2), :offer(2, 3),
     :confirm(2), :call_off(2), :confirm(2), :mark_done(2, 3), :mark_done(2, 2), :confirm_stale(3),
   ])
+}
+
+test "it agrees about a chain that forks and joins, and runs against the order of listing" {
+  short = Need { length: 1, hands: 2, required: none }
+  confirm_all = [Action.confirm(3), :confirm(2), :confirm(1), :confirm(0)]
+  set_up: List<Action> = [
+    :call_off(0), :call_off(1), :toggle_after(0, 1), :toggle_after(0, 2), :toggle_after(1, 3),
+    :toggle_after(2, 3), :toggle_after(3, 0), :confirm_stale(0),
+  ]
+  ending: List<Action> = each(
+    [:call_off(3)],
+    [:drop_out(3, 1)],
+    [:move(2)],
+    [:mark_done(2, 2), :call_off(3)],
+    [:wait, :wait, :wait, :drop_out(3, 1), :confirm(3), :call_off(2)],
+  )
+  needs = [short, Need { ..short, window: Window { from: 3, slack: 1 } }, short, short]
+  run(needs, set_up + confirm_all + ending + confirm_all)
 }
