@@ -82,10 +82,11 @@ fn stage_of(viewer: Viewer, outlook: Outlook, job: Job) -> Stage {
   }
 
   if job.booking is some(booking) { return :confirmed(booking) }
-  if outlook.earliest(job.details) is some(booking) { return :suggested(booking) }
+  search = outlook.earliest(job.details)
+  if search.booking is some(booking) { return :suggested(booking) }
 
   my_chance = outlook.earliest_with(job.details, viewer.id)
-  :waiting(Waiting { obstacle: outlook.obstacle(job.details), my_chance })
+  :waiting(Waiting { obstacle: outlook.obstacle(job.details, search.has_free_crew), my_chance })
 }
 
 // `choices` begins with the suggestion, and is empty if the job has none.

@@ -11,6 +11,8 @@ import ./planner { have_own_ids, Helper }
 import ./state { Job, State }
 import ./timetable
 
+const any_time = Span { start: 0, end: last_minute }
+
 // Nobody is free from `until` on.
 pub type Outlook { helpers: List<Helper>, jobs: List<(Text, Job)>,
   home: Zone, today: Date, pub readonly from: Minute, until: Minute }
@@ -66,12 +68,20 @@ fn helper_for(db: State, viewer: Viewer, id: Str) -> Helper {
   Helper { id, free: access.free_times(db, viewer, id), booked, minutes_helped }
 }
 
-pub fn Outlook.earliest(self, job: Details) -> Booking? {
+// `has_free_crew` says whether there would be a booking if the job had no limits.
+pub data Search { booking: Booking?, has_free_crew: Bool }
+
+// The search within the limits goes on from where the first stopped, so no time is tried twice.
+pub fn Outlook.earliest(self, job: Details) -> Search {
   claim every db: State {
-    if @reflects(db) { board_spec.is_best(db, job, @from, result) }
+    if @reflects(db) { board_spec.is_best(db, job, @from, result.booking) }
   }
 
-  @earliest_from(job, @from)
+  soonest = planner.suggest(job, @helpers, [any_time], @from)
+    else return Search { booking: none, has_free_crew: false }
+  has_limits = job.has_dates_or_hours() or not job.after.is_empty()
+  booking = if has_limits { @earliest_from(job, soonest.span.start) } else { soonest }
+  Search { booking, has_free_crew: true }
 }
 
 fn Outlook.earliest_from(self, job: Details, from: Minute) -> Booking? {
@@ -117,8 +127,6 @@ pub fn Outlook.choices(self, job: Details, count: Int) -> List<Booking> {
   found
 }
 
-const any_time = Span { start: 0, end: last_minute }
-
 // The earliest booking that there would be, if this person offered whatever time it took.
 pub fn Outlook.earliest_with(self, job: Details, person_id: Str) -> Booking? {
   var helpers = copy @helpers
@@ -141,17 +149,12 @@ pub type Obstacle =
   | never_together
 
 // Gives the first reason that applies to a job with no workable time.
-pub fn Outlook.obstacle(self, job: Details) -> Obstacle {
+pub fn Outlook.obstacle(self, job: Details, has_free_crew: Bool) -> Obstacle {
   if job.dates.last is some(last) and last < @today { return :last_day_passed }
 
-  earlier = @earlier(job)
-  awaited = earlier.filter(other => other.booking is none).map(other => Text(other.details.title))
+  awaited = @earlier(job).filter(it => it.booking is none).map(it => Text(it.details.title))
   if not awaited.is_empty() { return :waiting_for(awaited) }
-
-  has_limits = job.has_dates_or_hours() or not earlier.is_empty()
-  if has_limits and planner.suggest(job, @helpers, [any_time], @from) is not none {
-    return :outside_limits
-  }
+  if has_free_crew { return :outside_limits }
 
   everyone = @helpers.map(helper => helper.id)
   if job.required.first_where(id => not everyone.has(id)) is some(id) { return :moved_out(id) }

@@ -1,5 +1,5 @@
 #!/usr/bin/env python3
-"""Fills the built server to its limits: in two ways that make planning slow, and with crews."""
+"""Fills the built server to its limits: in ways that make planning slow, and with crews and chains."""
 import json
 import os
 import re
@@ -88,7 +88,7 @@ def start_afresh(people):
         person.call("free_times/withdraw", spans=[{"start": 0, "end": 4_000_000_000}])
 
 
-def check_one_short(people):
+def check_one_short(people, **limits):
     # The 19 who are required are nearly always free, so each of them is looked at for every start.
     first = int(time.time()) // 60 + 1440
     for number, person in enumerate(people[:-1]):
@@ -97,7 +97,7 @@ def check_one_short(people):
 
     required = [person["id"] for person in people[0].call("household/home")["housemates"][:-1]]
     for _ in range(JOBS):
-        details = {"title": "Raise the barn", "crew_size": PEOPLE, "required": required}
+        details = {"title": "Raise the barn", "crew_size": PEOPLE, "required": required} | limits
         people[1].call("jobs/add", details=details)
 
     assert all("waiting" in stage for stage in timed_stages(people[0]))
@@ -127,6 +127,32 @@ def check_full_crews(people):
     assert [len(it["free"]) for it in schedules] == [SPANS] * (PEOPLE - 1) + [0]
 
 
+def check_long_chain(people):
+    # Each job comes after the five before it, and takes everyone for a whole day.
+    first = int(time.time()) // 60 + 1440
+    for person in people:
+        person.call("free_times/offer", spans=[{"start": first, "end": first + JOBS * 1440}])
+
+    crew = [person["id"] for person in people[0].call("household/home")["housemates"]]
+    ids, jobs = [], []
+    for at in range(first, first + JOBS * 1440, 1440):
+        details = {"title": "🛋" * 80, "minutes": 1440, "crew_size": PEOPLE, "after": ids[-5:]}
+        details["dates"] = {"first": "0001-01-01", "last": "9999-12-31"}
+        ids.append(people[1].call("jobs/add", details=details))
+        booking = {"span": {"start": at, "end": at + 1440}, "crew": crew}
+        jobs.append({"job_id": ids[-1], "details": details, "booking": booking})
+        people[0].call("crews/confirm", seen=jobs[-1])
+
+    began = time.monotonic()
+    assert len(people[1].call("jobs/names")) == JOBS
+    assert [it["id"] for it in people[0].call("people/going_too", id=crew[1])] == ids[1:]
+    assert [it["id"] for it in people[1].call("crews/going_too", id=ids[0])] == ids[1:]
+    people[1].call("crews/drop_out", seen=jobs[0], named=ids[1:])
+    seconds = time.monotonic() - began
+    print(f"called off a chain of {JOBS} jobs in {seconds:.2f} s")
+    assert seconds < 5 and all("waiting_for" in stage for stage in timed_stages(people[0])[1:])
+
+
 def main():
     settings = {"SMTP": "log", "ADMIN_EMAIL": "0@example.com", "ADMIN_PASSWORD": PASSWORD}
     program = os.environ["PROGRAM"]
@@ -138,7 +164,12 @@ def main():
         start_afresh(people)
         check_one_short(people)
         start_afresh(people)
+        check_one_short(people, hours={"from": "00:01"})  # a separate allowed time on every day
+        start_afresh(people)
         check_full_crews(people)
+        people[-1] = signed_in(PEOPLE - 1)
+        start_afresh(people)
+        check_long_chain(people)
     except Exception:
         print(open(LOG).read()[-2000:])
         raise
