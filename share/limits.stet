@@ -13,13 +13,13 @@ fn are_in_order(first: Date?, last: Date?) -> Bool {
 }
 
 pub table Weekday | label: Str {
-  monday    | "Monday"
-  tuesday   | "Tuesday"
-  wednesday | "Wednesday"
-  thursday  | "Thursday"
-  friday    | "Friday"
-  saturday  | "Saturday"
-  sunday    | "Sunday"
+  monday          | "Monday"
+  tuesday         | "Tuesday"
+  wednesday       | "Wednesday"
+  thursday        | "Thursday"
+  friday          | "Friday"
+  saturday        | "Saturday"
+  sunday          | "Sunday"
 }
 
 pub type Weekdays = List<Weekday> where it.size <= 7

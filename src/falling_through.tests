@@ -7,7 +7,6 @@ import ./crews { Proposal }
 import ./house { between, House, Resident, wait_until }
 import ./main { play }
 import ./order { Chain, confirm, hour_long, list_chain }
-import ./people
 
 with scenarios, test_tabs
 

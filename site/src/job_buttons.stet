@@ -50,7 +50,8 @@ pub view CrewButtons(home: Home, card: Card, booking: Booking) {
   fn ask(question: Text, outcome: Text, accept: Text, is_destructive: Bool = false) -> List<Text>? {
     going = await Server.crews.going_too(card.id)
     detail = job_words.with_going(outcome, going)
-    is_sure = await dialog.confirm(question, detail: detail, accept: accept, is_destructive: is_destructive)
+    is_sure =
+      await dialog.confirm(question, detail: detail, accept: accept, is_destructive: is_destructive)
     if is_sure { going.map(job => job.id) } else { none }
   }
 

@@ -75,6 +75,7 @@ view NextStep(home: Home, card: Card) {
 
 pub view Limits(home: Home, card: Card) {
   words = job_words.limits_of(home, card)
+
   if not words.is_empty() { <p class="limits muted">{words}</p> }
 }
 

@@ -113,7 +113,8 @@ view LimitFields(edit details: Draft<Details>, home: Home, own_id: Text?) {
     .filter(job => job.id != own_id)
     .map(job => combobox.Option { value: job.id, label: job.title })
   live earlier = @others.filter(job => @details.after.value()?.has(job.value) == true)
-  live has_limits = @details.dates.value() != Dates {} or @details.hours.value() != Hours {}
+  live has_limits = @details.dates.value() != Dates {}
+    or @details.hours.value() != Hours {}
     or not @earlier.is_empty()
   var has_had_limits = @has_limits
 

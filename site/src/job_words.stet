@@ -20,7 +20,8 @@ pub fn needs(home: Home, job: Details) -> Text {
 // This is empty if the job has none.
 pub fn limits_of(home: Home, card: Card) -> Text {
   job = card.details
-  var parts = [dates(Calendar(home), job.dates), days(job.hours.days), hours(job.hours)].filter_map(it => it)
+  var parts =
+    [dates(Calendar(home), job.dates), days(job.hours.days), hours(job.hours)].filter_map(it => it)
   if not parts.is_empty() and not home.is_set_up { parts.push("UTC") }
   if not card.earlier.is_empty() { parts.push("After {all_quoted(card.earlier)}") }
   parts.join(" · ")
