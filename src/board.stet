@@ -2,7 +2,7 @@
 import server/backend { Now, User }
 import ../share/job { Booking, Details }
 import ./access { Action, Viewer }
-import ./board_spec { is_best, is_suggestible, next_quarter_hour }
+import ./board_spec { is_best, is_suggestible, is_within_limits, next_quarter_hour }
 import ./outlook { Obstacle, Outlook }
 import ./state { Job, Setback, State }
 
@@ -33,7 +33,9 @@ spec fn Stage.is_right(self, db: State, job: Job, from: Int) -> Bool {
   match self {
     :confirmed(booking) => job.booking == booking
     :suggested(booking) => job.booking is none and is_best(db, job.details, from, booking)
-    :waiting(_) => job.booking is none and is_best(db, job.details, from, none)
+    :waiting(waiting) => job.booking is none
+      and is_best(db, job.details, from, none)
+      and if waiting.my_chance is some(chance) { is_within_limits(db, job.details, chance.span) }
   }
 }
 

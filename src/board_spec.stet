@@ -26,7 +26,9 @@ pub spec fn is_suggestible(db: State, job: Details, from: Int, booking: Booking)
 
 pub spec fn is_workable(db: State, job: Details, booking: Booking) -> Bool {
   opaque
-  booking.is_as_needed(job) and is_within_dates_and_hours(db, job, booking.span) and is_in_order(db, job, booking.span.start) and every id in booking.crew { can_work(db, id, booking.span) }
+  booking.is_as_needed(job)
+    and is_within_limits(db, job, booking.span)
+    and every id in booking.crew { can_work(db, id, booking.span) }
 }
 
 // Nobody is picked over a free housemate who has helped less, unless the job requires them.
@@ -47,6 +49,11 @@ pub spec fn next_quarter_hour(now: Moment) -> Int {
 
 // ## When a job may be done
 
+pub spec fn is_within_limits(db: State, job: Details, span: Span) -> Bool {
+  opaque
+  is_within_dates_and_hours(db, job, span) and is_in_order(db, job, span.start)
+}
+
 // Every job on the list that it comes directly after is confirmed to end by `start`.
 pub spec fn is_in_order(db: State, job: Details, start: Int) -> Bool {
   every (id, other) in db.jobs.entries() {
@@ -57,9 +64,8 @@ pub spec fn is_in_order(db: State, job: Details, start: Int) -> Bool {
 pub spec fn home_zone(db: State) -> Zone? { tzdata.load(db.household?.zone else "UTC") }
 
 pub spec fn is_within_dates_and_hours(db: State, job: Details, span: Span) -> Bool {
-  home_zone(db) is some(home) and every minute in span.start..span.end {
-    is_allowed(job, home, minute)
-  }
+  home_zone(db) is some(home)
+    and every minute in span.start..span.end { is_allowed(job, home, minute) }
 }
 
 pub spec fn is_allowed(job: Details, home: Zone, minute: Int) -> Bool {

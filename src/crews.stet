@@ -10,6 +10,7 @@ import ./free_times
 import ./household
 import ./order { JobName }
 import ./roles
+import ./rules { has_lost_crew }
 import ./state { DoneJob, Job, Reason, Setback, State }
 import ./timetable { Limit }
 
@@ -154,18 +155,27 @@ export query going_too(user: User, db: State, now: Now, id: Text) -> List<JobNam
 pub fn going_with(db: State, viewer: Viewer, fallen: [Text], now: Moment) -> List<JobName> {
   listings = access.jobs(db, viewer)
   later = order.falling_with(listings, fallen, minute_of(now))
-  listings.filter(((id, _)) => later.has(id)).map(((id, job)) => JobName { id, title: job.details.title })
+  listings
+    .filter(((id, _)) => later.has(id))
+    .map(((id, job)) => JobName { id, title: job.details.title })
 }
 
-// `named` has the ids of the jobs that the question named. Whoever answers it gets no email, so they
-// might turn up for one that it left out.
+// `named` has the ids of the jobs that the question named. Whoever answers it gets no email, so
+// they might turn up for one that it left out.
 pub fn check_all_named(going: [JobName], named: [Text]) {
   if going.first_where(it => not named.has(it.id)) is some(unnamed) {
-    fail calls.invalid("“{unnamed.title}” would now lose its crew too, so nothing has changed. Try again.")
+    fail calls.invalid(
+      "“{unnamed.title}” would now lose its crew too, so nothing has changed. Try again."
+    )
   }
 }
 
-export mutation call_off(edit db: State, edit tx: Tx, seen: Seen<Proposal>, named: List<Text> = []) {
+export mutation call_off(
+  edit db: State,
+  edit tx: Tx,
+  seen: Seen<Proposal>,
+  named: List<Text> = [],
+) {
   writer = access.writer(db, tx)
   job_id = confirmed(db, writer, seen, :call_off).job_id
   check_all_named(going_with(db, writer, [job_id], tx.now), named)
@@ -173,7 +183,12 @@ export mutation call_off(edit db: State, edit tx: Tx, seen: Seen<Proposal>, name
 }
 
 // This also withdraws the time, or the same crew would be suggested for it straight away.
-export mutation drop_out(edit db: State, edit tx: Tx, seen: Seen<Proposal>, named: List<Text> = []) {
+export mutation drop_out(
+  edit db: State,
+  edit tx: Tx,
+  seen: Seen<Proposal>,
+  named: List<Text> = [],
+) {
   writer = access.writer(db, tx)
   Proposal { job_id, booking, .. } = confirmed(db, writer, seen, :drop_out)
   check_all_named(going_with(db, writer, [job_id], tx.now), named)
@@ -223,9 +238,39 @@ fn confirmed(db: State, writer: Viewer, seen: Seen<Proposal>, action: access.Act
 
 // Puts these confirmed jobs back on the list, and with them each that's due after them.
 fn release(edit db: State, edit tx: Tx, fallen: [Text], reason: Reason, person: Str) {
+  proved require every id in fallen { db.jobs.row(id)?.booking is not none }
+  claim every id: Text { has_at_most_lost_crew(old db.jobs.row(id), db.jobs.row(id)) }
+  claim if succeeds {
+    every id in fallen { db.jobs.row(id)?.booking is none }
+  }
+
+  // Any other crew goes just if it's due, and comes directly after one that goes.
+  claim if succeeds {
+    every id: Text {
+      if not fallen.has(id) and (old db).jobs.row(id) is some(job) {
+        has_lost_crew(old db, db, id)
+          == (job.is_due(minute_of(tx.now))
+            and any earlier_id in job.details.after { has_lost_crew(old db, db, earlier_id) })
+      }
+    }
+  }
+
   listings = db.jobs.all().to_list()
   later = order.falling_with(listings, fallen, minute_of(tx.now))
-  for (id, job) in listings {
+  prove every id: Text {
+    if later.has(id) {
+      db.jobs.row(id) is some(job)
+        and job.is_due(minute_of(tx.now))
+        and job.details.after.any(it => later.has(it) or fallen.has(it))
+    }
+  }
+
+  for at, (id, job) in listings {
+    invariant every other: Text {
+      has_lost_crew(old db, db, other)
+        == ((fallen.has(other) or later.has(other)) and listings[..at].any(it => it.0 == other))
+    }
+
     invariant every other: Text {
       has_at_most_lost_crew(old db.jobs.row(other), db.jobs.row(other))
     }
@@ -238,6 +283,10 @@ fn release(edit db: State, edit tx: Tx, fallen: [Text], reason: Reason, person: 
       cause = db.jobs.get(cause_id) else panic("those are all on the list")
       release_one(edit db, edit tx, id, :waited_on(cause.details.title), person)
     }
+  }
+
+  prove every id: Text {
+    has_lost_crew(old db, db, id) == (later.has(id) or fallen.has(id))
   }
 }
 

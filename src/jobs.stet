@@ -35,7 +35,10 @@ export mutation add(edit db: State, edit tx: Tx, details: Details) -> Text {
 
   check_all_live_here(db, writer, details.required)
   id = tx.new_id()
-  if db.done.has(id) { panic("the store never gives out an id twice") }
+  if db.done.has(id) or is_awaited(db, writer, id) {
+    panic("the store never gives out an id twice")
+  }
+
   db.jobs.insert(id, Job { details: with_listed_order(db, details), listed_by: writer.id })
   check_no_circle(db, writer, id)
   id
@@ -63,6 +66,14 @@ fn check_all_live_here(db: State, viewer: Viewer, ids: [Text]) {
     person = access.person(db, viewer, id)
     if person.has_moved_out { fail calls.invalid("{person.name} has moved out.") }
   }
+}
+
+fn is_awaited(db: State, viewer: Viewer, id: Text) -> Bool {
+  claim every other_id: Text {
+    if db.jobs.row(other_id) is some(other) and other.details.after.has(id) { result }
+  }
+
+  access.jobs(db, viewer).any(((_, job)) => job.details.after.has(id))
 }
 
 // A form may still have the id of a job that has left the list. That isn't kept, or counted.

@@ -2,7 +2,9 @@
 import time { Date }
 import zone { Zone }
 import ../share/job { Booking, Details }
-import ../share/span { has_minute, last_minute, Minute, minute_of, moment_of, Span }
+import ../share/span {
+  are_apart, has_every_minute, has_minute, last_minute, Minute, minute_of, moment_of, Span,
+}
 import ./access { Viewer }
 import ./board_spec
 import ./household
@@ -14,18 +16,28 @@ import ./timetable
 const any_time = Span { start: 0, end: last_minute }
 
 // Nobody is free from `until` on.
-pub type Outlook { helpers: List<Helper>, jobs: List<(Text, Job)>,
-  home: Zone, today: Date, pub readonly from: Minute, until: Minute }
+pub type Outlook {
+  helpers: List<Helper>,
+  jobs: List<(Text, Job)>,
+  home: Zone,
+  today: Date,
+  pub readonly from: Minute,
+  until: Minute,
+}
   claim have_own_ids(@helpers)
+  claim every helper in @helpers {
+    every span in helper.free { span.end <= @until }
+  }
 
-// Whether it has just those who live here, each as the store has them.
+// Whether it has just those who live here, the jobs and the zone, each as the store has them.
 pub spec fn Outlook.reflects(self, db: State) -> Bool {
   opaque
   has_everyone = every id: Text {
     if board_spec.is_housemate(db, id) { @helpers.any(helper => helper.id == id) }
   }
 
-  has_everyone and every helper in @helpers {
+  has_zone = board_spec.home_zone(db) is some(home) and identical(home, @home)
+  has_zone and @jobs == db.jobs.entries() and has_everyone and every helper in @helpers {
     board_spec.is_housemate(db, helper.id) and is_as_saved(helper, db)
   }
 }
@@ -49,9 +61,22 @@ pub fn Outlook.new(db: State, viewer: Viewer, now: Moment) -> Outlook {
 
   // Without the rounding, a suggestion for right away would move every minute, as it's being read.
   from = minute_of(now.round_down(15m) + 15m)
-  until = helpers.flat_map(helper => helper.free.map(span => span.end)).max() else 0
+  until = end_of_free_times(helpers)
   (jobs, home) = (access.jobs(db, viewer), household.zone_of(db))
   Outlook { helpers, jobs, home, today: home.to_local(now).date, from, until }
+}
+
+fn end_of_free_times(helpers: [Helper]) -> Minute {
+  claim every helper in helpers {
+    every span in helper.free { span.end <= result }
+  }
+
+  var end: Minute = 0
+  for helper in helpers {
+    if helper.free.last() is some(last) { end = max(end, last.end) }
+  }
+
+  end
 }
 
 fn helper_for(db: State, viewer: Viewer, id: Str) -> Helper {
@@ -86,23 +111,56 @@ pub fn Outlook.earliest(self, job: Details) -> Search {
 
 fn Outlook.earliest_from(self, job: Details, from: Minute) -> Booking? {
   claim every db: State {
-    if @reflects(db) { board_spec.is_best(db, job, from, result) }
+    if @reflects(db) and from >= @from { board_spec.is_best(db, job, from, result) }
   }
 
-  planner.suggest(job, @helpers, @allowed(job), from)
+  allowed = @allowed(job)
+  prove every db: State {
+    every other: Booking {
+      if @reflects(db) and other.span.start >= @from {
+        board_spec.is_workable(db, job, other)
+          == (has_every_minute(allowed, other.span) and planner.is_workable(job, @helpers, other))
+      }
+    }
+  } by {
+    agrees_on_who_is_free(self, db, job, other)
+  }
+
+  planner.suggest(job, @helpers, allowed, from)
+}
+
+proof fn agrees_on_who_is_free(outlook: Outlook, db: State, job: Details, booking: Booking) {
+  require outlook.reflects(db)
+
+  spec is_free = planner.is_workable(job, outlook.helpers, booking)
+  claim if is_free { booking.span.end <= outlook.until }
+  claim board_spec.is_workable(db, job, booking)
+    == (is_free and board_spec.is_within_limits(db, job, booking.span))
+
+  prove if is_free {
+    any helper in outlook.helpers {
+      helper.id == booking.crew[0] and has_minute(helper.free, booking.span.end - 1)
+    }
+  }
 }
 
 pub fn Outlook.earlier(self, job: Details) -> List<Job> { order.earlier(@jobs, job) }
 
 // The times within the job's limits, for as long as anyone is free.
 fn Outlook.allowed(self, job: Details) -> List<Span> {
-  var start = @from
-  for other in @earlier(job) {
-    booking = other.booking else return []
-    start = max(start, booking.span.end)
+  claim are_apart(result)
+  claim every db: State {
+    every wanted: Span {
+      if @reflects(db) {
+        is_in_view = @from <= wanted.start and wanted.end <= @until
+        has_every_minute(result, wanted)
+          == (is_in_view and board_spec.is_within_limits(db, job, wanted))
+      }
+    }
   }
 
-  window = Span.of(start, @until) else return []
+  ready_at = order.ready_at(@jobs, job) else return []
+  window = Span.of(max(@from, ready_at), @until) else return []
   timetable.allowed(job, @home, window)
 }
 
@@ -129,6 +187,10 @@ pub fn Outlook.choices(self, job: Details, count: Int) -> List<Booking> {
 
 // The earliest booking that there would be, if this person offered whatever time it took.
 pub fn Outlook.earliest_with(self, job: Details, person_id: Str) -> Booking? {
+  claim every db: State {
+    if @reflects(db) and result is some(found) { board_spec.is_within_limits(db, job, found.span) }
+  }
+
   var helpers = copy @helpers
   for edit helper in helpers {
     if helper.id == person_id { helper.free = [any_time] }

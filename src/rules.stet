@@ -168,6 +168,26 @@ pub fn later_crews_go_too(before: State, after: State, tx: Tx) -> Bool {
   })
 }
 
+// This is what those two are for: a crew that's due never gets ahead of a job before it.
+pub spec fn due_crews_stay_in_order(before: State, after: State, now: Moment) -> Bool {
+  every id: Text {
+    every earlier_id: Text {
+      if is_in_order_if_due(before, id, earlier_id, now) {
+        is_in_order_if_due(after, id, earlier_id, now)
+      }
+    }
+  }
+}
+
+spec fn is_in_order_if_due(db: State, id: Text, earlier_id: Text, now: Moment) -> Bool {
+  job = db.jobs.row(id) else return true
+  booking = job.booking else return true
+  earlier = db.jobs.row(earlier_id) else return true
+  if minute_of(now) < booking.span.end and job.details.after.has(earlier_id) {
+    earlier.booking is some(first) and first.span.end <= booking.span.start
+  }
+}
+
 // A new circle would have to go through a job whose order has just been set.
 pub fn order_has_no_circle(before: State, after: State) -> Bool {
   after.jobs.all_changes(before.jobs, (id, was, now) => {
@@ -188,7 +208,7 @@ pub fn crews_stand(before: State, after: State, tx: Tx) -> Bool {
 
     job.is_due(minute_of(tx.now))
       and falls_through(before, after, id)
-      and job.details.after.any(earlier_id => falls_through(before, after, earlier_id))
+      and any_falls_through(before, after, job.details.after)
   })
 }
 
@@ -221,7 +241,22 @@ pub fn done_is_off_the_list(before: State, after: State) -> Bool {
   after.jobs.all_changes(before.jobs, (id, was, _) => was is not none or not after.done.has(id))
 }
 
+// It stays on the list, and loses its crew.
+pub spec fn has_lost_crew(before: State, after: State, id: Str) -> Bool {
+  before.jobs.row(id)?.booking is not none
+    and after.jobs.row(id) is some(job)
+    and job.booking is none
+}
+
+fn any_falls_through(before: State, after: State, ids: [Text]) -> Bool {
+  claim result == any id in ids { has_lost_crew(before, after, id) }
+
+  ids.any(id => falls_through(before, after, id))
+}
+
 fn falls_through(before: State, after: State, id: Str) -> Bool {
+  claim result == has_lost_crew(before, after, id)
+
   before.jobs.get(id)?.booking is not none
     and after.jobs.get(id) is some(job)
     and job.booking is none

@@ -186,6 +186,11 @@ pub State is saved_state.Stored {
     )
     proved require kept_chains
 
+    // Only the tests that break a rule on purpose skip this.
+    if not tx.skips_proof {
+      proved require rules.due_crews_stay_in_order(before, after, tx.now)
+    }
+
     kept_leavers = tx.keeps_rule(
       "nobody who moves out stays confirmed for a job that hasn't ended",
       rules.leavers_are_released(before, after, tx),
@@ -240,10 +245,8 @@ pub State is saved_state.Stored {
     )
     proved require kept_off_list
 
-    kept_straight = checks.keeps_rule(
-      "no job comes after itself",
-      rules.order_has_no_circle(before, after),
-    )
+    kept_straight =
+      checks.keeps_rule("no job comes after itself", rules.order_has_no_circle(before, after))
     proved require kept_straight
   }
 }

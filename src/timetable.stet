@@ -4,11 +4,14 @@ import zone { Zone }
 import ../share/job { Details }
 import ../share/limits { Weekday }
 import ../share/span { are_apart, has_minute, Minute, minutes_a_day, moment_of, Span }
+import ./board_spec { is_allowed }
 
 pub type Limit = first_day | last_day | days_of_week | hours
 
 // The first limit that this minute breaks, if there is one.
 fn broken_at(job: Details, home: Zone, minute: Minute) -> Limit? {
+  claim (result is none) == is_allowed(job, home, minute)
+
   broken_on_the_wall(job, on_the_wall(home, minute))
 }
 
@@ -28,6 +31,8 @@ fn broken_on_the_wall(job: Details, wall: Int) -> Limit? {
 
 // A limit that some minute of this span breaks, if there is one.
 pub fn broken_during(job: Details, home: Zone, span: Span) -> Limit? {
+  claim (result is none) == every minute in span.start..span.end { is_allowed(job, home, minute) }
+
   for minute in span.start..span.end {
     if broken_at(job, home, minute) is some(limit) { return limit }
   }
@@ -37,10 +42,21 @@ pub fn broken_during(job: Details, home: Zone, span: Span) -> Limit? {
 
 // The parts of `window` that the job may be done in.
 pub fn allowed(job: Details, home: Zone, window: Span) -> List<Span> {
+  claim are_apart(result)
+  claim every minute: Int {
+    has_minute(result, minute) == (window.has(minute) and is_allowed(job, home, minute))
+  }
+
   if not job.has_dates_or_hours() { return [window] }
 
   var found = List<Span>(), start = window.start
   while start < window.end {
+    invariant window.start <= start <= window.end and are_apart(found)
+    invariant every minute: Int {
+      has_minute(found, minute)
+        == (window.start <= minute < start and is_allowed(job, home, minute))
+    }
+
     end = min(next_turn(job, home, start), window.end)
     if broken_at(job, home, start) is none { found = span.plus(found, Span { start, end }) }
     start = end
@@ -51,6 +67,17 @@ pub fn allowed(job: Details, home: Zone, window: Span) -> List<Span> {
 
 // The answer can only change as the hours open or close, at midnight, or when the clocks do.
 fn next_turn(job: Details, home: Zone, minute: Minute) -> Int {
+  claim result > minute
+  claim every later: Minute {
+    if minute <= later < result {
+      is_allowed(job, home, later) == is_allowed(job, home, minute)
+    }
+  } by {
+    prove if minute <= later < result {
+      broken_at(job, home, later) == broken_at(job, home, minute)
+    }
+  }
+
   clock = on_the_wall(home, minute).floor_mod(minutes_a_day)
   (opens, closes) = (job.hours.opens(), job.hours.closes())
   turn = if clock < opens { opens } else if clock < closes { closes } else { minutes_a_day }
