@@ -66,13 +66,10 @@ fn set_up_users(name: Str) -> Customer {
   organizer.send(Server.people.move_out(moved_out_id))
   withdraw_an_invitation(organizer, "new-{name}")
   crew = [housemate, resident("mate-{name}")]
-  organizer.send(Server.crews.call_off(confirm_a_job(organizer, crew, :thu)))
+  call_off_a_chain(organizer, crew)
   housemate.client.send(Server.crews.drop_out(confirm_a_job(organizer, crew, :fri)))
   housemate.client.send(Server.crews.mark_done(confirm_a_job(organizer, crew, :sat)))
-  first = confirm_a_job(organizer, crew, :wed).value.job_id
-  _ = confirm_a_job(organizer, crew, :sun, after: [first])
-  _ = housemate.client.send(Server.crews.going_too(first))
-  _ = organizer.send(Server.people.going_too(housemate.id))
+  _ = confirm_a_job(organizer, crew, :sun)
   edit_and_remove_a_job(crew)
   Customer {
     people: [housemate.client],
@@ -94,8 +91,8 @@ fn withdraw_an_invitation(organizer: TestClient, name: Str) {
   organizer.send(invitation)
 }
 
-// The search replays this. So each job has its own day, or every replay would clash with those
-// that stay confirmed.
+// The search replays this. So each job has its own day, or every replay would clash with the one
+// that stays confirmed.
 fn confirm_a_job(
   organizer: TestClient,
   people: [Resident],
@@ -112,6 +109,15 @@ fn confirm_a_job(
   seen = Seen.of(Proposal { job_id, details, booking })
   organizer.send(Server.crews.confirm(seen))
   seen
+}
+
+fn call_off_a_chain(organizer: TestClient, people: [Resident]) {
+  first = confirm_a_job(organizer, people, :tue)
+  id = first.value.job_id
+  for day in [Day.wed, :thu] { _ = confirm_a_job(organizer, people, day, after: [id]) }
+  _ = organizer.send(Server.people.going_too(people[0].id))
+  going = people[0].client.send(Server.crews.going_too(id))
+  organizer.send(Server.crews.call_off(first, going.map(it => it.id)))
 }
 
 fn edit_and_remove_a_job(people: [Resident]) {
