@@ -68,7 +68,7 @@ There are none.
 - Dropping out withdraws that time, and puts the job back on the list. Calling off a crew withdraws nobody's time.
 - A job can be marked done early, which frees its crew. One whose time has passed stays confirmed until it's marked done or called off.
 - "It didn't happen" asks first. It puts the job back on the list, and nobody gets the minutes. So does "Call off" after a job's time, and both say so.
-- A crew that's called off down a chain keeps its free times, and gets the usual email. Its job says which job it was waiting on, by the title that that had then. If whoever moved out was in that crew too, it says that instead.
+- A crew that's called off down a chain keeps its free times, and gets the usual email, which leaves out whoever set it off. Its job says which job it was waiting on, by the title that that had then. If whoever moved out was in that crew too, it says that instead.
 - The question before a call-off, a drop-out, "It didn't happen" or a move out names the later jobs that would lose their crews. If another would by the time that it's accepted, nothing changes, and they're told to try again.
 - Moving someone out calls off their crews for jobs that haven't ended. A job that requires them waits until it's edited.
 - Whoever moves back in keeps their minutes, their history, the jobs that they listed, and their place in any crew whose time had ended. Moving back in someone who already lives here changes nothing.
@@ -79,5 +79,5 @@ There are none.
 - Names count as the same if they differ only in case, extra spaces or invisible characters. Letters that look alike in two alphabets still differ.
 - Someone who is invited counts as a housemate straight away.
 - A new ADMIN_EMAIL adds an organizer, called Organizer, or Organizer 2 and so on if that's taken. It does so even in a full household, which could otherwise be locked out. A full household refuses only what would add someone, so a new link can still be sent.
-- A household has up to 20 people, and 100 jobs that aren't done. A job takes up to 24 hours. Each person can enter up to 200 separate free times, within the next year. At 200, a withdrawal that splits one in two is refused, though dropping out never is.
+- A household has up to 20 people, and 100 jobs that aren't done. A job takes up to 24 hours. Each person can enter up to 200 separate free times, within the next year. At 200, a withdrawal that splits one in two is refused, though dropping out is never refused for that.
 - The history lists the latest 200 jobs, and the totals of help count them all.
