@@ -217,7 +217,9 @@ fn Trial.toggle_after(edit self, which: Which, earlier: Which) {
   chore = @model.chores[which]
   wanted = all_jobs.filter(it => chore.after.has(it) != (it == earlier))
   change = Edit.of(@details(chore.need, chore.after), @details(chore.need, wanted))
-  is_allowed = chore.shift is none and not wanted.any(it => @model.leads_back(it, which))
+  needs_leaver = chore.need.required is some(who) and @model.gone.has(who)
+  is_allowed =
+    chore.shift is none and not needs_leaver and not wanted.any(it => @model.leads_back(it, which))
   if @send(0, Server.jobs.update(chore.id, change), is_allowed) {
     @model.chores[which].after = wanted.filter(it => not @model.chores[it].is_done)
   }
@@ -364,6 +366,7 @@ test "it agrees through a morning that has every kind of action" {
   needs = [short, Need { length: 3, hands: 3, required: 1 }, Need { ..short, length: 2 }, short]
   run(needs, [
     :confirm_stale(2), :withdraw(1, 0), :wait, :wait, :withdraw(1, 0), :move(1), :mark_done(0, 1),
+    :toggle_after(1, 0),
     :mark_done(0, 0), :restart, :move(1), :offer(1, 2), :offer(1, 3), :offer(1, 4), :confirm(1),
     :drop_out(1, 2), :offer(2, 2), :offer(2, 3),
     :confirm(2), :call_off(2), :confirm(2), :mark_done(2, 3), :mark_done(2, 2), :confirm_stale(3),
