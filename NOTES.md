@@ -1,7 +1,7 @@
 # Notes
 
 ## Open questions
-There are none.
+- Should a change of time be able to break the order of jobs? Its ticket allows any time that suits the crew and the job's dates and hours, and doesn't mention order. The rule about order always holds, and no other job's time or crew may change, so such a change is refused, and names the other job. To put off a chain, an organizer starts with its last job.
 
 ## Rules that always hold
 
@@ -9,7 +9,7 @@ There are none.
 - **A visitor** sees nothing of the household, and can't join without an organizer's invitation.
 - **A housemate** sees every job, when each housemate is free, and how much each has helped. They list jobs, and edit or remove those that they listed.
 - **A member of a crew** can also mark its job done, or drop out.
-- **An organizer** is a housemate who also confirms crews and calls them off, edits or removes anyone's job, invites people, gives roles, moves people out, and sets the household's name and time zone. Only organizers see email addresses.
+- **An organizer** is a housemate who also confirms crews, changes their times and calls them off, edits or removes anyone's job, invites people, gives roles, moves people out, and sets the household's name and time zone. Only organizers see email addresses.
 - **Someone who has moved out** sees and does nothing, is never suggested or confirmed, and stays in no crew whose time hasn't ended.
 - **Someone who moves back in** is a plain housemate with no free times, whenever they left.
 
@@ -19,7 +19,7 @@ There are none.
 - Nobody is picked over a free housemate who has helped less, unless the job requires them.
 
 ### A job's limits
-- No job is suggested or newly confirmed for any minute outside its dates and hours, in the household's zone. That goes for later days too, and for the hint of when you could complete a crew.
+- No job is suggested, newly confirmed or given a new time for any minute outside its dates and hours, in the household's zone. That goes for later days too, and for the hint of when you could complete a crew.
 - A job is suggested or confirmed only once every job on the list that it comes directly after is confirmed, and starts no earlier than they all end. A job that's removed or done holds nothing up.
 - While a confirmed job's time hasn't ended, every job on the list that it comes directly after is confirmed to end by its start.
 - No job on the list comes after itself, even through others.
@@ -28,6 +28,8 @@ There are none.
 
 ### Crews
 - Only an organizer confirms a crew.
+- Only an organizer changes a confirmed job's time, and only until that has ended. Doing so never changes its crew or its length, anyone's free times or minutes of help, or any other job. The rules for a confirmation hold for the new time.
+- A change of time that's refused changes nothing, and emails nobody.
 - A confirmed crew has just as many people as the job needs, and includes everyone that it requires.
 - Nobody is confirmed for a time that they didn't offer, or have withdrawn.
 - Nobody is confirmed for a time that has passed.
@@ -35,7 +37,7 @@ There are none.
 - Only an organizer or one of its members calls off a crew. The one exception is that when a crew falls through, so does that of each job that comes after it, down the chain, all or nothing. The chain stops at a job whose time has ended.
 - Only a member of its crew marks a job done.
 - A job that's done stays done, is never back on the list, and counts once. It's recorded as it was confirmed, with who marked it and when.
-- Someone whose emails have all reached them turns up for just the jobs that still need them, including when a job is done early.
+- Someone whose emails have all reached them turns up for just the jobs that still need them, including when a job is done early or its time is changed.
 
 ### Jobs, times and people
 - A job takes at least two people.
@@ -65,6 +67,10 @@ There are none.
 - Suggestions begin from the next quarter hour. One job may start at the minute that another ends.
 - Each job gets its own earliest time, so two suggestions may want the same person at once. Each names up to three that it overlaps, and counts the rest. Confirming one may leave the others with no time.
 - Of two people who have helped equally, whoever joined first is picked.
+- A confirmed job's time can be changed to any minute that hasn't passed, even while it's under way. Its own old time doesn't count as busy. It can't start before a job that it comes directly after ends, or end after the start of one that comes directly after it and whose time hasn't ended.
+- Choosing the time that a job already has changes nothing and emails nobody, even if that time has begun.
+- A new start is read as a typed free time is. The exception is the day and start that the form was filled in with, which stand for the job's own time, even in the second pass of a repeated hour.
+- The form for a new time stays open, with what was typed, if the job is meanwhile done, called off or given another time. Sending it is then refused. If the job has another time, the form shows that, and can be sent again.
 - Dropping out withdraws that time, and puts the job back on the list. Calling off a crew withdraws nobody's time.
 - A job can be marked done early, which frees its crew. One whose time has passed stays confirmed until it's marked done or called off.
 - "It didn't happen" asks first. It puts the job back on the list, and nobody gets the minutes. So does "Call off" after a job's time, and both say so.
@@ -72,8 +78,9 @@ There are none.
 - The question before a call-off, a drop-out, "It didn't happen" or a move out names the later jobs that would lose their crews. If another would by the time that it's accepted, nothing changes, and they're told to try again.
 - Moving someone out calls off their crews for jobs that haven't ended. A job that requires them waits until it's edited.
 - Whoever moves back in keeps their minutes, their history, the jobs that they listed, and their place in any crew whose time had ended. Moving back in someone who already lives here changes nothing.
-- A crew is emailed when it's confirmed, when it's called off before its time has ended, and when its job is marked done before the minute that it starts. Whoever made the change isn't. Each email names its job and time, and says nothing of any other job. One about a job that's done also says who marked it.
+- A crew is emailed when it's confirmed, when its time is changed, when it's called off before its time has ended, and when its job is marked done before the minute that it starts. Whoever made the change isn't. Each email names its job and time, and says nothing of any other job. One about a new time also gives the old one, and one about a job that's done says who marked it.
 - An email that the relay doesn't take is tried again until the time that it's about has ended. It's dropped sooner if it has gone stale. A confirmation has if the job is done or called off, or has another title, time or crew. A call-off has if that job needs its reader again during any of that time. The news that a job is done never has.
+- An email about a new time goes stale as a confirmation of that time would. Its reader may still have the old time in mind, so a call-off of the old time then takes its place, and is tried and dropped like any other.
 - No email about a crew goes out once its time has ended. One that never gets through is only logged.
 - Someone who has moved out gets no email about a crew. If they move back in before its time has ended, they get its call-off within about ten minutes.
 - Names count as the same if they differ only in case, extra spaces or invisible characters. Letters that look alike in two alphabets still differ.
