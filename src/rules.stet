@@ -112,6 +112,18 @@ pub fn organizer_confirms_ahead(before: State, after: State, tx: Tx) -> Bool {
   )
 }
 
+// A job that has a crew both before and after can only have been given another time.
+pub fn organizer_changes_time(before: State, after: State, tx: Tx) -> Bool {
+  after.jobs.all_changes(before.jobs, (_, was, now) => {
+    (some(left), some(taken)) = (was?.booking, now?.booking) else return true
+    if taken == left { return true }
+    is_organizer(tx.role)
+      and minute_of(tx.now) < left.span.end
+      and taken.crew == left.crew
+      and taken.span.minutes() == left.span.minutes()
+  })
+}
+
 pub fn crews_are_free(before: State, after: State) -> Bool {
   after.jobs.all_new_values(
     before.jobs,
@@ -153,7 +165,8 @@ pub fn crews_start_in_order(before: State, after: State) -> Bool {
   })
 }
 
-// A crew that's due can't be left after a job that's new, or whose crew is gone or changed.
+// A crew that's due can't be left after a job that's new, or whose crew is gone or changed. If that
+// only has another time, it has to end by their start.
 pub fn later_crews_go_too(before: State, after: State, tx: Tx) -> Bool {
   after.jobs.all_changes(before.jobs, (id, was, now) => {
     job = now else return true
@@ -163,7 +176,9 @@ pub fn later_crews_go_too(before: State, after: State, tx: Tx) -> Bool {
 
     after.jobs.all().keys().all(other_id => {
       other = after.jobs.get(other_id) else return true
-      not (other.is_due(minute_of(tx.now)) and other.details.after.has(id))
+      if not (other.is_due(minute_of(tx.now)) and other.details.after.has(id)) { return true }
+      (some(first), some(second)) = (job.booking, other.booking) else return false
+      was?.booking?.crew == first.crew and first.span.end <= second.span.start
     })
   })
 }

@@ -252,13 +252,49 @@ fn call_off(edit db: State, ids: [Str]) {
   }
 }
 
-test "no crew stays due after a job whose own crew has gone" {
-  (rule, last_minute) =
-    ("no crew stays due after a job whose own crew has gone", Moment.epoch() + 259m)
+test "no crew stays due after a job that has lost its crew, or now ends too late" {
+  (rule, last_minute) = (
+    "no crew stays due after a job that has lost its crew, or now ends too late",
+    Moment.epoch() + 259m,
+  )
   expect broken_from(chained(), "olga", last_minute, db => call_off(edit db, ["sofa"])) == rule
   expect broken_from(chained(), "olga", last_minute + 1m, db => call_off(edit db, ["sofa"])) is none
-  moved = booked(300, ["ann", "bo"])
+  moved = each(booked(300, ["ann", "bo"]), booked(200, ["cy", "bo"]))
   expect broken_from(chained(), "olga", present, db => db.jobs.put("sofa", moved)) == rule
+}
+
+test "a job may be given any time that ends by the start of the one after it" {
+  var before = chained()
+  before.people.put("ed", Person { name: "ed" })
+  before.jobs.put("rug", following(booked(300, ["cy", "ed"]), "sofa"))
+  (start, is_allowed) = each((150, true), (270, true), (271, false))
+  moved = booked(start, ["ann", "bo"])
+  broken = broken_from(before, "olga", present, db => db.jobs.put("sofa", moved))
+  expect (broken is none) == is_allowed
+}
+
+test "only an organizer changes a job's time, until it ends, and never its crew or length" {
+  rule = "only an organizer changes a job's time, until it ends, and never its crew or length"
+  (moved, last_minute) = (booked(300, ["ann", "bo"]), Moment.epoch() + 229m)
+  expect broken_by("olga", db => db.jobs.put("sofa", moved), now: last_minute) is none
+  expect broken_by("olga", db => db.jobs.put("sofa", moved), now: last_minute + 1m) == rule
+  expect broken_by("olga", db => db.jobs.put("sofa", booked(each(200, 300), ["ann", "cy"]))) == rule
+
+  // The rules that are listed before it stop these two first, so it's asked by itself.
+  longer = Job {
+    ..moved,
+    details: Details { ..moved.details, minutes: 31 },
+    booking: Booking { span: Span { start: 300, end: 331 }, crew: ["ann", "bo"] },
+  }
+
+  (role, changed) = each((Role.housemate, moved), (Role.organizer, longer))
+  var after = sample()
+  after.jobs.put("sofa", changed)
+  expect not organizer_changes_time(
+    sample(),
+    after,
+    saved_state.fake_tx("bo", present, role.rank()),
+  )
 }
 
 test "anyone else calls off a crew only while it's due, and along with one that it comes after" {

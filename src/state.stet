@@ -181,7 +181,7 @@ pub State is saved_state.Stored {
     proved require kept_order
 
     kept_chains = tx.keeps_rule(
-      "no crew stays due after a job whose own crew has gone",
+      "no crew stays due after a job that has lost its crew, or now ends too late",
       rules.later_crews_go_too(before, after, tx),
     )
     proved require kept_chains
@@ -190,6 +190,12 @@ pub State is saved_state.Stored {
     if not tx.skips_proof {
       proved require rules.due_crews_stay_in_order(before, after, tx.now)
     }
+
+    kept_moving = tx.keeps_rule(
+      "only an organizer changes a job's time, until it ends, and never its crew or length",
+      rules.organizer_changes_time(before, after, tx),
+    )
+    proved require kept_moving
 
     kept_leavers = tx.keeps_rule(
       "nobody who moves out stays confirmed for a job that hasn't ended",
