@@ -86,7 +86,7 @@ pub fn free_times(db: State, _viewer: Viewer, person_id: Str) -> List<Span> {
 
 // ## What may be done to a job
 
-pub type Action = see | change | confirm | call_off | drop_out | mark_done
+pub type Action = see | change | confirm | change_time | call_off | drop_out | mark_done
 
 // Returns why the viewer may not do this, or none if they may. The page's buttons come from this
 // too, so it offers only what the server would allow.
@@ -99,11 +99,12 @@ pub fn refusal(viewer: Viewer, saved: Job, action: Action) -> Str? {
     :change if has_crew => "This job has a confirmed crew. Call it off before changing the job."
     :confirm if not viewer.is_organizer => "Only an organizer can confirm a crew."
     :confirm if has_crew => "This job already has a confirmed crew."
+    :change_time if not viewer.is_organizer => "Only an organizer can change a job's time."
     :call_off if not viewer.is_organizer => "Only an organizer can call off a crew."
-    :call_off | :drop_out | :mark_done if not has_crew => "This job has no confirmed crew now."
+    :change_time | :call_off | :drop_out | :mark_done if not has_crew => "This job has no confirmed crew now."
     :drop_out if not is_in_crew => "You aren't in this job's crew."
     :mark_done if not is_in_crew => "Only a member of its crew can mark a job done."
-    :see | :change | :confirm | :call_off | :drop_out | :mark_done => none
+    :see | :change | :confirm | :change_time | :call_off | :drop_out | :mark_done => none
   }
 }
 

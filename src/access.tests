@@ -6,7 +6,7 @@ import server/two_worlds
 import ../share/job { Booking, Details }
 import ./account { joined, signed_in }
 import ./crews { Proposal }
-import ./house { between, Day, resident, Resident }
+import ./house { at, between, Day, resident, Resident }
 import ./jobs
 import ./main { play }
 import ./people { id_of, invited }
@@ -69,13 +69,14 @@ fn set_up_users(name: Str) -> Customer {
   call_off_a_chain(organizer, crew)
   housemate.client.send(Server.crews.drop_out(confirm_a_job(organizer, crew, :fri)))
   housemate.client.send(Server.crews.mark_done(confirm_a_job(organizer, crew, :sat)))
-  _ = confirm_a_job(organizer, crew, :sun)
+  sunday = confirm_a_job(organizer, crew, :sun)
+  organizer.send(Server.crews.change_time(sunday, at(:sun, "11:00")))
   edit_and_remove_a_job(crew)
   Customer {
     people: [housemate.client],
     staff: [organizer],
     staff_only: [
-      "/_calls/people/*", "/_calls/crews/confirm",
+      "/_calls/people/*", "/_calls/crews/confirm", "/_calls/crews/change_time",
       "/_calls/crews/call_off", "/_calls/household/configure",
       "/_calls/household/zones",
     ],

@@ -90,6 +90,13 @@ pub spec fn can_work(db: State, id: Str, span: Span) -> Bool {
   }
 }
 
+// The same, but that this job's own time doesn't count as busy.
+pub spec fn can_work_on(db: State, job_id: Text, id: Str, span: Span) -> Bool {
+  is_housemate(db, id) and every minute in span.start..span.end {
+    has_offered(db, id, minute) and not is_booked_elsewhere(db, job_id, id, minute)
+  }
+}
+
 pub spec fn is_housemate(db: State, id: Str) -> Bool { db.people.row(id)?.has_moved_out == false }
 
 pub spec fn has_offered(db: State, id: Str, minute: Int) -> Bool {
@@ -100,6 +107,10 @@ pub spec fn has_offered(db: State, id: Str, minute: Int) -> Bool {
 
 pub spec fn is_booked(db: State, id: Str, minute: Int) -> Bool {
   db.jobs.entries().any(((_, job)) => is_working_on(job, id, minute))
+}
+
+pub spec fn is_booked_elsewhere(db: State, job_id: Text, id: Str, minute: Int) -> Bool {
+  db.jobs.entries().any(((other_id, job)) => other_id != job_id and is_working_on(job, id, minute))
 }
 
 pub spec fn is_working_on(job: Job, id: Str, minute: Int) -> Bool {

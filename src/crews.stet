@@ -1,8 +1,8 @@
-// Confirming a crew, and the ways that one ends.
+// Confirming a crew, changing its time, and the ways that one ends.
 import calls { Seen }
 import server/backend { Now, Tx, User }
 import ../share/job { Booking, Details }
-import ../share/span { covers, minute_of, Span }
+import ../share/span { covers, Minute, minute_of, Span }
 import ./access { Viewer }
 import ./board_spec
 import ./crew_mail
@@ -36,7 +36,7 @@ export mutation confirm(edit db: State, edit tx: Tx, seen: Seen<Proposal>) {
   if booking.span.start < minute_of(tx.now) { fail calls.invalid("That time has already passed.") }
   check_dates_and_hours(db, saved.details, booking.span)
   check_order(db, writer, saved.details, booking.span.start)
-  check_still_free(db, writer, booking)
+  check_free(db, writer, job_id, booking, :confirming)
   db.jobs.put(job_id, Job { ..saved, booking, setback: none })
   crew_mail.tell_crew(db, edit tx, seen.value, :confirmed)
 }
@@ -51,6 +51,27 @@ spec fn may_confirm(db: State, tx: Tx, proposal: Proposal) -> Bool {
     and job.details == proposal.details
     and proposal.booking.span.start >= minute_of(tx.now)
     and board_spec.is_workable(db, job.details, proposal.booking)
+}
+
+// The caller gives only a start, so the crew and the length can't be other than those saved.
+export mutation change_time(edit db: State, edit tx: Tx, seen: Seen<Proposal>, start: Minute) {
+  (writer, now) = (access.writer(db, tx), minute_of(tx.now))
+  Proposal { job_id, details, booking: left } = confirmed(db, writer, seen, :change_time)
+  if left.span.end <= now {
+    fail calls.invalid("This job's time has ended, so it can't be changed.")
+  }
+
+  if start == left.span.start { return }
+
+  if start < now { fail calls.invalid("That time has already passed.") }
+  span = Span.of(start, start + details.minutes)
+    else fail calls.invalid("Choose a time within the next year.")
+  booking = Booking { span, crew: left.crew }
+  check_dates_and_hours(db, details, span)
+  check_order(db, writer, details, start)
+  check_ends_in_time(db, writer, job_id, span.end, now)
+  check_free(db, writer, job_id, booking, :changing_time)
+  _ = db.jobs.update(job_id, job => { job.booking = booking })
 }
 
 fn check_dates_and_hours(db: State, job: Details, span: Span) {
@@ -80,14 +101,33 @@ fn check_order(db: State, viewer: Viewer, job: Details, start: Int) {
   }
 }
 
-fn check_still_free(db: State, viewer: Viewer, booking: Booking) {
-  claim succeeds == every id in booking.crew { board_spec.can_work(db, id, booking.span) }
-
-  check_still_offered(db, viewer, booking)
-  check_no_clash(db, viewer, booking)
+// A later job whose time has ended was confirmed after an earlier crew of this one.
+fn check_ends_in_time(db: State, viewer: Viewer, job_id: Text, end: Int, now: Int) {
+  for (_, other) in access.jobs(db, viewer) {
+    booking = other.booking else continue
+    if other.is_due(now) and other.details.after.has(job_id) and booking.span.start < end {
+      fail calls.invalid(
+        "“{other.details.title}” comes after this job, and would start before it had ended."
+      )
+    }
+  }
 }
 
-fn check_still_offered(db: State, viewer: Viewer, booking: Booking) {
+// A time that's being confirmed was suggested, so its crew was free once. A typed one may never be.
+table Purpose   | not_free: Str       | busy: Str {
+  confirming    | "is no longer free" | "is now confirmed"
+  changing_time | "isn't free"        | "is confirmed"
+}
+
+fn check_free(db: State, viewer: Viewer, job_id: Text, booking: Booking, purpose: Purpose) {
+  claim succeeds
+    == every id in booking.crew { board_spec.can_work_on(db, job_id, id, booking.span) }
+
+  check_offered(db, viewer, booking, purpose)
+  check_no_clash(db, viewer, job_id, booking, purpose)
+}
+
+fn check_offered(db: State, viewer: Viewer, booking: Booking, purpose: Purpose) {
   claim succeeds == every id in booking.crew {
     board_spec.is_housemate(db, id) and every minute in booking.span.start..booking.span.end {
       board_spec.has_offered(db, id, minute)
@@ -98,31 +138,33 @@ fn check_still_offered(db: State, viewer: Viewer, booking: Booking) {
     person = access.person(db, viewer, id)
     if person.has_moved_out { fail calls.invalid("{person.name} has moved out.") }
     if not covers(access.free_times(db, viewer, id), booking.span) {
-      fail calls.invalid("{person.name} is no longer free then.")
+      fail calls.invalid("{person.name} {purpose.not_free} then.")
     }
   }
 }
 
-fn check_no_clash(db: State, viewer: Viewer, booking: Booking) {
+fn check_no_clash(db: State, viewer: Viewer, job_id: Text, booking: Booking, purpose: Purpose) {
   claim if succeeds {
-    every id: Text { db.jobs.row(id)?.booking?.clashes_with(booking) != true }
+    every id: Text {
+      id == job_id or db.jobs.row(id)?.booking?.clashes_with(booking) != true
+    }
   }
 
   claim succeeds == every id in booking.crew {
     every minute in booking.span.start..booking.span.end {
-      not board_spec.is_booked(db, id, minute)
+      not board_spec.is_booked_elsewhere(db, job_id, id, minute)
     }
   }
 
-  for (_, other) in access.jobs(db, viewer) {
+  for (other_id, other) in access.jobs(db, viewer) {
     taken = other.booking else continue
-    if not taken.span.overlaps(booking.span) { continue }
+    if other_id == job_id or not taken.span.overlaps(booking.span) { continue }
     if taken.crew.first_where(id => booking.crew.has(id)) is some(id) {
       spec minute_of_both = max(taken.span.start, booking.span.start)
       prove board_spec.is_working_on(other, id, minute_of_both)
-        and board_spec.is_booked(db, id, minute_of_both)
+        and board_spec.is_booked_elsewhere(db, job_id, id, minute_of_both)
       name = access.person(db, viewer, id).name
-      fail calls.invalid("{name} is now confirmed for “{other.details.title}” then.")
+      fail calls.invalid("{name} {purpose.busy} for “{other.details.title}” then.")
     }
   }
 }
@@ -232,7 +274,9 @@ fn confirmed(db: State, writer: Viewer, seen: Seen<Proposal>, action: access.Act
   saved = access.job(db, writer, job_id, action)
   booking = saved.booking else panic("these actions are refused for a job with no crew")
   current = Proposal { job_id, details: saved.details, booking }
-  seen.check_unchanged(current)
+  is_moved = action is :change_time and booking.span != seen.value.booking.span
+  message: Str? = if is_moved { "This job has meanwhile been given another time." } else { none }
+  seen.check_unchanged(current, message: message)
   current
 }
 

@@ -1,0 +1,260 @@
+// Changing a confirmed job's time, through the server's calls.
+import calls { ExportCall, Seen }
+import tasks
+import server/scenarios { Checkpoint, checkpoint, kill, last_as_reply, start, stored_rows, wait }
+import ../share/job { Details }
+import ../share/limits { Dates }
+import ../share/span { last_minute, Minute }
+import ./board { book, booking, proposal, stage }
+import ./crews { Proposal }
+import ./free_times
+import ./history
+import ./house { at, between, Day, House, move_in_to_london, Resident, wait_until }
+import ./main { play }
+import ./order { confirm, hour_long, list_chain }
+import ./timetable { hours, march }
+
+with scenarios
+
+const sofa = Details { title: "Sofa", minutes: 60 }
+
+// Ann and Bo are free on Tuesday from 18:00 to 21:00, and on Saturday from 10:00 to 14:00. They're
+// confirmed for the sofa on Tuesday at 18:00, and their emails have arrived.
+pub fn confirm_sofa(details: Details = sofa) -> (House, Text) {
+  home = move_in_to_london()
+  for person in [home.ann, home.bo] {
+    person.offer(:tue, "18:00", "21:00")
+    person.offer(:sat, "10:00", "14:00")
+  }
+
+  id = book(home.olga, details).value.job_id
+  wait(1m)
+  (home, id)
+}
+
+// The job and its crew as they're saved now.
+pub fn as_confirmed(viewer: Resident, id: Str) -> Seen<Proposal> {
+  :confirmed(confirmed) = stage(viewer, id) else panic("it has no crew")
+  proposal(viewer, id, confirmed)
+}
+
+pub fn change(organizer: Resident, id: Str, day: Day, clock: Str) {
+  organizer.client.send(Server.crews.change_time(as_confirmed(organizer, id), at(day, clock)))
+}
+
+// Waits for the mail, and returns the first line of each, after the name of its reader.
+pub fn mails(since: Checkpoint) -> List<Text> {
+  wait(1m)
+  ["admin", "ann", "bo", "cy"].flat_map(name => {
+    since.outgoing_calls("MAIL {name}@example.com")
+      .map(it => "{name}: {last_as_reply([it]).body.lines()[0]}")
+  })
+}
+
+// Expects the call to change nothing and email nobody, and returns why it's refused, if it is.
+fn without_effect(sender: Resident, call: ExportCall<()>) -> Text? {
+  wait(20s)
+  (since, schedules) = (checkpoint(), sender.client.send(Server.free_times.everyone()))
+  reason = sender.refusal(call)
+  expect sender.client.send(Server.free_times.everyone()) == schedules and mails(since) == []
+  reason
+}
+
+fn refusal(sender: Resident, id: Str, start: Minute) -> Text? {
+  without_effect(sender, Server.crews.change_time(as_confirmed(sender, id), start))
+}
+
+test "a job keeps its crew, and is done at its new time after a restart" {
+  play(() => {
+    (House { olga, ann, bo, .. }, id) = confirm_sofa()
+    (free, standings) = (ann.free(), ann.client.send(Server.history.standings()))
+    change(olga, id, :tue, "18:30")
+    moved = booking(:tue, "18:30", "19:30", [ann, bo])
+    expect stage(ann, id) == :confirmed(moved)
+    expect ann.free() == free and ann.client.send(Server.history.standings()) == standings
+    expect standings.map(it => it.minutes_booked) == [0, 0, 60, 60]
+
+    kill()
+    start([])
+    ann.client.send(Server.crews.mark_done(proposal(ann, id, moved)))
+    [record] = stored_rows(table: "done") else panic("it's recorded once")
+    expect record.value.contains(`"start":` + "{at(:tue, "18:30")}")
+    expect record.value.contains(`"end":` + "{at(:tue, "19:30")}")
+  })
+}
+
+test "the old time is open to other jobs, and the new one has to be free to its last minute" {
+  play(() => {
+    (House { olga, ann, bo, .. }, id) = confirm_sofa()
+    shed = ann.list(Details { title: "Shed", minutes: 180 })
+    expect stage(ann, shed) == :suggested(booking(:sat, "10:00", "13:00", [ann, bo]))
+    change(olga, id, :sat, "10:00")
+    expect stage(ann, shed) == :suggested(booking(:tue, "18:00", "21:00", [ann, bo]))
+    change(olga, id, :tue, "20:00")
+    expect refusal(olga, id, at(:tue, "20:01")) == "Ann isn't free then."
+    bo.withdraw(:sat, "10:30", "10:31")
+    expect refusal(olga, id, at(:sat, "10:00")) == "Bo isn't free then."
+    expect refusal(olga, id, last_minute) == "Choose a time within the next year."
+  })
+}
+
+// Bo and Cy are confirmed for it on Tuesday from 20:00 to 20:30.
+pub fn confirm_mattress(home: House) -> Text {
+  home.cy.offer(:tue, "20:00", "21:00")
+  book(home.olga, Details { title: "Mattress", required: [home.bo.id, home.cy.id] }).value.job_id
+}
+
+test "a job may touch another that one of its crew is confirmed for, but not overlap it" {
+  play(() => {
+    (home, id) = confirm_sofa()
+    mattress = confirm_mattress(home)
+    expect refusal(home.olga, id, at(:tue, "19:01")) == "Bo is confirmed for “Mattress” then."
+    change(home.olga, id, :tue, "19:00")
+    expect stage(home.cy, mattress)
+      == :confirmed(booking(:tue, "20:00", "20:30", [home.bo, home.cy]))
+  })
+}
+
+test "a new time has to be within the job's dates and hours" {
+  play(() => {
+    limited = Details { ..sofa, hours: hours("11:00", "20:00"), dates: Dates { last: march(6) } }
+    (House { olga, .. }, id) = confirm_sofa(details: limited)
+    for start in [at(:sat, "10:59"), at(:tue, "19:01")] {
+      expect refusal(olga, id, start) == "That time is outside this job's hours."
+    }
+
+    expect refusal(olga, id, at(:sun, "12:00")) == "That time runs past this job's last day."
+    change(olga, id, :sat, "11:00")
+  })
+}
+
+test "a job that's under way can go to any minute that hasn't passed" {
+  play(() => {
+    (House { olga, .. }, id) = confirm_sofa()
+    wait_until(:tue, "18:20")
+    seen = as_confirmed(olga, id)
+    expect olga.refusal(Server.crews.change_time(seen, at(:tue, "18:19")))
+      == "That time has already passed."
+    change(olga, id, :tue, each("18:20", "18:30"))
+  })
+}
+
+test "a job's time can be changed until its last minute, and no later" {
+  play(() => {
+    (House { olga, .. }, id) = confirm_sofa()
+    if each(true, false) {
+      wait_until(:tue, "18:59")
+      change(olga, id, :tue, "19:30")
+    } else {
+      wait_until(:tue, "19:00")
+      expect refusal(olga, id, at(:tue, each("19:30", "18:00")))
+        == "This job's time has ended, so it can't be changed."
+    }
+  })
+}
+
+test "only an organizer changes a time, and the one that it has changes nothing, even once begun" {
+  play(() => {
+    (House { olga, ann, .. }, id) = confirm_sofa()
+    expect refusal(ann, id, at(:tue, "18:30")) == "Only an organizer can change a job's time."
+    expect refusal(olga, id, at(:tue, "18:00")) is none
+    wait_until(:tue, "18:20")
+    expect refusal(olga, id, at(:tue, "18:00")) is none
+  })
+}
+
+pub type Meanwhile = dropped_out | called_off | done | moved
+
+// Returns what someone is told if they saw the sofa before this.
+pub fn Meanwhile.happen(self, home: House, id: Str) -> Text {
+  seen = as_confirmed(home.olga, id)
+  match self {
+    :dropped_out => home.bo.client.send(Server.crews.drop_out(seen))
+    :called_off => home.olga.client.send(Server.crews.call_off(seen))
+    :done => home.bo.client.send(Server.crews.mark_done(seen))
+    :moved => change(home.olga, id, :tue, "20:00")
+  }
+
+  match self {
+    :dropped_out | :called_off => "This job has no confirmed crew now."
+    :done => "Bo has already marked that job done."
+    :moved => "This job has meanwhile been given another time."
+  }
+}
+
+test "a change from a screen that's out of date is refused, and says why" {
+  play(() => {
+    (home, id) = confirm_sofa()
+    stale = Server.crews.change_time(as_confirmed(home.olga, id), at(:sat, "10:00"))
+    reason = each(Meanwhile.all).happen(home, id)
+    expect without_effect(home.olga, stale) == reason
+  })
+}
+
+test "a forged crew or length is refused" {
+  play(() => {
+    (House { olga, ann, bo, cy }, id) = confirm_sofa()
+    cy.offer(:sat, "10:00", "14:00")
+    forged =
+      each(booking(:tue, "18:00", "19:00", [ann, cy]), booking(:tue, "18:00", "18:30", [ann, bo]))
+    call = Server.crews.change_time(proposal(olga, id, forged), at(:sat, "10:00"))
+    expect olga.client.send(call) fails e and e.code == "changed_elsewhere"
+  })
+}
+
+// ## Among other jobs
+
+test "a job stays after those before it, and before those after it" {
+  play(() => {
+    chain = list_chain()
+    olga = chain.people.olga
+    for id in [chain.room, chain.carpet, chain.bed] { _ = confirm(olga, id) }
+    expect refusal(olga, chain.carpet, at(:sat, "10:59"))
+      == "This job comes after “Room”, which won't have ended by then."
+    too_late = "“Carpet” comes after this job, and would start before it had ended."
+    for clock in ["10:01", "13:00"] {
+      expect refusal(olga, chain.room, at(:sat, clock)) == too_late
+    }
+
+    change(olga, chain.bed, :sat, "13:00")
+    change(olga, chain.carpet, :sat, "12:00")
+    change(olga, chain.room, :sat, "11:00")
+  })
+}
+
+test "a later job with no crew, or whose time has ended, doesn't hold a job back" {
+  play(() => {
+    chain = list_chain()
+    olga = chain.people.olga
+    room = confirm(olga, chain.room)
+    if each(true, false) {
+      _ = confirm(olga, chain.carpet)
+      wait_until(:sat, "12:00")
+      olga.client.send(Server.crews.call_off(room))
+      _ = confirm(olga, chain.room)
+    }
+
+    change(olga, chain.room, :sat, "13:00")
+  })
+}
+
+test "of a change and a call that conflicts with it, sent at once, exactly one is saved" {
+  play(() => {
+    (House { olga, ann, bo, .. }, id) = confirm_sofa()
+    seen = as_confirmed(olga, id)
+    saturday = booking(:sat, "10:30", "11:30", [ann, bo])
+    rival = each(
+      (olga, Server.crews.change_time(seen, at(:tue, "19:00"))),
+      (olga, Server.crews.confirm(proposal(olga, ann.list(hour_long("Rug")), saturday))),
+      (bo, Server.crews.drop_out(seen)),
+      (bo, Server.crews.mark_done(seen)),
+      (bo, Server.free_times.withdraw([saturday.span])),
+    )
+
+    racing = [(olga, Server.crews.change_time(seen, at(:sat, "10:00"))), rival]
+    simulate(only: [], () => {
+      refusals = tasks.map_index(2, i => racing[i].0.refusal(racing[i].1))
+      expect refusals.count(it => it is none) == 1
+    })
+  })
+}
