@@ -1,7 +1,9 @@
 // Changing a confirmed job's time, through the server's calls.
 import calls { ExportCall, Seen }
 import tasks
-import server/scenarios { Checkpoint, checkpoint, kill, last_as_reply, start, stored_rows, wait }
+import server/scenarios {
+  Checkpoint, checkpoint, kill, last_as_reply, set_peer, start, stored_rows, wait,
+}
 import ../share/job { Details }
 import ../share/limits { Dates }
 import ../share/span { last_minute, Minute }
@@ -12,6 +14,7 @@ import ./history
 import ./house { at, between, Day, House, move_in_to_london, Resident, wait_until }
 import ./main { play }
 import ./order { confirm, hour_long, list_chain }
+import ./people
 import ./timetable { hours, march }
 
 with scenarios
@@ -80,6 +83,21 @@ test "a job keeps its crew, and is done at its new time after a restart" {
     [record] = stored_rows(table: "done") else panic("it's recorded once")
     expect record.value.contains(`"start":` + "{at(:tue, "18:30")}")
     expect record.value.contains(`"end":` + "{at(:tue, "19:30")}")
+  })
+}
+
+test "each of the crew gets one email with both times, apart from whoever made the change" {
+  play(() => {
+    (House { olga, ann, .. }, id) = confirm_sofa()
+    is_by_ann = each(false, true)
+    if is_by_ann { olga.client.send(Server.people.set_role(ann.id, :organizer)) }
+    since = checkpoint()
+    change(if is_by_ann { ann } else { olga }, id, :tue, "18:30")
+    news = "“Sofa” is now on Tuesday 2 March, 18:30 to 19:30 GMT, "
+      + "instead of Tuesday 2 March, 18:00 to 19:00 GMT. The crew is still Ann, Bo."
+    expect mails(since) == if is_by_ann { ["bo: {news}"] } else { ["ann: {news}", "bo: {news}"] }
+    expect since.outgoing_calls("MAIL bo@example.com")[0].header("subject")
+      == "New time: “Sofa” on Tuesday 2 March, 18:30 to 19:30 GMT"
   })
 }
 
@@ -256,5 +274,20 @@ test "of a change and a call that conflicts with it, sent at once, exactly one i
       refusals = tasks.map_index(2, i => racing[i].0.refusal(racing[i].1))
       expect refusals.count(it => it is none) == 1
     })
+  })
+}
+
+test "a crash or a failing disk saves a change with its emails, or neither" {
+  set_time_limit(2m)
+  play(() => {
+    (House { olga, .. }, id) = confirm_sofa()
+    call = Server.crews.change_time(as_confirmed(olga, id), at(:sat, "10:00"))
+    since = checkpoint()
+    set_peer("smtp", :down)
+    simulate(() => { _ = olga.refusal(call) })
+    set_peer("smtp", :ok)
+    wait(15m)
+    is_changed = as_confirmed(olga, id).value.booking.span.start == at(:sat, "10:00")
+    expect mails(since).size == if is_changed { 2 } else { 0 }
   })
 }

@@ -1,4 +1,5 @@
-// Tells a crew by email when it's confirmed or called off, or its job is done early.
+// Tells a crew by email when it's confirmed or called off, or its job has a new time or is done
+// early.
 import error
 import json { Json }
 import smtp
@@ -15,7 +16,8 @@ import ./mail_settings { Mailer }
 import ./state { database, Job, Name, State }
 
 // `is_on` says whether the mail is to confirm the job at `start`, or to say that its reader isn't
-// needed then. `plan` is none in a notice that an earlier release queued.
+// needed then. `plan` is none in a notice that an earlier release queued. Only a mail about a new
+// time has a `fallback`.
 data Notice {
   person_id: Text,
   job_id: Text,
@@ -24,10 +26,15 @@ data Notice {
   subject: Text,
   text: Text,
   plan: Plan? = none,
+  fallback: CallOff? = none,
 }
 
 // What a mail says about its job.
 data Plan { title: Text, booking: Booking }
+
+// The call-off of a job's old time. It's sent if the news of the new one goes stale, since nothing
+// else may be left to stop its reader from turning up then.
+data CallOff { subject: Text, text: Text, plan: Plan }
 
 Notice is Json { is_saved = true }
 
@@ -38,31 +45,57 @@ Notices is jobs.Queue {
   Value = Notice
 }
 
-pub type News = confirmed | called_off | done_early(marked_by: Name)
+pub type News = confirmed | time_changed(from: Span) | called_off | done_early(marked_by: Name)
 
 // The mail is queued in the change that it's about, so a crash can't save one without the other.
 // Whoever made the change isn't told.
 pub fn tell_crew(db: State, edit tx: Tx, about: Proposal, news: News) {
   Proposal { job_id, details, booking } = about
+  (subject, text) = words(db, details.title, booking, news)
+  var fallback: CallOff? = none
+  if news is :time_changed(from) {
+    left = Plan { title: details.title, booking: Booking { ..booking, span: from } }
+    call_off = words(db, left.title, left.booking, :called_off)
+    fallback = CallOff { subject: call_off.0, text: call_off.1, plan: left }
+  }
+
+  (is_on, start) = (news is :confirmed | :time_changed(_), booking.span.start)
+  for person_id in booking.crew.filter(id => id != tx.user_id) {
+    plan = Plan { title: details.title, booking }
+    notice = Notice {
+      person_id,
+      job_id,
+      start,
+      is_on,
+      subject,
+      text,
+      plan,
+      fallback: copy fallback,
+    }
+
+    Notices {}.add(edit tx, person_id, notice)
+  }
+}
+
+// Returns a mail's subject and text.
+fn words(db: State, title: Str, booking: Booking, news: News) -> (Text, Text) {
   crew = booking.crew.filter_map(id => Text(try db.people.get(id)?.name)).join(", ")
 
-  // Mails can arrive in any order, so each is about just one job at one time.
-  shift = "“{on_one_line(details.title)}” on {describe(db, booking.span)}"
-  (subject, text) = match news {
+  // Mails can arrive in any order, so each names its job and its time.
+  (job, when) = ("“{on_one_line(title)}”", describe(db, booking.span))
+  shift = "{job} on {when}"
+  match news {
     :confirmed =>
       ("You're helping with {shift}", "You're confirmed for {shift}. The crew is {crew}.")
+    :time_changed(from) => (
+      "New time: {shift}",
+      "{job} is now on {when}, instead of {describe(db, from)}. The crew is still {crew}.",
+    )
     :called_off => ("Called off: {shift}", "You're no longer needed for {shift}.")
     :done_early(name) => (
       "Already done: {shift}",
       "{shift} is already done, and doesn't need you then. {on_one_line(name)} marked it done.",
     )
-  }
-
-  is_on = news is :confirmed
-  for person_id in booking.crew.filter(id => id != tx.user_id) {
-    plan = Plan { title: details.title, booking }
-    notice = Notice { person_id, job_id, start: booking.span.start, is_on, subject, text, plan }
-    Notices {}.add(edit tx, person_id, notice)
   }
 }
 
@@ -92,7 +125,7 @@ pub fn send_notices() {
   Notices {}.run_calls(
     database,
     :one_peer,
-    job => send(mailer, site_url, job.value),
+    job => deliver(mailer, site_url, job.value),
     options: sending,
   )
 }
@@ -127,12 +160,22 @@ fn Notice.is_current(self, saved: Job?, now: Int) -> Bool {
 }
 
 // If this fails, it's called again later. By then the news may be stale, or its reader gone.
-fn send(mailer: Mailer, site_url: Href, notice: Notice) {
+fn deliver(mailer: Mailer, site_url: Href, notice: Notice) {
+  if send(mailer, site_url, notice) { return }
+
+  CallOff { subject, text, plan } = notice.fallback else return
+  start = plan.booking.span.start
+  call_off = Notice { ..notice, start, is_on: false, subject, text, plan, fallback: none }
+  _ = send(mailer, site_url, call_off)
+}
+
+// Returns false if the notice has been dropped.
+fn send(mailer: Mailer, site_url: Href, notice: Notice) -> Bool {
   claim before mail.try_send(_, _) { last Notice.is_current(notice, _, _) returned true }
 
-  member = database.members().get(notice.person_id) else return
+  member = database.members().get(notice.person_id) else return false
   saved = database.state().jobs.get(notice.job_id)
-  if not notice.is_current(saved, minute_of(Clock.now())) { return }
+  if not notice.is_current(saved, minute_of(Clock.now())) { return false }
 
   // A leaver isn't mailed, but has to be told if they move back in, or they'd turn up.
   if member.disabled { fail jobs.again_in(10m) }
@@ -152,4 +195,5 @@ fn send(mailer: Mailer, site_url: Href, notice: Notice) {
   }
 
   with mail.Transport = mailer.relay { jobs.require_sent(mail.try_send("", message)) }
+  true
 }

@@ -4,8 +4,9 @@ import server/scenarios {
 }
 import ../share/job { Booking, Details }
 import ./board { book }
+import ./changing_time { as_confirmed, change }
 import ./history
-import ./house { between, Day, House, move_in, move_out_and_back, wait_until }
+import ./house { at, between, Day, House, move_in, move_out_and_back, wait_until }
 import ./main { play }
 import ./people
 
@@ -294,6 +295,65 @@ test "a notice that an earlier release queued is still read, and is judged by it
   expect not Notice { ..queued, is_on: each(true, false) }.is_current(saved, 200)
 }
 
+// ## A job whose time is changed
+
+fn new_time(times: Str, left: Str) -> Text {
+  "“Sofa” is now on Tuesday 2 March, {times} UTC, instead of Tuesday 2 March, {left} UTC. "
+    + "The crew is still Ann, Bo."
+}
+
+test "the news of a new time outlasts an outage and a restart, and replaces the confirmation" {
+  play(() => {
+    mails = after_outage((home, first) => {
+      change(home.olga, first.job_id, :tue, "11:00")
+      kill()
+      start([])
+    })
+
+    expect mails == [new_time("11:00 to 11:30", "10:00 to 10:30")]
+  })
+}
+
+test "after two changes only the latest time is given, and the first is called off if it's left" {
+  (from, until, is_left) =
+    each(("11:30", "12:00", true), ("10:15", "10:45", false), ("10:30", "11:00", true))
+  play(() => {
+    mails = after_outage((home, first) => {
+      for clock in ["11:00", from] { change(home.olga, first.job_id, :tue, clock) }
+    })
+
+    latest = new_time("{from} to {until}", "11:00 to 11:30")
+    expect mails == if is_left { [release, latest] } else { [latest] }
+  })
+}
+
+test "if a job is brought forward and the news is held up past it, its old time is called off" {
+  (clock, is_done, told): (Str, Bool, List<Text>) = each(
+    ("09:00", false, [new_time("08:45 to 09:15", "10:00 to 10:30")]),
+    ("09:00", true, [release]),
+    ("09:15", false, [release]),
+    ("10:30", false, []),
+  )
+
+  play(() => {
+    House { olga, ann, bo, .. } = move_in()
+    for person in [ann, bo] { person.offer(:tue, "10:00", "12:00") }
+    id = book(olga, moving).value.job_id
+    for person in [ann, bo] { person.offer(:tue, "08:00", "10:00") }
+    wait(1m)
+    set_peer("smtp", :down)
+    change(olga, id, :tue, "08:45")
+    wait_until(:tue, clock)
+    if is_done { bo.client.send(Server.crews.mark_done(as_confirmed(bo, id))) }
+
+    since = checkpoint()
+    set_peer("smtp", :ok)
+    wait(15m)
+    expect since.outgoing_calls("MAIL ann@example.com").size == told.size
+    expect inboxes(since) == ["ann", "bo"].flat_map(name => told.map(it => "{name}: {it}"))
+  })
+}
+
 // ## A job that's done early
 
 // Ann, Bo and Cy are confirmed for Tuesday from 10:00 to 11:00.
@@ -371,11 +431,12 @@ type Slot = Int where 0 <= it < 3
 
 type Ending = called_off | mate_drops_out | mate_moves_out | reader_moves_out | done_early
 
-// Ends a job's crew, or confirms one if it has none.
+// Ends a job's crew or changes its time, or confirms one if it has none.
 type Step {
   job: Which,
   slot: Slot,
   ending: Ending = :called_off,
+  changes_time: Bool = false,
   is_without_ann: Bool = false,
   is_relay_up: Bool = false,
 }
@@ -383,14 +444,14 @@ type Step {
 type Steps = List<Step> where it.size <= 12
 
 // `diary` has the times that its owner would turn up at, by the job's title. They take any mail but
-// a confirmation to cancel whatever they have at that time, unless its subject names a job.
+// a confirmation or a new time to cancel whatever they have then, unless its subject names a job.
 fn read_mail(edit diary: Map<Text, Text>, sent: OutgoingCall) {
   (subject, text) = (sent.header("subject"), last_as_reply([sent]).body)
   title = text.cut_text("“").1?.cut_text("”").0 else panic("it names no job")
   times = slots.map(((from, until)) => "{from} to {until}").first_where(it => subject.contains(it))
     else panic("it names no time")
 
-  if subject.starts_with("You're helping") {
+  if subject.starts_with("You're helping") or subject.starts_with("New time") {
     diary[title] = times
     return
   }
@@ -414,7 +475,16 @@ fn check_diary_after(steps: [Step]) {
       crew = [if step.is_without_ann { olga.id } else { ann.id }, mate.id]
       booking = Booking { span: between(:tue, from, until), crew }
       proposal = Proposal { job_id, details: Details { title }, booking }
-      if confirmed.swap_remove(step.job) is some(earlier) {
+      if step.changes_time and confirmed.get(step.job) is some(earlier) {
+        if olga.refusal(Server.crews.change_time(Seen.of(earlier), at(:tue, from))) is none {
+          confirmed[step.job] = Proposal {
+            ..earlier,
+            booking: Booking { ..earlier.booking, span: booking.span },
+          }
+
+          if due.has(title) { due[title] = "{from} to {until}" }
+        }
+      } else if confirmed.swap_remove(step.job) is some(earlier) {
         match step.ending {
           :called_off => olga.client.send(Server.crews.call_off(Seen.of(earlier)))
           :mate_drops_out => mate.client.send(Server.crews.drop_out(Seen.of(earlier)))
@@ -477,4 +547,12 @@ test "they do so if a job is moved a little and its crew then ends, and they nev
     Step { job: 1, slot: 2 },
     Step { ..moved, ending: each(Ending.all) },
   ])
+}
+
+test "they do so if a job's time is changed twice, whether or not its crew then ends" {
+  (first, changed) =
+    (Step { job: 0, slot: 0, is_relay_up: true }, Step { job: 0, slot: 1, changes_time: true })
+  endings = Ending.all.map(ending => Step { job: 0, slot: 0, ending })
+  last = each([Step { job: 1, slot: 0 }] + endings)
+  check_diary_after([first, changed, Step { ..changed, slot: each(0, 2) }, last])
 }

@@ -72,6 +72,7 @@ export mutation change_time(edit db: State, edit tx: Tx, seen: Seen<Proposal>, s
   check_ends_in_time(db, writer, job_id, span.end, now)
   check_free(db, writer, job_id, booking, :changing_time)
   _ = db.jobs.update(job_id, job => { job.booking = booking })
+  crew_mail.tell_crew(db, edit tx, Proposal { job_id, details, booking }, :time_changed(left.span))
 }
 
 fn check_dates_and_hours(db: State, job: Details, span: Span) {
