@@ -101,7 +101,8 @@ pub fn refusal(viewer: Viewer, saved: Job, action: Action) -> Str? {
     :confirm if has_crew => "This job already has a confirmed crew."
     :change_time if not viewer.is_organizer => "Only an organizer can change a job's time."
     :call_off if not viewer.is_organizer => "Only an organizer can call off a crew."
-    :change_time | :call_off | :drop_out | :mark_done if not has_crew => "This job has no confirmed crew now."
+    :change_time | :call_off | :drop_out | :mark_done if not has_crew =>
+      "This job has no confirmed crew now."
     :drop_out if not is_in_crew => "You aren't in this job's crew."
     :mark_done if not is_in_crew => "Only a member of its crew can mark a job done."
     :see | :change | :confirm | :change_time | :call_off | :drop_out | :mark_done => none

@@ -6,7 +6,7 @@ import server/two_worlds
 import ../share/job { Booking, Details }
 import ./account { joined, signed_in }
 import ./crews { Proposal }
-import ./house { at, between, Day, resident, Resident }
+import ./house { between, Day, resident, Resident }
 import ./jobs
 import ./main { play }
 import ./people { id_of, invited }
@@ -69,8 +69,8 @@ fn set_up_users(name: Str) -> Customer {
   call_off_a_chain(organizer, crew)
   housemate.client.send(Server.crews.drop_out(confirm_a_job(organizer, crew, :fri)))
   housemate.client.send(Server.crews.mark_done(confirm_a_job(organizer, crew, :sat)))
-  sunday = confirm_a_job(organizer, crew, :sun)
-  organizer.send(Server.crews.change_time(sunday, at(:sun, "11:00")))
+  put_off_a_job(organizer, crew)
+  _ = confirm_a_job(organizer, crew, :sun)
   edit_and_remove_a_job(crew)
   Customer {
     people: [housemate.client],
@@ -110,6 +110,14 @@ fn confirm_a_job(
   seen = Seen.of(Proposal { job_id, details, booking })
   organizer.send(Server.crews.confirm(seen))
   seen
+}
+
+// It's then called off, so that a replay finds both times free.
+fn put_off_a_job(organizer: TestClient, people: [Resident]) {
+  first = confirm_a_job(organizer, people, :mon)
+  booking = Booking { ..first.value.booking, span: between(:mon, "11:00", "12:00") }
+  organizer.send(Server.crews.change_time(first, booking.span.start))
+  organizer.send(Server.crews.call_off(Seen.of(Proposal { ..first.value, booking })))
 }
 
 fn call_off_a_chain(organizer: TestClient, people: [Resident]) {

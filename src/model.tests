@@ -45,6 +45,7 @@ type Action =
   | withdraw(Who, Slot)
   | confirm(Which)
   | confirm_stale(Which)
+  | change_time(Which, Slot)
   | mark_done(Which, Who)
   | drop_out(Which, Who)
   | call_off(Which)
@@ -127,6 +128,16 @@ fn Model.going_with(self, fallen: [Int]) -> List<Int> {
   }
 
   going
+}
+
+// Whether a job that's due may go to this shift.
+fn Model.may_change(self, which: Int, shift: Shift) -> Bool {
+  var without = copy self
+  without.chores[which].shift = none
+  followers = all_jobs.filter(it => @is_due(it) and @chores[it].after.has(which))
+  without.works(shift)
+    and @is_within_limits(@chores[which], shift)
+    and followers.all(it => @chores[it].shift is some(next) and shift.until <= next.from)
 }
 
 fn Model.best(self, chore: Chore) -> Shift? {
@@ -213,6 +224,15 @@ fn Trial.confirm(edit self, which: Which, proposed: Shift?) {
   }
 }
 
+fn Trial.change_time(edit self, which: Which, from: Slot) {
+  chore = @model.chores[which]
+  left = chore.shift else return
+  shift = Shift { ..left, from, until: from + chore.need.length }
+  is_allowed = @model.is_due(which) and (shift == left or @model.may_change(which, shift))
+  call = Server.crews.change_time(@seen(chore, left), span_of(from, from + 1).start)
+  if @send(0, call, is_allowed) { @model.chores[which].shift = shift }
+}
+
 fn Trial.toggle_after(edit self, which: Which, earlier: Which) {
   chore = @model.chores[which]
   wanted = all_jobs.filter(it => chore.after.has(it) != (it == earlier))
@@ -262,6 +282,7 @@ fn Trial.act(edit self, action: Action) {
     }
     :confirm(which) => @confirm(which, @model.best(@model.chores[which]))
     :confirm_stale(which) => @confirm(which, copy @model.chores[which].first_shown)
+    :change_time(which, from) => @change_time(which, from)
     :mark_done(which, who) => {
       chore = @model.chores[which]
       call = Server.crews.mark_done(@seen(chore, chore.shift else return))
@@ -369,7 +390,8 @@ test "it agrees through a morning that has every kind of action" {
     :toggle_after(1, 0),
     :mark_done(0, 0), :restart, :move(1), :offer(1, 2), :offer(1, 3), :offer(1, 4), :confirm(1),
     :drop_out(1, 2), :offer(2, 2), :offer(2, 3),
-    :confirm(2), :call_off(2), :confirm(2), :mark_done(2, 3), :mark_done(2, 2), :confirm_stale(3),
+    :confirm(2), :call_off(2), :confirm(2), :change_time(2, 6), :mark_done(2, 3), :mark_done(2, 2),
+    :confirm_stale(3),
   ])
 }
 
@@ -389,4 +411,22 @@ test "it agrees about a chain that forks and joins, and runs against the order o
   )
   needs = [short, Need { ..short, window: Window { from: 3, slack: 1 } }, short, short]
   run(needs, set_up + confirm_all + ending + confirm_all)
+}
+
+test "it agrees about every new time for each job of a chain, before and after it has begun" {
+  short = Need { length: 1, hands: 2, required: none }
+  next = Need { ..short, follows_previous: true }
+  needs = [
+    short,
+    Need { ..next, length: 2 },
+    Need { ..next, window: Window { from: 2, slack: 4 } },
+    short,
+  ]
+  var actions: List<Action> = [:confirm(2), :confirm(3), :withdraw(2, 5)]
+  actions += each(List<Action>(), [:wait, :wait])
+  for which in reverse 0..4 {
+    for from in 0..slots { actions.push(:change_time(which, from)) }
+  }
+
+  run(needs, actions)
 }
