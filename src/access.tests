@@ -78,7 +78,7 @@ fn set_up_users(name: Str) -> Customer {
     staff_only: [
       "/_calls/people/*", "/_calls/crews/confirm", "/_calls/crews/change_time",
       "/_calls/crews/call_off", "/_calls/household/configure",
-      "/_calls/household/zones",
+      "/_calls/household/zones", "/_calls/crews/due_job",
     ],
     refused: [(signed_out, for_housemates), (moved_out, for_housemates)],
   }
@@ -116,6 +116,7 @@ fn confirm_a_job(
 fn put_off_a_job(organizer: TestClient, people: [Resident]) {
   first = confirm_a_job(organizer, people, :mon)
   booking = Booking { ..first.value.booking, span: between(:mon, "11:00", "12:00") }
+  expect organizer.send(Server.crews.due_job(first.value.job_id)) == first.value
   organizer.send(Server.crews.change_time(first, booking.span.start))
   organizer.send(Server.crews.call_off(Seen.of(Proposal { ..first.value, booking })))
 }

@@ -1,6 +1,6 @@
 // Confirming a crew, changing its time, and the ways that one ends.
 import calls { Seen }
-import server/backend { Now, Tx, User }
+import server/backend { Now, Staff, Tx, User }
 import ../share/job { Booking, Details }
 import ../share/span { covers, Minute, minute_of, Span }
 import ./access { Viewer }
@@ -51,6 +51,16 @@ spec fn may_confirm(db: State, tx: Tx, proposal: Proposal) -> Bool {
     and job.details == proposal.details
     and proposal.booking.span.start >= minute_of(tx.now)
     and board_spec.is_workable(db, job.details, proposal.booking)
+}
+
+// For the form that changes a job's time. It's none once the job has no crew, has left the list or
+// its time has ended. A refusal would take the form off the screen.
+export query due_job(staff: Staff, db: State, now: Now, id: Text) -> Proposal? {
+  claim if succeeds { db.lives_here(staff.id) }
+
+  listings = access.jobs(db, access.organizer(db, staff))
+  (_, job) = try listings.first_where(it => it.0 == id and it.1.is_due(minute_of(now)))
+  Proposal { job_id: id, details: job.details, booking: try job.booking }
 }
 
 // The caller gives only a start, so the crew and the length can't be other than those saved.

@@ -172,7 +172,7 @@ fn paint(tab: BrowserTab, first_day: Day, first_hour: F64, last_day: Day, last_h
 }
 
 // Measures each block of one kind, as a day and hours.
-fn blocks(tab: BrowserTab, kind: Str) -> List<Text> {
+pub fn blocks(tab: BrowserTab, kind: Str) -> List<Text> {
   grid = tab.bounding_box(css(".surface"))
   tab.bounding_boxes(css(".surface .{kind}")).map(block => {
     day = Day.all[(7.0 * (block.x + 5.0 - grid.x) / grid.width).floor().to_int_clamped(0, 6)]

@@ -5,6 +5,7 @@ import site
 import ./layout { Layout }
 import ./account_screen
 import ./board_screen
+import ./change_time_screen
 import ./history_screen
 import ./job_forms
 import ./job_screen

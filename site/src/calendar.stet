@@ -27,6 +27,10 @@ fn Calendar.on_the_wall(self, minute: Minute) -> Moment {
 pub fn Calendar.date_of(self, minute: Minute) -> Date { time.date(@on_the_wall(minute)) }
 pub fn Calendar.today(self) -> Date { @date_of(@now) }
 
+pub fn Calendar.time_of_day(self, minute: Minute) -> TimeOfDay {
+  time.time_of_day(@on_the_wall(minute))
+}
+
 // A `clock` is what the clock shows, in minutes from 0:00. From 24:00 on, it's in the next day.
 pub fn Calendar.minute_at(self, date: Date, clock: Int) -> Minute {
   day = add_days(date, clock / minutes_a_day)
@@ -56,6 +60,8 @@ pub fn Calendar.parts_on(self, date: Date, spans: [Span]) -> List<Part> {
     Part { start: part.start, span: part, from, until: max(until, from + 1) }
   })
 }
+
+pub fn clock_of(of_day: TimeOfDay) -> Int { of_day.hour * 60 + of_day.minute }
 
 pub fn add_days(date: Date, count: Int) -> Date {
   date.plus_days(count) else panic("the year 10000 is a long way off")

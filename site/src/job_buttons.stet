@@ -31,7 +31,7 @@ pub view ConfirmButton(card: Card, booking: Booking, ...button) {
 const no_minutes = "The job goes back on the list, and nobody gets the minutes."
 
 // For a job that has a confirmed crew.
-pub view CrewButtons(home: Home, card: Card, booking: Booking) {
+pub view CrewButtons(home: Home, card: Card, booking: Booking, is_on_own_screen: Bool = false) {
   live decision = calls.deciding_on(Proposal { job_id: card.id, details: card.details, booking })
   live title = card.details.title
   live has_ended = booking.span.end <= home.now
@@ -92,6 +92,9 @@ pub view CrewButtons(home: Home, card: Card, booking: Booking) {
     >
       {label}
     </button>
+  }
+  if is_on_own_screen and card.allowed.has(:change_time) and not @has_ended {
+    <a class="button" href="/jobs/{card.id}/time">"Change the time"</a>
   }
   if card.allowed.has(:call_off) {
     <button class="ghost" aria-label="Call off: {@title}" on.click={await call_off()}>

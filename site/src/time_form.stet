@@ -4,7 +4,7 @@ import time { Date, TimeOfDay }
 import widgets/toasts
 import ../../share/span { minutes_a_day, Span }
 import ../../src/free_times
-import ./calendar { add_days, Calendar }
+import ./calendar { add_days, Calendar, clock_of }
 import ./layout { Field }
 
 table Repeat   | label: Str                  | days: Int {
@@ -37,8 +37,6 @@ fn Entry.spans(self, calendar: Calendar) -> List<Span> {
   if ahead.is_empty() { fail calls.invalid("That time has already passed.") }
   ahead
 }
-
-fn clock_of(of_day: TimeOfDay) -> Int { of_day.hour * 60 + of_day.minute }
 
 pub view TimeForm(calendar: Calendar, first_day: Date) {
   action save(entry: Entry, is_free: Bool) {

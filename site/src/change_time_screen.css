@@ -1,0 +1,2 @@
+.new-time { width: 100%; max-width: 38rem; margin-inline: auto }
+hgroup p { overflow-wrap: anywhere }
