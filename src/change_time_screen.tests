@@ -1,10 +1,11 @@
 import test_tabs { BrowserTab, css, open_blank_tab }
 import server/scenarios { checkpoint, wait }
+import ../share/job { Details }
 import ./account { sign_in_by_form }
-import ./board { booking, stage }
+import ./board { book, stage }
 import ./changing_time { as_confirmed, confirm_mattress, confirm_sofa, mails, Meanwhile }
 import ./free_times
-import ./house { House, Resident, wait_until }
+import ./house { House, move_in, Resident, wait_until }
 import ./main { play }
 import ./times_screen { blocks }
 import ./timetable { during, utc }
@@ -32,7 +33,7 @@ test "the organizer changes a time, and every screen shows the new one" {
     (board, calendar) = (ann.client.open_tab("/"), bo.client.open_tab("/times"))
     tab = open_form(olga, id)
     expect fields(tab) == "2027-03-02 18:00"
-    expect tab.texts(css("#present")) == ["Now: Tomorrow, 6:00 PM – 7:00 PM"]
+    expect tab.texts(css("#present")) == ["Confirmed for Tomorrow, 6:00 PM – 7:00 PM"]
     tab.type("Start", "18:30")
     tab.click("Save the new time")
     wait(5s)
@@ -87,7 +88,7 @@ test "it does so if the job has meanwhile changed, whether or not the page has h
     expect tab.texts(css(".form-error")) == [reason] and fields(tab) == "2027-03-06 10:00"
 
     if meanwhile is :moved {
-      expect tab.texts(css("#present")) == ["Now: Tomorrow, 8:00 PM – 9:00 PM"]
+      expect tab.texts(css("#present")) == ["Confirmed for Tomorrow, 8:00 PM – 9:00 PM"]
       tab.click("Save the new time")
       expect tab.texts(css("#status h2")) == ["Sat, Mar 6, 10:00 AM – 11:00 AM"]
     } else {
@@ -153,5 +154,26 @@ test "sending the form as it was filled in changes nothing, even in a repeated h
     (since, saved, tab) = (checkpoint(), stage(olga, id), open_form(olga, id))
     tab.click("Save the new time")
     expect tab.address() == "/jobs/{id}" and stage(olga, id) == saved and mails(since) == []
+  })
+}
+
+test "the buttons look like buttons, and they and the form fit on a phone" {
+  play(() => {
+    House { olga, ann, .. } = move_in()
+    for person in [olga, ann] { person.offer(:tue, "18:00", "21:00") }
+    tab = olga.client.open_tab("/jobs/{book(olga, Details { title: "Sofa" }).value.job_id}")
+    tab.resize(320, 700)
+    expect tab.count(css("#status .ghost")) == 0
+    (card, buttons) =
+      (tab.bounding_box(css("#status")), tab.bounding_boxes(css("#status :is(.button, button)")))
+    expect buttons.size == 4
+    for at, button in buttons {
+      expect card.x < button.x and button.x + button.width < card.x + card.width
+      expect not buttons[..at].any(other => other.overlaps(button))
+    }
+
+    tab.click("Change the time")
+    expect not tab.overflows_horizontally(css("form"))
+      and not tab.overflows_horizontally(css("html"))
   })
 }

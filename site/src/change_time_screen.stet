@@ -23,8 +23,10 @@ view ChangeTimeScreen(id: Text) at "/jobs/{id}/time" in Shell {
 
   <title>"Change the time"</title>
   if @first_shown is some(first_shown) {
-    <NewTimeForm home={@home} first_shown={first_shown} current={@current}/>
-    <DayChart calendar={Calendar(@home)} schedules={@schedules} booking={@current?.booking}/>
+    <div class="stack new-time">
+      <NewTimeForm home={@home} first_shown={first_shown} current={@current}/>
+      <DayChart calendar={Calendar(@home)} schedules={@schedules} booking={@current?.booking}/>
+    </div>
   } else {
     <h1>{too_late}</h1>
     <a href="/">"Go to the jobs"</a>
@@ -52,13 +54,13 @@ view NewTimeForm(home: Home, first_shown: Proposal, current: Proposal?) {
     router.return_to("/jobs/{first_shown.job_id}")
   }
 
-  <form class="card new-time" key={first_shown.job_id} on.submit={await save(form)}>
+  <form class="card" key={first_shown.job_id} on.submit={await save(form)}>
     <hgroup>
       <h1>"Change the time"</h1>
       <p>"{@seen.details.title} · {length(@seen.details.minutes)}"</p>
     </hgroup>
     if current is some(job) {
-      <p id="present">"Now: " <strong>{@calendar.when(job.booking.span)}</strong></p>
+      <p id="present">"Confirmed for " <strong>{@calendar.when(job.booking.span)}</strong></p>
       <Crew home={home} ids={job.booking.crew}/>
     } else {
       <p id="present">{too_late}</p>

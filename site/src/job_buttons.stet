@@ -30,7 +30,7 @@ pub view ConfirmButton(card: Card, booking: Booking, ...button) {
 
 const no_minutes = "The job goes back on the list, and nobody gets the minutes."
 
-// For a job that has a confirmed crew.
+// For a job that has a confirmed crew. The board has many, so there they're fewer and quieter.
 pub view CrewButtons(home: Home, card: Card, booking: Booking, is_on_own_screen: Bool = false) {
   live decision = calls.deciding_on(Proposal { job_id: card.id, details: card.details, booking })
   live title = card.details.title
@@ -86,7 +86,7 @@ pub view CrewButtons(home: Home, card: Card, booking: Booking, is_on_own_screen:
   if card.allowed.has(:drop_out) {
     label = if @has_ended { "It didn't happen" } else { "Drop out" }
     <button
-      class="ghost"
+      class.ghost={not is_on_own_screen}
       aria-label="{label}: {@title}"
       on.click={if @has_ended { await mark_missed() } else { await drop_out() }}
     >
@@ -97,7 +97,7 @@ pub view CrewButtons(home: Home, card: Card, booking: Booking, is_on_own_screen:
     <a class="button" href="/jobs/{card.id}/time">"Change the time"</a>
   }
   if card.allowed.has(:call_off) {
-    <button class="ghost" aria-label="Call off: {@title}" on.click={await call_off()}>
+    <button class.ghost={not is_on_own_screen} aria-label="Call off: {@title}" on.click={await call_off()}>
       "Call off"
     </button>
   }
