@@ -131,7 +131,7 @@ def check_long_chain(people):
     # Each job comes after the five before it, and takes everyone for a whole day.
     first = int(time.time()) // 60 + 1440
     for person in people:
-        person.call("free_times/offer", spans=[{"start": first, "end": first + JOBS * 1440}])
+        person.call("free_times/offer", spans=[{"start": first, "end": first + JOBS * 1440 + 1}])
 
     crew = [person["id"] for person in people[0].call("household/home")["housemates"]]
     ids, jobs = [], []
@@ -142,6 +142,18 @@ def check_long_chain(people):
         booking = {"span": {"start": at, "end": at + 1440}, "crew": crew}
         jobs.append({"job_id": ids[-1], "details": details, "booking": booking})
         people[0].call("crews/confirm", seen=jobs[-1])
+
+    # The whole chain is put off by a minute, which has to begin with its last job.
+    slowest = 0
+    for job in reversed(jobs):
+        began = time.monotonic()
+        seen = people[0].call("crews/due_job", id=job["job_id"])
+        span = job["booking"]["span"]
+        span.update(start=span["start"] + 1, end=span["end"] + 1)
+        people[0].call("crews/change_time", seen=seen, start=span["start"])
+        slowest = max(slowest, time.monotonic() - began)
+    print(f"changed the times of {JOBS} jobs, each in at most {slowest:.2f} s")
+    assert slowest < 5
 
     began = time.monotonic()
     assert len(people[1].call("jobs/names")) == JOBS
