@@ -61,6 +61,15 @@ pub spec fn is_in_order(db: State, job: Details, start: Int) -> Bool {
   }
 }
 
+// No job that comes directly after it, and whose time hasn't ended, starts before `end`.
+pub spec fn ends_in_time(db: State, job_id: Text, end: Int, now: Int) -> Bool {
+  every (_, other) in db.jobs.entries() {
+    if other.details.after.has(job_id) and other.booking is some(booking) {
+      booking.span.end <= now or end <= booking.span.start
+    }
+  }
+}
+
 pub spec fn home_zone(db: State) -> Zone? { tzdata.load(db.household?.zone else "UTC") }
 
 pub spec fn is_within_dates_and_hours(db: State, job: Details, span: Span) -> Bool {

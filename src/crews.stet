@@ -65,6 +65,23 @@ export query due_job(staff: Staff, db: State, now: Now, id: Text) -> Proposal? {
 
 // The caller gives only a start, so the crew and the length can't be other than those saved.
 export mutation change_time(edit db: State, edit tx: Tx, seen: Seen<Proposal>, start: Minute) {
+  spec is_changed = start != seen.value.booking.span.start
+  claim succeeds == may_change_time(old db, old tx, seen.value, start)
+  claim if succeeds and is_changed {
+    has_only_changed_time(old db, db, seen.value.job_id, start)
+  } else {
+    identical(db, old db)
+  }
+
+  // It leaves nobody in two places at once.
+  claim if succeeds and is_changed and db.jobs.row(seen.value.job_id)?.booking is some(taken) {
+    every id: Text {
+      id == seen.value.job_id or db.jobs.row(id)?.booking?.clashes_with(taken) != true
+    }
+  }
+
+  claim crew_mail.tell_crew.calls.size == if succeeds and is_changed { 1 } else { 0 }
+
   (writer, now) = (access.writer(db, tx), minute_of(tx.now))
   Proposal { job_id, details, booking: left } = confirmed(db, writer, seen, :change_time)
   if left.span.end <= now {
@@ -83,6 +100,35 @@ export mutation change_time(edit db: State, edit tx: Tx, seen: Seen<Proposal>, s
   check_free(db, writer, job_id, booking, :changing_time)
   _ = db.jobs.update(job_id, job => { job.booking = booking })
   crew_mail.tell_crew(db, edit tx, Proposal { job_id, details, booking }, :time_changed(left.span))
+}
+
+spec fn may_change_time(db: State, tx: Tx, seen: Proposal, start: Int) -> Bool {
+  job = db.jobs.row(seen.job_id) else return false
+  is_organizer = board_spec.is_housemate(db, tx.user_id) and roles.is_organizer(tx.role)
+  is_as_seen =
+    job.details == seen.details and job.booking == seen.booking and db.done.row(seen.job_id) is none
+  now = minute_of(tx.now)
+  if not (is_organizer and is_as_seen and now < seen.booking.span.end) { return false }
+  if start == seen.booking.span.start { return true }
+
+  span = Span.of(start, start + job.details.minutes) else return false
+  start >= now
+    and board_spec.is_within_dates_and_hours(db, job.details, span)
+    and board_spec.is_in_order(db, job.details, start)
+    and board_spec.ends_in_time(db, seen.job_id, span.end, now)
+    and every id in seen.booking.crew { board_spec.can_work_on(db, seen.job_id, id, span) }
+}
+
+// The job is still confirmed, for the same crew and as long, and nothing else that's saved differs.
+spec fn has_only_changed_time(before: State, after: State, job_id: Text, start: Int) -> Bool {
+  (some(was), some(now)) = (before.jobs.row(job_id), after.jobs.row(job_id)) else return false
+  (some(left), some(taken)) = (was.booking, now.booking) else return false
+  taken.span.start == start
+    and taken.span.minutes() == left.span.minutes()
+    and taken.crew == left.crew
+    and (now.details, now.listed_by, now.setback) == (was.details, was.listed_by, was.setback)
+    and identical(after, State { ..before, jobs: after.jobs })
+    and every id: Text { id == job_id or after.jobs.row(id) == before.jobs.row(id) }
 }
 
 fn check_dates_and_hours(db: State, job: Details, span: Span) {
@@ -114,6 +160,8 @@ fn check_order(db: State, viewer: Viewer, job: Details, start: Int) {
 
 // A later job whose time has ended was confirmed after an earlier crew of this one.
 fn check_ends_in_time(db: State, viewer: Viewer, job_id: Text, end: Int, now: Int) {
+  claim succeeds == board_spec.ends_in_time(db, job_id, end, now)
+
   for (_, other) in access.jobs(db, viewer) {
     booking = other.booking else continue
     if other.is_due(now) and other.details.after.has(job_id) and booking.span.start < end {

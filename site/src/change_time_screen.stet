@@ -41,6 +41,8 @@ view NewTimeForm(home: Home, first_shown: Proposal, current: Proposal?) {
   fn save(day: Date, start: TimeOfDay) {
     own_start = @seen.booking.span.start
     minute = minute_for(@calendar, day, start, own_start)
+
+    // allow(unchecked-edit): `seen` doesn't follow a refresh, so the server can say what changed.
     await Server.crews.change_time(Seen.of(@seen), minute) catch error {
       // They've now been told about the other change, so they may send theirs again.
       if error.code == "changed_elsewhere" { @seen = current else @seen }
@@ -54,6 +56,7 @@ view NewTimeForm(home: Home, first_shown: Proposal, current: Proposal?) {
     router.return_to("/jobs/{first_shown.job_id}")
   }
 
+  // allow(unchecked-edit): it's sent with `seen`, so it's refused after anyone else's change.
   <form class="card" key={first_shown.job_id} on.submit={await save(form)}>
     <hgroup>
       <h1>"Change the time"</h1>
@@ -68,12 +71,20 @@ view NewTimeForm(home: Home, first_shown: Proposal, current: Proposal?) {
     start = first_shown.booking.span.start
     <div class="pair">
       <Field label="Day" name="day" type="date" value="{@calendar.date_of(start)}" required/>
-      <Field label="Start" name="start" type="time" value="{@calendar.time_of_day(start)}" required/>
+      <Field
+        label="Start"
+        name="start"
+        type="time"
+        value="{@calendar.time_of_day(start)}"
+        required
+      />
     </div>
     <small>"The crew stays the same, and is told by email."</small>
     <footer>
       <button class="primary">"Save the new time"</button>
-      <button type="button" on.click={router.return_to("/jobs/{first_shown.job_id}")}>"Cancel"</button>
+      <button type="button" on.click={router.return_to("/jobs/{first_shown.job_id}")}>
+        "Cancel"
+      </button>
     </footer>
   </form>
 }

@@ -97,7 +97,11 @@ pub view CrewButtons(home: Home, card: Card, booking: Booking, is_on_own_screen:
     <a class="button" href="/jobs/{card.id}/time">"Change the time"</a>
   }
   if card.allowed.has(:call_off) {
-    <button class.ghost={not is_on_own_screen} aria-label="Call off: {@title}" on.click={await call_off()}>
+    <button
+      class.ghost={not is_on_own_screen}
+      aria-label="Call off: {@title}"
+      on.click={await call_off()}
+    >
       "Call off"
     </button>
   }

@@ -79,7 +79,9 @@ view Status(home: Home, card: Card) {
         <h2>{@calendar.when(booking.span)}</h2>
         <Crew home={home} ids={booking.crew}/>
         <p class="muted">"Anyone in the crew can mark it done."</p>
-        <div class="row"><CrewButtons home={home} card={card} booking={booking} is_on_own_screen/></div>
+        <div class="row">
+          <CrewButtons home={home} card={card} booking={booking} is_on_own_screen/>
+        </div>
       }
       :suggested(booking) => {
         <div><span class="badge primary">"Earliest time"</span></div>
