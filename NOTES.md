@@ -70,7 +70,7 @@
 - A confirmed job's time can be changed to any minute that hasn't passed, even while it's under way. Its own old time doesn't count as busy. It can't start before a job that it comes directly after ends, or end after the start of one that comes directly after it and whose time hasn't ended.
 - Choosing the time that a job already has changes nothing and emails nobody, even if that time has begun.
 - A new start is read as a typed free time is. The exception is the day and start that the job already has, which stand for its own time, even in the second pass of a repeated hour.
-- The form for a new time stays open, with what was typed, if the job is meanwhile done, called off or given another time. Sending it is then refused. If the job has another time, the form shows that, and can be sent again.
+- The form for a new time stays open, with what was typed, if the job is meanwhile done, called off or given another time. Sending it is then refused. If the job has another time, the form shows that, and can be sent again. "Change the time" is on the job's screen, and not on the board.
 - Dropping out withdraws that time, and puts the job back on the list. Calling off a crew withdraws nobody's time.
 - A job can be marked done early, which frees its crew. One whose time has passed stays confirmed until it's marked done or called off.
 - "It didn't happen" asks first. It puts the job back on the list, and nobody gets the minutes. So does "Call off" after a job's time, and both say so.
