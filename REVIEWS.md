@@ -40,3 +40,34 @@ README.md or NOTES.md allows each of these. I tried them all.
 - **Email through a real SMTP socket:** control characters, emoji and header-like text in titles and names. One address that's refused, deferred or hanging didn't hold up the others. A deferred email was sent five minutes later, after a restart.
 - **The page:** a reload, Forward and a change of zone with the time form open, a change of time under an open "Drop out" question, an edit that's overtaken by a confirmation, Santiago's midnight clock changes, random steps on some screens, and a phone 320 pixels wide.
 - **Size:** with 20 people, 200 free times each and 100 jobs, the board took 0.25 s for random times, and 2.3 s for times that were built to be slow. Twenty of the slow ones at once took up to 9 s.
+
+## 2027-01-08, of d4fb6c9
+
+A second review of the same code, which looked where the first didn't: invitations and accounts, the job forms, long text, languages and saved data. It found two more bugs, and didn't try the three above again. The scenes begin as those above do, and Cy lives there too.
+
+### Bugs, worst first
+
+**1. Inviting a second person at one address turns the first into the second, with no warning.** A couple, or a parent and child, may share an address.
+- **Input:** under Household, Olga invites Di at family@example.com. Before Di has accepted, Ann lists "Move the piano", and ticks Di as someone who must be there. Olga then invites Ed at family@example.com.
+- **Right answer:** Olga is told that the address is Di's, and nothing changes unless she means it to. It's refused like that once an invitation has been accepted. NOTES.md says that someone who is invited counts as a housemate straight away, and that a person is never removed. The piano should go on requiring Di, since nobody has edited it.
+- **What it did:** it said "The invitation is on its way." Di was gone from the household, and wasn't among those who have moved out. Her link had stopped working. The piano said "needs Ed". Once Ed had accepted, and he and Ann had offered a time, it was suggested for those two, with "Ed must be there." The built server also replaces Di with Ed.
+
+**2. On a phone, one long name makes everyone's "Who's free" chart unreadable.** It's on every job's screen, and on "Change the time", which its ticket asks to fit a phone.
+- **Input:** Cy renames himself "María Fernanda Rodríguez García", which is 31 of the 40 characters allowed. Olga opens the sofa's screen in Chromium, 390 pixels wide. Cy needn't be in its crew.
+- **Right answer:** the chart and its hours can still be read, as they can with a short name, when the day is 239 pixels wide.
+- **What it did:** the day's 18 hours were 55 pixels wide in every row, and "6 AM", "12 PM" and "6 PM" were printed over each other. At a width of 360, the day was 25 pixels wide, and the page scrolled sideways. There, "Christopher Montgomery-Smith" left 44 pixels, and "María de los Ángeles Fernández García" left none. At 1280 there's room.
+
+### Gaps for the owner to decide
+Nothing in README.md or NOTES.md rules these out. I tried them all.
+- **Mending a mistyped address strands a job.** Olga withdrew Di's invitation, and invited her at the right address. A job that required her then said "It needs Di, who has moved out", though Di was listed as a housemate. Its form had two boxes called Di.
+- **Someone can't move back in once their name is taken.** Bo moved out, and another Bo was invited. "Move back in" is refused, and an organizer can't rename either. Nor can someone who has moved out be invited at their own address under another name.
+- **Limits that can never be met are accepted.** A job for Saturdays, from Tuesday 2 to Friday 5 March, was listed under "Short of hands", which says that it gets a time "as soon as enough people are free".
+- **An invitation that has expired still shows as "Invited".** After eight days its link was dead, and nothing told the organizer.
+- **A job goes on saying that someone "has moved out"** after they've moved back in.
+
+### What else I tried, and found right
+- **Upgrades:** data saved by builds of 2bcc155, 6db4162 and 8a7605c kept its people, crews, history and totals, and then took a change of time, a job done and a move back in. Going back to 6db4162 with jobs that had hours was refused, and lost nothing.
+- **The data folder:** a journal that had lost records, or was emptied, removed or corrupted, stopped the server with a reason. So did a second server on one folder, and DATA_THERE with no data. A linked folder worked. I couldn't try out/backup, since `stet deploy docker` doesn't run with this copy of Stet.
+- **Accounts:** lost replies to an invitation and to a new password, odd addresses, and an organizer who is demoted with a question open. A restart didn't undo a changed password, or bring back a first organizer who had moved out. When a session ended, a half-typed job was kept for its owner and not shown to the next person. A leaver's open tab got no later job.
+- **The page:** two people editing one job, leaving a half-filled form (its title is quoted on return), strokes on a slow network or that end off the calendar, a screen left open overnight, sorting and searching 60 done jobs, and eight browser languages. Markup in a title was escaped, in the server's first drawing too.
+- **Who joined first:** people who were invited 2 ms apart kept their order. Only a script with no pause between invitations got some swapped.
