@@ -90,6 +90,13 @@ data Invitation { name: Name, email: Text }
 
 Invitation is backend.Change {
   fn save(self, staff: Staff, edit db: State, edit tx: Tx) {
+    // It never changes who someone is, or whom a job requires.
+    claim every id: Text {
+      if (old db).people.row(id) is some(person) { db.people.row(id) == person }
+    }
+
+    claim identical(db, State { ..old db, people: db.people })
+
     member = password_reset.invite(edit tx, @email, members.as_staff(staff), database)
     if db.people.get(member.id)?.has_moved_out == true {
       panic("an account that's disabled or removed can't be invited again")

@@ -22,6 +22,13 @@ pub fn people_are_kept(before: State, after: State) -> Bool {
   after.people.all_changes(before.people, (_, _, now) => now is not none)
 }
 
+// Jobs and their history keep only ids, so a new name would put someone else in each of them.
+pub fn names_are_own(before: State, after: State, tx: Tx) -> Bool {
+  after.people.all_changes(before.people, (id, was, now) => {
+    was is none or now is none or id == tx.user_id or now?.name == was?.name
+  })
+}
+
 // This isn't an invariant, since an earlier release could save two people under one name.
 pub fn names_are_distinct(before: State, after: State) -> Bool {
   after.people.all_changes(before.people, (id, _, now) => {

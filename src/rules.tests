@@ -55,7 +55,7 @@ fn broken_from(before: State, user_id: Str, now: Moment, make_edit: fn(edit Stat
 
 test "only an organizer changes the household, or who lives in it" {
   rule = "only an organizer changes the household, or who lives in it"
-  (renamed, gone) = (Person { name: "New" }, Person { name: "New", has_moved_out: true })
+  (renamed, gone) = (Person { name: "New" }, Person { name: "cy", has_moved_out: true })
   expect broken_by("olga", db => db.people.put("cy", gone)) is none
   expect broken_by("ann", db => db.people.put("ann", renamed)) is none
   expect broken_by("ann", db => db.people.put("bo", renamed)) == rule
@@ -76,8 +76,16 @@ test "nobody is given a name that another housemate has" {
   expect broken_by("ann", db => db.people.put("ann", Person { name: each("ANN", "Di") })) is none
 }
 
+test "nobody changes someone else's name" {
+  rule = "nobody changes someone else's name"
+  expect broken_by("olga", db => db.people.put("cy", Person { name: each("Ed", "Cy") })) == rule
+  expect broken_by("olga", db => db.people.put("di", Person { name: "Ed", has_moved_out: true }))
+    == rule
+  expect broken_by("olga", db => db.people.put(each("olga", "new"), Person { name: "Ed" })) is none
+}
+
 fn move_bo_out(edit db: State) {
-  db.people.put("bo", Person { name: "Bo", has_moved_out: true })
+  db.people.put("bo", Person { name: "bo", has_moved_out: true })
 }
 
 test "nobody who moves out stays confirmed for a job that hasn't ended" {
@@ -184,7 +192,7 @@ test "nobody is confirmed unless they live here and are free" {
   expect broken_by("olga", db => db.jobs.put("rug", booked(300, ["ann", "olga"]))) == rule
   expect broken_by("olga", db => db.jobs.put("rug", booked(300, ["ann", "di"]))) == rule
   expect rule == broken_by("olga", db => {
-    db.people.put("cy", Person { name: "Cy", has_moved_out: true })
+    db.people.put("cy", Person { name: "cy", has_moved_out: true })
     db.jobs.put("rug", booked(300, ["ann", "cy"]))
   })
 }

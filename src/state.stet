@@ -120,6 +120,10 @@ pub State is saved_state.Stored {
     )
     proved require kept_names
 
+    kept_identities =
+      tx.keeps_rule("nobody changes someone else's name", rules.names_are_own(before, after, tx))
+    proved require kept_identities
+
     kept_outsiders = tx.keeps_rule(
       "only someone who lives here changes a job or a free time",
       rules.only_housemates_act(before, after, tx),
