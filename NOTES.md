@@ -47,7 +47,8 @@
 - Nobody withdraws a time while they're confirmed for it. A member does so only by dropping out, so that the rest of the crew is told.
 - No two of a person's free times touch. Those that would touch or overlap become one.
 - Only an organizer changes the household, or who lives in it.
-- Nobody is given a name that another housemate has.
+- Nobody is given a name that another housemate has, and nobody changes someone else's name.
+- An invitation never changes who someone is, or whom a job requires.
 - A person is never removed, since jobs and their history go on naming them.
 
 ## Other rules that a user would notice
@@ -85,6 +86,7 @@
 - Someone who has moved out gets no email about a crew. If they move back in before its time has ended, they get its call-off within about ten minutes.
 - Names count as the same if they differ only in case, extra spaces or invisible characters. Letters that look alike in two alphabets still differ.
 - Someone who is invited counts as a housemate straight away.
+- An invitation holds its address, whatever the capitals, until it's accepted or withdrawn, even once its link has expired. Inviting another name there is refused, and says whose it is. The same name gets a new link, and keeps its first spelling.
 - A new ADMIN_EMAIL adds an organizer, called Organizer, or Organizer 2 and so on if that's taken. It does so even in a full household, which could otherwise be locked out. A full household refuses only what would add someone, so a new link can still be sent.
 - A household has up to 20 people, and 100 jobs that aren't done. A job takes up to 24 hours. Each person can enter up to 200 separate free times, within the next year. At 200, a withdrawal that splits one in two is refused, though dropping out is never refused for that.
 - The history lists the latest 200 jobs, and the totals of help count them all.

@@ -1,4 +1,5 @@
 // Inviting someone at an address that already has an invitation.
+import tasks
 import test_tabs { css }
 import server/scenarios { anonymous, checkpoint, wait }
 import ../share/job { Details }
@@ -69,5 +70,33 @@ test "the same person gets a new link, and withdrawing their invitation frees th
     wait(1m)
     expect tab.texts(css("td .name")) == ["Olga", "Ann", "Bo", "Cy", "Ed"]
     expect required(home.ann, piano) == ["Di"]
+  })
+}
+
+test "an invitation holds its address once its link has expired, and keeps its first spelling" {
+  play(() => {
+    home = move_in_to_london()
+    (piano, _) = invite_di(home)
+    wait(each(1m, 192h))
+    expect home.olga.refusal(Server.people.invite(each("Ed", "Ann"), "FAMILY@example.com"))
+      == "Di has already been invited at this address."
+
+    since = checkpoint()
+    home.olga.client.send(Server.people.invite(" DI", "Family@Example.com"))
+    wait(1m)
+    expect since.outgoing_calls("MAIL").size == 1 and required(home.ann, piano) == ["Di"]
+  })
+}
+
+test "of two people who are invited at one address at once, just one is added" {
+  play(() => {
+    (olga, names) = (move_in_to_london().olga, ["Di", "Ed"])
+    simulate(only: [], () => {
+      refusals = tasks.map_index(2, i => olga.refusal(Server.people.invite(names[i], family)))
+      added = olga.client.send(Server.household.home()).housemates[4..].map(it => Text(it.name))
+      expect added.size == 1
+      expect refusals.filter_map(it => it)
+        == ["{added[0]} has already been invited at this address."]
+    })
   })
 }

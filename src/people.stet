@@ -78,9 +78,9 @@ table status_of(is_disabled: Bool, is_invited: Bool) -> Status {
   false | false => :living_here
 }
 
-// Adds a housemate, and mails them a link. Until they've used it, inviting them again sends a new
-// one. Checking the mail settings needs a port, which a transaction can't use. So this returns
-// `After`, and Invitation's `save` is the transaction.
+// Adds a housemate, and mails them a link. Until they've used it, inviting them again by that name
+// sends a new one. Checking the mail settings needs a port, which a transaction can't use. So this
+// returns `After`, and Invitation's `save` is the transaction.
 export mutation invite(_: Staff, name: Name, email: Text) -> After<Invitation, ()> {
   account_mail.check_can_send()
   After(Invitation { name, email })
@@ -98,11 +98,15 @@ Invitation is backend.Change {
     claim identical(db, State { ..old db, people: db.people })
 
     member = password_reset.invite(edit tx, @email, members.as_staff(staff), database)
-    if db.people.get(member.id)?.has_moved_out == true {
+    invitee = db.people.get(member.id) else return record_arrival(edit db, member.id, @name)
+    if invitee.has_moved_out {
       panic("an account that's disabled or removed can't be invited again")
     }
 
-    record_arrival(edit db, member.id, @name)
+    // Failing undoes the new link, so their first still works.
+    if account.name_key(invitee.name) != account.name_key(@name) {
+      fail calls.invalid("{invitee.name} has already been invited at this address.", field: "email")
+    }
   }
 }
 
@@ -156,8 +160,9 @@ export mutation move_back_in(staff: Staff, edit db: State, edit tx: Tx, id: Text
 }
 
 fn record_arrival(edit db: State, id: Str, name: Name) {
-  is_full = db.people.all().keys().count(other => db.lives_here(other)) >= max_housemates
-  if is_full and not db.lives_here(id) {
+  proved require not db.lives_here(id)
+
+  if db.people.all().keys().count(other => db.lives_here(other)) >= max_housemates {
     fail calls.invalid("A household has up to {max_housemates} people. Move someone out first.")
   }
 
