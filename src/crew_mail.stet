@@ -148,6 +148,14 @@ fn Notice.is_current(self, saved: Job?, now: Int) -> Bool {
     }
   }
 
+  // A time that's still to come is always taken back, unless it stands as its reader knew it.
+  claim if not @is_on and @plan is some(plan) and now < plan.booking.span.end {
+    result
+      or (saved?.details.title == plan.title
+        and saved?.booking?.span == plan.booking.span
+        and saved?.booking?.crew.has(@person_id) == true)
+  }
+
   claim if not @is_on and saved?.booking?.crew.has(@person_id) != true {
     result == (now < (@plan?.booking.span.end else @start))
   }

@@ -3,10 +3,11 @@ import server/scenarios {
   Checkpoint, OutgoingCall, PeerResponse, checkpoint, kill, last_as_reply, set_peer, start, wait,
 }
 import ../share/job { Booking, Details }
-import ./board { book }
+import ./board { book, proposal }
 import ./changing_time { as_confirmed, change }
+import ./free_times
 import ./history
-import ./house { at, between, Day, House, move_in, move_out_and_back, wait_until }
+import ./house { at, between, Day, House, move_in, move_out_and_back, Resident, wait_until }
 import ./main { play }
 import ./people
 
@@ -423,96 +424,138 @@ test "the news that a job is done waits for a confirmation that a slow relay has
 
 // ## Someone who goes by their email alone
 
-const titles = ["Sofa", "Rug"]
-const slots = [("10:00", "10:30"), ("10:15", "10:45"), ("11:00", "11:30")]
+const titles = ["Sofa", "Rug", "Couch"]
+
+// The last is an hour after the scene starts, so it may pass while a mail is held up.
+const slots = [
+  (Day.tue, "10:00", "10:30"), (Day.tue, "10:15", "10:45"), (Day.tue, "11:00", "11:30"),
+  (Day.tue, "10:00", "11:00"), (Day.mon, "10:00", "10:30"),
+]
 
 type Which = Int where 0 <= it < 2
-type Slot = Int where 0 <= it < 3
+type Slot = Int where 0 <= it < 5
+type TitleNumber = Int where 0 <= it < 3
 
 type Ending = called_off | mate_drops_out | mate_moves_out | reader_moves_out | done_early
 
-// Ends a job's crew or changes its time, or confirms one if it has none.
+// Ends a job's crew or changes its time, or confirms one if it has none, after any renaming.
 type Step {
   job: Which,
   slot: Slot,
   ending: Ending = :called_off,
   changes_time: Bool = false,
+  renamed: TitleNumber? = none,
   is_without_ann: Bool = false,
   is_relay_up: Bool = false,
+  is_slow: Bool = false,
 }
 
 type Steps = List<Step> where it.size <= 12
 
-// `diary` has the times that its owner would turn up at, by the job's title. They take any mail but
-// a confirmation or a new time to cancel whatever they have then, unless its subject names a job.
-fn read_mail(edit diary: Map<Text, Text>, sent: OutgoingCall) {
-  (subject, text) = (sent.header("subject"), last_as_reply([sent]).body)
-  title = text.cut_text("“").1?.cut_text("”").0 else panic("it names no job")
-  times = slots.map(((from, until)) => "{from} to {until}").first_where(it => subject.contains(it))
-    else panic("it names no time")
+// A job and a time that someone would turn up for.
+data Shift { title: Text, span: Span }
 
-  if subject.starts_with("You're helping") or subject.starts_with("New time") {
-    diary[title] = times
-    return
+fn first_title(text: Str) -> Text? { Text(try text.cut_text("“").1?.cut_text("”").0) }
+
+// The times that a text gives, in its order.
+fn times_in(text: Str) -> List<Span> {
+  text.split_text(" UTC").list().filter_map(part => {
+    (before, clocks) = part.cut_last(',')
+    (from, until) = (try clocks).trim().cut_text(" to ")
+    between(if before.ends_with("Monday 1 March") { :mon } else { :tue }, from, try until)
+  })
+}
+
+// A careful reader crosses out just the time that a mail takes back. A hasty one crosses out all
+// that they have under its title. Both then write down each time that it says they're needed at.
+fn read_mail(edit diary: List<Shift>, sent: OutgoingCall, is_hasty: Bool) {
+  (subject, lines) = (sent.header("subject"), last_as_reply([sent]).body.lines())
+  title = first_title(subject) else panic("its subject names no job")
+  times = times_in(lines[0])
+  expect first_title(lines[0]) == title and times_in(subject) == times[..1]
+
+  is_confirmation = subject.starts_with("You're helping")
+  if not is_confirmation {
+    diary.retain(it => it.title != title or not (is_hasty or it.span == times.last()))
   }
 
-  diary.retain((job, when) => when != times or (job != title and subject.contains(title)))
-  if text.contains("for any other time") { _ = diary.swap_remove(title) }
+  if is_confirmation or subject.starts_with("New time") {
+    diary.push(Shift { title, span: times[0] })
+  } else {
+    is_needed = lines[1].contains("needed for it on ")
+    expect is_needed or lines[1] == "You aren't needed for it at any time to come."
+  }
+
+  for line in lines[1..] {
+    for span in times_in(line) {
+      diary.push(Shift { title: first_title(line) else title, span })
+    }
+  }
+}
+
+// Those that haven't begun, in order. Nobody is emailed about a job that's done once it has.
+fn still_ahead(shifts: [Shift]) -> List<(Text, Int, Int)> {
+  ahead = shifts.filter(it => it.span.start > minute_of(Clock.now()))
+  Set.of(ahead.map(it => (it.title, Int(it.span.start), Int(it.span.end)))).into_list().sorted()
+}
+
+fn shifts_of(person: Resident) -> List<Shift> {
+  schedules = person.client.send(Server.free_times.everyone())
+  mine = schedules.first_where(it => it.person.id == person.id) else panic("not listed")
+  mine.booked.map(job => Shift { title: job.title, span: job.span })
 }
 
 fn check_diary_after(steps: [Step]) {
   play(() => {
     House { olga, ann, bo, cy } = move_in()
     since = checkpoint()
-    var reader = copy ann, mates = [bo, cy]
-    var listed = titles.map(title => (Text(title), olga.list(Details { title })))
-    var confirmed = Map<Int, Proposal>(), due = Map<Text, Text>(), diary = Map<Text, Text>()
-    for number, step in steps {
+    var reader = copy ann, mates = [bo, cy], changes = 0
+    var ids = titles[..2].map(title => olga.list(Details { title }))
+    for step in steps {
       set_peer("smtp", if step.is_relay_up { :ok } else { :down }, optional: true)
       edit mate = mates[step.job]
-      for person in [olga, reader, mate] { person.offer(:tue, "10:00", "12:00") }
-      ((title, job_id), (from, until)) = (copy listed[step.job], slots[step.slot])
-      crew = [if step.is_without_ann { olga.id } else { ann.id }, mate.id]
-      booking = Booking { span: between(:tue, from, until), crew }
-      proposal = Proposal { job_id, details: Details { title }, booking }
-      if step.changes_time and confirmed.get(step.job) is some(earlier) {
-        if olga.refusal(Server.crews.change_time(Seen.of(earlier), at(:tue, from))) is none {
-          confirmed[step.job] = Proposal {
-            ..earlier,
-            booking: Booking { ..earlier.booking, span: booking.span },
-          }
-
-          if due.has(title) { due[title] = "{from} to {until}" }
-        }
-      } else if confirmed.swap_remove(step.job) is some(earlier) {
-        match step.ending {
-          :called_off => olga.client.send(Server.crews.call_off(Seen.of(earlier)))
-          :mate_drops_out => mate.client.send(Server.crews.drop_out(Seen.of(earlier)))
-          :reader_moves_out if earlier.booking.crew.has(ann.id) => {
-            move_out_and_back(olga, edit reader)
-            confirmed.retain((_, other) => not other.booking.crew.has(ann.id))
-            due.clear()
-          }
-          :mate_moves_out | :reader_moves_out => move_out_and_back(olga, edit mate)
-          :done_early => {
-            mate.client.send(Server.crews.mark_done(Seen.of(earlier)))
-            listed[step.job] = ("Job {number}.", olga.list(Details { title: "Job {number}." }))
-          }
-        }
-
-        _ = due.swap_remove(title)
-      } else if olga.refusal(Server.crews.confirm(Seen.of(proposal))) is none {
-        confirmed[step.job] = proposal
-        if not step.is_without_ann { due[title] = "{from} to {until}" }
+      for person in [olga, reader, mate] {
+        person.offer(:mon, "10:00", "23:00")
+        person.offer(:tue, "10:00", "12:00")
       }
 
-      wait(3m)
+      (id, (day, from, until), before) = (copy ids[step.job], slots[step.slot], shifts_of(reader))
+      card = olga.client.send(Server.board.closeup(id)).card
+      if card.stage is :confirmed(earlier) {
+        seen = as_confirmed(olga, id)
+        match step.ending {
+          _ if step.changes_time => _ = olga.refusal(Server.crews.change_time(seen, at(day, from)))
+          :called_off => olga.client.send(Server.crews.call_off(seen))
+          :mate_drops_out => mate.client.send(Server.crews.drop_out(seen))
+          :reader_moves_out if earlier.crew.has(ann.id) => move_out_and_back(olga, edit reader)
+          :mate_moves_out | :reader_moves_out => move_out_and_back(olga, edit mate)
+          :done_early => {
+            mate.client.send(Server.crews.mark_done(seen))
+            ids[step.job] = olga.list(Details { title: titles[step.job] })
+          }
+        }
+      } else {
+        span = between(day, from, until)
+        title = step.renamed.map(number => Text(titles[number])) else card.details.title
+        olga.update(id, card.details, Details { title, minutes: span.minutes() })
+        crew = [if step.is_without_ann { olga.id } else { ann.id }, mate.id]
+        _ = olga.refusal(Server.crews.confirm(proposal(olga, id, Booking { span, crew })))
+      }
+
+      after = shifts_of(reader)
+      changes += max(before.count(it => not after.has(it)), after.count(it => not before.has(it)))
+      wait(if step.is_slow { 45m } else { 3m })
     }
 
     set_peer("smtp", :ok)
     wait(15m)
-    for sent in since.outgoing_calls("MAIL ann@example.com") { read_mail(edit diary, sent) }
-    expect diary == due
+    mails = since.outgoing_calls("MAIL ann@example.com")
+    expect mails.size <= changes
+    for is_hasty in [false, true] {
+      var diary = List<Shift>()
+      for sent in mails { read_mail(edit diary, sent, is_hasty) }
+      expect still_ahead(diary) == still_ahead(shifts_of(reader))
+    }
   })
 }
 
@@ -555,4 +598,35 @@ test "they do so if a job's time is changed twice, whether or not its crew then 
   endings = Ending.all.map(ending => Step { job: 0, slot: 0, ending })
   last = each([Step { job: 1, slot: 0 }] + endings)
   check_diary_after([first, changed, Step { ..changed, slot: each(0, 2) }, last])
+}
+
+test "they do so if a job comes back under any title and at any time, whenever the relay does" {
+  set_time_limit(2m)
+  sofa = Step { job: 0, slot: 0 }
+  again = Step { job: 0, slot: each(0..5), renamed: each(0, 2), is_relay_up: each(true, false) }
+  check_diary_after([Step { ..sofa, is_relay_up: true }, sofa, again])
+}
+
+test "they do so if a job is moved to a time that passes before they hear of it" {
+  changed = Step { job: 0, slot: 2, changes_time: true }
+  check_diary_after([
+    Step { job: 0, slot: 0, is_relay_up: true },
+    changed,
+    Step { ..changed, slot: 1, is_slow: true },
+    Step { ..changed, slot: 4, is_slow: true },
+  ])
+}
+
+test "they do so if two jobs have one title" {
+  sofa = Step { job: 0, slot: 0 }
+  check_diary_after([
+    Step { ..sofa, is_relay_up: true },
+    Step {
+      ..sofa,
+      slot: 2,
+      changes_time: each(true, false),
+      ending: each(:called_off, :done_early),
+    },
+    Step { ..sofa, job: 1, renamed: 0, is_relay_up: true },
+  ])
 }
