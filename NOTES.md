@@ -1,7 +1,7 @@
 # Notes
 
 ## Open questions
-- Should a change of time be able to break the order of jobs? Its ticket allows any time that suits the crew and the job's dates and hours, and doesn't mention order. The rule about order always holds, and no other job's time or crew may change, so such a change is refused, and names the other job. To put off a chain, an organizer starts with its last job.
+- With a working relay, people should get no more emails than they used to. Is one exception acceptable? If a job is confirmed again, for an overlapping time, while its call-off is still waiting to go, the call-off is sent as well as the confirmation, since nothing else would take back the old time. That takes a slow relay, or someone who moved back in under ten minutes ago. Nobody gets more than one email for each change to a job.
 
 ## Rules that always hold
 
@@ -37,7 +37,9 @@
 - Only an organizer or one of its members calls off a crew. The one exception is that when a crew falls through, so does that of each job that comes after it, down the chain, all or nothing. The chain stops at a job whose time has ended.
 - Only a member of its crew marks a job done.
 - A job that's done stays done, is never back on the list, and counts once. It's recorded as it was confirmed, with who marked it and when.
-- Someone whose emails have all reached them turns up for just the jobs that still need them, including when a job is done early or its time is changed.
+- Someone whose emails have all reached them turns up for just the jobs that still need them, and at the right times, including when a job is done early or its time is changed.
+- Once someone's emails have arrived, they take back every time still to come that the reader was told of and that no longer stands, under the title that the reader knew.
+- An email that calls off a time also says where its reader stands with that job as it's sent: needed at a time that it gives, or not needed for it at any time to come.
 
 ### Jobs, times and people
 - A job takes at least two people.
@@ -68,7 +70,7 @@
 - Suggestions begin from the next quarter hour. One job may start at the minute that another ends.
 - Each job gets its own earliest time, so two suggestions may want the same person at once. Each names up to three that it overlaps, and counts the rest. Confirming one may leave the others with no time.
 - Of two people who have helped equally, whoever joined first is picked.
-- A confirmed job's time can be changed to any minute that hasn't passed, even while it's under way. Its own old time doesn't count as busy. It can't start before a job that it comes directly after ends, or end after the start of one that comes directly after it and whose time hasn't ended.
+- A confirmed job's time can be changed to any minute that hasn't passed, even while it's under way. Its own old time doesn't count as busy. It can't start before a job that it comes directly after ends, or end after the start of one that comes directly after it and whose time hasn't ended. A change that would break that order is refused, and names the other job, so to put off a chain, an organizer starts with its last job.
 - Choosing the time that a job already has changes nothing and emails nobody, even if that time has begun.
 - A new start is read as a typed free time is. The exception is the day and start that the job already has, which stand for its own time, even in the second pass of a repeated hour.
 - The form for a new time stays open, with what was typed, if the job is meanwhile done, called off or given another time. Sending it is then refused. If the job has another time, the form shows that, and can be sent again. "Change the time" is on the job's screen, and not on the board.
@@ -79,8 +81,10 @@
 - The question before a call-off, a drop-out, "It didn't happen" or a move out names the later jobs that would lose their crews. If another would by the time that it's accepted, nothing changes, and they're told to try again.
 - Moving someone out calls off their crews for jobs that haven't ended. A job that requires them waits until it's edited.
 - Whoever moves back in keeps their minutes, their history, the jobs that they listed, and their place in any crew whose time had ended. Moving back in someone who already lives here changes nothing.
-- A crew is emailed when it's confirmed, when its time is changed, when it's called off before its time has ended, and when its job is marked done before the minute that it starts. Whoever made the change isn't. Each email names its job and time, and says nothing of any other job. One about a new time also gives the old one, and one about a job that's done says who marked it.
-- An email that the relay doesn't take is tried again until the time that it's about has ended. It's dropped sooner if it has gone stale. A confirmation has if the job is done or called off, or has another title, time or crew. A call-off has if that job needs its reader again during any of that time. The news that a job is done never has.
+- A crew is emailed when it's confirmed, when its time is changed, when it's called off before its time has ended, and when its job is marked done before the minute that it starts. Whoever made the change isn't. Each email names its job and time. One about a new time also gives the old one, and one about a job that's done says who marked it.
+- A call-off gives the job's new title, if it needs its reader under one. An email says nothing of any other job, except that one which takes back a time lists the reader's other jobs with the same title.
+- An email that the relay doesn't take is tried again until the time that it's about has ended. It's dropped sooner if it has gone stale. A confirmation has if the job is done or called off, or has another title, time or crew. A call-off has only if that job needs its reader again at just that time, under the same title. The news that a job is done never has.
+- The server doesn't know which emails were read. So after an outage, someone may get the call-off of a time that they never heard of.
 - An email about a new time goes stale as a confirmation of that time would. Its reader may still have the old time in mind, so a call-off of the old time then takes its place, and is tried and dropped like any other.
 - No email about a crew goes out once its time has ended. One that never gets through is only logged.
 - Someone who has moved out gets no email about a crew. If they move back in before its time has ended, they get its call-off within about ten minutes.

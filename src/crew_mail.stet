@@ -9,6 +9,7 @@ import server/jobs
 import server/mail
 import ../share/job { Booking }
 import ../share/span { minute_of, moment_of, Span }
+import ./account { name_key }
 import ./board_spec
 import ./crews { Proposal }
 import ./household
@@ -82,7 +83,7 @@ fn words(db: State, title: Str, booking: Booking, news: News) -> (Text, Text) {
   crew = booking.crew.filter_map(id => Text(try db.people.get(id)?.name)).join(", ")
 
   // Mails can arrive in any order, so each names its job and its time.
-  (job, when) = ("“{on_one_line(title)}”", describe(db, booking.span))
+  (job, when) = (quoted(title), describe(db, booking.span))
   shift = "{job} on {when}"
   match news {
     :confirmed =>
@@ -98,6 +99,8 @@ fn words(db: State, title: Str, booking: Booking, news: News) -> (Text, Text) {
     )
   }
 }
+
+fn quoted(title: Str) -> Text { "“{on_one_line(title)}”" }
 
 // A mail can't be sent if its subject has a control character.
 fn on_one_line(title: Str) -> Text {
@@ -140,20 +143,11 @@ fn Notice.is_current(self, saved: Job?, now: Int) -> Bool {
     result == (saved?.booking == plan.booking and saved?.details.title == plan.title)
   }
 
-  // Nobody is told that they aren't needed at a minute when this job needs them, and nobody is
-  // left to turn up for a crew that they're no longer in.
-  claim if not @is_on and @plan is some(plan) {
-    every minute in plan.booking.span.start..plan.booking.span.end {
-      if saved is some(job) and board_spec.is_working_on(job, @person_id, minute) { not result }
-    }
-  }
-
-  // A time that's still to come is always taken back, unless it stands as its reader knew it.
+  // A time that's still to come is taken back just if it no longer stands as its reader knew it.
   claim if not @is_on and @plan is some(plan) and now < plan.booking.span.end {
-    result
-      or (saved?.details.title == plan.title
-        and saved?.booking?.span == plan.booking.span
-        and saved?.booking?.crew.has(@person_id) == true)
+    is_in_crew = saved?.booking?.crew.has(@person_id) == true
+    is_as_told = saved?.details.title == plan.title and saved?.booking?.span == plan.booking.span
+    result == not (is_in_crew and is_as_told)
   }
 
   claim if not @is_on and saved?.booking?.crew.has(@person_id) != true {
@@ -163,8 +157,53 @@ fn Notice.is_current(self, saved: Job?, now: Int) -> Bool {
   confirmed = saved?.span_for(@person_id)
   told = @plan else return now < @start and (confirmed?.start == @start) == @is_on
   if told.booking.span.end <= now { return false }
-  if not @is_on { return confirmed?.overlaps(told.booking.span) != true }
-  saved is some(job) and job.booking == told.booking and job.details.title == told.title
+  has_title = saved?.details.title == told.title
+  if not @is_on { return not (has_title and confirmed == told.booking.span) }
+  has_title and saved?.booking == told.booking
+}
+
+// What the mail says if it's sent now, or none if it's stale. One that takes back a time may be the
+// last to arrive, so it also gives the times that stand.
+fn Notice.text_at(self, db: State, now: Int) -> Text? {
+  if not @is_current(db.jobs.get(@job_id), now) { return none }
+
+  var lines: List<Text> = [copy @text]
+  if not @is_on { lines.push(@standing(db, now)) }
+  if not @is_on or @fallback is not none { lines.append(@namesakes(db, now)) }
+  lines.join("\n")
+}
+
+const not_needed = "You aren't needed for it at any time to come."
+
+fn Notice.standing(self, db: State, now: Int) -> Text {
+  // Nobody is told to stay away from a job that still needs them, and anyone else is.
+  claim (result == not_needed) == every minute: Int {
+    if minute >= now and db.jobs.row(@job_id) is some(job) {
+      not board_spec.is_working_on(job, @person_id, minute)
+    }
+  }
+
+  job = db.jobs.get(@job_id) else return not_needed
+  span = job.span_for(@person_id) else return not_needed
+  if span.end <= now { return not_needed }
+
+  prove board_spec.is_working_on(job, @person_id, span.end - 1)
+  when = describe(db, span)
+  if @plan is some(told) and told.title != job.details.title {
+    "It's now called {quoted(job.details.title)}, and you're needed for it on {when}."
+  } else {
+    "You're needed for it on {when}."
+  }
+}
+
+// A reader knows a job by its title, and could take the mail for news of another that has the same.
+fn Notice.namesakes(self, db: State, now: Int) -> List<Text> {
+  told = @plan else return []
+  db.jobs.all().to_list().filter_map(((id, job)) => {
+    (title, span) = (job.details.title, try job.span_for(@person_id))
+    if id == @job_id or span.end <= now or name_key(title) != name_key(told.title) { return none }
+    "Another job called {quoted(title)} does need you, on {describe(db, span)}."
+  })
 }
 
 // If this fails, it's called again later. By then the news may be stale, or its reader gone.
@@ -182,15 +221,10 @@ fn send(mailer: Mailer, site_url: Href, notice: Notice) -> Bool {
   claim before mail.try_send(_, _) { last Notice.is_current(notice, _, _) returned true }
 
   member = database.members().get(notice.person_id) else return false
-  saved = database.state().jobs.get(notice.job_id)
-  if not notice.is_current(saved, minute_of(Clock.now())) { return false }
+  text = notice.text_at(database.state(), minute_of(Clock.now())) else return false
 
   // A leaver isn't mailed, but has to be told if they move back in, or they'd turn up.
   if member.disabled { fail jobs.again_in(10m) }
-
-  // The call-off of an earlier time may have been dropped, if this one overlapped it.
-  is_released = saved?.span_for(notice.person_id) is none
-  postscript = if is_released { "\nYou aren't in its crew for any other time." } else { "" }
 
   address = smtp.Address.parse_international(member.name)
     else fail jobs.give_up(error.other("a housemate's address can't be mailed"))
@@ -199,7 +233,7 @@ fn send(mailer: Mailer, site_url: Href, notice: Notice) -> Bool {
     sender: smtp.Mailbox { name: "Jobs for Several Hands", address: mailer.sender },
     to: [smtp.Mailbox { name: "", address }],
     subject: notice.subject,
-    text: "{notice.text}{postscript}\n\n{link}\n",
+    text: "{text}\n\n{link}\n",
   }
 
   with mail.Transport = mailer.relay { jobs.require_sent(mail.try_send("", message)) }

@@ -165,7 +165,7 @@ test "a confirmation is dropped once the job is done" {
   })
 }
 
-test "only the latest is sent if the job now has another end, or an overlapping start" {
+test "the first time is called off if the job now has another end, or an overlapping start" {
   play(() => {
     (from, until) = each(("10:00", "11:00"), ("10:00", "10:15"), ("10:15", "10:45"))
     moved = between(:tue, from, until)
@@ -178,7 +178,7 @@ test "only the latest is sent if the job now has another end, or an overlapping 
       )
     })
 
-    expect mails == [confirmation("{from} to {until}")]
+    expect mails == [confirmation("{from} to {until}"), release]
   })
 }
 
@@ -192,11 +192,11 @@ test "only the latest is sent if the rest of the crew has changed" {
   })
 }
 
-test "only the latest is sent if the job has another title" {
+test "it's called off under its first title if the job has another" {
   play(() => {
     mails =
       after_outage((home, first) => replan(home, first, Details { title: "Piano" }, first.booking))
-    expect mails == [confirmation("10:00 to 10:30", title: "Piano")]
+    expect mails == [confirmation("10:00 to 10:30", title: "Piano"), release]
   })
 }
 
@@ -316,15 +316,20 @@ test "the news of a new time outlasts an outage and a restart, and replaces the 
 }
 
 test "after two changes only the latest time is given, and the first is called off if it's left" {
-  (from, until, is_left) =
-    each(("11:30", "12:00", true), ("10:15", "10:45", false), ("10:30", "11:00", true))
+  (from, until, is_left) = each(
+    ("11:30", "12:00", true),
+    ("10:15", "10:45", true),
+    ("10:30", "11:00", true),
+    ("10:00", "10:30", false),
+  )
+
   play(() => {
     mails = after_outage((home, first) => {
       for clock in ["11:00", from] { change(home.olga, first.job_id, :tue, clock) }
     })
 
     latest = new_time("{from} to {until}", "11:00 to 11:30")
-    expect mails == if is_left { [release, latest] } else { [latest] }
+    expect mails == [if is_left { release } else { confirmation("10:00 to 10:30") }, latest]
   })
 }
 

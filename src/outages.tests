@@ -1,7 +1,7 @@
 // What a crew is told once the relay is back, if it had heard of a plan that has changed since.
 import server/scenarios { Checkpoint, checkpoint, last_as_reply, set_peer, wait }
 import ../share/job { Details }
-import ./board { booking, proposal }
+import ./board { book, booking, proposal }
 import ./changing_time { as_confirmed, change, confirm_sofa }
 import ./crews
 import ./house { House, wait_until }
@@ -76,6 +76,20 @@ test "a call-off that comes after the news of a new time gives that time too" {
       "“Sofa” is now on {when}, instead of Saturday 6 March, 10:00 to 11:00 GMT. "
         + "The crew is still Ann, Bo.",
       "{first_call_off} You're needed for it on {when}.",
+    ]
+  })
+}
+
+test "a call-off says so if another job with its title needs its reader, and names no other" {
+  play(() => {
+    (House { olga, .. }, id) = confirm_sofa()
+    for title in ["sofa", "Rug"] { _ = book(olga, Details { title }) }
+    wait(1m)
+    since = checkpoint()
+    olga.client.send(Server.crews.call_off(as_confirmed(olga, id)))
+    expect anns_mails(since) == [
+      "{first_call_off} You aren't needed for it at any time to come. "
+        + "Another job called “sofa” does need you, on Tuesday 2 March, 19:00 to 19:30 GMT.",
     ]
   })
 }
