@@ -7,7 +7,7 @@
 .rows :global(.name) { overflow: hidden; text-overflow: ellipsis; white-space: nowrap }
 
 .axis { grid-column: 2; display: grid; grid-auto-columns: minmax(0, 1fr); grid-auto-flow: column }
-.axis small { white-space: nowrap }
+.axis small { justify-self: start; white-space: nowrap }
 @media (width < 46rem) { .axis small:not(:nth-child(3n + 1)) { visibility: hidden } }
 
 .track {
