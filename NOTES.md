@@ -67,6 +67,7 @@
 - A job with no time gives the first reason that applies: its last day has passed, it's waiting for other jobs, a crew is free only outside its limits, or too few are free. The first two have their own headings, and the others are "Short of hands". A crew that's free only before an earlier job ends is outside the limits.
 - A job whose last day has passed stays on the list, to be edited or removed.
 - On My free times, no job partly covers a label. A free time's label moves to a gap between its jobs, and a label that has no room beside a job is left out. A free time's label is shown whole or not at all, however short the time. A phone's calendar has no labels.
+- On a phone 360 pixels wide, whatever anyone is called, the day in "Who's free" is at least 180 pixels wide, its hours don't overlap, and no screen scrolls sideways. Each name is above its day there. Names wrap, apart from the household's and your own in the top bar, which are shortened.
 - Suggestions begin from the next quarter hour. One job may start at the minute that another ends.
 - Each job gets its own earliest time, so two suggestions may want the same person at once. Each names up to three that it overlaps, and counts the rest. Confirming one may leave the others with no time.
 - Of two people who have helped equally, whoever joined first is picked.

@@ -10,11 +10,19 @@
   --free: #26796a;
 }
 
-body { background: var(--paper) }
-h1 { font-size: 1.9rem; overflow-wrap: anywhere }
+/* A name or a title may be one long word, and may turn up in any sentence. */
+body { background: var(--paper); overflow-wrap: anywhere }
+h1 { font-size: 1.9rem }
 h2 { font-size: 1.2rem }
 small:not(.field-error) { color: var(--muted-foreground) }
-.brand { font-family: var(--font-heading) }
+.brand { min-width: 0; font-family: var(--font-heading) }
+
+/* The bar is one line high, so its names are shortened and don't wrap. */
+.shell > header a > span:last-child { max-width: 16rem; overflow: hidden; text-overflow: ellipsis; white-space: nowrap }
+@media (width > 48rem) {
+  .shell > header > nav { min-width: max-content }
+  .shell > header :is(.row, .person) { min-width: 0; flex-wrap: nowrap }
+}
 
 /* A button that moves one job on. A list has many, so they're quieter than a primary one. */
 .next-step { background: color-mix(in oklab, var(--primary) 14%, var(--card)); color: var(--primary-text); font-weight: 600 }
@@ -22,6 +30,7 @@ small:not(.field-error) { color: var(--muted-foreground) }
 
 /* Someone's initials, and their name. */
 .person { display: inline-flex; align-items: center; gap: 0.45rem; color: inherit; text-decoration: none }
+.person .name { white-space: normal }
 .crew { display: flex; flex-wrap: wrap; gap: 0.4rem 1rem }
 
 .signed-out { visibility: hidden }

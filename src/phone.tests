@@ -46,7 +46,13 @@ test "one long name leaves room for the day in “Who's free”" {
 
 // A name that's cut short might be taken for another, so each has to be shown whole.
 fn check_fit(tab: BrowserTab) {
-  expect not tab.overflows_horizontally(css("html, dialog, .card, .name"))
+  expect not tab.overflows_horizontally(
+    css("html, dialog, .card, .person, .name, #later-days small")
+  )
+  (bar, links) =
+    (tab.bounding_box(css(".shell > header")), tab.bounding_boxes(css(".shell > header a")))
+  expect links[0].height <= bar.height
+  for at, link in links { expect not links[..at].any(other => other.overlaps(link)) }
   if tab.count(css(".track")) > 0 { check_chart(tab) }
 }
 
@@ -86,7 +92,7 @@ test "whatever anyone or anything is called, every screen fits, and shows each n
     forms: List<Text> = ["/jobs/{ids[0]}/time", "/jobs/{ids[2]}/edit"]
     for address in screens + forms + ids.map(id => "/jobs/{id}") {
       tab.visit(address)
-      for width in [1280, 760, 360] {
+      for width in [1280, 900, 760, 360] {
         tab.resize(width, 740)
         check_fit(tab)
       }

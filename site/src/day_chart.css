@@ -4,11 +4,17 @@
   align-items: center;
   gap: 0.5rem 1rem;
 }
-.rows :global(.name) { overflow: hidden; text-overflow: ellipsis; white-space: nowrap }
 
 .axis { grid-column: 2; display: grid; grid-auto-columns: minmax(0, 1fr); grid-auto-flow: column }
 .axis small { justify-self: start; white-space: nowrap }
 @media (width < 46rem) { .axis small:not(:nth-child(3n + 1)) { visibility: hidden } }
+
+/* On a phone each name goes above its day, which then has the whole width however long that is. */
+@media (width < 30rem) {
+  .rows { grid-template-columns: minmax(0, 1fr); gap: 0.25rem }
+  .axis { grid-column: 1 }
+  .track { margin-bottom: 0.4rem }
+}
 
 .track {
   position: relative;

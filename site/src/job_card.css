@@ -1,11 +1,10 @@
 .job { display: grid; grid-template-columns: auto minmax(0, 1fr); gap: 0.8rem 1rem; padding: 1rem }
-.about { display: grid; align-content: start; gap: 0.15rem; overflow-wrap: anywhere }
+.about { display: grid; align-content: start; gap: 0.15rem }
 .job > *, .about > * { margin: 0 }
 h3 { font-size: 1.15rem }
 h3 a { color: inherit; text-decoration: none }
 h3 a:hover { color: var(--primary-text); text-decoration: underline }
 h3 a::after { content: "\a0›" / ""; color: var(--muted-foreground) }
-.limits { overflow-wrap: anywhere }
 .when { display: flex; flex-wrap: wrap; align-items: center; gap: 0 0.6rem; font-weight: 600 }
 
 footer, .below { grid-column: 1 / -1 }

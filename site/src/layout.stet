@@ -36,7 +36,7 @@ pub view Shell(children: view()) in Layout {
 
   <div class="shell">
     <header>
-      <a class="brand" href="/"><Icon name={icons.handshake}/>{@home.settings.name}</a>
+      <a class="brand" href="/"><Icon name={icons.handshake}/><span>{@home.settings.name}</span></a>
       <nav>
         <NavLink href="/" icon={icons.sofa} label="Jobs" is_current={@section == "jobs"}/>
         <NavLink
