@@ -14,7 +14,7 @@ import ./free_times
 
 with scenarios, test_tabs
 
-fn type_in(tab: BrowserTab, day: Str, from: Str, until: Str, button: Str = "I'm free") {
+pub fn type_in(tab: BrowserTab, day: Str, from: Str, until: Str, button: Str = "I'm free") {
   tab.type("Day", day)
   tab.type("From", from)
   tab.type("Until", until)
