@@ -12,6 +12,9 @@ limits src/main.stet
 // The sites that the page may load from or send to. It checks each address against this as it runs (stet doc NEEDS, Pages).
 limits site
   may connect to self
+  // These go by the browser's rules for time zones, and the server's decide.
+  only site/src/device may use locale.utc_offset, locale.moment_at, locale.local_date
+  only site/src/device may use locale.moment_time, locale.moment_date, locale.date_time
 
 ui site/
 shared share/  // Both the server and the page may import these files, so anyone can read them.
