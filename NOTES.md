@@ -34,6 +34,7 @@
 - Nobody is confirmed for a time that they didn't offer, or have withdrawn.
 - Nobody is confirmed for a time that has passed.
 - Nobody is confirmed for two jobs at once.
+- Once the household's zone is set, the page and the emails give the same time for a job, by the server's rules for that zone.
 - Only an organizer or one of its members calls off a crew. The one exception is that when a crew falls through, so does that of each job that comes after it, down the chain, all or nothing. The chain stops at a job whose time has ended.
 - Only a member of its crew marks a job done.
 - A job that's done stays done, is never back on the list, and counts once. It's recorded as it was confirmed, with who marked it and when.

@@ -1,10 +1,16 @@
 // The page and the emails give the same times, by the server's rules for the household's zone.
 import test_tabs { BrowserTab, css }
+import tzdata
+import zone
 import server/scenarios { Checkpoint, checkpoint, wait }
 import ../share/job { Details }
-import ./house { House, move_in, Resident }
+import ../share/span { moment_of }
+import ./board { book }
+import ./changing_time { confirm_sofa }
+import ./free_times
+import ./house { at, House, move_in, Resident }
 import ./main { play }
-import ./times_screen { type_in }
+import ./times_screen { blocks, paint, type_in }
 import ./timetable { hours }
 
 with scenarios, test_tabs
@@ -44,4 +50,43 @@ test "in Havana, the page agrees with the emails and with a job's hours" {
     expect tab.texts(css("#status h2")) == ["Tomorrow, 6:30 PM – 7:30 PM"]
     expect anns_subjects(later) == ["New time: “Sofa” on Tuesday 2 March, 18:30 to 19:30 CDT"]
   })
+}
+
+test "what's painted and drawn goes by the server's rules too" {
+  name = each("America/Havana", "America/Vancouver", "Africa/Casablanca", "Asia/Kathmandu")
+  rules = tzdata.load(name) else panic("not a zone")
+  play(() => {
+    House { olga, ann, .. } = move_in()
+    olga.set_zone(name)
+    tab = open_in_chromium(ann, "/times")
+    paint(tab, :tue, 23.2, :tue, 23.7)
+    expect ann.free().map(it => (rules.format("%F %R", moment_of(it.start)), Int(it.minutes())))
+      == [("2027-03-02 23:00", 60)]
+
+    olga.client.send(Server.free_times.offer(ann.free()))
+    _ = book(olga, Details { title: "Sofa" })
+    wait(3s)
+    expect blocks(tab, "booked") == ["tue 23.0 to 23.5"]
+    expect tab.texts(css("#my-times li div")) == ["Tomorrow 11:30 PM – 12:00 AM"]
+  })
+}
+
+test "a page that's open follows a change of zone" {
+  play(() => {
+    (home, _) = confirm_sofa()
+    tab = home.ann.client.open_tab("/")
+    home.olga.set_zone("America/Havana")
+    wait(3s)
+    expect tab.texts(css(".when")) == ["Tomorrow, 2:00 PM – 3:00 PM"]
+  })
+}
+
+test "for every zone, the rules that a page is sent are those that the server goes by" {
+  for name in tzdata.names() {
+    (sent, used) = (zone.parse_tzif(tzdata.tzif(name) else []), tzdata.load(name))
+    for week in 0..104 {
+      moment = moment_of(at(:mon, "09:00")) + 168h * week
+      expect sent is not none and sent?.offset_at(moment) == used?.offset_at(moment)
+    }
+  }
 }

@@ -18,6 +18,7 @@ pub data Settings { name: Name, zone: Text }
 pub data Home {
   settings: Settings,
   is_set_up: Bool,
+  zone_rules: List<u8>,  // as a TZif file, since a device's rules for that zone may differ
   now: Minute,  // by the server's clock, since a device's may be wrong
   me: Housemate,
   is_organizer: Bool,
@@ -48,6 +49,7 @@ export query home(user: User, db: State, now: Now) -> Home {
   Home {
     settings: settings_of(db),
     is_set_up: db.household is not none,
+    zone_rules: tzdata.tzif(settings_of(db).zone) else panic("only a known zone is saved"),
     now: minute_of(now),
     me: housemate(db, viewer, viewer.id),
     is_organizer: viewer.is_organizer,

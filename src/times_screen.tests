@@ -164,7 +164,7 @@ fn point_at(tab: BrowserTab, day: Day, hour: F64) {
   )
 }
 
-fn paint(tab: BrowserTab, first_day: Day, first_hour: F64, last_day: Day, last_hour: F64) {
+pub fn paint(tab: BrowserTab, first_day: Day, first_hour: F64, last_day: Day, last_hour: F64) {
   point_at(tab, first_day, first_hour)
   tab.pointer_down()
   point_at(tab, last_day, last_hour)

@@ -1,27 +1,37 @@
 // Turns the server's minutes into days and clock times at home, and those into words.
 import locale
 import time { Date, TimeOfDay }
+import zone { LocalTime, Zone }
 import ../../share/span { Minute, minute_of, minutes_a_day, moment_of, Span }
 import ../../src/household { Home }
+import ./device
 
-pub data Calendar { zone: Text, now: Minute }
+// `zone` has the server's rules. It's none until the household has chosen one, and the device's
+// clock is the best guess until then.
+pub data Calendar { zone: Zone?, now: Minute }
 
 pub fn Calendar.new(home: Home) -> Calendar {
-  // The device's zone, which is written "", is the best guess until the household has chosen one,
-  // or if the browser is too old to know that one.
-  zone = home.settings.zone
-  is_usable = home.is_set_up and locale.utc_offset(moment_of(home.now), zone: zone) is not none
-  Calendar { zone: if is_usable { zone } else { "" }, now: home.now }
+  rules = zone.parse_tzif(home.zone_rules) else panic("the server sends a zone that it has read")
+  Calendar { zone: if home.is_set_up { rules } else { none }, now: home.now }
+}
+
+// How far the clock at home is ahead of UTC.
+fn Calendar.offset_at(self, minute: Minute) -> Duration {
+  home = @zone else return device.offset_at(moment_of(minute))
+  1s * home.offset_at(moment_of(minute)).seconds
 }
 
 // Whether the device's clock differs from the one at home.
-pub fn Calendar.is_away(self) -> Bool {
-  locale.utc_offset(moment_of(@now), zone: @zone) != locale.utc_offset(moment_of(@now))
-}
+pub fn Calendar.is_away(self) -> Bool { @offset_at(@now) != device.offset_at(moment_of(@now)) }
 
 // Returns the moment at which a clock in UTC would show what the one at home does.
-fn Calendar.on_the_wall(self, minute: Minute) -> Moment {
-  moment_of(minute) + (locale.utc_offset(moment_of(minute), zone: @zone) else 0s)
+fn Calendar.on_the_wall(self, minute: Minute) -> Moment { moment_of(minute) + @offset_at(minute) }
+
+fn Calendar.moment_at(self, day: Date, of_day: TimeOfDay) -> Moment {
+  home = @zone else return device.moment_at(day, of_day)
+  match home.to_moment(LocalTime { date: day, time: of_day }) {
+    :unique(moment) | :ambiguous(moment, _) | :skipped(_, moment) => moment
+  }
 }
 
 pub fn Calendar.date_of(self, minute: Minute) -> Date { time.date(@on_the_wall(minute)) }
@@ -35,7 +45,7 @@ pub fn Calendar.time_of_day(self, minute: Minute) -> TimeOfDay {
 pub fn Calendar.minute_at(self, date: Date, clock: Int) -> Minute {
   day = add_days(date, clock / minutes_a_day)
   of_day = TimeOfDay.from_ms_since_midnight(clock * 60_000)
-  var minute = minute_of(locale.moment_at(day, of_day, zone: @zone) else day.at(of_day))
+  var minute = minute_of(@moment_at(day, of_day))
 
   // If the clocks skip from 2:00 to 3:00, `moment_at` takes 2:30 for 3:30. It has passed by 3:00.
   while minute > 0 and @on_the_wall(minute - 1) >= day.at(of_day) { minute -= 1 }
@@ -91,9 +101,7 @@ pub fn Calendar.date_name(self, date: Date) -> Text {
   "{locale.date(date, style: :short_weekday)}, {rest}"
 }
 
-pub fn Calendar.time(self, minute: Minute) -> Text {
-  locale.moment_time(moment_of(minute), zone: @zone)
-}
+pub fn Calendar.time(self, minute: Minute) -> Text { locale.time(@time_of_day(minute)) }
 
 fn Calendar.day_and_time(self, minute: Minute) -> Text {
   "{@day_name(@date_of(minute))}, {@time(minute)}"
