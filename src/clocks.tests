@@ -11,7 +11,7 @@ import ./free_times
 import ./house { at, House, move_in, Resident }
 import ./main { play }
 import ./times_screen { blocks, paint, type_in }
-import ./timetable { hours }
+import ./timetable { during, hours }
 
 with scenarios, test_tabs
 
@@ -89,4 +89,28 @@ test "for every zone, the rules that a page is sent are those that the server go
       expect sent is not none and sent?.offset_at(moment) == used?.offset_at(moment)
     }
   }
+}
+
+// ## When the clocks change during a job
+
+test "each end of the job is labeled, and other times read as usual" {
+  play(() => {
+    (House { olga, ann, bo, .. }, id) = confirm_sofa()
+    nights = [during("03-27T22:00", "03-28T06:00"), during("10-30T22:00", "10-31T06:00")]
+    for person in [ann, bo] { person.client.send(Server.free_times.offer(nights)) }
+    tab = olga.client.open_tab("/jobs/{id}")
+    for (day, start, on_page, in_mail) in [
+      ("03-28", "00:30", "Mar 28, 12:30 AM GMT – 2:30 AM BST", "28 March, 00:30 GMT to 02:30 BST"),
+      ("10-31", "01:30", "Oct 31, 1:30 AM BST – 1:30 AM GMT", "31 October, 01:30 BST to 01:30 GMT"),
+      ("10-31", "03:00", "Oct 31, 3:00 AM – 4:00 AM", "31 October, 03:00 to 04:00 GMT"),
+    ] {
+      since = checkpoint()
+      tab.click("Change the time")
+      tab.type("Day", "2027-{day}")
+      tab.type("Start", start)
+      tab.click("Save the new time")
+      expect anns_subjects(since) == ["New time: “Sofa” on Sunday {in_mail}"]
+      expect tab.texts(css("#status h2")) == ["Sun, {on_page}"]
+    }
+  })
 }
