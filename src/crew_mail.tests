@@ -1,4 +1,5 @@
 import calls { Edit, Seen }
+import tzdata
 import server/scenarios {
   Checkpoint, OutgoingCall, PeerResponse, checkpoint, kill, last_as_reply, set_peer, start, wait,
 }
@@ -71,6 +72,30 @@ test "a mail gives the day and the time at home" {
     when = "Wednesday 3 March, 08:00 to 08:30 JST"
     expect inboxes(since) == ["ann: You're confirmed for “Sofa” on {when}. The crew is Olga, Ann."]
   })
+}
+
+// A reader takes a time that has no label to go by the next one.
+test "in any zone, a time near a change of the clocks can be read back exactly" {
+  from = moment_of(at(:mon, "09:00"))
+  for zone in tzdata.names() {
+    db = State { household: state.Household { name: "Home", zone } }
+    home = household.zone_of(db)
+    first = home.next_change(from) else continue
+    for change in [first, home.next_change(first) else first] {
+      sides = [change - 1m, change]
+      for (before, after) in [(60, 0), (30, 30), (1, 1), (0, 60), (61, -1), (720, 720)] {
+        span = Span { start: minute_of(change) - before, end: minute_of(change) + after }
+        (start, some(end)) = describe(db, span).cut_text(" to ") else panic("it has no end")
+        end_label = end.cut_last(' ').1 else panic("its end has no label")
+        start_label = start.cut(':').1?.cut(' ').1 else end_label
+        for (words, label, minute) in [(start, start_label, span.start), (end, end_label, span.end)] {
+          meant = sides.map(it => home.offset_at(it)).filter(it => it.name == label)
+          expect not meant.is_empty()
+          expect meant.all(offset => words.contains(offset.format("%H:%M", moment_of(minute))))
+        }
+      }
+    }
+  }
 }
 
 test "a crew is told whatever characters the job's title has" {

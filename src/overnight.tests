@@ -1,4 +1,4 @@
-// How pages and emails give a time that ends on a later day.
+// How pages and emails give a time that ends on a later day, or after the clocks have changed.
 import test_tabs { css }
 import time
 import tzdata
@@ -37,12 +37,15 @@ test "a job that runs past midnight names the next day, and one that ends at mid
   })
 }
 
-test "wherever a job's time is given, it names each day at home that the job runs into" {
+test "wherever a job's time is given, it names each day and each clock that the job runs into" {
+  set_time_limit(3m)
   (zone, start) = each(
     ("Europe/London", "2027-03-09T10:00:00Z"),
     ("Europe/London", "2027-03-09T00:00:00Z"),
     ("Europe/London", "2027-03-27T23:00:00Z"),     // The next day has 23 hours.
     ("Europe/London", "2027-10-30T23:30:00Z"),     // This day has 25.
+    ("Europe/London", "2027-10-31T01:00:00Z"),     // The clocks have just gone back.
+    ("America/Santiago", "2027-04-04T01:00:00Z"),  // In two hours, midnight becomes 23:00.
     ("Asia/Tokyo", "2027-03-09T23:00:00Z"),        // It's 8:00 at home.
     ("America/New_York", "2028-01-01T03:00:00Z"),  // It's 22:00 on New Year's Eve.
   )
@@ -52,11 +55,12 @@ test "wherever a job's time is given, it names each day at home that the job run
   span = Span { start: minute_of(from), end: minute_of(from) + minutes }
   days = Set.of(List.filled_by(minutes, i => home.format("%Y-%m-%d", from + 1m * i)))
   (page_day, mail_day) = if days.size > 1 { ("%a, %b %-d, ", "%A %-d %B, ") } else { ("", "") }
-  page_end = home.format("{page_day}%-I:%M %p", moment_of(span.end))
+  label = if home.format("%z", from) == home.format("%z", moment_of(span.end)) { "" } else { " %Z" }
+  page_end = home.format("{page_day}%-I:%M %p{label}", moment_of(span.end))
   mail_end = home.format("{mail_day}%H:%M %Z", moment_of(span.end))
-  on_page = "{home.format("%a, %b %-d, %-I:%M %p", from)} – {page_end}"
-  on_chart = "{home.format("{page_day}%-I:%M %p", from)} – {page_end}"
-  in_mail = "{home.format("%A %-d %B, %H:%M", from)} to {mail_end}"
+  on_page = "{home.format("%a, %b %-d, %-I:%M %p{label}", from)} – {page_end}"
+  on_chart = "{home.format("{page_day}%-I:%M %p{label}", from)} – {page_end}"
+  in_mail = "{home.format("%A %-d %B, %H:%M{label}", from)} to {mail_end}"
 
   play(() => {
     House { olga, ann, .. } = move_in()
