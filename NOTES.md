@@ -61,6 +61,7 @@
 - An organizer may confirm any complete, free crew, fair or not.
 - One server is one household. All times are shown in its time zone, wherever the reader is. Until an organizer has set that, pages use the device's zone, and emails and jobs' limits use UTC, and say so.
 - A time that ends on a later day at home names that day too, on a page or in an email, unless it ends at the midnight that closes its first day. Free times are listed and drawn a day at a time.
+- If the clocks change after a job's start and by its end, each end is labeled, on a page and in an email, as in "01:30 BST to 01:30 GMT". Until the zone is set, the page's labels are the device's offsets from UTC. A free time has no such labels.
 - In a free time, a time of day that the clocks skip stands for the moment that they change. One that they repeat stands for its first time.
 - A job's dates and hours go by what the calendar and the clock at home show at each minute. So both passes of a repeated hour count, and a job may cross midnight where both sides are allowed.
 - A job's first and last days are both included. With no day of the week ticked, any will do. A blank from is the start of the day, and an until that's blank or 00:00 is the midnight that closes it.

@@ -1,10 +1,11 @@
 // The page and the emails give the same times, by the server's rules for the household's zone.
-import test_tabs { BrowserTab, css }
+import test_tabs { BrowserTab, css, open_blank_tab }
 import tzdata
 import zone
 import server/scenarios { Checkpoint, checkpoint, wait }
 import ../share/job { Details }
 import ../share/span { moment_of }
+import ./account { sign_in_by_form }
 import ./board { book }
 import ./changing_time { confirm_sofa }
 import ./free_times
@@ -112,5 +113,19 @@ test "each end of the job is labeled, and other times read as usual" {
       expect anns_subjects(since) == ["New time: “Sofa” on Sunday {in_mail}"]
       expect tab.texts(css("#status h2")) == ["Sun, {on_page}"]
     }
+  })
+}
+
+test "until the household has a zone, the labels are the device's offsets" {
+  play(() => {
+    House { olga, ann, bo, .. } = move_in()
+    night = during("11-07T05:30", "11-07T06:30")
+    for person in [ann, bo] { person.client.send(Server.free_times.offer([night])) }
+    _ = book(olga, Details { title: "Sofa", minutes: 60 })
+    tab = open_blank_tab()
+    tab.set_time_zone("America/New_York")
+    tab.visit("/")
+    sign_in_by_form(tab, "ann", "a-password")
+    expect tab.texts(css(".when")) == ["Sun, Nov 7, 1:30 AM UTC-04:00 – 1:30 AM UTC-05:00"]
   })
 }

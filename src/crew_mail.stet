@@ -114,7 +114,11 @@ fn describe(db: State, span: Span) -> Text {
   // A span that ends at midnight has no minute in the next day.
   is_in_one_day = home.to_local(end - 1m).date == home.to_local(start).date
   until = home.format(if is_in_one_day { "%H:%M %Z" } else { "%A %-d %B, %H:%M %Z" }, end)
-  "{home.format("%A %-d %B, %H:%M", start)} to {until}"
+
+  // The end's label stands for both, unless the clocks change in between.
+  is_on_one_clock = home.offset_at(start).seconds == home.offset_at(end).seconds
+  from = home.format(if is_on_one_clock { "%A %-d %B, %H:%M" } else { "%A %-d %B, %H:%M %Z" }, start)
+  "{from} to {until}"
 }
 
 const sending = jobs.Options {

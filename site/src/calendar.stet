@@ -1,7 +1,7 @@
 // Turns the server's minutes into days and clock times at home, and those into words.
 import locale
 import time { Date, TimeOfDay }
-import zone { LocalTime, Zone }
+import zone { LocalTime, Offset, Zone }
 import ../../share/span { Minute, minute_of, minutes_a_day, moment_of, Span }
 import ../../src/household { Home }
 import ./device
@@ -112,12 +112,25 @@ fn Calendar.is_in_one_day(self, span: Span) -> Bool {
   @date_of(span.end - 1) == @date_of(span.start)
 }
 
-// For where the day is already shown. That isn't enough for a span that has more than one.
-pub fn Calendar.hours(self, span: Span) -> Text {
-  if @is_in_one_day(span) { "{@time(span.start)} – {@time(span.end)}" } else { @when(span) }
+// Which clock a time is on, as in "BST". The device doesn't name its own.
+fn Calendar.label(self, minute: Minute) -> Text {
+  if @zone is some(home) { return home.offset_at(moment_of(minute)).name }
+  Offset { seconds: @offset_at(minute) / 1s, name: "" }.format("UTC%:z", moment_of(minute))
 }
 
-pub fn Calendar.when(self, span: Span) -> Text {
+// If the clocks change during a job, each end is labeled, or its start and length would be unclear.
+fn Calendar.from_to(self, from: Str, until: Str, span: Span, is_job: Bool) -> Text {
+  if not is_job or @offset_at(span.start) == @offset_at(span.end) { return "{from} – {until}" }
+  "{from} {@label(span.start)} – {until} {@label(span.end)}"
+}
+
+// For where the day is already shown. That isn't enough for a span that has more than one.
+pub fn Calendar.hours(self, span: Span, is_job: Bool = true) -> Text {
+  if not @is_in_one_day(span) { return @when(span, is_job: is_job) }
+  @from_to(@time(span.start), @time(span.end), span, is_job)
+}
+
+pub fn Calendar.when(self, span: Span, is_job: Bool = true) -> Text {
   end = if @is_in_one_day(span) { @time(span.end) } else { @day_and_time(span.end) }
-  "{@day_and_time(span.start)} – {end}"
+  @from_to(@day_and_time(span.start), end, span, is_job)
 }

@@ -51,7 +51,7 @@ pub view TimeForm(calendar: Calendar, first_day: Date) {
 
     verb = if is_free { "Added" } else { "Withdrawn" }
     more = if spans.size > 1 { ", and {spans.size - 1} more" } else { "" }
-    toasts.show("{verb}: {calendar.when(spans[0])}{more}.", kind: :success)
+    toasts.show("{verb}: {calendar.when(spans[0], is_job: false)}{more}.", kind: :success)
   }
 
   <form class="card" on.submit={save(form)}>

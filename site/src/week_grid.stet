@@ -128,7 +128,7 @@ view Column(calendar: Calendar, day: Date, hours: Hours, mine: Schedule, others:
         class="free"
         hours={hours}
         part={part}
-        label={calendar.hours(part.span)}
+        label={calendar.hours(part.span, is_job: false)}
         taken={@taken}
       />
     }
