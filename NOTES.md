@@ -39,7 +39,7 @@
 - Only a member of its crew marks a job done.
 - A job that's done stays done, is never back on the list, and counts once. It's recorded as it was confirmed, with who marked it and when.
 - Someone whose emails have all reached them turns up for just the jobs that still need them, and at the right times, including when a job is done early or its time is changed.
-- Once someone's emails have arrived, they take back every time still to come that the reader was told of and that no longer stands, under the title that the reader knew.
+- Once someone's emails have arrived, they take back every time still to come that the reader was told of and that no longer stands, under the title that the reader knew. That leaves out a change that the reader made, and a job that's marked done once it has begun, since neither is emailed.
 - An email that calls off a time also says where its reader stands with that job as it's sent: needed at a time that it gives, or not needed for it at any time to come.
 
 ### Jobs, times and people

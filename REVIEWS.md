@@ -1,5 +1,7 @@
 # Reviews
 
+The five bugs below have since been fixed, and so has the gap that the last email can be a call-off with no word of the job's new time. The owner has left the other gaps as they are.
+
 ## 2027-01-08, of df2914f
 
 Three bugs, all in what people are told about a job's time. None loses data or lets anyone do what isn't theirs. The scenes begin at 09:00 UTC on Monday 1 March 2027. Unless they say otherwise, the household is in Europe/London, Olga is the organizer, and Ann and Bo are free on Tuesday from 18:00 to 21:00 and on Saturday from 10:00 to 14:00. The sofa takes 60 minutes and is confirmed for them on Tuesday at 18:00, and those emails have arrived.

@@ -117,7 +117,8 @@ fn describe(db: State, span: Span) -> Text {
 
   // The end's label stands for both, unless the clocks change in between.
   is_on_one_clock = home.offset_at(start).seconds == home.offset_at(end).seconds
-  from = home.format(if is_on_one_clock { "%A %-d %B, %H:%M" } else { "%A %-d %B, %H:%M %Z" }, start)
+  from =
+    home.format(if is_on_one_clock { "%A %-d %B, %H:%M" } else { "%A %-d %B, %H:%M %Z" }, start)
   "{from} to {until}"
 }
 
@@ -202,10 +203,10 @@ fn Notice.standing(self, db: State, now: Int) -> Text {
 
 // A reader knows a job by its title, and could take the mail for news of another that has the same.
 fn Notice.namesakes(self, db: State, now: Int) -> List<Text> {
-  told = @plan else return []
+  known_as = name_key(@plan?.title else return [])
   db.jobs.all().to_list().filter_map(((id, job)) => {
     (title, span) = (job.details.title, try job.span_for(@person_id))
-    if id == @job_id or span.end <= now or name_key(title) != name_key(told.title) { return none }
+    if id == @job_id or span.end <= now or name_key(title) != known_as { return none }
     "Another job called {quoted(title)} does need you, on {describe(db, span)}."
   })
 }

@@ -88,7 +88,10 @@ test "in any zone, a time near a change of the clocks can be read back exactly" 
         (start, some(end)) = describe(db, span).cut_text(" to ") else panic("it has no end")
         end_label = end.cut_last(' ').1 else panic("its end has no label")
         start_label = start.cut(':').1?.cut(' ').1 else end_label
-        for (words, label, minute) in [(start, start_label, span.start), (end, end_label, span.end)] {
+        for (words, label, minute) in [
+          (start, start_label, span.start),
+          (end, end_label, span.end),
+        ] {
           meant = sides.map(it => home.offset_at(it)).filter(it => it.name == label)
           expect not meant.is_empty()
           expect meant.all(offset => words.contains(offset.format("%H:%M", moment_of(minute))))

@@ -19,7 +19,7 @@ pub data Home {
   settings: Settings,
   is_set_up: Bool,
   zone_rules: List<u8>,  // as a TZif file, since a device's rules for that zone may differ
-  now: Minute,  // by the server's clock, since a device's may be wrong
+  now: Minute,           // by the server's clock, since a device's may be wrong
   me: Housemate,
   is_organizer: Bool,
   housemates: List<Housemate>,

@@ -52,7 +52,12 @@ pub view DayChart(calendar: Calendar, schedules: List<Schedule>, booking: Bookin
 view Track(calendar: Calendar, day: Date, hours: Hours, schedule: Schedule, booking: Booking?) {
   <div class="track" role="group" aria-label="{schedule.person.name}'s day">
     for part in calendar.parts_on(day, schedule.free) {
-      <Bar class="free" hours={hours} part={part} label="Free, {calendar.hours(part.span, is_job: false)}"/>
+      <Bar
+        class="free"
+        hours={hours}
+        part={part}
+        label="Free, {calendar.hours(part.span, is_job: false)}"
+      />
     }
     for job in schedule.booked {
       for part in calendar.parts_on(day, [job.span]) {
