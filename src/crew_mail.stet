@@ -116,10 +116,8 @@ fn describe(db: State, span: Span) -> Text {
   until = home.format(if is_in_one_day { "%H:%M %Z" } else { "%A %-d %B, %H:%M %Z" }, end)
 
   // The end's label stands for both, unless the clocks change in between.
-  is_on_one_clock = home.offset_at(start).seconds == home.offset_at(end).seconds
-  from =
-    home.format(if is_on_one_clock { "%A %-d %B, %H:%M" } else { "%A %-d %B, %H:%M %Z" }, start)
-  "{from} to {until}"
+  label = if home.format("%z", start) == home.format("%z", end) { "" } else { " %Z" }
+  "{home.format("%A %-d %B, %H:%M{label}", start)} to {until}"
 }
 
 const sending = jobs.Options {
