@@ -3,8 +3,9 @@ import server/scenarios { checkpoint, wait }
 import ../share/job { Details }
 import ./account { sign_in_by_form }
 import ./board { book, stage }
-import ./changing_time { as_confirmed, confirm_mattress, confirm_sofa, mails, Meanwhile }
+import ./changing_time { as_confirmed, confirm_mattress, confirm_sofa, Meanwhile }
 import ./free_times
+import ./helpers/inbox { inboxes }
 import ./house { House, move_in, Resident, wait_until }
 import ./main { play }
 import ./times_screen { blocks }
@@ -153,7 +154,8 @@ test "sending the form as it was filled in changes nothing, even in a repeated h
 
     (since, saved, tab) = (checkpoint(), stage(olga, id), open_form(olga, id))
     tab.click("Save the new time")
-    expect tab.address() == "/jobs/{id}" and stage(olga, id) == saved and mails(since) == []
+    expect tab.address() == "/jobs/{id}" and stage(olga, id) == saved
+    expect inboxes(since).mails == []
   })
 }
 

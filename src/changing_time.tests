@@ -1,17 +1,16 @@
 // Changing a confirmed job's time, through the server's calls.
 import calls { ExportCall, Seen }
 import tasks
-import server/scenarios {
-  Checkpoint, checkpoint, kill, last_as_reply, set_peer, start, stored_rows, wait,
-}
+import server/scenarios { checkpoint, kill, set_peer, start, stored_rows, wait }
 import ../share/job { Details }
 import ../share/limits { Dates }
 import ../share/span { last_minute, Minute }
 import ./board { book, booking, proposal, stage }
 import ./crews { Proposal }
 import ./free_times
+import ./helpers/inbox { end_outage, inboxes }
 import ./history
-import ./house { at, between, Day, House, move_in_to_london, Resident, wait_until }
+import ./house { at, Day, House, move_in_to_london, Resident, wait_until }
 import ./main { play }
 import ./order { confirm, hour_long, list_chain }
 import ./people
@@ -45,21 +44,13 @@ pub fn change(organizer: Resident, id: Str, day: Day, clock: Str) {
   organizer.client.send(Server.crews.change_time(as_confirmed(organizer, id), at(day, clock)))
 }
 
-// Waits for the mail, and returns the first line of each, after the name of its reader.
-pub fn mails(since: Checkpoint) -> List<Text> {
-  wait(1m)
-  ["admin", "ann", "bo", "cy"].flat_map(name => {
-    since.outgoing_calls("MAIL {name}@example.com")
-      .map(it => "{name}: {last_as_reply([it]).body.lines()[0]}")
-  })
-}
-
 // Expects the call to change nothing and email nobody, and returns why it's refused, if it is.
 fn without_effect(sender: Resident, call: ExportCall<()>) -> Text? {
   wait(20s)
   (since, schedules) = (checkpoint(), sender.client.send(Server.free_times.everyone()))
   reason = sender.refusal(call)
-  expect sender.client.send(Server.free_times.everyone()) == schedules and mails(since) == []
+  expect sender.client.send(Server.free_times.everyone()) == schedules
+    and inboxes(since).mails == []
   reason
 }
 
@@ -95,9 +86,10 @@ test "each of the crew gets one email with both times, apart from whoever made t
     change(if is_by_ann { ann } else { olga }, id, :tue, "18:30")
     news = "“Sofa” is now on Tuesday 2 March, 18:30 to 19:30 GMT, "
       + "instead of Tuesday 2 March, 18:00 to 19:00 GMT. The crew is still Ann, Bo."
-    expect mails(since) == if is_by_ann { ["bo: {news}"] } else { ["ann: {news}", "bo: {news}"] }
-    expect since.outgoing_calls("MAIL bo@example.com")[0].header("subject")
-      == "New time: “Sofa” on Tuesday 2 March, 18:30 to 19:30 GMT"
+    expect inboxes(since).openings()
+      == if is_by_ann { ["bo: {news}"] } else { ["ann: {news}", "bo: {news}"] }
+    expect inboxes(since).subjects("bo")
+      == ["New time: “Sofa” on Tuesday 2 March, 18:30 to 19:30 GMT"]
   })
 }
 
@@ -285,9 +277,8 @@ test "a crash or a failing disk saves a change with its emails, or neither" {
     since = checkpoint()
     set_peer("smtp", :down)
     simulate(() => { _ = olga.refusal(call) })
-    set_peer("smtp", :ok)
-    wait(15m)
+    end_outage()
     is_changed = as_confirmed(olga, id).value.booking.span.start == at(:sat, "10:00")
-    expect mails(since).size == if is_changed { 2 } else { 0 }
+    expect inboxes(since).mails.size == if is_changed { 2 } else { 0 }
   })
 }

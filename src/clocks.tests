@@ -2,13 +2,14 @@
 import test_tabs { BrowserTab, css, open_blank_tab }
 import tzdata
 import zone
-import server/scenarios { Checkpoint, checkpoint, wait }
+import server/scenarios { checkpoint, wait }
 import ../share/job { Details }
 import ../share/span { moment_of }
 import ./account { sign_in_by_form }
 import ./board { book }
 import ./changing_time { confirm_sofa }
 import ./free_times
+import ./helpers/inbox { inboxes }
 import ./house { at, House, move_in, Resident }
 import ./main { play }
 import ./times_screen { blocks, paint, type_in }
@@ -21,11 +22,6 @@ fn open_in_chromium(person: Resident, address: Str) -> BrowserTab {
   tab = person.client.open_tab(address)
   _ = tab.bounding_box(css("main"))
   tab
-}
-
-fn anns_subjects(since: Checkpoint) -> List<Text> {
-  wait(20s)
-  since.outgoing_calls("MAIL ann@example.com").map(it => it.header("subject"))
 }
 
 test "in Havana, the page agrees with the emails and with a job's hours" {
@@ -41,7 +37,7 @@ test "in Havana, the page agrees with the emails and with a job's hours" {
     (tab, since) = (open_in_chromium(olga, "/"), checkpoint())
     expect tab.texts(css("#suggested .when")) == List.filled(2, "Tomorrow, 6:00 PM – 7:00 PM")
     tab.click("Confirm: Sofa")
-    expect anns_subjects(since)
+    expect inboxes(since).subjects("ann")
       == ["You're helping with “Sofa” on Tuesday 2 March, 18:00 to 19:00 CDT"]
 
     later = checkpoint()
@@ -49,7 +45,8 @@ test "in Havana, the page agrees with the emails and with a job's hours" {
     tab.type("Start", "18:30")
     tab.click("Save the new time")
     expect tab.texts(css("#status h2")) == ["Tomorrow, 6:30 PM – 7:30 PM"]
-    expect anns_subjects(later) == ["New time: “Sofa” on Tuesday 2 March, 18:30 to 19:30 CDT"]
+    expect inboxes(later).subjects("ann")
+      == ["New time: “Sofa” on Tuesday 2 March, 18:30 to 19:30 CDT"]
   })
 }
 
@@ -110,7 +107,7 @@ test "each end of the job is labeled, and other times read as usual" {
       tab.type("Day", "2027-{day}")
       tab.type("Start", start)
       tab.click("Save the new time")
-      expect anns_subjects(since) == ["New time: “Sofa” on Sunday {in_mail}"]
+      expect inboxes(since).subjects("ann") == ["New time: “Sofa” on Sunday {in_mail}"]
       expect tab.texts(css("#status h2")) == ["Sun, {on_page}"]
     }
   })

@@ -1,27 +1,17 @@
-import calls { Edit, Seen }
+import calls { Seen }
 import tzdata
-import server/scenarios {
-  Checkpoint, OutgoingCall, PeerResponse, checkpoint, kill, last_as_reply, set_peer, start, wait,
-}
+import server/scenarios { PeerResponse, checkpoint, kill, set_peer, start, wait }
 import ../share/job { Booking, Details }
 import ./board { book, proposal }
 import ./changing_time { as_confirmed, change }
 import ./free_times
+import ./helpers/inbox { end_outage, inboxes, inboxes_so_far, Mail }
 import ./history
 import ./house { at, between, Day, House, move_in, move_out_and_back, Resident, wait_until }
 import ./main { play }
 import ./people
 
 with scenarios
-
-// Waits for the mail, and returns the first line of the latest that each person has had.
-fn inboxes(since: Checkpoint) -> List<Text> {
-  wait(20s)
-  ["admin", "ann", "bo", "cy"].filter_map(name => {
-    mails = since.outgoing_calls("MAIL {name}@example.com")
-    if mails.is_empty() { none } else { "{name}: {last_as_reply(mails).body.lines()[0]}" }
-  })
-}
 
 test "a crew is told when it's confirmed, and the rest of it when someone drops out or moves out" {
   play(() => {
@@ -30,7 +20,7 @@ test "a crew is told when it's confirmed, and the rest of it when someone drops 
     (at_first, when) = (checkpoint(), "Tuesday 2 March, 10:00 to 10:30 UTC")
     sofa = book(olga, Details { title: "Sofa" })
     news = "You're confirmed for “Sofa” on {when}. The crew is Ann, Bo."
-    expect inboxes(at_first) == ["ann: {news}", "bo: {news}"]
+    expect inboxes(at_first).openings() == ["ann: {news}", "bo: {news}"]
 
     later = checkpoint()
     if each(true, false) {
@@ -39,7 +29,7 @@ test "a crew is told when it's confirmed, and the rest of it when someone drops 
       olga.client.send(Server.people.move_out(bo.id))
     }
 
-    expect inboxes(later) == ["ann: You're no longer needed for “Sofa” on {when}."]
+    expect inboxes(later).openings() == ["ann: You're no longer needed for “Sofa” on {when}."]
   })
 }
 
@@ -53,12 +43,12 @@ test "someone who has moved out is told of a call-off just if they're back befor
     since = checkpoint()
     olga.client.send(Server.people.move_out(bo.id))
     wait_until(:tue, clock)
-    expect inboxes(since) == ["ann: {release}"]
+    expect inboxes(since).openings() == ["ann: {release}"]
 
     later = checkpoint()
     olga.client.send(Server.people.move_back_in(bo.id))
     wait(15m)
-    expect inboxes(later) == if is_in_time { ["bo: {release}"] } else { [] }
+    expect inboxes(later).openings() == if is_in_time { ["bo: {release}"] } else { [] }
   })
 }
 
@@ -70,7 +60,8 @@ test "a mail gives the day and the time at home" {
     since = checkpoint()
     _ = book(olga, moving)
     when = "Wednesday 3 March, 08:00 to 08:30 JST"
-    expect inboxes(since) == ["ann: You're confirmed for “Sofa” on {when}. The crew is Olga, Ann."]
+    expect inboxes(since).openings()
+      == ["ann: You're confirmed for “Sofa” on {when}. The crew is Olga, Ann."]
   })
 }
 
@@ -107,7 +98,8 @@ test "a crew is told whatever characters the job's title has" {
     for person in [ann, bo] { person.offer(:tue, "10:00", "12:00") }
     since = checkpoint()
     _ = book(olga, Details { title: "Move\tthe\nsofa\u{7f}🛋" })
-    expect inboxes(since)[0] == "ann: {confirmation("10:00 to 10:30", title: "Move the sofa 🛋")}"
+    expect inboxes(since).openings()[0]
+      == "ann: {confirmation("10:00 to 10:30", title: "Move the sofa 🛋")}"
   })
 }
 
@@ -122,8 +114,9 @@ test "a call-off waits for a confirmation that a slow relay hasn't taken yet" {
     set_peer("smtp", :ok)
     olga.client.send(Server.crews.call_off(sofa))
     wait(15s)
-    expect since.outgoing_calls("MAIL ann@example.com").size == 1
-    expect inboxes(since)[0] == "ann: {release}"
+    expect inboxes_so_far(since).of("ann").size == 1
+    expect inboxes(since).of("ann").map(it => it.lines[0])
+      == [confirmation("10:00 to 10:30"), release]
   })
 }
 
@@ -141,11 +134,8 @@ fn after_outage(meanwhile: fn(House, Proposal)) -> List<Text> {
   set_peer("smtp", :down)
   meanwhile(home, book(home.olga, moving).value)
   wait(10s)
-  set_peer("smtp", :ok)
-  wait(15m)
-  since.outgoing_calls("MAIL ann@example.com")
-    .map(it => Text(last_as_reply([it]).body.lines()[0]))
-    .sorted()
+  end_outage()
+  inboxes(since).of("ann").map(it => it.lines[0]).sorted()
 }
 
 // Calls off `first`, and confirms the same job again.
@@ -282,9 +272,9 @@ test "a crew is still told if the relay refuses its mail for a minute, as at a s
     _ = book(olga, moving)
     wait(1m)
     since = checkpoint()
-    set_peer("smtp", :ok)
-    wait(15m)
-    expect inboxes(since) == ["ann", "bo"].map(name => "{name}: {confirmation("10:00 to 10:30")}")
+    end_outage()
+    expect inboxes(since).openings()
+      == ["ann", "bo"].map(name => "{name}: {confirmation("10:00 to 10:30")}")
   })
 }
 
@@ -305,7 +295,7 @@ test "however the relay fails, a mail is sent once it recovers, just if its time
     set_peer("smtp", :ok)
     wait(30m)
     news = if is_on { "You're helping with" } else { "Called off:" }
-    subjects = since.outgoing_calls("MAIL ann@example.com").map(it => it.header("subject"))
+    subjects = inboxes(since).subjects("ann")
     expect subjects.size == if outage < 99h { 1 } else { 0 }
     expect subjects.all(it => it == "{news} “Sofa” on Friday 5 March, 10:00 to 12:00 UTC")
   })
@@ -381,10 +371,9 @@ test "if a job is brought forward and the news is held up past it, its old time 
     if is_done { bo.client.send(Server.crews.mark_done(as_confirmed(bo, id))) }
 
     since = checkpoint()
-    set_peer("smtp", :ok)
-    wait(15m)
-    expect since.outgoing_calls("MAIL ann@example.com").size == told.size
-    expect inboxes(since) == ["ann", "bo"].flat_map(name => told.map(it => "{name}: {it}"))
+    end_outage()
+    expect inboxes(since).openings()
+      == ["ann", "bo"].flat_map(name => told.map(it => "{name}: {it}"))
   })
 }
 
@@ -409,9 +398,9 @@ test "the rest of a crew is told that its job is done, just if that's before its
     since = checkpoint()
     home.ann.client.send(Server.crews.mark_done(sofa))
     told: List<Text> = if is_early { ["bo", "cy"] } else { [] }
-    expect inboxes(since) == told.map(name => "{name}: {done_by_ann}")
+    expect inboxes(since).openings() == told.map(name => "{name}: {done_by_ann}")
     for name in told {
-      expect since.outgoing_calls("MAIL {name}@example.com").map(it => it.header("subject"))
+      expect inboxes(since).subjects(name)
         == ["Already done: “Sofa” on Tuesday 2 March, 10:00 to 11:00 GMT"]
     }
 
@@ -436,7 +425,7 @@ test "they're told after an outage and a restart, just if the job's time hasn't 
     since = checkpoint()
     set_peer("smtp", :ok)
     wait(25m)
-    expect inboxes(since)
+    expect inboxes(since).openings()
       == if is_in_time { ["bo: {done_by_ann}", "cy: {done_by_ann}"] } else { [] }
   })
 }
@@ -450,8 +439,8 @@ test "the news that a job is done waits for a confirmation that a slow relay has
     set_peer("smtp", :ok)
     home.ann.client.send(Server.crews.mark_done(sofa))
     wait(15s)
-    expect since.outgoing_calls("MAIL bo@example.com").size == 1
-    expect inboxes(since)[1] == "bo: {done_by_ann}"
+    expect inboxes_so_far(since).of("bo").size == 1
+    expect inboxes(since).of("bo").map(it => it.lines[0])[1..] == [done_by_ann]
   })
 }
 
@@ -501,8 +490,8 @@ fn times_in(text: Str) -> List<Span> {
 
 // A careful reader crosses out just the time that a mail takes back. A hasty one crosses out all
 // that they have under its title. Both then write down each time that it says they're needed at.
-fn read_mail(edit diary: List<Shift>, sent: OutgoingCall, is_hasty: Bool) {
-  (subject, lines) = (sent.header("subject"), last_as_reply([sent]).body.lines())
+fn read_mail(edit diary: List<Shift>, mail: Mail, is_hasty: Bool) {
+  Mail { subject, lines, .. } = mail
   title = first_title(subject) else panic("its subject names no job")
   times = times_in(lines[0])
   expect first_title(lines[0]) == title and times_in(subject) == times[..1]
@@ -580,13 +569,12 @@ fn check_diary_after(steps: [Step]) {
       wait(if step.is_slow { 45m } else { 3m })
     }
 
-    set_peer("smtp", :ok)
-    wait(15m)
-    mails = since.outgoing_calls("MAIL ann@example.com")
+    end_outage()
+    mails = inboxes(since).of("ann")
     expect mails.size <= changes
     for is_hasty in [false, true] {
       var diary = List<Shift>()
-      for sent in mails { read_mail(edit diary, sent, is_hasty) }
+      for mail in mails { read_mail(edit diary, mail, is_hasty) }
       expect still_ahead(diary) == still_ahead(shifts_of(reader))
     }
   })

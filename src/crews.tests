@@ -1,7 +1,7 @@
 import calls { Edit, ExportCall }
 import tasks
 import server/scenarios { wait }
-import ./house { between, Day, House, move_in, Resident }
+import ./house { between, House, move_in, Resident }
 import ./jobs
 import ./main { play }
 import ./free_times

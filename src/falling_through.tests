@@ -1,9 +1,10 @@
 import calls { Seen }
 import tasks
 import test_tabs { BrowserTab, css }
-import server/scenarios { Checkpoint, checkpoint, wait }
+import server/scenarios { checkpoint, wait }
 import ./board { booking, proposal, stage }
 import ./crews { Proposal }
+import ./helpers/inbox { Inboxes, inboxes }
 import ./house { between, House, Resident, wait_until }
 import ./main { play }
 import ./order { Chain, confirm, hour_long, list_chain }
@@ -29,12 +30,10 @@ fn crew_of(viewer: Resident, id: Str) -> Seen<Proposal> {
   proposal(viewer, id, confirmed)
 }
 
-// Waits for the mail, and returns the jobs that Olga, Ann, Bo and Cy have each had a call-off for.
-fn call_offs(since: Checkpoint) -> List<Text> {
-  wait(1m)
-  ["admin", "ann", "bo", "cy"].map(name => {
-    titles = since.outgoing_calls("MAIL {name}@example.com").map(mail => {
-      subject = mail.header("subject")
+// The jobs that Olga, Ann, Bo and Cy have each had a call-off for.
+fn titles_called_off(had: Inboxes) -> List<Text> {
+  ["admin", "ann", "bo", "cy"].map(reader => {
+    titles = had.subjects(reader).map(subject => {
       Text(subject.strip_prefix("Called off: “")?.cut_text("”").0 else panic("it's no call-off"))
     })
 
@@ -57,7 +56,7 @@ test "a drop-out calls off the chain, and those crews are told and keep their fr
     expect question(tab).ends_with(both_go)
     accept(tab, "Drop out")
     expect with_crews(ann) == []
-    expect call_offs(since) == ["Bed Carpet", "Bed Room", "", "Carpet"]
+    expect titles_called_off(inboxes(since)) == ["Bed Carpet", "Bed Room", "", "Carpet"]
     expect [olga, ann, bo, cy].flat_map(it => it.free())
       == ["09:00", "10:00", "11:00", "09:00"].map(from => between(:sat, from, "14:00"))
     expect stage(ann, chain.room) == :suggested(booking(:sat, "11:00", "12:00", [ann, bo]))
@@ -80,12 +79,12 @@ test "so does a move out or a call-off, and whoever made it isn't emailed" {
       tab.click("Move out…")
       expect question(tab).ends_with(both_go)
       accept(tab, "Move out")
-      expect call_offs(since) == ["", "Bed Room", "", "Carpet"]
+      expect titles_called_off(inboxes(since)) == ["", "Bed Room", "", "Carpet"]
     } else {
       tab.click("Call off: Room")
       expect question(tab).ends_with(both_go)
       accept(tab, "Call it off")
-      expect call_offs(since) == ["", "Bed Room", "Room", "Carpet"]
+      expect titles_called_off(inboxes(since)) == ["", "Bed Room", "Room", "Carpet"]
     }
 
     expect with_crews(ann) == []
@@ -134,7 +133,7 @@ test "a crew that goes for several reasons is told once" {
     tab.click("Change Ann")
     tab.click("Move out…")
     accept(tab, "Move out")
-    expect call_offs(since) == ["", "", "Lamp Room", "Carpet Lamp"]
+    expect titles_called_off(inboxes(since)) == ["", "", "Lamp Room", "Carpet Lamp"]
   })
 }
 

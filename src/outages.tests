@@ -1,22 +1,15 @@
 // What a crew is told once the relay is back, if it had heard of a plan that has changed since.
-import server/scenarios { Checkpoint, checkpoint, last_as_reply, set_peer, wait }
+import server/scenarios { checkpoint, set_peer, wait }
 import ../share/job { Details }
 import ./board { book, booking, proposal }
 import ./changing_time { as_confirmed, change, confirm_sofa }
 import ./crews
+import ./helpers/inbox { end_outage, inboxes }
 import ./house { House, wait_until }
 import ./main { play }
 import ./timetable { hours }
 
 with scenarios
-
-// Waits for the mail, and returns each of Ann's as one line without its link, oldest first.
-fn anns_mails(since: Checkpoint) -> List<Text> {
-  wait(15m)
-  since.outgoing_calls("MAIL ann@example.com").map(sent => {
-    last_as_reply([sent]).body.lines().filter(it => not it.starts_with("https:")).join(" ").trim()
-  })
-}
 
 const first_call_off = "You're no longer needed for “Sofa” on Tuesday 2 March, 18:00 to 19:00 GMT."
 
@@ -35,9 +28,9 @@ test "a time is taken back under its old title, though the renamed job overlaps 
       bo,
     ]))))
     wait(2m)
-    set_peer("smtp", :ok)
+    end_outage()
     when = "Tuesday 2 March, {from} to {until} GMT"
-    expect anns_mails(since).sorted() == [
+    expect inboxes(since).texts("ann").sorted() == [
       "You're confirmed for “{title}” on {when}. The crew is Ann, Bo.",
       "{first_call_off} It's now called “{title}”, and you're needed for it on {when}.",
     ]
@@ -55,8 +48,8 @@ test "it's taken back after several changes, the last of which has passed" {
     wait(25m)
     change(olga, id, :mon, "10:00")
     wait_until(:mon, "11:30")
-    set_peer("smtp", :ok)
-    mails = anns_mails(since)
+    end_outage()
+    mails = inboxes(since).texts("ann")
     expect mails.any(it => it.starts_with(first_call_off))
     expect mails.all(it => it.ends_with("You aren't needed for it at any time to come."))
   })
@@ -71,8 +64,9 @@ test "a call-off that comes after the news of a new time gives that time too" {
     wait(2m)
     set_peer("smtp", :ok)
     change(olga, id, :tue, "19:00")
+    wait(15m)
     when = "Tuesday 2 March, 19:00 to 20:00 GMT"
-    expect anns_mails(since) == [
+    expect inboxes(since).texts("ann") == [
       "“Sofa” is now on {when}, instead of Saturday 6 March, 10:00 to 11:00 GMT. "
         + "The crew is still Ann, Bo.",
       "{first_call_off} You're needed for it on {when}.",
@@ -87,7 +81,8 @@ test "a call-off says so if another job with its title needs its reader, and nam
     wait(1m)
     since = checkpoint()
     olga.client.send(Server.crews.call_off(as_confirmed(olga, id)))
-    expect anns_mails(since) == [
+    wait(15m)
+    expect inboxes(since).texts("ann") == [
       "{first_call_off} You aren't needed for it at any time to come. "
         + "Another job called “sofa” does need you, on Tuesday 2 March, 19:00 to 19:30 GMT.",
     ]

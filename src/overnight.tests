@@ -2,12 +2,13 @@
 import test_tabs { css }
 import time
 import tzdata
-import server/scenarios { checkpoint, last_as_reply, wait }
+import server/scenarios { checkpoint, wait }
 import ../share/job { Details }
 import ../share/span { minute_of, moment_of, Span }
 import ./board { book }
 import ./crews
 import ./free_times
+import ./helpers/inbox { inboxes }
 import ./house { at, House, move_in }
 import ./main { play }
 
@@ -29,11 +30,10 @@ test "a job that runs past midnight names the next day, and one that ends at mid
     tab.visit("/jobs/{id}")
     expect tab.texts(css("#status h2")) == ["Sat, Mar 6, 10:00 PM – {on_page}"]
 
-    wait(20s)
-    mails = since.outgoing_calls("MAIL ann@example.com")
+    [mail] = inboxes(since).of("ann") else panic("she gets one mail")
     shift = "“Sofa” on Saturday 6 March, 22:00 to {in_mail} GMT"
-    expect mails.map(it => it.header("subject")) == ["You're helping with {shift}"]
-    expect last_as_reply(mails).body.starts_with("You're confirmed for {shift}.")
+    expect mail.subject == "You're helping with {shift}"
+    expect mail.text().starts_with("You're confirmed for {shift}.")
   })
 }
 
@@ -80,7 +80,7 @@ test "wherever a job's time is given, it names each day and each clock that the 
     ann.client.send(Server.free_times.withdraw([span]))
     wait(20s)
     expect tab.texts(css(".chance strong")) == [on_page]
-    expect since.outgoing_calls("MAIL ann@example.com").map(it => it.header("subject"))
+    expect inboxes(since).subjects("ann")
       == ["You're helping with “Sofa” on {in_mail}", "Called off: “Sofa” on {in_mail}"]
   })
 }
