@@ -7,13 +7,14 @@ import ../share/job { Details }
 import ../share/span { moment_of }
 import ./account { sign_in_by_form }
 import ./board { book }
-import ./changing_time { confirm_sofa }
+import ./changing_time { as_confirmed, confirm_sofa }
 import ./free_times
 import ./helpers/inbox { inboxes }
-import ./house { at, House, move_in, Resident }
+import ./house { at, House, move_in, move_in_to_london, Resident }
 import ./main { play }
 import ./times_screen { blocks, paint, type_in }
-import ./timetable { during, hours }
+import ./timetable { during, hours, utc }
+import ./crews
 
 with scenarios, test_tabs
 
@@ -124,5 +125,30 @@ test "until the household has a zone, the labels are the device's offsets" {
     tab.visit("/")
     sign_in_by_form(tab, "ann", "a-password")
     expect tab.texts(css(".when")) == ["Sun, Nov 7, 1:30 AM UTC-04:00 – 1:30 AM UTC-05:00"]
+  })
+}
+
+test "in “Who's free”, a job that the clocks change during is labeled, and a free time isn't" {
+  play(() => {
+    (House { olga, ann, bo, .. }, id) = confirm_sofa()
+    night = during("03-28T00:00", "03-28T03:00")
+    for person in [ann, bo] { person.client.send(Server.free_times.offer([night])) }
+    olga.client.send(Server.crews.change_time(as_confirmed(olga, id), utc("03-28T00:30")))
+    tab = olga.client.open_tab("/jobs/{id}")
+    expect tab.name_of(css(`[aria-label="Ann's day"] .free`)) == "Free, 12:00 AM – 4:00 AM"
+    expect tab.name_of(css(`[aria-label="Ann's day"] .booked`))
+      == "Sofa, 12:30 AM GMT – 2:30 AM BST"
+  })
+}
+
+test "on My free times, a free time that the clocks change during isn't labeled" {
+  play(() => {
+    tab = move_in_to_london().ann.client.open_tab("/times?week=3")
+    type_in(tab, "2027-03-28", "00:00", "04:00")
+    times = "12:00 AM – 4:00 AM"
+    expect tab.is_visible("Added: Sun, Mar 28, {times}.")
+    expect tab.texts(css("#my-times small")) == [times]
+      and tab.texts(css(".surface .free")) == [times]
+    expect tab.is_visible("Withdraw Sun, Mar 28, {times}")
   })
 }

@@ -3,12 +3,13 @@ import tzdata
 import server/scenarios { PeerResponse, checkpoint, kill, set_peer, start, wait }
 import ../share/job { Booking, Details }
 import ./board { book, proposal }
-import ./changing_time { as_confirmed, change }
+import ./changing_time { as_confirmed, change, confirm_sofa }
 import ./free_times
 import ./helpers/inbox { end_outage, inboxes, inboxes_so_far, Mail }
 import ./history
 import ./house { at, between, Day, House, move_in, move_out_and_back, Resident, wait_until }
 import ./main { play }
+import ./order { confirm }
 import ./people
 
 with scenarios
@@ -117,6 +118,56 @@ test "a call-off waits for a confirmation that a slow relay hasn't taken yet" {
     expect inboxes_so_far(since).of("ann").size == 1
     expect inboxes(since).of("ann").map(it => it.lines[0])
       == [confirmation("10:00 to 10:30"), release]
+  })
+}
+
+test "a call-off has its time, where its reader stands, and a link to the job" {
+  play(() => {
+    (House { olga, .. }, id) = confirm_sofa()
+    since = checkpoint()
+    olga.client.send(Server.crews.call_off(as_confirmed(olga, id)))
+    [mail] = inboxes(since).of("ann") else panic("she gets one mail")
+    expect mail.subject == "Called off: “Sofa” on Tuesday 2 March, 18:00 to 19:00 GMT"
+    expect mail.lines == [
+      "You're no longer needed for “Sofa” on Tuesday 2 March, 18:00 to 19:00 GMT.",
+      "You aren't needed for it at any time to come.",
+      "",
+      "https://app.example/jobs/{id}",
+    ]
+  })
+}
+
+test "the news of a new time, or that a job is done, names another job that has its title" {
+  play(() => {
+    (House { olga, bo, .. }, id) = confirm_sofa()
+    _ = book(olga, Details { title: "Sofa", minutes: 60 })
+    wait(1m)
+    since = checkpoint()
+    change(olga, id, :sat, "10:00")
+    wait(1m)
+    bo.client.send(Server.crews.mark_done(as_confirmed(bo, id)))
+    [moved, done] = inboxes(since).of("ann") else panic("she gets two mails")
+    other = "Another job called “Sofa” does need you, on Tuesday 2 March, 19:00 to 20:00 GMT."
+    ending: List<Text> = [other, "", "https://app.example/jobs/{id}"]
+    expect moved.subject.starts_with("New time") and moved.lines[1..] == ending
+    expect done.subject.starts_with("Already done") and done.lines[2..] == ending
+    expect done.lines[1] == "You aren't needed for it at any time to come."
+  })
+}
+
+test "someone who moves back in and is confirmed for an overlapping time gets both mails" {
+  play(() => {
+    (home, id) = confirm_sofa()
+    (olga, since) = (home.olga, checkpoint())
+    var bo = copy home.bo
+    move_out_and_back(olga, edit bo)
+    bo.offer(:tue, "18:30", "21:00")
+    _ = confirm(olga, id)
+    wait(18m)
+    [confirmed, called_off] = inboxes(since).of("bo") else panic("he gets two mails")
+    expect confirmed.subject == "You're helping with “Sofa” on Tuesday 2 March, 18:30 to 19:30 GMT"
+    expect called_off.subject == "Called off: “Sofa” on Tuesday 2 March, 18:00 to 19:00 GMT"
+    expect called_off.lines[1] == "You're needed for it on Tuesday 2 March, 18:30 to 19:30 GMT."
   })
 }
 

@@ -2,12 +2,15 @@ import calls { Seen }
 import tasks
 import test_tabs { BrowserTab, css }
 import server/scenarios { checkpoint, wait }
-import ./board { booking, proposal, stage }
+import ../share/job { Details }
+import ./board { book, booking, proposal, stage }
+import ./changing_time { confirm_sofa }
 import ./crews { Proposal }
 import ./helpers/inbox { Inboxes, inboxes }
 import ./house { between, House, Resident, wait_until }
 import ./main { play }
 import ./order { Chain, confirm, hour_long, list_chain }
+import ./people
 
 with scenarios, test_tabs
 
@@ -188,5 +191,35 @@ test "a crash or a failing disk calls off the whole chain or none of it" {
     wait(1m)
     has_dropped_out = bo.free() == [between(:sat, "11:00", "14:00")]
     expect with_crews(bo) == if has_dropped_out { [] } else { ["Room", "Carpet", "Bed"] }
+  })
+}
+
+// ## What a job says of its last crew
+
+test "a job names the one that it was waiting on by the title that that had then" {
+  play(() => {
+    (House { olga, cy, .. }, id) = confirm_sofa()
+    for person in [olga, cy] { person.offer(:tue, "19:00", "21:00") }
+    (sofa, rug) = (crew_of(olga, id), book(olga, hour_long("Rug", [id])).value)
+    expect rug.booking == booking(:tue, "19:00", "20:00", [olga, cy])
+    olga.client.send(Server.crews.call_off(sofa, [rug.job_id]))
+    olga.update(id, sofa.value.details, Details { ..sofa.value.details, title: "Couch" })
+
+    tab = olga.client.open_tab("/jobs/{rug.job_id}")
+    expect tab.texts(css("#status h2")) == ["It's waiting for “Couch”."]
+    expect tab.texts(css("#status small")) == [
+      "The last crew (Tomorrow, 7:00 PM – 8:00 PM) was called off: "
+        + "it was waiting on “Sofa”, which lost its own.",
+    ]
+  })
+}
+
+test "a later job says that someone has moved out, if they were in its crew too" {
+  play(() => {
+    (House { olga, bo, .. }, id) = confirm_sofa()
+    rug = book(olga, hour_long("Rug", [id])).value.job_id
+    olga.client.send(Server.people.move_out(bo.id, [rug]))
+    expect olga.client.open_tab("/jobs/{rug}").texts(css("#status small"))
+      == ["Bo was in the last crew (Tomorrow, 7:00 PM – 8:00 PM), and has moved out."]
   })
 }

@@ -1,5 +1,7 @@
-import server/scenarios
+import calls { Edit }
+import server/scenarios { anonymous, checkpoint }
 import ../share/job { Booking, Details }
+import ./account { mailed_code, signed_in }
 import ./board { book }
 import ./crews
 import ./history
@@ -7,6 +9,7 @@ import ./house { between, House, move_in, move_out_and_back, Resident, wait_unti
 import ./household
 import ./main { play }
 import ./people
+import ./reset
 
 with scenarios
 
@@ -62,5 +65,24 @@ test "whoever comes back keeps their history, their listings, and a crew whose t
     expect minutes_done(bo) == 90
     expect bo.client.send(Server.history.done()).latest.map(it => "{it.title}: {it.crew}")
       == ["Rug: Ann, Bo", "Sofa: Ann, Bo"]
+  })
+}
+
+test "someone can't move back in while their name is taken, and can once it's free" {
+  play(() => {
+    House { olga, bo, .. } = move_in()
+    olga.client.send(Server.people.move_out(bo.id))
+    since = checkpoint()
+    olga.client.send(Server.people.invite("Bo", "bo2@example.com"))
+    anonymous().send(Server.reset.set_password(mailed_code("bo2", since), "a-password"))
+
+    moving_back = Server.people.move_back_in(bo.id)
+    expect olga.refusal(moving_back) == "Someone here is already called Bo."
+    expect anonymous().send(Server.account.sign_in("bo@example.com", "a-password")) fails _
+
+    _ = signed_in("bo2").send(Server.account.rename(Edit.of("Bo", "Bob")))
+    olga.client.send(moving_back)
+    me = signed_in("bo").send(Server.household.home()).me
+    expect me.id == bo.id and me.name == "Bo"
   })
 }

@@ -1,5 +1,5 @@
 // What a crew is told once the relay is back, if it had heard of a plan that has changed since.
-import server/scenarios { checkpoint, set_peer, wait }
+import server/scenarios { checkpoint, set_peer, start, wait }
 import ../share/job { Details }
 import ./board { book, booking, proposal }
 import ./changing_time { as_confirmed, change, confirm_sofa }
@@ -86,5 +86,24 @@ test "a call-off says so if another job with its title needs its reader, and nam
       "{first_call_off} You aren't needed for it at any time to come. "
         + "Another job called “sofa” does need you, on Tuesday 2 March, 19:00 to 19:30 GMT.",
     ]
+  })
+}
+
+test "after two changes and a restart, the latest time is given and the first is called off" {
+  play(() => {
+    (House { olga, .. }, id) = confirm_sofa()
+    since = checkpoint()
+    set_peer("smtp", :down)
+    change(olga, id, :sat, "10:00")
+    change(olga, id, :tue, "19:00")
+    start([])
+    end_outage()
+    when = "Tuesday 2 March, 19:00 to 20:00 GMT"
+    expect inboxes(since).of("ann").map(it => it.lines[..it.lines.size - 2].join("\n")).sorted()
+      == [
+        "{first_call_off}\nYou're needed for it on {when}.",
+        "“Sofa” is now on {when}, instead of Saturday 6 March, 10:00 to 11:00 GMT. "
+          + "The crew is still Ann, Bo.",
+      ]
   })
 }
