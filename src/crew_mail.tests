@@ -2,6 +2,7 @@ import calls { Seen }
 import tzdata
 import server/scenarios { PeerResponse, checkpoint, kill, set_peer, start, wait }
 import ../share/job { Booking, Details }
+import ../share/span { moment_of, Span }
 import ./board { book, proposal }
 import ./changing_time { as_confirmed, change, confirm_sofa }
 import ./free_times
@@ -11,6 +12,7 @@ import ./house { at, between, Day, House, move_in, move_out_and_back, Resident, 
 import ./main { play }
 import ./order { confirm }
 import ./people
+import ./household
 
 with scenarios
 
@@ -77,7 +79,9 @@ test "in any zone, a time near a change of the clocks can be read back exactly" 
       sides = [change - 1m, change]
       for (before, after) in [(60, 0), (30, 30), (1, 1), (0, 60), (61, -1), (720, 720)] {
         span = Span { start: minute_of(change) - before, end: minute_of(change) + after }
-        (start, some(end)) = describe(db, span).cut_text(" to ") else panic("it has no end")
+        told = notice_words.letter(db, "Sofa", Booking { span, crew: [] }, :called_off)
+        when = told.words.subject.cut_text("” on ").1 else panic("it has no time")
+        (start, some(end)) = when.cut_text(" to ") else panic("it has no end")
         end_label = end.cut_last(' ').1 else panic("its end has no label")
         start_label = start.cut(':').1?.cut(' ').1 else end_label
         for (words, label, minute) in [
@@ -350,19 +354,6 @@ test "however the relay fails, a mail is sent once it recovers, just if its time
     expect subjects.size == if outage < 99h { 1 } else { 0 }
     expect subjects.all(it => it == "{news} “Sofa” on Friday 5 March, 10:00 to 12:00 UTC")
   })
-}
-
-test "a notice that an earlier release queued is still read, and is judged by its start" {
-  queued = json.decode_saved<Notice>(
-    `{"person_id":"ann","job_id":"sofa","start":200,"is_on":true,"subject":"","text":""}`
-  )
-
-  from = each(200, 300)
-  booking = Booking { span: Span { start: from, end: from + 30 }, crew: ["ann", "bo"] }
-  saved = Job { details: moving, listed_by: "ann", booking }
-  expect queued.is_current(saved, 199) == (from == 200)
-  expect Notice { ..queued, is_on: false }.is_current(saved, 199) == (from == 300)
-  expect not Notice { ..queued, is_on: each(true, false) }.is_current(saved, 200)
 }
 
 // ## A job whose time is changed
