@@ -4,14 +4,14 @@ import server/request_search
 import server/scenarios { anonymous, TestClient }
 import server/two_worlds
 import ../share/job { Booking, Details }
-import ./account { joined, signed_in }
 import ./crews { Proposal }
-import ./house { between, Day, resident, Resident }
+import ./free_times
+import ./helpers/accounts { id_of, invited, joined, signed_in }
+import ./helpers/house { Resident, resident }
+import ./helpers/times { between, Day, hours }
 import ./jobs
 import ./main { play }
-import ./people { id_of, invited }
-import ./free_times
-import ./timetable
+import ./people
 
 // This finds each export by itself, so it also covers any that's added later.
 test "outsiders can use no route, and housemates none of the organizer's" with scenarios {
@@ -101,8 +101,8 @@ fn confirm_a_job(
   after: List<Text> = [],
 ) -> Seen<Proposal> {
   crew = people.map(person => person.id)
-  hours = timetable.hours("10:00", "12:00")
-  details = Details { title: "Move the sofa", minutes: 60, required: crew, hours, after }
+  morning = hours("10:00", "12:00")
+  details = Details { title: "Move the sofa", minutes: 60, required: crew, hours: morning, after }
   for person in people { person.offer(day, "10:00", "12:00") }
 
   job_id = people[0].list(details)

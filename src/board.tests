@@ -1,36 +1,14 @@
-import calls { Seen }
 import server/scenarios { wait }
-import ./crews { Proposal }
-import ./house { between, Day, House, move_in, Resident }
+import ./crews
+import ./helpers/bookings { book, booking, stage }
+import ./helpers/house { House, move_in }
+import ./helpers/times { between, Day }
 import ./main { play }
 import ./people
 
 with scenarios
 
 const sofa = Details { title: "Move the sofa", minutes: 60 }
-
-pub fn stage(viewer: Resident, id: Str) -> Stage {
-  viewer.client.send(Server.board.closeup(id)).card.stage
-}
-
-pub fn booking(day: Day, from: Str, until: Str, crew: [Resident]) -> Booking {
-  Booking { span: between(day, from, until), crew: crew.map(it => it.id) }
-}
-
-// The job as it's saved now, with this booking.
-pub fn proposal(viewer: Resident, job_id: Str, proposed: Booking) -> Seen<Proposal> {
-  details = viewer.client.send(Server.board.closeup(job_id)).card.details
-  Seen.of(Proposal { job_id, details, booking: proposed })
-}
-
-// Has the organizer list a job and confirm whatever is suggested for it.
-pub fn book(organizer: Resident, details: Details) -> Seen<Proposal> {
-  job_id = organizer.list(details)
-  :suggested(suggestion) = stage(organizer, job_id) else panic("nothing is suggested")
-  seen = Seen.of(Proposal { job_id, details, booking: suggestion })
-  organizer.client.send(Server.crews.confirm(seen))
-  seen
-}
 
 test "a suggestion starts at the next quarter hour, and goes once there's too little time left" {
   play(() => {

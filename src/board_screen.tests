@@ -1,9 +1,11 @@
 import test_tabs { css }
 import server/scenarios { becomes_true, kill, start, wait }
 import ../share/job { Details }
-import ./board { book }
+import ./board
+import ./helpers/bookings { book }
+import ./helpers/house { House, move_in }
+import ./helpers/times { between, wait_until }
 import ./history
-import ./house { between, House, move_in, wait_until }
 import ./main { play }
 import ./people
 

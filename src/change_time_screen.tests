@@ -1,16 +1,17 @@
 import test_tabs { BrowserTab, css, open_blank_tab }
 import server/scenarios { checkpoint, wait }
 import ../share/job { Details }
-import ./account { sign_in_by_form }
-import ./board { book, stage }
-import ./changing_time { as_confirmed, confirm_mattress, confirm_sofa, Meanwhile }
-import ./free_times
-import ./helpers/inbox { inboxes }
-import ./house { House, move_in, Resident, wait_until }
-import ./main { play }
-import ./times_screen { blocks }
-import ./timetable { during, utc }
+import ./board
 import ./crews
+import ./free_times
+import ./helpers/accounts { sign_in_by_form }
+import ./helpers/bookings { as_confirmed, book, stage }
+import ./helpers/house { House, move_in, Resident }
+import ./helpers/inbox { inboxes }
+import ./helpers/my_times { blocks }
+import ./helpers/setups { confirm_mattress, confirm_sofa, Meanwhile }
+import ./helpers/times { during, utc, wait_until }
+import ./main { play }
 
 with scenarios, test_tabs
 

@@ -1,48 +1,22 @@
 // Changing a confirmed job's time, through the server's calls.
-import calls { ExportCall, Seen }
+import calls { ExportCall }
 import tasks
 import server/scenarios { checkpoint, kill, set_peer, start, stored_rows, wait }
 import ../share/job { Details }
 import ../share/limits { Dates }
 import ../share/span { last_minute, Minute }
-import ./board { book, booking, proposal, stage }
-import ./crews { Proposal }
+import ./crews
 import ./free_times
+import ./helpers/bookings { as_confirmed, booking, change, confirm, proposal, stage }
+import ./helpers/house { House, Resident }
 import ./helpers/inbox { end_outage, inboxes }
+import ./helpers/setups { confirm_mattress, confirm_sofa, hour_long, list_chain, Meanwhile }
+import ./helpers/times { at, hours, march, wait_until }
 import ./history
-import ./house { at, Day, House, move_in_to_london, Resident, wait_until }
 import ./main { play }
-import ./order { confirm, hour_long, list_chain }
 import ./people
-import ./timetable { hours, march }
 
 with scenarios
-
-const sofa = Details { title: "Sofa", minutes: 60 }
-
-// Ann and Bo are free on Tuesday from 18:00 to 21:00, and on Saturday from 10:00 to 14:00. They're
-// confirmed for the sofa on Tuesday at 18:00, and their emails have arrived.
-pub fn confirm_sofa(details: Details = sofa) -> (House, Text) {
-  home = move_in_to_london()
-  for person in [home.ann, home.bo] {
-    person.offer(:tue, "18:00", "21:00")
-    person.offer(:sat, "10:00", "14:00")
-  }
-
-  id = book(home.olga, details).value.job_id
-  wait(1m)
-  (home, id)
-}
-
-// The job and its crew as they're saved now.
-pub fn as_confirmed(viewer: Resident, id: Str) -> Seen<Proposal> {
-  :confirmed(confirmed) = stage(viewer, id) else panic("it has no crew")
-  proposal(viewer, id, confirmed)
-}
-
-pub fn change(organizer: Resident, id: Str, day: Day, clock: Str) {
-  organizer.client.send(Server.crews.change_time(as_confirmed(organizer, id), at(day, clock)))
-}
 
 // Expects the call to change nothing and email nobody, and returns why it's refused, if it is.
 fn without_effect(sender: Resident, call: ExportCall<()>) -> Text? {
@@ -108,12 +82,6 @@ test "the old time is open to other jobs, and the new one has to be free to its 
   })
 }
 
-// Bo and Cy are confirmed for it on Tuesday from 20:00 to 20:30.
-pub fn confirm_mattress(home: House) -> Text {
-  home.cy.offer(:tue, "20:00", "21:00")
-  book(home.olga, Details { title: "Mattress", required: [home.bo.id, home.cy.id] }).value.job_id
-}
-
 test "a job may touch another that one of its crew is confirmed for, but not overlap it" {
   play(() => {
     (home, id) = confirm_sofa()
@@ -127,7 +95,12 @@ test "a job may touch another that one of its crew is confirmed for, but not ove
 
 test "a new time has to be within the job's dates and hours" {
   play(() => {
-    limited = Details { ..sofa, hours: hours("11:00", "20:00"), dates: Dates { last: march(6) } }
+    limited = Details {
+      ..hour_long("Sofa"),
+      hours: hours("11:00", "20:00"),
+      dates: Dates { last: march(6) },
+    }
+
     (House { olga, .. }, id) = confirm_sofa(details: limited)
     for start in [at(:sat, "10:59"), at(:tue, "19:01")] {
       expect refusal(olga, id, start) == "That time is outside this job's hours."
@@ -171,25 +144,6 @@ test "only an organizer changes a time, and the one that it has changes nothing,
     wait_until(:tue, "18:20")
     expect refusal(olga, id, at(:tue, "18:00")) is none
   })
-}
-
-pub type Meanwhile = dropped_out | called_off | done | moved
-
-// Returns what someone is told if they saw the sofa before this.
-pub fn Meanwhile.happen(self, home: House, id: Str) -> Text {
-  seen = as_confirmed(home.olga, id)
-  match self {
-    :dropped_out => home.bo.client.send(Server.crews.drop_out(seen))
-    :called_off => home.olga.client.send(Server.crews.call_off(seen))
-    :done => home.bo.client.send(Server.crews.mark_done(seen))
-    :moved => change(home.olga, id, :tue, "20:00")
-  }
-
-  match self {
-    :dropped_out | :called_off => "This job has no confirmed crew now."
-    :done => "Bo has already marked that job done."
-    :moved => "This job has meanwhile been given another time."
-  }
 }
 
 test "a change from a screen that's out of date is refused, and says why" {

@@ -5,16 +5,16 @@ import zone
 import server/scenarios { checkpoint, wait }
 import ../share/job { Details }
 import ../share/span { moment_of }
-import ./account { sign_in_by_form }
-import ./board { book }
-import ./changing_time { as_confirmed, confirm_sofa }
-import ./free_times
-import ./helpers/inbox { inboxes }
-import ./house { at, House, move_in, move_in_to_london, Resident }
-import ./main { play }
-import ./times_screen { blocks, paint, type_in }
-import ./timetable { during, hours, utc }
 import ./crews
+import ./free_times
+import ./helpers/accounts { sign_in_by_form }
+import ./helpers/bookings { as_confirmed, book }
+import ./helpers/house { House, move_in, move_in_to_london, Resident }
+import ./helpers/inbox { inboxes }
+import ./helpers/my_times { blocks, paint, type_in }
+import ./helpers/setups { confirm_sofa }
+import ./helpers/times { at, during, hours, utc }
+import ./main { play }
 
 with scenarios, test_tabs
 

@@ -1,18 +1,19 @@
 import calls { Seen }
 import tzdata
-import server/scenarios { PeerResponse, checkpoint, kill, set_peer, start, wait }
+import server/scenarios { checkpoint, kill, PeerResponse, set_peer, start, wait }
 import ../share/job { Booking, Details }
 import ../share/span { moment_of, Span }
-import ./board { book, proposal }
-import ./changing_time { as_confirmed, change, confirm_sofa }
+import ./board
 import ./free_times
+import ./helpers/bookings { as_confirmed, book, change, confirm, proposal }
+import ./helpers/house { House, move_in, move_out_and_back, Resident }
 import ./helpers/inbox { end_outage, inboxes, inboxes_so_far, Mail }
+import ./helpers/setups { confirm_sofa }
+import ./helpers/times { at, between, Day, wait_until }
 import ./history
-import ./house { at, between, Day, House, move_in, move_out_and_back, Resident, wait_until }
-import ./main { play }
-import ./order { confirm }
-import ./people
 import ./household
+import ./main { play }
+import ./people
 
 with scenarios
 

@@ -1,12 +1,13 @@
 import calls { Edit, ExportCall }
 import tasks
 import server/scenarios { wait }
-import ./house { between, House, move_in, Resident }
+import ./free_times
+import ./helpers/house { House, move_in, Resident }
+import ./helpers/times { between }
+import ./history
 import ./jobs
 import ./main { play }
-import ./free_times
 import ./people
-import ./history
 
 with scenarios
 
@@ -24,7 +25,7 @@ fn free_house() -> House {
 }
 
 // Has the first of the crew list the job, and returns it with a time on Tuesday.
-fn proposal(
+fn list_with_crew(
   details: Details,
   crew: [Resident],
   from: Str = "10:00",
@@ -39,7 +40,7 @@ fn confirming(proposed: Proposal) -> ExportCall<()> { Server.crews.confirm(Seen.
 test "only an organizer confirms a crew, and only once" {
   play(() => {
     House { olga, ann, bo, .. } = free_house()
-    call = confirming(proposal(sofa, [ann, bo]))
+    call = confirming(list_with_crew(sofa, [ann, bo]))
     expect ann.refusal(call) == "Only an organizer can confirm a crew."
     expect olga.refusal(call) is none
     expect olga.refusal(call) == "This job already has a confirmed crew."
@@ -51,25 +52,25 @@ test "confirmation is refused if a member has withdrawn even a minute of the tim
     House { olga, ann, bo, .. } = free_house()
     (from, until) = each(("10:00", "10:01"), ("10:30", "10:31"), ("10:59", "11:00"))
     bo.withdraw(:tue, from, until)
-    expect olga.refusal(confirming(proposal(sofa, [ann, bo]))) == "Bo is no longer free then."
+    expect olga.refusal(confirming(list_with_crew(sofa, [ann, bo]))) == "Bo is no longer free then."
   })
 }
 
 test "confirmation is refused if a member has an overlapping job, but not one that only touches" {
   play(() => {
     House { olga, ann, bo, cy } = free_house()
-    olga.client.send(confirming(proposal(sofa, [ann, bo])))
-    expect olga.refusal(confirming(proposal(rug, [cy, bo], "10:59", "11:59")))
+    olga.client.send(confirming(list_with_crew(sofa, [ann, bo])))
+    expect olga.refusal(confirming(list_with_crew(rug, [cy, bo], "10:59", "11:59")))
       == "Bo is now confirmed for “Move the sofa” then."
-    olga.client.send(confirming(proposal(rug, [cy, bo], "11:00", "12:00")))
-    olga.client.send(confirming(proposal(rug, [cy, olga])))
+    olga.client.send(confirming(list_with_crew(rug, [cy, bo], "11:00", "12:00")))
+    olga.client.send(confirming(list_with_crew(rug, [cy, olga])))
   })
 }
 
 test "of several overlapping confirmations that are sent at once, exactly one is saved" {
   play(() => {
     House { olga, ann, bo, cy } = free_house()
-    racing = [ann, cy, olga].map(other => confirming(proposal(sofa, [other, bo])))
+    racing = [ann, cy, olga].map(other => confirming(list_with_crew(sofa, [other, bo])))
     simulate(only: [], () => {
       replies = tasks.map_index(racing.size, i => olga.client.post_call(racing[i]))
       expect replies.count(reply => reply.status() == 200) == 1
@@ -80,7 +81,7 @@ test "of several overlapping confirmations that are sent at once, exactly one is
 test "of a confirmation and a withdrawal that are sent at once, exactly one is saved" {
   play(() => {
     House { olga, ann, bo, .. } = free_house()
-    call = confirming(proposal(sofa, [ann, bo]))
+    call = confirming(list_with_crew(sofa, [ann, bo]))
     withdrawal = Server.free_times.withdraw([between(:tue, "10:30", "12:00")])
     simulate(only: [], () => {
       refusals =
@@ -94,11 +95,11 @@ test "a forged crew is refused" {
   play(() => {
     House { olga, ann, bo, cy } = free_house()
     forged = [
-      proposal(sofa, [ann]),
-      proposal(sofa, [ann, ann]),
-      proposal(sofa, [ann, bo, cy]),
-      proposal(sofa, [ann, bo], "10:00", "10:30"),
-      proposal(Details { ..sofa, required: [cy.id] }, [ann, bo]),
+      list_with_crew(sofa, [ann]),
+      list_with_crew(sofa, [ann, ann]),
+      list_with_crew(sofa, [ann, bo, cy]),
+      list_with_crew(sofa, [ann, bo], "10:00", "10:30"),
+      list_with_crew(Details { ..sofa, required: [cy.id] }, [ann, bo]),
     ]
 
     for proposed in forged {
@@ -111,8 +112,11 @@ test "a forged crew is refused" {
 test "a suggestion goes stale if its job is edited, a member moves out, or its time passes" {
   play(() => {
     House { olga, ann, bo, cy } = free_house()
-    (edited, deserted, late) =
-      (proposal(sofa, [ann, bo]), proposal(sofa, [ann, cy]), proposal(sofa, [ann, bo]))
+    (edited, deserted, late) = (
+      list_with_crew(sofa, [ann, bo]),
+      list_with_crew(sofa, [ann, cy]),
+      list_with_crew(sofa, [ann, bo]),
+    )
     _ = ann.client.send(Server.jobs.update(edited.job_id, Edit.of(sofa, rug)))
     expect olga.client.send(confirming(edited)) fails e and e.code == "changed_elsewhere"
     olga.client.send(Server.people.move_out(cy.id))
@@ -125,7 +129,7 @@ test "a suggestion goes stale if its job is edited, a member moves out, or its t
 test "a confirmed job can't be edited or removed, and its time can't be withdrawn" {
   play(() => {
     House { olga, ann, bo, .. } = free_house()
-    proposed = proposal(sofa, [ann, bo])
+    proposed = list_with_crew(sofa, [ann, bo])
     olga.client.send(confirming(proposed))
     locked = "This job has a confirmed crew. Call it off before changing the job."
     expect ann.refusal(Server.jobs.update(proposed.job_id, Edit.of(sofa, rug))) == locked
@@ -140,7 +144,7 @@ test "a confirmed job can't be edited or removed, and its time can't be withdraw
 test "any member of the crew marks a job done, and nobody else, not even the organizer" {
   play(() => {
     House { olga, ann, bo, cy } = free_house()
-    proposed = proposal(sofa, [ann, bo])
+    proposed = list_with_crew(sofa, [ann, bo])
     marking = Server.crews.mark_done(Seen.of(proposed))
     expect bo.refusal(marking) == "This job has no confirmed crew now."
     olga.client.send(confirming(proposed))
@@ -152,14 +156,14 @@ test "any member of the crew marks a job done, and nobody else, not even the org
     expect ann.refusal(marking) == "Bo has already marked that job done."
 
     // It was done early, so its time is free again.
-    olga.client.send(confirming(proposal(rug, [ann, bo])))
+    olga.client.send(confirming(list_with_crew(rug, [ann, bo])))
   })
 }
 
 test "dropping out withdraws that member's time, and calling off withdraws nobody's" {
   play(() => {
     House { olga, ann, bo, cy } = free_house()
-    proposed = proposal(sofa, [ann, bo])
+    proposed = list_with_crew(sofa, [ann, bo])
     (calling_off, dropping) =
       (Server.crews.call_off(Seen.of(proposed)), Server.crews.drop_out(Seen.of(proposed)))
     olga.client.send(confirming(proposed))
@@ -177,7 +181,7 @@ test "dropping out withdraws that member's time, and calling off withdraws nobod
 test "a screen that shows an earlier crew can't call off, drop out of or finish the new one" {
   play(() => {
     House { olga, ann, bo, .. } = free_house()
-    first = proposal(sofa, [olga, ann])
+    first = list_with_crew(sofa, [olga, ann])
     olga.client.send(confirming(first))
     olga.client.send(Server.crews.call_off(Seen.of(first)))
     olga.client.send(confirming(Proposal {
@@ -199,7 +203,8 @@ test "a screen that shows an earlier crew can't call off, drop out of or finish 
 test "moving out calls off someone's crews, unless their time has ended" {
   play(() => {
     House { olga, ann, bo, .. } = free_house()
-    (past, coming) = (proposal(sofa, [ann, bo]), proposal(rug, [ann, bo], "13:00", "14:00"))
+    (past, coming) =
+      (list_with_crew(sofa, [ann, bo]), list_with_crew(rug, [ann, bo], "13:00", "14:00"))
     for proposed in [past, coming] { olga.client.send(confirming(proposed)) }
     wait(26h)
     olga.client.send(Server.people.move_out(bo.id))
@@ -212,7 +217,7 @@ test "moving out calls off someone's crews, unless their time has ended" {
 test "a job is counted once, even if the server crashes as it's marked done" {
   play(() => {
     House { olga, ann, bo, .. } = free_house()
-    proposed = proposal(sofa, [ann, bo])
+    proposed = list_with_crew(sofa, [ann, bo])
     olga.client.send(confirming(proposed))
     (same_call, marking) =
       (bo.client.with_header("idempotency-key", "done"), Server.crews.mark_done(Seen.of(proposed)))

@@ -4,13 +4,14 @@ import server/scenarios { kill, start }
 import ../share/job { Booking, Details }
 import ../share/limits { Dates, Hours }
 import ../share/span { Span }
-import ./board { booking, proposal, stage }
+import ./board
 import ./crews
 import ./free_times
-import ./house { at, Day, House, move_in_to_london, resident, wait_until }
+import ./helpers/bookings { booking, proposal, stage }
+import ./helpers/house { House, move_in_to_london, resident }
+import ./helpers/times { at, Day, during, hours, march, wait_until }
 import ./jobs
 import ./main { play }
-import ./timetable { during, hours, march }
 
 with scenarios, test_tabs
 

@@ -1,15 +1,15 @@
-import calls { Seen }
 import tasks
 import test_tabs { BrowserTab, css }
 import server/scenarios { checkpoint, wait }
 import ../share/job { Details }
-import ./board { book, booking, proposal, stage }
-import ./changing_time { confirm_sofa }
-import ./crews { Proposal }
+import ./board
+import ./crews
+import ./helpers/bookings { as_confirmed, book, booking, confirm, proposal, stage }
+import ./helpers/house { House, Resident }
 import ./helpers/inbox { Inboxes, inboxes }
-import ./house { between, House, Resident, wait_until }
+import ./helpers/setups { Chain, confirm_sofa, hour_long, list_chain }
+import ./helpers/times { between, wait_until }
 import ./main { play }
-import ./order { Chain, confirm, hour_long, list_chain }
 import ./people
 
 with scenarios, test_tabs
@@ -26,11 +26,6 @@ fn confirm_chain() -> Chain {
 fn with_crews(viewer: Resident) -> List<Text> {
   cards = viewer.client.send(Server.board.cards())
   cards.filter(it => it.stage is :confirmed(_)).map(it => Text(it.details.title))
-}
-
-fn crew_of(viewer: Resident, id: Str) -> Seen<Proposal> {
-  :confirmed(confirmed) = stage(viewer, id) else panic("it has no crew")
-  proposal(viewer, id, confirmed)
 }
 
 // The jobs that Olga, Ann, Bo and Cy have each had a call-off for.
@@ -106,7 +101,7 @@ test "the chain stops at a job whose time has ended, which can still be marked d
     accept(tab, "It didn't happen")
     expect with_crews(ann) == if has_ended { ["Carpet", "Bed"] } else { [] }
     if has_ended {
-      cy.client.send(Server.crews.mark_done(crew_of(cy, chain.carpet)))
+      cy.client.send(Server.crews.mark_done(as_confirmed(cy, chain.carpet)))
     }
   })
 }
@@ -116,11 +111,11 @@ test "it stops at a job that's done out of turn, and never runs backward" {
     chain = confirm_chain()
     olga = chain.people.olga
     if each(true, false) {
-      olga.client.send(Server.crews.mark_done(crew_of(olga, chain.carpet)))
-      olga.client.send(Server.crews.call_off(crew_of(olga, chain.room)))
+      olga.client.send(Server.crews.mark_done(as_confirmed(olga, chain.carpet)))
+      olga.client.send(Server.crews.call_off(as_confirmed(olga, chain.room)))
       expect with_crews(olga) == ["Bed"]
     } else {
-      olga.client.send(Server.crews.call_off(crew_of(olga, chain.bed)))
+      olga.client.send(Server.crews.call_off(as_confirmed(olga, chain.bed)))
       expect with_crews(olga) == ["Room", "Carpet"]
     }
   })
@@ -186,7 +181,7 @@ test "a crash or a failing disk calls off the whole chain or none of it" {
   play(() => {
     chain = confirm_chain()
     bo = chain.people.bo
-    dropping = Server.crews.drop_out(crew_of(bo, chain.room), [chain.carpet, chain.bed])
+    dropping = Server.crews.drop_out(as_confirmed(bo, chain.room), [chain.carpet, chain.bed])
     simulate(() => { _ = bo.refusal(dropping) })
     wait(1m)
     has_dropped_out = bo.free() == [between(:sat, "11:00", "14:00")]
@@ -200,7 +195,7 @@ test "a job names the one that it was waiting on by the title that that had then
   play(() => {
     (House { olga, cy, .. }, id) = confirm_sofa()
     for person in [olga, cy] { person.offer(:tue, "19:00", "21:00") }
-    (sofa, rug) = (crew_of(olga, id), book(olga, hour_long("Rug", [id])).value)
+    (sofa, rug) = (as_confirmed(olga, id), book(olga, hour_long("Rug", [id])).value)
     expect rug.booking == booking(:tue, "19:00", "20:00", [olga, cy])
     olga.client.send(Server.crews.call_off(sofa, [rug.job_id]))
     olga.update(id, sofa.value.details, Details { ..sofa.value.details, title: "Couch" })

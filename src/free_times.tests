@@ -1,8 +1,9 @@
 import server/scenarios { kill, start, wait }
 import ../share/job { Details }
-import ./board { book }
 import ./crews
-import ./house { at, between, House, move_in, resident }
+import ./helpers/bookings { book }
+import ./helpers/house { House, move_in, resident }
+import ./helpers/times { at, between }
 import ./main { play }
 
 with scenarios

@@ -1,9 +1,9 @@
 import test_tabs { css }
 import server/scenarios { kill, start, wait }
 import ../share/job { Details }
-import ./board { book }
 import ./crews
-import ./house { House, move_in, resident }
+import ./helpers/bookings { book }
+import ./helpers/house { House, move_in, resident }
 import ./main { play }
 
 with scenarios, test_tabs

@@ -1,6 +1,6 @@
 import test_tabs { css, open_blank_tab, open_tab }
 import server/scenarios
-import ./account { joined, sign_in_by_form, signed_in }
+import ./helpers/accounts { joined, sign_in_by_form, signed_in }
 import ./main { play }
 
 test "a server with no settings starts, and says how to add an organizer"

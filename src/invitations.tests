@@ -3,12 +3,12 @@ import tasks
 import test_tabs { css }
 import server/scenarios { anonymous, checkpoint, wait }
 import ../share/job { Details }
-import ./account { mailed_code, signed_in }
-import ./house { House, move_in_to_london, Resident }
+import ./helpers/accounts { id_of, mailed_code, signed_in }
+import ./helpers/house { House, move_in_to_london, Resident }
 import ./household
 import ./jobs
 import ./main { play }
-import ./people { id_of }
+import ./people
 import ./reset
 
 with scenarios, test_tabs

@@ -1,8 +1,8 @@
 import test_tabs { BrowserTab, css }
 import server/scenarios { wait }
 import ../share/job { Details }
-import ./board { book }
-import ./house { House, move_in }
+import ./helpers/bookings { book }
+import ./helpers/house { House, move_in }
 import ./main { play }
 
 with scenarios, test_tabs

@@ -1,9 +1,9 @@
 import test_tabs { css }
 import server/scenarios { wait }
-import ./house { House, move_in, resident }
+import ./board
+import ./helpers/house { House, move_in, resident }
 import ./main { play }
 import ./people
-import ./board
 
 with scenarios
 

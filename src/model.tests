@@ -7,12 +7,13 @@ import server/scenarios { kill, start, wait }
 import ../share/job { Booking, Details }
 import ../share/limits { Hours }
 import ../share/span { moment_of, Span }
-import ./account { signed_in }
 import ./board
 import ./crews { Proposal }
 import ./free_times
+import ./helpers/accounts { signed_in }
+import ./helpers/house { House, move_in, Resident }
+import ./helpers/times { at }
 import ./history
-import ./house { at, House, move_in, Resident }
 import ./jobs
 import ./main { play }
 import ./people

@@ -1,11 +1,14 @@
 import calls { Edit }
 import server/scenarios { anonymous, checkpoint }
 import ../share/job { Booking, Details }
-import ./account { mailed_code, signed_in }
-import ./board { book }
+import ./account
+import ./board
 import ./crews
+import ./helpers/accounts { mailed_code, signed_in }
+import ./helpers/bookings { book }
+import ./helpers/house { House, move_in, move_out_and_back, Resident }
+import ./helpers/times { between, wait_until }
 import ./history
-import ./house { between, House, move_in, move_out_and_back, Resident, wait_until }
 import ./household
 import ./main { play }
 import ./people

@@ -4,40 +4,15 @@ import test_tabs { BrowserTab, css }
 import server/scenarios { becomes_true }
 import ../share/job { Details }
 import ../share/limits { Dates }
-import ./board { booking, proposal, stage }
-import ./crews { Proposal }
-import ./house { House, move_in_to_london, Resident, wait_until }
+import ./crews
+import ./helpers/bookings { booking, confirm, proposal, stage }
+import ./helpers/house { House, move_in_to_london }
+import ./helpers/setups { Chain, hour_long, list_chain }
+import ./helpers/times { march, wait_until }
 import ./jobs { Listing }
 import ./main { play }
-import ./timetable { march }
 
 with scenarios, test_tabs
-
-// The jobs' ids. The carpet comes after the room, and the bed after the carpet.
-pub data Chain { people: House, room: Text, carpet: Text, bed: Text }
-
-pub fn hour_long(title: Text, after: List<Text> = []) -> Details {
-  Details { title, minutes: 60, after }
-}
-
-// On Saturday, Olga and Cy are free from 09:00, and Ann and Bo from 10:00. The room requires those
-// two.
-pub fn list_chain() -> Chain {
-  people = move_in_to_london()
-  House { olga, ann, bo, cy } = people
-  for person in [olga, cy] { person.offer(:sat, "09:00", "14:00") }
-  for person in [ann, bo] { person.offer(:sat, "10:00", "14:00") }
-  room = ann.list(Details { ..hour_long("Room"), required: [ann.id, bo.id] })
-  carpet = ann.list(hour_long("Carpet", [room]))
-  Chain { people, room, carpet, bed: ann.list(hour_long("Bed", [carpet])) }
-}
-
-pub fn confirm(organizer: Resident, id: Str) -> Seen<Proposal> {
-  :suggested(suggestion) = stage(organizer, id) else panic("nothing is suggested")
-  seen = proposal(organizer, id, suggestion)
-  organizer.client.send(Server.crews.confirm(seen))
-  seen
-}
 
 const circular = "A job can't come after itself, or after a job that has to follow it."
 

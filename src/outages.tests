@@ -1,13 +1,13 @@
 // What a crew is told once the relay is back, if it had heard of a plan that has changed since.
 import server/scenarios { checkpoint, set_peer, start, wait }
 import ../share/job { Details }
-import ./board { book, booking, proposal }
-import ./changing_time { as_confirmed, change, confirm_sofa }
 import ./crews
+import ./helpers/bookings { as_confirmed, book, booking, change, proposal }
+import ./helpers/house { House }
 import ./helpers/inbox { end_outage, inboxes }
-import ./house { House, wait_until }
+import ./helpers/setups { confirm_sofa }
+import ./helpers/times { hours, wait_until }
 import ./main { play }
-import ./timetable { hours }
 
 with scenarios
 

@@ -5,11 +5,12 @@ import tzdata
 import server/scenarios { checkpoint, wait }
 import ../share/job { Details }
 import ../share/span { minute_of, moment_of, Span }
-import ./board { book }
 import ./crews
 import ./free_times
+import ./helpers/bookings { book }
+import ./helpers/house { House, move_in }
 import ./helpers/inbox { inboxes }
-import ./house { at, House, move_in }
+import ./helpers/times { at }
 import ./main { play }
 
 with scenarios, test_tabs

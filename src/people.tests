@@ -1,23 +1,10 @@
 import tasks
 import test_tabs { css }
-import server/scenarios { TestClient, anonymous, checkpoint, start, wait }
-import ./account { mailed_code, signed_in }
+import server/scenarios { anonymous, checkpoint, start, wait }
+import ./helpers/accounts { id_of, invited, mailed_code, signed_in }
+import ./household
 import ./main { play }
 import ./reset
-import ./household
-
-// Returns someone whom the organizer has invited, and their account's id.
-pub fn invited(name: Str) -> (TestClient, Text) {
-  (organizer, since) = (signed_in("admin"), checkpoint())
-  organizer.send(Server.people.invite(name, "{name.lower_ascii()}@example.com"))
-  anonymous().send(Server.reset.set_password(mailed_code(name, since), "a-password"))
-  (signed_in(name), id_of(organizer, name))
-}
-
-pub fn id_of(organizer: TestClient, name: Str) -> Text {
-  accounts = organizer.send(Server.people.list())
-  accounts.first_where(it => it.name == name)?.id else panic("not listed")
-}
 
 test "the organizer invites someone, promotes them, and moves them out and back in"
     with scenarios, test_tabs {

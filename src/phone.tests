@@ -4,10 +4,10 @@ import test_tabs { BrowserTab, css }
 import server/scenarios
 import ../share/job { Details }
 import ./account
-import ./board { book }
-import ./changing_time { confirm_sofa }
 import ./crews
-import ./house { House, move_in_to_london, Resident }
+import ./helpers/bookings { book }
+import ./helpers/house { House, move_in_to_london, Resident }
+import ./helpers/setups { confirm_sofa }
 import ./household { Settings }
 import ./main { play }
 import ./people

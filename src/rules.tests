@@ -5,9 +5,9 @@ import server/private_rows { Private }
 import ../share/job { Booking, Details }
 import ../share/limits { Dates }
 import ../share/span { Span }
+import ./helpers/times { hours, march }
 import ./roles { Role }
 import ./state { database, DoneJob, FreeTimes, Household, Job, Person }
-import ./timetable { hours, march }
 
 const present = Moment.epoch() + 100m
 

@@ -5,21 +5,16 @@ import tzdata
 import server/scenarios { wait }
 import ../share/job { Booking, Details }
 import ../share/span { minute_of, minutes_a_day, moment_of, Span }
-import ./account { sign_in_by_form }
-import ./board { book }
 import ./crews { Proposal }
-import ./house { at, between, Day, House, move_in, resident }
-import ./main { play }
 import ./free_times
+import ./helpers/accounts { sign_in_by_form }
+import ./helpers/bookings { book }
+import ./helpers/house { House, move_in, resident }
+import ./helpers/my_times { blocks, paint, type_in }
+import ./helpers/times { at, between, Day }
+import ./main { play }
 
 with scenarios, test_tabs
-
-pub fn type_in(tab: BrowserTab, day: Str, from: Str, until: Str, button: Str = "I'm free") {
-  tab.type("Day", day)
-  tab.type("From", from)
-  tab.type("Until", until)
-  tab.click(button)
-}
 
 test "a housemate adds free times, sees only their own listed, and withdraws one" {
   play(() => {
@@ -151,33 +146,6 @@ test "until the household has a time zone, times are the device's" {
     sign_in_by_form(tab, "ann", "a-password")
     type_in(tab, "2027-03-02", "10:00", "12:00")
     expect ann.free() == [between(:tue, "09:00", "11:00")]
-  })
-}
-
-// The grid runs from 6:00 to midnight, and its first column is today, a Monday.
-fn point_at(tab: BrowserTab, day: Day, hour: F64) {
-  grid = tab.bounding_box(css(".surface"))
-  tab.point_at(
-    css(".surface"),
-    grid.width * (F64(Int(day)) + 0.5) / 7.0,
-    grid.height * (hour - 6.0) / 18.0,
-  )
-}
-
-pub fn paint(tab: BrowserTab, first_day: Day, first_hour: F64, last_day: Day, last_hour: F64) {
-  point_at(tab, first_day, first_hour)
-  tab.pointer_down()
-  point_at(tab, last_day, last_hour)
-  tab.pointer_up()
-}
-
-// Measures each block of one kind, as a day and hours.
-pub fn blocks(tab: BrowserTab, kind: Str) -> List<Text> {
-  grid = tab.bounding_box(css(".surface"))
-  tab.bounding_boxes(css(".surface .{kind}")).map(block => {
-    day = Day.all[(7.0 * (block.x + 5.0 - grid.x) / grid.width).floor().to_int_clamped(0, 6)]
-    from = 6.0 + 18.0 * (block.y - grid.y) / grid.height
-    "{day.name} {from.to_fixed(1)} to {(from + 18.0 * block.height / grid.height).to_fixed(1)}"
   })
 }
 

@@ -1,22 +1,7 @@
-import time { Date, TimeOfDay }
 import tzdata
-import ../share/limits { ClockTime, Dates, Hours }
-import ../share/span { minute_of }
-
-pub fn march(day: Int) -> Date { Date { year: 2027, month: 3, day } }
-
-pub fn hours(from: Str, until: Str, days: List<Weekday> = []) -> Hours {
-  Hours { days, from: clock_time(from), until: clock_time(until) }
-}
-
-fn clock_time(clock: Str) -> ClockTime { TimeOfDay.parse(clock) else panic("not a time") }
-
-// `when` is in 2027, in UTC, as in "03-28T08:00".
-pub fn utc(when: Str) -> Minute {
-  minute_of(time.parse("2027-{when}:00Z") else panic("not a time"))
-}
-
-pub fn during(from: Str, until: Str) -> Span { Span { start: utc(from), end: utc(until) } }
+import ../share/limits { Dates, Hours }
+import ../share/span
+import ./helpers/times { clock_time, during, hours, utc }
 
 fn zone_named(name: Str) -> Zone { tzdata.load(name) else panic("not a zone") }
 

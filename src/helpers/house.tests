@@ -1,14 +1,15 @@
 // The household that most scenes start from.
 import calls { Edit, ExportCall }
-import time
 import server/scenarios { TestClient, wait }
-import ../share/job { Details }
-import ../share/span { Minute, minute_of, minutes_a_day, moment_of, Span }
-import ./account { signed_in }
-import ./free_times
-import ./household { Settings }
-import ./people { id_of, invited }
-import ./jobs
+import ../../share/job { Details }
+import ../../share/span { Span }
+import ../account
+import ../free_times
+import ../household { Settings }
+import ../jobs
+import ../people
+import ./accounts { id_of, invited, signed_in }
+import ./times { between, Day }
 
 pub data Resident { client: TestClient, id: Text }
 
@@ -40,21 +41,6 @@ pub fn move_out_and_back(olga: Resident, edit person: Resident) {
   olga.client.send(Server.people.move_back_in(person.id))
   person.client = signed_in(name)
 }
-
-// The first week of a scene, which starts on Monday, March 1, 2027, just after 09:00 UTC.
-pub type Day = mon | tue | wed | thu | fri | sat | sun
-
-// `clock` is a time in UTC, such as "18:30".
-pub fn at(day: Day, clock: Str) -> Minute {
-  monday = time.parse("2027-03-01T{clock}:00Z") else panic("not a time")
-  minute_of(monday) + Int(day) * minutes_a_day
-}
-
-pub fn between(day: Day, from: Str, until: Str) -> Span {
-  Span { start: at(day, from), end: at(day, until) }
-}
-
-pub fn wait_until(day: Day, clock: Str) { wait(moment_of(at(day, clock)) - Clock.now()) }
 
 pub fn Resident.offer(self, day: Day, from: Str, until: Str) {
   @client.send(Server.free_times.offer([between(day, from, until)]))
