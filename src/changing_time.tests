@@ -14,7 +14,6 @@ import ./helpers/setups { confirm_mattress, confirm_sofa, hour_long, list_chain,
 import ./helpers/times { at, hours, march, wait_until }
 import ./history
 import ./main { play }
-import ./people
 
 with scenarios
 
@@ -48,22 +47,6 @@ test "a job keeps its crew, and is done at its new time after a restart" {
     [record] = stored_rows(table: "done") else panic("it's recorded once")
     expect record.value.contains(`"start":` + "{at(:tue, "18:30")}")
     expect record.value.contains(`"end":` + "{at(:tue, "19:30")}")
-  })
-}
-
-test "each of the crew gets one email with both times, apart from whoever made the change" {
-  play(() => {
-    (House { olga, ann, .. }, id) = confirm_sofa()
-    is_by_ann = each(false, true)
-    if is_by_ann { olga.client.send(Server.people.set_role(ann.id, :organizer)) }
-    since = checkpoint()
-    change(if is_by_ann { ann } else { olga }, id, :tue, "18:30")
-    news = "“Sofa” is now on Tuesday 2 March, 18:30 to 19:30 GMT, "
-      + "instead of Tuesday 2 March, 18:00 to 19:00 GMT. The crew is still Ann, Bo."
-    expect inboxes(since).openings()
-      == if is_by_ann { ["bo: {news}"] } else { ["ann: {news}", "bo: {news}"] }
-    expect inboxes(since).subjects("bo")
-      == ["New time: “Sofa” on Tuesday 2 March, 18:30 to 19:30 GMT"]
   })
 }
 

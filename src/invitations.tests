@@ -1,9 +1,8 @@
-// Inviting someone at an address that already has an invitation.
 import tasks
 import test_tabs { css }
 import server/scenarios { anonymous, checkpoint, wait }
 import ../share/job { Details }
-import ./helpers/accounts { id_of, mailed_code, signed_in }
+import ./helpers/accounts { id_of, invited, mailed_code, signed_in }
 import ./helpers/house { House, move_in_to_london, Resident }
 import ./household
 import ./jobs
@@ -12,6 +11,29 @@ import ./people
 import ./reset
 
 with scenarios, test_tabs
+
+test "an invitation that's withdrawn can't be used" {
+  play(() => {
+    (organizer, since) = (signed_in("admin"), checkpoint())
+    organizer.send(Server.people.invite("Ann", "ann@example.com"))
+    code = mailed_code("Ann", since)
+    tab = organizer.open_tab("/people")
+    tab.click("Change Ann")
+    tab.click("Withdraw the invitation")
+    expect anonymous().send(Server.reset.set_password(code, "a-password")) fails _
+    _ = invited("Ann")
+  })
+}
+
+test "two housemates can't have the same name" {
+  play(() => {
+    _ = invited("Ann")
+    expect signed_in("admin").send(Server.people.invite("ann ", "other@example.com")) fails e
+      and e.message == "Someone here is already called Ann."
+  })
+}
+
+// ## An address that already has an invitation
 
 const family = "family@example.com"
 

@@ -36,27 +36,6 @@ test "the organizer invites someone, promotes them, and moves them out and back 
   })
 }
 
-test "an invitation that's withdrawn can't be used" with scenarios, test_tabs {
-  play(() => {
-    (organizer, since) = (signed_in("admin"), checkpoint())
-    organizer.send(Server.people.invite("Ann", "ann@example.com"))
-    code = mailed_code("Ann", since)
-    tab = organizer.open_tab("/people")
-    tab.click("Change Ann")
-    tab.click("Withdraw the invitation")
-    expect anonymous().send(Server.reset.set_password(code, "a-password")) fails _
-    _ = invited("Ann")
-  })
-}
-
-test "two housemates can't have the same name" with scenarios {
-  play(() => {
-    _ = invited("Ann")
-    expect signed_in("admin").send(Server.people.invite("ann ", "other@example.com")) fails e
-      and e.message == "Someone here is already called Ann."
-  })
-}
-
 test "each organizer that a new ADMIN_EMAIL adds has a name of their own" with scenarios {
   play(() => {
     for name in ["second", "third"] { start(["ADMIN_EMAIL={name}@example.com"]) }
@@ -159,18 +138,6 @@ test "at any size, the limit refuses just what would add someone to a household 
       organizer.send(call)
       expect organizer.send(Server.household.home()).housemates.size == size + added
     }
-  })
-}
-
-test "a household has up to 20 people" with scenarios {
-  play(() => {
-    organizer = signed_in("admin")
-    for n in 2..=20 {
-      organizer.send(Server.people.invite("No. {n}", "{n}@example.com"))
-    }
-
-    expect organizer.send(Server.people.invite("Ann", "ann@example.com")) fails e
-      and e.message.contains("up to 20 people")
   })
 }
 

@@ -1,7 +1,8 @@
 // The jobs that the tests of several files start from.
+import calls { Seen }
 import server/scenarios { wait }
 import ../../share/job { Details }
-import ../crews
+import ../crews { Proposal }
 import ./bookings { as_confirmed, book, change }
 import ./house { House, move_in_to_london }
 
@@ -29,6 +30,13 @@ pub fn confirm_sofa(details: Details = Details { title: "Sofa", minutes: 60 }) -
 pub fn confirm_mattress(home: House) -> Text {
   home.cy.offer(:tue, "20:00", "21:00")
   book(home.olga, Details { title: "Mattress", required: [home.bo.id, home.cy.id] }).value.job_id
+}
+
+// Ann, Bo and Cy are confirmed for Tuesday from 10:00 to 11:00.
+pub fn confirm_sofa_for_three(home: House) -> Seen<Proposal> {
+  home.olga.set_zone("Europe/London")
+  for person in [home.ann, home.bo, home.cy] { person.offer(:tue, "10:00", "11:00") }
+  book(home.olga, Details { ..hour_long("Sofa"), crew_size: 3 })
 }
 
 // What may happen to the sofa while someone is changing its time.

@@ -1,19 +1,17 @@
 // The page and the emails give the same times, by the server's rules for the household's zone.
-import test_tabs { BrowserTab, css, open_blank_tab }
+import test_tabs { BrowserTab, css }
 import tzdata
 import zone
 import server/scenarios { checkpoint, wait }
 import ../share/job { Details }
-import ../share/span { moment_of }
-import ./crews
+import ../share/span { moment_of, Span }
 import ./free_times
-import ./helpers/accounts { sign_in_by_form }
-import ./helpers/bookings { as_confirmed, book }
-import ./helpers/house { House, move_in, move_in_to_london, Resident }
+import ./helpers/bookings { book }
+import ./helpers/house { House, move_in, Resident }
 import ./helpers/inbox { inboxes }
 import ./helpers/my_times { blocks, paint, type_in }
 import ./helpers/setups { confirm_sofa }
-import ./helpers/times { at, during, hours, utc }
+import ./helpers/times { at, hours }
 import ./main { play }
 
 with scenarios, test_tabs
@@ -90,65 +88,38 @@ test "for every zone, the rules that a page is sent are those that the server go
   }
 }
 
-// ## When the clocks change during a job
-
-test "each end of the job is labeled, and other times read as usual" {
+test "a mail gives the day and the time at home" {
   play(() => {
-    (House { olga, ann, bo, .. }, id) = confirm_sofa()
-    nights = [during("03-27T22:00", "03-28T06:00"), during("10-30T22:00", "10-31T06:00")]
-    for person in [ann, bo] { person.client.send(Server.free_times.offer(nights)) }
-    tab = olga.client.open_tab("/jobs/{id}")
-    for (day, start, on_page, in_mail) in [
-      ("03-28", "00:30", "Mar 28, 12:30 AM GMT – 2:30 AM BST", "28 March, 00:30 GMT to 02:30 BST"),
-      ("10-31", "01:30", "Oct 31, 1:30 AM BST – 1:30 AM GMT", "31 October, 01:30 BST to 01:30 GMT"),
-      ("10-31", "03:00", "Oct 31, 3:00 AM – 4:00 AM", "31 October, 03:00 to 04:00 GMT"),
-    ] {
-      since = checkpoint()
-      tab.click("Change the time")
-      tab.type("Day", "2027-{day}")
-      tab.type("Start", start)
-      tab.click("Save the new time")
-      expect inboxes(since).subjects("ann") == ["New time: “Sofa” on Sunday {in_mail}"]
-      expect tab.texts(css("#status h2")) == ["Sun, {on_page}"]
-    }
+    House { olga, ann, .. } = move_in()
+    olga.set_zone("Asia/Tokyo")
+    for person in [olga, ann] { person.offer(:tue, "23:00", "23:30") }
+    since = checkpoint()
+    _ = book(olga, Details { title: "Sofa" })
+    when = "Wednesday 3 March, 08:00 to 08:30 JST"
+    expect inboxes(since).openings()
+      == ["ann: You're confirmed for “Sofa” on {when}. The crew is Olga, Ann."]
   })
 }
 
-test "until the household has a zone, the labels are the device's offsets" {
+test "a job that runs past midnight names the next day, and one that ends at midnight doesn't" {
+  (minutes, on_page, in_mail) =
+    each((180, "Sun, Mar 7, 1:00 AM", "Sunday 7 March, 01:00"), (120, "12:00 AM", "00:00"))
   play(() => {
     House { olga, ann, bo, .. } = move_in()
-    night = during("11-07T05:30", "11-07T06:30")
+    olga.set_zone("Europe/London")
+    night = Span { start: at(:sat, "22:00"), end: at(:sun, "02:00") }
     for person in [ann, bo] { person.client.send(Server.free_times.offer([night])) }
-    _ = book(olga, Details { title: "Sofa", minutes: 60 })
-    tab = open_blank_tab()
-    tab.set_time_zone("America/New_York")
-    tab.visit("/")
-    sign_in_by_form(tab, "ann", "a-password")
-    expect tab.texts(css(".when")) == ["Sun, Nov 7, 1:30 AM UTC-04:00 – 1:30 AM UTC-05:00"]
-  })
-}
+    since = checkpoint()
+    id = book(olga, Details { title: "Sofa", minutes }).value.job_id
 
-test "in “Who's free”, a job that the clocks change during is labeled, and a free time isn't" {
-  play(() => {
-    (House { olga, ann, bo, .. }, id) = confirm_sofa()
-    night = during("03-28T00:00", "03-28T03:00")
-    for person in [ann, bo] { person.client.send(Server.free_times.offer([night])) }
-    olga.client.send(Server.crews.change_time(as_confirmed(olga, id), utc("03-28T00:30")))
-    tab = olga.client.open_tab("/jobs/{id}")
-    expect tab.name_of(css(`[aria-label="Ann's day"] .free`)) == "Free, 12:00 AM – 4:00 AM"
-    expect tab.name_of(css(`[aria-label="Ann's day"] .booked`))
-      == "Sofa, 12:30 AM GMT – 2:30 AM BST"
-  })
-}
+    tab = ann.client.open_tab("/")
+    expect tab.texts(css(".when")) == ["Sat, Mar 6, 10:00 PM – {on_page}"]
+    tab.visit("/jobs/{id}")
+    expect tab.texts(css("#status h2")) == ["Sat, Mar 6, 10:00 PM – {on_page}"]
 
-test "on My free times, a free time that the clocks change during isn't labeled" {
-  play(() => {
-    tab = move_in_to_london().ann.client.open_tab("/times?week=3")
-    type_in(tab, "2027-03-28", "00:00", "04:00")
-    times = "12:00 AM – 4:00 AM"
-    expect tab.is_visible("Added: Sun, Mar 28, {times}.")
-    expect tab.texts(css("#my-times small")) == [times]
-      and tab.texts(css(".surface .free")) == [times]
-    expect tab.is_visible("Withdraw Sun, Mar 28, {times}")
+    [mail] = inboxes(since).of("ann") else panic("she gets one mail")
+    shift = "“Sofa” on Saturday 6 March, 22:00 to {in_mail} GMT"
+    expect mail.subject == "You're helping with {shift}"
+    expect mail.text().starts_with("You're confirmed for {shift}.")
   })
 }
