@@ -56,7 +56,7 @@ test "the organizer changes a time, and every screen shows the new one" {
   })
 }
 
-test "a change that's refused says why, and the form keeps what was typed" {
+test "a new time that's refused says why, and the form keeps what was typed" {
   play(() => {
     (home, id) = confirm_sofa()
     _ = confirm_mattress(home)
@@ -75,7 +75,7 @@ test "a change that's refused says why, and the form keeps what was typed" {
   })
 }
 
-test "it does so if the job has meanwhile changed, whether or not the page has heard of that" {
+test "a new time is refused and stays in its form if the job has changed, even unknown to the page" {
   (meanwhile, has_heard) = (each(Meanwhile.all), each(true, false))
   play(() => {
     (home, id) = confirm_sofa()
@@ -100,7 +100,7 @@ test "it does so if the job has meanwhile changed, whether or not the page has h
   })
 }
 
-test "it's offered only to organizers, and only until the job's time has ended" {
+test "“Change the time” is offered only to organizers, and only until the job's time has ended" {
   play(() => {
     (House { olga, ann, .. }, id) = confirm_sofa()
     tab = ann.client.open_tab("/jobs/{id}")
@@ -143,7 +143,7 @@ test "a start is read in the household's zone, as a free time is when the clocks
   })
 }
 
-test "sending the form as it was filled in changes nothing, even in a repeated hour" {
+test "sending the form with the job's own time changes nothing, even in a repeated hour" {
   play(() => {
     (House { olga, ann, bo, .. }, id) = confirm_sofa()
     if each(true, false) {
@@ -160,7 +160,7 @@ test "sending the form as it was filled in changes nothing, even in a repeated h
   })
 }
 
-test "the buttons look like buttons, and they and the form fit on a phone" {
+test "a crew's buttons look like buttons, and they and the form for a new time fit on a phone" {
   play(() => {
     House { olga, ann, .. } = move_in()
     for person in [olga, ann] { person.offer(:tue, "18:00", "21:00") }

@@ -31,7 +31,7 @@ fn refusal(sender: Resident, id: Str, start: Minute) -> Text? {
   without_effect(sender, Server.crews.change_time(as_confirmed(sender, id), start))
 }
 
-test "a job keeps its crew, and is done at its new time after a restart" {
+test "a job whose time is changed keeps its crew, and is done at the new time after a restart" {
   play(() => {
     (House { olga, ann, bo, .. }, id) = confirm_sofa()
     (free, standings) = (ann.free(), ann.client.send(Server.history.standings()))
@@ -50,7 +50,7 @@ test "a job keeps its crew, and is done at its new time after a restart" {
   })
 }
 
-test "the old time is open to other jobs, and the new one has to be free to its last minute" {
+test "a job's old time is open to other jobs, and its new one has to be free to its last minute" {
   play(() => {
     (House { olga, ann, bo, .. }, id) = confirm_sofa()
     shed = ann.list(Details { title: "Shed", minutes: 180 })
@@ -65,7 +65,7 @@ test "the old time is open to other jobs, and the new one has to be free to its 
   })
 }
 
-test "a job may touch another that one of its crew is confirmed for, but not overlap it" {
+test "a new time may touch a job that one of the crew is confirmed for, but not overlap it" {
   play(() => {
     (home, id) = confirm_sofa()
     mattress = confirm_mattress(home)
@@ -129,7 +129,7 @@ test "only an organizer changes a time, and the one that it has changes nothing,
   })
 }
 
-test "a change from a screen that's out of date is refused, and says why" {
+test "a change of time from a screen that's out of date is refused, and says why" {
   play(() => {
     (home, id) = confirm_sofa()
     stale = Server.crews.change_time(as_confirmed(home.olga, id), at(:sat, "10:00"))
@@ -138,7 +138,7 @@ test "a change from a screen that's out of date is refused, and says why" {
   })
 }
 
-test "a forged crew or length is refused" {
+test "a change of time with a forged crew or length is refused" {
   play(() => {
     (House { olga, ann, bo, cy }, id) = confirm_sofa()
     cy.offer(:sat, "10:00", "14:00")
@@ -151,7 +151,7 @@ test "a forged crew or length is refused" {
 
 // ## Among other jobs
 
-test "a job stays after those before it, and before those after it" {
+test "a new time keeps a job after those before it, and before those after it" {
   play(() => {
     chain = list_chain()
     olga = chain.people.olga
@@ -169,7 +169,7 @@ test "a job stays after those before it, and before those after it" {
   })
 }
 
-test "a later job with no crew, or whose time has ended, doesn't hold a job back" {
+test "a later job with no crew, or whose time has ended, doesn't hold back a change of time" {
   play(() => {
     chain = list_chain()
     olga = chain.people.olga
@@ -185,7 +185,7 @@ test "a later job with no crew, or whose time has ended, doesn't hold a job back
   })
 }
 
-test "of a change and a call that conflicts with it, sent at once, exactly one is saved" {
+test "of a change of time and a call that conflicts with it, sent at once, exactly one is saved" {
   play(() => {
     (House { olga, ann, bo, .. }, id) = confirm_sofa()
     seen = as_confirmed(olga, id)
@@ -206,7 +206,7 @@ test "of a change and a call that conflicts with it, sent at once, exactly one i
   })
 }
 
-test "a crash or a failing disk saves a change with its emails, or neither" {
+test "a crash or a failing disk saves a change of time with its emails, or neither" {
   set_time_limit(2m)
   play(() => {
     (House { olga, .. }, id) = confirm_sofa()

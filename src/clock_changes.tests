@@ -22,7 +22,7 @@ import ./state { Household, State }
 
 with scenarios, test_tabs
 
-test "each end of the job is labeled, and other times read as usual" {
+test "each end of a job that the clocks change during is labeled, and other jobs read as usual" {
   play(() => {
     (House { olga, ann, bo, .. }, id) = confirm_sofa()
     nights = [during("03-27T22:00", "03-28T06:00"), during("10-30T22:00", "10-31T06:00")]
@@ -44,7 +44,7 @@ test "each end of the job is labeled, and other times read as usual" {
   })
 }
 
-test "until the household has a zone, the labels are the device's offsets" {
+test "until the household has a zone, a job's ends are labeled with the device's offsets" {
   play(() => {
     House { olga, ann, bo, .. } = move_in()
     night = during("11-07T05:30", "11-07T06:30")

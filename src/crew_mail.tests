@@ -34,7 +34,7 @@ test "a crew is told when it's confirmed, and the rest of it when someone drops 
   })
 }
 
-test "each of the crew gets one email with both times, apart from whoever made the change" {
+test "a change of time sends one email with both times to each of the crew but whoever made it" {
   play(() => {
     (House { olga, ann, .. }, id) = confirm_sofa()
     is_by_ann = each(false, true)

@@ -160,7 +160,7 @@ test "whichever mails are held up, their reader turns up for just their jobs" (s
   check_diary_after([Step { job: 0, slot: 0, is_relay_up: true }] + steps)
 }
 
-test "they do so if a call-off comes after another job's confirmation" {
+test "a diary is right if a call-off comes after another job's confirmation" {
   sofa = Step { job: 0, slot: 0 }
   check_diary_after([
     Step { ..sofa, is_relay_up: true },
@@ -169,7 +169,7 @@ test "they do so if a call-off comes after another job's confirmation" {
   ])
 }
 
-test "they do so if a job is moved a little and its crew then ends, and they never hear of the move" {
+test "a diary is right if a job is moved a little, unknown to its keeper, and its crew then ends" {
   moved = Step { job: 0, slot: 1 }
   check_diary_after([
     Step { job: 0, slot: 0, is_relay_up: true },
@@ -180,7 +180,7 @@ test "they do so if a job is moved a little and its crew then ends, and they nev
   ])
 }
 
-test "they do so if a job's time is changed twice, whether or not its crew then ends" {
+test "a diary is right if a job's time is changed twice, whether or not its crew then ends" {
   (first, changed) =
     (Step { job: 0, slot: 0, is_relay_up: true }, Step { job: 0, slot: 1, changes_time: true })
   endings = Ending.all.map(ending => Step { job: 0, slot: 0, ending })
@@ -188,14 +188,14 @@ test "they do so if a job's time is changed twice, whether or not its crew then 
   check_diary_after([first, changed, Step { ..changed, slot: each(0, 2) }, last])
 }
 
-test "they do so if a job comes back under any title and at any time, whenever the relay does" {
+test "a diary is right if a job comes back under any title and at any time, relay up or down" {
   set_time_limit(2m)
   sofa = Step { job: 0, slot: 0 }
   again = Step { job: 0, slot: each(0..5), renamed: each(0, 2), is_relay_up: each(true, false) }
   check_diary_after([Step { ..sofa, is_relay_up: true }, sofa, again])
 }
 
-test "they do so if a job is moved to a time that passes before they hear of it" {
+test "a diary is right if a job is moved to a time that passes before its keeper hears of it" {
   changed = Step { job: 0, slot: 2, changes_time: true }
   check_diary_after([
     Step { job: 0, slot: 0, is_relay_up: true },
@@ -205,7 +205,7 @@ test "they do so if a job is moved to a time that passes before they hear of it"
   ])
 }
 
-test "they do so if two jobs have one title" {
+test "a diary is right if two jobs have one title" {
   sofa = Step { job: 0, slot: 0 }
   check_diary_after([
     Step { ..sofa, is_relay_up: true },

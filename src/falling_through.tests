@@ -67,7 +67,7 @@ test "a drop-out calls off the chain, and those crews are told and keep their fr
   })
 }
 
-test "so does a move out or a call-off, and whoever made it isn't emailed" {
+test "a move out or a call-off takes the chain with it, and whoever made it isn't emailed" {
   play(() => {
     House { olga, ann, .. } = confirm_chain().people
     (since, tab) = (checkpoint(), olga.client.open_tab("/"))
@@ -89,7 +89,7 @@ test "so does a move out or a call-off, and whoever made it isn't emailed" {
   })
 }
 
-test "the chain stops at a job whose time has ended, which can still be marked done" {
+test "a chain of call-offs stops at a job whose time has ended, which can still be marked done" {
   (clock, has_ended) = each(("11:30", false), ("11:59", false), ("12:00", true), ("12:10", true))
   play(() => {
     chain = confirm_chain()
@@ -106,7 +106,7 @@ test "the chain stops at a job whose time has ended, which can still be marked d
   })
 }
 
-test "it stops at a job that's done out of turn, and never runs backward" {
+test "a chain of call-offs stops at a job that's done out of turn, and never runs backward" {
   play(() => {
     chain = confirm_chain()
     olga = chain.people.olga
@@ -121,7 +121,7 @@ test "it stops at a job that's done out of turn, and never runs backward" {
   })
 }
 
-test "a crew that goes for several reasons is told once" {
+test "a crew that's called off for several reasons is told once" {
   play(() => {
     chain = confirm_chain()
     olga = chain.people.olga
@@ -135,7 +135,7 @@ test "a crew that goes for several reasons is told once" {
   })
 }
 
-test "nothing goes if a job that the question didn't name has been confirmed meanwhile" {
+test "no crew is called off if a job that the question didn't name has been confirmed meanwhile" {
   (address, presses, answer) = each(
     ("/", "Drop out: Carpet", "Drop out"),
     ("/", "Call off: Carpet", "Call it off"),

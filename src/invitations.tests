@@ -72,7 +72,7 @@ test "a second person can't be invited at an address whose invitation is open" {
   })
 }
 
-test "the same person gets a new link, and withdrawing their invitation frees the address" {
+test "inviting someone again sends a new link, and withdrawing their invitation frees the address" {
   play(() => {
     home = move_in_to_london()
     (piano, _) = invite_di(home)

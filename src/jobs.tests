@@ -99,7 +99,7 @@ test "someone who moves out while they're ticked in a new job can be unticked" w
   })
 }
 
-test "either form has a ticked box for everyone that it would require, whoever moves out"
+test "a job's form has a ticked box for everyone that it would require, whoever moves out"
     with test_tabs {
   play(() => {
     House { olga, ann, bo, cy } = move_in()

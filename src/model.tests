@@ -383,7 +383,7 @@ test "the server agrees with a plain model of the household" (needs: [Need; 4], 
   run(needs, actions)
 }
 
-test "it agrees through a morning that has every kind of action" {
+test "the server agrees with the model through a morning that has every kind of action" {
   short = Need { length: 1, hands: 2, required: none }
   needs = [short, Need { length: 3, hands: 3, required: 1 }, Need { ..short, length: 2 }, short]
   run(needs, [
@@ -396,7 +396,7 @@ test "it agrees through a morning that has every kind of action" {
   ])
 }
 
-test "it agrees about a chain that forks and joins, and runs against the order of listing" {
+test "the server agrees with the model on a chain that forks, joins and is listed out of order" {
   short = Need { length: 1, hands: 2, required: none }
   confirm_all = [Action.confirm(3), :confirm(2), :confirm(1), :confirm(0)]
   set_up: List<Action> = [
@@ -414,7 +414,7 @@ test "it agrees about a chain that forks and joins, and runs against the order o
   run(needs, set_up + confirm_all + ending + confirm_all)
 }
 
-test "it agrees about every new time for each job of a chain, before and after it has begun" {
+test "the server agrees with the model on every new time for each job of a chain, begun or not" {
   short = Need { length: 1, hands: 2, required: none }
   next = Need { ..short, follows_previous: true }
   needs = [

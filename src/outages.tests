@@ -75,7 +75,7 @@ test "a confirmation is dropped once the job is done" {
   })
 }
 
-test "the first time is called off if the job now has another end, or an overlapping start" {
+test "after an outage, a time is called off if its job has another end, or an overlapping start" {
   play(() => {
     (from, until) = each(("10:00", "11:00"), ("10:00", "10:15"), ("10:15", "10:45"))
     moved = between(:tue, from, until)
@@ -92,7 +92,7 @@ test "the first time is called off if the job now has another end, or an overlap
   })
 }
 
-test "only the latest is sent if the rest of the crew has changed" {
+test "after an outage, only the latest confirmation is sent if the rest of the crew has changed" {
   play(() => {
     mails = after_outage((home, first) => {
       replan(home, first, moving, Booking { ..first.booking, crew: [home.ann.id, home.cy.id] })
@@ -102,7 +102,7 @@ test "only the latest is sent if the rest of the crew has changed" {
   })
 }
 
-test "it's called off under its first title if the job has another" {
+test "after an outage, a job is called off under its first title if it has another" {
   play(() => {
     mails =
       after_outage((home, first) => replan(home, first, Details { title: "Piano" }, first.booking))
@@ -247,7 +247,7 @@ test "a time is taken back under its old title, though the renamed job overlaps 
   })
 }
 
-test "it's taken back after several changes, the last of which has passed" {
+test "a job's first time is taken back after several changes, the last of which has passed" {
   play(() => {
     (House { olga, ann, bo, .. }, id) = confirm_sofa()
     for person in [ann, bo] { person.offer(:mon, "10:00", "12:00") }
@@ -305,7 +305,7 @@ test "after two changes and a restart, the latest time is given and the first is
 
 const done_by_ann = already_done("10:00 to 11:00 GMT", "Ann")
 
-test "they're told after an outage and a restart, just if the job's time hasn't ended" {
+test "a crew hears that its job is done after an outage and a restart, just if its time hasn't ended" {
   (day, clock, is_in_time) =
     each((Day.mon, "19:00", true), (Day.tue, "10:30", true), (Day.tue, "11:00", false))
   play(() => {

@@ -305,7 +305,7 @@ test "only an organizer changes a job's time, until it ends, and never its crew 
   )
 }
 
-test "anyone else calls off a crew only while it's due, and along with one that it comes after" {
+test "a bystander calls off a crew only while it's due, and along with one that it comes after" {
   rule = "only an organizer or one of its members calls off a crew"
   expect broken_from(chained(), "bo", present, db => call_off(edit db, ["sofa", "rug"])) is none
   expect broken_from(chained(), "bo", present, db => call_off(edit db, ["rug"])) == rule

@@ -49,7 +49,7 @@ test "in Havana, the page agrees with the emails and with a job's hours" {
   })
 }
 
-test "what's painted and drawn goes by the server's rules too" {
+test "what's painted and drawn on the calendar goes by the server's rules for the zone" {
   name = each("America/Havana", "America/Vancouver", "Africa/Casablanca", "Asia/Kathmandu")
   rules = tzdata.load(name) else panic("not a zone")
   play(() => {

@@ -342,7 +342,7 @@ test "wherever jobs fall, no label is partly under one, at any width" (days: [Sl
   check_labels(days)
 }
 
-test "nor is one when short jobs follow each other, or two jobs share the hour that's repeated" {
+test "no label is partly under a job when short jobs follow each other, or share a repeated hour" {
   quarter = Slot { gap: 0, length: 2 }
   repeated: Slots = [Slot { gap: 1, length: 9 }, Slot { gap: 1, length: each(1, 11) }]
   check_labels([[quarter, quarter], [], [], [], [], [], repeated])
