@@ -2,17 +2,16 @@
 import calls { Seen }
 import server/backend { Now, Staff, Tx, User }
 import ../share/job { Booking, Details }
-import ../share/span { covers, Minute, minute_of, Span }
+import ../share/span { Minute, minute_of, Span }
 import ./access { Viewer }
 import ./board_spec
 import ./crew_mail
 import ./free_times
-import ./household
 import ./order { JobName }
 import ./roles
 import ./rules { has_lost_crew }
 import ./state { DoneJob, Job, Reason, Setback, State }
-import ./timetable { Limit }
+import ./workable
 
 // A job and a crew for it, as someone saw them when they pressed a button.
 pub data Proposal { job_id: Text, details: Details, booking: Booking }
@@ -33,10 +32,7 @@ export mutation confirm(edit db: State, edit tx: Tx, seen: Seen<Proposal>) {
     fail calls.invalid("That isn't the crew or the length that this job needs.")
   }
 
-  if booking.span.start < minute_of(tx.now) { fail calls.invalid("That time has already passed.") }
-  check_dates_and_hours(db, saved.details, booking.span)
-  check_order(db, writer, saved.details, booking.span.start)
-  check_free(db, writer, job_id, booking, :confirming)
+  workable.check_time(db, writer, seen.value, minute_of(tx.now), :confirming)
   db.jobs.put(job_id, Job { ..saved, booking, setback: none })
   crew_mail.tell_crew(db, edit tx, seen.value, :confirmed)
 }
@@ -83,23 +79,24 @@ export mutation change_time(edit db: State, edit tx: Tx, seen: Seen<Proposal>, s
   claim crew_mail.tell_crew.calls.size == if succeeds and is_changed { 1 } else { 0 }
 
   (writer, now) = (access.writer(db, tx), minute_of(tx.now))
-  Proposal { job_id, details, booking: left } = confirmed(db, writer, seen, :change_time)
+  current = as_saved(db, writer, seen.value.job_id, :change_time)
+  Proposal { job_id, details, booking: left } = current
+  is_moved = left.span != seen.value.booking.span
+  message: Str? = if is_moved { "This job has meanwhile been given another time." } else { none }
+  seen.check_unchanged(current, message: message)
   if left.span.end <= now {
     fail calls.invalid("This job's time has ended, so it can't be changed.")
   }
 
   if start == left.span.start { return }
 
-  if start < now { fail calls.invalid("That time has already passed.") }
   span = Span.of(start, start + details.minutes)
     else fail calls.invalid("Choose a time within the next year.")
   booking = Booking { span, crew: left.crew }
-  check_dates_and_hours(db, details, span)
-  check_order(db, writer, details, start)
-  check_ends_in_time(db, writer, job_id, span.end, now)
-  check_free(db, writer, job_id, booking, :changing_time)
+  moved = Proposal { job_id, details, booking }
+  workable.check_time(db, writer, moved, now, :changing_time)
   _ = db.jobs.update(job_id, job => { job.booking = booking })
-  crew_mail.tell_crew(db, edit tx, Proposal { job_id, details, booking }, :time_changed(left.span))
+  crew_mail.tell_crew(db, edit tx, moved, :time_changed(left.span))
 }
 
 spec fn may_change_time(db: State, tx: Tx, seen: Proposal, start: Int) -> Bool {
@@ -131,103 +128,6 @@ spec fn has_only_changed_time(before: State, after: State, job_id: Text, start: 
     and every id: Text { id == job_id or after.jobs.row(id) == before.jobs.row(id) }
 }
 
-fn check_dates_and_hours(db: State, job: Details, span: Span) {
-  claim succeeds == board_spec.is_within_dates_and_hours(db, job, span)
-
-  if timetable.broken_during(job, household.zone_of(db), span) is some(limit) {
-    fail calls.invalid(refusal_for(limit))
-  }
-}
-
-table refusal_for(broken: Limit) -> Str {
-  :first_day    => "That time starts before this job's first day."
-  :last_day     => "That time runs past this job's last day."
-  :days_of_week => "That time is outside this job's days of the week."
-  :hours        => "That time is outside this job's hours."
-}
-
-fn check_order(db: State, viewer: Viewer, job: Details, start: Int) {
-  claim succeeds == board_spec.is_in_order(db, job, start)
-
-  for other in order.earlier(access.jobs(db, viewer), job) {
-    lead = "This job comes after “{other.details.title}”"
-    booking = other.booking else fail calls.invalid("{lead}, which has no confirmed crew.")
-    if start < booking.span.end {
-      fail calls.invalid("{lead}, which won't have ended by then.")
-    }
-  }
-}
-
-// A later job whose time has ended was confirmed after an earlier crew of this one.
-fn check_ends_in_time(db: State, viewer: Viewer, job_id: Text, end: Int, now: Int) {
-  claim succeeds == board_spec.ends_in_time(db, job_id, end, now)
-
-  for (_, other) in access.jobs(db, viewer) {
-    booking = other.booking else continue
-    if other.is_due(now) and other.details.after.has(job_id) and booking.span.start < end {
-      fail calls.invalid(
-        "“{other.details.title}” comes after this job, and would start before it had ended."
-      )
-    }
-  }
-}
-
-// A time that's being confirmed was suggested, so its crew was free once. A typed one may never be.
-table Purpose   | not_free: Str       | busy: Str {
-  confirming    | "is no longer free" | "is now confirmed"
-  changing_time | "isn't free"        | "is confirmed"
-}
-
-fn check_free(db: State, viewer: Viewer, job_id: Text, booking: Booking, purpose: Purpose) {
-  claim succeeds
-    == every id in booking.crew { board_spec.can_work_on(db, job_id, id, booking.span) }
-
-  check_offered(db, viewer, booking, purpose)
-  check_no_clash(db, viewer, job_id, booking, purpose)
-}
-
-fn check_offered(db: State, viewer: Viewer, booking: Booking, purpose: Purpose) {
-  claim succeeds == every id in booking.crew {
-    board_spec.is_housemate(db, id) and every minute in booking.span.start..booking.span.end {
-      board_spec.has_offered(db, id, minute)
-    }
-  }
-
-  for id in booking.crew {
-    person = access.person(db, viewer, id)
-    if person.has_moved_out { fail calls.invalid("{person.name} has moved out.") }
-    if not covers(access.free_times(db, viewer, id), booking.span) {
-      fail calls.invalid("{person.name} {purpose.not_free} then.")
-    }
-  }
-}
-
-fn check_no_clash(db: State, viewer: Viewer, job_id: Text, booking: Booking, purpose: Purpose) {
-  claim if succeeds {
-    every id: Text {
-      id == job_id or db.jobs.row(id)?.booking?.clashes_with(booking) != true
-    }
-  }
-
-  claim succeeds == every id in booking.crew {
-    every minute in booking.span.start..booking.span.end {
-      not board_spec.is_booked_elsewhere(db, job_id, id, minute)
-    }
-  }
-
-  for (other_id, other) in access.jobs(db, viewer) {
-    taken = other.booking else continue
-    if other_id == job_id or not taken.span.overlaps(booking.span) { continue }
-    if taken.crew.first_where(id => booking.crew.has(id)) is some(id) {
-      spec minute_of_both = max(taken.span.start, booking.span.start)
-      prove board_spec.is_working_on(other, id, minute_of_both)
-        and board_spec.is_booked_elsewhere(db, job_id, id, minute_of_both)
-      name = access.person(db, viewer, id).name
-      fail calls.invalid("{name} {purpose.busy} for “{other.details.title}” then.")
-    }
-  }
-}
-
 // This may come before the confirmed time, since a crew may get to a job early.
 export mutation mark_done(edit db: State, edit tx: Tx, seen: Seen<Proposal>) {
   claim if succeeds {
@@ -236,7 +136,8 @@ export mutation mark_done(edit db: State, edit tx: Tx, seen: Seen<Proposal>) {
   }
 
   writer = access.writer(db, tx)
-  finished = confirmed(db, writer, seen, :mark_done)
+  finished = as_saved(db, writer, seen.value.job_id, :mark_done)
+  seen.check_unchanged(finished)
   Proposal { job_id, details, booking } = finished
   db.jobs.remove(job_id)
   db.done.insert(job_id, DoneJob { details, booking, marked_by: writer.id, marked_at: tx.now })
@@ -278,7 +179,8 @@ export mutation call_off(
   named: List<Text> = [],
 ) {
   writer = access.writer(db, tx)
-  job_id = confirmed(db, writer, seen, :call_off).job_id
+  job_id = seen.value.job_id
+  seen.check_unchanged(as_saved(db, writer, job_id, :call_off))
   check_all_named(going_with(db, writer, [job_id], tx.now), named)
   release(edit db, edit tx, [job_id], :called_off, writer.id)
 }
@@ -291,7 +193,8 @@ export mutation drop_out(
   named: List<Text> = [],
 ) {
   writer = access.writer(db, tx)
-  Proposal { job_id, booking, .. } = confirmed(db, writer, seen, :drop_out)
+  Proposal { job_id, booking, .. } = seen.value
+  seen.check_unchanged(as_saved(db, writer, job_id, :drop_out))
   check_all_named(going_with(db, writer, [job_id], tx.now), named)
   release(edit db, edit tx, [job_id], :dropped_out, writer.id)
   free = span.minus(access.free_times(db, writer, writer.id), booking.span)
@@ -325,18 +228,6 @@ spec fn is_still_due(job: Job?, person_id: Str, now: Moment) -> Bool {
 spec fn has_at_most_lost_crew(was: Job?, now: Job?) -> Bool {
   now == was
     or (now?.booking is none and now?.details == was?.details and now?.listed_by == was?.listed_by)
-}
-
-// Returns a job's saved crew, if the writer may do this to it and it's still the one that they saw.
-fn confirmed(db: State, writer: Viewer, seen: Seen<Proposal>, action: access.Action) -> Proposal {
-  job_id = seen.value.job_id
-  saved = access.job(db, writer, job_id, action)
-  booking = saved.booking else panic("these actions are refused for a job with no crew")
-  current = Proposal { job_id, details: saved.details, booking }
-  is_moved = action is :change_time and booking.span != seen.value.booking.span
-  message: Str? = if is_moved { "This job has meanwhile been given another time." } else { none }
-  seen.check_unchanged(current, message: message)
-  current
 }
 
 // Puts these confirmed jobs back on the list, and with them each that's due after them.
@@ -407,4 +298,11 @@ fn release_one(edit db: State, edit tx: Tx, id: Str, reason: Reason, person: Str
       :called_off,
     )
   }
+}
+
+// A job and its confirmed crew, if the writer may do this to it.
+fn as_saved(db: State, writer: Viewer, job_id: Text, action: access.Action) -> Proposal {
+  saved = access.job(db, writer, job_id, action)
+  booking = saved.booking else panic("these actions are refused for a job with no crew")
+  Proposal { job_id, details: saved.details, booking }
 }
