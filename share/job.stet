@@ -1,7 +1,7 @@
 // What a job asks for, and what it takes to satisfy it. A form shows the message that follows each
 // `where`.
 import ./limits { Dates, Hours }
-import ./span { Span }
+import ./span { Minute, Span }
 
 pub const max_housemates = 20
 pub const max_earlier_jobs = 5
@@ -33,6 +33,9 @@ pub fn Details.has_dates_or_hours(self) -> Bool { @dates != Dates {} or @hours !
 
 // A time, and the ids of those who would work then.
 pub data Booking { span: Span, crew: List<Text> }
+
+// A crew is due until its time has ended.
+pub fn Booking.is_due(self, now: Minute) -> Bool { now < @span.end }
 
 // It's as long as the job, with just as many different people, and everyone who must be there.
 pub spec fn Booking.is_as_needed(self, job: Details) -> Bool {

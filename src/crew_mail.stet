@@ -6,7 +6,7 @@ import server/backend { Tx }
 import server/jobs
 import server/mail
 import ../share/job { Booking }
-import ../share/span { minute_of }
+import ../share/span { Minute, minute_of }
 import ./crews { Proposal }
 import ./mail_settings { Mailer }
 import ./notice { Kind, Notice, Words }
@@ -84,7 +84,7 @@ fn send(mailer: Mailer, site_url: Href, queued: Notice) -> Bool {
 }
 
 // What the mail says if it's sent now, or none if it's stale.
-fn words_if_current(db: State, queued: Notice, now: Int) -> Words? {
+fn words_if_current(db: State, queued: Notice, now: Minute) -> Words? {
   if not queued.is_current(db.jobs.get(queued.job_id), now) { return none }
   notice_words.with_postscript(db, queued, now)
 }

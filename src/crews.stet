@@ -1,4 +1,5 @@
-// Confirming a crew, changing its time, and the ways that one ends.
+// What people can do to a crew. workable.stet judges a time, and falling_through.stet follows a
+// call-off down its chain.
 import calls { Seen }
 import server/backend { Now, Staff, Tx, User }
 import ../share/job { Booking, Details }
@@ -6,15 +7,24 @@ import ../share/span { Minute, minute_of, Span }
 import ./access { Viewer }
 import ./board_spec
 import ./crew_mail
+import ./falling_through
 import ./free_times
 import ./order { JobName }
 import ./roles
-import ./rules { has_lost_crew }
-import ./state { DoneJob, Job, Reason, Setback, State }
+import ./state { DoneJob, Job, State }
 import ./workable
 
 // A job and a crew for it, as someone saw them when they pressed a button.
 pub data Proposal { job_id: Text, details: Details, booking: Booking }
+
+// A job and its confirmed crew, if the writer may do this to it.
+fn as_saved(db: State, writer: Viewer, job_id: Text, action: access.Action) -> Proposal {
+  saved = access.job(db, writer, job_id, action)
+  booking = saved.booking else panic("these actions are refused for a job with no crew")
+  Proposal { job_id, details: saved.details, booking }
+}
+
+// ## Confirming
 
 // A suggestion is never saved, and may be stale or forged by the time that it comes back. So all of
 // it is tested again here, in the transaction that saves it.
@@ -48,6 +58,8 @@ spec fn may_confirm(db: State, tx: Tx, proposal: Proposal) -> Bool {
     and proposal.booking.span.start >= minute_of(tx.now)
     and board_spec.is_workable(db, job.details, proposal.booking)
 }
+
+// ## Changing the time
 
 // For the form that changes a job's time. It's none once the job has no crew, has left the list or
 // its time has ended. A refusal would take the form off the screen.
@@ -84,7 +96,7 @@ export mutation change_time(edit db: State, edit tx: Tx, seen: Seen<Proposal>, s
   is_moved = left.span != seen.value.booking.span
   message: Str? = if is_moved { "This job has meanwhile been given another time." } else { none }
   seen.check_unchanged(current, message: message)
-  if left.span.end <= now {
+  if not left.is_due(now) {
     fail calls.invalid("This job's time has ended, so it can't be changed.")
   }
 
@@ -128,6 +140,8 @@ spec fn has_only_changed_time(before: State, after: State, job_id: Text, start: 
     and every id: Text { id == job_id or after.jobs.row(id) == before.jobs.row(id) }
 }
 
+// ## The ways that a crew ends
+
 // This may come before the confirmed time, since a crew may get to a job early.
 export mutation mark_done(edit db: State, edit tx: Tx, seen: Seen<Proposal>) {
   claim if succeeds {
@@ -151,27 +165,10 @@ export mutation mark_done(edit db: State, edit tx: Tx, seen: Seen<Proposal>) {
 export query going_too(user: User, db: State, now: Now, id: Text) -> List<JobName> {
   claim if succeeds { db.lives_here(user.id) }
 
-  going_with(db, access.viewer(db, user), [id], now)
+  falling_through.going_with(db, access.viewer(db, user), [id], minute_of(now))
 }
 
-pub fn going_with(db: State, viewer: Viewer, fallen: [Text], now: Moment) -> List<JobName> {
-  listings = access.jobs(db, viewer)
-  later = order.falling_with(listings, fallen, minute_of(now))
-  listings
-    .filter(((id, _)) => later.has(id))
-    .map(((id, job)) => JobName { id, title: job.details.title })
-}
-
-// `named` has the ids of the jobs that the question named. Whoever answers it gets no email, so
-// they might turn up for one that it left out.
-pub fn check_all_named(going: [JobName], named: [Text]) {
-  if going.first_where(it => not named.has(it.id)) is some(unnamed) {
-    fail calls.invalid(
-      "“{unnamed.title}” would now lose its crew too, so nothing has changed. Try again."
-    )
-  }
-}
-
+// `named` has the ids of the jobs that the question beforehand named, here and in `drop_out`.
 export mutation call_off(
   edit db: State,
   edit tx: Tx,
@@ -181,8 +178,7 @@ export mutation call_off(
   writer = access.writer(db, tx)
   job_id = seen.value.job_id
   seen.check_unchanged(as_saved(db, writer, job_id, :call_off))
-  check_all_named(going_with(db, writer, [job_id], tx.now), named)
-  release(edit db, edit tx, [job_id], :called_off, writer.id)
+  falling_through.release(edit db, edit tx, [job_id], :called_off, writer.id, :naming(named))
 }
 
 // This also withdraws the time, or the same crew would be suggested for it straight away.
@@ -195,114 +191,7 @@ export mutation drop_out(
   writer = access.writer(db, tx)
   Proposal { job_id, booking, .. } = seen.value
   seen.check_unchanged(as_saved(db, writer, job_id, :drop_out))
-  check_all_named(going_with(db, writer, [job_id], tx.now), named)
-  release(edit db, edit tx, [job_id], :dropped_out, writer.id)
+  falling_through.release(edit db, edit tx, [job_id], :dropped_out, writer.id, :naming(named))
   free = span.minus(access.free_times(db, writer, writer.id), booking.span)
   free_times.save(edit db, writer, free, minute_of(tx.now))
-}
-
-// A job whose time has ended is left alone, so that the rest of its crew can still mark it done.
-pub fn release_leaver(edit db: State, edit tx: Tx, leaver_id: Str) {
-  claim if succeeds {
-    every id: Text { not is_still_due(db.jobs.row(id), leaver_id, tx.now) }
-  }
-
-  claim if succeeds {
-    every (_, job) in db.jobs.entries() { not is_still_due(job, leaver_id, tx.now) }
-  }
-
-  release(edit db, edit tx, still_due(db, leaver_id, tx.now), :moved_out, leaver_id)
-}
-
-// The ids of the jobs that someone is confirmed for, and whose time hasn't ended.
-pub fn still_due(db: State, person_id: Str, now: Moment) -> List<Text> {
-  db.jobs.all().keys().filter(id => {
-    db.jobs.get(id)?.span_for(person_id) is some(taken) and taken.end > minute_of(now)
-  })
-}
-
-spec fn is_still_due(job: Job?, person_id: Str, now: Moment) -> Bool {
-  job?.span_for(person_id) is some(taken) and taken.end > minute_of(now)
-}
-
-spec fn has_at_most_lost_crew(was: Job?, now: Job?) -> Bool {
-  now == was
-    or (now?.booking is none and now?.details == was?.details and now?.listed_by == was?.listed_by)
-}
-
-// Puts these confirmed jobs back on the list, and with them each that's due after them.
-fn release(edit db: State, edit tx: Tx, fallen: [Text], reason: Reason, person: Str) {
-  proved require every id in fallen { db.jobs.row(id)?.booking is not none }
-  claim every id: Text { has_at_most_lost_crew(old db.jobs.row(id), db.jobs.row(id)) }
-  claim if succeeds {
-    every id in fallen { db.jobs.row(id)?.booking is none }
-  }
-
-  // Any other crew goes just if it's due, and comes directly after one that goes.
-  claim if succeeds {
-    every id: Text {
-      if not fallen.has(id) and (old db).jobs.row(id) is some(job) {
-        has_lost_crew(old db, db, id)
-          == (job.is_due(minute_of(tx.now))
-            and any earlier_id in job.details.after { has_lost_crew(old db, db, earlier_id) })
-      }
-    }
-  }
-
-  listings = db.jobs.all().to_list()
-  later = order.falling_with(listings, fallen, minute_of(tx.now))
-  prove every id: Text {
-    if later.has(id) {
-      db.jobs.row(id) is some(job)
-        and job.is_due(minute_of(tx.now))
-        and job.details.after.any(it => later.has(it) or fallen.has(it))
-    }
-  }
-
-  for at, (id, job) in listings {
-    invariant every other: Text {
-      has_lost_crew(old db, db, other)
-        == ((fallen.has(other) or later.has(other)) and listings[..at].any(it => it.0 == other))
-    }
-
-    invariant every other: Text {
-      has_at_most_lost_crew(old db.jobs.row(other), db.jobs.row(other))
-    }
-
-    if fallen.has(id) {
-      release_one(edit db, edit tx, id, reason, person)
-    } else if later.has(id) {
-      cause_id = job.details.after.first_where(it => fallen.has(it) or later.has(it))
-        else panic("each of these comes after another that goes")
-      cause = db.jobs.get(cause_id) else panic("those are all on the list")
-      release_one(edit db, edit tx, id, :waited_on(cause.details.title), person)
-    }
-  }
-
-  prove every id: Text {
-    has_lost_crew(old db, db, id) == (later.has(id) or fallen.has(id))
-  }
-}
-
-fn release_one(edit db: State, edit tx: Tx, id: Str, reason: Reason, person: Str) {
-  saved = db.jobs.get(id) else panic("the caller has found the job")
-  booking = saved.booking else panic("the caller has found its crew")
-  has_ended = booking.span.end <= minute_of(tx.now)
-  setback = Setback { reason: if has_ended { :missed } else { reason }, person, span: booking.span }
-  db.jobs.put(id, Job { ..saved, booking: none, setback })
-  if not has_ended {
-    crew_mail.tell_crew(
-      db,
-      edit tx,
-      Proposal { job_id: id, details: saved.details, booking },
-      :called_off,
-    )
-  }
-}
-
-// A job and its confirmed crew, if the writer may do this to it.
-fn as_saved(db: State, writer: Viewer, job_id: Text, action: access.Action) -> Proposal {
-  saved = access.job(db, writer, job_id, action)
-  booking = saved.booking else panic("these actions are refused for a job with no crew")
-  Proposal { job_id, details: saved.details, booking }
 }

@@ -2,7 +2,7 @@
 import calls
 import server/backend { Now, Tx, User }
 import server/private_rows { Private }
-import ../share/span { are_apart, has_minute, max_minutes_ahead, minute_of, Span }
+import ../share/span { are_apart, has_minute, max_minutes_ahead, Minute, minute_of, Span }
 import ./access { Commitment, Viewer }
 import ./board_spec { has_offered }
 import ./household { Housemate }
@@ -84,7 +84,7 @@ export mutation withdraw(edit db: State, edit tx: Tx, spans: List<Span>) {
 
 // Dropping out of a job can cut a span in two, and is never refused for that. So someone may be
 // over the limit already, and then they only can't go further.
-fn save_within_limit(edit db: State, writer: Viewer, free: [Span], now: Int) {
+fn save_within_limit(edit db: State, writer: Viewer, free: [Span], now: Minute) {
   proved require are_apart(free)
   claim if succeeds {
     every minute: Int {
@@ -100,7 +100,7 @@ fn save_within_limit(edit db: State, writer: Viewer, free: [Span], now: Int) {
 }
 
 // Replaces the writer's free times.
-pub fn save(edit db: State, writer: Viewer, spans: [Span], now: Int) {
+pub fn save(edit db: State, writer: Viewer, spans: [Span], now: Minute) {
   proved require are_apart(spans)
   claim if succeeds {
     every minute: Int {
@@ -109,9 +109,7 @@ pub fn save(edit db: State, writer: Viewer, spans: [Span], now: Int) {
   }
 
   for (_, job) in access.jobs(db, writer) {
-    if job.span_for(writer.id) is some(taken)
-        and taken.end > now
-        and not span.covers(spans, taken) {
+    if job.due_span_for(writer.id, now) is some(taken) and not span.covers(spans, taken) {
       fail calls.invalid(
         "You're confirmed for “{job.details.title}” then. Drop out of that job first."
       )

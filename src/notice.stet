@@ -1,6 +1,7 @@
 // A mail to one of a crew as it waits in the queue, and whether it's still true.
 import json { Json }
 import ../share/job { Booking }
+import ../share/span { Minute }
 import ./old_notices { NoticeV1, StartOnly }
 import ./state { Job }
 
@@ -25,7 +26,7 @@ pub data Letter { title: Text, booking: Booking, words: Words }
 pub data Words { subject: Text, text: Text }
 
 // Whether it should still be sent, given its job as that's saved now.
-pub fn Notice.is_current(self, saved: Job?, now: Int) -> Bool {
+pub fn Notice.is_current(self, saved: Job?, now: Minute) -> Bool {
   // A time is given until it has ended, and just if its title, times and crew are all still right.
   claim if @kind is :confirmation(told) | :new_time(told, _) {
     is_as_told = saved?.details.title == told.title and saved?.booking == told.booking
@@ -41,10 +42,10 @@ pub fn Notice.is_current(self, saved: Job?, now: Int) -> Bool {
 
   match @kind {
     :confirmation(told) | :new_time(told, _) =>
-      now < told.booking.span.end and told.has_title_of(saved) and saved?.booking == told.booking
+      told.booking.is_due(now) and told.has_title_of(saved) and saved?.booking == told.booking
     :call_off(told) => {
       stands = told.has_title_of(saved) and saved?.span_for(@person_id) == told.booking.span
-      now < told.booking.span.end and not stands
+      told.booking.is_due(now) and not stands
     }
     :start_only(told) => told.is_current(saved, @person_id, now)
   }

@@ -2,7 +2,7 @@
 // that moment. A postscript is worded as it's sent, since that has to be true then.
 import unicode
 import ../share/job { Booking }
-import ../share/span { moment_of, Span }
+import ../share/span { Minute, moment_of, Span }
 import ./account { name_key }
 import ./board_spec
 import ./household
@@ -39,7 +39,7 @@ pub fn letter(db: State, title: Str, booking: Booking, news: News) -> Letter {
 // ## As it's sent
 
 // A mail that takes back a time may be the last to arrive, so it also gives the times that stand.
-pub fn with_postscript(db: State, queued: Notice, now: Int) -> Words {
+pub fn with_postscript(db: State, queued: Notice, now: Minute) -> Words {
   Notice { person_id, job_id, kind } = queued
   (words, postscript): (Words, List<Text>) = match kind {
     :confirmation(told) => (told.words, [])
@@ -58,7 +58,7 @@ pub fn with_postscript(db: State, queued: Notice, now: Int) -> Words {
 
 const not_needed = "You aren't needed for it at any time to come."
 
-fn standing(db: State, person_id: Str, job_id: Str, now: Int, is_renamed: Bool = false) -> Text {
+fn standing(db: State, person_id: Str, job_id: Str, now: Minute, is_renamed: Bool = false) -> Text {
   // Nobody is told to stay away from a job that still needs them, and anyone else is.
   claim (result == not_needed) == every minute: Int {
     if minute >= now and db.jobs.row(job_id) is some(job) {
@@ -67,9 +67,7 @@ fn standing(db: State, person_id: Str, job_id: Str, now: Int, is_renamed: Bool =
   }
 
   job = db.jobs.get(job_id) else return not_needed
-  span = job.span_for(person_id) else return not_needed
-  if span.end <= now { return not_needed }
-
+  span = job.due_span_for(person_id, now) else return not_needed
   prove board_spec.is_working_on(job, person_id, span.end - 1)
   when = describe(db, span)
   if is_renamed {
@@ -80,11 +78,11 @@ fn standing(db: State, person_id: Str, job_id: Str, now: Int, is_renamed: Bool =
 }
 
 // A reader knows a job by its title, and could take the mail for news of another that has the same.
-fn namesakes(db: State, person_id: Str, job_id: Str, known_as: Str, now: Int) -> List<Text> {
+fn namesakes(db: State, person_id: Str, job_id: Str, known_as: Str, now: Minute) -> List<Text> {
   key = name_key(known_as)
   db.jobs.all().to_list().filter_map(((id, job)) => {
-    (title, span) = (job.details.title, try job.span_for(person_id))
-    if id == job_id or span.end <= now or name_key(title) != key { return none }
+    (title, span) = (job.details.title, try job.due_span_for(person_id, now))
+    if id == job_id or name_key(title) != key { return none }
     "Another job called {quoted(title)} does need you, on {describe(db, span)}."
   })
 }

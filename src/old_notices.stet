@@ -1,6 +1,7 @@
 // The notices that earlier releases queued. A queue, or a backup of one, may still have some.
 import json { Json }
 import ../share/job { Booking }
+import ../share/span { Minute }
 import ./notice { Kind, Letter, Notice, Words }
 import ./state { Job }
 
@@ -46,7 +47,7 @@ fn letter(plan: Plan, subject: Str, text: Str) -> Letter {
 pub data StartOnly { start: Int, is_on: Bool, words: Words }
 
 // It's dropped once its time has begun, since there's no telling when that ends.
-pub fn StartOnly.is_current(self, saved: Job?, person_id: Str, now: Int) -> Bool {
+pub fn StartOnly.is_current(self, saved: Job?, person_id: Str, now: Minute) -> Bool {
   // Until then, nobody is left to turn up for a crew that they're no longer in.
   claim if not @is_on and saved?.booking?.crew.has(person_id) != true { result == (now < @start) }
 

@@ -91,7 +91,7 @@ proof fn chain_is_followed(jobs: [(Text, Job)], found: Set<Text>, ids: [Text], a
 }
 
 // The jobs that lose their crews if these do. The chain stops at a job whose time has ended.
-pub fn falling_with(jobs: [(Text, Job)], fallen: [Text], now: Int) -> Set<Text> {
+pub fn falling_with(jobs: [(Text, Job)], fallen: [Text], now: Minute) -> Set<Text> {
   claim every (id, job) in jobs {
     if job.is_due(now) and job.details.after.any(it => result.has(it) or fallen.has(it)) {
       result.has(id)

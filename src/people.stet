@@ -9,10 +9,11 @@ import server/backend { After, Now, Staff, Tx }
 import server/members
 import server/password_reset
 import ../share/job { max_housemates }
+import ../share/span { minute_of }
 import ./access
 import ./account
 import ./account_mail
-import ./crews
+import ./falling_through { Question }
 import ./order { JobName }
 import ./roles { Role }
 import ./state { database, Person, State }
@@ -114,7 +115,7 @@ Invitation is backend.Change {
 // address.
 export mutation withdraw(staff: Staff, edit db: State, edit tx: Tx, id: Text) {
   members.withdraw_invitation(edit tx, id, members.as_staff(staff), database)
-  record_departure(edit db, edit tx, id)
+  record_departure(edit db, edit tx, id, :not_asked)
 }
 
 export mutation set_role(staff: Staff, edit _db: State, edit tx: Tx, id: Text, role: Role) {
@@ -125,7 +126,8 @@ export mutation set_role(staff: Staff, edit _db: State, edit tx: Tx, id: Text, r
 export query going_too(staff: Staff, db: State, now: Now, id: Text) -> List<JobName> {
   claim if succeeds { db.lives_here(staff.id) }
 
-  crews.going_with(db, access.organizer(db, staff), crews.still_due(db, id, now), now)
+  fallen = falling_through.jobs_due_for(db, id, minute_of(now))
+  falling_through.going_with(db, access.organizer(db, staff), fallen, minute_of(now))
 }
 
 // They're signed out, and can't sign in again.
@@ -137,9 +139,7 @@ export mutation move_out(
   named: List<Text> = [],
 ) {
   members.disable(edit tx, id, members.as_staff(staff), database)
-  going = crews.going_with(db, access.writer(db, tx), crews.still_due(db, id, tx.now), tx.now)
-  crews.check_all_named(going, named)
-  record_departure(edit db, edit tx, id)
+  record_departure(edit db, edit tx, id, :naming(named))
 }
 
 // Their role and free times are cleared now, and not as they leave, so that this covers everyone
@@ -154,7 +154,7 @@ export mutation move_back_in(staff: Staff, edit db: State, edit tx: Tx, id: Text
   members.set_role(edit tx, id, Role.housemate.rank(), members.as_staff(staff), database)
 
   // If the clock has been set back, a crew that had ended when they left may be due again.
-  crews.release_leaver(edit db, edit tx, id)
+  falling_through.release_leaver(edit db, edit tx, id, :not_asked)
   db.free_times.remove(id)
   record_arrival(edit db, id, person.name)
 }
@@ -170,8 +170,8 @@ fn record_arrival(edit db: State, id: Str, name: Name) {
   db.people.put(id, Person { name })
 }
 
-fn record_departure(edit db: State, edit tx: Tx, id: Str) {
+fn record_departure(edit db: State, edit tx: Tx, id: Str, question: Question) {
   person = access.person(db, access.writer(db, tx), id)
   db.people.put(id, Person { ..person, has_moved_out: true })
-  crews.release_leaver(edit db, edit tx, id)
+  falling_through.release_leaver(edit db, edit tx, id, question)
 }

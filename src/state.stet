@@ -5,7 +5,7 @@ import server/private_rows { Private }
 import server/saved_state
 import server/store
 import ../share/job { Booking, Details }
-import ../share/span { are_apart, Span }
+import ../share/span { are_apart, Minute, Span }
 import ./roles { Role }
 import ./rules
 
@@ -53,7 +53,12 @@ pub fn Job.span_for(self, person_id: Str) -> Span? {
 }
 
 // Whether it's confirmed for a time that hasn't ended.
-pub fn Job.is_due(self, now: Int) -> Bool { @booking is some(booking) and now < booking.span.end }
+pub fn Job.is_due(self, now: Minute) -> Bool { @booking is some(booking) and booking.is_due(now) }
+
+// When this person is to work on the job, if it's still due.
+pub fn Job.due_span_for(self, person_id: Str, now: Minute) -> Span? {
+  if @is_due(now) { @span_for(person_id) } else { none }
+}
 
 pub data DoneJob { details: Details, booking: Booking, marked_by: Text, marked_at: Moment }
 

@@ -12,8 +12,8 @@ import ./timetable { Limit }
 
 // A time that's being confirmed was suggested, so its crew was free once. A typed one may never be.
 pub table Purpose | not_free: Str       | busy: Str {
-  confirming    | "is no longer free" | "is now confirmed"
-  changing_time | "isn't free"        | "is confirmed"
+  confirming      | "is no longer free" | "is now confirmed"
+  changing_time   | "isn't free"        | "is confirmed"
 }
 
 // Fails with the first reason that applies.
@@ -24,7 +24,10 @@ pub fn check_time(db: State, viewer: Viewer, wanted: Proposal, now: Minute, purp
   check_order(db, viewer, details, booking.span.start)
 
   // While a job has no crew, none that's due comes after it.
-  if purpose is :changing_time { check_ends_in_time(db, viewer, job_id, booking.span.end, now) }
+  if purpose is :changing_time {
+    check_ends_in_time(db, viewer, job_id, booking.span.end, now)
+  }
+
   check_free(db, viewer, job_id, booking, purpose)
 }
 
@@ -56,7 +59,7 @@ fn check_order(db: State, viewer: Viewer, job: Details, start: Int) {
 }
 
 // A later job whose time has ended was confirmed after an earlier crew of this one.
-fn check_ends_in_time(db: State, viewer: Viewer, job_id: Text, end: Int, now: Int) {
+fn check_ends_in_time(db: State, viewer: Viewer, job_id: Text, end: Int, now: Minute) {
   claim succeeds == board_spec.ends_in_time(db, job_id, end, now)
 
   for (_, other) in access.jobs(db, viewer) {

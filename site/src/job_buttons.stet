@@ -34,7 +34,7 @@ const no_minutes = "The job goes back on the list, and nobody gets the minutes."
 pub view CrewButtons(home: Home, card: Card, booking: Booking, is_on_own_screen: Bool = false) {
   live decision = calls.deciding_on(Proposal { job_id: card.id, details: card.details, booking })
   live title = card.details.title
-  live has_ended = booking.span.end <= home.now
+  live has_ended = not booking.is_due(home.now)
 
   fn mark_done() {
     early = if home.now < booking.span.start { "Its time hasn't come yet. " } else { "" }

@@ -3,6 +3,7 @@ import icons { Icon }
 import locale
 import time { Date }
 import ../../share/job { Booking }
+import ../../share/span { Minute }
 import ../../src/board { Card }
 import ../../src/household { Home }
 import ./calendar { Calendar }
@@ -79,8 +80,8 @@ pub view Limits(home: Home, card: Card) {
   if not words.is_empty() { <p class="limits muted">{words}</p> }
 }
 
-pub view Urgency(now: Int, booking: Booking) {
-  if booking.span.end <= now {
+pub view Urgency(now: Minute, booking: Booking) {
+  if not booking.is_due(now) {
     <span class="badge warning">"Did it happen?"</span>
   } else if booking.span.start <= now {
     <span class="badge success">"Happening now"</span>
