@@ -1,6 +1,7 @@
 // The dates and hours that a job may be limited to. They're read off the calendar and the clock at
 // home, so they belong to no time zone. A form shows the message that follows each `where`.
 import time { Date, TimeOfDay }
+import ./clock { clock_of, closing_clock_of }
 import ./span { minutes_a_day }
 
 // Both days are included.
@@ -25,7 +26,7 @@ pub table Weekday | label: Str {
 pub type Weekdays = List<Weekday> where it.size <= 7
 pub type ClockTime = TimeOfDay where it.second == 0 and it.ms == 0, "Leave out the seconds."
 
-// With no `days`, any day will do. An `until` of 00:00 is the midnight that closes the day.
+// With no `days`, any day will do. With no `from` or `until`, the day opens or closes at midnight.
 pub data Hours { days: Weekdays = [], from: ClockTime? = none, until: ClockTime? = none }
   where opening(from) < closing(until), "“Until” has to be later than “From”, or midnight."
 
@@ -36,9 +37,9 @@ pub fn Hours.closes(self) -> Int { closing(@until) }
 pub fn Hours.minutes(self) -> Int { @closes() - @opens() }
 
 fn opening(from: ClockTime?) -> Int {
-  if from is some(clock) { clock.hour * 60 + clock.minute } else { 0 }
+  if from is some(of_day) { clock_of(of_day) } else { 0 }
 }
 
 fn closing(until: ClockTime?) -> Int {
-  if opening(until) == 0 { minutes_a_day } else { opening(until) }
+  if until is some(of_day) { closing_clock_of(of_day) } else { minutes_a_day }
 }

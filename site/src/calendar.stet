@@ -71,8 +71,6 @@ pub fn Calendar.parts_on(self, date: Date, spans: [Span]) -> List<Part> {
   })
 }
 
-pub fn clock_of(of_day: TimeOfDay) -> Int { of_day.hour * 60 + of_day.minute }
-
 pub fn add_days(date: Date, count: Int) -> Date {
   date.plus_days(count) else panic("the year 10000 is a long way off")
 }
@@ -107,30 +105,44 @@ fn Calendar.day_and_time(self, minute: Minute) -> Text {
   "{@day_name(@date_of(minute))}, {@time(minute)}"
 }
 
+// ## A span in words
+//
+// A `when` begins with the span's day. `times` is for where that's already shown, so it only names
+// the day if the span has more than one.
+
+pub fn Calendar.free_when(self, span: Span) -> Text { @ends_with_day(span).joined() }
+pub fn Calendar.free_times(self, span: Span) -> Text { @ends(span).joined() }
+
+pub fn Calendar.job_when(self, span: Span) -> Text { @labeled(@ends_with_day(span), span).joined() }
+pub fn Calendar.job_times(self, span: Span) -> Text { @labeled(@ends(span), span).joined() }
+
+data Ends { from: Text, until: Text }
+
+fn Ends.joined(self) -> Text { "{@from} – {@until}" }
+
+fn Calendar.ends(self, span: Span) -> Ends {
+  if not @is_in_one_day(span) { return @ends_with_day(span) }
+  Ends { from: @time(span.start), until: @time(span.end) }
+}
+
+fn Calendar.ends_with_day(self, span: Span) -> Ends {
+  until = if @is_in_one_day(span) { @time(span.end) } else { @day_and_time(span.end) }
+  Ends { from: @day_and_time(span.start), until }
+}
+
 // A span that ends at midnight has no minute in the next day.
 fn Calendar.is_in_one_day(self, span: Span) -> Bool {
   @date_of(span.end - 1) == @date_of(span.start)
+}
+
+// If the clocks change during a job, each end is labeled, or its start and length would be unclear.
+fn Calendar.labeled(self, take ends: Ends, span: Span) -> Ends {
+  if @offset_at(span.start) == @offset_at(span.end) { return ends }
+  Ends { from: "{ends.from} {@label(span.start)}", until: "{ends.until} {@label(span.end)}" }
 }
 
 // Which clock a time is on, as in "BST". The device doesn't name its own.
 fn Calendar.label(self, minute: Minute) -> Text {
   if @zone is some(home) { return home.offset_at(moment_of(minute)).name }
   Offset { seconds: @offset_at(minute) / 1s, name: "" }.format("UTC%:z", moment_of(minute))
-}
-
-// If the clocks change during a job, each end is labeled, or its start and length would be unclear.
-fn Calendar.from_to(self, from: Str, until: Str, span: Span, is_job: Bool) -> Text {
-  if not is_job or @offset_at(span.start) == @offset_at(span.end) { return "{from} – {until}" }
-  "{from} {@label(span.start)} – {until} {@label(span.end)}"
-}
-
-// For where the day is already shown. That isn't enough for a span that has more than one.
-pub fn Calendar.hours(self, span: Span, is_job: Bool = true) -> Text {
-  if not @is_in_one_day(span) { return @when(span, is_job: is_job) }
-  @from_to(@time(span.start), @time(span.end), span, is_job)
-}
-
-pub fn Calendar.when(self, span: Span, is_job: Bool = true) -> Text {
-  end = if @is_in_one_day(span) { @time(span.end) } else { @day_and_time(span.end) }
-  @from_to(@day_and_time(span.start), end, span, is_job)
 }

@@ -4,11 +4,12 @@ import calls { Seen }
 import router
 import time { Date, TimeOfDay }
 import widgets/toasts
+import ../../share/clock { clock_of }
 import ../../share/span { Minute }
 import ../../src/crews { Proposal }
 import ../../src/free_times
 import ../../src/household { Home }
-import ./calendar { Calendar, clock_of, length }
+import ./calendar { Calendar, length }
 import ./day_chart { DayChart }
 import ./layout { Field, Shell }
 import ./names { Crew }
@@ -63,7 +64,7 @@ view NewTimeForm(home: Home, first_shown: Proposal, current: Proposal?) {
       <p>"{@seen.details.title} · {length(@seen.details.minutes)}"</p>
     </hgroup>
     if current is some(job) {
-      <p id="present">"Confirmed for " <strong>{@calendar.when(job.booking.span)}</strong></p>
+      <p id="present">"Confirmed for " <strong>{@calendar.job_when(job.booking.span)}</strong></p>
       <Crew home={home} ids={job.booking.crew}/>
     } else {
       <p id="present">{too_late}</p>

@@ -3,8 +3,8 @@ import icons { Icon }
 import time { Date }
 import ../../share/job { Booking }
 import ../../src/free_times { Schedule }
+import ./axis { Axis, hour_name }
 import ./calendar { add_days, Calendar, Part }
-import ./hours { hour_name, Hours }
 import ./names { Person }
 
 // It starts on the day of `booking`, and outlines that in the rows of its crew.
@@ -12,9 +12,9 @@ pub view DayChart(calendar: Calendar, schedules: List<Schedule>, booking: Bookin
   var chosen: Date? = none
   live day = @chosen else calendar.date_of(booking?.span.start else calendar.now)
   live spans = schedules.flat_map(it => it.free + it.booked.map(job => job.span))
-  live hours = Hours.around(calendar.parts_on(@day, @spans))
+  live axis = Axis.around(calendar.parts_on(@day, @spans))
 
-  <div class="card stack chart" style.--hours="{@hours.count()}">
+  <div class="card stack chart" style.--hours="{@axis.hour_count()}">
     <div class="row">
       <h2>"Who's free"</h2>
       <div class="row end">
@@ -34,11 +34,11 @@ pub view DayChart(calendar: Calendar, schedules: List<Schedule>, booking: Bookin
     </div>
     <div class="rows">
       <div class="axis" aria-hidden="true">
-        for hour in @hours.labeled() { <small>{hour_name(hour)}</small> }
+        for hour in @axis.labeled() { <small>{hour_name(hour)}</small> }
       </div>
       for schedule in schedules key schedule.person.id {
         <Person name={schedule.person.name}/>
-        <Track calendar={calendar} day={@day} hours={@hours} schedule={schedule} booking={booking}/>
+        <Track calendar={calendar} day={@day} axis={@axis} schedule={schedule} booking={booking}/>
       }
     </div>
     <div class="legend" aria-hidden="true">
@@ -49,42 +49,37 @@ pub view DayChart(calendar: Calendar, schedules: List<Schedule>, booking: Bookin
   </div>
 }
 
-view Track(calendar: Calendar, day: Date, hours: Hours, schedule: Schedule, booking: Booking?) {
+view Track(calendar: Calendar, day: Date, axis: Axis, schedule: Schedule, booking: Booking?) {
   <div class="track" role="group" aria-label="{schedule.person.name}'s day">
     for part in calendar.parts_on(day, schedule.free) {
-      <Bar
-        class="free"
-        hours={hours}
-        part={part}
-        label="Free, {calendar.hours(part.span, is_job: false)}"
-      />
+      <Bar class="free" axis={axis} part={part} label="Free, {calendar.free_times(part.span)}"/>
     }
     for job in schedule.booked {
       for part in calendar.parts_on(day, [job.span]) {
         <Bar
           class="booked"
-          hours={hours}
+          axis={axis}
           part={part}
-          label="{job.title}, {calendar.hours(job.span)}"
+          label="{job.title}, {calendar.job_times(job.span)}"
         />
       }
     }
     if booking is some(wanted) and wanted.crew.has(schedule.person.id) {
       for part in calendar.parts_on(day, [wanted.span]) {
-        <Bar class="wanted" hours={hours} part={part} label="This job"/>
+        <Bar class="wanted" axis={axis} part={part} label="This job"/>
       }
     }
   </div>
 }
 
-view Bar(hours: Hours, part: Part, label: Str, ...div) {
+view Bar(axis: Axis, part: Part, label: Str, ...div) {
   <div
     role="img"
     tabindex="0"
     aria-label={label}
     data-tip={label}
-    style.inset-inline-start="{hours.offset(part.from)}%"
-    style.width="{hours.extent(part.from, part.until)}%"
+    style.inset-inline-start="{axis.offset(part.from)}%"
+    style.width="{axis.extent(part.from, part.until)}%"
     ...
   ></div>
 }

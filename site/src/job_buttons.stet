@@ -112,7 +112,7 @@ pub view ChanceToHelp(home: Home, card: Card, chance: Booking) {
   live others = names_of(home, chance.crew.filter(id => id != home.me.id))
 
   <div class="chance">
-    <p>"You could join {@others}: " <strong>{Calendar(home).when(chance.span)}</strong></p>
+    <p>"You could join {@others}: " <strong>{Calendar(home).job_when(chance.span)}</strong></p>
     <button
       class="next-step"
       aria-label="I'm free then: {card.details.title}"

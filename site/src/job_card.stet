@@ -31,7 +31,7 @@ pub view JobCard(home: Home, card: Card, rivals: List<Text>) {
       <Limits home={home} card={card}/>
       if @booking is some(booking) {
         <p class="when">
-          {@calendar.when(booking.span)}
+          {@calendar.job_when(booking.span)}
           if card.stage is :confirmed(_) { <Urgency now={home.now} booking={booking}/> }
         </p>
       }

@@ -76,7 +76,7 @@ view Status(home: Home, card: Card) {
           <span class="badge success">"Confirmed"</span>
           <Urgency now={home.now} booking={booking}/>
         </div>
-        <h2>{@calendar.when(booking.span)}</h2>
+        <h2>{@calendar.job_when(booking.span)}</h2>
         <Crew home={home} ids={booking.crew}/>
         <p class="muted">"Anyone in the crew can mark it done."</p>
         <div class="row">
@@ -85,7 +85,7 @@ view Status(home: Home, card: Card) {
       }
       :suggested(booking) => {
         <div><span class="badge primary">"Earliest time"</span></div>
-        <h2>{@calendar.when(booking.span)}</h2>
+        <h2>{@calendar.job_when(booking.span)}</h2>
         <Crew home={home} ids={booking.crew}/>
         <p class="muted">{job_words.choice_of_crew(home, card.details, booking)}</p>
         if card.allowed.has(:confirm) {
@@ -113,7 +113,7 @@ view LaterDays(home: Home, card: Card, choices: List<Booking>) {
     <h2>"Or on a later day"</h2>
     <ul class="list">
       for choice in choices key choice.span.start {
-        when = Calendar(home).when(choice.span)
+        when = Calendar(home).job_when(choice.span)
         <li>
           <div>{when}<small>{names_of(home, choice.crew)}</small></div>
           if card.allowed.has(:confirm) {

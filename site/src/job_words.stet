@@ -99,7 +99,7 @@ pub fn obstacle(home: Home, job: Details, in_the_way: Obstacle) -> Text {
 }
 
 pub fn setback(home: Home, last: Setback) -> Text {
-  (name, when) = (name_of(home, last.person), Calendar(home).when(last.span))
+  (name, when) = (name_of(home, last.person), Calendar(home).job_when(last.span))
   match last.reason {
     :called_off => "{name} called off the last crew ({when})."
     :dropped_out => "{name} dropped out of the last crew ({when})."

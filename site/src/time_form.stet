@@ -2,9 +2,10 @@
 import calls
 import time { Date, TimeOfDay }
 import widgets/toasts
-import ../../share/span { minutes_a_day, Span }
+import ../../share/clock { clock_of, closing_clock_of }
+import ../../share/span { Span }
 import ../../src/free_times
-import ./calendar { add_days, Calendar, clock_of }
+import ./calendar { add_days, Calendar }
 import ./layout { Field }
 
 table Repeat   | label: Str                  | days: Int {
@@ -24,8 +25,7 @@ data Entry { day: Date, from: TimeOfDay, until: TimeOfDay, repeat: Repeat }
 
 // Each date is converted by itself, so a repeat keeps its hours when the clocks change.
 fn Entry.spans(self, calendar: Calendar) -> List<Span> {
-  from = clock_of(@from)
-  until = if clock_of(@until) == 0 { minutes_a_day } else { clock_of(@until) }
+  (from, until) = (clock_of(@from), closing_clock_of(@until))
   if until <= from {
     fail calls.invalid("End later than you start.", field: "until")
   }
@@ -51,7 +51,7 @@ pub view TimeForm(calendar: Calendar, first_day: Date) {
 
     verb = if is_free { "Added" } else { "Withdrawn" }
     more = if spans.size > 1 { ", and {spans.size - 1} more" } else { "" }
-    toasts.show("{verb}: {calendar.when(spans[0], is_job: false)}{more}.", kind: :success)
+    toasts.show("{verb}: {calendar.free_when(spans[0])}{more}.", kind: :success)
   }
 
   <form class="card" on.submit={save(form)}>

@@ -82,11 +82,11 @@ view TimeList(calendar: Calendar, days: List<Date>, spans: List<Span>) {
         <li>
           <div>
             {calendar.day_name(calendar.date_of(part.start))}
-            <small>{calendar.hours(part.span, is_job: false)}</small>
+            <small>{calendar.free_times(part.span)}</small>
           </div>
           <button
             class="ghost small"
-            aria-label="Withdraw {calendar.when(part.span, is_job: false)}"
+            aria-label="Withdraw {calendar.free_when(part.span)}"
             on.click={await Server.free_times.withdraw([part.span])}
           >
             "Withdraw"

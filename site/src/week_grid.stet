@@ -4,8 +4,8 @@ import locale
 import time { Date }
 import ../../share/span { Span }
 import ../../src/free_times { Schedule }
+import ./axis { Axis, hour_name }
 import ./calendar { Calendar, Part }
-import ./hours { hour_name, Hours }
 
 const cell_minutes = 30
 
@@ -15,11 +15,11 @@ data Cell { day: Int, clock: Int }
 // A stroke covers the rectangle between two cells. One that starts on a free time erases.
 data Stroke { first: Cell, last: Cell, is_erasing: Bool = false }
 
-fn cell_under(event: PointerEvent, hours: Hours) -> Cell {
-  rows = hours.count() * 60 / cell_minutes
+fn cell_under(event: PointerEvent, axis: Axis) -> Cell {
+  rows = axis.hour_count() * 60 / cell_minutes
   row = (F64(rows) * event.y / event.height).floor().to_int_clamped(0, rows - 1)
   day = (7.0 * event.x / event.width).floor().to_int_clamped(0, 6)
-  Cell { day, clock: hours.first * 60 + row * cell_minutes }
+  Cell { day, clock: axis.first_hour * 60 + row * cell_minutes }
 }
 
 fn Stroke.spans(self, calendar: Calendar, days: [Date]) -> List<Span> {
@@ -52,7 +52,7 @@ fn painted(free: [Span], spans: [Span], is_erasing: Bool) -> List<Span> {
 // `others` has the other housemates' free times, which may overlap.
 pub view WeekGrid(calendar: Calendar, days: List<Date>, mine: Schedule, others: List<Span>) {
   var stroke: Stroke? = none
-  live hours = Hours.around(days.flat_map(day => calendar.parts_on(day, mine.free)))
+  live axis = Axis.around(days.flat_map(day => calendar.parts_on(day, mine.free)))
   live free = painted(
     with_pending(mine.free),
     @stroke?.spans(calendar, days) else [],
@@ -76,7 +76,7 @@ pub view WeekGrid(calendar: Calendar, days: List<Date>, mine: Schedule, others: 
     }
   }
 
-  <div class="week" aria-hidden="true" style.--hours="{@hours.count()}">
+  <div class="week" aria-hidden="true" style.--hours="{@axis.hour_count()}">
     <div class="days">
       for day in days key day {
         <div class.today={day == calendar.today()}>
@@ -86,12 +86,12 @@ pub view WeekGrid(calendar: Calendar, days: List<Date>, mine: Schedule, others: 
       }
     </div>
     <div class="axis">
-      for hour in @hours.labeled() { <small>{hour_name(hour)}</small> }
+      for hour in @axis.labeled() { <small>{hour_name(hour)}</small> }
     </div>
     <div
       class="surface"
-      on.pointerdown={if event.button == 0 { begin(cell_under(event, @hours)) }}
-      on.pointermove={if edit @stroke is some(stroke) { stroke.last = cell_under(event, @hours) }}
+      on.pointerdown={if event.button == 0 { begin(cell_under(event, @axis)) }}
+      on.pointermove={if edit @stroke is some(stroke) { stroke.last = cell_under(event, @axis) }}
       on.pointerup={finish()}
       on.pointercancel={@stroke = none}
     >
@@ -99,7 +99,7 @@ pub view WeekGrid(calendar: Calendar, days: List<Date>, mine: Schedule, others: 
         <Column
           calendar={calendar}
           day={day}
-          hours={@hours}
+          axis={@axis}
           mine={Schedule { ..mine, free: @free }}
           others={others}
         />
@@ -113,7 +113,7 @@ pub view WeekGrid(calendar: Calendar, days: List<Date>, mine: Schedule, others: 
   </div>
 }
 
-view Column(calendar: Calendar, day: Date, hours: Hours, mine: Schedule, others: List<Span>) {
+view Column(calendar: Calendar, day: Date, axis: Axis, mine: Schedule, others: List<Span>) {
   live jobs = mine.booked
     .flat_map(job => calendar.parts_on(day, [job.span]).map(part => (job, part)))
     .sorted_by(((_, part)) => part.from)
@@ -121,31 +121,31 @@ view Column(calendar: Calendar, day: Date, hours: Hours, mine: Schedule, others:
 
   <div class="column">
     for i, part in calendar.parts_on(day, others) key i {
-      <Block class="others" hours={hours} part={part}/>
+      <Block class="others" axis={axis} part={part}/>
     }
     for part in calendar.parts_on(day, mine.free) {
       <Block
         class="free"
-        hours={hours}
+        axis={axis}
         part={part}
-        label={calendar.hours(part.span, is_job: false)}
+        label={calendar.free_times(part.span)}
         taken={@taken}
       />
     }
     for i, (job, part) in @jobs key job.job_id {
-      <Block class="booked" hours={hours} part={part} label={job.title} taken={@taken[i + 1..]}/>
+      <Block class="booked" axis={axis} part={part} label={job.title} taken={@taken[i + 1..]}/>
     }
     for part in calendar.parts_on(day, [Span { start: 0, end: calendar.now }]) {
-      <Block class="past" hours={hours} part={part}/>
+      <Block class="past" axis={axis} part={part}/>
     }
   </div>
 }
 
 // `taken` has where the jobs that are drawn after it lie on the clock.
-view Block(hours: Hours, part: Part, label: Str = "", taken: List<Span> = [], ...div) {
+view Block(axis: Axis, part: Part, label: Str = "", taken: List<Span> = [], ...div) {
   <div
-    style.top="{hours.offset(part.from)}%"
-    style.height="{hours.extent(part.from, part.until)}%"
+    style.top="{axis.offset(part.from)}%"
+    style.height="{axis.extent(part.from, part.until)}%"
     ...
   >
     if not label.is_empty() {
