@@ -4,6 +4,7 @@ import ../../src/board { Card }
 import ../../src/free_times
 import ../../src/history
 import ../../src/household { Home }
+import ./calendar { Calendar }
 import ./job_card { JobCard }
 import ./job_words { Holdup }
 import ./layout { Shell }
@@ -14,6 +15,7 @@ view BoardScreen() at "/" in Shell {
   live cards = await Server.board.cards()
   live schedules = await Server.free_times.everyone()
   live everyone = await Server.history.standings()
+  live calendar = Calendar.parse(@home)
   live has_times = @schedules.any(it => it.person.id == @home.me.id and not it.free.is_empty())
   live my_count = @cards.count(card => card.stage is :confirmed(it) and it.crew.has(@home.me.id))
 
@@ -44,18 +46,23 @@ view BoardScreen() at "/" in Shell {
           <p>"You can't be in a crew until you " <a href="/times">"say when you're free"</a> "."</p>
         </div>
       }
-      if @cards.is_empty() { <NoJobs/> } else { <Stages home={@home} cards={@cards}/> }
+      if @cards.is_empty() {
+        <NoJobs/>
+      } else {
+        <Stages home={@home} calendar={@calendar} cards={@cards}/>
+      }
     </div>
     <Standings standings={@everyone}/>
   </div>
 }
 
-view Stages(home: Home, cards: List<Card>) {
+view Stages(home: Home, calendar: Calendar, cards: List<Card>) {
   <Group
     id="confirmed"
     title="Confirmed"
     hint="Anyone in the crew can mark it done."
     home={home}
+    calendar={calendar}
     cards={cards.filter(it => it.stage is :confirmed(_))}
   />
   <Group
@@ -63,6 +70,7 @@ view Stages(home: Home, cards: List<Card>) {
     title={if home.is_organizer { "Ready to confirm" } else { "Ready for an organizer" }}
     hint="The earliest time that works, with whoever has helped least."
     home={home}
+    calendar={calendar}
     cards={cards.filter(it => it.stage is :suggested(_))}
   />
   <Group
@@ -70,6 +78,7 @@ view Stages(home: Home, cards: List<Card>) {
     title={Holdup.hands.title}
     hint="These get a time as soon as enough people are free."
     home={home}
+    calendar={calendar}
     cards={held_up(cards, :hands)}
   />
   <Group
@@ -77,6 +86,7 @@ view Stages(home: Home, cards: List<Card>) {
     title={Holdup.other_jobs.title}
     hint="These can't have a time until the jobs before them are confirmed."
     home={home}
+    calendar={calendar}
     cards={held_up(cards, :other_jobs)}
   />
   <Group
@@ -84,6 +94,7 @@ view Stages(home: Home, cards: List<Card>) {
     title={Holdup.too_late.title}
     hint="These stay on the list until they're edited or removed."
     home={home}
+    calendar={calendar}
     cards={held_up(cards, :too_late)}
   />
 }
@@ -92,7 +103,7 @@ fn held_up(cards: [Card], holdup: Holdup) -> List<Card> {
   cards.filter(card => card.stage is :waiting(it) and job_words.holdup(it.obstacle) == holdup)
 }
 
-view Group(title: Str, hint: Str, home: Home, cards: List<Card>, ...section) {
+view Group(title: Str, hint: Str, home: Home, calendar: Calendar, cards: List<Card>, ...section) {
   if cards.is_empty() { return }
 
   <section class="stack" ...>
@@ -101,7 +112,7 @@ view Group(title: Str, hint: Str, home: Home, cards: List<Card>, ...section) {
       <p>{hint}</p>
     </hgroup>
     for card in cards {
-      <JobCard home={home} card={card} rivals={rivals_of(card, cards)}/>
+      <JobCard home={home} calendar={calendar} card={card} rivals={rivals_of(card, cards)}/>
     }
   </section>
 }

@@ -10,7 +10,8 @@ import ./device
 // clock is the best guess until then.
 pub data Calendar { zone: Zone?, now: Minute }
 
-pub fn Calendar.new(home: Home) -> Calendar {
+// This reads the zone's rules, so each screen calls it once, in a live value, and passes it down.
+pub fn Calendar.parse(home: Home) -> Calendar {
   rules = zone.parse_tzif(home.zone_rules) else panic("the server sends a zone that it has read")
   Calendar { zone: if home.is_set_up { rules } else { none }, now: home.now }
 }

@@ -20,13 +20,14 @@ view ChangeTimeScreen(id: Text) at "/jobs/{id}/time" in Shell {
   live home = await Server.household.home()
   live current = await Server.crews.due_job(id)
   live schedules = await Server.free_times.everyone()
+  live calendar = Calendar.parse(@home)
   var first_shown = @current
 
   <title>"Change the time"</title>
   if @first_shown is some(first_shown) {
     <div class="stack new-time">
-      <NewTimeForm home={@home} first_shown={first_shown} current={@current}/>
-      <DayChart calendar={Calendar(@home)} schedules={@schedules} booking={@current?.booking}/>
+      <NewTimeForm home={@home} calendar={@calendar} first_shown={first_shown} current={@current}/>
+      <DayChart calendar={@calendar} schedules={@schedules} booking={@current?.booking}/>
     </div>
   } else {
     <h1>{too_late}</h1>
@@ -35,13 +36,12 @@ view ChangeTimeScreen(id: Text) at "/jobs/{id}/time" in Shell {
 }
 
 // The fields start from `first_shown`, and don't follow other people's changes.
-view NewTimeForm(home: Home, first_shown: Proposal, current: Proposal?) {
+view NewTimeForm(home: Home, calendar: Calendar, first_shown: Proposal, current: Proposal?) {
   var seen = first_shown
-  live calendar = Calendar(home)
 
   fn save(day: Date, start: TimeOfDay) {
     own_start = @seen.booking.span.start
-    minute = minute_for(@calendar, day, start, own_start)
+    minute = minute_for(calendar, day, start, own_start)
 
     // allow(unchecked-edit): `seen` doesn't follow a refresh, so the server can say what changed.
     await Server.crews.change_time(Seen.of(@seen), minute) catch error {
@@ -64,21 +64,15 @@ view NewTimeForm(home: Home, first_shown: Proposal, current: Proposal?) {
       <p>"{@seen.details.title} · {length(@seen.details.minutes)}"</p>
     </hgroup>
     if current is some(job) {
-      <p id="present">"Confirmed for " <strong>{@calendar.job_when(job.booking.span)}</strong></p>
+      <p id="present">"Confirmed for " <strong>{calendar.job_when(job.booking.span)}</strong></p>
       <Crew home={home} ids={job.booking.crew}/>
     } else {
       <p id="present">{too_late}</p>
     }
     start = first_shown.booking.span.start
     <div class="pair">
-      <Field label="Day" name="day" type="date" value="{@calendar.date_of(start)}" required/>
-      <Field
-        label="Start"
-        name="start"
-        type="time"
-        value="{@calendar.time_of_day(start)}"
-        required
-      />
+      <Field label="Day" name="day" type="date" value="{calendar.date_of(start)}" required/>
+      <Field label="Start" name="start" type="time" value="{calendar.time_of_day(start)}" required/>
     </div>
     <small>"The crew stays the same, and is told by email."</small>
     <footer>

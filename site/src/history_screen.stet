@@ -11,6 +11,7 @@ view HistoryScreen() at "/done" in Shell {
   live home = await Server.household.home()
   live done = await Server.history.done()
   live everyone = await Server.history.standings()
+  live calendar = Calendar.parse(@home)
 
   <title>"Done"</title>
   <hgroup>
@@ -24,7 +25,7 @@ view HistoryScreen() at "/done" in Shell {
     if @done.latest.is_empty() {
       <p class="empty">"When a crew marks its job done, it's listed here."</p>
     } else {
-      <DoneTable calendar={Calendar(@home)} entries={@done.latest}/>
+      <DoneTable calendar={@calendar} entries={@done.latest}/>
     }
     <Standings standings={@everyone}/>
   </div>

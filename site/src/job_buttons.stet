@@ -108,11 +108,11 @@ pub view CrewButtons(home: Home, card: Card, booking: Booking, is_on_own_screen:
 }
 
 // For a job that would have a crew if the viewer offered one more time.
-pub view ChanceToHelp(home: Home, card: Card, chance: Booking) {
+pub view ChanceToHelp(home: Home, calendar: Calendar, card: Card, chance: Booking) {
   live others = names_of(home, chance.crew.filter(id => id != home.me.id))
 
   <div class="chance">
-    <p>"You could join {@others}: " <strong>{Calendar(home).job_when(chance.span)}</strong></p>
+    <p>"You could join {@others}: " <strong>{calendar.job_when(chance.span)}</strong></p>
     <button
       class="next-step"
       aria-label="I'm free then: {card.details.title}"

@@ -19,33 +19,34 @@ pub fn booking_of(card: Card) -> Booking? {
 }
 
 // `rivals` has the titles of jobs whose suggestions want some of the same people at the same time.
-pub view JobCard(home: Home, card: Card, rivals: List<Text>) {
-  live calendar = Calendar(home)
+pub view JobCard(home: Home, calendar: Calendar, card: Card, rivals: List<Text>) {
   live booking = booking_of(card)
 
   <article class="card job" class.confirmed={card.stage is :confirmed(_)}>
-    <DateTile date={@booking.map(it => @calendar.date_of(it.span.start))}/>
+    <DateTile date={@booking.map(it => calendar.date_of(it.span.start))}/>
     <div class="about">
       <h3><a href="/jobs/{card.id}">{card.details.title}</a></h3>
       <p class="needs muted">{job_words.needs(home, card.details)}</p>
-      <Limits home={home} card={card}/>
+      <Limits home={home} calendar={calendar} card={card}/>
       if @booking is some(booking) {
         <p class="when">
-          {@calendar.job_when(booking.span)}
+          {calendar.job_when(booking.span)}
           if card.stage is :confirmed(_) { <Urgency now={home.now} booking={booking}/> }
         </p>
       }
       if card.stage is :waiting(waiting) {
         <p class="obstacle">{job_words.obstacle(home, card.details, waiting.obstacle)}</p>
       }
-      if card.setback is some(setback) { <small>{job_words.setback(home, setback)}</small> }
+      if card.setback is some(setback) {
+        <small>{job_words.setback(home, calendar, setback)}</small>
+      }
       if not rivals.is_empty() { <small>{job_words.overlap(rivals)}</small> }
     </div>
-    <NextStep home={home} card={card}/>
+    <NextStep home={home} calendar={calendar} card={card}/>
   </article>
 }
 
-view NextStep(home: Home, card: Card) {
+view NextStep(home: Home, calendar: Calendar, card: Card) {
   match card.stage {
     :confirmed(booking) => {
       <footer>
@@ -68,14 +69,16 @@ view NextStep(home: Home, card: Card) {
     }
     :waiting(waiting) => {
       if waiting.my_chance is some(chance) {
-        <div class="below"><ChanceToHelp home={home} card={card} chance={chance}/></div>
+        <div class="below">
+          <ChanceToHelp home={home} calendar={calendar} card={card} chance={chance}/>
+        </div>
       }
     }
   }
 }
 
-pub view Limits(home: Home, card: Card) {
-  words = job_words.limits_of(home, card)
+pub view Limits(home: Home, calendar: Calendar, card: Card) {
+  words = job_words.limits_of(home, calendar, card)
 
   if not words.is_empty() { <p class="limits muted">{words}</p> }
 }

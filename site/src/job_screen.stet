@@ -20,6 +20,7 @@ view JobScreen(id: Text) at "/jobs/{id}" in Shell {
   live home = await Server.household.home()
   live closeup = await Server.board.closeup(id)
   live schedules = await Server.free_times.everyone()
+  live calendar = Calendar.parse(@home)
   live card = @closeup.card
   live charted = if @card.stage is :waiting(waiting) {
     waiting.my_chance
@@ -32,18 +33,18 @@ view JobScreen(id: Text) at "/jobs/{id}" in Shell {
     <hgroup>
       <h1>{@card.details.title}</h1>
       <p>"{job_words.needs(@home, @card.details)} · listed by {name_of(@home, @card.listed_by)}"</p>
-      <Limits home={@home} card={@card}/>
+      <Limits home={@home} calendar={@calendar} card={@card}/>
     </hgroup>
     if @card.allowed.has(:change) { <ListingButtons card={@card}/> }
   </header>
   if not @card.details.note.is_blank() { <blockquote>{@card.details.note}</blockquote> }
   <div class="columns">
-    <Status home={@home} card={@card}/>
+    <Status home={@home} calendar={@calendar} card={@card}/>
     if @closeup.choices.size > 1 {
-      <LaterDays home={@home} card={@card} choices={@closeup.choices[1..]}/>
+      <LaterDays home={@home} calendar={@calendar} card={@card} choices={@closeup.choices[1..]}/>
     }
   </div>
-  <DayChart calendar={Calendar(@home)} schedules={@schedules} booking={@charted}/>
+  <DayChart calendar={@calendar} schedules={@schedules} booking={@charted}/>
 }
 
 view ListingButtons(card: Card) {
@@ -66,9 +67,7 @@ view ListingButtons(card: Card) {
   </div>
 }
 
-view Status(home: Home, card: Card) {
-  live calendar = Calendar(home)
-
+view Status(home: Home, calendar: Calendar, card: Card) {
   <div class="card stack" id="status">
     match card.stage {
       :confirmed(booking) => {
@@ -76,7 +75,7 @@ view Status(home: Home, card: Card) {
           <span class="badge success">"Confirmed"</span>
           <Urgency now={home.now} booking={booking}/>
         </div>
-        <h2>{@calendar.job_when(booking.span)}</h2>
+        <h2>{calendar.job_when(booking.span)}</h2>
         <Crew home={home} ids={booking.crew}/>
         <p class="muted">"Anyone in the crew can mark it done."</p>
         <div class="row">
@@ -85,7 +84,7 @@ view Status(home: Home, card: Card) {
       }
       :suggested(booking) => {
         <div><span class="badge primary">"Earliest time"</span></div>
-        <h2>{@calendar.job_when(booking.span)}</h2>
+        <h2>{calendar.job_when(booking.span)}</h2>
         <Crew home={home} ids={booking.crew}/>
         <p class="muted">{job_words.choice_of_crew(home, card.details, booking)}</p>
         if card.allowed.has(:confirm) {
@@ -99,21 +98,23 @@ view Status(home: Home, card: Card) {
         <div><span class="badge warning">{holdup.title}</span></div>
         <h2>{job_words.obstacle(home, card.details, waiting.obstacle)}</h2>
         if waiting.my_chance is some(chance) {
-          <ChanceToHelp home={home} card={card} chance={chance}/>
+          <ChanceToHelp home={home} calendar={calendar} card={card} chance={chance}/>
         }
         if holdup is :hands { <a href="/times">"Change my free times"</a> }
       }
     }
-    if card.setback is some(setback) { <small>{job_words.setback(home, setback)}</small> }
+    if card.setback is some(setback) {
+      <small>{job_words.setback(home, calendar, setback)}</small>
+    }
   </div>
 }
 
-view LaterDays(home: Home, card: Card, choices: List<Booking>) {
+view LaterDays(home: Home, calendar: Calendar, card: Card, choices: List<Booking>) {
   <div class="card stack" id="later-days">
     <h2>"Or on a later day"</h2>
     <ul class="list">
       for choice in choices key choice.span.start {
-        when = Calendar(home).job_when(choice.span)
+        when = calendar.job_when(choice.span)
         <li>
           <div>{when}<small>{names_of(home, choice.crew)}</small></div>
           if card.allowed.has(:confirm) {

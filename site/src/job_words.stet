@@ -18,10 +18,10 @@ pub fn needs(home: Home, job: Details) -> Text {
 }
 
 // This is empty if the job has none.
-pub fn limits_of(home: Home, card: Card) -> Text {
+pub fn limits_of(home: Home, calendar: Calendar, card: Card) -> Text {
   job = card.details
   var parts =
-    [dates(Calendar(home), job.dates), days(job.hours.days), hours(job.hours)].filter_map(it => it)
+    [dates(calendar, job.dates), days(job.hours.days), hours(job.hours)].filter_map(it => it)
   if not parts.is_empty() and not home.is_set_up { parts.push("UTC") }
   if not card.earlier.is_empty() { parts.push("After {all_quoted(card.earlier)}") }
   parts.join(" · ")
@@ -98,8 +98,8 @@ pub fn obstacle(home: Home, job: Details, in_the_way: Obstacle) -> Text {
   }
 }
 
-pub fn setback(home: Home, last: Setback) -> Text {
-  (name, when) = (name_of(home, last.person), Calendar(home).job_when(last.span))
+pub fn setback(home: Home, calendar: Calendar, last: Setback) -> Text {
+  (name, when) = (name_of(home, last.person), calendar.job_when(last.span))
   match last.reason {
     :called_off => "{name} called off the last crew ({when})."
     :dropped_out => "{name} dropped out of the last crew ({when})."

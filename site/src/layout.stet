@@ -30,6 +30,7 @@ pub view Porch(children: view()) in Layout { <main class="flow narrow">children(
 // Goes around the screens for housemates.
 pub view Shell(children: view()) in Layout {
   live home = await Server.household.home()
+  live calendar = Calendar.parse(@home)
   live section = router.segments().first() else "jobs"
 
   task live { await Server.follow_changes() }
@@ -69,7 +70,7 @@ pub view Shell(children: view()) in Layout {
       </div>
     </header>
     <main class="flow">
-      if Calendar(@home).is_away() {
+      if @calendar.is_away() {
         <p class="alert">
           "These are the times at home ({@home.settings.zone.replace("_", " ")})."
         </p>

@@ -16,7 +16,7 @@ const last_week = max_minutes_ahead / minutes_a_day / 7
 view TimesScreen(edit week: Int = 0) at "/times" in Shell {
   live home = await Server.household.home()
   live schedules = await Server.free_times.everyone()
-  live calendar = Calendar(@home)
+  live calendar = Calendar.parse(@home)
   live shown_week = @week.clamp(0, last_week)
   live days = List.filled_by(7, i => add_days(@calendar.today(), 7 * @shown_week + i))
 
