@@ -1,4 +1,5 @@
-// The rules that state.stet lists. Each compares the State before a change with the State after it.
+// The rules that state.stet lists, in its order. Each compares the State before a change with the
+// State after it.
 import server/private_rows
 import server/saved_state { Tx }
 import ../share/span { covers, minute_of, Span }
@@ -8,6 +9,8 @@ import ./order
 import ./roles { is_organizer, Role }
 import ./state { State }
 import ./timetable
+
+// ## The household and its people
 
 // All that another housemate may change is their own name.
 pub fn organizer_runs_household(before: State, after: State, tx: Tx) -> Bool {
@@ -22,13 +25,6 @@ pub fn people_are_kept(before: State, after: State) -> Bool {
   after.people.all_changes(before.people, (_, _, now) => now is not none)
 }
 
-// Jobs and their history keep only ids, so a new name would put someone else in each of them.
-pub fn names_are_own(before: State, after: State, tx: Tx) -> Bool {
-  after.people.all_changes(before.people, (id, was, now) => {
-    was is none or now is none or id == tx.user_id or now?.name == was?.name
-  })
-}
-
 // This isn't an invariant, since an earlier release could save two people under one name.
 pub fn names_are_distinct(before: State, after: State) -> Bool {
   after.people.all_changes(before.people, (id, _, now) => {
@@ -40,28 +36,14 @@ pub fn names_are_distinct(before: State, after: State) -> Bool {
   })
 }
 
-// A job whose time has ended may keep them, so that the rest of its crew can still mark it done.
-pub fn leavers_are_released(before: State, after: State, tx: Tx) -> Bool {
-  after.people.all_changes(before.people, (id, _, _) => {
-    after.lives_here(id) or after.jobs.all().keys().all(job_id => {
-      span = after.jobs.get(job_id)?.span_for(id) else return true
-      span.end <= minute_of(tx.now)
-    })
+// Jobs and their history keep only ids, so a new name would put someone else in each of them.
+pub fn names_are_own(before: State, after: State, tx: Tx) -> Bool {
+  after.people.all_changes(before.people, (id, was, now) => {
+    was is none or now is none or id == tx.user_id or now?.name == was?.name
   })
 }
 
-pub fn returners_have_no_times(before: State, after: State) -> Bool {
-  after.people.all_changes(before.people, (id, _, _) => {
-    not is_moving_back(before, after, id) or not after.free_times.has(id)
-  })
-}
-
-pub fn returners_are_housemates(before: State, after: State, tx: Tx) -> Bool {
-  after.people.all_changes(before.people, (id, _, _) => {
-    given = tx.members.new_roles().last_where(it => it.id == id)?.role
-    not is_moving_back(before, after, id) or given == Role.housemate.rank()
-  })
-}
+// ## Who changes a job or a free time
 
 // The other rules ask whose job or time it is, which would let in someone who has moved out.
 pub fn only_housemates_act(before: State, after: State, tx: Tx) -> Bool {
@@ -71,7 +53,7 @@ pub fn only_housemates_act(before: State, after: State, tx: Tx) -> Bool {
   is_untouched or before.lives_here(tx.user_id)
 }
 
-pub fn jobs_are_signed(before: State, after: State, tx: Tx) -> Bool {
+pub fn jobs_are_listed_in_own_name(before: State, after: State, tx: Tx) -> Bool {
   after.jobs.all_new_values(before.jobs, job => job.listed_by, id => id == tx.user_id)
 }
 
@@ -108,6 +90,8 @@ pub fn confirmed_times_stay(before: State, after: State, tx: Tx) -> Bool {
   })
 }
 
+// ## Confirming a crew, and changing its time
+
 pub fn organizer_confirms_ahead(before: State, after: State, tx: Tx) -> Bool {
   after.jobs.all_new_values(
     before.jobs,
@@ -117,18 +101,6 @@ pub fn organizer_confirms_ahead(before: State, after: State, tx: Tx) -> Bool {
       is_organizer(tx.role) and booking.span.start >= minute_of(tx.now)
     },
   )
-}
-
-// A job that has a crew both before and after can only have been given another time.
-pub fn organizer_changes_time(before: State, after: State, tx: Tx) -> Bool {
-  after.jobs.all_changes(before.jobs, (_, was, now) => {
-    (some(left), some(taken)) = (was?.booking, now?.booking) else return true
-    if taken == left { return true }
-    is_organizer(tx.role)
-      and minute_of(tx.now) < left.span.end
-      and taken.crew == left.crew
-      and taken.span.minutes() == left.span.minutes()
-  })
 }
 
 pub fn crews_are_free(before: State, after: State) -> Bool {
@@ -152,15 +124,6 @@ pub fn crews_keep_to_hours(before: State, after: State) -> Bool {
   })
 }
 
-pub fn crews_never_clash(before: State, after: State) -> Bool {
-  after.jobs.all_changes(before.jobs, (id, _, now) => {
-    booking = now?.booking else return true
-    after.jobs.all().keys().all(other_id => {
-      other_id == id or after.jobs.get(other_id)?.booking?.clashes_with(booking) != true
-    })
-  })
-}
-
 pub fn crews_start_in_order(before: State, after: State) -> Bool {
   after.jobs.all_changes(before.jobs, (_, was, now) => {
     job = now else return true
@@ -174,7 +137,7 @@ pub fn crews_start_in_order(before: State, after: State) -> Bool {
 
 // A crew that's due can't be left after a job that's new, or whose crew is gone or changed. If that
 // only has another time, it has to end by their start.
-pub fn later_crews_go_too(before: State, after: State, tx: Tx) -> Bool {
+pub fn no_crew_due_after_lost_or_late_job(before: State, after: State, tx: Tx) -> Bool {
   after.jobs.all_changes(before.jobs, (id, was, now) => {
     job = now else return true
     if was is some(saved) and (saved.booking is none or saved.booking == job.booking) {
@@ -190,7 +153,8 @@ pub fn later_crews_go_too(before: State, after: State, tx: Tx) -> Bool {
   })
 }
 
-// This is what those two are for: a crew that's due never gets ahead of a job before it.
+// What `crews_start_in_order` and `no_crew_due_after_lost_or_late_job` add up to: a crew that's due
+// never gets ahead of a job before it.
 pub spec fn due_crews_stay_in_order(before: State, after: State, now: Moment) -> Bool {
   every id: Text {
     every earlier_id: Text {
@@ -210,17 +174,47 @@ spec fn is_in_order_if_due(db: State, id: Text, earlier_id: Text, now: Moment) -
   }
 }
 
-// A new circle would have to go through a job whose order has just been set.
-pub fn order_has_no_circle(before: State, after: State) -> Bool {
-  after.jobs.all_changes(before.jobs, (id, was, now) => {
-    job = now else return true
-    was?.details.after == job.details.after
-      or not order.comes_after_itself(after.jobs.all().to_list(), id)
+// A job that has a crew both before and after can only have been given another time.
+pub fn organizer_changes_time(before: State, after: State, tx: Tx) -> Bool {
+  after.jobs.all_changes(before.jobs, (_, was, now) => {
+    (some(left), some(taken)) = (was?.booking, now?.booking) else return true
+    if taken == left { return true }
+    is_organizer(tx.role)
+      and minute_of(tx.now) < left.span.end
+      and taken.crew == left.crew
+      and taken.span.minutes() == left.span.minutes()
   })
 }
 
+// ## Moving out and back in
+
+// A job whose time has ended may keep them, so that the rest of its crew can still mark it done.
+pub fn leavers_are_released(before: State, after: State, tx: Tx) -> Bool {
+  after.people.all_changes(before.people, (id, _, _) => {
+    after.lives_here(id) or after.jobs.all().keys().all(job_id => {
+      span = after.jobs.get(job_id)?.span_for(id) else return true
+      span.end <= minute_of(tx.now)
+    })
+  })
+}
+
+pub fn returners_have_no_times(before: State, after: State) -> Bool {
+  after.people.all_changes(before.people, (id, _, _) => {
+    not is_moving_back(before, after, id) or not after.free_times.has(id)
+  })
+}
+
+pub fn returners_are_housemates(before: State, after: State, tx: Tx) -> Bool {
+  after.people.all_changes(before.people, (id, _, _) => {
+    given = tx.members.new_roles().last_where(it => it.id == id)?.role
+    not is_moving_back(before, after, id) or given == Role.housemate.rank()
+  })
+}
+
+// ## Calling off a crew, and marking a job done
+
 // The one exception is a crew that's still due, and goes with that of a job that it comes after.
-pub fn crews_stand(before: State, after: State, tx: Tx) -> Bool {
+pub fn organizer_or_crew_calls_off(before: State, after: State, tx: Tx) -> Bool {
   after.jobs.all_changes(before.jobs, (id, was, now) => {
     job = was else return true
     booking = job.booking else return true
@@ -258,9 +252,40 @@ pub fn done_is_final(before: State, after: State) -> Bool {
   after.done.all_old_rows(before.done, _ => false)
 }
 
+// ## What's true of all the rows
+
+pub fn crews_never_clash(before: State, after: State) -> Bool {
+  after.jobs.all_changes(before.jobs, (id, _, now) => {
+    booking = now?.booking else return true
+    after.jobs.all().keys().all(other_id => {
+      other_id == id or after.jobs.get(other_id)?.booking?.clashes_with(booking) != true
+    })
+  })
+}
+
 // `crew_marks_done` takes it off the list, so this only has to keep it from being added again.
 pub fn done_is_off_the_list(before: State, after: State) -> Bool {
   after.jobs.all_changes(before.jobs, (id, was, _) => was is not none or not after.done.has(id))
+}
+
+// A new circle would have to go through a job whose order has just been set.
+pub fn order_has_no_circle(before: State, after: State) -> Bool {
+  after.jobs.all_changes(before.jobs, (id, was, now) => {
+    job = now else return true
+    was?.details.after == job.details.after
+      or not order.comes_after_itself(after.jobs.all().to_list(), id)
+  })
+}
+
+// ## Helpers
+
+fn is_moving_back(before: State, after: State, id: Str) -> Bool {
+  before.people.get(id)?.has_moved_out == true and after.lives_here(id)
+}
+
+fn has_offered(db: State, person_id: Str, span: Span) -> Bool {
+  stored = db.free_times.get(person_id) else return false
+  stored.read(private_rows.read_as(person_id)) is some(times) and covers(times.spans, span)
 }
 
 // It stays on the list, and loses its crew.
@@ -282,13 +307,4 @@ fn falls_through(before: State, after: State, id: Str) -> Bool {
   before.jobs.get(id)?.booking is not none
     and after.jobs.get(id) is some(job)
     and job.booking is none
-}
-
-fn is_moving_back(before: State, after: State, id: Str) -> Bool {
-  before.people.get(id)?.has_moved_out == true and after.lives_here(id)
-}
-
-fn has_offered(db: State, person_id: Str, span: Span) -> Bool {
-  stored = db.free_times.get(person_id) else return false
-  stored.read(private_rows.read_as(person_id)) is some(times) and covers(times.spans, span)
 }

@@ -53,6 +53,8 @@ fn broken_from(before: State, user_id: Str, now: Moment, make_edit: fn(edit Stat
   tx.broken_rule.map(rule => "{rule.text()}")
 }
 
+// ## The household and its people
+
 test "only an organizer changes the household, or who lives in it" {
   rule = "only an organizer changes the household, or who lives in it"
   (renamed, gone) = (Person { name: "New" }, Person { name: "cy", has_moved_out: true })
@@ -84,53 +86,7 @@ test "nobody changes someone else's name" {
   expect broken_by("olga", db => db.people.put(each("olga", "new"), Person { name: "Ed" })) is none
 }
 
-fn move_bo_out(edit db: State) {
-  db.people.put("bo", Person { name: "bo", has_moved_out: true })
-}
-
-test "nobody who moves out stays confirmed for a job that hasn't ended" {
-  expect broken_by("olga", move_bo_out, now: Moment.epoch() + each(100m, 200m, 229m))
-    == "nobody who moves out stays confirmed for a job that hasn't ended"
-  expect broken_by("olga", move_bo_out, now: Moment.epoch() + 230m) is none
-
-  broken = broken_by("olga", db => {
-    move_bo_out(edit db)
-    db.jobs.put("sofa", listed_by("ann"))
-  })
-
-  expect broken is none
-}
-
-// Ed moves back in, and is given each of these roles in turn.
-fn broken_by_return(given: [Role], make_edit: fn(edit State, Str)) -> Text? {
-  var before = sample(), tx = saved_state.fake_tx("olga", present, Role.organizer.rank())
-  id = members.add_account(edit tx, "ed@example.com", members.no_password(), database).id
-  before.people.put(id, Person { name: "Ed", has_moved_out: true })
-  set_free(edit before, id, 0, 500)
-
-  var after = copy before
-  after.people.put(id, Person { name: "Ed" })
-  for role in given {
-    members.set_role(edit tx, id, role.rank(), members.allowed_by_app(), database)
-  }
-
-  make_edit(edit after, id)
-  saved_state.run_rules(before, after, edit tx)
-  tx.broken_rule.map(rule => "{rule.text()}")
-}
-
-fn clear_free(edit db: State, id: Str) { db.free_times.remove(id) }
-
-test "whoever moves back in has no free times" {
-  expect broken_by_return([:housemate], (_, _) => {}) == "whoever moves back in has no free times"
-  expect broken_by_return([:housemate], clear_free) is none
-}
-
-test "whoever moves back in is made a plain housemate" {
-  rule = "whoever moves back in is made a plain housemate"
-  expect broken_by_return([], clear_free) == rule
-  expect broken_by_return([:housemate, :organizer], clear_free) == rule
-}
+// ## Who changes a job or a free time
 
 test "only someone who lives here changes a job or a free time" {
   rule = "only someone who lives here changes a job or a free time"
@@ -152,6 +108,15 @@ test "a job stays in the name of whoever listed it" {
   }) == "a job stays in the name of whoever listed it"
 }
 
+test "only whoever listed a job, or an organizer, changes it" {
+  rule = "only whoever listed a job, or an organizer, changes it"
+  edited = Job { details: Details { title: "Another job" }, listed_by: "ann" }
+  expect broken_by(each("ann", "olga"), db => db.jobs.put("rug", edited)) is none
+  expect broken_by("bo", db => db.jobs.put("rug", edited)) == rule
+  expect broken_by("bo", db => db.jobs.remove("rug")) == rule
+  expect broken_by(each("ann", "olga"), db => db.jobs.remove("sofa")) == rule
+}
+
 test "nobody changes someone else's free times" {
   expect broken_by("cy", db => set_free(edit db, "cy", 0, 10)) is none
   expect broken_by(each("bo", "olga"), db => set_free(edit db, "cy", 0, 10))
@@ -164,20 +129,13 @@ test "someone else's free times are only ever cleared, and only as they move bac
   expect broken_by_return([:housemate], (db, id) => set_free(edit db, id, 0, 10)) == rule
 }
 
-test "only whoever listed a job, or an organizer, changes it" {
-  rule = "only whoever listed a job, or an organizer, changes it"
-  edited = Job { details: Details { title: "Another job" }, listed_by: "ann" }
-  expect broken_by(each("ann", "olga"), db => db.jobs.put("rug", edited)) is none
-  expect broken_by("bo", db => db.jobs.put("rug", edited)) == rule
-  expect broken_by("bo", db => db.jobs.remove("rug")) == rule
-  expect broken_by(each("ann", "olga"), db => db.jobs.remove("sofa")) == rule
-}
-
 test "nobody withdraws a time while they're confirmed for it" {
   expect broken_by("bo", db => set_free(edit db, "bo", 200, 230)) is none
   expect broken_by("bo", db => set_free(edit db, "bo", 200, 229))
     == "nobody withdraws a time while they're confirmed for it"
 }
+
+// ## Confirming a crew, and changing its time
 
 test "only an organizer confirms a crew, and not for a time that has passed" {
   rule = "only an organizer confirms a crew, and not for a time that has passed"
@@ -209,32 +167,8 @@ test "no job is confirmed outside its dates and hours" {
   expect broken_by("olga", db => db.jobs.put("rug", rug)) == rule
 }
 
-test "nobody is confirmed for two jobs at once" {
-  expect broken_by("olga", db => db.jobs.put("rug", booked(each(170, 230), ["cy", "bo"]))) is none
-  expect broken_by("olga", db => db.jobs.put("rug", booked(each(171, 229), ["cy", "bo"])))
-    == "nobody is confirmed for two jobs at once"
-}
-
-test "only an organizer or one of its members calls off a crew" {
-  expect broken_by(each("olga", "bo"), db => db.jobs.put("sofa", listed_by("ann"))) is none
-  expect broken_by("cy", db => db.jobs.put("sofa", listed_by("ann")))
-    == "only an organizer or one of its members calls off a crew"
-}
-
 fn following(job: Job, earlier_id: Text) -> Job {
   Job { ..job, details: Details { ..job.details, after: [earlier_id] } }
-}
-
-test "no job comes after itself" {
-  rule = some("no job comes after itself")
-  (earlier_id, expected) = each(("rug", rule), ("bed", rule), ("lamp", rule), ("sofa", none))
-  broken = broken_by("ann", db => {
-    db.jobs.put("rug", following(listed_by("ann"), earlier_id))
-    db.jobs.put("bed", following(listed_by("ann"), "rug"))
-    db.jobs.put("lamp", following(listed_by("ann"), "bed"))
-  })
-
-  expect broken == expected
 }
 
 test "no job is confirmed until those before it are, to end by its start" {
@@ -305,6 +239,64 @@ test "only an organizer changes a job's time, until it ends, and never its crew 
   )
 }
 
+// ## Moving out and back in
+
+fn move_bo_out(edit db: State) {
+  db.people.put("bo", Person { name: "bo", has_moved_out: true })
+}
+
+test "nobody who moves out stays confirmed for a job that hasn't ended" {
+  expect broken_by("olga", move_bo_out, now: Moment.epoch() + each(100m, 200m, 229m))
+    == "nobody who moves out stays confirmed for a job that hasn't ended"
+  expect broken_by("olga", move_bo_out, now: Moment.epoch() + 230m) is none
+
+  broken = broken_by("olga", db => {
+    move_bo_out(edit db)
+    db.jobs.put("sofa", listed_by("ann"))
+  })
+
+  expect broken is none
+}
+
+// Ed moves back in, and is given each of these roles in turn.
+fn broken_by_return(given: [Role], make_edit: fn(edit State, Str)) -> Text? {
+  var before = sample(), tx = saved_state.fake_tx("olga", present, Role.organizer.rank())
+  id = members.add_account(edit tx, "ed@example.com", members.no_password(), database).id
+  before.people.put(id, Person { name: "Ed", has_moved_out: true })
+  set_free(edit before, id, 0, 500)
+
+  var after = copy before
+  after.people.put(id, Person { name: "Ed" })
+  for role in given {
+    members.set_role(edit tx, id, role.rank(), members.allowed_by_app(), database)
+  }
+
+  make_edit(edit after, id)
+  saved_state.run_rules(before, after, edit tx)
+  tx.broken_rule.map(rule => "{rule.text()}")
+}
+
+fn clear_free(edit db: State, id: Str) { db.free_times.remove(id) }
+
+test "whoever moves back in has no free times" {
+  expect broken_by_return([:housemate], (_, _) => {}) == "whoever moves back in has no free times"
+  expect broken_by_return([:housemate], clear_free) is none
+}
+
+test "whoever moves back in is made a plain housemate" {
+  rule = "whoever moves back in is made a plain housemate"
+  expect broken_by_return([], clear_free) == rule
+  expect broken_by_return([:housemate, :organizer], clear_free) == rule
+}
+
+// ## Calling off a crew, and marking a job done
+
+test "only an organizer or one of its members calls off a crew" {
+  expect broken_by(each("olga", "bo"), db => db.jobs.put("sofa", listed_by("ann"))) is none
+  expect broken_by("cy", db => db.jobs.put("sofa", listed_by("ann")))
+    == "only an organizer or one of its members calls off a crew"
+}
+
 test "a bystander calls off a crew only while it's due, and along with one that it comes after" {
   rule = "only an organizer or one of its members calls off a crew"
   expect broken_from(chained(), "bo", present, db => call_off(edit db, ["sofa", "rug"])) is none
@@ -353,8 +345,28 @@ test "a job that's done stays done" {
     == "a job that's done stays done"
 }
 
+// ## What's true of all the rows
+
+test "nobody is confirmed for two jobs at once" {
+  expect broken_by("olga", db => db.jobs.put("rug", booked(each(170, 230), ["cy", "bo"]))) is none
+  expect broken_by("olga", db => db.jobs.put("rug", booked(each(171, 229), ["cy", "bo"])))
+    == "nobody is confirmed for two jobs at once"
+}
+
 test "a job that's done is never back on the list" {
   lister = each("bo", "olga")
   expect broken_by(lister, db => db.jobs.put("fridge", listed_by(lister)))
     == "a job that's done is never back on the list"
+}
+
+test "no job comes after itself" {
+  rule = some("no job comes after itself")
+  (earlier_id, expected) = each(("rug", rule), ("bed", rule), ("lamp", rule), ("sofa", none))
+  broken = broken_by("ann", db => {
+    db.jobs.put("rug", following(listed_by("ann"), earlier_id))
+    db.jobs.put("bed", following(listed_by("ann"), "rug"))
+    db.jobs.put("lamp", following(listed_by("ann"), "bed"))
+  })
+
+  expect broken == expected
 }

@@ -1,5 +1,5 @@
 // What the server saves, and the list of rules that every change has to keep. rules.stet spells out
-// each one.
+// each one, and rules.tests breaks it, in the same order and under the same headings.
 import server/members
 import server/private_rows { Private }
 import server/saved_state
@@ -108,160 +108,175 @@ pub State is saved_state.Stored {
   keeps_jobs = true  // These are the library's jobs, which send mail.
   staff_role = Role.organizer.rank()
 
-  // This runs after every change. If a rule is broken, nothing is saved.
+  // This runs after every change. If a rule is broken, nothing is saved, and the log has its
+  // sentence. Each `proved require` has the prover show that no change can break it.
   fn rules(before: State, after: State, edit tx: saved_state.Tx) {
-    kept_household = tx.keeps_rule(
+    // ## The household and its people
+
+    organizer_runs_household = tx.keeps_rule(
       "only an organizer changes the household, or who lives in it",
       rules.organizer_runs_household(before, after, tx),
     )
-    proved require kept_household
+    proved require organizer_runs_household
 
-    kept_people = tx.keeps_rule("a person is never removed", rules.people_are_kept(before, after))
-    proved require kept_people
+    people_are_kept =
+      tx.keeps_rule("a person is never removed", rules.people_are_kept(before, after))
+    proved require people_are_kept
 
-    kept_names = tx.keeps_rule(
+    names_are_distinct = tx.keeps_rule(
       "nobody is given a name that another housemate has",
       rules.names_are_distinct(before, after),
     )
-    proved require kept_names
+    proved require names_are_distinct
 
-    kept_identities =
+    names_are_own =
       tx.keeps_rule("nobody changes someone else's name", rules.names_are_own(before, after, tx))
-    proved require kept_identities
+    proved require names_are_own
 
-    kept_outsiders = tx.keeps_rule(
+    // ## Who changes a job or a free time
+
+    only_housemates_act = tx.keeps_rule(
       "only someone who lives here changes a job or a free time",
       rules.only_housemates_act(before, after, tx),
     )
-    proved require kept_outsiders
+    proved require only_housemates_act
 
-    kept_signed = tx.keeps_rule(
+    jobs_are_listed_in_own_name = tx.keeps_rule(
       "nobody lists a job in someone else's name",
-      rules.jobs_are_signed(before, after, tx),
+      rules.jobs_are_listed_in_own_name(before, after, tx),
     )
-    proved require kept_signed
+    proved require jobs_are_listed_in_own_name
 
-    kept_lister = tx.keeps_rule(
+    lister_is_fixed = tx.keeps_rule(
       "a job stays in the name of whoever listed it",
       rules.lister_is_fixed(before, after),
     )
-    proved require kept_lister
+    proved require lister_is_fixed
 
-    kept_listings = tx.keeps_rule(
+    lister_changes_job = tx.keeps_rule(
       "only whoever listed a job, or an organizer, changes it",
       rules.lister_changes_job(before, after, tx),
     )
-    proved require kept_listings
+    proved require lister_changes_job
 
-    kept_own_times = tx.keeps_rule(
+    times_are_own = tx.keeps_rule(
       "nobody changes someone else's free times",
       rules.times_are_own(before, after, tx),
     )
-    proved require kept_own_times
+    proved require times_are_own
 
-    kept_promises = tx.keeps_rule(
+    confirmed_times_stay = tx.keeps_rule(
       "nobody withdraws a time while they're confirmed for it",
       rules.confirmed_times_stay(before, after, tx),
     )
-    proved require kept_promises
+    proved require confirmed_times_stay
 
-    kept_confirming = tx.keeps_rule(
+    // ## Confirming a crew, and changing its time
+
+    organizer_confirms_ahead = tx.keeps_rule(
       "only an organizer confirms a crew, and not for a time that has passed",
       rules.organizer_confirms_ahead(before, after, tx),
     )
-    proved require kept_confirming
+    proved require organizer_confirms_ahead
 
-    kept_offers = tx.keeps_rule(
+    crews_are_free = tx.keeps_rule(
       "nobody is confirmed unless they live here and are free",
       rules.crews_are_free(before, after),
     )
-    proved require kept_offers
+    proved require crews_are_free
 
-    kept_hours = tx.keeps_rule(
+    crews_keep_to_hours = tx.keeps_rule(
       "no job is confirmed outside its dates and hours",
       rules.crews_keep_to_hours(before, after),
     )
-    proved require kept_hours
+    proved require crews_keep_to_hours
 
-    kept_order = tx.keeps_rule(
+    crews_start_in_order = tx.keeps_rule(
       "no job is confirmed until those before it are, to end by its start",
       rules.crews_start_in_order(before, after),
     )
-    proved require kept_order
+    proved require crews_start_in_order
 
-    kept_chains = tx.keeps_rule(
+    no_crew_due_after_lost_or_late_job = tx.keeps_rule(
       "no crew stays due after a job that has lost its crew, or now ends too late",
-      rules.later_crews_go_too(before, after, tx),
+      rules.no_crew_due_after_lost_or_late_job(before, after, tx),
     )
-    proved require kept_chains
+    proved require no_crew_due_after_lost_or_late_job
 
     // Only the tests that break a rule on purpose skip this.
     if not tx.skips_proof {
       proved require rules.due_crews_stay_in_order(before, after, tx.now)
     }
 
-    kept_moving = tx.keeps_rule(
+    organizer_changes_time = tx.keeps_rule(
       "only an organizer changes a job's time, until it ends, and never its crew or length",
       rules.organizer_changes_time(before, after, tx),
     )
-    proved require kept_moving
+    proved require organizer_changes_time
 
-    kept_leavers = tx.keeps_rule(
+    // ## Moving out and back in
+
+    leavers_are_released = tx.keeps_rule(
       "nobody who moves out stays confirmed for a job that hasn't ended",
       rules.leavers_are_released(before, after, tx),
     )
-    proved require kept_leavers
+    proved require leavers_are_released
 
-    kept_fresh_times = tx.keeps_rule(
+    returners_have_no_times = tx.keeps_rule(
       "whoever moves back in has no free times",
       rules.returners_have_no_times(before, after),
     )
-    proved require kept_fresh_times
+    proved require returners_have_no_times
 
-    kept_fresh_role = tx.keeps_rule(
+    returners_are_housemates = tx.keeps_rule(
       "whoever moves back in is made a plain housemate",
       rules.returners_are_housemates(before, after, tx),
     )
-    proved require kept_fresh_role
+    proved require returners_are_housemates
 
-    kept_crews = tx.keeps_rule(
+    // ## Calling off a crew, and marking a job done
+
+    organizer_or_crew_calls_off = tx.keeps_rule(
       "only an organizer or one of its members calls off a crew",
-      rules.crews_stand(before, after, tx),
+      rules.organizer_or_crew_calls_off(before, after, tx),
     )
-    proved require kept_crews
+    proved require organizer_or_crew_calls_off
 
-    kept_marking = tx.keeps_rule(
+    crew_marks_done = tx.keeps_rule(
       "only a member of its crew marks a job done, and only once",
       rules.crew_marks_done(before, after, tx),
     )
-    proved require kept_marking
+    proved require crew_marks_done
 
-    kept_record = tx.keeps_rule(
+    done_is_truthful = tx.keeps_rule(
       "a job that's done is recorded as it was confirmed, with who marked it and when",
       rules.done_is_truthful(before, after, tx),
     )
-    proved require kept_record
+    proved require done_is_truthful
 
-    kept_history = tx.keeps_rule("a job that's done stays done", rules.done_is_final(before, after))
-    proved require kept_history
+    done_is_final =
+      tx.keeps_rule("a job that's done stays done", rules.done_is_final(before, after))
+    proved require done_is_final
   }
+
+  // ## What's true of all the rows
 
   // A release also tests these on the rows that it starts with.
   fn invariants(before: State, after: State, edit checks: saved_state.Checks) {
-    kept_apart = checks.keeps_rule(
+    crews_never_clash = checks.keeps_rule(
       "nobody is confirmed for two jobs at once",
       rules.crews_never_clash(before, after),
     )
-    proved require kept_apart
+    proved require crews_never_clash
 
-    kept_off_list = checks.keeps_rule(
+    done_is_off_the_list = checks.keeps_rule(
       "a job that's done is never back on the list",
       rules.done_is_off_the_list(before, after),
     )
-    proved require kept_off_list
+    proved require done_is_off_the_list
 
-    kept_straight =
+    order_has_no_circle =
       checks.keeps_rule("no job comes after itself", rules.order_has_no_circle(before, after))
-    proved require kept_straight
+    proved require order_has_no_circle
   }
 }
