@@ -4,8 +4,8 @@ import calls
 import server/backend { Staff, Tx, User }
 import server/private_rows
 import ../share/span { Span }
-import ./board_spec
 import ./roles
+import ./schedule_spec
 import ./state { DoneJob, Job, Person, State }
 
 // A caller who lives here. Only this module can make one, so an export can't skip the test.
@@ -45,19 +45,19 @@ pub data Commitment { key job_id: Text, title: Text, span: Span }
 
 // The jobs that someone is confirmed for.
 pub fn commitments(db: State, viewer: Viewer, person_id: Str) -> List<Commitment> {
-  claim result.sum(it => it.span.minutes()) == board_spec.minutes_booked(db, person_id)
+  claim result.sum(it => it.span.minutes()) == schedule_spec.minutes_booked(db, person_id)
   claim every minute: Int {
-    result.any(it => it.span.has(minute)) == board_spec.is_booked(db, person_id, minute)
+    result.any(it => it.span.has(minute)) == schedule_spec.is_booked(db, person_id, minute)
   }
 
   listings = jobs(db, viewer)
   var found = List<Commitment>()
   for at, (job_id, listed) in listings {
     invariant found.sum(it => it.span.minutes())
-      == listings[..at].sum(((_, it)) => board_spec.minutes_in(it, person_id))
+      == listings[..at].sum(((_, it)) => schedule_spec.minutes_in(it, person_id))
     invariant every minute: Int {
       found.any(it => it.span.has(minute))
-        == listings[..at].any(((_, it)) => board_spec.is_working_on(it, person_id, minute))
+        == listings[..at].any(((_, it)) => schedule_spec.is_working_on(it, person_id, minute))
     }
 
     span = listed.span_for(person_id) else continue

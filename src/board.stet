@@ -2,8 +2,8 @@
 import server/backend { Now, User }
 import ../share/job { Booking, Details }
 import ./access { Action, Viewer }
-import ./board_spec { is_best, is_suggestible, is_within_limits, next_quarter_hour }
 import ./outlook { Obstacle, Outlook }
+import ./schedule_spec { is_best, is_suggestible, is_within_limits, next_quarter_hour }
 import ./state { Job, Setback, State }
 
 // `my_chance` is a booking that would work if the viewer offered its time.
@@ -41,7 +41,7 @@ spec fn Stage.is_right(self, db: State, job: Job, from: Int) -> Bool {
 
 // The soonest jobs come first, and then those that are waiting, oldest first.
 export query cards(user: User, db: State, now: Now) -> List<Card> {
-  claim succeeds == board_spec.is_housemate(db, user.id)
+  claim succeeds == schedule_spec.is_housemate(db, user.id)
   claim if succeeds {
     every shown in result { shown.is_right(db, now) }
   }

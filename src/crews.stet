@@ -5,12 +5,12 @@ import server/backend { Now, Staff, Tx, User }
 import ../share/job { Booking, Details }
 import ../share/span { Minute, minute_of, Span }
 import ./access { Viewer }
-import ./board_spec
 import ./crew_mail
 import ./falling_through
 import ./free_times
 import ./order { JobName }
 import ./roles
+import ./schedule_spec
 import ./state { DoneJob, Job, State }
 import ./workable
 
@@ -50,13 +50,13 @@ export mutation confirm(edit db: State, edit tx: Tx, seen: Seen<Proposal>) {
 // The board's suggestions are workable in this same sense, so one that's still true is accepted.
 spec fn may_confirm(db: State, tx: Tx, proposal: Proposal) -> Bool {
   job = db.jobs.row(proposal.job_id) else return false
-  is_organizer = board_spec.is_housemate(db, tx.user_id) and roles.is_organizer(tx.role)
+  is_organizer = schedule_spec.is_housemate(db, tx.user_id) and roles.is_organizer(tx.role)
   is_waiting = job.booking is none and db.done.row(proposal.job_id) is none
   is_organizer
     and is_waiting
     and job.details == proposal.details
     and proposal.booking.span.start >= minute_of(tx.now)
-    and board_spec.is_workable(db, job.details, proposal.booking)
+    and schedule_spec.is_workable(db, job.details, proposal.booking)
 }
 
 // ## Changing the time
@@ -88,6 +88,17 @@ export mutation change_time(edit db: State, edit tx: Tx, seen: Seen<Proposal>, s
     }
   }
 
+  // It ends by the start of each job that comes after it and is still due.
+  claim if succeeds and is_changed and db.jobs.row(seen.value.job_id)?.booking is some(taken) {
+    every id: Text {
+      if db.jobs.row(id) is some(other)
+          and other.details.after.has(seen.value.job_id)
+          and other.booking is some(later) {
+        later.span.end <= minute_of(tx.now) or taken.span.end <= later.span.start
+      }
+    }
+  }
+
   claim crew_mail.tell_crew.calls.size == if succeeds and is_changed { 1 } else { 0 }
 
   (writer, now) = (access.writer(db, tx), minute_of(tx.now))
@@ -113,7 +124,7 @@ export mutation change_time(edit db: State, edit tx: Tx, seen: Seen<Proposal>, s
 
 spec fn may_change_time(db: State, tx: Tx, seen: Proposal, start: Int) -> Bool {
   job = db.jobs.row(seen.job_id) else return false
-  is_organizer = board_spec.is_housemate(db, tx.user_id) and roles.is_organizer(tx.role)
+  is_organizer = schedule_spec.is_housemate(db, tx.user_id) and roles.is_organizer(tx.role)
   is_as_seen =
     job.details == seen.details and job.booking == seen.booking and db.done.row(seen.job_id) is none
   now = minute_of(tx.now)
@@ -122,10 +133,10 @@ spec fn may_change_time(db: State, tx: Tx, seen: Proposal, start: Int) -> Bool {
 
   span = Span.of(start, start + job.details.minutes) else return false
   start >= now
-    and board_spec.is_within_dates_and_hours(db, job.details, span)
-    and board_spec.is_in_order(db, job.details, start)
-    and board_spec.ends_in_time(db, seen.job_id, span.end, now)
-    and every id in seen.booking.crew { board_spec.can_work_on(db, seen.job_id, id, span) }
+    and schedule_spec.is_within_dates_and_hours(db, job.details, span)
+    and schedule_spec.is_in_order(db, job.details, start)
+    and schedule_spec.ends_in_time(db, seen.job_id, span.end, now)
+    and every id in seen.booking.crew { schedule_spec.can_work_on(db, seen.job_id, id, span) }
 }
 
 // The job is still confirmed, for the same crew and as long, and nothing else that's saved differs.

@@ -121,6 +121,8 @@ fn release_one(edit db: State, edit tx: Tx, id: Str, reason: Reason, person: Str
 
 // A job whose time has ended is left alone, so that the rest of its crew can still mark it done.
 pub fn release_leaver(edit db: State, edit tx: Tx, leaver_id: Str, question: Question) {
+  claim every id: Text { has_at_most_lost_crew(old db.jobs.row(id), db.jobs.row(id)) }
+
   // This goes over the entries, as `rules.confirmed_times_stay` does, or that isn't proved.
   claim if succeeds {
     every (_, job) in db.jobs.entries() { not is_still_due(job, leaver_id, minute_of(tx.now)) }

@@ -4,8 +4,8 @@ import server/backend { Now, Tx, User }
 import server/private_rows { Private }
 import ../share/span { are_apart, has_minute, max_minutes_ahead, Minute, minute_of, Span }
 import ./access { Commitment, Viewer }
-import ./board_spec { has_offered }
 import ./household { Housemate }
+import ./schedule_spec { has_offered }
 import ./state { FreeTimes, State }
 
 // This bounds the work of planning, which is done afresh for every screen.
@@ -105,6 +105,13 @@ pub fn save(edit db: State, writer: Viewer, spans: [Span], now: Minute) {
   claim if succeeds {
     every minute: Int {
       has_offered(db, writer.id, minute) == has_minute(spans, minute)
+    }
+  }
+
+  // It leaves them no job that's due outside their free times.
+  claim if succeeds {
+    every (_, job) in db.jobs.entries() {
+      if job.span_for(writer.id) is some(taken) and taken.end > now { span.covers(spans, taken) }
     }
   }
 

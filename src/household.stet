@@ -5,7 +5,7 @@ import zone { Zone }
 import server/backend { Now, Staff, User }
 import ../share/span { Minute, minute_of }
 import ./access { Viewer }
-import ./board_spec
+import ./schedule_spec
 import ./state { State }
 
 pub type Name = state.Name
@@ -32,7 +32,7 @@ pub fn settings_of(db: State) -> Settings {
 }
 
 pub fn zone_of(db: State) -> Zone {
-  claim board_spec.home_zone(db) is some(home) and identical(home, result)
+  claim schedule_spec.home_zone(db) is some(home) and identical(home, result)
 
   tzdata.load(settings_of(db).zone) else panic("only a known zone is saved")
 }

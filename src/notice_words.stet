@@ -4,9 +4,9 @@ import unicode
 import ../share/job { Booking }
 import ../share/span { Minute, moment_of, Span }
 import ./account { name_key }
-import ./board_spec
 import ./household
 import ./notice { Letter, Notice, Words }
+import ./schedule_spec
 import ./state { Name, State }
 
 // ## As it's queued
@@ -49,6 +49,7 @@ pub fn with_postscript(db: State, queued: Notice, now: Minute) -> Words {
       others = namesakes(db, person_id, job_id, told.title, now)
       (told.words, [standing(db, person_id, job_id, now, is_renamed: is_renamed)] + others)
     }
+    // It has no title to compare with any job's.
     :start_only(told) =>
       (told.words, if told.is_on { [] } else { [standing(db, person_id, job_id, now)] })
   }
@@ -62,13 +63,13 @@ fn standing(db: State, person_id: Str, job_id: Str, now: Minute, is_renamed: Boo
   // Nobody is told to stay away from a job that still needs them, and anyone else is.
   claim (result == not_needed) == every minute: Int {
     if minute >= now and db.jobs.row(job_id) is some(job) {
-      not board_spec.is_working_on(job, person_id, minute)
+      not schedule_spec.is_working_on(job, person_id, minute)
     }
   }
 
   job = db.jobs.get(job_id) else return not_needed
   span = job.due_span_for(person_id, now) else return not_needed
-  prove board_spec.is_working_on(job, person_id, span.end - 1)
+  prove schedule_spec.is_working_on(job, person_id, span.end - 1)
   when = describe(db, span)
   if is_renamed {
     "It's now called {quoted(job.details.title)}, and you're needed for it on {when}."

@@ -6,10 +6,10 @@ import ../share/span {
   are_apart, has_every_minute, has_minute, last_minute, Minute, minute_of, moment_of, Span,
 }
 import ./access { Viewer }
-import ./board_spec
 import ./household
 import ./order
 import ./planner { have_own_ids, Helper }
+import ./schedule_spec
 import ./state { Job, State }
 import ./timetable
 
@@ -33,31 +33,31 @@ pub type Outlook {
 pub spec fn Outlook.reflects(self, db: State) -> Bool {
   opaque
   has_everyone = every id: Text {
-    if board_spec.is_housemate(db, id) { @helpers.any(helper => helper.id == id) }
+    if schedule_spec.is_housemate(db, id) { @helpers.any(helper => helper.id == id) }
   }
 
-  has_zone = board_spec.home_zone(db) is some(home) and identical(home, @home)
+  has_zone = schedule_spec.home_zone(db) is some(home) and identical(home, @home)
   has_zone and @jobs == db.jobs.entries() and has_everyone and every helper in @helpers {
-    board_spec.is_housemate(db, helper.id) and is_as_saved(helper, db)
+    schedule_spec.is_housemate(db, helper.id) and is_as_saved(helper, db)
   }
 }
 
 spec fn is_as_saved(helper: Helper, db: State) -> Bool {
   has_same_times = every minute: Int {
-    has_minute(helper.free, minute) == board_spec.has_offered(db, helper.id, minute)
-      and has_minute(helper.booked, minute) == board_spec.is_booked(db, helper.id, minute)
+    has_minute(helper.free, minute) == schedule_spec.has_offered(db, helper.id, minute)
+      and has_minute(helper.booked, minute) == schedule_spec.is_booked(db, helper.id, minute)
   }
 
-  has_same_times and board_spec.has_helped(db, helper.id, helper.minutes_helped)
+  has_same_times and schedule_spec.has_helped(db, helper.id, helper.minutes_helped)
 }
 
 pub fn Outlook.new(db: State, viewer: Viewer, now: Moment) -> Outlook {
   claim result.reflects(db)
-  claim result.from == board_spec.next_quarter_hour(now)
+  claim result.from == schedule_spec.next_quarter_hour(now)
 
   ids = access.housemates(db, viewer)
   helpers = ids.map(id => helper_for(db, viewer, id))
-  prove every id: Text { ids.has(id) == board_spec.is_housemate(db, id) }
+  prove every id: Text { ids.has(id) == schedule_spec.is_housemate(db, id) }
 
   // Without the rounding, a suggestion for right away would move every minute, as it's being read.
   from = minute_of(now.round_down(15m) + 15m)
@@ -81,14 +81,14 @@ fn end_of_free_times(helpers: [Helper]) -> Minute {
 
 fn helper_for(db: State, viewer: Viewer, id: Str) -> Helper {
   claim result.id == id
-  claim if board_spec.is_housemate(db, id) { is_as_saved(result, db) }
+  claim if schedule_spec.is_housemate(db, id) { is_as_saved(result, db) }
 
   booked = access.commitments(db, viewer, id).map(commitment => commitment.span)
   prove every minute: Int {
-    has_minute(booked, minute) == board_spec.is_booked(db, id, minute)
+    has_minute(booked, minute) == schedule_spec.is_booked(db, id, minute)
   }
 
-  prove booked.sum(span => span.minutes()) == board_spec.minutes_booked(db, id)
+  prove booked.sum(span => span.minutes()) == schedule_spec.minutes_booked(db, id)
   minutes_helped = access.minutes_done(db, viewer, id) + booked.sum(span => span.minutes())
   Helper { id, free: access.free_times(db, viewer, id), booked, minutes_helped }
 }
@@ -99,7 +99,7 @@ pub data Search { booking: Booking?, has_free_crew: Bool }
 // The search within the limits goes on from where the first stopped, so no time is tried twice.
 pub fn Outlook.earliest(self, job: Details) -> Search {
   claim every db: State {
-    if @reflects(db) { board_spec.is_best(db, job, @from, result.booking) }
+    if @reflects(db) { schedule_spec.is_best(db, job, @from, result.booking) }
   }
 
   soonest = planner.suggest(job, @helpers, [any_time], @from)
@@ -111,14 +111,14 @@ pub fn Outlook.earliest(self, job: Details) -> Search {
 
 fn Outlook.earliest_from(self, job: Details, from: Minute) -> Booking? {
   claim every db: State {
-    if @reflects(db) and from >= @from { board_spec.is_best(db, job, from, result) }
+    if @reflects(db) and from >= @from { schedule_spec.is_best(db, job, from, result) }
   }
 
   allowed = @allowed(job)
   prove every db: State {
     every other: Booking {
       if @reflects(db) and other.span.start >= @from {
-        board_spec.is_workable(db, job, other)
+        schedule_spec.is_workable(db, job, other)
           == (has_every_minute(allowed, other.span) and planner.is_workable(job, @helpers, other))
       }
     }
@@ -134,8 +134,8 @@ proof fn agrees_on_who_is_free(outlook: Outlook, db: State, job: Details, bookin
 
   spec is_free = planner.is_workable(job, outlook.helpers, booking)
   claim if is_free { booking.span.end <= outlook.until }
-  claim board_spec.is_workable(db, job, booking)
-    == (is_free and board_spec.is_within_limits(db, job, booking.span))
+  claim schedule_spec.is_workable(db, job, booking)
+    == (is_free and schedule_spec.is_within_limits(db, job, booking.span))
 
   prove if is_free {
     any helper in outlook.helpers {
@@ -154,7 +154,7 @@ fn Outlook.allowed(self, job: Details) -> List<Span> {
       if @reflects(db) {
         is_in_view = @from <= wanted.start and wanted.end <= @until
         has_every_minute(result, wanted)
-          == (is_in_view and board_spec.is_within_limits(db, job, wanted))
+          == (is_in_view and schedule_spec.is_within_limits(db, job, wanted))
       }
     }
   }
@@ -168,7 +168,7 @@ fn Outlook.allowed(self, job: Details) -> List<Span> {
 pub fn Outlook.choices(self, job: Details, count: Int) -> List<Booking> {
   claim every db: State {
     if @reflects(db) {
-      result.all(booking => board_spec.is_suggestible(db, job, @from, booking))
+      result.all(booking => schedule_spec.is_suggestible(db, job, @from, booking))
     }
   }
 
@@ -188,7 +188,9 @@ pub fn Outlook.choices(self, job: Details, count: Int) -> List<Booking> {
 // The earliest booking that there would be, if this person offered whatever time it took.
 pub fn Outlook.earliest_with(self, job: Details, person_id: Str) -> Booking? {
   claim every db: State {
-    if @reflects(db) and result is some(found) { board_spec.is_within_limits(db, job, found.span) }
+    if @reflects(db) and result is some(found) {
+      schedule_spec.is_within_limits(db, job, found.span)
+    }
   }
 
   var helpers = copy @helpers

@@ -4,7 +4,7 @@ import zone { Zone }
 import ../share/job { Details }
 import ../share/limits { Weekday }
 import ../share/span { are_apart, has_minute, Minute, minutes_a_day, moment_of, Span }
-import ./board_spec { is_allowed }
+import ./schedule_spec { is_allowed }
 
 pub type Limit = first_day | last_day | days_of_week | hours
 

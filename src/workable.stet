@@ -3,10 +3,10 @@ import calls
 import ../share/job { Booking, Details }
 import ../share/span { covers, Minute, Span }
 import ./access { Viewer }
-import ./board_spec
 import ./crews { Proposal }
 import ./household
 import ./order
+import ./schedule_spec
 import ./state { State }
 import ./timetable { Limit }
 
@@ -32,7 +32,7 @@ pub fn check_time(db: State, viewer: Viewer, wanted: Proposal, now: Minute, purp
 }
 
 fn check_dates_and_hours(db: State, job: Details, span: Span) {
-  claim succeeds == board_spec.is_within_dates_and_hours(db, job, span)
+  claim succeeds == schedule_spec.is_within_dates_and_hours(db, job, span)
 
   if timetable.broken_during(job, household.zone_of(db), span) is some(limit) {
     fail calls.invalid(refusal_for(limit))
@@ -47,7 +47,7 @@ table refusal_for(broken: Limit) -> Str {
 }
 
 fn check_order(db: State, viewer: Viewer, job: Details, start: Int) {
-  claim succeeds == board_spec.is_in_order(db, job, start)
+  claim succeeds == schedule_spec.is_in_order(db, job, start)
 
   for other in order.earlier(access.jobs(db, viewer), job) {
     lead = "This job comes after “{other.details.title}”"
@@ -60,7 +60,7 @@ fn check_order(db: State, viewer: Viewer, job: Details, start: Int) {
 
 // A later job whose time has ended was confirmed after an earlier crew of this one.
 fn check_ends_in_time(db: State, viewer: Viewer, job_id: Text, end: Int, now: Minute) {
-  claim succeeds == board_spec.ends_in_time(db, job_id, end, now)
+  claim succeeds == schedule_spec.ends_in_time(db, job_id, end, now)
 
   for (_, other) in access.jobs(db, viewer) {
     booking = other.booking else continue
@@ -74,7 +74,7 @@ fn check_ends_in_time(db: State, viewer: Viewer, job_id: Text, end: Int, now: Mi
 
 fn check_free(db: State, viewer: Viewer, job_id: Text, booking: Booking, purpose: Purpose) {
   claim succeeds
-    == every id in booking.crew { board_spec.can_work_on(db, job_id, id, booking.span) }
+    == every id in booking.crew { schedule_spec.can_work_on(db, job_id, id, booking.span) }
 
   check_offered(db, viewer, booking, purpose)
   check_no_clash(db, viewer, job_id, booking, purpose)
@@ -82,8 +82,8 @@ fn check_free(db: State, viewer: Viewer, job_id: Text, booking: Booking, purpose
 
 fn check_offered(db: State, viewer: Viewer, booking: Booking, purpose: Purpose) {
   claim succeeds == every id in booking.crew {
-    board_spec.is_housemate(db, id) and every minute in booking.span.start..booking.span.end {
-      board_spec.has_offered(db, id, minute)
+    schedule_spec.is_housemate(db, id) and every minute in booking.span.start..booking.span.end {
+      schedule_spec.has_offered(db, id, minute)
     }
   }
 
@@ -105,7 +105,7 @@ fn check_no_clash(db: State, viewer: Viewer, job_id: Text, booking: Booking, pur
 
   claim succeeds == every id in booking.crew {
     every minute in booking.span.start..booking.span.end {
-      not board_spec.is_booked_elsewhere(db, job_id, id, minute)
+      not schedule_spec.is_booked_elsewhere(db, job_id, id, minute)
     }
   }
 
@@ -114,8 +114,8 @@ fn check_no_clash(db: State, viewer: Viewer, job_id: Text, booking: Booking, pur
     if other_id == job_id or not taken.span.overlaps(booking.span) { continue }
     if taken.crew.first_where(id => booking.crew.has(id)) is some(id) {
       spec minute_of_both = max(taken.span.start, booking.span.start)
-      prove board_spec.is_working_on(other, id, minute_of_both)
-        and board_spec.is_booked_elsewhere(db, job_id, id, minute_of_both)
+      prove schedule_spec.is_working_on(other, id, minute_of_both)
+        and schedule_spec.is_booked_elsewhere(db, job_id, id, minute_of_both)
       name = access.person(db, viewer, id).name
       fail calls.invalid("{name} {purpose.busy} for “{other.details.title}” then.")
     }

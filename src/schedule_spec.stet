@@ -1,4 +1,7 @@
-// What the board has to show, in terms of the saved rows. board.stet claims this of its queries.
+// What it means, in terms of the saved rows, for someone to be free, for a time to be within a
+// job's limits, and for a crew to be workable and fair. The claims about the board, confirming,
+// changing a time, free times and email all rest on this.
+//
 // It reads the tables itself, since a slip in a helper that it shared with the code would go
 // unseen.
 import tzdata
@@ -7,6 +10,8 @@ import server/private_rows
 import ../share/job { Booking, Details }
 import ../share/span { has_minute, last_minute, moment_of, Span }
 import ./state { Job, State }
+
+// ## What to suggest
 
 // The earliest booking from `from` on, with a fair crew. It's none only if no crew could ever do
 // it.
